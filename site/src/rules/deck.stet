@@ -1,0 +1,59 @@
+// A rate deck is one supplier's or customer's dated list of prefixes and prices. Every price that
+// the page gives for a number comes from `Deck.rate`.
+import time { Date }
+import ./digits { Digits }
+import ./history { Change, History }
+import ./prices { Price }
+
+pub data Listing { destination: Text, history: History }
+
+pub data Deck { listings: Map<Digits, Listing> = Map() }
+
+// One line of a rate list. With no price, it deletes the prefix from that day.
+pub data Line { prefix: Digits, from: Date, price: Price?, destination: Text = "" }
+
+// A price, and the prefix that decided it.
+pub data Rate { prefix: Digits, price: Price }
+
+// Returns the price of exactly this prefix, if it's in force on the day.
+pub fn Deck.price_of(self, prefix: Str, day: Date) -> Price? {
+  (try @listings.get(prefix)).history.price_on(day)
+}
+
+// The longest matching prefix in force on the day decides the rate.
+pub fn Deck.rate(self, number: Digits, day: Date) -> Rate? {
+  claim never panics
+  claim if result is some(rate) {
+    number.starts_with(rate.prefix) and @price_of(rate.prefix, day) == rate.price
+  }
+
+  claim every prefix, _ in @listings {
+    if number.starts_with(prefix) and @price_of(prefix, day) is not none {
+      result is some(rate) and rate.prefix.size >= prefix.size
+    }
+  }
+
+  for size in reverse 1..number.size + 1 {
+    prefix = number[..size]
+    if @price_of(prefix, day) is some(price) { return Rate { prefix, price } }
+  }
+
+  none
+}
+
+pub fn Deck.price(self, number: Digits, day: Date) -> Price? { @rate(number, day)?.price }
+
+// Records a line. One that names no destination leaves the prefix's name as it was.
+pub fn Deck.put(edit self, line: Line) {
+  claim @price_of(line.prefix, line.from) == line.price
+  claim every prefix: Text, day: Date {
+    if prefix != line.prefix or day < line.from {
+      @price_of(prefix, day) == (old self).price_of(prefix, day)
+    }
+  }
+
+  edit listing =
+    @listings.get_or_insert(line.prefix, Listing { destination: "", history: History() })
+  listing.history.put(Change { from: line.from, price: line.price })
+  if not line.destination.is_empty() { listing.destination = line.destination }
+}

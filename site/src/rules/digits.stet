@@ -1,0 +1,21 @@
+// Dialed numbers and their prefixes, which both begin with the country code.
+
+// No international number is longer than this (ITU-T E.164).
+pub const max_size = 15
+
+pub type Digits = Text
+  where 1 <= it.size <= max_size and it.bytes.all(byte => byte.is_digit()), "must be 1 to 15 digits"
+
+// Reads digits as people write them, such as "+44 (20) 7946" or "0044 20". No country code begins
+// with a zero, so a national number such as "020 7946" is refused.
+pub fn read(text: Str) -> Digits? {
+  var compact = ""
+  for character in text.chars {
+    is_spacing = character.is_space() or character is '-' | '(' | ')' | '\u{a0}'
+    if not is_spacing { compact.push_char(character) }
+  }
+
+  bare = compact.strip_prefix("+") else compact.strip_prefix("00") else compact
+  if bare.starts_with("0") { return none }
+  Digits.of(bare)
+}

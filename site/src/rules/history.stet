@@ -1,0 +1,46 @@
+// What one prefix has cost, and will cost, over time.
+import time { Date }
+import ./prices { Price }
+
+// From this day on, the prefix has this price. With no price, it's deleted from that day.
+pub data Change { from: Date, price: Price? }
+
+pub type History { pub readonly changes: List<Change> }
+  // The changes are in order of date, and no day has two.
+  claim every later in 0..@changes.size {
+    every earlier in 0..later { @changes[earlier].from < @changes[later].from }
+  }
+
+pub fn History.new() -> History { History { changes: [] } }
+
+// Returns the change that's in force on a day, which is the latest one that has begun.
+pub fn History.change_on(self, day: Date) -> Change? {
+  claim match result {
+    some(found) => @changes.has(found)
+      and found.from <= day
+      and every other in @changes { other.from <= found.from or other.from > day }
+    none => every other in @changes { other.from > day }
+  }
+
+  @changes.last_where(change => change.from <= day)
+}
+
+pub fn History.price_on(self, day: Date) -> Price? { (try @change_on(day)).price }
+
+// Records a change, in place of any that begins on the same day.
+pub fn History.put(edit self, change: Change) {
+  claim @change_on(change.from) == change
+  claim every day: Date {
+    if day < change.from { @change_on(day) == (old self).change_on(day) }
+  }
+
+  at = @changes.find_where(other => other.from >= change.from) else @changes.size
+  if at < @changes.size and @changes[at].from == change.from {
+    @changes[at] = change
+  } else {
+    @changes.insert(at, change)
+  }
+}
+
+// Forgets the change that begins on this day, as if it had never been entered.
+pub fn History.erase(edit self, from: Date) { @changes.retain(change => change.from != from) }

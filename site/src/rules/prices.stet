@@ -1,0 +1,24 @@
+// Prices are exact decimals, in dollars for a minute. No price is ever held in a float.
+
+pub type Amount = Decimal(6)
+
+// The upper limit is far above any real rate, and keeps a marked-up price from overflowing.
+pub type Price = Amount where 0 <= it <= 1_000_000, "must be from 0 to 1,000,000"
+
+// Reads a price such as "0.0125" or "$0.0125". One with over six places is refused, not rounded.
+pub fn read(text: Str) -> Price? {
+  trimmed = text.trim()
+  Price.of(try Amount.read(trimmed.strip_prefix("$") else trimmed))
+}
+
+// Writes the trade's usual four places, and the fifth and sixth only if they aren't zero.
+pub fn text(amount: Amount) -> Text {
+  full = amount.text()
+  full.strip_suffix("00") else full.strip_suffix("0") else full
+}
+
+// Writes a difference between two prices, with its sign.
+pub fn signed_text(amount: Amount) -> Text {
+  sign = if amount < 0 { "−" } else if amount > 0 { "+" } else { "" }
+  "{sign}{text(amount.abs())}"
+}
