@@ -1,6 +1,7 @@
 // A rate deck is one supplier's or customer's dated list of prefixes and prices. Every price that
 // the page gives for a number comes from `Deck.rate`.
 import time { Date }
+import ./days { earliest, is_before }
 import ./digits { Digits }
 import ./history { Change, History }
 import ./prices { Price }
@@ -42,6 +43,52 @@ pub fn Deck.rate(self, number: Digits, day: Date) -> Rate? {
 }
 
 pub fn Deck.price(self, number: Digits, day: Date) -> Price? { @rate(number, day)?.price }
+
+// Returns the first day after this one on which the number's rate may be different.
+pub fn Deck.next_change(self, number: Digits, day: Date) -> Date? {
+  claim is_before(day, result)
+  claim every later: Date {
+    if day <= later and is_before(later, result) { @rate(number, later) == @rate(number, day) }
+  }
+
+  var next: Date? = none
+  for size in 1..number.size + 1 {
+    invariant is_before(day, next)
+    invariant every later: Date {
+      if day <= later and is_before(later, next) {
+        every prefix, _ in @listings {
+          if prefix.size < size and number.starts_with(prefix) {
+            @price_of(prefix, later) == @price_of(prefix, day)
+          }
+        }
+      }
+    }
+
+    if @listings.get(number[..size]) is some(listing) {
+      next = earliest(next, listing.history.next_change(day))
+    }
+  }
+
+  prove every later: Date {
+    if day <= later and is_before(later, next) { @rate(number, later) == @rate(number, day) }
+  } by {
+    same_rate(self, number, later, number, day)
+  }
+
+  next
+}
+
+// Two calls have the same rate if they match the same prefixes, at the same prices.
+pub proof fn same_rate(deck: Deck, number: Digits, day: Date, other: Digits, other_day: Date) {
+  require every prefix, _ in deck.listings {
+    number.starts_with(prefix) == other.starts_with(prefix)
+      and if number.starts_with(prefix) {
+        deck.price_of(prefix, day) == deck.price_of(prefix, other_day)
+      }
+  }
+
+  claim deck.rate(number, day) == deck.rate(other, other_day)
+}
 
 // Records a line. One that names no destination leaves the prefix's name as it was.
 pub fn Deck.put(edit self, line: Line) {

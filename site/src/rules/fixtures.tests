@@ -3,6 +3,7 @@ import time { Date }
 import ./deck { Deck, Line }
 import ./digits { Digits }
 import ./prices { Amount, Price }
+import ./routing { Supplier }
 
 // Tests count their days from January 1, 2027.
 pub fn day(number: Int) -> Date {
@@ -41,3 +42,12 @@ pub fn small_deck(lines: [SmallLine]) -> Deck {
 pub const small_numbers: List<Digits> = [
   "90000", "91000", "91100", "91200", "92000", "92100", "92200", "80000",
 ]
+
+// Names the suppliers "A", "B" and so on.
+pub fn suppliers_of(decks: [Deck]) -> List<Supplier> {
+  List.filled_by(decks.size, id => Supplier {
+    id,
+    name: "{Char('A' + u8(id % 26))}",
+    deck: decks[id],
+  })
+}

@@ -1,5 +1,6 @@
 // What one prefix has cost, and will cost, over time.
 import time { Date }
+import ./days { is_before }
 import ./prices { Price }
 
 // From this day on, the prefix has this price. With no price, it's deleted from that day.
@@ -26,6 +27,16 @@ pub fn History.change_on(self, day: Date) -> Change? {
 }
 
 pub fn History.price_on(self, day: Date) -> Price? { (try @change_on(day)).price }
+
+// Returns the first day after this one on which the price may be different.
+pub fn History.next_change(self, day: Date) -> Date? {
+  claim is_before(day, result)
+  claim every later: Date {
+    if day <= later and is_before(later, result) { @price_on(later) == @price_on(day) }
+  }
+
+  (try @changes.first_where(change => change.from > day)).from
+}
 
 // Records a change, in place of any that begins on the same day.
 pub fn History.put(edit self, change: Change) {
