@@ -1,0 +1,79 @@
+// Overlays several decks. Their prefixes together cut the numbers into ranges: a number belongs to
+// the longest prefix that any of the decks lists. Every deck prices all of a range's numbers alike,
+// on any day, so one example can stand for the whole range.
+import ./countries
+import ./deck { Deck }
+import ./digits { Digits, FullNumber }
+import ./routing { Supplier }
+
+pub data Range { key prefix: Digits, example: Digits }
+
+// The number starts with this prefix, and with no longer one that's listed.
+pub spec fn belongs_to(number: Digits, prefix: Digits, listed: Set<Digits>) -> Bool {
+  number.starts_with(prefix) and every other in listed {
+    if number.starts_with(other) { other.size <= prefix.size }
+  }
+}
+
+// Returns every prefix that the deck or a supplier lists, for any day.
+pub fn listed_in(deck: Deck, suppliers: [Supplier]) -> Set<Digits> {
+  claim every prefix, _ in deck.listings { result.has(prefix) }
+  claim every supplier in suppliers {
+    every prefix, _ in supplier.deck.listings { result.has(prefix) }
+  }
+
+  var listed = Set<Digits>()
+  add_prefixes(edit listed, deck)
+  for supplier in suppliers { add_prefixes(edit listed, supplier.deck) }
+  listed
+}
+
+fn add_prefixes(edit listed: Set<Digits>, deck: Deck) {
+  claim every prefix in old listed { listed.has(prefix) }
+  claim every prefix, _ in deck.listings { listed.has(prefix) }
+
+  for prefix, _ in deck.listings { listed.add(prefix) }
+}
+
+// Returns the ranges in dialing order, so each comes after the broader ones around it. A prefix has
+// no range if longer ones take all its numbers, as 440 to 449 would for 44.
+pub fn split(listed: Set<Digits>) -> List<Range> {
+  claim every range in result { belongs_to(range.example, range.prefix, listed) }
+  claim every number: FullNumber {
+    every prefix in listed {
+      if belongs_to(number, prefix, listed) {
+        any range in result { range.prefix == prefix }
+      }
+    }
+  }
+
+  var ranges = List<Range>()
+  for prefix in listed {
+    number = complete(prefix, listed) else continue
+    size = max(prefix.size, countries.usual_size(prefix))
+    ranges.push(Range { prefix, example: number[..size] })
+  }
+
+  ranges.sort_by(range => range.prefix)
+  ranges
+}
+
+// Extends `start` to a number of the greatest length without running into a listed prefix.
+fn complete(start: Digits, listed: Set<Digits>) -> Digits? {
+  claim if result is some(number) {
+    number.size == digits.max_size and belongs_to(number, start, listed)
+  }
+
+  claim if result is none {
+    every number: FullNumber { not belongs_to(number, start, listed) }
+  }
+
+  if start.size == digits.max_size { return start }
+  for step in 0..10 {
+    // The digits count up where they can, so that an example looks like a phone number.
+    longer = digits.extended(start, (start.size + step) % 10)
+    if not listed.has(longer) and complete(longer, listed) is some(number) { return number }
+  }
+
+  none
+}
