@@ -12,6 +12,6 @@ pub fn earliest(first: Date?, second: Date?) -> Date? {
 }
 
 // `from` is the first day, and `until` is the day after the last.
-pub data Span { from: Date, until: Date? }
+pub data Span { from: Date, until: Date? } where is_before(from, until)
 
 pub fn Span.has(self, day: Date) -> Bool { @from <= day and is_before(day, @until) }

@@ -1,12 +1,15 @@
 // Overlays several decks. Their prefixes together cut the numbers into ranges: a number belongs to
 // the longest prefix that any of the decks lists. Every deck prices all of a range's numbers alike,
 // on any day, so one example can stand for the whole range.
+import time { Date }
 import ./countries
-import ./deck { Deck }
+import ./deck { Deck, same_rate }
 import ./digits { Digits, FullNumber }
 import ./routing { Supplier }
 
-pub data Range { key prefix: Digits, example: Digits }
+part proofs/ranges
+
+pub data Range { key prefix: Digits, example: Digits } where example.starts_with(prefix)
 
 // The number starts with this prefix, and with no longer one that's listed.
 pub spec fn belongs_to(number: Digits, prefix: Digits, listed: Set<Digits>) -> Bool {
@@ -15,12 +18,15 @@ pub spec fn belongs_to(number: Digits, prefix: Digits, listed: Set<Digits>) -> B
   }
 }
 
-// Returns every prefix that the deck or a supplier lists, for any day.
-pub fn listed_in(deck: Deck, suppliers: [Supplier]) -> Set<Digits> {
-  claim every prefix, _ in deck.listings { result.has(prefix) }
-  claim every supplier in suppliers {
-    every prefix, _ in supplier.deck.listings { result.has(prefix) }
+// The set has every prefix that the deck or a supplier lists, for any day.
+pub spec fn lists_all(listed: Set<Digits>, deck: Deck, suppliers: [Supplier]) -> Bool {
+  (every prefix, _ in deck.listings { listed.has(prefix) }) and every supplier in suppliers {
+    every prefix, _ in supplier.deck.listings { listed.has(prefix) }
   }
+}
+
+pub fn listed_in(deck: Deck, suppliers: [Supplier]) -> Set<Digits> {
+  claim lists_all(result, deck, suppliers)
 
   var listed = Set<Digits>()
   add_prefixes(edit listed, deck)
@@ -35,23 +41,36 @@ fn add_prefixes(edit listed: Set<Digits>, deck: Deck) {
   for prefix, _ in deck.listings { listed.add(prefix) }
 }
 
+// Each example is in its own range, and no prefix that has a number of its own is left out.
+pub spec fn is_split(ranges: [Range], listed: Set<Digits>) -> Bool {
+  (every range in ranges { belongs_to(range.example, range.prefix, listed) })
+    and every number: FullNumber {
+      every prefix in listed {
+        if belongs_to(number, prefix, listed) {
+          any range in ranges { range.prefix == prefix }
+        }
+      }
+    }
+}
+
 // Returns the ranges in dialing order, so each comes after the broader ones around it. A prefix has
 // no range if longer ones take all its numbers, as 440 to 449 would for 44.
 pub fn split(listed: Set<Digits>) -> List<Range> {
-  claim every range in result { belongs_to(range.example, range.prefix, listed) }
-  claim every number: FullNumber {
-    every prefix in listed {
-      if belongs_to(number, prefix, listed) {
-        any range in result { range.prefix == prefix }
-      }
-    }
-  }
+  claim is_split(result, listed)
 
   var ranges = List<Range>()
   for prefix in listed {
-    number = complete(prefix, listed) else continue
+    invariant every number: FullNumber {
+      every done in listed {
+        if not _rest.has(done) and belongs_to(number, done, listed) {
+          any range in ranges { range.prefix == done }
+        }
+      }
+    }
+
+    full = complete(prefix, listed) else continue
     size = max(prefix.size, countries.usual_size(prefix))
-    ranges.push(Range { prefix, example: number[..size] })
+    ranges.push(Range { prefix, example: full[..size] })
   }
 
   ranges.sort_by(range => range.prefix)

@@ -1,0 +1,50 @@
+// Why checking one example in each range misses no loss.
+part of losses
+
+// The list has a loss in this range for each day on which its example loses money.
+spec fn covers(
+  found: [Loss],
+  deck: Deck,
+  suppliers: [Supplier],
+  range: Range,
+  since: Date,
+) -> Bool {
+  every day: Date {
+    if day >= since and loses_money(deck, suppliers, range.example, day) {
+      any loss in found { loss.range == range and loss.span.has(day) }
+    }
+  }
+}
+
+// A losing number is in some range, whose example is priced as it is, and so was reported.
+proof fn is_reported(
+  found: [Loss],
+  deck: Deck,
+  suppliers: [Supplier],
+  listed: Set<Digits>,
+  all_ranges: [Range],
+  since: Date,
+  number: FullNumber,
+  day: Date,
+) {
+  require ranges.lists_all(listed, deck, suppliers) and ranges.is_split(all_ranges, listed)
+  require every range in all_ranges { covers(found, deck, suppliers, range, since) }
+  require every loss in found { has_evidence(loss, deck, suppliers) }
+  require day >= since and loses_money(deck, suppliers, number, day)
+  claim any loss in found {
+    loss.span.has(day) and shows(loss, deck, suppliers, number, day)
+  }
+
+  sell = deck.rate(number, day) else return
+  ranges.has_a_range(number, sell.prefix, listed)
+  prove any range in all_ranges { ranges.belongs_to(number, range.prefix, listed) }
+  range = all_ranges.first_where(it => ranges.belongs_to(number, it.prefix, listed)) else return
+  ranges.priced_alike(deck, listed, range.prefix, number, range.example, day)
+  prove every supplier in suppliers {
+    supplier.deck.rate(number, day) == supplier.deck.rate(range.example, day)
+  } by {
+    ranges.priced_alike(supplier.deck, listed, range.prefix, number, range.example, day)
+  }
+
+  prove loses_money(deck, suppliers, range.example, day)
+}
