@@ -44,6 +44,26 @@ pub fn Deck.rate(self, number: Digits, day: Date) -> Rate? {
 
 pub fn Deck.price(self, number: Digits, day: Date) -> Price? { @rate(number, day)?.price }
 
+// Returns the rate that a prefix's numbers would have without it.
+pub fn Deck.fallback(self, prefix: Digits, day: Date) -> Rate? {
+  claim if result is some(rate) {
+    rate.prefix.size < prefix.size
+      and prefix.starts_with(rate.prefix)
+      and @price_of(rate.prefix, day) == rate.price
+  }
+
+  claim every broader, _ in @listings {
+    if broader.size < prefix.size
+        and prefix.starts_with(broader)
+        and @price_of(broader, day) is not none {
+      result is some(rate) and rate.prefix.size >= broader.size
+    }
+  }
+
+  if prefix.size == 1 { return none }
+  @rate(prefix[..prefix.size - 1], day)
+}
+
 // Returns the first day after this one on which the number's rate may be different.
 pub fn Deck.next_change(self, number: Digits, day: Date) -> Date? {
   claim is_before(day, result)

@@ -2,8 +2,22 @@
 
 pub type Amount = Decimal(6)
 
+const highest: Amount = 1_000_000
+
 // The upper limit is far above any real rate, and keeps a marked-up price from overflowing.
-pub type Price = Amount where 0 <= it <= 1_000_000, "must be from 0 to 1,000,000"
+pub type Price = Amount where 0 <= it <= highest, "must be from 0 to 1,000,000"
+
+pub type Markup = Int where 0 <= it <= 1000, "must be from 0 to 1000"
+
+// Adds a percentage to a cost, and rounds up to four places.
+pub fn marked_up(cost: Price, percent: Markup) -> Price {
+  claim result >= cost
+  claim result == highest or result.units * 100 >= cost.units * (100 + percent)
+  claim result.units * 100 < cost.units * (100 + percent) + 10_000
+
+  ten_thousandths = (cost.units * (100 + percent)).ceil_div(10_000)
+  Price(Amount.units(min(ten_thousandths * 100, highest.units)))
+}
 
 // Reads a price such as "0.0125" or "$0.0125". One with over six places is refused, not rounded.
 pub fn read(text: Str) -> Price? {

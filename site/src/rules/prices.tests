@@ -14,3 +14,7 @@ expect read("") is none
 test "a price that's written reads back exactly" (price: Price) {
   expect read(text(price)) == price
 }
+
+expect marked_up(0.05, 10) == 0.055
+expect marked_up(0.012301, 0) == 0.0124
+expect marked_up(1_000_000, 1000) == 1_000_000

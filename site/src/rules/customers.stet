@@ -1,0 +1,58 @@
+// A customer, and the notice that it's owed before a price goes up.
+import time { Date }
+import ./deck { Deck, Line, same_rate }
+import ./digits { Digits }
+import ./prices { Markup }
+
+pub type NoticeDays = Int where 0 <= it <= 3650, "must be from 0 to 3650"
+
+// `markup` is the percentage over cost at which new rates are proposed.
+pub data Terms { notice_days: NoticeDays = 7, markup: Markup = 10 }
+
+// New rates that the customer was told of.
+pub data Notice { given_on: Date, lines: List<Line> }
+
+pub data Customer {
+  key id: Int,
+  name: Text,
+  terms: Terms = Terms {},
+  deck: Deck = Deck {},
+  notices: List<Notice> = [],
+}
+
+pub data TooSoon {}
+
+// With seven days' notice given on the 1st, an increase may start on the 8th.
+pub fn Terms.first_allowed(self, notice_day: Date) -> Date {
+  claim time.days_between(notice_day, result) == @notice_days
+
+  notice_day.plus_days(@notice_days) else panic("the notice would end after the year 9999")
+}
+
+// Puts proposed rates into the customer's deck. They may have been proposed on an earlier day, or
+// under other terms, so their dates are checked again.
+pub fn Customer.give_notice(edit self, lines: [Line], today: Date) {
+  claim fails == any line in lines { time.days_between(today, line.from) < old @terms.notice_days }
+  claim if fails { identical(self, old self) }
+
+  // Whatever the lines are, no call costs the customer anything different until the notice ends.
+  claim every number: Digits, day: Date {
+    if time.days_between(today, day) < @terms.notice_days {
+      @deck.rate(number, day) == (old @deck).rate(number, day)
+    }
+  }
+
+  first_allowed = @terms.first_allowed(today)
+  if lines.any(line => line.from < first_allowed) { fail TooSoon {} }
+  for line in lines {
+    invariant every prefix: Text, day: Date {
+      if day < first_allowed {
+        @deck.price_of(prefix, day) == (old @deck).price_of(prefix, day)
+      }
+    }
+
+    @deck.put(line)
+  }
+
+  @notices.push(Notice { given_on: today, lines })
+}

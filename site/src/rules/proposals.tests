@@ -1,0 +1,91 @@
+import ./customers { Terms, TooSoon }
+import ./fixtures { SmallDay, SmallLine, day, deck_of, small_deck, small_numbers, suppliers_of }
+import ./losses
+
+fn customer_of(selling: Deck, notice_days: SmallDay) -> Customer {
+  Customer { id: 9, name: "Lumen", terms: Terms { notice_days }, deck: selling }
+}
+
+fn summary(selling: Deck, buying: Deck, choices: Choices = Choices { markup: 10 }) -> List<Text> {
+  propose(customer_of(selling, 5), suppliers_of([buying]), choices, day(0)).map(step => {
+    price = if step.line.price is some(amount) { prices.text(amount) } else { "delete" }
+    "{step.purpose.name} {step.line.prefix} {step.line.from} {price}"
+  })
+}
+
+const broad = deck_of([("44", -9, 0.02)])
+
+test "a dear range gets its own prefix after the notice, and a cheap one inside it is held" {
+  expect summary(broad, deck_of([("44", 0, 0.01), ("447", 0, 0.05), ("4477", 0, 0.015)]))
+    == ["raise 447 2027-01-06 0.0550", "hold 4477 2027-01-06 0.0200"]
+}
+
+test "an increase waits for its loss, and ends with it" {
+  expect summary(broad, deck_of([("44", 0, 0.01), ("447", 10, 0.05), ("447", 20, none)]))
+    == ["raise 447 2027-01-11 0.0550", "revert 447 2027-01-21 delete"]
+}
+
+test "a loss that's over before the notice ends gets no increase" {
+  expect summary(broad, deck_of([("44", 0, 0.05), ("44", 5, 0.01)])).is_empty()
+}
+
+test "a price cut that's already scheduled isn't left to reopen the loss" {
+  expect summary(deck_of([("44", 0, 0.02), ("44", 9, 0.01)]), deck_of([("44", 0, 0.05)]))
+    == ["raise 44 2027-01-06 0.0550", "raise 44 2027-01-10 0.0550"]
+}
+
+test "the start can be put off, but not brought forward" {
+  dear = deck_of([("44", 0, 0.05)])
+  expect summary(broad, dear, choices: Choices { markup: 0, start: day(30) })
+    == ["raise 44 2027-01-31 0.0500"]
+  expect summary(broad, dear, choices: Choices { markup: 0, start: day(4) })
+    == ["raise 44 2027-01-06 0.0500"]
+}
+
+test "yesterday's proposal is refused today" {
+  var customer = customer_of(broad, 5)
+  steps =
+    propose(customer, suppliers_of([deck_of([("44", 0, 0.05)])]), Choices { markup: 10 }, day(0))
+  expect customer.give_notice(steps.map(step => step.line), day(1)) fails TooSoon {}
+  expect customer.deck == broad
+}
+
+test "a proposal marks up each losing call after the notice, and changes no other price" (
+  sold: List<SmallLine>,
+  first: List<SmallLine>,
+  second: List<SmallLine>,
+  notice_days: SmallDay,
+  skips: SmallLine?,
+) {
+  before = small_deck(sold)
+  suppliers = suppliers_of([small_deck(first), small_deck(second)])
+  prefixes = (sold + first + second).map(small => small.line().prefix)
+  var choices = Choices { markup: 50 }
+  if skips is some(small) { choices.skipped.add(small.line().prefix) }
+
+  var customer = customer_of(before, notice_days)
+  customer.give_notice(propose(customer, suppliers, choices, day(0)).map(step => step.line), day(0))
+
+  for number in small_numbers {
+    range = prefixes.filter(prefix => number.starts_with(prefix)).max_by(prefix => prefix.size)
+    is_skipped = range is some(prefix) and choices.skipped.has(prefix)
+    for on in 0..=6 {
+      var expected = before.price(number, day(on))?.units
+      cost = suppliers.filter_map(supplier => supplier.deck.price(number, day(on))?.units).min()
+      if on >= notice_days
+          and not is_skipped
+          and expected is some(sell)
+          and cost is some(lowest)
+          and sell < lowest {
+        expected = lowest * 3 / 2
+      }
+
+      expect customer.deck.price(number, day(on))?.units == expected
+    }
+  }
+
+  // There's nothing left to propose a second time.
+  expect propose(customer, suppliers, choices, day(0)).is_empty()
+  expect losses.find(customer.deck, suppliers, day(notice_days))
+    .all(loss => choices.skipped.has(loss.range.prefix))
+}
