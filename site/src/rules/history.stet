@@ -1,4 +1,5 @@
 // What one prefix has cost, and will cost, over time.
+import json { Json }
 import time { Date }
 import ./days { is_before }
 import ./prices { Price }
@@ -8,9 +9,12 @@ pub data Change { from: Date, price: Price? }
 
 pub type History { pub readonly changes: List<Change> }
   // The changes are in order of date, and no day has two.
+  // allow(slow-guard): One prefix changes price a few times a month at most.
   claim every later in 0..@changes.size {
     every earlier in 0..later { @changes[earlier].from < @changes[later].from }
   }
+
+pub History is Json
 
 pub fn History.new() -> History { History { changes: [] } }
 
@@ -55,3 +59,15 @@ pub fn History.put(edit self, change: Change) {
 
 // Forgets the change that begins on this day, as if it had never been entered.
 pub fn History.erase(edit self, from: Date) { @changes.retain(change => change.from != from) }
+
+// Ends the price on this day for good, so any change that was to come later is dropped.
+pub fn History.end(edit self, from: Date) {
+  claim every day: Date {
+    @price_on(day) == if day < from { (old self).price_on(day) } else { none }
+  }
+
+  @changes.retain(change => change.from < from)
+  if @changes.last() is some(last) and last.price is not none {
+    @changes.push(Change { from, price: none })
+  }
+}

@@ -77,6 +77,17 @@ pub fn split(listed: Set<Digits>) -> List<Range> {
   ranges
 }
 
+// Returns the ranges of just the numbers that start with one of `scopes`.
+pub fn within(scopes: [Digits], listed: Set<Digits>) -> List<Range> {
+  outer = Set.of(scopes)
+  var inside = copy outer
+  for prefix in listed {
+    if any size in 1..prefix.size { outer.has(prefix[..size]) } { inside.add(prefix) }
+  }
+
+  split(inside)
+}
+
 // Extends `start` to a number of the greatest length without running into a listed prefix.
 fn complete(start: Digits, listed: Set<Digits>) -> Digits? {
   claim if result is some(number) {

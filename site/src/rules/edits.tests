@@ -1,0 +1,59 @@
+import ./fixtures { SmallDay, SmallLine, day, deck_of, small_deck, small_numbers }
+
+fn rate_text(rate: Rate?) -> Text { rate.map(it => "{it.prefix}") else "nothing" }
+
+fn summary(before: Deck, change: Edit) -> List<Text> {
+  shifts(before, [change]).map(shift => {
+    "{shift.range.prefix} from {shift.span.from}: {rate_text(shift.before)} to {rate_text(shift.after)}"
+  })
+}
+
+test "a deleted prefix falls back to the longest broader one in force, as that changes" {
+  uk = deck_of([("44", 0, 0.02), ("447", 8, 0.05), ("4477", 0, 0.01), ("44770", 0, 0.3)])
+  expect summary(uk, :delete("4477", day(3)))
+    == ["4477 from 2027-01-04: 4477 to 44", "4477 from 2027-01-09: 4477 to 447"]
+  expect summary(uk, :delete("44", day(3)))
+    == ["44 from 2027-01-04: 44 to nothing", "447 from 2027-01-04: 44 to nothing"]
+}
+
+test "a later price doesn't bring a deleted prefix back" {
+  uk = deck_of([("44", 0, 0.02), ("44", 9, 0.03)])
+  expect applied(uk, [:delete("44", day(3))]) == deck_of([("44", 0, 0.02), ("44", 3, none)])
+  expect applied(uk, [:delete("44", day(0))]) == Deck {}
+}
+
+test "deleting a cheap prefix, or canceling a cut, is an increase" {
+  uk = deck_of([("44", 0, 0.02), ("44", 6, 0.015), ("4420", 0, 0.01)])
+  expect early_increase(shifts(uk, [:delete("4420", day(6))]), day(7)) is not none
+  expect early_increase(shifts(uk, [:delete("4420", day(7))]), day(7)) is none
+  expect early_increase(shifts(uk, [:erase("44", day(6))]), day(7)) is not none
+}
+
+type SmallEdit = put(SmallLine) | delete(SmallLine) | erase(SmallLine)
+
+fn SmallEdit.full(self) -> Edit {
+  match self {
+    :put(small) => :put(small.line())
+    :delete(small) => :delete(small.line().prefix, small.line().from)
+    :erase(small) => :erase(small.line().prefix, small.line().from)
+  }
+}
+
+test "an early increase is found just when some number's price goes up early" (
+  lines: List<SmallLine>,
+  changes: List<SmallEdit>,
+  allowed: SmallDay,
+) {
+  before = small_deck(lines)
+  made = changes.map(change => change.full())
+  after = applied(before, made)
+  goes_up = any number in small_numbers {
+    any on in 0..allowed {
+      before.price(number, day(on)) is some(was)
+        and after.price(number, day(on)) is some(now)
+        and now > was
+    }
+  }
+
+  expect (early_increase(shifts(before, made), day(allowed)) is not none) == goes_up
+}
