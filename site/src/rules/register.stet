@@ -1,0 +1,112 @@
+// Everything that the analyst keeps. Other files can only change it through the functions here.
+import json { Json }
+import time { Date }
+import unicode
+import ./customers { Customer, Terms }
+import ./deck { Deck, Line }
+import ./edits { Edit }
+import ./routing { Supplier }
+
+pub type Register {
+  pub readonly suppliers: List<Supplier>,
+  pub readonly customers: List<Customer>,
+  next_id: Int,
+}
+
+pub Register is Json
+
+pub type Refusal = gone | no_name | name_taken | too_soon(first_allowed: Date)
+
+pub fn Refusal.message(self) -> Text {
+  match self {
+    :gone => "That list has been removed."
+    :no_name => "Give it a name."
+    :name_taken => "There's already one with that name."
+    :too_soon(first_allowed) =>
+      "An increase can't start before {first_allowed}, when the notice ends."
+  }
+}
+
+pub fn Register.new() -> Register { Register { suppliers: [], customers: [], next_id: 1 } }
+
+pub fn Register.customer(self, id: Int) -> read Customer? {
+  @customers.first_where(it => it.id == id)
+}
+
+pub fn Register.supplier(self, id: Int) -> read Supplier? {
+  @suppliers.first_where(it => it.id == id)
+}
+
+pub fn Register.deck(self, id: Int) -> read Deck? {
+  if @customer(id) is some(found) { return found.deck }
+  (try @supplier(id)).deck
+}
+
+// Adds a supplier, or renames the one that has this id. Returns its id.
+pub fn Register.save_supplier(edit self, id: Int?, name: Str) -> Int {
+  clean = checked_name(name, @suppliers.filter_map(it => if it.id != id { it.name } else { none }))
+  if id is some(known) {
+    edit supplier = @suppliers.first_where(it => it.id == known) else fail Refusal.gone
+    supplier.name = clean
+    return known
+  }
+
+  @suppliers.push(Supplier { id: @next_id, name: clean })
+  @next_id += 1
+  @next_id - 1
+}
+
+// Adds a customer, or changes the one that has this id. Returns its id.
+pub fn Register.save_customer(edit self, id: Int?, name: Str, terms: Terms) -> Int {
+  clean = checked_name(name, @customers.filter_map(it => if it.id != id { it.name } else { none }))
+  if id is some(known) {
+    edit customer = @customers.first_where(it => it.id == known) else fail Refusal.gone
+    (customer.name, customer.terms) = (clean, terms)
+    return known
+  }
+
+  @customers.push(Customer { id: @next_id, name: clean, terms })
+  @next_id += 1
+  @next_id - 1
+}
+
+// A company may be both a supplier and a customer, so a name is compared only with its own side's.
+fn checked_name(name: Str, others: [Text]) -> Text {
+  clean = unicode.trim(name)
+  if clean.is_empty() { fail Refusal.no_name }
+  if others.any(other => unicode.name_key(other) == unicode.name_key(clean)) {
+    fail Refusal.name_taken
+  }
+
+  clean
+}
+
+pub fn Register.remove(edit self, id: Int) {
+  @suppliers.retain(it => it.id != id)
+  @customers.retain(it => it.id != id)
+}
+
+// Edits a deck by hand. An increase inside a customer's notice period is refused, unless the
+// analyst is only recording one that the customer `was_told` of in good time.
+pub fn Register.revise(edit self, id: Int, changes: [Edit], today: Date, was_told: Bool) {
+  if edit @suppliers.first_where(it => it.id == id) is some(supplier) {
+    supplier.deck = edits.applied(supplier.deck, changes)
+    return
+  }
+
+  edit customer = @customers.first_where(it => it.id == id) else fail Refusal.gone
+  first_allowed = customer.terms.first_allowed(today)
+  if not was_told
+      and edits.early_increase(edits.shifts(customer.deck, changes), first_allowed) is not none {
+    fail Refusal.too_soon(first_allowed)
+  }
+
+  customer.deck = edits.applied(customer.deck, changes)
+}
+
+pub fn Register.give_notice(edit self, id: Int, lines: [Line], today: Date) {
+  edit customer = @customers.first_where(it => it.id == id) else fail Refusal.gone
+  customer.give_notice(lines, today) catch _ {
+    fail Refusal.too_soon(customer.terms.first_allowed(today))
+  }
+}

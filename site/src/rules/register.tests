@@ -1,0 +1,41 @@
+import ./fixtures { day }
+import ./prices { Price }
+
+fn uk_at(price: Price, from: Int) -> Edit { :put(Line { prefix: "44", from: day(from), price }) }
+
+test "a name has to be new on its own side, whatever its case" {
+  var register = Register()
+  id = register.save_supplier(none, " Borealis ")
+  expect register.save_supplier(none, "BOREALIS") fails :name_taken
+  expect register.save_supplier(none, " ") fails :no_name
+  expect register.save_supplier(id, "borealis") == id
+  expect register.save_customer(none, "Borealis", Terms {}) != id
+}
+
+test "a removed list's id isn't used again, and takes no edits" {
+  var register = Register()
+  id = register.save_supplier(none, "Borealis")
+  register.remove(id)
+  expect register.save_supplier(none, "Meridian") != id
+  expect register.revise(id, [uk_at(0.01, 0)], day(0), false) fails :gone
+}
+
+test "a customer's price goes up by hand only after its notice, or if it was told" {
+  var register = Register()
+  id = register.save_customer(none, "Lumen", Terms { notice_days: 7 })
+  register.revise(id, [uk_at(0.02, 0)], day(0), false)
+  register.revise(id, [uk_at(0.01, 1)], day(0), false)
+  expect register.revise(id, [uk_at(0.03, 6)], day(0), false) fails :too_soon(_)
+  expect register.deck(id)?.price("44", day(6)) == some(0.01)
+
+  register.revise(id, [uk_at(0.03, 7)], day(0), false)
+  register.revise(id, [uk_at(0.04, 2)], day(0), true)
+  expect [2, 7].map(on => register.deck(id)?.price("44", day(on))) == [some(0.04), some(0.03)]
+}
+
+test "a register reads back from its saved form" {
+  var register = Register()
+  id = register.save_supplier(none, "Borealis")
+  register.revise(id, [uk_at(0.012345, 0), :delete("44", day(3))], day(0), false)
+  expect json.try_decode<Register>(json.encode(register)) == register
+}
