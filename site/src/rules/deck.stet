@@ -124,3 +124,21 @@ pub fn Deck.put(edit self, line: Line) {
   listing.history.put(Change { from: line.from, price: line.price })
   if not line.destination.is_empty() { listing.destination = line.destination }
 }
+
+// Returns every entry, past and future, in dialing order and then by date.
+pub fn Deck.lines(self) -> List<Line> {
+  var lines = List<Line>()
+  for prefix, listing in @listings {
+    for change in listing.history.changes {
+      lines.push(Line {
+        prefix,
+        from: change.from,
+        price: change.price,
+        destination: listing.destination,
+      })
+    }
+  }
+
+  lines.sort_by(line => line.prefix)
+  lines
+}

@@ -1,0 +1,138 @@
+// Reads and writes rate lists as CSV, which is how carriers exchange them.
+import csv
+import time { Date }
+import ./deck { Deck, Line }
+import ./digits { Digits }
+import ./edits { Edit }
+import ./prices { Price }
+
+// What a file holds. It's only fit to import if there are no problems.
+pub data Sheet { lines: List<Line> = [], problems: List<Text> = [] }
+
+// Where each column is. Carriers name them in many ways.
+data Columns { prefix: Size, price: Size, destination: Size?, from: Size?, status: Size? }
+
+data Problem { reason: Text }
+
+const prefix_headings: List<Text> = ["prefix", "code", "dial code", "dialing code"]
+const price_headings: List<Text> = ["price", "rate", "new rate", "usd"]
+const destination_headings: List<Text> = ["destination", "name", "description"]
+
+const date_headings: List<Text> = [
+  "effective", "effective date", "effective from", "date", "from", "start date",
+]
+
+const status_headings: List<Text> = ["status", "change"]
+const deletion_words: List<Text> = ["delete", "deleted", "remove", "removed", "closed"]
+
+// A row with no date starts on `default_from`.
+pub fn read(text: Str, default_from: Date) -> Sheet {
+  separator = csv.guess_separator(text)
+  repaired = csv.repair(text, separator)
+  read_rows(repaired, separator, default_from) catch failure {
+    Sheet { problems: ["This isn't CSV: {failure}"] }
+  }
+}
+
+fn read_rows(text: Str, separator: csv.Separator, default_from: Date) -> Sheet {
+  var reader = csv.reader(text, separator)
+  if not reader.next() { return Sheet {} }
+  headings = copy reader.row
+  columns = find_columns(headings) else return Sheet {
+    problems: ["The first row has to name the columns, with at least Prefix and Price."],
+  }
+
+  var sheet = Sheet {}
+  var seen = Map<(Digits, Date), Price?>()
+  while reader.next() {
+    if reader.row.all(cell => cell.is_blank()) { continue }
+    line = read_line(reader.row, headings.size, columns, default_from) catch Problem(problem) {
+      sheet.problems.push("Row {reader.row_number}: {problem.reason}")
+      continue
+    }
+
+    if seen.get_or_insert((line.prefix, line.from), line.price) != line.price {
+      sheet.problems.push("Row {reader.row_number}: {line.prefix} has two prices for {line.from}.")
+    }
+
+    sheet.lines.push(line)
+  }
+
+  sheet
+}
+
+fn find_columns(headings: [Text]) -> Columns? {
+  names = headings.map(heading => heading.cut('(').0.trim().lower_ascii().replace("_", " "))
+  Columns {
+    prefix: try find_column(names, prefix_headings),
+    price: try find_column(names, price_headings),
+    destination: find_column(names, destination_headings),
+    from: find_column(names, date_headings),
+    status: find_column(names, status_headings),
+  }
+}
+
+fn find_column(names: [Text], wanted: [Text]) -> Size? {
+  wanted.filter_map(heading => names.find(heading)).first()
+}
+
+fn read_line(row: [Text], width: Size, columns: Columns, default_from: Date) -> Line {
+  // An unquoted decimal comma would split a price in two, and leave it as 0.
+  if row.size > width {
+    fail Problem { reason: "there are more cells than headings." }
+  }
+
+  written = cell(row, columns.prefix)
+  prefix = digits.read(written) else fail Problem { reason: "“{written}” isn't a prefix." }
+  date = cell(row, columns.from)
+  from = if date.is_empty() {
+    default_from
+  } else {
+    Date.parse(date) else fail Problem { reason: "“{date}” isn't a date such as 2027-03-01." }
+  }
+
+  destination = csv.unescape_formula(cell(row, columns.destination))
+  Line { prefix, from, price: read_price(row, columns), destination }
+}
+
+// Returns none for a deletion.
+fn read_price(row: [Text], columns: Columns) -> Price? {
+  written = cell(row, columns.price)
+  if [written, cell(row, columns.status)].any(word => deletion_words.has(word.lower_ascii())) {
+    return none
+  }
+
+  price = prices.read(written)
+    else fail Problem { reason: "“{written}” isn't a price such as 0.0125." }
+  price
+}
+
+fn cell(row: [Text], column: Size?) -> Text {
+  (row.get(column else return "") else return "").trim()
+}
+
+// A file that `is_complete` is the whole list, so the prefixes that it leaves out are deleted.
+pub fn Sheet.edits(self, deck: Deck, is_complete: Bool, from: Date) -> List<Edit> {
+  var changes = @lines.map(line => Edit.put(line))
+  if not is_complete { return changes }
+
+  kept = Set.of(@lines.map(line => line.prefix))
+  for prefix, listing in deck.listings {
+    has_future =
+      listing.history.price_on(from) is not none or listing.history.next_change(from) is not none
+    if has_future and not kept.has(prefix) { changes.push(:delete(prefix, from)) }
+  }
+
+  changes
+}
+
+pub fn write(lines: [Line]) -> Text {
+  var writer = csv.Writer.for_people(',')
+  writer.write_row(["Prefix", "Destination", "Price", "Effective"])
+  for line in lines {
+    price = line.price.map(amount => prices.text(amount)) else "delete"
+    writer.write_row([line.prefix, line.destination, price, "{line.from}"])
+  }
+
+  writer.take_text()
+}
