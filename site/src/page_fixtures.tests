@@ -1,0 +1,70 @@
+// A register that's small enough to work out by hand. A page test's clock starts on March 1, 2027.
+import json
+import test_tabs { BrowserTab, css, open_blank_tab }
+import time { Date }
+import ./rules/customers { Terms }
+import ./rules/deck { Deck }
+import ./rules/register { Register }
+import ./rules/sheets
+
+// The lists get the ids 1 to 4, in this order.
+const north = """
+  44,United Kingdom,0.01,
+  447,UK Mobile,0.05,
+  4470,UK Personal,0.2,
+  4477,UK Cheap Mobile,0.015,
+  33,France,0.01,
+  33,France,0.04,2027-03-21
+  """
+const south = """
+  44,,0.008,
+  447,,0.06,
+  4470,,0.3,
+  33,,0.045,
+  """
+const lumen = """
+  44,United Kingdom,0.02,
+  4420,London,0.015,
+  33,France,0.03,
+  """
+const harbor = """
+  447,UK Mobile,0.045,
+  447,UK Mobile,0.07,2027-03-04
+  """
+
+fn fill(edit built: Register, id: Int, rows: Str) {
+  new_year = Date.of(2027, 1, 1) else panic("that's a date")
+  sheet = sheets.read("Prefix,Destination,Price,Effective\n{rows}", new_year)
+  built.revise(id, sheet.edits(Deck {}, false, new_year), new_year, true)
+}
+
+fn small_register() -> Register {
+  var built = Register()
+  for (name, rows) in [("North", north), ("South", south)] {
+    id = built.save_supplier(none, name)
+    fill(edit built, id, rows)
+  }
+
+  for (name, notice_days, rows) in [("Lumen", 7, lumen), ("Harbor", 30, harbor)] {
+    id = built.save_customer(none, name, Terms { notice_days, markup: 10 })
+    fill(edit built, id, rows)
+  }
+
+  built
+}
+
+fn open_with(saved: Register, address: Str) -> BrowserTab {
+  tab = open_blank_tab()
+  tab.store(:local, "register", json.encode(saved))
+  tab.visit(address)
+  tab
+}
+
+pub fn open_small(address: Str) -> BrowserTab { open_with(small_register(), address) }
+
+pub fn open_empty(address: Str) -> BrowserTab { open_with(Register(), address) }
+
+// Returns the cells of one column, counted from 1, in the table that has this label.
+pub fn column(tab: BrowserTab, table: Str, number: Int) -> List<Text> {
+  tab.texts(css("table[aria-label='{table}'] tbody td:nth-child({number})"))
+}

@@ -1,0 +1,51 @@
+// The register that a first visit shows. Its companies and prices are made up, and its dates are
+// counted from today, so that some losses are always still to come.
+import csv
+import time { Date }
+import ./rules/customers { Terms }
+import ./rules/deck { Line }
+import ./rules/digits { Digits }
+import ./rules/edits { Edit }
+import ./rules/prices { Price }
+import ./rules/register { Register }
+
+// A row with no price is a deletion.
+data Row { list: Text, prefix: Digits, destination: Text, price: Price?, starts_in: Int }
+Row is csv.Csv
+
+const source: Str = embed "sample.csv"
+const rows: List<Row> = csv.decode<Row>(source, ',') catch _ { panic("sample.csv is malformed") }
+
+const supplier_names: List<Text> = ["Borealis Carrier", "Meridian Transit", "Kestrel Voice"]
+
+const customer_terms: List<(Text, Terms)> = [
+  ("Lumen Mobile", Terms { notice_days: 7, markup: 12 }),
+  ("Harbor Calling Cards", Terms { notice_days: 5, markup: 8 }),
+  ("Atlas Contact Centers", Terms { notice_days: 30, markup: 15 }),
+]
+
+pub fn sample_register(today: Date) -> Register {
+  build(today) catch _ { panic("the sample breaks the register's rules") }
+}
+
+fn build(today: Date) -> Register {
+  var built = Register()
+  for name in supplier_names {
+    id = built.save_supplier(none, name)
+    built.revise(id, rates_of(name, today), today, true)
+  }
+
+  for (name, terms) in customer_terms {
+    id = built.save_customer(none, name, terms)
+    built.revise(id, rates_of(name, today), today, true)
+  }
+
+  built
+}
+
+fn rates_of(name: Str, today: Date) -> List<Edit> {
+  rows.filter(row => row.list == name).map(row => {
+    from = today.plus_days(row.starts_in) else panic("the clock is far out")
+    Edit.put(Line { prefix: row.prefix, from, price: row.price, destination: row.destination })
+  })
+}

@@ -1,0 +1,150 @@
+// The first screen: where the carrier sells below cost, now or soon.
+import icons { Icon }
+import locale
+import time
+import extra/data_table { DataTable }
+import ../findings { Finding, Summary, summarize }
+import ../parts/layout { Layout }
+import ../parts/numbers { Dialed, Matched }
+import ../parts/wording { dollars, relative, short_date, span_text }
+import ../state
+
+// The little calendar in each row shows this many days.
+const days_drawn = 60
+
+pub view LossReport() at "/" in Layout {
+  live summary = summarize(state.findings, state.today)
+
+  <title>"Losses · Rate Deck Register"</title>
+  <header>
+    <hgroup>
+      <h1>"Where you sell below cost"</h1>
+      <p>
+        "Each customer's price against the cheapest supplier's, from {locale.date(state.today)} on."
+      </p>
+    </hgroup>
+  </header>
+  if @summary.deepest is some(deepest) {
+    <div class="overview">
+      <Spotlight finding={deepest}/>
+      <Figures summary={@summary}/>
+    </div>
+    <LossTable/>
+  } else {
+    <div class="empty">
+      <Icon name={icons.circle_check}/>
+      <h2>"Nothing is sold below cost"</h2>
+      <p>"That holds today, and after every change that's scheduled."</p>
+    </div>
+  }
+}
+
+view Spotlight(finding: Finding) {
+  <article class="spotlight dark" aria-label="Deepest loss">
+    <header>
+      <small>
+        "Deepest loss "
+        {
+          if finding.from == state.today {
+            "today"
+          } else {
+            "to come, {relative(finding.from, state.today)}"
+          }
+        }
+      </small>
+      <h2>{finding.destination}</h2>
+    </header>
+    <ul>
+      <li>
+        <span>"{finding.customer} pays"</span>
+        <Matched number={finding.example} prefix={finding.sell_prefix}/>
+        <b class="digits">{dollars(finding.sell)}</b>
+      </li>
+      <li class="cost">
+        <span>"{finding.supplier} charges"</span>
+        <Matched number={finding.example} prefix={finding.cost_prefix}/>
+        <b class="digits">{dollars(finding.cost)}</b>
+      </li>
+      <li class="total">
+        <span>"Lost on every minute"</span>
+        <b class="digits">{dollars(finding.loss)}</b>
+      </li>
+    </ul>
+  </article>
+}
+
+view Figures(summary: Summary) {
+  <dl class="figures">
+    <div>
+      <dt>"Losing now"</dt>
+      <dd class.danger={summary.now > 0}>{summary.now.with_noun("range", "ranges")}</dd>
+    </div>
+    <div>
+      <dt>"Losing soon"</dt>
+      <dd class.warning={summary.soon > 0}>{summary.soon.with_noun("range", "ranges")}</dd>
+    </div>
+    <div class="deadline">
+      <dt>"Next notice is due"</dt>
+      if summary.most_urgent is some(finding) and finding.notice_by is some(day) {
+        <dd>"{short_date(day, state.today)}, {relative(day, state.today)}"</dd>
+        <dd class="muted">
+          "Tell {finding.customer} by then to head off the loss on {finding.destination}."
+        </dd>
+      } else {
+        <dd>"No deadline"</dd>
+        <dd class="muted">"No coming loss is far enough off to head off entirely."</dd>
+      }
+    </div>
+  </dl>
+}
+
+const columns = [
+  data_table.column("destination", "Range", also_shows: ["prefix"]),
+  data_table.column("customer", "Customer", filter: true),
+  data_table.column("from", "When"),
+  data_table.column("example", "Example number"),
+  data_table.column("sell", "Sells at"),
+  data_table.column("cost", "Costs", also_shows: ["supplier"]),
+  data_table.column("loss", "Loss a minute"),
+]
+
+view LossTable() {
+  live table =
+    data_table.table(state.findings, finding => finding.id(), columns, default_sort: "from,-loss")
+
+  <DataTable table={@table} label="Losses" class="two-line">
+    view cell(finding, field) {
+      match field {
+        "destination" => <div>
+          <b>{finding.destination}</b><small><Dialed number={finding.prefix}/></small>
+        </div>
+        "from" => <When finding={finding}/>
+        "example" => <Matched number={finding.example} prefix={finding.prefix}/>
+        "sell" => <div>{dollars(finding.sell)}<small>"by {finding.sell_prefix}"</small></div>
+        "cost" => <div>
+          {dollars(finding.cost)}<small>"{finding.supplier}, by {finding.cost_prefix}"</small>
+        </div>
+        "loss" => <b class="danger">{dollars(finding.loss)}</b>
+        else => "{finding.customer}"
+      }
+    }
+  </DataTable>
+}
+
+view When(finding: Finding) {
+  start = min(time.days_between(state.today, finding.from), days_drawn - 1)
+  end = min(
+    finding.until.map(day => time.days_between(state.today, day)) else days_drawn,
+    days_drawn,
+  )
+
+  <div>
+    {span_text(finding.from, finding.until, state.today)}
+    <span class="calendar" class.soon={start > 0} title="The next {days_drawn} days">
+      <span
+        style.left="{start * 100 / days_drawn}%"
+        style.right="{100 - end * 100 / days_drawn}%"
+      ></span>
+    </span>
+  </div>
+}

@@ -1,0 +1,46 @@
+import test_tabs { css, open_tab, wait }
+import ../page_fixtures { column, open_empty, open_small }
+
+with test_tabs
+
+test "each loss is listed with its days, its example and its exact prices" {
+  tab = open_small("/")
+  expect tab.texts(css("tbody td:first-child b"))
+    == ["UK Personal", "UK Personal", "UK Mobile", "UK Mobile", "UK Personal", "France"]
+  expect column(tab, "Losses", 2) == ["Lumen", "Harbor", "Lumen", "Harbor", "Harbor", "Lumen"]
+  expect column(tab, "Losses", 3)
+    == ["From today", "Now to Mar 3", "From today", "Now to Mar 3", "From Mar 4", "From Mar 21"]
+  expect column(tab, "Losses", 4)[1..3] == ["+44 7045678901", "+44 7345678901"]
+  expect column(tab, "Losses", 5)[1..3] == ["$0.0450 by 447", "$0.0200 by 44"]
+  expect column(tab, "Losses", 6)[1..3] == ["$0.2000 North, by 4470", "$0.0500 North, by 447"]
+  expect column(tab, "Losses", 7)
+    == ["$0.1800", "$0.1550", "$0.0300", "$0.0050", "$0.1300", "$0.0100"]
+  expect tab.attribute(css("tr:nth-child(2) .calendar span"), "style") == "left: 0%; right: 95%;"
+}
+
+test "the figures count each range once, and say when notice is due" {
+  tab = open_small("/")
+  expect tab.texts(css(".figures dd")) == [
+    "4 ranges",
+    "1 range",
+    "Mar 14, in 13 days",
+    "Tell Lumen by then to head off the loss on France.",
+  ]
+  expect tab.texts(css(".spotlight mark")) == ["+44", "+44 70"]
+  expect tab.texts(css(".spotlight b")) == ["$0.0200", "$0.2000", "$0.1800"]
+}
+
+test "a page that's left open overnight moves on to the new day" {
+  tab = open_small("/")
+  wait(16h)
+  expect tab.texts(css(".figures dd"))[2] == "Mar 14, in 12 days"
+}
+
+test "a first visit shows the sample's losses" {
+  tab = open_tab("/")
+  expect tab.texts(css(".spotlight h2")) == ["UK Personal Numbers"]
+}
+
+test "an empty register has no losses" {
+  expect open_empty("/").is_visible("Nothing is sold below cost")
+}

@@ -1,0 +1,26 @@
+// The register, which is saved in the browser, and what follows from it.
+import locale
+import storage
+import time { Date }
+import ./findings { find_all }
+import ./sample { sample_register }
+
+pub var today = local_today()
+
+var first_sample = sample_register(local_today())
+live store = storage.slot("register", @first_sample)
+
+pub live register = @store.value
+pub live findings = find_all(@register, @today)
+
+fn local_today() -> Date {
+  now = Clock.now()
+  locale.local_date(now) else time.date(now)
+}
+
+task follow_the_date {
+  loop {
+    await sleep(1m)
+    @today = local_today()
+  }
+}
