@@ -28,3 +28,8 @@
 .two-line td small { display: block; color: var(--muted-foreground); font-weight: 400; }
 .two-line td { font-variant-numeric: tabular-nums; }
 .two-line td b { font-weight: 600; }
+
+/* A row of fields that choose what a screen shows. */
+.controls { display: flex; flex-wrap: wrap; gap: 0.75rem; align-items: end; }
+.controls > * { max-width: 100%; }
+.controls .segmented { overflow-x: auto; }

@@ -2,6 +2,7 @@
 import calls { CallError }
 import ./parts/layout { Layout }
 import ./screens/loss_report
+import ./screens/overlay_screen
 
 view NotFound(error: CallError) at else in Layout {
   <title>"Rate Deck Register"</title>

@@ -8,11 +8,20 @@ pub view Layout(children: view()) {
     <header>
       <a class="brand" href="/"><Icon name={icons.phone_outgoing}/>"Rate Deck Register"</a>
       <nav>
-        <a href="/" aria-current={if @section == "" { "page" }}>
+        <NavLink href="/" is_current={@section == ""}>
           <Icon name={icons.trending_down}/>"Losses"
-        </a>
+        </NavLink>
+        <NavLink href="/overlay" is_current={@section == "overlay"}>
+          <Icon name={icons.layers}/>"Overlay"
+        </NavLink>
       </nav>
     </header>
     <main class="flow">children()</main>
   </div>
+}
+
+view NavLink(is_current: Bool, children: view(), ...a) {
+  <a aria-current={if is_current { "page" }} ...>
+    children()
+  </a>
 }

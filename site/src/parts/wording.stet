@@ -2,6 +2,7 @@
 import locale
 import time { Date }
 import ../rules/prices { Amount }
+import ../rules/quotes { Quote }
 
 pub fn dollars(amount: Amount) -> Text {
   "{if amount < 0 { "−" } else { "" }}${prices.text(amount.abs())}"
@@ -32,4 +33,10 @@ pub fn span_text(from: Date, until: Date?, today: Date) -> Text {
   last = until?.plus_days(-1) else return if from == today { "From today" } else { "From {start}" }
   if last > from { return "{start} to {short_date(last, today)}" }
   if from == today { "Today only" } else { "{start} only" }
+}
+
+pub fn margin_text(quote: Quote) -> Text {
+  if quote.sell is none { return "not sold" }
+  margin = quote.margin() else return "no supplier carries it"
+  if margin < 0 { "loses {dollars(-margin)}" } else { "earns {dollars(margin)}" }
 }

@@ -12,9 +12,10 @@
   background: linear-gradient(135deg, #0b2a33, #123f49);
   color: #eaf6f7;
 }
-.spotlight header { display: block; }
+.spotlight header { display: grid; grid-template-columns: 1fr auto; gap: 0 1rem; align-content: start; }
+.spotlight header a { grid-area: 1 / 2; display: flex; align-items: center; gap: 0.25rem; font-size: 0.8125rem; }
 .spotlight header small { color: #93bcc2; font-size: 0.8125rem; }
-.spotlight h2 { margin: 0; font-size: 1.375rem; }
+.spotlight h2 { grid-column: 1 / -1; margin: 0; font-size: 1.375rem; }
 .spotlight ul { display: grid; gap: 0.5rem; margin: 0; padding: 0; list-style: none; }
 .spotlight li {
   display: grid;

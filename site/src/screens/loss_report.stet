@@ -5,6 +5,7 @@ import time
 import extra/data_table { DataTable }
 import ../findings { Finding, Summary, summarize }
 import ../parts/layout { Layout }
+import ../parts/links
 import ../parts/numbers { Dialed, Matched }
 import ../parts/wording { dollars, relative, short_date, span_text }
 import ../state
@@ -53,6 +54,7 @@ view Spotlight(finding: Finding) {
         }
       </small>
       <h2>{finding.destination}</h2>
+      <a href={overlay_of(finding)}>"See it in the overlay" <Icon name={icons.arrow_right}/></a>
     </header>
     <ul>
       <li>
@@ -116,7 +118,8 @@ view LossTable() {
     view cell(finding, field) {
       match field {
         "destination" => <div>
-          <b>{finding.destination}</b><small><Dialed number={finding.prefix}/></small>
+          <a class="row-link" href={overlay_of(finding)}><b>{finding.destination}</b></a>
+          <small><Dialed number={finding.prefix}/></small>
         </div>
         "from" => <When finding={finding}/>
         "example" => <Matched number={finding.example} prefix={finding.prefix}/>
@@ -147,4 +150,8 @@ view When(finding: Finding) {
       ></span>
     </span>
   </div>
+}
+
+fn overlay_of(finding: Finding) -> Href {
+  links.to_overlay(finding.customer_id, finding.prefix, finding.from)
 }

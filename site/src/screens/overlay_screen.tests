@@ -1,0 +1,62 @@
+import test_tabs { BrowserTab, css }
+import ../page_fixtures { open_empty, open_small }
+
+with test_tabs
+
+fn lane(tab: BrowserTab, name: Str) -> List<Text> {
+  tab.texts(css(".lane[aria-label='{name}'] .block"))
+}
+
+fn selected(tab: BrowserTab) -> List<Text> { tab.texts(css(".column[aria-pressed=true] .digits")) }
+
+test "each list's lane shows how it divides the country" {
+  tab = open_small("/overlay")
+  expect selected(tab) == ["4470"]
+  expect tab.texts(css(".column .prefix"))
+    == ["44 the rest", "4420", "447 the rest", "4470", "4477"]
+  expect tab.texts(css(".column .margin"))
+    == ["+0.0120", "+0.0070", "−0.0300", "−0.1800", "+0.0050"]
+  expect lane(tab, "Lumen") == ["44 0.0200", "4420 0.0150", "44 0.0200"]
+  expect lane(tab, "South") == ["44 0.0080", "447 0.0600", "4470 0.3000", "447 0.0600"]
+  expect tab.attribute(css(".lane[aria-label=Lumen] .block:nth-child(3)"), "style")
+    == "grid-column: 3 / span 3;"
+  expect tab.count(css(".lane[aria-label=South] .route")) == 2
+  expect tab.count(css(".lane[aria-label=North] .route.losing")) == 2
+}
+
+test "a bar is drawn from its own prices" {
+  tab = open_small("/overlay")
+
+  // The scale runs from $0.001 to $1, so $0.02 is 43% of the way up and $0.20 is 77%.
+  expect tab.texts(css(".axis span")) == ["$0.001", "$0.01", "$0.1", "$1"]
+  expect tab.attribute(css("[aria-pressed=true] .cost"), "style") == "height: 77%;"
+  expect tab.attribute(css("[aria-pressed=true] .sell"), "style") == "bottom: 43%;"
+  expect tab.attribute(css("[aria-pressed=true] .gap"), "style") == "bottom: 43%; height: 34%;"
+}
+
+test "a coming loss opens on its first day, and isn't there today" {
+  tab = open_small("/")
+  tab.click(css("a.row-link", text: "France"))
+  expect tab.value("On") == "2027-03-21"
+  expect tab.texts(css(".column .margin")) == ["−0.0100"]
+  tab.click("Today")
+  expect tab.texts(css(".column .margin")) == ["+0.0200"]
+  tab.click("Mar 21")
+  tab.reload()
+  expect tab.texts(css(".column.losing .margin")) == ["−0.0100"]
+}
+
+test "another customer or country can be chosen" {
+  tab = open_small("/overlay")
+  tab.type("Customer", "Harbor")
+  expect tab.texts(css(".column .margin")) == ["not sold", "−0.0050", "−0.1550", "+0.0300"]
+  tab.type("Country", "France +33")
+  expect selected(tab) == ["33"] and lane(tab, "Harbor").is_empty()
+  tab.type("Country", "United Kingdom +44 · has losses")
+  expect selected(tab) == ["447"]
+}
+
+test "an address that names nothing known still draws" {
+  expect open_small("/overlay?customer=77&range=999").texts(css(".column .margin")) == ["not sold"]
+  expect open_empty("/overlay").count(css(".empty")) == 1
+}
