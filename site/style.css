@@ -33,3 +33,15 @@
 .controls { display: flex; flex-wrap: wrap; gap: 0.75rem; align-items: end; }
 .controls > * { max-width: 100%; }
 .controls .segmented { overflow-x: auto; }
+
+/* A card with a title, and perhaps a link or a button across from it. */
+.panel { min-width: 0; }
+.panel > header { display: flex; flex-wrap: wrap; gap: 0.25rem 1rem; align-items: center; justify-content: space-between; margin-bottom: 0.625rem; }
+.panel > header h2 { margin: 0; font-size: 1rem; }
+
+/* A wide panel and a narrow one, side by side where there's room. */
+.two-panels { display: grid; grid-template-columns: minmax(0, 2fr) minmax(0, 1fr); gap: 1rem; align-items: start; }
+
+@media (width < 60rem) {
+  .two-panels { grid-template-columns: minmax(0, 1fr); }
+}

@@ -1,6 +1,7 @@
 // A wholesale carrier's register of rate lists, which finds where it sells below cost.
 import calls { CallError }
 import ./parts/layout { Layout }
+import ./screens/lookup
 import ./screens/loss_report
 import ./screens/overlay_screen
 

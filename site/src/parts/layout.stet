@@ -14,6 +14,9 @@ pub view Layout(children: view()) {
         <NavLink href="/overlay" is_current={@section == "overlay"}>
           <Icon name={icons.layers}/>"Overlay"
         </NavLink>
+        <NavLink href="/lookup" is_current={@section == "lookup"}>
+          <Icon name={icons.search}/>"Look up"
+        </NavLink>
       </nav>
     </header>
     <main class="flow">children()</main>

@@ -84,7 +84,7 @@
 .route { align-self: end; height: 3px; margin: 0 0.375rem 0.25rem; border-radius: 2px; background: var(--gain); }
 .route.losing { background: var(--loss); }
 
-.legend { display: flex; flex-wrap: wrap; gap: 0.25rem 1.125rem; margin: 0; padding: 0; color: var(--muted-foreground); font-size: 0.75rem; list-style: none; }
+.legend { display: flex; flex-wrap: wrap; gap: 0.25rem 1.125rem; margin-block: 0 1.25rem; padding: 0; color: var(--muted-foreground); font-size: 0.75rem; list-style: none; }
 .legend li { display: flex; align-items: center; gap: 0.375rem; margin-block: 0; }
 .legend i { width: 0.875rem; height: 0.625rem; border-radius: 2px; }
 .legend .key-sell { height: 3px; background: var(--primary-text); }

@@ -3,7 +3,9 @@ import time { Date }
 import extra/data_table/pagination { Pagination }
 import ../overlay { area_name, area_of }
 import ../findings { summarize }
+import ../parts/call_trace { CallTrace, Outlook }
 import ../parts/layout { Layout }
+import ../parts/numbers { Dialed }
 import ../parts/overlay_chart { OverlayChart }
 import ../parts/wording { short_date }
 import ../rules/customers { Customer }
@@ -111,6 +113,27 @@ view Workbench(
       on.change={on.move((customer.id, @all[(value - 1) * columns_per_page].prefix))}
     />
   }
+  if @selected is some(column) {
+    <RangeDetail column={column} customer={customer} day={day}/>
+  }
+}
+
+view RangeDetail(column: overlay.Column, customer: Customer, day: Date) {
+  <div class="two-panels">
+    <article class="card panel">
+      <header>
+        <h2>
+          "{column.destination} " <span class="muted"><Dialed number={column.range.prefix}/></span>
+        </h2>
+        <span class="muted">"An example call on {short_date(day, state.today)}"</span>
+      </header>
+      <CallTrace number={column.range.example} day={day} customers={[customer]}/>
+    </article>
+    <article class="card panel">
+      <header><h2>"What's scheduled"</h2></header>
+      <Outlook number={column.range.example} customer={customer}/>
+    </article>
+  </div>
 }
 
 // Picking a country goes to its first losing range, if it has one.

@@ -60,3 +60,13 @@ test "an address that names nothing known still draws" {
   expect open_small("/overlay?customer=77&range=999").texts(css(".column .margin")) == ["not sold"]
   expect open_empty("/overlay").count(css(".empty")) == 1
 }
+
+test "the chosen range is traced through every list, and through the days to come" {
+  tab = open_small("/overlay?customer=4")
+  tab.click("+44 7 UK Mobile: loses $0.0050")
+  expect tab.texts(css(".trace .price")) == ["$0.0450", "$0.0500", "$0.0600"]
+  expect tab.texts(css(".outlook li")) == [
+    "Now to Mar 3 loses $0.0050 Sells at $0.0450. North charges $0.0500.",
+    "From Mar 4 earns $0.0200 Sells at $0.0700. North charges $0.0500.",
+  ]
+}

@@ -1,0 +1,85 @@
+// Shows how each list prices one call, and how that's going to change.
+import time { Date }
+import ../rules/customers { Customer }
+import ../rules/deck { Deck }
+import ../rules/digits { Digits }
+import ../rules/quotes { Quote }
+import ../rules/routing
+import ../state
+import ./numbers { Matched }
+import ./wording { dollars, margin_text, span_text }
+
+pub view CallTrace(number: Digits, day: Date, customers: [Customer]) {
+  live suppliers = state.register.suppliers
+  live route = routing.cheapest(@suppliers, number, day)
+
+  <ul class="trace" aria-label="Customers' rates">
+    for customer in customers {
+      quote = Quote { sell: customer.deck.rate(number, day), route: @route }
+      <TraceRow name={customer.name} verb="pays" deck={customer.deck} number={number} day={day}>
+        <Verdict quote={quote}/>
+      </TraceRow>
+    }
+  </ul>
+  <ul class="trace" aria-label="Suppliers' rates">
+    for supplier in @suppliers {
+      <TraceRow name={supplier.name} verb="charges" deck={supplier.deck} number={number} day={day}>
+        if @route?.supplier == supplier.name { <span class="badge primary">"cheapest"</span> }
+      </TraceRow>
+    }
+  </ul>
+}
+
+view TraceRow(name: Str, verb: Str, deck: Deck, number: Digits, day: Date, children: view()) {
+  rate = deck.rate(number, day)
+
+  <li>
+    <div class="who">
+      <span><b>{name}</b>" {verb}"</span>
+      <small>
+        if rate is some(found) {
+          "by {found.prefix}"
+          if deck.fallback(found.prefix, day) is some(broader) {
+            ", and not {broader.prefix} at {dollars(broader.price)}"
+          }
+        } else {
+          "No prefix matches"
+        }
+      </small>
+    </div>
+    <Matched number={number} prefix={rate?.prefix else ""}/>
+    <b class="price">{rate.map(found => dollars(found.price)) else "–"}</b>
+    <span class="verdict">children()</span>
+  </li>
+}
+
+view Verdict(quote: Quote) {
+  <span
+    class="badge"
+    class.danger={quote.is_loss()}
+    class.success={quote.margin() is not none and not quote.is_loss()}
+    class.warning={quote.sell is not none and quote.route is none}
+  >
+    {margin_text(quote)}
+  </span>
+}
+
+pub view Outlook(number: Digits, customer: Customer) {
+  <ol class="outlook" aria-label="From today on">
+    for period in quotes.timeline(customer.deck, state.register.suppliers, number, state.today)
+        key "{period.span.from}" {
+      <li class.losing={period.quote.is_loss()}>
+        <div class="row">
+          <b>{span_text(period.span.from, period.span.until, state.today)}</b>
+          <Verdict quote={period.quote}/>
+        </div>
+        <small>
+          if period.quote.sell is some(sell) { "Sells at {dollars(sell.price)}. " }
+          if period.quote.route is some(route) {
+            "{route.supplier} charges {dollars(route.rate.price)}."
+          }
+        </small>
+      </li>
+    }
+  </ol>
+}
