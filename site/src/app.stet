@@ -4,6 +4,7 @@ import ./parts/layout { Layout }
 import ./screens/lookup
 import ./screens/loss_report
 import ./screens/overlay_screen
+import ./screens/proposal_screen
 
 view NotFound(error: CallError) at else in Layout {
   <title>"Rate Deck Register"</title>

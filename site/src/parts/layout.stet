@@ -1,5 +1,6 @@
 import icons { Icon }
 import router
+import widgets/toasts
 
 pub view Layout(children: view()) {
   live section = router.segments().first() else ""
@@ -17,9 +18,13 @@ pub view Layout(children: view()) {
         <NavLink href="/lookup" is_current={@section == "lookup"}>
           <Icon name={icons.search}/>"Look up"
         </NavLink>
+        <NavLink href="/proposals" is_current={@section == "proposals"}>
+          <Icon name={icons.file_pen_line}/>"Proposals"
+        </NavLink>
       </nav>
     </header>
     <main class="flow">children()</main>
+    <toasts.ToastList/>
   </div>
 }
 

@@ -24,6 +24,11 @@ pub view LossReport() at "/" in Layout {
         "Each customer's price against the cheapest supplier's, from {locale.date(state.today)} on."
       </p>
     </hgroup>
+    if @summary.deepest is some(deepest) {
+      <a class="button primary" href="/proposals?customer={deepest.customer_id}">
+        "Propose new rates"
+      </a>
+    }
   </header>
   if @summary.deepest is some(deepest) {
     <div class="overview">

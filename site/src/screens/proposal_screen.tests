@@ -1,0 +1,70 @@
+import test_tabs { css, role, wait }
+import ../page_fixtures { column, open_empty, open_small }
+
+with test_tabs
+
+const proposed = "Proposed rates"
+
+test "a proposal raises each losing range after the notice, and holds the cheap one inside" {
+  tab = open_small("/proposals")
+  expect column(tab, proposed, 1)
+    == ["France +33", "UK Mobile +44 7", "UK Personal +44 70", "UK Cheap Mobile +44 77"]
+  expect column(tab, proposed, 2)
+    == ["Mar 21 in 20 days", "Mar 8 in 7 days", "Mar 8 in 7 days", "Mar 8 in 7 days"]
+  expect column(tab, proposed, 4) == ["$0.0300", "$0.0200", "$0.0200", "$0.0200"]
+  expect column(tab, proposed, 5) == ["$0.0400", "$0.0500", "$0.2000", "$0.0150"]
+  expect column(tab, proposed, 6) == ["$0.0440", "$0.0550", "$0.2200", "$0.0200"]
+  expect tab.is_visible("2 ranges lose money meanwhile")
+}
+
+test "each customer has its own notice period, and its own choices" {
+  tab = open_small("/proposals")
+  tab.type("Markup on cost, %", "50")
+  expect column(tab, proposed, 6) == ["$0.0600", "$0.0750", "$0.3000", "$0.0200"]
+  tab.click("Harbor")
+  expect column(tab, proposed, 2) == ["Mar 31 in 30 days"]
+  expect column(tab, proposed, 6) == ["$0.2200"]
+}
+
+test "once notice is given, the losses end with it, and there's a letter to send" {
+  tab = open_small("/proposals")
+  tab.click("Schedule and give notice")
+  expect tab.is_disabled("Schedule and give notice")
+  tab.click("Copy letter")
+  expect tab.copied()?.contains("\n2027-03-08  +44 70        $0.2200    UK Personal\n") == true
+  tab.click("Download CSV")
+  expect tab.downloads()[0].text().contains("447,UK Mobile,0.0550,2027-03-08")
+
+  tab.visit("/")
+  expect column(tab, "Losses", 3)
+    == ["Now to Mar 7", "Now to Mar 3", "Now to Mar 7", "Now to Mar 3", "From Mar 4"]
+}
+
+test "a start inside the notice period is moved to its end, and a later one is kept" {
+  tab = open_small("/proposals")
+  tab.type("Start no sooner than", "2027-03-07")
+  expect column(tab, proposed, 2)[1] == "Mar 8 in 7 days" and tab.count(role(:alert)) == 1
+  tab.type("Start no sooner than", "2027-04-01")
+  expect column(tab, proposed, 2).all(text => text == "Apr 1 in 31 days")
+}
+
+test "a proposal that's left open overnight starts a day later" {
+  tab = open_small("/proposals")
+  wait(16h)
+  expect column(tab, proposed, 2)[1] == "Mar 9 in 7 days"
+}
+
+test "a range can be left out, and put back" {
+  tab = open_small("/proposals")
+  tab.click("Leave out 447")
+  expect column(tab, proposed, 1) == ["France +33", "UK Personal +44 70"]
+  tab.click("Put back 447")
+  expect column(tab, proposed, 1).size == 4
+}
+
+test "notice can't be given without a markup, or without a customer" {
+  tab = open_small("/proposals")
+  tab.type("Markup on cost, %", "-5")
+  expect tab.is_disabled("Schedule and give notice")
+  expect open_empty("/proposals").is_visible("There are no customers to propose rates for.")
+}
