@@ -45,3 +45,7 @@
 @media (width < 60rem) {
   .two-panels { grid-template-columns: minmax(0, 1fr); }
 }
+
+/* Fields that share a row in a form. */
+.fields { display: grid; grid-template-columns: repeat(auto-fit, minmax(9rem, 1fr)); gap: 0.75rem; align-items: start; }
+.fields input { width: 100%; }

@@ -1,6 +1,8 @@
 // A wholesale carrier's register of rate lists, which finds where it sells below cost.
 import calls { CallError }
 import ./parts/layout { Layout }
+import ./screens/list_index
+import ./screens/list_screen
 import ./screens/lookup
 import ./screens/loss_report
 import ./screens/overlay_screen

@@ -1,35 +1,53 @@
+// The frame around every screen.
 import icons { Icon }
 import router
 import widgets/toasts
+import widgets/tooltips
+import ../state
 
 pub view Layout(children: view()) {
-  live section = router.segments().first() else ""
-
   <div class="shell">
     <header>
       <a class="brand" href="/"><Icon name={icons.phone_outgoing}/>"Rate Deck Register"</a>
       <nav>
-        <NavLink href="/" is_current={@section == ""}>
-          <Icon name={icons.trending_down}/>"Losses"
-        </NavLink>
-        <NavLink href="/overlay" is_current={@section == "overlay"}>
-          <Icon name={icons.layers}/>"Overlay"
-        </NavLink>
-        <NavLink href="/lookup" is_current={@section == "lookup"}>
-          <Icon name={icons.search}/>"Look up"
-        </NavLink>
-        <NavLink href="/proposals" is_current={@section == "proposals"}>
+        <NavLink href="/" section=""><Icon name={icons.trending_down}/>"Losses"</NavLink>
+        <NavLink href="/overlay" section="overlay"><Icon name={icons.layers}/>"Overlay"</NavLink>
+        <NavLink href="/lookup" section="lookup"><Icon name={icons.search}/>"Look up"</NavLink>
+        <NavLink href="/proposals" section="proposals">
           <Icon name={icons.file_pen_line}/>"Proposals"
         </NavLink>
+        <NavLink href="/lists" section="lists"><Icon name={icons.library}/>"Rate lists"</NavLink>
       </nav>
+      <div class="row" style.--gap="0">
+        <button
+          class="ghost icon"
+          aria-label="Undo"
+          data-tip="Undo"
+          disabled={not state.can_undo}
+          on.click={state.undo()}
+        >
+          <Icon name={icons.undo_2}/>
+        </button>
+        <button
+          class="ghost icon"
+          aria-label="Redo"
+          data-tip="Redo"
+          disabled={not state.can_redo}
+          on.click={state.redo()}
+        >
+          <Icon name={icons.redo_2}/>
+        </button>
+      </div>
     </header>
     <main class="flow">children()</main>
     <toasts.ToastList/>
+    <tooltips.Tooltips/>
   </div>
 }
 
-view NavLink(is_current: Bool, children: view(), ...a) {
-  <a aria-current={if is_current { "page" }} ...>
+// `section` is the first part of the addresses that the link stands for.
+view NavLink(section: Str, children: view(), ...a) {
+  <a aria-current={if (router.segments().first() else "") == section { "page" }} ...>
     children()
   </a>
 }

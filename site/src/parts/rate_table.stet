@@ -1,0 +1,120 @@
+// One deck's prefixes, with what each costs today and what it would fall back to.
+import fields
+import time { Date }
+import extra/data_table { DataTable }
+import ../rules/deck { Deck }
+import ../rules/digits { Digits }
+import ../rules/prices { Price }
+import ../state
+import ./numbers { Dialed }
+import ./wording { dollars, short_date }
+
+table Status | label: Str {
+  in_force   | "In force"
+  changing   | "Changing"
+  coming     | "Not started"
+  deleted    | "Deleted"
+}
+
+data Row {
+  prefix: Digits,
+  // The table sorts runs of digits by value, which isn't dialing order.
+  place: Int,
+  destination: Text,
+  status: Status,
+  price: Price?,
+  since: Date?,
+  next_from: Date?,
+  next_price: Price?,
+  fallback_prefix: Digits?,
+  fallback_price: Price?,
+}
+
+Row is fields.Fields
+
+fn rows_of(deck: Deck, today: Date) -> List<Row> {
+  var rows = List<Row>()
+  for place, prefix in deck.listings.keys().sorted() {
+    listing = deck.listings[prefix]
+    current = listing.history.change_on(today)
+    next = listing.history.changes.first_where(change => change.from > today)
+    price = listing.history.price_on(today)
+    fallback = deck.fallback(prefix, today)
+    rows.push(Row {
+      prefix,
+      place,
+      destination: listing.destination,
+      status: status_of(price is not none, next is not none),
+      price,
+      since: current?.from,
+      next_from: next?.from,
+      next_price: next?.price,
+      fallback_prefix: fallback?.prefix,
+      fallback_price: fallback?.price,
+    })
+  }
+
+  rows
+}
+
+table status_of(has_price: Bool, has_next: Bool) -> Status {
+  true  | false => :in_force
+  true  | true  => :changing
+  false | true  => :coming
+  false | false => :deleted
+}
+
+const columns = [
+  data_table.column("place", "Prefix", cell_class: "start", searchable: false, also_shows: [
+    "prefix",
+  ]),
+  data_table.column("destination", "Destination"),
+  data_table.column(
+    "status",
+    "Status",
+    options: Status.all.map(it => data_table.FilterOption { value: it.name, label: it.label }),
+    searchable: false,
+  ),
+  data_table.column("price", "Price today", searchable: false),
+  data_table.column("next_price", "Next price", searchable: false),
+  data_table.column("fallback_price", "Falls back to", searchable: false),
+]
+
+pub view RateTable(deck: Deck) {
+  live table =
+    data_table.table(rows_of(deck, state.today), row => row.prefix, columns, default_sort: "place")
+
+  <DataTable table={@table} label="Rates" class="two-line" empty="There are no rates yet.">
+    view cell(row, field) {
+      match field {
+        "place" => <b><Dialed number={row.prefix}/></b>
+        "destination" => "{row.destination}"
+        "status" => <span
+          class="status"
+          class.success={row.status == :in_force}
+          class.warning={row.status is :changing | :coming}
+        >
+          {row.status.label}
+        </span>
+        "price" => <Dated price={row.price} word="since" day={row.since}/>
+        "next_price" => <Dated price={row.next_price} word="from" day={row.next_from}/>
+        else => if row.fallback_prefix is some(prefix) and row.fallback_price is some(price) {
+          <div>{dollars(price)}<small>"by {prefix}"</small></div>
+        } else {
+          <span class="muted">"No rate"</span>
+        }
+      }
+    }
+  </DataTable>
+}
+
+view Dated(price: Price?, word: Str, day: Date?) {
+  if day is some(from) {
+    <div>
+      {price.map(amount => dollars(amount)) else "Deleted"}
+      <small>"{word} {short_date(from, state.today)}"</small>
+    </div>
+  } else {
+    <span class="muted">"–"</span>
+  }
+}

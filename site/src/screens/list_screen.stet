@@ -1,0 +1,66 @@
+// One supplier's or customer's rate list.
+import icons { Icon }
+import router
+import widgets/menus { Menu, MenuItem }
+import widgets/toasts
+import ../parts/layout { Layout }
+import ../parts/party_dialog { Party, PartyDialog }
+import ../parts/rate_table { RateTable }
+import ../rules/deck { Deck }
+import ../state
+
+pub view ListScreen(id: Int) at "/lists/{id}" in Layout {
+  if party_of(id) is some(party) and state.register.deck(id) is some(deck) {
+    <title>"{party.name} · Rate Deck Register"</title>
+    <RateList id={id} party={party} deck={deck}/>
+  } else {
+    <title>"Rate Deck Register"</title>
+    <div class="empty">
+      <h1>"There's no such list"</h1>
+      <a href="/lists">"See the rate lists"</a>
+    </div>
+  }
+}
+
+fn party_of(id: Int) -> Party? {
+  if state.register.customer(id) is some(customer) {
+    return Party { id, name: customer.name, terms: customer.terms }
+  }
+
+  Party { id, name: (try state.register.supplier(id)).name }
+}
+
+type OpenDialog = details
+
+view RateList(id: Int, party: Party, deck: Deck) {
+  var open: OpenDialog? = none
+
+  fn remove() {
+    state.remove_party(id)
+    toasts.show("{party.name} was removed. Undo brings it back.")
+    router.push("/lists")
+  }
+
+  <header>
+    <hgroup>
+      <h1>{party.name}</h1>
+      <p>
+        if party.terms is some(terms) {
+          "Customer · {terms.notice_days}-day notice of increases · {terms.markup}% usual markup"
+        } else {
+          "Supplier"
+        }
+      </p>
+    </hgroup>
+    <Menu class="icon" aria-label="More for this list">
+      view label() { <Icon name={icons.ellipsis}/> }
+      <MenuItem on.click={@open = :details}>"Edit {party.role()}"</MenuItem>
+      <MenuItem class="danger" on.click={remove()}>"Remove {party.role()}"</MenuItem>
+    </Menu>
+  </header>
+  <RateTable deck={deck}/>
+  match @open {
+    some(:details) => <PartyDialog party={party} on.saved={@open = none} on.close={@open = none}/>
+    none => {}
+  }
+}
