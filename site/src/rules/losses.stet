@@ -81,7 +81,8 @@ pub fn find(deck: Deck, suppliers: [Supplier], since: Date) -> List<Loss> {
   found
 }
 
-fn in_range(deck: Deck, suppliers: [Supplier], range: Range, since: Date) -> List<Loss> {
+// Returns one range's losses from `since` on.
+pub fn in_range(deck: Deck, suppliers: [Supplier], range: Range, since: Date) -> List<Loss> {
   claim every loss in result {
     since <= loss.span.from and has_evidence(loss, deck, suppliers)
   }

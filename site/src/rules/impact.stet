@@ -1,0 +1,75 @@
+// What some edits would do, worked out before they're made.
+import time { Date }
+import ./customers { Customer }
+import ./days { is_before }
+import ./deck { Deck }
+import ./edits { Edit, Shift }
+import ./losses { Loss }
+import ./quotes
+import ./ranges
+import ./register { Register }
+import ./routing { Supplier }
+
+// A loss that the edits would open or deepen.
+pub data NewLoss { customer: Text, loss: Loss }
+
+// `early` is an increase that would come inside the customer's notice period.
+pub data Impact { shifts: List<Shift> = [], early: Shift? = none, new_losses: List<NewLoss> = [] }
+
+pub fn assess(register: Register, id: Int, changes: [Edit], today: Date) -> Impact {
+  deck = register.deck(id) else return Impact {}
+  shifts = edits.shifts(deck, changes)
+  if shifts.is_empty() { return Impact {} }
+
+  revised = edits.applied(deck, changes)
+  if register.customer(id) is some(customer) {
+    return Impact {
+      early: edits.early_increase(shifts, customer.terms.first_allowed(today)),
+      new_losses: new_losses(
+        customer, register.suppliers, revised, register.suppliers, changes, today,
+      ),
+      shifts,
+    }
+  }
+
+  suppliers = register.suppliers.map(it => if it.id == id {
+    Supplier { id, name: it.name, deck: revised }
+  } else {
+    it
+  })
+
+  Impact {
+    shifts,
+    new_losses: register.customers.flat_map(
+      it => new_losses(it, register.suppliers, it.deck, suppliers, changes, today)
+    ),
+  }
+}
+
+fn new_losses(
+  customer: Customer,
+  suppliers: [Supplier],
+  new_deck: Deck,
+  new_suppliers: [Supplier],
+  changes: [Edit],
+  today: Date,
+) -> List<NewLoss> {
+  var found = List<NewLoss>()
+  for range in edits.touched(changes, ranges.listed_in(new_deck, new_suppliers)) {
+    for loss in losses.in_range(new_deck, new_suppliers, range, today) {
+      if was_better(loss, customer.deck, suppliers) {
+        found.push(NewLoss { customer: customer.name, loss })
+      }
+    }
+  }
+
+  found
+}
+
+// On at least one of the loss's days, these decks lose less than it does, or nothing.
+fn was_better(loss: Loss, deck: Deck, suppliers: [Supplier]) -> Bool {
+  quotes.timeline(deck, suppliers, loss.range.example, loss.span.from).any(period => {
+    is_before(period.span.from, loss.span.until)
+      and (period.quote.margin() else 0) > -loss.per_minute()
+  })
+}
