@@ -49,3 +49,5 @@
 /* Fields that share a row in a form. */
 .fields { display: grid; grid-template-columns: repeat(auto-fit, minmax(9rem, 1fr)); gap: 0.75rem; align-items: start; }
 .fields input { width: 100%; }
+
+dialog.roomy { width: min(38rem, 100vw - 1.5rem); max-width: none; margin-top: 6vh; max-height: 90vh; }

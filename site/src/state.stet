@@ -7,6 +7,7 @@ import extra/undo
 import ./findings { find_all }
 import ./rules/customers { Terms }
 import ./rules/deck { Line }
+import ./rules/edits { Edit }
 import ./rules/register { Refusal, Register }
 import ./sample { sample_register }
 
@@ -82,4 +83,8 @@ pub fn remove_party(id: Int) { change((it, _) => it.remove(id)) }
 
 pub fn give_notice(customer_id: Int, lines: [Line]) {
   change((it, day) => it.give_notice(customer_id, lines, day))
+}
+
+pub fn revise(id: Int, changes: [Edit], was_told: Bool) {
+  change((it, day) => it.revise(id, changes, day, was_told))
 }

@@ -1,5 +1,6 @@
 // One deck's prefixes, with what each costs today and what it would fall back to.
 import fields
+import icons { Icon }
 import time { Date }
 import extra/data_table { DataTable }
 import ../rules/deck { Deck }
@@ -78,9 +79,10 @@ const columns = [
   data_table.column("price", "Price today", searchable: false),
   data_table.column("next_price", "Next price", searchable: false),
   data_table.column("fallback_price", "Falls back to", searchable: false),
+  data_table.actions_column("Change or delete", width: 96),
 ]
 
-pub view RateTable(deck: Deck) {
+pub view RateTable(deck: Deck, on.change: Digits) {
   live table =
     data_table.table(rows_of(deck, state.today), row => row.prefix, columns, default_sort: "place")
 
@@ -98,6 +100,16 @@ pub view RateTable(deck: Deck) {
         </span>
         "price" => <Dated price={row.price} word="since" day={row.since}/>
         "next_price" => <Dated price={row.next_price} word="from" day={row.next_from}/>
+        "actions" => <div class="row" style.--gap="0">
+          <button
+            class="ghost icon small"
+            aria-label="Change {row.prefix}"
+            data-tip="Change its rate"
+            on.click={on.change(row.prefix)}
+          >
+            <Icon name={icons.pencil}/>
+          </button>
+        </div>
         else => if row.fallback_prefix is some(prefix) and row.fallback_price is some(price) {
           <div>{dollars(price)}<small>"by {prefix}"</small></div>
         } else {

@@ -5,8 +5,10 @@ import widgets/menus { Menu, MenuItem }
 import widgets/toasts
 import ../parts/layout { Layout }
 import ../parts/party_dialog { Party, PartyDialog }
+import ../parts/rate_dialog { RateDialog }
 import ../parts/rate_table { RateTable }
 import ../rules/deck { Deck }
+import ../rules/digits { Digits }
 import ../state
 
 pub view ListScreen(id: Int) at "/lists/{id}" in Layout {
@@ -30,7 +32,7 @@ fn party_of(id: Int) -> Party? {
   Party { id, name: (try state.register.supplier(id)).name }
 }
 
-type OpenDialog = details
+type OpenDialog = details | rate(Digits?)
 
 view RateList(id: Int, party: Party, deck: Deck) {
   var open: OpenDialog? = none
@@ -52,15 +54,19 @@ view RateList(id: Int, party: Party, deck: Deck) {
         }
       </p>
     </hgroup>
+    <button class="primary" on.click={@open = :rate(none)}>
+      <Icon name={icons.plus}/>"Add rate"
+    </button>
     <Menu class="icon" aria-label="More for this list">
       view label() { <Icon name={icons.ellipsis}/> }
       <MenuItem on.click={@open = :details}>"Edit {party.role()}"</MenuItem>
       <MenuItem class="danger" on.click={remove()}>"Remove {party.role()}"</MenuItem>
     </Menu>
   </header>
-  <RateTable deck={deck}/>
+  <RateTable deck={deck} on.change={@open = :rate(value)}/>
   match @open {
     some(:details) => <PartyDialog party={party} on.saved={@open = none} on.close={@open = none}/>
+    some(:rate(known)) => <RateDialog id={id} deck={deck} known={known} on.close={@open = none}/>
     none => {}
   }
 }

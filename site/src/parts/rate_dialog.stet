@@ -1,0 +1,67 @@
+// Gives a prefix a price from some day on.
+import time { Date }
+import widgets/dialog
+import ../rules/deck { Deck, Line }
+import ../rules/digits { Digits }
+import ../rules/edits { Edit }
+import ../rules/prices
+import ../state
+import ./review { ReviewForm }
+
+// With no `known` prefix, it adds one.
+pub view RateDialog(id: Int, deck: Deck, known: Digits?, on.close) {
+  var prefix: Text = known else ""
+  var destination: Text = deck.listings.get(known else "")?.destination else ""
+  var price = deck.price_of(known else "", state.today).map(it => prices.text(it)) else ""
+  var from: Date? = state.today
+
+  live changes: List<Edit> = match (digits.read(@prefix), prices.read(@price), @from) {
+    (some(start), some(amount), some(day)) => [
+      :put(Line { prefix: start, from: day, price: amount, destination: @destination.trim() }),
+    ]
+    else => []
+  }
+
+  live missing = if digits.read(@prefix) is none {
+    "A prefix has 1 to 15 digits, and begins with the country code."
+  } else if prices.read(@price) is none {
+    "Give a price such as 0.0125, with at most six decimal places."
+  } else {
+    "Give the day that it starts."
+  }
+
+  title = if known is none { "New rate" } else { "Change a rate" }
+
+  <dialog.AlertDialog class="roomy" aria-label={title} on.close={on.close()}>
+    <ReviewForm
+      id={id}
+      changes={@changes}
+      missing={@missing}
+      button="Save rate"
+      on.postpone={@from = value}
+      on.close={on.close()}
+    >
+      <h2>{title}</h2>
+      <div class="fields">
+        <label>
+          "Prefix"
+          <input
+            class="digits"
+            type="tel"
+            readonly={known is not none}
+            autofocus={known is none}
+            value={edit @prefix}
+          />
+        </label>
+        <label>"Destination" <input value={edit @destination}/></label>
+      </div>
+      <div class="fields">
+        <label>
+          "Dollars a minute"
+          <input inputmode="decimal" autofocus={known is not none} value={edit @price}/>
+        </label>
+        <label>"Starts on" <input type="date" value={edit @from}/></label>
+      </div>
+    </ReviewForm>
+  </dialog.AlertDialog>
+}
