@@ -19,8 +19,8 @@ table Status | label: Str {
 
 data Row {
   prefix: Digits,
-  // The table sorts runs of digits by value, which isn't dialing order.
-  place: Int,
+  // The table sorts digits by their value, which is dialing order once they're all the same length.
+  padded: Text,
   destination: Text,
   status: Status,
   price: Price?,
@@ -35,7 +35,7 @@ Row is fields.Fields
 
 fn rows_of(deck: Deck, today: Date) -> List<Row> {
   var rows = List<Row>()
-  for place, prefix in deck.listings.keys().sorted() {
+  for prefix in deck.listings.keys().sorted() {
     listing = deck.listings[prefix]
     current = listing.history.change_on(today)
     next = listing.history.changes.first_where(change => change.from > today)
@@ -43,7 +43,7 @@ fn rows_of(deck: Deck, today: Date) -> List<Row> {
     fallback = deck.fallback(prefix, today)
     rows.push(Row {
       prefix,
-      place,
+      padded: prefix.pad_end(digits.max_size, fill: '0'),
       destination: listing.destination,
       status: status_of(price is not none, next is not none),
       price,
@@ -66,9 +66,7 @@ table status_of(has_price: Bool, has_next: Bool) -> Status {
 }
 
 const columns = [
-  data_table.column("place", "Prefix", cell_class: "start", searchable: false, also_shows: [
-    "prefix",
-  ]),
+  data_table.column("padded", "Prefix", searchable: false, also_shows: ["prefix"]),
   data_table.column("destination", "Destination"),
   data_table.column(
     "status",
@@ -79,17 +77,17 @@ const columns = [
   data_table.column("price", "Price today", searchable: false),
   data_table.column("next_price", "Next price", searchable: false),
   data_table.column("fallback_price", "Falls back to", searchable: false),
-  data_table.actions_column("Change or delete", width: 96),
+  data_table.actions_column("Change or delete", width: 120),
 ]
 
-pub view RateTable(deck: Deck, on.change: Digits) {
+pub view RateTable(deck: Deck, on.change: Digits, on.history: Digits, on.delete: Digits) {
   live table =
-    data_table.table(rows_of(deck, state.today), row => row.prefix, columns, default_sort: "place")
+    data_table.table(rows_of(deck, state.today), row => row.prefix, columns, default_sort: "padded")
 
   <DataTable table={@table} label="Rates" class="two-line" empty="There are no rates yet.">
     view cell(row, field) {
       match field {
-        "place" => <b><Dialed number={row.prefix}/></b>
+        "padded" => <b><Dialed number={row.prefix}/></b>
         "destination" => "{row.destination}"
         "status" => <span
           class="status"
@@ -100,15 +98,20 @@ pub view RateTable(deck: Deck, on.change: Digits) {
         </span>
         "price" => <Dated price={row.price} word="since" day={row.since}/>
         "next_price" => <Dated price={row.next_price} word="from" day={row.next_from}/>
-        "actions" => <div class="row" style.--gap="0">
-          <button
-            class="ghost icon small"
-            aria-label="Change {row.prefix}"
-            data-tip="Change its rate"
-            on.click={on.change(row.prefix)}
-          >
+        "actions" => <div class="actions">
+          <RowButton label="Change {row.prefix}" on.click={on.change(row.prefix)}>
             <Icon name={icons.pencil}/>
-          </button>
+          </RowButton>
+          <RowButton label="History of {row.prefix}" on.click={on.history(row.prefix)}>
+            <Icon name={icons.calendar_clock}/>
+          </RowButton>
+          <RowButton
+            label="Delete {row.prefix}"
+            disabled={row.status == :deleted}
+            on.click={on.delete(row.prefix)}
+          >
+            <Icon name={icons.trash}/>
+          </RowButton>
         </div>
         else => if row.fallback_prefix is some(prefix) and row.fallback_price is some(price) {
           <div>{dollars(price)}<small>"by {prefix}"</small></div>
@@ -118,6 +121,10 @@ pub view RateTable(deck: Deck, on.change: Digits) {
       }
     }
   </DataTable>
+}
+
+view RowButton(label: Str, children: view(), ...button) {
+  <button class="ghost icon small" aria-label={label} data-tip={label} ...>children()</button>
 }
 
 view Dated(price: Price?, word: Str, day: Date?) {

@@ -70,7 +70,9 @@ view ListCard(id: Int, name: Str, deck: Deck, terms: Terms? = none) {
       </small>
     </span>
     if changing > 0 { <span class="badge">"{changing} changing"</span> }
-    if losing > 0 { <span class="badge danger">"{losing} with losses"</span> }
+    if losing > 0 {
+      <span class="badge danger">{losing.with_noun("losing range", "losing ranges")}</span>
+    }
     <Icon name={icons.chevron_right}/>
   </a>
 }

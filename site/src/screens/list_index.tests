@@ -7,8 +7,8 @@ test "each list says what's in force, what's changing and what loses" {
   expect open_small("/lists").texts(css(".list-card")) == [
     "North 5 prefixes in force 1 changing",
     "South 4 prefixes in force",
-    "Lumen 3 prefixes in force · 7-day notice 3 with losses",
-    "Harbor 1 prefix in force · 30-day notice 1 changing 2 with losses",
+    "Lumen 3 prefixes in force · 7-day notice 3 losing ranges",
+    "Harbor 1 prefix in force · 30-day notice 1 changing 2 losing ranges",
   ]
 }
 

@@ -3,6 +3,8 @@ import icons { Icon }
 import router
 import widgets/menus { Menu, MenuItem }
 import widgets/toasts
+import ../parts/delete_dialog { DeleteDialog }
+import ../parts/history_dialog { HistoryDialog }
 import ../parts/layout { Layout }
 import ../parts/party_dialog { Party, PartyDialog }
 import ../parts/rate_dialog { RateDialog }
@@ -32,7 +34,7 @@ fn party_of(id: Int) -> Party? {
   Party { id, name: (try state.register.supplier(id)).name }
 }
 
-type OpenDialog = details | rate(Digits?)
+type OpenDialog = details | rate(Digits?) | history(Digits) | delete(Digits)
 
 view RateList(id: Int, party: Party, deck: Deck) {
   var open: OpenDialog? = none
@@ -63,10 +65,27 @@ view RateList(id: Int, party: Party, deck: Deck) {
       <MenuItem class="danger" on.click={remove()}>"Remove {party.role()}"</MenuItem>
     </Menu>
   </header>
-  <RateTable deck={deck} on.change={@open = :rate(value)}/>
+  <RateTable
+    deck={deck}
+    on.change={@open = :rate(value)}
+    on.history={@open = :history(value)}
+    on.delete={@open = :delete(value)}
+  />
   match @open {
     some(:details) => <PartyDialog party={party} on.saved={@open = none} on.close={@open = none}/>
     some(:rate(known)) => <RateDialog id={id} deck={deck} known={known} on.close={@open = none}/>
+    some(:history(prefix)) => <HistoryDialog
+      id={id}
+      deck={deck}
+      prefix={prefix}
+      on.close={@open = none}
+    />
+    some(:delete(prefix)) => <DeleteDialog
+      id={id}
+      deck={deck}
+      prefix={prefix}
+      on.close={@open = none}
+    />
     none => {}
   }
 }
