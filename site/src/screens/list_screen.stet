@@ -1,16 +1,19 @@
 // One supplier's or customer's rate list.
+import browser
 import icons { Icon }
 import router
 import widgets/menus { Menu, MenuItem }
 import widgets/toasts
 import ../parts/delete_dialog { DeleteDialog }
 import ../parts/history_dialog { HistoryDialog }
+import ../parts/import_dialog { ImportDialog }
 import ../parts/layout { Layout }
 import ../parts/party_dialog { Party, PartyDialog }
 import ../parts/rate_dialog { RateDialog }
 import ../parts/rate_table { RateTable }
 import ../rules/deck { Deck }
 import ../rules/digits { Digits }
+import ../rules/sheets
 import ../state
 
 pub view ListScreen(id: Int) at "/lists/{id}" in Layout {
@@ -34,7 +37,7 @@ fn party_of(id: Int) -> Party? {
   Party { id, name: (try state.register.supplier(id)).name }
 }
 
-type OpenDialog = details | rate(Digits?) | history(Digits) | delete(Digits)
+type OpenDialog = details | importing | rate(Digits?) | history(Digits) | delete(Digits)
 
 view RateList(id: Int, party: Party, deck: Deck) {
   var open: OpenDialog? = none
@@ -56,12 +59,16 @@ view RateList(id: Int, party: Party, deck: Deck) {
         }
       </p>
     </hgroup>
+    <button on.click={@open = :importing}><Icon name={icons.upload}/>"Import rates"</button>
     <button class="primary" on.click={@open = :rate(none)}>
       <Icon name={icons.plus}/>"Add rate"
     </button>
     <Menu class="icon" aria-label="More for this list">
       view label() { <Icon name={icons.ellipsis}/> }
       <MenuItem on.click={@open = :details}>"Edit {party.role()}"</MenuItem>
+      <MenuItem on.click={Files.download(File([sheets.write(deck.lines())], "{party.name}.csv"))}>
+        "Download as CSV"
+      </MenuItem>
       <MenuItem class="danger" on.click={remove()}>"Remove {party.role()}"</MenuItem>
     </Menu>
   </header>
@@ -86,6 +93,7 @@ view RateList(id: Int, party: Party, deck: Deck) {
       prefix={prefix}
       on.close={@open = none}
     />
+    some(:importing) => <ImportDialog id={id} deck={deck} on.close={@open = none}/>
     none => {}
   }
 }

@@ -1,0 +1,53 @@
+import test_tabs { css, role }
+import ../page_fixtures { column, open_small }
+
+with test_tabs
+
+const rows_field = "Paste rows, or drop a CSV file here"
+
+test "a supplier's whole new list replaces the old one from its day" {
+  tab = open_small("/lists/2")
+  tab.click("Import rates")
+  tab.add_file("south.csv", "text/csv", "Code;Rate\n44;0.009\n33;0.02\n".bytes)
+  tab.drop_files(css(".drop-zone"), ["south.csv"])
+  tab.type("Rows with no date start on", "2027-03-10")
+  tab.click("This is the whole list, so delete any other prefix from that day")
+  expect tab.is_visible("2 rows read")
+  tab.click("Import")
+  expect column(tab, "Rates", 5)
+    == ["$0.0200 from Mar 10", "$0.0090 from Mar 10", "Deleted from Mar 10", "Deleted from Mar 10"]
+  tab.click("Undo")
+  expect column(tab, "Rates", 5) == ["–", "–", "–", "–"]
+}
+
+test "one bad row stops the whole import, and an empty list can't wipe a deck" {
+  tab = open_small("/lists/2")
+  tab.click("Import rates")
+  tab.click("This is the whole list, so delete any other prefix from that day")
+  tab.type(rows_field, "Prefix,Price")
+  tab.click("Import")
+  expect tab.texts(role(:alert)) == ["Choose a file, or paste some rows under their headings."]
+  tab.type(rows_field, "Prefix,Price\n44,0.009\n49,cheap")
+  expect tab.texts(css(".problems li")) == ["Row 3: “cheap” isn't a price such as 0.0125."]
+  tab.click("Import")
+  expect tab.texts(role(:alert)) == ["Nothing is imported until every row can be read."]
+  expect tab.is_disabled("Undo")
+}
+
+test "an imported increase for a customer waits for the notice too" {
+  tab = open_small("/lists/3")
+  tab.click("Import rates")
+  tab.type(rows_field, "Prefix,Price\n33,0.05")
+  expect tab.is_disabled("Import")
+  tab.click("Move it to Mar 8")
+  tab.click("Import")
+  expect column(tab, "Rates", 5)[0] == "$0.0500 from Mar 8"
+}
+
+test "a list downloads with every dated entry" {
+  tab = open_small("/lists/4")
+  tab.click("More for this list")
+  tab.click("Download as CSV")
+  expect tab.downloads()[0].text().lines()[1..]
+    == ["447,UK Mobile,0.0450,2027-01-01", "447,UK Mobile,0.0700,2027-03-04"]
+}
