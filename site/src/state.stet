@@ -19,10 +19,14 @@ var first_sample = sample_register(local_today())
 var history = undo.History<Register>.new(max_steps: most_undo_steps)
 
 // Undo would erase another tab's work, so the history ends when one saves.
-live store = storage.slot("register", @first_sample, on.outside_change: @history.clear())
+live store =
+  storage.slot("register", @first_sample, shows_notice: false, on.outside_change: @history.clear())
 
 pub live register = @store.value
 pub live findings = find_all(@register, @today)
+pub live is_sample = @store.found is none
+pub live is_unreadable = @store.is_unreadable
+pub live has_save_failed = @store.has_failed
 pub live can_undo = @history.can_undo()
 pub live can_redo = @history.can_redo()
 
@@ -80,6 +84,8 @@ pub fn save_party(id: Int?, name: Str, terms: Terms?) -> Int {
 }
 
 pub fn remove_party(id: Int) { change((it, _) => it.remove(id)) }
+
+pub fn replace_register(fresh: Register) { change((it, _) => it = copy fresh) }
 
 pub fn give_notice(customer_id: Int, lines: [Line]) {
   change((it, day) => it.give_notice(customer_id, lines, day))

@@ -1,9 +1,11 @@
 // The frame around every screen.
 import icons { Icon }
 import router
+import widgets/dialog
 import widgets/toasts
 import widgets/tooltips
 import ../state
+import ./register_menu { RegisterMenu, StorageBanner }
 
 pub view Layout(children: view()) {
   <div class="shell">
@@ -37,9 +39,11 @@ pub view Layout(children: view()) {
         >
           <Icon name={icons.redo_2}/>
         </button>
+        <RegisterMenu/>
       </div>
     </header>
-    <main class="flow">children()</main>
+    <main class="flow"><StorageBanner/> children()</main>
+    <dialog.ConfirmDialog/>
     <toasts.ToastList/>
     <tooltips.Tooltips/>
   </div>

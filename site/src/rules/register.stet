@@ -12,6 +12,21 @@ pub type Register {
   pub readonly customers: List<Customer>,
   next_id: Int,
 }
+  // Each list has an id of its own, even in a backup that was edited by hand.
+  claim every supplier in @suppliers { supplier.id < @next_id }
+  claim every customer in @customers { customer.id < @next_id }
+  // allow(slow-guard): A carrier has hundreds of suppliers and customers at most.
+  claim every i, first in @suppliers {
+    every j, second in @suppliers { i == j or first.id != second.id }
+  }
+  // allow(slow-guard): As above.
+  claim every i, first in @customers {
+    every j, second in @customers { i == j or first.id != second.id }
+  }
+  // allow(slow-guard): As above.
+  claim every supplier in @suppliers {
+    every customer in @customers { supplier.id != customer.id }
+  }
 
 pub Register is Json
 

@@ -36,6 +36,13 @@ pub view LossReport() at "/" in Layout {
       <Figures summary={@summary}/>
     </div>
     <LossTable/>
+  } else if not can_compare() {
+    <div class="empty">
+      <Icon name={icons.library}/>
+      <h2>"There's nothing to compare yet"</h2>
+      <p>"Add a supplier and a customer, and give each some rates."</p>
+      <a class="button primary" href="/lists">"Go to the rate lists"</a>
+    </div>
   } else {
     <div class="empty">
       <Icon name={icons.circle_check}/>
@@ -43,6 +50,11 @@ pub view LossReport() at "/" in Layout {
       <p>"That holds today, and after every change that's scheduled."</p>
     </div>
   }
+}
+
+fn can_compare() -> Bool {
+  state.register.suppliers.any(it => not it.deck.listings.is_empty())
+    and state.register.customers.any(it => not it.deck.listings.is_empty())
 }
 
 view Spotlight(finding: Finding) {

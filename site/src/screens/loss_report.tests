@@ -41,6 +41,18 @@ test "a first visit shows the sample's losses" {
   expect tab.texts(css(".spotlight h2")) == ["UK Personal Numbers"]
 }
 
-test "an empty register has no losses" {
-  expect open_empty("/").is_visible("Nothing is sold below cost")
+test "an empty register isn't given a clean bill, and one with no losses is" {
+  expect open_empty("/").is_visible("There's nothing to compare yet")
+  tab = open_small("/lists/3")
+  for address in ["/lists/3", "/lists/4"] {
+    tab.visit(address)
+    tab.click("Import rates")
+    tab.type(css("textarea"), "Prefix,Price\n44,1\n4470,1")
+    tab.click("This is the whole list, so delete any other prefix from that day")
+    tab.click("They've already had their notice")
+    tab.click("Import")
+  }
+
+  tab.click("Losses")
+  expect tab.is_visible("Nothing is sold below cost")
 }

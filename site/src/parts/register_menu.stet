@@ -1,0 +1,113 @@
+// What can be done to the whole register, and what the page has to say about where it's kept.
+import browser
+import icons { Icon }
+import json
+import router
+import uploads
+import widgets/dialog
+import widgets/menus { Menu, MenuItem }
+import widgets/toasts
+import ../rules/register { Register }
+import ../sample { sample_register }
+import ../state
+
+pub view RegisterMenu() {
+  var is_restoring = false
+
+  <Menu class="ghost icon" aria-label="Backups and starting over">
+    view label() { <Icon name={icons.database}/> }
+    <MenuItem on.click={download_backup()}>"Download a backup"</MenuItem>
+    <MenuItem on.click={@is_restoring = true}>"Restore a backup…"</MenuItem>
+    <MenuItem on.click={start_over(sample_register(state.today), "the sample")}>
+      "Load the sample…"
+    </MenuItem>
+    <MenuItem on.click={start_empty()}>"Start empty…"</MenuItem>
+  </Menu>
+  if @is_restoring { <RestoreDialog on.close={@is_restoring = false}/> }
+}
+
+fn download_backup() {
+  Files.download(File([json.encode(state.register)], "rate deck register {state.today}.json"))
+}
+
+fn start_empty() { start_over(Register(), "an empty register") }
+
+// There's nothing to ask about while the register is still the untouched sample.
+action start_over(fresh: Register, name: Text) {
+  skip if running
+
+  if not state.is_sample {
+    detail = "Every list here will go. Undo can bring them back until you leave the page."
+    is_sure = await dialog.confirm(
+      "Replace everything with {name}?",
+      detail: detail,
+      accept: "Replace",
+      is_destructive: true,
+    )
+    if not is_sure { return }
+  }
+
+  state.replace_register(fresh)
+  router.push("/lists")
+}
+
+view RestoreDialog(on.close) {
+  var has_failed = false
+
+  action restore(files: List<File>) {
+    skip if running
+
+    text = await Files.read_text(files.first() else return)
+    restored = json.try_decode<Register>(text else "") else {
+      @has_failed = true
+      return
+    }
+
+    state.replace_register(restored)
+    toasts.show("The backup was restored.", kind: :success)
+    await on.close()
+  }
+
+  <dialog.Dialog aria-label="Restore a backup" on.close={on.close()}>
+    <uploads.DropZone class="stack" on.files={restore(value)}>
+      <h2>"Restore a backup"</h2>
+      <p>
+        "It takes the place of every list here. Undo can bring them back until you leave the page."
+      </p>
+      if @has_failed {
+        <p class="alert danger" role="alert">
+          "That isn't a backup from this page, or it's damaged. Nothing was changed."
+        </p>
+      }
+      <div class="row">
+        <button class="end" on.click={on.close()}>"Cancel"</button>
+        <uploads.FileButton
+          class="primary"
+          accept=".json"
+          multiple={false}
+          on.files={restore(value)}
+        >
+          "Choose the file"
+        </uploads.FileButton>
+      </div>
+    </uploads.DropZone>
+  </dialog.Dialog>
+}
+
+pub view StorageBanner() {
+  if state.has_save_failed {
+    <p class="banner trouble" role="alert">
+      "This browser couldn't save your last change, perhaps because its storage is full. "
+      <button class="link" on.click={download_backup()}>"Download a backup now"</button>
+    </p>
+  } else if state.is_unreadable {
+    <p class="banner trouble" role="alert">
+      "The saved register couldn't be read, so this is the sample. Restore a backup if you have one."
+    </p>
+  } else if state.is_sample {
+    <p class="banner">
+      "These companies and prices are made up. Try anything, or "
+      <button class="link" on.click={start_empty()}>"start your own register"</button>"."
+    </p>
+  }
+}

@@ -1,0 +1,76 @@
+import test_tabs { BrowserTab, css, open_blank_tab, open_tab, role }
+import ../page_fixtures { open_small }
+
+with test_tabs
+
+fn choose(tab: BrowserTab, item: Str) {
+  tab.click("Backups and starting over")
+  tab.click(item)
+}
+
+fn restore(tab: BrowserTab, text: Str) {
+  choose(tab, "Restore a backup…")
+  tab.add_file("backup.json", "application/json", text.bytes)
+  tab.drop_files(css(".drop-zone"), ["backup.json"])
+}
+
+fn names(tab: BrowserTab) -> List<Text> { tab.texts(css(".list-card b")) }
+
+test "the sample gives way to an empty register, for good" {
+  tab = open_tab("/")
+  tab.click("start your own register")
+  tab.reload()
+  expect tab.is_visible("Add supplier") and names(tab).is_empty() and tab.count(css(".banner")) == 0
+}
+
+test "starting over asks first, and a backup brings everything back" {
+  tab = open_small("/lists")
+  choose(tab, "Download a backup")
+  choose(tab, "Start empty…")
+  tab.click("Cancel")
+  expect names(tab).size == 4
+  choose(tab, "Load the sample…")
+  tab.click("Replace")
+  expect names(tab).size == 6
+  restore(tab, tab.downloads()[0].text())
+  expect names(tab) == ["North", "South", "Lumen", "Harbor"]
+}
+
+test "a damaged backup changes nothing" {
+  tab = open_small("/lists")
+  choose(tab, "Download a backup")
+  backup = tab.downloads()[0].text()
+  for damaged in [
+    "",
+    backup.replace(`"id":2`, `"id":1`),
+    backup.replace("0.008", "-0.008"),
+    backup.replace("2027-03-21", "2026-03-21"),
+  ] {
+    restore(tab, damaged)
+    expect tab.count(role(:alert)) == 1
+    tab.click("Cancel")
+  }
+
+  expect names(tab).size == 4 and tab.is_disabled("Undo")
+}
+
+test "changes that can't be saved are reported, and can still be backed up" {
+  tab = open_small("/lists")
+  tab.set_storage_full(true)
+  for name in ["East", "West"] {
+    tab.click("Add supplier")
+    tab.type("Name", name)
+    tab.click("Save")
+    tab.click("Rate lists")
+  }
+
+  tab.click("Download a backup now")
+  expect tab.downloads()[0].text().contains("East") and tab.downloads()[0].text().contains("West")
+}
+
+test "a saved register that can't be read is reported" {
+  tab = open_blank_tab()
+  tab.store(:local, "register", "garbage")
+  tab.visit("/")
+  expect tab.has_text(role(:alert), "The saved register couldn't be read")
+}
