@@ -51,3 +51,9 @@
 .fields input { width: 100%; }
 
 dialog.roomy { width: min(38rem, 100vw - 1.5rem); max-width: none; margin-top: 6vh; max-height: 90vh; }
+
+/* A tablet has the wide layout without its room, so the name goes and long cells wrap. */
+@media (48rem <= width < 66rem) {
+  .brand span { display: none; }
+  .two-line :is(th, td) { padding-inline: 0.375rem; white-space: normal; }
+}

@@ -5,3 +5,22 @@ test "an unknown address leads back to the losses" with test_tabs {
   tab.click("See the losses")
   expect tab.texts(css("h1")) == ["Where you sell below cost"]
 }
+
+const screens: List<Text> = [
+  "/", "/overlay", "/lookup?number=447624123456", "/proposals", "/lists", "/lists/1",
+]
+
+test "every screen fits a phone" with test_tabs {
+  set_time_limit(120s)
+  tab = open_tab("/")
+  tab.resize(360, 740)
+  for address in screens {
+    tab.visit(address)
+    expect not tab.overflows_horizontally(css("html"))
+  }
+}
+
+test "clicking and typing at random breaks nothing" with test_tabs {
+  set_time_limit(120s)
+  open_tab(each(screens)).run_random_steps(25)
+}

@@ -1,4 +1,4 @@
-.ladder { display: grid; gap: 0.25rem; margin: 0; padding: 0; list-style: none; }
+.ladder { display: grid; grid-template-columns: minmax(0, 1fr); gap: 0.25rem; margin: 0; padding: 0; list-style: none; }
 .ladder li {
   display: flex;
   gap: 0.75rem;

@@ -10,7 +10,9 @@ import ./register_menu { RegisterMenu, StorageBanner }
 pub view Layout(children: view()) {
   <div class="shell">
     <header>
-      <a class="brand" href="/"><Icon name={icons.phone_outgoing}/>"Rate Deck Register"</a>
+      <a class="brand" href="/" aria-label="Rate Deck Register">
+        <Icon name={icons.phone_outgoing}/><span>"Rate Deck Register"</span>
+      </a>
       <nav>
         <NavLink href="/" section=""><Icon name={icons.trending_down}/>"Losses"</NavLink>
         <NavLink href="/overlay" section="overlay"><Icon name={icons.layers}/>"Overlay"</NavLink>

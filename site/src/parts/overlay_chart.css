@@ -1,10 +1,12 @@
 .scroller { overflow-x: auto; }
 
 .overlay {
-  --track: repeat(var(--columns), minmax(4rem, 1fr));
+  --names: 9.5rem;
+  --track: repeat(var(--columns), minmax(4.5rem, 1fr));
   display: grid;
-  grid-template-columns: 9.5rem minmax(calc(var(--columns) * 4rem), 1fr);
+  grid-template-columns: var(--names) minmax(calc(var(--columns) * 4.5rem), 1fr);
   row-gap: 0.25rem;
+  min-width: min-content;
   padding-top: 1.25rem;
 }
 
@@ -14,7 +16,8 @@
   --chart-height: 14rem;
 }
 
-.axis { position: relative; height: var(--chart-height); color: var(--muted-foreground); font-size: 0.75rem; }
+.axis { position: sticky; left: 0; z-index: 1; background: var(--background); box-shadow: 0 -1.25rem var(--background); color: var(--muted-foreground); font-size: 0.75rem; }
+.axis div { position: relative; height: var(--chart-height); }
 .axis span { position: absolute; right: 0.75rem; translate: 0 50%; }
 
 .plot {
@@ -49,6 +52,7 @@
   align-content: center;
   padding-right: 0.5rem;
   background: var(--background);
+  box-shadow: 0 0.75rem var(--background);
   font-size: 0.8125rem;
   line-height: 1.25;
 }
@@ -68,7 +72,7 @@
 .block {
   display: grid;
   align-content: start;
-  overflow: hidden;
+  grid-template-columns: minmax(0, 1fr);
   padding: 0.25rem 0.375rem;
   border: 1px solid var(--background);
   border-radius: 0.375rem;
@@ -77,6 +81,7 @@
   font-variant-numeric: tabular-nums;
   line-height: 1.2;
 }
+.block > * { position: sticky; left: calc(var(--names) + 0.375rem); width: fit-content; max-width: 100%; overflow: hidden; text-overflow: ellipsis; }
 .block small { color: var(--muted-foreground); font-size: 0.6875rem; }
 .selling .block { background: var(--primary); color: var(--primary-foreground); }
 .selling .block small { color: inherit; }
@@ -98,5 +103,5 @@
 }
 
 @media (width < 40rem) {
-  .overlay { grid-template-columns: 5.5rem minmax(calc(var(--columns) * 4rem), 1fr); }
+  .overlay { --names: 5.5rem; }
 }

@@ -10,6 +10,9 @@ import ../rules/prices
 import ../rules/routing { Supplier }
 import ./wording { margin_text }
 
+// In pixels, as overlay_chart.css has it.
+const narrowest_column = 72
+
 pub view OverlayChart(
   columns: [Column],
   customer: Customer,
@@ -20,14 +23,24 @@ pub view OverlayChart(
 ) {
   live scale = Scale.fitting(columns)
 
-  <div class="scroller">
+  // On a narrow screen, a new set of columns opens at the chosen one.
+  task reveal_selected {
+    restart on columns.first()?.range.prefix
+
+    place = columns.find_where(column => column.range.prefix == selected) else 0
+    Window.scroll("overlay", max(place - 1, 0) * narrowest_column, 0)
+  }
+
+  <div id="overlay" class="scroller">
     <div class="overlay" style.--columns="{columns.size}">
       <div class="axis" aria-hidden="true">
-        for price in @scale.marks() key price.units {
-          <span style.bottom="{@scale.height(price)}%">
-            "${price.text().without_trailing_zeros()}"
-          </span>
-        }
+        <div>
+          for price in @scale.marks() key price.units {
+            <span style.bottom="{@scale.height(price)}%">
+              "${price.text().without_trailing_zeros()}"
+            </span>
+          }
+        </div>
       </div>
       <div class="plot" style.--decades="{@scale.high - @scale.low}">
         for column in columns key column.range.prefix {
@@ -116,7 +129,11 @@ view Lane(name: Str, deck: Deck, columns: [Column], day: Date, is_selling: Bool)
   </div>
   <div class="lane" class.selling={is_selling} role="group" aria-label={name}>
     for block in overlay.blocks(deck, columns, day) {
-      <div class="block" style.grid-column="{block.start + 1} / span {block.width}">
+      <div
+        class="block"
+        title="{block.rate.prefix} at {prices.text(block.rate.price)}"
+        style.grid-column="{block.start + 1} / span {block.width}"
+      >
         <small class="digits">{block.rate.prefix}</small>
         <span>{prices.text(block.rate.price)}</span>
       </div>

@@ -12,7 +12,8 @@
   background: linear-gradient(135deg, #0b2a33, #123f49);
   color: #eaf6f7;
 }
-.spotlight header { display: grid; grid-template-columns: 1fr auto; gap: 0 1rem; align-content: start; }
+.spotlight header { display: grid; grid-template-columns: 1fr auto; gap: 0 1rem; align-content: start; margin: 0; }
+.spotlight header p { grid-column: 1 / -1; margin: 0; color: #b5d3d7; }
 .spotlight header a { grid-area: 1 / 2; display: flex; align-items: center; gap: 0.25rem; font-size: 0.8125rem; }
 .spotlight header small { color: #93bcc2; font-size: 0.8125rem; }
 .spotlight h2 { grid-column: 1 / -1; margin: 0; font-size: 1.375rem; }
@@ -46,7 +47,7 @@
 .calendar {
   position: relative;
   display: block;
-  width: 7.5rem;
+  width: 6rem;
   height: 0.375rem;
   margin-top: 0.375rem;
   border-radius: 1rem;

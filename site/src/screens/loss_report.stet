@@ -72,6 +72,15 @@ view Spotlight(finding: Finding) {
       </small>
       <h2>{finding.destination}</h2>
       <a href={overlay_of(finding)}>"See it in the overlay" <Icon name={icons.arrow_right}/></a>
+      if finding.cost_prefix.size > finding.sell_prefix.size {
+        <p>
+          "The broad selling price for "
+          <Dialed number={finding.sell_prefix}/>
+          " hides the dearer "
+          <Dialed number={finding.cost_prefix}/>
+          " inside it."
+        </p>
+      }
     </header>
     <ul>
       <li>
@@ -111,7 +120,7 @@ view Figures(summary: Summary) {
         </dd>
       } else {
         <dd>"No deadline"</dd>
-        <dd class="muted">"No coming loss is far enough off to head off entirely."</dd>
+        <dd class="muted">"There's no coming loss that a notice could head off."</dd>
       }
     </div>
   </dl>

@@ -13,7 +13,7 @@ import ../rules/digits { Digits }
 import ../rules/ranges
 import ../state
 
-const columns_per_page = 15
+const columns_per_page = 13
 const most_day_buttons = 6
 
 // With nothing in its address, it opens on the deepest loss.
@@ -68,14 +68,9 @@ view Workbench(
   live all = ranges.within([@area], @listed)
   live position = overlay.position_of(@prefix, @all)
   live page = @position / columns_per_page
-  live columns = overlay.columns(
-    @all,
-    @page * columns_per_page,
-    columns_per_page,
-    customer.deck,
-    state.register.suppliers,
-    day,
-  )
+  live first = @page * columns_per_page
+  live columns =
+    overlay.columns(@all, @first, columns_per_page, customer.deck, state.register.suppliers, day)
   live selected = @columns.get(@position % columns_per_page)
 
   <div class="controls">
@@ -97,6 +92,20 @@ view Workbench(
       on.pick={on.day(value)}
     />
   </div>
+  if @all.size > columns_per_page {
+    <div class="row">
+      <span class="muted" role="status">
+        "Ranges {@first + 1} to {@first + @columns.size} of {@all.size}"
+      </span>
+      <Pagination
+        class="end"
+        label="Pages of ranges"
+        page={@page + 1}
+        page_count={@all.size.ceil_div(columns_per_page)}
+        on.change={on.move((customer.id, @all[(value - 1) * columns_per_page].prefix))}
+      />
+    </div>
+  }
   <OverlayChart
     columns={@columns}
     customer={customer}
@@ -105,14 +114,6 @@ view Workbench(
     selected={@selected?.range.prefix}
     on.select={on.move((customer.id, value))}
   />
-  if @all.size > columns_per_page {
-    <Pagination
-      label="Pages of ranges"
-      page={@page + 1}
-      page_count={@all.size.ceil_div(columns_per_page)}
-      on.change={on.move((customer.id, @all[(value - 1) * columns_per_page].prefix))}
-    />
-  }
   if @selected is some(column) {
     <RangeDetail column={column} customer={customer} day={day}/>
   }

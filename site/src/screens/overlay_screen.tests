@@ -70,3 +70,15 @@ test "the chosen range is traced through every list, and through the days to com
     "From Mar 4 earns $0.0200 Sells at $0.0700. North charges $0.0500.",
   ]
 }
+
+test "a country with many ranges is shown a page at a time" {
+  tab = open_small("/lists/2")
+  tab.click("Import rates")
+  rows = List.filled_by(10, digit => "448{digit},0.01")
+  tab.type(css("textarea"), "Prefix,Price\n{rows.join("\n")}")
+  tab.click("Import")
+  tab.click("Overlay")
+  expect tab.is_visible("Ranges 1 to 13 of 15")
+  tab.click("Next page")
+  expect tab.texts(css(".column .prefix")) == ["4488", "4489"] and selected(tab) == ["4488"]
+}

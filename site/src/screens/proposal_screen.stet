@@ -133,7 +133,7 @@ view NoticeStrip(customer: Customer, start: Date) {
       <small>"With notice given"</small><b>"Today, {short_date(state.today, state.today)}"</b>
     </div>
     <div class="wait">
-      <b>"Notice period: {days.with_noun("day", "days")}"</b>
+      <b>"{days}-day notice"</b>
       <small class.danger={count > 0}>
         if count == 0 {
           "Nothing loses money meanwhile"
