@@ -20,6 +20,18 @@ test "a supplier's whole new list replaces the old one from its day" {
   expect column(tab, "Rates", 5) == ["–", "–", "–", "–"]
 }
 
+test "a price that's only listed again isn't shown as changing" {
+  tab = open_small("/lists/2")
+  tab.click("Import rates")
+  tab.type(
+    rows_field,
+    "Prefix,Price,Date\n33,0.045,2027-03-10\n44,0.008,2027-03-10\n44,0.007,2027-03-17",
+  )
+  tab.click("Import")
+  expect column(tab, "Rates", 3)[..2] == ["In force", "Changing"]
+  expect column(tab, "Rates", 5)[..2] == ["–", "$0.0070 from Mar 17"]
+}
+
 test "one bad row stops the whole import, and an empty list can't wipe a deck" {
   tab = open_small("/lists/2")
   tab.click("Import rates")

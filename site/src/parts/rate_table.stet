@@ -38,7 +38,7 @@ fn rows_of(deck: Deck, today: Date) -> List<Row> {
   for prefix in deck.listings.keys().sorted() {
     listing = deck.listings[prefix]
     current = listing.history.change_on(today)
-    next = listing.history.changes.first_where(change => change.from > today)
+    next = listing.history.next_new_price(today)
     price = listing.history.price_on(today)
     fallback = deck.fallback(prefix, today)
     rows.push(Row {

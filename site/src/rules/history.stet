@@ -71,3 +71,9 @@ pub fn History.end(edit self, from: Date) {
     @changes.push(Change { from, price: none })
   }
 }
+
+// Returns the first change after this day that isn't just the same price listed again.
+pub fn History.next_new_price(self, day: Date) -> Change? {
+  price = @price_on(day)
+  @changes.first_where(change => change.from > day and change.price != price)
+}
