@@ -87,6 +87,8 @@ pub fn remove_party(id: Int) { change((it, _) => it.remove(id)) }
 
 pub fn replace_register(fresh: Register) { change((it, _) => it = copy fresh) }
 
+pub fn forget_the_past() { change((it, day) => it.forget_before(day)) }
+
 pub fn give_notice(customer_id: Int, lines: [Line]) {
   change((it, day) => it.give_notice(customer_id, lines, day))
 }

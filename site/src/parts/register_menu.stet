@@ -18,6 +18,7 @@ pub view RegisterMenu() {
     view label() { <Icon name={icons.database}/> }
     <MenuItem on.click={download_backup()}>"Download a backup"</MenuItem>
     <MenuItem on.click={@is_restoring = true}>"Restore a backup…"</MenuItem>
+    <MenuItem on.click={forget_the_past()}>"Forget past prices…"</MenuItem>
     <MenuItem on.click={start_over(sample_register(state.today), "the sample")}>
       "Load the sample…"
     </MenuItem>
@@ -28,6 +29,20 @@ pub view RegisterMenu() {
 
 fn download_backup() {
   Files.download(File([json.encode(state.register)], "rate deck register {state.today}.json"))
+}
+
+action forget_the_past() {
+  skip if running
+
+  detail = "That frees room in this browser. Rates from today on stay as they are, but a lookup on an earlier day may find the wrong one, or none."
+  if await dialog.confirm(
+    "Forget the prices that have ended?",
+    detail: detail,
+    accept: "Forget them",
+    is_destructive: true,
+  ) {
+    state.forget_the_past()
+  }
 }
 
 fn start_empty() { start_over(Register(), "an empty register") }
@@ -99,6 +114,9 @@ pub view StorageBanner() {
     <p class="banner trouble" role="alert">
       "This browser couldn't save your last change, perhaps because its storage is full. "
       <button class="link" on.click={download_backup()}>"Download a backup now"</button>
+      ", and then "
+      <button class="link" on.click={forget_the_past()}>"forget past prices"</button>
+      " to make room."
     </p>
   } else if state.is_unreadable {
     <p class="banner trouble" role="alert">

@@ -1,5 +1,5 @@
 import test_tabs { BrowserTab, css, open_blank_tab, open_tab, role }
-import ../page_fixtures { open_small }
+import ../page_fixtures { column, open_small }
 
 with test_tabs
 
@@ -73,4 +73,16 @@ test "a saved register that can't be read is reported" {
   tab.store(:local, "register", "garbage")
   tab.visit("/")
   expect tab.has_text(role(:alert), "The saved register couldn't be read")
+}
+
+test "past prices can be forgotten, to make room" {
+  tab = open_small("/lists/2")
+  tab.click("Import rates")
+  tab.type(css("textarea"), "Prefix,Price\n44,0.009\n33,delete")
+  tab.click("Import")
+  choose(tab, "Forget past prices…")
+  tab.click("Forget them")
+  expect column(tab, "Rates", 1) == ["+44", "+44 7", "+44 70"]
+  tab.click("History of 44")
+  expect tab.texts(css("fieldset label")) == ["$0.0090 from Mar 1"]
 }

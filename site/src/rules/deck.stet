@@ -142,3 +142,14 @@ pub fn Deck.lines(self) -> List<Line> {
   lines.sort_by(line => line.prefix)
   lines
 }
+
+// Drops the prices that had ended by this day, to save room.
+pub fn Deck.forget_before(edit self, day: Date) {
+  for _, edit listing in @listings { listing.history.forget_before(day) }
+  @drop_unpriced()
+}
+
+// A prefix that never has a price would only cut the ranges finer.
+pub fn Deck.drop_unpriced(edit self) {
+  @listings.retain((_, listing) => listing.history.changes.any(change => change.price is not none))
+}

@@ -36,3 +36,17 @@ test "a deck agrees with a plain reading of its lines" (lines: List<SmallLine>, 
     expect built.price(number, day(on)) == model_price(lines.map(it => it.line()), number, day(on))
   }
 }
+
+test "forgetting the past changes no rate from that day on" (
+  lines: List<SmallLine>,
+  today: SmallDay,
+) {
+  before = small_deck(lines)
+  var after = copy before
+  after.forget_before(day(today))
+  for number in small_numbers {
+    for on in today..=6 {
+      expect after.rate(number, day(on)) == before.rate(number, day(on))
+    }
+  }
+}

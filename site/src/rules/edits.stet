@@ -36,10 +36,7 @@ pub fn applied(deck: Deck, edits: [Edit]) -> Deck {
     }
   }
 
-  // A prefix that never has a price would only cut the ranges finer.
-  revised.listings.retain(
-    (_, listing) => listing.history.changes.any(change => change.price is not none)
-  )
+  revised.drop_unpriced()
   revised
 }
 

@@ -77,3 +77,13 @@ pub fn History.next_new_price(self, day: Date) -> Change? {
   price = @price_on(day)
   @changes.first_where(change => change.from > day and change.price != price)
 }
+
+// Drops the changes that had been replaced by this day.
+pub fn History.forget_before(edit self, day: Date) {
+  claim every later: Date {
+    if later >= day { @price_on(later) == (old self).price_on(later) }
+  }
+
+  current = copy @change_on(day) else return
+  @changes.retain(change => change.from >= current.from)
+}

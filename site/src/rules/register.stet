@@ -125,3 +125,8 @@ pub fn Register.give_notice(edit self, id: Int, lines: [Line], today: Date) {
     fail Refusal.too_soon(customer.terms.first_allowed(today))
   }
 }
+
+pub fn Register.forget_before(edit self, day: Date) {
+  for edit supplier in @suppliers { supplier.deck.forget_before(day) }
+  for edit customer in @customers { customer.deck.forget_before(day) }
+}
