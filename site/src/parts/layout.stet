@@ -2,13 +2,31 @@
 import icons { Icon }
 import router
 import widgets/dialog
+import widgets/shortcuts
 import widgets/toasts
 import widgets/tooltips
 import ../state
 import ./register_menu { RegisterMenu, StorageBanner }
 
+type Command = undo | redo
+
+const commands = [
+  shortcuts.Command { id: Command.undo, label: "Undo", keys: "mod+z" },
+  shortcuts.Command { id: Command.redo, label: "Redo", keys: "mod+shift+z" },
+]
+
 pub view Layout(children: view()) {
-  <div class="shell">
+  var listener = shortcuts.Listener()
+
+  fn press(key: KeyEvent) {
+    command = @listener.press(key, commands) else return
+    match command {
+      :undo => state.undo()
+      :redo => state.redo()
+    }
+  }
+
+  <div class="shell" on.keydown={press(event)}>
     <header>
       <a class="brand" href="/" aria-label="Rate Deck Register">
         <Icon name={icons.phone_outgoing}/><span>"Rate Deck Register"</span>
