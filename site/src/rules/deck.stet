@@ -73,7 +73,6 @@ pub fn Deck.next_change(self, number: Digits, day: Date) -> Date? {
 
   var next: Date? = none
   for size in 1..number.size + 1 {
-    invariant is_before(day, next)
     invariant every later: Date {
       if day <= later and is_before(later, next) {
         every prefix, _ in @listings {

@@ -63,6 +63,7 @@ pub fn find(deck: Deck, suppliers: [Supplier], since: Date) -> List<Loss> {
   all_ranges = ranges.split(listed)
   var found = List<Loss>()
   for at, range in all_ranges {
+    // Each range so far is reported on every day that its example loses money.
     invariant every done in all_ranges[..at] { covers(found, deck, suppliers, done, since) }
 
     found.append(in_range(deck, suppliers, range, since))

@@ -37,7 +37,6 @@ proof fn is_reported(
 
   sell = deck.rate(number, day) else return
   ranges.has_a_range(number, sell.prefix, listed)
-  prove any range in all_ranges { ranges.belongs_to(number, range.prefix, listed) }
   range = all_ranges.first_where(it => ranges.belongs_to(number, it.prefix, listed)) else return
   ranges.priced_alike(deck, listed, range.prefix, number, range.example, day)
   prove every supplier in suppliers {

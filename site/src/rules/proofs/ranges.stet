@@ -14,6 +14,7 @@ pub proof fn priced_alike(
   require belongs_to(number, prefix, listed) and belongs_to(other, prefix, listed)
   claim deck.rate(number, day) == deck.rate(other, day)
 
+  // Both numbers match just those of the deck's prefixes that their range starts with.
   same_rate(deck, number, day, other, day)
 }
 
@@ -30,7 +31,4 @@ pub proof fn has_a_range(number: Digits, start: Digits, listed: Set<Digits>) {
   } by {
     has_a_range(number, longer, listed)
   }
-
-  prove belongs_to(number, start, listed)
-    or any longer in listed { number.starts_with(longer) and longer.size > start.size }
 }
