@@ -58,14 +58,15 @@ pub fn position_of(prefix: Str, all: [Range]) -> Size {
   all.find_last_where(range => prefix.starts_with(range.prefix)) else 0
 }
 
-// Neighboring columns that one deck prices by the same prefix.
+// Neighboring columns that one deck prices by the same prefix. A prefix's numbers are all together
+// in dialing order, so no column that lacks a rate can come between two of them.
 pub data Block { key start: Size, width: Size, rate: Rate }
 
 pub fn blocks(deck: Deck, drawn: [Column], day: Date) -> List<Block> {
   var found = List<Block>()
   for at, column in drawn {
     rate = deck.rate(column.range.example, day) else continue
-    if edit found.last() is some(last) and last.rate == rate and last.start + last.width == at {
+    if edit found.last() is some(last) and last.rate == rate {
       last.width += 1
     } else {
       found.push(Block { start: at, width: 1, rate })

@@ -63,3 +63,10 @@ test "a list downloads with every dated entry" {
   expect tab.downloads()[0].text().lines()[1..]
     == ["447,UK Mobile,0.0450,2027-01-01", "447,UK Mobile,0.0700,2027-03-04"]
 }
+
+test "a long list of changes is summed up" {
+  tab = open_small("/lists/2")
+  tab.click("Import rates")
+  tab.type(rows_field, "Prefix,Price\n33,0.5\n44,0.001\n447,0.001\n4470,0.001\n49,0.01\n53,0.01")
+  expect tab.count(css(".shifts li")) == 4 and tab.is_visible("And 2 more. Increases in all: 1.")
+}

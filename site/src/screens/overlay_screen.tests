@@ -82,3 +82,18 @@ test "a country with many ranges is shown a page at a time" {
   tab.click("Next page")
   expect tab.texts(css(".column .prefix")) == ["4488", "4489"] and selected(tab) == ["4488"]
 }
+
+test "the carrier of each range is marked under its own column" {
+  tab = open_small("/overlay")
+  expect tab.attribute(css(".lane[aria-label=South] .route[data-range='4420']"), "style")
+    == "grid-column: 2;"
+  expect tab.attribute(css(".lane[aria-label=North] .route[data-range='4477']"), "style")
+    == "grid-column: 5;"
+}
+
+test "the days on offer are those of this customer's and this country's changes" {
+  expect open_small("/overlay?customer=4&range=44").texts(css(".segmented button"))
+    == ["Today", "Mar 4"]
+  expect open_small("/overlay?customer=3&range=33").texts(css(".segmented button"))
+    == ["Today", "Mar 21"]
+}

@@ -68,3 +68,23 @@ test "notice can't be given without a markup, or without a customer" {
   expect tab.is_disabled("Schedule and give notice")
   expect open_empty("/proposals").is_visible("There are no customers to propose rates for.")
 }
+
+test "a press just after midnight doesn't schedule yesterday's dates" {
+  // The page reads the date once a minute, so it's loaded again half a minute off the hour.
+  tab = open_small("/proposals")
+  wait(30s)
+  tab.reload()
+  wait(15h - 20s)
+  expect column(tab, proposed, 2)[1] == "Mar 8 in 7 days"
+  tab.click("Schedule and give notice")
+  expect tab.is_visible("An increase can't start before 2027-03-09, when the notice ends.")
+  expect column(tab, proposed, 2)[1] == "Mar 9 in 7 days" and tab.is_disabled("Undo")
+}
+
+test "a loss that begins on the day of the increase isn't counted in the wait" {
+  tab = open_small("/proposals")
+  tab.type("Start no sooner than", "2027-03-21")
+  expect tab.is_visible("2 ranges lose money meanwhile")
+  tab.type("Start no sooner than", "2027-03-22")
+  expect tab.is_visible("3 ranges lose money meanwhile")
+}

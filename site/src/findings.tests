@@ -1,0 +1,35 @@
+import ./rules/customers { Terms }
+import ./rules/deck { Line }
+import ./rules/edits { Edit }
+import ./rules/fixtures { day }
+
+// The customer pays 0.02 for all of +44 and gets 7 days' notice. Today is day 0.
+fn summary_of(costs: [(Digits, Int, Price)]) -> Summary {
+  var built = Register()
+  supplier = built.save_supplier(none, "North")
+  customer = built.save_customer(none, "Lumen", Terms { notice_days: 7 })
+  changes = costs.map(((prefix, from, price)) => Edit.put(Line { prefix, from: day(from), price }))
+  built.revise(supplier, changes, day(0), true)
+  built.revise(
+    customer,
+    [:put(Line { prefix: "44", from: day(0), price: some(0.02) })],
+    day(0),
+    true,
+  )
+  summarize(find_all(built, day(0)), day(0))
+}
+
+test "the deepest loss is today's, even if a deeper one is coming" {
+  summary = summary_of([("441", 0, 0.03), ("442", 0, 0.04), ("443", 1, 0.9)])
+  expect summary.deepest?.prefix == "442"
+  expect (summary.now, summary.soon) == (2, 1)
+}
+
+test "the next notice is the earliest that can still be given, which may be today's" {
+  summary = summary_of([("441", 6, 0.03), ("442", 9, 0.03), ("443", 7, 0.03)])
+  expect summary.most_urgent?.prefix == "443" and summary.most_urgent?.notice_by == day(0)
+}
+
+test "no notice can head off a loss that has begun, though it deepens later" {
+  expect summary_of([("441", 0, 0.03), ("441", 20, 0.04)]).most_urgent is none
+}
