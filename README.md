@@ -34,6 +34,7 @@ They're in site/src/rules, which knows nothing of the page.
 **These are only tested:**
 - That a proposal ends each loss from its start on, and changes no other price. That's compared with a plain model on generated lists.
 - That an increase made by hand, by import or by deleting a cheap prefix is held to the notice period too, and the preview of what an edit would change.
+- Two small helpers that the claims share with the code: `Deck.price_of`, which looks up one prefix's price, and `is_before`, which compares a day with the end of a loss.
 - Reading and writing CSV, saving, undo, and knowing today's date.
 - Everything on the screen, including that it shows what the proved functions gave. Page tests read back the figures and the chart.
 
