@@ -62,6 +62,16 @@ fn open_with(saved: Register, address: Str) -> BrowserTab {
 
 pub fn open_small(address: Str) -> BrowserTab { open_with(small_register(), address) }
 
+// Supplier A has the id 1, and nothing that customer Z buys is sold below cost.
+pub fn open_pair(address: Str) -> BrowserTab {
+  var built = Register()
+  supplier = built.save_supplier(none, "A")
+  fill(edit built, supplier, "44,,0.01,2027-02-01\n447,,0.015,2027-02-01")
+  customer = built.save_customer(none, "Z", Terms { notice_days: 7, markup: 10 })
+  fill(edit built, customer, "44,,0.02,2027-02-01")
+  open_with(built, address)
+}
+
 pub fn open_empty(address: Str) -> BrowserTab { open_with(Register(), address) }
 
 // Returns the cells of one column, counted from 1, in the table that has this label.

@@ -1,0 +1,43 @@
+// The kinds of file that suppliers send, each followed from the import to the Losses screen.
+import test_tabs { BrowserTab, css }
+import ./page_fixtures { column, open_pair }
+
+with test_tabs
+
+fn paste(file: Str) -> BrowserTab {
+  tab = open_pair("/lists/1")
+  tab.click("Import rates")
+  tab.type(css("textarea"), file)
+  tab
+}
+
+// Presses Import, and returns each loss's range, days, selling price, cost and loss.
+fn losses_after_import(tab: BrowserTab) -> List<Text> {
+  tab.click("Import")
+  tab.click("Losses")
+  tab.texts(css("tbody td:first-child small"))
+    + [3, 5, 6, 7].flat_map(number => column(tab, "Losses", number))
+}
+
+// Returns what's said to be wrong with a file, having checked that it can't change the register.
+fn refusal_of(file: Str) -> List<Text> {
+  tab = paste(file)
+  saved = tab.stored(:local, "register")
+  problems = tab.texts(css(".problems li"))
+  tab.click("This is the whole list, so delete any other prefix from that day")
+  tab.click("Import")
+  expect tab.stored(:local, "register") == saved and tab.is_disabled("Undo")
+  problems
+}
+
+test "a new rate beside the old one is the price" {
+  tab = paste("Prefix,Rate,New Rate,Effective Date\n447,0.015,0.05,2027-03-15")
+  expect losses_after_import(tab)
+    == ["+44 7", "From Mar 15", "$0.0200 by 44", "$0.0500 A, by 447", "$0.0300"]
+  expect tab.texts(css(".figures dd"))[2] == "Mar 8, in 7 days"
+}
+
+test "a file with two prices is refused" {
+  expect refusal_of("Prefix,Price,Rate\n447,0.05,0.06")
+    == ["“Price” and “Rate” could each be the price. Keep just one."]
+}
