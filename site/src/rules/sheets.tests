@@ -61,3 +61,57 @@ test "long prefixes, exact prices and awkward names survive a file" {
 }
 
 test "no text makes the reader panic" (text: Text) { _ = read("Prefix,Price,Date\n{text}", day(0)) }
+
+// The tests from here on draw files as suppliers write them, and compare what's read with what was
+// meant.
+
+// Writes a file from its columns, each of which has its heading and then its cells.
+fn file_of(columns: [List<Text>]) -> Text {
+  var writer = csv.Writer.for_programs(',')
+  for row in 0..columns[0].size { writer.write_row(columns.map(cells => cells[row])) }
+  writer.take_text()
+}
+
+type Spelling = plain | capitals | underscored | wrapped
+
+fn spelled(heading: Str, spelling: Spelling) -> Text {
+  match spelling {
+    :plain => heading
+    :capitals => heading.upper_ascii()
+    :underscored => heading.replace(" ", "_")
+    :wrapped => heading.replace(" ", " \n")
+  }
+}
+
+table PriceHeading | text: Str         | is_new: Bool {
+  price            | "Price"           | false
+  rate             | "Rate"            | false
+  rate_usd         | "Rate (USD)"      | false
+  usd              | "USD"             | false
+  new_rate         | "New Rate"        | true
+  new_price        | "New Price"       | true
+  new_usd          | "New Price (USD)" | true
+}
+
+type PriceHeadings = List<PriceHeading> where 1 <= it.size <= 4
+
+test "a price is only taken from a column that has no rival" (
+  headings: PriceHeadings,
+  spelling: Spelling,
+) {
+  has_new = headings.any(it => it.is_new)
+  var drawn: List<List<Text>> = [["Prefix", "44"]], rivals = List<List<Text>>()
+  for at, heading in headings {
+    cells: List<Text> = [spelled(heading.text, spelling), "0.0{at + 1}"]
+    drawn.push(cells)
+    if heading.is_new == has_new { rivals.push(cells) }
+  }
+
+  sheet = read(file_of(drawn), day(0))
+  if rivals is [only] {
+    expect sheet.problems == [] and sheet.lines.map(line => line.price) == [prices.read(only[1])]
+  } else {
+    expect sheet.problems.size == 1
+    expect rivals.all(cells => sheet.problems[0].contains("“{cells[0]}”"))
+  }
+}
