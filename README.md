@@ -19,7 +19,11 @@ A first visit shows a made-up register. The menu at the top right starts an empt
 - **Proposals** works out the rates that end a customer's losses, schedules them after the notice, and writes the letter. You send it yourself.
 - **Rate lists** is where you add suppliers, customers and rates, by hand or from CSV. Before any rate is saved or deleted, you see what would change, what a deleted prefix falls back to, and which losses would open.
 
-A CSV file needs the columns `Prefix` and `Price`, and may have `Destination` and `Effective` (as 2027-03-01). Other usual headings, such as `Code` and `Rate`, work too. A price of `delete` deletes the prefix. One bad row stops the whole import.
+## Importing a file
+
+A CSV file needs the columns `Prefix` and `Price`, and may have `Destination` and `Effective` (as 2027-03-01). Other usual headings, such as `Code` and `Rate`, work too, and letter case doesn't matter. A price of `delete` deletes the prefix. One bad row stops the whole import. A file that's refused changes nothing, and the page names the row or the column to mend.
+
+- **The price** is the `New Rate` or `New Price` column whenever there is one, and otherwise `Price`, `Rate` or `USD`. If that leaves two columns, even `New Rate` and `New Price`, the file is refused.
 
 ## Its rules
 

@@ -1,6 +1,7 @@
 // Reads and writes rate lists as CSV, which is how carriers exchange them.
 import csv
 import time { Date }
+import ./columns { Columns, HeadingProblem }
 import ./deck { Deck, Line }
 import ./digits { Digits }
 import ./edits { Edit }
@@ -9,20 +10,8 @@ import ./prices { Price }
 // What a file holds. It's only fit to import if there are no problems.
 pub data Sheet { lines: List<Line> = [], problems: List<Text> = [] }
 
-// Where each column is. Carriers name them in many ways.
-data Columns { prefix: Size, price: Size, destination: Size?, from: Size?, status: Size? }
-
 data Problem { reason: Text }
 
-const prefix_headings: List<Text> = ["prefix", "code", "dial code", "dialing code"]
-const price_headings: List<Text> = ["price", "rate", "new rate", "usd"]
-const destination_headings: List<Text> = ["destination", "name", "description"]
-
-const date_headings: List<Text> = [
-  "effective", "effective date", "effective from", "date", "from", "start date",
-]
-
-const status_headings: List<Text> = ["status", "change"]
 const deletion_words: List<Text> = ["delete", "deleted", "remove", "removed", "closed"]
 
 // A row with no date starts on `default_from`.
@@ -37,16 +26,15 @@ pub fn read(text: Str, default_from: Date) -> Sheet {
 fn read_rows(text: Str, separator: csv.Separator, default_from: Date) -> Sheet {
   var reader = csv.reader(text, separator)
   if not reader.next() { return Sheet {} }
-  headings = copy reader.row
-  columns = find_columns(headings) else return Sheet {
-    problems: ["The first row has to name the columns, with at least Prefix and Price."],
+  columns = Columns.find(reader.row) catch HeadingProblem(problem) {
+    return Sheet { problems: [problem.reason] }
   }
 
   var sheet = Sheet {}
   var seen = Map<(Digits, Date), Price?>()
   while reader.next() {
     if reader.row.all(cell => cell.is_blank()) { continue }
-    line = read_line(reader.row, headings.size, columns, default_from) catch Problem(problem) {
+    line = read_line(reader.row, columns, default_from) catch Problem(problem) {
       sheet.problems.push("Row {reader.row_number}: {problem.reason}")
       continue
     }
@@ -61,24 +49,9 @@ fn read_rows(text: Str, separator: csv.Separator, default_from: Date) -> Sheet {
   sheet
 }
 
-fn find_columns(headings: [Text]) -> Columns? {
-  names = headings.map(heading => heading.cut('(').0.trim().lower_ascii().replace("_", " "))
-  Columns {
-    prefix: try find_column(names, prefix_headings),
-    price: try find_column(names, price_headings),
-    destination: find_column(names, destination_headings),
-    from: find_column(names, date_headings),
-    status: find_column(names, status_headings),
-  }
-}
-
-fn find_column(names: [Text], wanted: [Text]) -> Size? {
-  wanted.filter_map(heading => names.find(heading)).first()
-}
-
-fn read_line(row: [Text], width: Size, columns: Columns, default_from: Date) -> Line {
+fn read_line(row: [Text], columns: Columns, default_from: Date) -> Line {
   // An unquoted decimal comma would split a price in two, and leave it as 0.
-  if row.size > width {
+  if row.size > columns.headings.size {
     fail Problem { reason: "there are more cells than headings." }
   }
 

@@ -37,6 +37,11 @@ test "a file needs its headings" {
   expect read("", day(0)) == Sheet {}
 }
 
+test "two prices under the same heading are told apart by their places" {
+  expect read("Prefix,Rate,Rate\n44,0.01,0.02", day(0)).problems
+    == ["“Rate” (column 2) and “Rate” (column 3) could each be the price. Keep just one."]
+}
+
 test "a complete list deletes what it leaves out, even a prefix that's yet to start" {
   before = deck_of([("44", 0, 0.02), ("447", 9, 0.05), ("33", 0, 0.01), ("33", 1, none)])
   sheet = read("Prefix,Price\n44,0.03", day(3))

@@ -1,0 +1,75 @@
+// Works out what each column of a rate file is for, from its heading. Carriers name them in many ways.
+
+pub data Columns {
+  headings: List<Text>,
+  prefix: Size,
+  price: Size,
+  destination: Size?,
+  from: Size?,
+  status: Size?,
+}
+
+pub data HeadingProblem { reason: Text }
+
+const prefix_headings: List<Text> = ["prefix", "code", "dial code", "dialing code"]
+const new_price_headings: List<Text> = ["new rate", "new price"]
+const price_headings: List<Text> = ["price", "rate", "usd"]
+const destination_headings: List<Text> = ["destination", "name", "description"]
+
+const date_headings: List<Text> = [
+  "effective", "effective date", "effective from", "date", "from", "start date",
+]
+
+const status_headings: List<Text> = ["status", "change"]
+
+const lacks_headings = "The first row has to name the columns, with at least Prefix and Price."
+
+pub fn Columns.find(headings: [Text]) -> Columns {
+  names = headings.map(name_of)
+  Columns {
+    headings,
+    prefix: find_best(names, prefix_headings) else fail HeadingProblem { reason: lacks_headings },
+    price: find_price(headings, names),
+    destination: find_best(names, destination_headings),
+    from: find_best(names, date_headings),
+    status: find_best(names, status_headings),
+  }
+}
+
+// A heading without its brackets, capitals or odd spacing.
+fn name_of(heading: Str) -> Text {
+  heading.cut('(').0.lower_ascii().replace("_", " ").words().list().join(" ")
+}
+
+// `wanted` is in order of preference.
+fn find_best(names: [Text], wanted: [Text]) -> Size? {
+  wanted.filter_map(heading => names.find(heading)).first()
+}
+
+fn find_all(names: [Text], wanted: [Text]) -> List<Size> {
+  var found = List<Size>()
+  for at, name in names {
+    if wanted.has(name) { found.push(at) }
+  }
+
+  found
+}
+
+fn find_price(headings: [Text], names: [Text]) -> Size {
+  new_prices = find_all(names, new_price_headings)
+  rivals = if new_prices.is_empty() { find_all(names, price_headings) } else { new_prices }
+  price = rivals.first() else fail HeadingProblem { reason: lacks_headings }
+  if rivals.size > 1 {
+    listed = rivals.map(at => label(headings, at)).join(" and ")
+    fail HeadingProblem { reason: "{listed} could each be the price. Keep just one." }
+  }
+
+  price
+}
+
+// Names a column by its heading, and by its place too if the heading doesn't tell it from the rest.
+fn label(headings: [Text], column: Size) -> Text {
+  heading = headings[column].trim()
+  is_repeated = headings.count(other => other.trim() == heading) > 1
+  if is_repeated { "“{heading}” (column {column + 1})" } else { "“{heading}”" }
+}
