@@ -41,3 +41,19 @@ test "a file with two prices is refused" {
   expect refusal_of("Prefix,Price,Rate\n447,0.05,0.06")
     == ["“Price” and “Rate” could each be the price. Keep just one."]
 }
+
+test "a price starts on the day that it's valid from" {
+  tab = paste("Prefix,Rate,Valid From\n44,0.03,2027-03-15")
+  expect losses_after_import(tab)
+    == ["+44", "From Mar 15", "$0.0200 by 44", "$0.0300 A, by 44", "$0.0100"]
+  for (day, cost) in [("2027-03-14", "$0.0100"), ("2027-03-15", "$0.0300")] {
+    tab.visit("/lookup?number=442079460000&day={day}")
+    expect tab.texts(css(".trace .price")) == ["$0.0200", cost]
+  }
+}
+
+test "a file whose dates are under an unknown heading is refused" {
+  expect refusal_of("Prefix,Rate,Applies\n44,0.03,2027-03-15") == [
+    "“Applies” holds a date, but no column is named as the start date. Rename it Effective, or remove it.",
+  ]
+}
