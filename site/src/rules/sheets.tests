@@ -1,4 +1,4 @@
-import ./fixtures { SmallLine, day, deck_of, small_deck }
+import ./fixtures { SmallDay, SmallLine, day, deck_of, small_deck }
 
 test "columns are found by their usual names, in any order" {
   text = "Rate (USD);Dial Code;Status;Effective_Date;Name\n0.05;+44 7;new;2027-01-05;UK Mobile\n0.1;53;Deleted;;\n;;;;\n"
@@ -118,5 +118,48 @@ test "a price is only taken from a column that has no rival" (
   } else {
     expect sheet.problems.size == 1
     expect rivals.all(cells => sheet.problems[0].contains("“{cells[0]}”"))
+  }
+}
+
+table DateHeading | text: Str          | is_known: Bool {
+  effective       | "Effective Date"   | true
+  valid_from      | "Valid From"       | true
+  valid_utc       | "Valid From (UTC)" | true
+  applies         | "Applies"          | false
+  as_of           | "As of"            | false
+}
+
+type DateStyle = alone | with_time | in_words
+type Starts = List<SmallDay?> where 1 <= it.size <= 5
+
+test "no row starts on another day than its file states" (
+  heading: DateHeading,
+  spelling: Spelling,
+  starts: Starts,
+  style: DateStyle,
+  is_first: Bool,
+) {
+  var codes: List<Text> = ["Prefix"], rates: List<Text> = ["Rate"]
+  var dates = [spelled(heading.text, spelling)].list()
+  for at, start in starts {
+    codes.push("44{at}")
+    rates.push("0.01")
+    dates.push(match (start, style) {
+      (none, _) => ""
+      (some(number), :alone) => "{day(number)}"
+      (some(number), :with_time) => "{day(number)} 00:00:00"
+      (some(number), :in_words) => "from {day(number)}"
+    })
+  }
+
+  file = file_of(if is_first { [dates, codes, rates] } else { [codes, rates, dates] })
+  sheet = read(file, day(99))
+  if starts.all(start => start is none) or (heading.is_known and style == :alone) {
+    expect sheet.problems == []
+    expect sheet.lines.map(line => line.from) == starts.map(start => day(start else 99))
+  } else if heading.is_known {
+    expect sheet.problems.size == starts.count(start => start is not none)
+  } else {
+    expect sheet.problems is [problem] and problem.contains("“{dates[0]}”")
   }
 }
