@@ -24,6 +24,7 @@ A first visit shows a made-up register. The menu at the top right starts an empt
 A CSV file needs the columns `Prefix` and `Price`, and may have `Destination` and `Effective` (as 2027-03-01). Other usual headings, such as `Code` and `Rate`, work too, and letter case doesn't matter. A price of `delete` deletes the prefix. One bad row stops the whole import. A file that's refused changes nothing, and the page names the row or the column to mend.
 
 - **The price** is the `New Rate` or `New Price` column whenever there is one, and otherwise `Price`, `Rate` or `USD`. If that leaves two columns, even `New Rate` and `New Price`, the file is refused.
+- **The start date** is the first of `Effective`, `Effective Date`, `Effective From`, `Valid From`, `Date`, `From` and `Start Date` that the file has. If it has none of them, but an unused column holds a date written as 2027-03-15, the file is refused. That date may be in any row, and have a time or words around it.
 
 ## Its rules
 

@@ -17,7 +17,7 @@ const price_headings: List<Text> = ["price", "rate", "usd"]
 const destination_headings: List<Text> = ["destination", "name", "description"]
 
 const date_headings: List<Text> = [
-  "effective", "effective date", "effective from", "date", "from", "start date",
+  "effective", "effective date", "effective from", "valid from", "date", "from", "start date",
 ]
 
 const status_headings: List<Text> = ["status", "change"]
@@ -35,6 +35,19 @@ pub fn Columns.find(headings: [Text]) -> Columns {
     status: find_best(names, status_headings),
   }
 }
+
+// Returns the columns that nothing is read from.
+pub fn Columns.ignored(self) -> List<Size> {
+  used = [some(@prefix), some(@price), @destination, @from, @status]
+  var rest = List<Size>()
+  for at in 0..@headings.size {
+    if not used.has(at) { rest.push(at) }
+  }
+
+  rest
+}
+
+pub fn Columns.label(self, column: Size) -> Text { label_in(@headings, column) }
 
 // A heading without its brackets, capitals or odd spacing.
 fn name_of(heading: Str) -> Text {
@@ -60,7 +73,7 @@ fn find_price(headings: [Text], names: [Text]) -> Size {
   rivals = if new_prices.is_empty() { find_all(names, price_headings) } else { new_prices }
   price = rivals.first() else fail HeadingProblem { reason: lacks_headings }
   if rivals.size > 1 {
-    listed = rivals.map(at => label(headings, at)).join(" and ")
+    listed = rivals.map(at => label_in(headings, at)).join(" and ")
     fail HeadingProblem { reason: "{listed} could each be the price. Keep just one." }
   }
 
@@ -68,8 +81,9 @@ fn find_price(headings: [Text], names: [Text]) -> Size {
 }
 
 // Names a column by its heading, and by its place too if the heading doesn't tell it from the rest.
-fn label(headings: [Text], column: Size) -> Text {
+fn label_in(headings: [Text], column: Size) -> Text {
   heading = headings[column].trim()
+  if heading.is_empty() { return "Column {column + 1}" }
   is_repeated = headings.count(other => other.trim() == heading) > 1
   if is_repeated { "“{heading}” (column {column + 1})" } else { "“{heading}”" }
 }

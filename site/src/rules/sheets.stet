@@ -32,8 +32,20 @@ fn read_rows(text: Str, separator: csv.Separator, default_from: Date) -> Sheet {
 
   var sheet = Sheet {}
   var seen = Map<(Digits, Date), Price?>()
+
+  // A date in one of these may be the start date, under a heading that isn't known.
+  suspects = if columns.from is none { columns.ignored() } else { [] }
+  var dated = Set<Size>()
   while reader.next() {
     if reader.row.all(cell => cell.is_blank()) { continue }
+    for column in suspects {
+      if holds_date(cell(reader.row, column)) and dated.add(column) {
+        sheet.problems.push(
+          "{columns.label(column)} holds a date, but no column is named as the start date. Rename it Effective, or remove it."
+        )
+      }
+    }
+
     line = read_line(reader.row, columns, default_from) catch Problem(problem) {
       sheet.problems.push("Row {reader.row_number}: {problem.reason}")
       continue
@@ -47,6 +59,16 @@ fn read_rows(text: Str, separator: csv.Separator, default_from: Date) -> Sheet {
   }
 
   sheet
+}
+
+// The date may have a time or some words around it.
+fn holds_date(text: Str) -> Bool {
+  size = "2027-03-15".size
+  for end in size..=text.size {
+    if Date.parse(text.bytes[end - size..end]) is not none { return true }
+  }
+
+  false
 }
 
 fn read_line(row: [Text], columns: Columns, default_from: Date) -> Line {

@@ -42,6 +42,17 @@ test "two prices under the same heading are told apart by their places" {
     == ["“Rate” (column 2) and “Rate” (column 3) could each be the price. Keep just one."]
 }
 
+test "a date only stops a file if it could be the start date that's missing" {
+  expect read("Prefix,Rate,Issued,Effective\n44,0.01,2026-12-01,", day(0)).problems == []
+  expect read("Prefix,Rate,Name,Ref\n44,0.01,UK 2026-12-01,2026-13-01", day(0)).problems == []
+  expect read("Prefix,Rate,\n44,0.01,2026-12-01", day(0)).problems[0].starts_with("Column 3 holds")
+}
+
+test "Valid From is the start date, and not a plain Date beside it" {
+  sheet = read("Date,Prefix,Rate,Valid From\n2027-01-01,44,0.01,2027-01-05", day(0))
+  expect sheet.lines.map(line => line.from) == [day(4)]
+}
+
 test "a complete list deletes what it leaves out, even a prefix that's yet to start" {
   before = deck_of([("44", 0, 0.02), ("447", 9, 0.05), ("33", 0, 0.01), ("33", 1, none)])
   sheet = read("Prefix,Price\n44,0.03", day(3))
