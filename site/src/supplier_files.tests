@@ -57,3 +57,10 @@ test "a file whose dates are under an unknown heading is refused" {
     "“Applies” holds a date, but no column is named as the start date. Rename it Effective, or remove it.",
   ]
 }
+
+test "a prefix has to include the country code that's beside it" {
+  expect refusal_of("Country Code,Code,Rate\n44,70,0.09")
+    == ["Row 2: the prefix must include the country code, and “70” doesn't begin with 44."]
+  expect losses_after_import(paste("Country Code,Code,Rate\n{each("44", "GB")},4470,0.09"))
+    == ["+44 70", "From today", "$0.0200 by 44", "$0.0900 A, by 4470", "$0.0700"]
+}
