@@ -174,3 +174,46 @@ test "no row starts on another day than its file states" (
     expect sheet.problems is [problem] and problem.contains("“{dates[0]}”")
   }
 }
+
+table CountryCode | text: Str {
+  america         | "1"
+  russia          | "7"
+  britain         | "44"
+  nigeria         | "234"
+}
+
+type CodeStyle = bare | plus | zeros | named | letters | blank
+
+test "no rate is saved under another country than its row states" (
+  stated: CountryCode,
+  style: CodeStyle,
+  start: CountryCode,
+  rest: u8,
+  spelling: Spelling,
+  is_deletion: Bool,
+) {
+  country: Text = match style {
+    :bare => stated.text
+    :plus => "+{stated.text}"
+    :zeros => "00{stated.text}"
+    :named => "{stated.name} ({stated.text})"
+    :letters => stated.name
+    :blank => ""
+  }
+
+  prefix = "{start.text}{rest}"
+  sheet = read(
+    file_of([
+      [spelled("Country Code", spelling), country],
+      ["Code", prefix],
+      ["Rate", if is_deletion { "delete" } else { "0.01" }],
+    ]),
+    day(0),
+  )
+
+  if start == stated or style is :letters | :blank {
+    expect sheet.problems == [] and sheet.lines is [line] and line.prefix == prefix
+  } else {
+    expect sheet.lines == [] and sheet.problems is [problem] and problem.starts_with("Row 2:")
+  }
+}
