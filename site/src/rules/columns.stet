@@ -7,6 +7,7 @@ pub data Columns {
   destination: Size?,
   from: Size?,
   status: Size?,
+  country_codes: List<Size>,
 }
 
 pub data HeadingProblem { reason: Text }
@@ -33,6 +34,7 @@ pub fn Columns.find(headings: [Text]) -> Columns {
     destination: find_best(names, destination_headings),
     from: find_best(names, date_headings),
     status: find_best(names, status_headings),
+    country_codes: find_all(names, ["country code"]),
   }
 }
 
@@ -41,7 +43,7 @@ pub fn Columns.ignored(self) -> List<Size> {
   used = [some(@prefix), some(@price), @destination, @from, @status]
   var rest = List<Size>()
   for at in 0..@headings.size {
-    if not used.has(at) { rest.push(at) }
+    if not used.has(at) and not @country_codes.has(at) { rest.push(at) }
   }
 
   rest

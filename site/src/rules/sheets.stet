@@ -79,6 +79,7 @@ fn read_line(row: [Text], columns: Columns, default_from: Date) -> Line {
 
   written = cell(row, columns.prefix)
   prefix = digits.read(written) else fail Problem { reason: "“{written}” isn't a prefix." }
+  for column in columns.country_codes { check_country(prefix, cell(row, column)) }
   date = cell(row, columns.from)
   from = if date.is_empty() {
     default_from
@@ -88,6 +89,17 @@ fn read_line(row: [Text], columns: Columns, default_from: Date) -> Line {
 
   destination = csv.unescape_formula(cell(row, columns.destination))
   Line { prefix, from, price: read_price(row, columns), destination }
+}
+
+// The code may be written as "+44", "0044" or "UK (44)". One with no digits, such as "GB", passes.
+fn check_country(prefix: Digits, written: Str) {
+  numerals = written.bytes.filter(byte => byte.is_digit()).utf8_lossy()
+  code: Text = digits.read(numerals) else numerals
+  if not prefix.starts_with(code) {
+    fail Problem {
+      reason: "the prefix must include the country code, and “{prefix}” doesn't begin with {code}.",
+    }
+  }
 }
 
 // Returns none for a deletion.
