@@ -1,5 +1,5 @@
 // The kinds of file that suppliers send, each followed from the import to the Losses screen.
-import test_tabs { BrowserTab, css }
+import test_tabs { BrowserTab, css, role }
 import ./page_fixtures { column, open_pair }
 
 with test_tabs
@@ -63,4 +63,37 @@ test "a prefix has to include the country code that's beside it" {
     == ["Row 2: the prefix must include the country code, and “70” doesn't begin with 44."]
   expect losses_after_import(paste("Country Code,Code,Rate\n{each("44", "GB")},4470,0.09"))
     == ["+44 70", "From today", "$0.0200 by 44", "$0.0900 A, by 4470", "$0.0700"]
+}
+
+const several_prefixes: List<Text> = [
+  "4471-4479", "4471-9", "447-449", "4471 4472", "4471–4479", "4471/4472", "44710000-44719999",
+]
+
+const one_each = "Its digits may be broken only straight after the country code, and each prefix needs its own row."
+
+test "several prefixes in one cell are refused" {
+  written = each(several_prefixes)
+  expect refusal_of("Prefix,Rate\n{written},0.09")
+    == ["Row 2: “{written}” isn't a prefix. {one_each}"]
+}
+
+test "several prefixes are refused in Add rate too" {
+  tab = open_pair("/lists/1")
+  tab.click("Add rate")
+  tab.type("Prefix", each(several_prefixes))
+  tab.type("Dollars a minute", "0.09")
+  tab.click("Save rate")
+  expect tab.texts(role(:alert))
+    == ["A prefix has 1 to 15 digits, and begins with the country code. {one_each}"]
+  expect tab.is_disabled("Undo")
+}
+
+test "a prefix may be broken after its country code, and a number anywhere" {
+  tab = paste("Prefix,Price\n1-809,0.05\n+1 (876),0.2\n44-7624,0.1")
+  tab.click("Import")
+  expect column(tab, "Rates", 1) == ["+1 809", "+1 876", "+44", "+44 7", "+44 7624"]
+  tab.click("Look up")
+  tab.type("Dialed number", "+44 (20) 7946-0000")
+  expect tab.texts(css(".trace mark")) == ["+44", "+44"]
+  expect tab.texts(css(".trace .price")) == ["$0.0200", "$0.0100"]
 }
