@@ -1,5 +1,6 @@
 import test_tabs { css, role }
-import ../page_fixtures { column, open_small }
+import ../page_fixtures { column, open_pair, open_small }
+import ../rules/fixtures { SpacedPrefix }
 
 with test_tabs
 
@@ -54,4 +55,19 @@ test "an increase that the customer was told of can be recorded, and a cut needs
   tab.click("They've already had their notice")
   tab.click("Save rate")
   expect column(tab, "Rates", 4)[0] == "$0.0500 since Mar 1"
+}
+
+test "typed digits are only joined across a break after the country code" (prefix: SpacedPrefix) {
+  set_time_limit(120s)
+  tab = open_pair("/lists/1")
+  tab.click("Add rate")
+  tab.type("Prefix", prefix.text())
+  tab.type("Dollars a minute", "0.09")
+  tab.click("Save rate")
+  if prefix.is_one_prefix() {
+    expect column(tab, "Rates", 1)
+      .has("+{prefix.code.text} {prefix.digits()[prefix.code.text.size..]}".trim())
+  } else {
+    expect tab.is_disabled("Undo") and tab.texts(role(:alert))[0].contains("its own row")
+  }
 }

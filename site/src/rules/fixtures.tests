@@ -51,3 +51,51 @@ pub fn suppliers_of(decks: [Deck]) -> List<Supplier> {
     deck: decks[id],
   })
 }
+
+pub table CountryCode | text: Str {
+  america | "1"
+  russia  | "7"
+  britain | "44"
+  nigeria | "234"
+}
+
+pub table Lead | text: Str {
+  bare         | ""
+  plus         | "+"
+  bracket      | "(+"
+  zeros        | "00"
+  spaced_zeros | "00 "
+}
+
+pub table Gap | text: Str {
+  hyphen   | "-"
+  space    | " "
+  wide     | " - "
+  bracket  | " ("
+  no_break | "\u{a0}"
+}
+
+// These digits are in the country codes too, so that a code can appear again further on.
+pub type LocalDigit = Int where 1 <= it <= 4
+pub type LocalDigits = List<LocalDigit> where it.size <= 6
+pub type Place = Int where 0 <= it <= 5
+pub type Breaks = List<Place> where it.size <= 2
+
+// A prefix that's written with a gap after each of the digits that `breaks` counts from 0.
+pub data SpacedPrefix { lead: Lead, code: CountryCode, rest: LocalDigits, gap: Gap, breaks: Breaks }
+
+pub fn SpacedPrefix.digits(self) -> Text { @code.text + @rest.map(digit => "{digit}").join("") }
+
+pub fn SpacedPrefix.text(self) -> Text {
+  var written: Text = @lead.text
+  for at, digit in @digits().bytes {
+    written.add("{Char(digit)}{if @breaks.any(place => place == at) { @gap.text } else { "" }}")
+  }
+
+  written
+}
+
+// A gap after the last digit breaks nothing.
+pub fn SpacedPrefix.is_one_prefix(self) -> Bool {
+  @breaks.all(at => at + 1 == @code.text.size or at + 1 >= @digits().size)
+}

@@ -1,4 +1,4 @@
-import ./fixtures { SmallDay, SmallLine, day, deck_of, small_deck }
+import ./fixtures { CountryCode, SmallDay, SmallLine, SpacedPrefix, day, deck_of, small_deck }
 
 test "columns are found by their usual names, in any order" {
   text = "Rate (USD);Dial Code;Status;Effective_Date;Name\n0.05;+44 7;new;2027-01-05;UK Mobile\n0.1;53;Deleted;;\n;;;;\n"
@@ -175,13 +175,6 @@ test "no row starts on another day than its file states" (
   }
 }
 
-table CountryCode | text: Str {
-  america         | "1"
-  russia          | "7"
-  britain         | "44"
-  nigeria         | "234"
-}
-
 type CodeStyle = bare | plus | zeros | named | letters | blank
 
 test "no rate is saved under another country than its row states" (
@@ -215,5 +208,14 @@ test "no rate is saved under another country than its row states" (
     expect sheet.problems == [] and sheet.lines is [line] and line.prefix == prefix
   } else {
     expect sheet.lines == [] and sheet.problems is [problem] and problem.starts_with("Row 2:")
+  }
+}
+
+test "a file's digits are only joined across a break after the country code" (prefix: SpacedPrefix) {
+  sheet = read(file_of([["Prefix", prefix.text()], ["Rate", "0.01"]]), day(0))
+  if prefix.is_one_prefix() {
+    expect sheet.problems == [] and sheet.lines is [line] and line.prefix == prefix.digits()
+  } else {
+    expect sheet.lines == [] and sheet.problems is [problem] and problem.contains("its own row")
   }
 }
