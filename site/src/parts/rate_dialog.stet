@@ -4,6 +4,7 @@ import widgets/dialog
 import ../rules/deck { Deck, Line }
 import ../rules/digits { Digits }
 import ../rules/edits { Edit }
+import ../rules/prefixes
 import ../rules/prices
 import ../state
 import ./review { ReviewForm }
@@ -15,15 +16,15 @@ pub view RateDialog(id: Int, deck: Deck, known: Digits?, on.close) {
   var price = deck.price_of(known else "", state.today).map(it => prices.text(it)) else ""
   var from: Date? = state.today
 
-  live changes: List<Edit> = match (digits.read(@prefix), prices.read(@price), @from) {
+  live changes: List<Edit> = match (prefixes.read(@prefix), prices.read(@price), @from) {
     (some(start), some(amount), some(day)) => [
       :put(Line { prefix: start, from: day, price: amount, destination: @destination.trim() }),
     ]
     else => []
   }
 
-  live missing = if digits.read(@prefix) is none {
-    "A prefix has 1 to 15 digits, and begins with the country code."
+  live missing = if prefixes.read(@prefix) is none {
+    prefixes.explain("A prefix has 1 to 15 digits, and begins with the country code.", @prefix)
   } else if prices.read(@price) is none {
     "Give a price such as 0.0125, with at most six decimal places."
   } else {

@@ -1,4 +1,5 @@
-// The country codes. They only name ranges and shape examples, and no price depends on them.
+// The country codes. They name ranges, shape examples and say where a written prefix may be broken.
+// No number's price depends on them.
 import csv
 import ./digits { Digits }
 

@@ -5,6 +5,7 @@ import ./columns { Columns, HeadingProblem }
 import ./deck { Deck, Line }
 import ./digits { Digits }
 import ./edits { Edit }
+import ./prefixes
 import ./prices { Price }
 
 // What a file holds. It's only fit to import if there are no problems.
@@ -78,7 +79,8 @@ fn read_line(row: [Text], columns: Columns, default_from: Date) -> Line {
   }
 
   written = cell(row, columns.prefix)
-  prefix = digits.read(written) else fail Problem { reason: "“{written}” isn't a prefix." }
+  prefix = prefixes.read(written)
+    else fail Problem { reason: prefixes.explain("“{written}” isn't a prefix.", written) }
   for column in columns.country_codes { check_country(prefix, cell(row, column)) }
   date = cell(row, columns.from)
   from = if date.is_empty() {
