@@ -97,3 +97,21 @@ test "a prefix may be broken after its country code, and a number anywhere" {
   expect tab.texts(css(".trace mark")) == ["+44", "+44"]
   expect tab.texts(css(".trace .price")) == ["$0.0200", "$0.0100"]
 }
+
+test "a price that isn't in dollars is refused" {
+  heading = each("Rate (EUR)", "Rate (cents)")
+  expect refusal_of("Prefix,{heading}\n447,0.019") == [
+    "“{heading}” isn't in dollars a minute. A price heading's brackets may only say USD, $, USD/min or $/min.",
+  ]
+}
+
+test "a row in another currency is refused" {
+  expect refusal_of("Prefix,Rate,Currency\n447,0.019,EUR")
+    == ["Row 2: the currency is “EUR”, and prices have to be in USD."]
+}
+
+test "a file that says it's in dollars imports" {
+  tab = paste("Prefix,Rate (usd),Currency\n447,0.019,USD")
+  tab.click("Import")
+  expect column(tab, "Rates", 4) == ["$0.0100 since Feb 1", "$0.0190 since Mar 1"]
+}
