@@ -211,11 +211,55 @@ test "no rate is saved under another country than its row states" (
   }
 }
 
-test "a file's digits are only joined across a break after the country code" (prefix: SpacedPrefix) {
+test "a file's digits are only joined across a break after the country code" (
+  prefix: SpacedPrefix,
+) {
   sheet = read(file_of([["Prefix", prefix.text()], ["Rate", "0.01"]]), day(0))
   if prefix.is_one_prefix() {
     expect sheet.problems == [] and sheet.lines is [line] and line.prefix == prefix.digits()
   } else {
     expect sheet.lines == [] and sheet.problems is [problem] and problem.contains("its own row")
+  }
+}
+
+table Money | text: Str   | is_dollars: Bool | fits_a_cell: Bool {
+  usd       | "USD"       | true             | true
+  sign      | "$"         | true             | true
+  usd_min   | "USD/min"   | true             | false
+  sign_min  | "$/min"     | true             | false
+  usd_sec   | "USD/sec"   | false            | false
+  usd_cents | "USD cents" | false            | false
+  euros     | "EUR"       | false            | false
+  euro_sign | "€"         | false            | false
+  canadian  | "C$"        | false            | false
+}
+
+type Brackets = round | square | unclosed
+type Monies = List<Money> where it.size <= 2
+
+test "a price is only saved as dollars if nothing in its file says otherwise" (
+  name: PriceHeading,
+  bracketed: Monies,
+  brackets: Brackets,
+  currency: Money?,
+  is_lower: Bool,
+) {
+  var heading: Text = name.text
+  for money in bracketed {
+    heading.add(match brackets {
+      :round => " ({money.text})"
+      :square => " [{money.text}]"
+      :unclosed => "({money.text}"
+    })
+  }
+
+  written = file_of([["Prefix", "44"], [heading, "0.01"], ["Currency", currency?.text else ""]])
+  sheet = read(if is_lower { written.lower_ascii() } else { written }, day(0))
+  if not bracketed.all(money => money.is_dollars) {
+    expect sheet.problems is [problem] and problem.lower_ascii().contains(heading.lower_ascii())
+  } else if currency is some(money) and not money.fits_a_cell {
+    expect sheet.problems is [problem] and problem.starts_with("Row 2:")
+  } else {
+    expect sheet.problems == [] and sheet.lines is [line] and line.price == 0.01
   }
 }
