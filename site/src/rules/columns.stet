@@ -8,6 +8,7 @@ pub data Columns {
   from: Size?,
   status: Size?,
   country_codes: List<Size>,
+  currencies: List<Size>,
 }
 
 pub data HeadingProblem { reason: Text }
@@ -22,6 +23,7 @@ const date_headings: List<Text> = [
 ]
 
 const status_headings: List<Text> = ["status", "change"]
+const dollar_units: List<Text> = ["usd", "$", "usd/min", "$/min"]
 
 const lacks_headings = "The first row has to name the columns, with at least Prefix and Price."
 
@@ -35,6 +37,7 @@ pub fn Columns.find(headings: [Text]) -> Columns {
     from: find_best(names, date_headings),
     status: find_best(names, status_headings),
     country_codes: find_all(names, ["country code"]),
+    currencies: find_all(names, ["currency"]),
   }
 }
 
@@ -43,7 +46,7 @@ pub fn Columns.ignored(self) -> List<Size> {
   used = [some(@prefix), some(@price), @destination, @from, @status]
   var rest = List<Size>()
   for at in 0..@headings.size {
-    if not used.has(at) and not @country_codes.has(at) { rest.push(at) }
+    if not (used.has(at) or @country_codes.has(at) or @currencies.has(at)) { rest.push(at) }
   }
 
   rest
@@ -53,7 +56,13 @@ pub fn Columns.label(self, column: Size) -> Text { label_in(@headings, column) }
 
 // A heading without its brackets, capitals or odd spacing.
 fn name_of(heading: Str) -> Text {
-  heading.cut('(').0.lower_ascii().replace("_", " ").words().list().join(" ")
+  heading.cut('(').0.cut('[').0.lower_ascii().replace("_", " ").words().list().join(" ")
+}
+
+// What each pair of a heading's brackets says, without capitals or spaces.
+fn units_of(heading: Str) -> List<Text> {
+  plain = heading.lower_ascii().replace("[", "(").replace("]", ")")
+  plain.split('(').list()[1..].map(part => part.cut(')').0.words().list().join(""))
 }
 
 // `wanted` is in order of preference.
@@ -72,11 +81,21 @@ fn find_all(names: [Text], wanted: [Text]) -> List<Size> {
 
 fn find_price(headings: [Text], names: [Text]) -> Size {
   new_prices = find_all(names, new_price_headings)
-  rivals = if new_prices.is_empty() { find_all(names, price_headings) } else { new_prices }
+  old_prices = find_all(names, price_headings)
+  rivals = if new_prices.is_empty() { old_prices } else { new_prices }
   price = rivals.first() else fail HeadingProblem { reason: lacks_headings }
   if rivals.size > 1 {
     listed = rivals.map(at => label_in(headings, at)).join(" and ")
     fail HeadingProblem { reason: "{listed} could each be the price. Keep just one." }
+  }
+
+  // A new price that has no unit of its own is in the unit of the old price beside it.
+  for at in if units_of(headings[price]).is_empty() { old_prices } else { rivals } {
+    if not units_of(headings[at]).all(unit => dollar_units.has(unit)) {
+      fail HeadingProblem {
+        reason: "{label_in(headings, at)} isn't in dollars a minute. A price heading's brackets may only say USD, $, USD/min or $/min.",
+      }
+    }
   }
 
   price

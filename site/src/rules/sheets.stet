@@ -82,6 +82,7 @@ fn read_line(row: [Text], columns: Columns, default_from: Date) -> Line {
   prefix = prefixes.read(written)
     else fail Problem { reason: prefixes.explain("“{written}” isn't a prefix.", written) }
   for column in columns.country_codes { check_country(prefix, cell(row, column)) }
+  for column in columns.currencies { check_currency(cell(row, column)) }
   date = cell(row, columns.from)
   from = if date.is_empty() {
     default_from
@@ -101,6 +102,12 @@ fn check_country(prefix: Digits, written: Str) {
     fail Problem {
       reason: "the prefix must include the country code, and “{prefix}” doesn't begin with {code}.",
     }
+  }
+}
+
+fn check_currency(written: Str) {
+  if written.lower_ascii() is not "" | "usd" | "$" {
+    fail Problem { reason: "the currency is “{written}”, and prices have to be in USD." }
   }
 }
 

@@ -42,6 +42,12 @@ test "two prices under the same heading are told apart by their places" {
     == ["“Rate” (column 2) and “Rate” (column 3) could each be the price. Keep just one."]
 }
 
+test "a new price with no unit of its own is in the old price's" {
+  expect read("Prefix,Rate (EUR),New Rate\n44,0.01,0.02", day(0)).problems is [problem]
+    and problem.starts_with("“Rate (EUR)” isn't in dollars")
+  expect read("Prefix,Rate (EUR),New Rate ( USD / min )\n44,0.01,0.02", day(0)).problems == []
+}
+
 test "a date only stops a file if it could be the start date that's missing" {
   expect read("Prefix,Rate,Issued,Effective\n44,0.01,2026-12-01,", day(0)).problems == []
   expect read("Prefix,Rate,Name,Ref\n44,0.01,UK 2026-12-01,2026-13-01", day(0)).problems == []
