@@ -29,6 +29,11 @@ A CSV file needs the columns `Prefix` and `Price`, and may have `Destination` an
 - **Each prefix needs its own row.** In a file, and in Add rate, its digits may be broken only once, straight after the country code, as in `44-7624` or `+1 (876)`. So `4471-4479` and `4471 4472` are refused. A prefix whose country code the page doesn't know can't be broken at all. Look up takes a number with any spacing.
 - **Prices are in dollars a minute.** A price heading is refused if its round or square brackets say anything but `USD`, `$`, `USD/min` or `$/min`. A `New Rate` with no brackets goes by those of the old price, so it's refused beside `Rate (EUR)`. A row is bad if its `Currency` cell is anything but blank, `USD` or `$`.
 
+No list of headings fits every supplier. So before you press Import, the page shows which headings it took for the prefix, the price and the start date, which other columns it read, and which it ignores. Check them, since these rules can't catch everything:
+- `44-45` still reads as 4445, since its break comes straight after the country code.
+- A prefix that lacks its country code passes if the file gives the code only in letters, such as `GB`, or if the prefix happens to begin with the same digits.
+- A column under an unknown heading is ignored, even if it has the new price, the currency, or dates written another way, such as 15/03/2027. So are a heading's words after its brackets.
+
 ## Its rules
 
 They're in site/src/rules, which knows nothing of the page.

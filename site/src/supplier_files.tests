@@ -11,6 +11,11 @@ fn paste(file: Str) -> BrowserTab {
   tab
 }
 
+fn columns_said(tab: BrowserTab) -> List<Text> {
+  (terms, values) = (tab.texts(css(".columns-read dt")), tab.texts(css(".columns-read dd")))
+  List.filled_by(terms.size, at => "{terms[at]}: {values[at]}")
+}
+
 // Presses Import, and returns each loss's range, days, selling price, cost and loss.
 fn losses_after_import(tab: BrowserTab) -> List<Text> {
   tab.click("Import")
@@ -32,6 +37,8 @@ fn refusal_of(file: Str) -> List<Text> {
 
 test "a new rate beside the old one is the price" {
   tab = paste("Prefix,Rate,New Rate,Effective Date\n447,0.015,0.05,2027-03-15")
+  expect columns_said(tab)
+    == ["Prefix: “Prefix”", "Price: “New Rate”", "Start date: “Effective Date”", "Ignored: “Rate”"]
   expect losses_after_import(tab)
     == ["+44 7", "From Mar 15", "$0.0200 by 44", "$0.0500 A, by 447", "$0.0300"]
   expect tab.texts(css(".figures dd"))[2] == "Mar 8, in 7 days"
@@ -114,4 +121,32 @@ test "a file that says it's in dollars imports" {
   tab = paste("Prefix,Rate (usd),Currency\n447,0.019,USD")
   tab.click("Import")
   expect column(tab, "Rates", 4) == ["$0.0100 since Feb 1", "$0.0190 since Mar 1"]
+}
+
+test "a file with no dates starts today, and the page says what it ignored" {
+  tab = paste("Prefix,Price,Billing\n447,0.03,60/60")
+  expect columns_said(tab) == [
+    "Prefix: “Prefix”",
+    "Price: “Price”",
+    "Start date: The file has no start date column",
+    "Ignored: “Billing”",
+  ]
+  expect losses_after_import(tab)
+    == ["+44 7", "From today", "$0.0200 by 44", "$0.0300 A, by 447", "$0.0100"]
+}
+
+test "the columns that are shown follow the file" {
+  tab = paste("Currency,Name,USD,Valid From,Code\n$,UK,0.03,,44")
+  expect columns_said(tab) == [
+    "Prefix: “Code”",
+    "Price: “USD”",
+    "Start date: “Valid From”",
+    "Also read: “Currency”, “Name”",
+    "Ignored: No columns",
+  ]
+  tab.type(css("textarea"), "Code,Code,Rate,\n44,33,0.03,")
+  expect columns_said(tab)[0] == "Prefix: “Code” (column 1)"
+  expect columns_said(tab)[3] == "Ignored: “Code” (column 2), Column 4"
+  tab.type(css("textarea"), "Code,Rate,Price")
+  expect columns_said(tab) == []
 }

@@ -3,6 +3,7 @@ import icons { Icon }
 import time { Date }
 import uploads
 import widgets/dialog
+import ../rules/columns { Columns }
 import ../rules/deck { Deck }
 import ../rules/edits { Edit }
 import ../rules/sheets
@@ -96,6 +97,7 @@ pub view ImportDialog(id: Int, deck: Deck, on.close) {
         </div>
       </uploads.DropZone>
       if @is_unreadable { <p class="alert danger">"That file couldn't be opened."</p> }
+      if @sheet.columns is some(columns) { <ColumnsRead columns={columns}/> }
       if not @sheet.problems.is_empty() { <Problems problems={@sheet.problems}/> }
       <div class="fields">
         <label>"Rows with no date start on" <input type="date" value={edit @from}/></label>
@@ -106,6 +108,29 @@ pub view ImportDialog(id: Int, deck: Deck, on.close) {
       </label>
     </ReviewForm>
   </dialog.AlertDialog>
+}
+
+// No list of headings fits every supplier, so the analyst gets to see what was made of them.
+view ColumnsRead(columns: Columns) {
+  others = columns.others().map(at => columns.label(at))
+  ignored = columns.ignored().map(at => columns.label(at))
+
+  <dl class="columns-read">
+    <dt>"Prefix"</dt>
+    <dd>{columns.label(columns.prefix)}</dd>
+    <dt>"Price"</dt>
+    <dd>{columns.label(columns.price)}</dd>
+    <dt>"Start date"</dt>
+    <dd>{columns.from.map(at => columns.label(at)) else "The file has no start date column"}</dd>
+    if not others.is_empty() {
+      <dt>"Also read"</dt>
+      <dd>{others.join(", ")}</dd>
+    }
+    <dt>"Ignored"</dt>
+    <dd class.warning={not ignored.is_empty()}>
+      if ignored.is_empty() { "No columns" } else { {ignored.join(", ")} }
+    </dd>
+  </dl>
 }
 
 view Problems(problems: [Text]) {

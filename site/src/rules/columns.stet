@@ -41,12 +41,17 @@ pub fn Columns.find(headings: [Text]) -> Columns {
   }
 }
 
+// Returns the columns that are read besides the prefix, the price and the start date.
+pub fn Columns.others(self) -> List<Size> {
+  ([@destination, @status].filter_map(column => column) + @country_codes + @currencies).sorted()
+}
+
 // Returns the columns that nothing is read from.
 pub fn Columns.ignored(self) -> List<Size> {
-  used = [some(@prefix), some(@price), @destination, @from, @status]
+  others = @others()
   var rest = List<Size>()
   for at in 0..@headings.size {
-    if not (used.has(at) or @country_codes.has(at) or @currencies.has(at)) { rest.push(at) }
+    if at != @prefix and at != @price and @from != at and not others.has(at) { rest.push(at) }
   }
 
   rest

@@ -8,8 +8,9 @@ import ./edits { Edit }
 import ./prefixes
 import ./prices { Price }
 
-// What a file holds. It's only fit to import if there are no problems.
-pub data Sheet { lines: List<Line> = [], problems: List<Text> = [] }
+// What a file holds, and the columns that it was read by. It's only fit to import if there are no
+// problems.
+pub data Sheet { columns: Columns? = none, lines: List<Line> = [], problems: List<Text> = [] }
 
 data Problem { reason: Text }
 
@@ -31,7 +32,7 @@ fn read_rows(text: Str, separator: csv.Separator, default_from: Date) -> Sheet {
     return Sheet { problems: [problem.reason] }
   }
 
-  var sheet = Sheet {}
+  var sheet = Sheet { columns }
   var seen = Map<(Digits, Date), Price?>()
 
   // A date in one of these may be the start date, under a heading that isn't known.

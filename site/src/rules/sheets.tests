@@ -2,12 +2,12 @@ import ./fixtures { CountryCode, SmallDay, SmallLine, SpacedPrefix, day, deck_of
 
 test "columns are found by their usual names, in any order" {
   text = "Rate (USD);Dial Code;Status;Effective_Date;Name\n0.05;+44 7;new;2027-01-05;UK Mobile\n0.1;53;Deleted;;\n;;;;\n"
-  expect read(text, day(0)) == Sheet {
-    lines: [
-      Line { prefix: "447", from: day(4), price: some(0.05), destination: "UK Mobile" },
-      Line { prefix: "53", from: day(0), price: none },
-    ],
-  }
+  sheet = read(text, day(0))
+  expect sheet.problems == []
+  expect sheet.lines == [
+    Line { prefix: "447", from: day(4), price: some(0.05), destination: "UK Mobile" },
+    Line { prefix: "53", from: day(0), price: none },
+  ]
 }
 
 test "each bad row is named, and nothing is guessed" {
@@ -68,7 +68,8 @@ test "a complete list deletes what it leaves out, even a prefix that's yet to st
 
 test "a deck that's written reads back the same" (lines: List<SmallLine>) {
   written = small_deck(lines).lines()
-  expect read(write(written), day(99)) == Sheet { lines: written }
+  sheet = read(write(written), day(99))
+  expect sheet.problems == [] and sheet.lines == written and sheet.columns?.ignored() == some([])
 }
 
 test "long prefixes, exact prices and awkward names survive a file" {
@@ -268,4 +269,51 @@ test "a price is only saved as dollars if nothing in its file says otherwise" (
   } else {
     expect sheet.problems == [] and sheet.lines is [line] and line.price == 0.01
   }
+}
+
+table Heading | text: Str {
+  prefix      | "Prefix"
+  code        | "Code"
+  rate        | "Rate"
+  new_rate    | "New Rate"
+  date        | "Date"
+  valid_from  | "Valid From"
+  description | "Description"
+  billing     | "Billing"
+  blank       | ""
+}
+
+type Headings = List<Heading> where it.size <= 5
+
+// Every column's cell is different, so a line shows which columns it came from.
+fn cell_under(heading: Heading, column: Int) -> Text {
+  match heading {
+    :prefix | :code => "44{column}"
+    :rate | :new_rate => "0.0{column + 1}"
+    :date | :valid_from => "{day(column)}"
+    :description | :billing | :blank => "note {column}"
+  }
+}
+
+test "a line comes from the columns that are said to be read, and from no others" (
+  before: Headings,
+  after: Headings,
+) {
+  var drawn = List<List<Text>>()
+  for at, heading in before + [Heading.code, :rate] + after {
+    drawn.push([heading.text, cell_under(heading, at)])
+  }
+
+  sheet = read(file_of(drawn), day(99))
+  if not sheet.problems.is_empty() { return }
+  said = sheet.columns else panic("a file that's read has its columns")
+  expect sheet.lines is [line]
+    and line.prefix == drawn[said.prefix][1]
+    and line.price == prices.read(drawn[said.price][1])
+    and line.from == day(said.from else 99)
+
+  listed = [said.prefix, said.price] + [said.from].filter_map(it => it) + said.others()
+  expect (listed + said.ignored()).sorted() == List.filled_by(drawn.size, at => Size(at))
+  for at in said.ignored() { drawn[at][1] = "delete" }
+  expect read(file_of(drawn), day(99)) == sheet
 }
