@@ -44,10 +44,13 @@ They're in site/src/rules, which knows nothing of the page.
 
 **A proposed increase never starts before the customer's notice period ends.** It's proved that no proposed line starts sooner. It's proved again when they're scheduled: they're refused just if one starts too soon, and otherwise no number's rate changes on any day before the notice ends. It's also proved that a marked-up price is never under its cost. See proposals.stet, customers.stet and prices.stet.
 
+**A file that's refused changes nothing.** It's proved that a file in which a problem was found gives no edits, and that any other gives an edit for every line that was read. Finding the problems is only tested. See sheets.stet.
+
 **These are only tested:**
 - That a proposal ends each loss from its start on, and changes no other price. That's compared with a plain model on generated lists.
 - That an increase made by hand, by import or by deleting a cheap prefix is held to the notice period too, and the preview of what an edit would change.
 - Two small helpers that the claims share with the code: `Deck.price_of`, which looks up one prefix's price, and `is_before`, which compares a day with the end of a loss.
+- The rules for importing a file, and that the rates come from the columns that the page names. Those are tried on generated files of each kind.
 - Reading and writing CSV, saving, undo, and knowing today's date.
 - Everything on the screen, including that it shows what the proved functions gave. Page tests read back the figures and the chart.
 

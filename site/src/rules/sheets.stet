@@ -130,6 +130,11 @@ fn cell(row: [Text], column: Size?) -> Text {
 
 // A file that `is_complete` is the whole list, so the prefixes that it leaves out are deleted.
 pub fn Sheet.edits(self, deck: Deck, is_complete: Bool, from: Date) -> List<Edit> {
+  // A file that's refused changes nothing, and any other is taken whole.
+  claim if not @problems.is_empty() { result.is_empty() }
+  claim if @problems.is_empty() { result.starts_with(@lines.map(line => Edit.put(line))) }
+
+  if not @problems.is_empty() { return [] }
   var changes = @lines.map(line => Edit.put(line))
   if not is_complete { return changes }
 

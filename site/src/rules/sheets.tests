@@ -66,6 +66,11 @@ test "a complete list deletes what it leaves out, even a prefix that's yet to st
   expect sheet.edits(before, false, day(3)).size == 1
 }
 
+test "a refused file's good rows aren't imported, and it deletes nothing" {
+  sheet = read("Prefix,Price\n44,0.03\n4471-4479,0.09", day(3))
+  expect sheet.edits(deck_of([("33", 0, 0.01)]), each(true, false), day(3)) == []
+}
+
 test "a deck that's written reads back the same" (lines: List<SmallLine>) {
   written = small_deck(lines).lines()
   sheet = read(write(written), day(99))
