@@ -1,4 +1,5 @@
-// Works out what each column of a rate file is for, from its heading. Carriers name them in many ways.
+// Works out what each column of a rate file is for. Carriers name them in many ways.
+import unicode
 
 pub data Columns {
   headings: List<Text>,
@@ -61,13 +62,13 @@ pub fn Columns.label(self, column: Size) -> Text { label_in(@headings, column) }
 
 // A heading without its brackets, capitals or odd spacing.
 fn name_of(heading: Str) -> Text {
-  heading.cut('(').0.cut('[').0.lower_ascii().replace("_", " ").words().list().join(" ")
+  unicode.words(heading.cut('(').0.cut('[').0.lower_ascii().replace("_", " ")).join(" ")
 }
 
 // What each pair of a heading's brackets says, without capitals or spaces.
 fn units_of(heading: Str) -> List<Text> {
   plain = heading.lower_ascii().replace("[", "(").replace("]", ")")
-  plain.split('(').list()[1..].map(part => part.cut(')').0.words().list().join(""))
+  plain.split('(').list()[1..].map(part => unicode.words(part.cut(')').0).join(""))
 }
 
 // `wanted` is in order of preference.

@@ -100,7 +100,7 @@ fn file_of(columns: [List<Text>]) -> Text {
   writer.take_text()
 }
 
-type Spelling = plain | capitals | underscored | wrapped
+type Spelling = plain | capitals | underscored | wrapped | no_break
 
 fn spelled(heading: Str, spelling: Spelling) -> Text {
   match spelling {
@@ -108,6 +108,7 @@ fn spelled(heading: Str, spelling: Spelling) -> Text {
     :capitals => heading.upper_ascii()
     :underscored => heading.replace(" ", "_")
     :wrapped => heading.replace(" ", " \n")
+    :no_break => heading.replace(" ", "\u{a0}")
   }
 }
 
