@@ -58,7 +58,6 @@ test "an increase that the customer was told of can be recorded, and a cut needs
 }
 
 test "typed digits are only joined across a break after the country code" (prefix: SpacedPrefix) {
-  set_time_limit(120s)
   tab = open_pair("/lists/1")
   tab.click("Add rate")
   tab.type("Prefix", prefix.text())

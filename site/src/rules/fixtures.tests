@@ -53,10 +53,10 @@ pub fn suppliers_of(decks: [Deck]) -> List<Supplier> {
 }
 
 pub table CountryCode | text: Str {
-  america | "1"
-  russia  | "7"
-  britain | "44"
-  nigeria | "234"
+  america             | "1"
+  russia              | "7"
+  britain             | "44"
+  nigeria             | "234"
 }
 
 pub table Lead | text: Str {
@@ -68,11 +68,11 @@ pub table Lead | text: Str {
 }
 
 pub table Gap | text: Str {
-  hyphen   | "-"
-  space    | " "
-  wide     | " - "
-  bracket  | " ("
-  no_break | "\u{a0}"
+  hyphen      | "-"
+  space       | " "
+  wide        | " - "
+  bracket     | " ("
+  no_break    | "\u{a0}"
 }
 
 // These digits are in the country codes too, so that a code can appear again further on.
