@@ -27,7 +27,7 @@ A CSV file needs the columns `Prefix` and `Price`, and may have `Destination` an
 - **The start date** is the first of `Effective`, `Effective Date`, `Effective From`, `Valid From`, `Date`, `From` and `Start Date` that the file has. If it has none of them, but an unused column holds a date written as 2027-03-15, the file is refused. That date may be in any row, and have a time or words around it.
 - **A prefix includes its country code.** If a row's `Country Code` cell holds digits, as `44`, `+44` or `0044` do, and its prefix doesn't begin with them, the row is bad. The two are never joined.
 - **Each prefix needs its own row.** In a file, and in Add rate, its digits may be broken only once, straight after the country code, as in `44-7624` or `+1 (876)`. So `4471-4479` and `4471 4472` are refused. A prefix whose country code the page doesn't know can't be broken at all. Look up takes a number with any spacing.
-- **Prices are in dollars a minute.** A price heading is refused if its round or square brackets say anything but `USD`, `$`, `USD/min` or `$/min`. A `New Rate` with no brackets goes by those of the old price, so it's refused beside `Rate (EUR)`. A row is bad if its `Currency` cell is anything but blank, `USD` or `$`.
+- **Prices are in dollars a minute.** The price's heading is refused if its round or square brackets say anything but `USD`, `$`, `USD/min` or `$/min`. A `New Rate` with no brackets goes by those of the old price, so it's refused beside `Rate (EUR)`. A row is bad if its `Currency` cell is anything but blank, `USD` or `$`.
 
 No list of headings fits every supplier. So before you press Import, the page shows which headings it took for the prefix, the price and the start date, which other columns it read, and which it ignores. Check them, since these rules can't catch everything:
 - `44-45` still reads as 4445, since its break comes straight after the country code.
