@@ -2,11 +2,21 @@
 import time { Date }
 
 pub fn is_before(day: Date, end: Date?) -> Bool {
+  // An end isn't one of its own stretch's days.
+  claim result == match end {
+    some(last) => time.days_between(day, last) >= 1
+    none => true
+  }
+
   limit = end else return true
   day < limit
 }
 
 pub fn earliest(first: Date?, second: Date?) -> Date? {
+  claim every other: Date {
+    is_before(other, result) == (is_before(other, first) and is_before(other, second))
+  }
+
   day = first else return second
   if is_before(day, second) { day } else { second }
 }
@@ -14,4 +24,10 @@ pub fn earliest(first: Date?, second: Date?) -> Date? {
 // `from` is the first day, and `until` is the day after the last.
 pub data Span { from: Date, until: Date? } where is_before(from, until)
 
-pub fn Span.has(self, day: Date) -> Bool { @from <= day and is_before(day, @until) }
+pub fn Span.has(self, day: Date) -> Bool {
+  claim result
+    == (time.days_between(@from, day) >= 0
+      and if @until is some(end) { time.days_between(day, end) >= 1 })
+
+  @from <= day and is_before(day, @until)
+}

@@ -18,6 +18,22 @@ pub data Rate { prefix: Digits, price: Price }
 
 // Returns the price of exactly this prefix, if it's in force on the day.
 pub fn Deck.price_of(self, prefix: Str, day: Date) -> Price? {
+  // An entry gives the price from its own day until the prefix's next entry begins.
+  claim if @listings.get(prefix) is some(listing) {
+    every entry in listing.history.changes {
+      if entry.from <= day
+          and not any next in listing.history.changes { entry.from < next.from <= day } {
+        result == entry.price
+      }
+    }
+  }
+
+  // There's no price before the prefix's first entry, or for a prefix that isn't listed.
+  claim if result is not none {
+    @listings.get(prefix) is some(listing)
+      and any entry in listing.history.changes { entry.from <= day and entry.price == result }
+  }
+
   (try @listings.get(prefix)).history.price_on(day)
 }
 
@@ -42,7 +58,14 @@ pub fn Deck.rate(self, number: Digits, day: Date) -> Rate? {
   none
 }
 
-pub fn Deck.price(self, number: Digits, day: Date) -> Price? { @rate(number, day)?.price }
+pub fn Deck.price(self, number: Digits, day: Date) -> Price? {
+  claim match @rate(number, day) {
+    some(rate) => result == rate.price
+    none => result is none
+  }
+
+  @rate(number, day)?.price
+}
 
 // Returns the rate that a prefix's numbers would have without it.
 pub fn Deck.fallback(self, prefix: Digits, day: Date) -> Rate? {

@@ -46,4 +46,9 @@ proof fn is_reported(
   }
 
   prove loses_money(deck, suppliers, range.example, day)
+
+  // The loss that was found for the example shows this number's prices too.
+  reported = found.first_where(loss => loss.range == range and loss.span.has(day)) else return
+  prove shows(reported, deck, suppliers, range.example, day)
+  prove shows(reported, deck, suppliers, number, day)
 }
