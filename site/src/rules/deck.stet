@@ -132,9 +132,26 @@ pub proof fn same_rate(deck: Deck, number: Digits, day: Date, other: Digits, oth
   claim deck.rate(number, day) == deck.rate(other, other_day)
 }
 
+// The entry that's in force for exactly this prefix, which may be its deletion.
+pub spec fn Deck.entry_of(self, prefix: Str, day: Date) -> Change? {
+  (try @listings.get(prefix)).history.change_on(day)
+}
+
 // Records a line. One that names no destination leaves the prefix's name as it was.
 pub fn Deck.put(edit self, line: Line) {
   claim @price_of(line.prefix, line.from) == line.price
+
+  // The line lasts until its prefix's next entry, and that one and any after it still stand.
+  claim every prefix: Text, day: Date {
+    was = (old self).entry_of(prefix, day)
+    @entry_of(prefix, day)
+      == if prefix == line.prefix {
+        history.overlaid(was, Change { from: line.from, price: line.price }, day)
+      } else {
+        was
+      }
+  }
+
   claim every prefix: Text, day: Date {
     if prefix != line.prefix or day < line.from {
       @price_of(prefix, day) == (old self).price_of(prefix, day)
@@ -167,11 +184,19 @@ pub fn Deck.lines(self) -> List<Line> {
 
 // Drops the prices that had ended by this day, to save room.
 pub fn Deck.forget_before(edit self, day: Date) {
+  claim every prefix: Text, later: Date {
+    if later >= day {
+      @price_of(prefix, later) == (old self).price_of(prefix, later)
+    }
+  }
+
   for _, edit listing in @listings { listing.history.forget_before(day) }
   @drop_unpriced()
 }
 
 // A prefix that never has a price would only cut the ranges finer.
 pub fn Deck.drop_unpriced(edit self) {
+  claim every prefix: Text, day: Date { @price_of(prefix, day) == (old self).price_of(prefix, day) }
+
   @listings.retain((_, listing) => listing.history.changes.any(change => change.price is not none))
 }

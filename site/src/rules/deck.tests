@@ -15,6 +15,12 @@ test "a prefix counts from its first day until the day that it's deleted" {
     == [none, some(0.02), some(0.05), some(0.05), some(0.02)]
 }
 
+test "a line that's put between two others lasts until the later one" {
+  uk = deck_of([("44", 0, 0.02), ("44", 9, 0.04), ("44", 5, 0.03)])
+  expect [4, 5, 8, 9, 999].map(number => uk.price_of("44", day(number)))
+    == [some(0.02), some(0.03), some(0.03), some(0.04), some(0.04)]
+}
+
 // The model reads the lines as they were entered, and shares nothing with the deck.
 fn model_price(lines: [Line], number: Str, on: Date) -> Price? {
   var best: Line? = none

@@ -42,12 +42,23 @@ pub fn History.next_change(self, day: Date) -> Date? {
   (try @changes.first_where(change => change.from > day)).from
 }
 
+// What's in force on a day once a change is recorded, given what `was`. The change lasts from its
+// own day until the next one that was already there.
+pub spec fn overlaid(was: Change?, change: Change, day: Date) -> Change? {
+  is_outlasted = was is some(later) and later.from > change.from
+  if day < change.from or is_outlasted { was } else { some(change) }
+}
+
 // Records a change, in place of any that begins on the same day.
 pub fn History.put(edit self, change: Change) {
   claim @change_on(change.from) == change
   claim every day: Date {
-    if day < change.from { @change_on(day) == (old self).change_on(day) }
+    @change_on(day) == overlaid((old self).change_on(day), change, day)
   }
+
+  // No other entry is lost, and none is made up.
+  claim every other in old @changes { other.from == change.from or @changes.has(other) }
+  claim every other in @changes { other == change or (old @changes).has(other) }
 
   at = @changes.find_where(other => other.from >= change.from) else @changes.size
   if at < @changes.size and @changes[at].from == change.from {
@@ -58,7 +69,17 @@ pub fn History.put(edit self, change: Change) {
 }
 
 // Forgets the change that begins on this day, as if it had never been entered.
-pub fn History.erase(edit self, from: Date) { @changes.retain(change => change.from != from) }
+pub fn History.erase(edit self, from: Date) {
+  claim every change: Change {
+    @changes.has(change) == (change.from != from and (old @changes).has(change))
+  }
+
+  claim every day: Date {
+    if day < from { @change_on(day) == (old self).change_on(day) }
+  }
+
+  @changes.retain(change => change.from != from)
+}
 
 // Ends the price on this day for good, so any change that was to come later is dropped.
 pub fn History.end(edit self, from: Date) {
