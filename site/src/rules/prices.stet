@@ -12,6 +12,7 @@ pub type Markup = Int where 0 <= it <= 1000, "must be from 0 to 1000"
 // Adds a percentage to a cost, and rounds up to four places.
 pub fn marked_up(cost: Price, percent: Markup) -> Price {
   claim result >= cost
+  claim result.units % 100 == 0  // Its fifth and sixth places are zero.
   claim result == highest or result.units * 100 >= cost.units * (100 + percent)
   claim result.units * 100 < cost.units * (100 + percent) + 10_000
 

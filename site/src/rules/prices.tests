@@ -17,4 +17,6 @@ test "a price that's written reads back exactly" (price: Price) {
 
 expect marked_up(0.05, 10) == 0.055
 expect marked_up(0.012301, 0) == 0.0124
+expect marked_up(0.000001, 0) == 0.0001
+expect marked_up(0.033333, 3) == 0.0344
 expect marked_up(1_000_000, 1000) == 1_000_000
