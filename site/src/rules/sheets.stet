@@ -134,6 +134,27 @@ pub fn Sheet.edits(self, deck: Deck, is_complete: Bool, from: Date) -> List<Edit
   claim if not @problems.is_empty() { result.is_empty() }
   claim if @problems.is_empty() { result.starts_with(@lines.map(line => Edit.put(line))) }
 
+  // Nothing else is done, but to delete from that day what a whole list leaves out.
+  claim if not is_complete { result.size <= @lines.size }
+  claim every at in @lines.size..result.size {
+    result[at] is :delete(prefix, day)
+      and day == from
+      and deck.listings.has(prefix)
+      and not any line in @lines { line.prefix == prefix }
+  }
+
+  // A whole list leaves no other prefix with a price, on that day or a later one.
+  claim every prefix, _ in deck.listings {
+    every day: Date {
+      if @problems.is_empty()
+          and is_complete
+          and day >= from
+          and deck.price_of(prefix, day) is not none {
+        (any line in @lines { line.prefix == prefix }) or result.has(:delete(prefix, from))
+      }
+    }
+  }
+
   if not @problems.is_empty() { return [] }
   var changes = @lines.map(line => Edit.put(line))
   if not is_complete { return changes }

@@ -66,6 +66,25 @@ test "a complete list deletes what it leaves out, even a prefix that's yet to st
   expect sheet.edits(before, false, day(3)).size == 1
 }
 
+test "an import changes a prefix that it leaves out only if it's the whole list" (
+  listed: List<SmallLine>,
+  imported: List<SmallLine>,
+  is_complete: Bool,
+  from: SmallDay,
+) {
+  before = small_deck(listed)
+  sheet = Sheet { lines: imported.map(small => small.line()) }
+  after = edits.applied(before, sheet.edits(before, is_complete, day(from)))
+  merged = small_deck(listed + imported)
+  for prefix, _ in merged.listings {
+    is_dropped = is_complete and sheet.lines.all(line => line.prefix != prefix)
+    for on in 0..=6 {
+      expected = if is_dropped and on >= from { none } else { merged.price_of(prefix, day(on)) }
+      expect after.price_of(prefix, day(on)) == expected
+    }
+  }
+}
+
 test "a refused file's good rows aren't imported, and it deletes nothing" {
   sheet = read("Prefix,Price\n44,0.03\n4471-4479,0.09", day(3))
   expect sheet.edits(deck_of([("33", 0, 0.01)]), each(true, false), day(3)) == []
