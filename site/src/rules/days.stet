@@ -24,6 +24,9 @@ pub fn earliest(first: Date?, second: Date?) -> Date? {
 // `from` is the first day, and `until` is the day after the last.
 pub data Span { from: Date, until: Date? } where is_before(from, until)
 
+// All of this stretch is over by that day.
+pub spec fn Span.ends_by(self, day: Date) -> Bool { @until is some(end) and end <= day }
+
 pub fn Span.has(self, day: Date) -> Bool {
   claim result
     == (time.days_between(@from, day) >= 0

@@ -43,6 +43,28 @@ pub spec fn loses_money(deck: Deck, suppliers: [Supplier], number: Digits, day: 
   }
 }
 
+// The loss is reported for this number's own range, on this day among others.
+pub spec fn includes(
+  loss: Loss,
+  deck: Deck,
+  suppliers: [Supplier],
+  number: Digits,
+  day: Date,
+) -> Bool {
+  loss.span.has(day) and ranges.is_range_of(loss.range.prefix, number, deck, suppliers)
+}
+
+// The losses are in dialing order, and each of a range's is over before its next begins.
+pub spec fn is_in_order(found: [Loss]) -> Bool {
+  every later in 0..found.size {
+    every earlier in 0..later {
+      (first, second) = (found[earlier], found[later])
+      first.range.prefix < second.range.prefix
+        or (first.range.prefix == second.range.prefix and first.span.ends_by(second.span.from))
+    }
+  }
+}
+
 // Returns the losses from `since` on, however far ahead, in dialing order and then by date.
 pub fn find(deck: Deck, suppliers: [Supplier], since: Date) -> List<Loss> {
   // Each loss has an example number that shows it, on every one of its days.
@@ -50,11 +72,33 @@ pub fn find(deck: Deck, suppliers: [Supplier], since: Date) -> List<Loss> {
     since <= loss.span.from and has_evidence(loss, deck, suppliers)
   }
 
+  // The example is in the loss's range, and every other number there has the same prices.
+  claim every loss in result {
+    ranges.is_range_of(loss.range.prefix, loss.range.example, deck, suppliers)
+  }
+
+  claim every loss in result {
+    every number: Digits, day: Date {
+      if includes(loss, deck, suppliers, number, day) { shows(loss, deck, suppliers, number, day) }
+    }
+  }
+
+  // No call is in two losses.
+  claim is_in_order(result)
+  claim every number: Digits, day: Date {
+    every later in 0..result.size {
+      every earlier in 0..later {
+        not (includes(result[earlier], deck, suppliers, number, day)
+          and includes(result[later], deck, suppliers, number, day))
+      }
+    }
+  }
+
   // No call that loses money goes unreported.
   claim every number: FullNumber, day: Date {
     if day >= since and loses_money(deck, suppliers, number, day) {
       any loss in result {
-        loss.span.has(day) and shows(loss, deck, suppliers, number, day)
+        includes(loss, deck, suppliers, number, day) and shows(loss, deck, suppliers, number, day)
       }
     }
   }
@@ -65,14 +109,28 @@ pub fn find(deck: Deck, suppliers: [Supplier], since: Date) -> List<Loss> {
   for at, range in all_ranges {
     // Each range so far is reported on every day that its example loses money.
     invariant every done in all_ranges[..at] { covers(found, deck, suppliers, done, since) }
+    invariant every loss in found { all_ranges[..at].has(loss.range) }
+    invariant is_in_order(found)
 
     found.append(in_range(deck, suppliers, range, since))
+  }
+
+  prove every loss in found {
+    ranges.is_range_of(loss.range.prefix, loss.range.example, deck, suppliers)
+  }
+
+  prove every loss in found {
+    every number: Digits, day: Date {
+      if includes(loss, deck, suppliers, number, day) { shows(loss, deck, suppliers, number, day) }
+    }
+  } by {
+    stands_for(loss, deck, suppliers, number, day)
   }
 
   prove every number: FullNumber, day: Date {
     if day >= since and loses_money(deck, suppliers, number, day) {
       any loss in found {
-        loss.span.has(day) and shows(loss, deck, suppliers, number, day)
+        includes(loss, deck, suppliers, number, day) and shows(loss, deck, suppliers, number, day)
       }
     }
   } by {
@@ -89,10 +147,15 @@ pub fn in_range(deck: Deck, suppliers: [Supplier], range: Range, since: Date) ->
   }
 
   claim covers(result, deck, suppliers, range, since)
+  claim is_in_order(result) and every loss in result { loss.range == range }
 
   var found = List<Loss>()
   periods = quotes.timeline(deck, suppliers, range.example, since)
   for at, period in periods {
+    invariant every loss in found {
+      every rest in at..periods.size { loss.span.ends_by(periods[rest].span.from) }
+    }
+
     invariant every done in periods[..at] {
       if done.quote.is_loss() {
         any loss in found { loss.range == range and loss.span == done.span }

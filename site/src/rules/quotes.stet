@@ -51,9 +51,15 @@ pub fn timeline(deck: Deck, suppliers: [Supplier], number: Digits, since: Date) 
     }
   }
 
+  // No day is in two of them.
+  claim every later in 0..result.size {
+    every earlier in 0..later { result[earlier].span.ends_by(result[later].span.from) }
+  }
+
   var periods = List<Period>()
   var current = period_from(deck, suppliers, number, since)
   while current.span.until is some(until) {
+    invariant every period in periods { period.span.ends_by(current.span.from) }
     invariant every day: Date {
       if since <= day < current.span.from {
         any period in periods { period.span.has(day) }

@@ -25,8 +25,21 @@ pub spec fn lists_all(listed: Set<Digits>, deck: Deck, suppliers: [Supplier]) ->
   }
 }
 
+// The deck or a supplier lists this prefix, for some day.
+pub spec fn is_listed(prefix: Digits, deck: Deck, suppliers: [Supplier]) -> Bool {
+  deck.listings.has(prefix) or any supplier in suppliers { supplier.deck.listings.has(prefix) }
+}
+
+// This is the longest of the number's prefixes that the deck or a supplier lists.
+pub spec fn is_range_of(prefix: Digits, number: Digits, deck: Deck, suppliers: [Supplier]) -> Bool {
+  is_listed(prefix, deck, suppliers) and number.starts_with(prefix) and every other: Digits {
+    if is_listed(other, deck, suppliers) and number.starts_with(other) { other.size <= prefix.size }
+  }
+}
+
 pub fn listed_in(deck: Deck, suppliers: [Supplier]) -> Set<Digits> {
   claim lists_all(result, deck, suppliers)
+  claim every prefix in result { is_listed(prefix, deck, suppliers) }
 
   var listed = Set<Digits>()
   add_prefixes(edit listed, deck)
@@ -37,6 +50,7 @@ pub fn listed_in(deck: Deck, suppliers: [Supplier]) -> Set<Digits> {
 fn add_prefixes(edit listed: Set<Digits>, deck: Deck) {
   claim every prefix in old listed { listed.has(prefix) }
   claim every prefix, _ in deck.listings { listed.has(prefix) }
+  claim every prefix in listed { (old listed).has(prefix) or deck.listings.has(prefix) }
 
   for prefix, _ in deck.listings { listed.add(prefix) }
 }
@@ -53,13 +67,24 @@ pub spec fn is_split(ranges: [Range], listed: Set<Digits>) -> Bool {
     }
 }
 
+// The ranges are in dialing order, and none comes twice.
+pub spec fn is_ascending(ranges: [Range]) -> Bool {
+  every later in 0..ranges.size {
+    every earlier in 0..later { ranges[earlier].prefix < ranges[later].prefix }
+  }
+}
+
 // Returns the ranges in dialing order, so each comes after the broader ones around it. A prefix has
 // no range if longer ones take all its numbers, as 440 to 449 would for 44.
 pub fn split(listed: Set<Digits>) -> List<Range> {
   claim is_split(result, listed)
+  claim is_ascending(result)
+  claim every range in result { listed.has(range.prefix) }
 
   var ranges = List<Range>()
   for prefix in listed {
+    invariant every range in ranges { listed.has(range.prefix) and not _rest.has(range.prefix) }
+    invariant ranges.all_distinct(range => range.prefix)
     invariant every number: FullNumber {
       every done in listed {
         if not _rest.has(done) and belongs_to(number, done, listed) {

@@ -16,6 +16,18 @@ spec fn covers(
   }
 }
 
+// What's true of a loss's example is true of every number in its range.
+proof fn stands_for(loss: Loss, deck: Deck, suppliers: [Supplier], number: Digits, day: Date) {
+  require has_evidence(loss, deck, suppliers)
+  require ranges.is_range_of(loss.range.prefix, loss.range.example, deck, suppliers)
+  require includes(loss, deck, suppliers, number, day)
+  claim shows(loss, deck, suppliers, number, day)
+
+  prove shows(loss, deck, suppliers, loss.range.example, day)
+
+  ranges.quoted_alike(deck, suppliers, loss.range.prefix, number, loss.range.example, day)
+}
+
 // A losing number is in some range, whose example is priced as it is, and so was reported.
 proof fn is_reported(
   found: [Loss],
@@ -28,11 +40,12 @@ proof fn is_reported(
   day: Date,
 ) {
   require ranges.lists_all(listed, deck, suppliers) and ranges.is_split(all_ranges, listed)
+  require every range in all_ranges { ranges.is_listed(range.prefix, deck, suppliers) }
   require every range in all_ranges { covers(found, deck, suppliers, range, since) }
   require every loss in found { has_evidence(loss, deck, suppliers) }
   require day >= since and loses_money(deck, suppliers, number, day)
   claim any loss in found {
-    loss.span.has(day) and shows(loss, deck, suppliers, number, day)
+    includes(loss, deck, suppliers, number, day) and shows(loss, deck, suppliers, number, day)
   }
 
   sell = deck.rate(number, day) else return
@@ -51,4 +64,5 @@ proof fn is_reported(
   reported = found.first_where(loss => loss.range == range and loss.span.has(day)) else return
   prove shows(reported, deck, suppliers, range.example, day)
   prove shows(reported, deck, suppliers, number, day)
+  prove includes(reported, deck, suppliers, number, day)
 }
