@@ -1,11 +1,16 @@
 // Every customer's losses, as the rows and figures of the first screen.
 import fields
 import time { Date }
-import ./rules/digits { Digits }
-import ./rules/losses
+import ./rules/customers { Customer, Terms }
+import ./rules/days { is_before }
+import ./rules/deck { Rate }
+import ./rules/digits { Digits, FullNumber }
+import ./rules/losses { Loss }
 import ./rules/naming
 import ./rules/prices { Amount, Price }
+import ./rules/ranges
 import ./rules/register { Register }
+import ./rules/routing { Route, Supplier }
 
 pub data Finding {
   customer_id: Int,
@@ -29,32 +34,163 @@ pub Finding is fields.Fields
 
 pub fn Finding.id(self) -> Text { "{@customer_id}/{@prefix}/{@from}" }
 
-pub fn find_all(register: Register, today: Date) -> List<Finding> {
-  register.customers.flat_map(customer => {
-    losses.find(customer.deck, register.suppliers, today).map(loss => {
-      deadline = loss.span.from.plus_days(-customer.terms.notice_days)
-      Finding {
-        customer_id: customer.id,
-        customer: customer.name,
-        prefix: loss.range.prefix,
-        destination: naming.destination(customer.deck, register.suppliers, loss.range.prefix),
-        example: loss.range.example,
-        from: loss.span.from,
-        until: loss.span.until,
-        sell: loss.sell.price,
-        sell_prefix: loss.sell.prefix,
-        cost: loss.route.rate.price,
-        cost_prefix: loss.route.rate.prefix,
-        supplier: loss.route.supplier,
-        loss: loss.per_minute(),
-        notice_by: if loss.span.from > today and deadline is some(day) and day >= today {
-          day
-        } else {
-          none
-        },
+// The row is about this customer's call to this number on this day.
+pub spec fn Finding.includes(
+  self,
+  customer: Customer,
+  suppliers: [Supplier],
+  number: Digits,
+  day: Date,
+) -> Bool {
+  @customer_id == customer.id
+    and @from <= day
+    and is_before(day, @until)
+    and ranges.is_range_of(@prefix, number, customer.deck, suppliers)
+}
+
+// That call has exactly the row's prices, and loses exactly its amount.
+pub spec fn Finding.shows(
+  self,
+  customer: Customer,
+  suppliers: [Supplier],
+  number: Digits,
+  day: Date,
+) -> Bool {
+  route = Route { supplier: @supplier, rate: Rate { prefix: @cost_prefix, price: @cost } }
+  customer.deck.rate(number, day) == Rate { prefix: @sell_prefix, price: @sell }
+    and routing.is_cheapest(route, suppliers, number, day)
+    and @loss > 0
+    and @loss.units == @cost.units - @sell.units
+}
+
+// The row's example is one of its calls, and all its calls lose what it says.
+pub spec fn Finding.is_true(self, customer: Customer, suppliers: [Supplier]) -> Bool {
+  @customer == customer.name
+    and @includes(customer, suppliers, @example, @from)
+    and every number: Digits, day: Date {
+      if @includes(customer, suppliers, number, day) { @shows(customer, suppliers, number, day) }
+    }
+}
+
+// A notice that's given on the deadline ends just as the loss begins. There's a deadline whenever
+// the loss is still to come, and a notice given today would end in time.
+pub spec fn Finding.has_its_deadline(self, terms: Terms, today: Date) -> Bool {
+  days_left = time.days_between(today, @from)
+  match @notice_by {
+    some(day) =>
+      days_left > 0 and day >= today and time.days_between(day, @from) == terms.notice_days
+    none => days_left == 0 or 0 < days_left < terms.notice_days
+  }
+}
+
+// Of any two rows for the same customer and range, the first is over before the second begins.
+pub spec fn are_apart(findings: [Finding]) -> Bool {
+  every later in 0..findings.size {
+    every earlier in 0..later {
+      (first, second) = (findings[earlier], findings[later])
+      if first.customer_id == second.customer_id and first.prefix == second.prefix {
+        first.until is some(end) and first.from < end <= second.from
       }
-    })
-  })
+    }
+  }
+}
+
+pub fn find_all(register: Register, today: Date) -> List<Finding> {
+  // Each row is a real loss of the customer that it names.
+  claim every finding in result {
+    any customer in register.customers {
+      finding.is_true(customer, register.suppliers)
+        and finding.has_its_deadline(customer.terms, today)
+    }
+  }
+
+  // Each call that loses money, for any customer, is in a row, and none is in two.
+  claim every customer in register.customers {
+    lists_all(result, customer, register.suppliers, today)
+  }
+
+  claim are_apart(result)
+  claim every customer in register.customers {
+    every number: Digits, day: Date {
+      every later in 0..result.size {
+        every earlier in 0..later {
+          not (result[earlier].includes(customer, register.suppliers, number, day)
+            and result[later].includes(customer, register.suppliers, number, day))
+        }
+      }
+    }
+  }
+
+  var found = List<Finding>()
+  for at, customer in register.customers {
+    invariant every finding in found {
+      any done in register.customers[..at] {
+        finding.is_true(done, register.suppliers) and finding.has_its_deadline(done.terms, today)
+      }
+    }
+
+    invariant every done in register.customers[..at] {
+      lists_all(found, done, register.suppliers, today)
+    }
+
+    invariant are_apart(found)
+
+    found.append(find_for(customer, register.suppliers, today))
+  }
+
+  found
+}
+
+// From today on, each of the customer's losing calls is in some row.
+pub spec fn lists_all(
+  findings: [Finding],
+  customer: Customer,
+  suppliers: [Supplier],
+  today: Date,
+) -> Bool {
+  every number: FullNumber, day: Date {
+    if day >= today and losses.loses_money(customer.deck, suppliers, number, day) {
+      any finding in findings { finding.includes(customer, suppliers, number, day) }
+    }
+  }
+}
+
+fn find_for(customer: Customer, suppliers: [Supplier], today: Date) -> List<Finding> {
+  claim every finding in result {
+    finding.is_true(customer, suppliers) and finding.has_its_deadline(customer.terms, today)
+  }
+
+  claim lists_all(result, customer, suppliers, today)
+  claim are_apart(result)
+
+  losses.find(customer.deck, suppliers, today)
+    .map(loss => finding_of(loss, customer, suppliers, today))
+}
+
+fn finding_of(loss: Loss, customer: Customer, suppliers: [Supplier], today: Date) -> Finding {
+  claim if loss.span.from >= today { result.has_its_deadline(customer.terms, today) }
+
+  deadline = loss.span.from.plus_days(-customer.terms.notice_days)
+  Finding {
+    customer_id: customer.id,
+    customer: customer.name,
+    prefix: loss.range.prefix,
+    destination: naming.destination(customer.deck, suppliers, loss.range.prefix),
+    example: loss.range.example,
+    from: loss.span.from,
+    until: loss.span.until,
+    sell: loss.sell.price,
+    sell_prefix: loss.sell.prefix,
+    cost: loss.route.rate.price,
+    cost_prefix: loss.route.rate.prefix,
+    supplier: loss.route.supplier,
+    loss: loss.per_minute(),
+    notice_by: if loss.span.from > today and deadline is some(day) and day >= today {
+      day
+    } else {
+      none
+    },
+  }
 }
 
 // A range counts once for each customer, however many of its losses are listed. It's `soon` only
