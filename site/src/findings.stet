@@ -197,7 +197,40 @@ fn finding_of(loss: Loss, customer: Customer, suppliers: [Supplier], today: Date
 // if it isn't losing `now`.
 pub data Summary { now: Int, soon: Int, deepest: Finding?, most_urgent: Finding? }
 
+// There's still time for a notice, and the row's range isn't losing today.
+pub spec fn is_preventable(finding: Finding, findings: [Finding], today: Date) -> Bool {
+  finding.notice_by is not none and not any other in findings {
+    other.from == today
+      and (other.customer_id, other.prefix) == (finding.customer_id, finding.prefix)
+  }
+}
+
 pub fn summarize(findings: [Finding], today: Date) -> Summary {
+  // The screen says that nothing is sold below cost just when there's no deepest loss.
+  claim (result.deepest is none) == findings.is_empty()
+  claim if result.deepest is some(deepest) {
+    findings.has(deepest) and every other in findings {
+      if other.from == today { deepest.from == today }
+        and if (other.from == today) == (deepest.from == today) { deepest.loss >= other.loss }
+    }
+  }
+
+  // `now` is the number of rows that are in force today.
+  claim if are_apart(findings) {
+    result.now == findings.count(finding => finding.from == today)
+  }
+
+  // No deadline comes before the one that's shown, but for a range that's already losing.
+  claim if result.most_urgent is some(urgent) {
+    findings.has(urgent) and is_preventable(urgent, findings, today)
+  }
+
+  claim every other in findings {
+    if is_preventable(other, findings, today) {
+      result.most_urgent?.notice_by is some(first) and other.notice_by is some(day) and first <= day
+    }
+  }
+
   current = findings.filter(finding => finding.from == today)
   losing = Set.of(current.map(finding => (finding.customer_id, finding.prefix)))
   all = Set.of(findings.map(finding => (finding.customer_id, finding.prefix)))

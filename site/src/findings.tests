@@ -1,7 +1,7 @@
 import ./rules/customers { Terms }
 import ./rules/deck { Line }
 import ./rules/edits { Edit }
-import ./rules/fixtures { day }
+import ./rules/fixtures { SmallDay, SmallLine, day, small_numbers }
 
 // The customer pays 0.02 for all of +44 and gets 7 days' notice. Today is day 0.
 fn summary_of(costs: [(Digits, Int, Price)]) -> Summary {
@@ -32,4 +32,43 @@ test "the next notice is the earliest that can still be given, which may be toda
 
 test "no notice can head off a loss that has begun, though it deepens later" {
   expect summary_of([("441", 0, 0.03), ("441", 20, 0.04)]).most_urgent is none
+}
+
+fn puts(lines: [SmallLine]) -> List<Edit> { lines.map(small => Edit.put(small.line())) }
+
+test "each customer's range is counted once, as losing now or else as losing soon" (
+  bought: List<SmallLine>,
+  first: List<SmallLine>,
+  second: List<SmallLine>,
+  today: SmallDay,
+) {
+  var built = Register()
+  supplier = built.save_supplier(none, "North")
+  built.revise(supplier, puts(bought), day(0), true)
+  for (name, sold) in [("Lumen", first), ("Harbor", second)] {
+    id = built.save_customer(none, name, Terms {})
+    built.revise(id, puts(sold), day(0), true)
+  }
+
+  costs = built.suppliers[0].deck
+  var now = 0, soon = 0
+  for customer in built.customers {
+    prefixes = customer.deck.listings.keys() + costs.listings.keys()
+    var counted = Set<Digits>()
+    for number in small_numbers {
+      range = prefixes.filter(it => number.starts_with(it)).max_by(it => it.size) else continue
+      if not counted.add(range) { continue }
+      for on in today..=6 {
+        sell = customer.deck.price(number, day(on)) else continue
+        if sell >= (costs.price(number, day(on)) else 0) { continue }
+        if on == today { now += 1 } else { soon += 1 }
+        break
+      }
+    }
+  }
+
+  findings = find_all(built, day(today))
+  summary = summarize(findings, day(today))
+  expect (summary.now, summary.soon) == (now, soon)
+  expect Set.of(findings.map(finding => finding.id())).size == findings.size
 }
