@@ -29,11 +29,24 @@ pub fn Terms.first_allowed(self, notice_day: Date) -> Date {
   notice_day.plus_days(@notice_days) else panic("the notice would end after the year 9999")
 }
 
+// This is the earlier customer, with these lines in its deck and in a notice that's dated today.
+pub spec fn Customer.is_notified(self, earlier: Customer, lines: [Line], today: Date) -> Bool {
+  (@id, @name, @terms) == (earlier.id, earlier.name, earlier.terms)
+    and @deck.adds(lines, earlier.deck)
+    and @notices.last() is some(notice)
+    and notice.given_on == today
+    and notice.lines == lines
+    and @notices[..@notices.size - 1] == earlier.notices
+}
+
 // Puts proposed rates into the customer's deck. They may have been proposed on an earlier day, or
 // under other terms, so their dates are checked again.
 pub fn Customer.give_notice(edit self, lines: [Line], today: Date) {
   claim fails == any line in lines { time.days_between(today, line.from) < old @terms.notice_days }
   claim if fails { identical(self, old self) }
+
+  // The deck gets just the lines that the customer is told of, and nothing else of its changes.
+  claim if succeeds { @is_notified(old self, lines, today) }
 
   // Whatever the lines are, no call costs the customer anything different until the notice ends.
   claim every number: Digits, day: Date {
@@ -44,7 +57,8 @@ pub fn Customer.give_notice(edit self, lines: [Line], today: Date) {
 
   first_allowed = @terms.first_allowed(today)
   if lines.any(line => line.from < first_allowed) { fail TooSoon {} }
-  for line in lines {
+  for at, line in lines {
+    invariant @deck.adds(lines[..at], old @deck)
     invariant every prefix: Text, day: Date {
       if day < first_allowed {
         @deck.price_of(prefix, day) == (old @deck).price_of(prefix, day)

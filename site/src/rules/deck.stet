@@ -164,6 +164,21 @@ pub fn Deck.put(edit self, line: Line) {
   if not line.destination.is_empty() { listing.destination = line.destination }
 }
 
+// The entry that would be in force if these lines were recorded, one after another.
+pub spec fn Deck.entry_after(self, lines: [Line], prefix: Str, day: Date) -> Change? {
+  line = lines.last() else return @entry_of(prefix, day)
+  was = @entry_after(lines[..lines.size - 1], prefix, day)
+  if prefix != line.prefix { return was }
+  history.overlaid(was, Change { from: line.from, price: line.price }, day)
+}
+
+// This deck is the earlier one with these lines recorded, and no other change to its entries.
+pub spec fn Deck.adds(self, lines: [Line], earlier: Deck) -> Bool {
+  every prefix: Text, day: Date {
+    @entry_of(prefix, day) == earlier.entry_after(lines, prefix, day)
+  }
+}
+
 // Returns every entry, past and future, in dialing order and then by date.
 pub fn Deck.lines(self) -> List<Line> {
   var lines = List<Line>()

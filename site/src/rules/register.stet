@@ -4,6 +4,7 @@ import time { Date }
 import unicode
 import ./customers { Customer, Terms }
 import ./deck { Deck, Line }
+import ./digits { Digits }
 import ./edits { Edit }
 import ./routing { Supplier }
 
@@ -101,6 +102,18 @@ pub fn Register.remove(edit self, id: Int) {
   @customers.retain(it => it.id != id)
 }
 
+// Every list is where it was, and those with other ids are untouched.
+pub spec fn Register.changes_only(self, id: Int, earlier: Register) -> Bool {
+  @suppliers.size == earlier.suppliers.size
+    and @customers.size == earlier.customers.size
+    and (every at, before in earlier.suppliers {
+      before.id == id or identical(@suppliers[at], before)
+    })
+    and (every at, before in earlier.customers {
+      before.id == id or identical(@customers[at], before)
+    })
+}
+
 // Edits a deck by hand. An increase inside a customer's notice period is refused, unless the
 // analyst is only recording one that the customer `was_told` of in good time.
 pub fn Register.revise(edit self, id: Int, changes: [Edit], today: Date, was_told: Bool) {
@@ -120,6 +133,30 @@ pub fn Register.revise(edit self, id: Int, changes: [Edit], today: Date, was_tol
 }
 
 pub fn Register.give_notice(edit self, id: Int, lines: [Line], today: Date) {
+  // It's refused just if the customer has gone, or a line starts before its notice ends.
+  claim succeeds == any customer in old @customers {
+    customer.id == id and every line in lines {
+      time.days_between(today, line.from) >= customer.terms.notice_days
+    }
+  }
+
+  claim if fails { identical(self, old self) }
+  claim @changes_only(id, old self) and identical(@suppliers, old @suppliers)
+
+  // The customer's deck gets the lines, and the notice that's saved has the same ones.
+  claim every at, before in old @customers {
+    if succeeds and before.id == id { @customers[at].is_notified(before, lines, today) }
+  }
+
+  // No call costs any customer anything different until its notice ends.
+  claim every at, before in old @customers {
+    every number: Digits, day: Date {
+      if time.days_between(today, day) < before.terms.notice_days {
+        @customers[at].deck.rate(number, day) == before.deck.rate(number, day)
+      }
+    }
+  }
+
   edit customer = @customers.first_where(it => it.id == id) else fail Refusal.gone
   customer.give_notice(lines, today) catch _ {
     fail Refusal.too_soon(customer.terms.first_allowed(today))

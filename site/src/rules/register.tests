@@ -33,6 +33,21 @@ test "a customer's price goes up by hand only after its notice, or if it was tol
   expect [2, 7].map(on => register.deck(id)?.price("44", day(on))) == [some(0.04), some(0.03)]
 }
 
+test "a notice goes to one customer, and is held to that customer's own period" {
+  var register = Register()
+  supplier = register.save_supplier(none, "Borealis")
+  quick = register.save_customer(none, "Lumen", Terms { notice_days: 7 })
+  slow = register.save_customer(none, "Harbor", Terms { notice_days: 30 })
+  lines = [Line { prefix: "44", from: day(7), price: some(0.03) }]
+  expect register.give_notice(supplier, lines, day(0)) fails :gone
+  expect register.give_notice(slow, lines, day(0)) fails :too_soon(day(30))
+
+  register.give_notice(quick, lines, day(0))
+  expect [supplier, quick, slow].map(id => register.deck(id)?.price("44", day(7)))
+    == [none, some(0.03), none]
+  expect register.customers.map(it => it.notices.size) == [1, 0]
+}
+
 test "a register reads back from its saved form" {
   var register = Register()
   id = register.save_supplier(none, "Borealis")
