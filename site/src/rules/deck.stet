@@ -132,6 +132,10 @@ pub proof fn same_rate(deck: Deck, number: Digits, day: Date, other: Digits, oth
   claim deck.rate(number, day) == deck.rate(other, other_day)
 }
 
+pub spec fn Deck.has_entry(self, prefix: Str, entry: Change) -> Bool {
+  @listings.get(prefix) is some(listing) and listing.history.changes.has(entry)
+}
+
 // The entry that's in force for exactly this prefix, which may be its deletion.
 pub spec fn Deck.entry_of(self, prefix: Str, day: Date) -> Change? {
   (try @listings.get(prefix)).history.change_on(day)
@@ -156,6 +160,11 @@ pub fn Deck.put(edit self, line: Line) {
     if prefix != line.prefix or day < line.from {
       @price_of(prefix, day) == (old self).price_of(prefix, day)
     }
+  }
+
+  claim @listings.has(line.prefix)
+  claim every prefix: Text {
+    prefix == line.prefix or identical(@listings.get(prefix), (old @listings).get(prefix))
   }
 
   edit listing =
@@ -212,6 +221,8 @@ pub fn Deck.forget_before(edit self, day: Date) {
 // A prefix that never has a price would only cut the ranges finer.
 pub fn Deck.drop_unpriced(edit self) {
   claim every prefix: Text, day: Date { @price_of(prefix, day) == (old self).price_of(prefix, day) }
+
+  claim every prefix, listing in @listings { identical((old @listings).get(prefix), some(listing)) }
 
   @listings.retain((_, listing) => listing.history.changes.any(change => change.price is not none))
 }

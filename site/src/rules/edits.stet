@@ -3,6 +3,7 @@ import time { Date }
 import ./days { Span, earliest }
 import ./deck { Deck, Line, Rate }
 import ./digits { Digits }
+import ./history { Change }
 import ./ranges { Range }
 
 // `delete` takes a prefix out from a day on. `erase` forgets one dated entry, as for a mistake.
@@ -22,22 +23,124 @@ pub fn Edit.from(self) -> Date {
   }
 }
 
+// The lines that these edits put, in order.
+pub spec fn lines_of(edits: [Edit]) -> [Line] {
+  last = edits.last() else return []
+  earlier = lines_of(edits[..edits.size - 1])
+  if last is :put(line) { earlier + [line] } else { earlier }
+}
+
+// None of the edits deletes this prefix, or erases an entry of its.
+pub spec fn only_puts(edits: [Edit], prefix: Str) -> Bool {
+  every change in edits { change is :put(_) or change.prefix() != prefix }
+}
+
+// None of the edits to this prefix has begun by that day.
+pub spec fn leaves_alone(edits: [Edit], prefix: Str, day: Date) -> Bool {
+  every change in edits { change.prefix() != prefix or day < change.from() }
+}
+
+// No edit after this one is to the same prefix.
+pub spec fn is_last_word(edits: [Edit], at: Int) -> Bool {
+  require 0 <= at < edits.size
+
+  every later in at + 1..edits.size { edits[later].prefix() != edits[at].prefix() }
+}
+
+pub spec fn is_in_effect(change: Edit, deck: Deck) -> Bool {
+  match change {
+    :put(line) => deck.price_of(line.prefix, line.from) == line.price
+    :delete(prefix, from) => every day: Date { day < from or deck.price_of(prefix, day) is none }
+    :erase(prefix, from) => every entry: Change {
+      entry.from != from or not deck.has_entry(prefix, entry)
+    }
+  }
+}
+
 pub fn applied(deck: Deck, edits: [Edit]) -> Deck {
+  // An edit changes no other prefix, and no earlier day.
+  claim every prefix: Text, day: Date {
+    if leaves_alone(edits, prefix, day) {
+      result.price_of(prefix, day) == deck.price_of(prefix, day)
+    }
+  }
+
+  claim every prefix, _ in result.listings {
+    deck.listings.has(prefix) or any change in edits { change.prefix() == prefix }
+  }
+
+  // A prefix that only gets lines has their prices, on just the days that they last.
+  claim every prefix: Text, day: Date {
+    if only_puts(edits, prefix) {
+      result.price_of(prefix, day) == deck.entry_after(lines_of(edits), prefix, day)?.price
+    }
+  }
+
+  // The last edit to each prefix has its effect, whatever came before it.
+  claim every at, change in edits {
+    if is_last_word(edits, at) { is_in_effect(change, result) }
+  }
+
   var revised = copy deck
-  for change in edits {
-    match change {
-      :put(line) => revised.put(line)
-      :delete(prefix, from) => if edit revised.listings.get(prefix) is some(listing) {
-        listing.history.end(from)
-      }
-      :erase(prefix, from) => if edit revised.listings.get(prefix) is some(listing) {
-        listing.history.erase(from)
+  for done, change in edits {
+    invariant every prefix: Text, day: Date {
+      if leaves_alone(edits, prefix, day) {
+        revised.price_of(prefix, day) == deck.price_of(prefix, day)
       }
     }
+
+    invariant every prefix, _ in revised.listings {
+      deck.listings.has(prefix) or any other in edits { other.prefix() == prefix }
+    }
+
+    invariant every prefix: Text, day: Date {
+      if only_puts(edits, prefix) {
+        revised.entry_of(prefix, day) == deck.entry_after(lines_of(edits[..done]), prefix, day)
+      }
+    }
+
+    invariant every at in 0..done {
+      if is_last_word(edits, at) { is_in_effect(edits[at], revised) }
+    }
+
+    apply(edit revised, change)
   }
 
   revised.drop_unpriced()
   revised
+}
+
+fn apply(edit deck: Deck, change: Edit) {
+  claim is_in_effect(change, deck)
+  claim every prefix: Text {
+    prefix == change.prefix()
+      or identical(deck.listings.get(prefix), (old deck).listings.get(prefix))
+  }
+
+  claim every day: Date {
+    if day < change.from() {
+      deck.price_of(change.prefix(), day) == (old deck).price_of(change.prefix(), day)
+    }
+  }
+
+  claim if change is :put(line) { deck.adds([line], old deck) }
+
+  // Erasing one of a prefix's entries leaves the rest.
+  claim if change is :erase(prefix, from) {
+    every entry: Change {
+      entry.from == from or deck.has_entry(prefix, entry) == (old deck).has_entry(prefix, entry)
+    }
+  }
+
+  match change {
+    :put(line) => deck.put(line)
+    :delete(prefix, from) => if edit deck.listings.get(prefix) is some(listing) {
+      listing.history.end(from)
+    }
+    :erase(prefix, from) => if edit deck.listings.get(prefix) is some(listing) {
+      listing.history.erase(from)
+    }
+  }
 }
 
 // Returns the ranges, out of those that `listed` makes, whose rates the edits could change.

@@ -1,4 +1,5 @@
 import ./fixtures { SmallDay, SmallLine, day, deck_of, small_deck, small_numbers }
+import ./prices { Price }
 
 fn rate_text(rate: Rate?) -> Text { rate.map(it => "{it.prefix}") else "nothing" }
 
@@ -36,6 +37,39 @@ fn SmallEdit.full(self) -> Edit {
     :put(small) => :put(small.line())
     :delete(small) => :delete(small.line().prefix, small.line().from)
     :erase(small) => :erase(small.line().prefix, small.line().from)
+  }
+}
+
+// The model keeps a plain list of entries, and shares nothing with the deck.
+fn model_price(entries: [Line], prefix: Str, on: Date) -> Price? {
+  (try entries.filter(it => it.prefix == prefix and it.from <= on).max_by(it => it.from)).price
+}
+
+test "any mix of edits agrees with a plain list of entries" (changes: List<SmallEdit>) {
+  made = changes.map(change => change.full())
+  var entries = List<Line>()
+  for change in made {
+    match change {
+      :put(line) => {
+        entries.retain(it => it.prefix != line.prefix or it.from != line.from)
+        entries.push(line)
+      }
+      :delete(prefix, from) => {
+        entries.retain(it => it.prefix != prefix or it.from < from)
+        if model_price(entries, prefix, from) is not none {
+          entries.push(Line { prefix, from, price: none })
+        }
+      }
+      :erase(prefix, from) => entries.retain(it => it.prefix != prefix or it.from != from)
+    }
+  }
+
+  after = applied(Deck {}, made)
+  for change in made {
+    for on in 0..=6 {
+      expect after.price_of(change.prefix(), day(on))
+        == model_price(entries, change.prefix(), day(on))
+    }
   }
 }
 

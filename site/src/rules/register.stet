@@ -117,6 +117,25 @@ pub spec fn Register.changes_only(self, id: Int, earlier: Register) -> Bool {
 // Edits a deck by hand. An increase inside a customer's notice period is refused, unless the
 // analyst is only recording one that the customer `was_told` of in good time.
 pub fn Register.revise(edit self, id: Int, changes: [Edit], today: Date, was_told: Bool) {
+  claim if fails { identical(self, old self) }
+  claim @changes_only(id, old self)
+
+  // The list that has this id gets the edits, and keeps its name, its terms and its notices.
+  claim every at, before in old @suppliers {
+    if before.id == id {
+      succeeds
+        and @suppliers[at] == Supplier { ..before, deck: edits.applied(before.deck, changes) }
+    }
+  }
+
+  claim every at, before in old @customers {
+    if succeeds and before.id == id {
+      @customers[at] == Customer { ..before, deck: edits.applied(before.deck, changes) }
+    }
+  }
+
+  claim (fails :gone) == (old @deck(id) is none)
+
   if edit @suppliers.first_where(it => it.id == id) is some(supplier) {
     supplier.deck = edits.applied(supplier.deck, changes)
     return
