@@ -1,10 +1,12 @@
 // The changes that an analyst makes to a deck, and what they do to its numbers' rates.
 import time { Date }
-import ./days { Span, earliest }
-import ./deck { Deck, Line, Rate }
-import ./digits { Digits }
+import ./days { Span, earliest, is_before }
+import ./deck { Deck, Line, Rate, same_rate }
+import ./digits { Digits, FullNumber }
 import ./history { Change }
 import ./ranges { Range }
+
+part proofs/edits
 
 // `delete` takes a prefix out from a day on. `erase` forgets one dated entry, as for a mistake.
 pub type Edit = put(Line) | delete(prefix: Digits, from: Date) | erase(prefix: Digits, from: Date)
@@ -156,18 +158,71 @@ pub fn Shift.is_increase(self) -> Bool {
   @before is some(before) and @after is some(after) and after.price > before.price
 }
 
+// On each of the shift's days, its example has one rate before the edits and another after them.
+pub spec fn is_real(shift: Shift, deck: Deck, revised: Deck) -> Bool {
+  shift.before != shift.after and every day: Date {
+    if shift.span.has(day) { describes(shift, deck, revised, shift.range.example, day) }
+  }
+}
+
+pub spec fn describes(shift: Shift, deck: Deck, revised: Deck, number: Digits, day: Date) -> Bool {
+  shift.span.has(day)
+    and number.starts_with(shift.range.prefix)
+    and shift.before == deck.rate(number, day)
+    and shift.after == revised.rate(number, day)
+}
+
 // Returns every shift that the edits make, in dialing order and then by date.
 pub fn shifts(deck: Deck, edits: [Edit]) -> List<Shift> {
+  claim every shift in result { is_real(shift, deck, applied(deck, edits)) }
+
+  // No call's rate changes unseen, on any day.
+  claim if applied(deck, edits) returns after {
+    every number: FullNumber, day: Date {
+      if after.rate(number, day) != deck.rate(number, day) {
+        any shift in result { describes(shift, deck, after, number, day) }
+      }
+    }
+  }
+
   since = edits.map(change => change.from()).min() else return []
   revised = applied(deck, edits)
-  touched(edits, ranges.listed_in(deck, []))
-    .flat_map(range => shifts_in(range, deck, revised, since))
+  listed = ranges.listed_in(deck, [])
+  all_ranges = touched(edits, listed)
+  var found = List<Shift>()
+  for at, range in all_ranges {
+    invariant every done in all_ranges[..at] { covers(found, done, deck, revised, since) }
+
+    found.append(shifts_in(range, deck, revised, since))
+  }
+
+  prove every number: FullNumber, day: Date {
+    if revised.rate(number, day) != deck.rate(number, day) {
+      any shift in found { describes(shift, deck, revised, number, day) }
+    }
+  } by {
+    is_shown(found, all_ranges, listed, edits, deck, revised, since, number, day)
+  }
+
+  found
 }
 
 fn shifts_in(range: Range, deck: Deck, revised: Deck, since: Date) -> List<Shift> {
+  claim every shift in result { is_real(shift, deck, revised) }
+  claim covers(result, range, deck, revised, since)
+
   var found = List<Shift>()
   var next = some(since)
   while next is some(from) {
+    invariant every shift in found { shift.range == range and is_real(shift, deck, revised) }
+    invariant every day: Date {
+      if since <= day
+          and is_before(day, next)
+          and revised.rate(range.example, day) != deck.rate(range.example, day) {
+        any shift in found { shift.span.has(day) }
+      }
+    }
+
     until =
       earliest(deck.next_change(range.example, from), revised.next_change(range.example, from))
     (before, after) = (deck.rate(range.example, from), revised.rate(range.example, from))
@@ -188,5 +243,10 @@ fn shifts_in(range: Range, deck: Deck, revised: Deck, since: Date) -> List<Shift
 // Returns a shift that raises a price before `first_allowed`, if there is one. Deleting a cheap
 // prefix can do that as surely as a new price can.
 pub fn early_increase(shifts: [Shift], first_allowed: Date) -> Shift? {
+  claim match result {
+    some(shift) => shifts.has(shift) and shift.is_increase() and shift.span.from < first_allowed
+    none => every shift in shifts { not shift.is_increase() or shift.span.from >= first_allowed }
+  }
+
   shifts.first_where(shift => shift.is_increase() and shift.span.from < first_allowed)
 }

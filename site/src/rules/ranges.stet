@@ -102,15 +102,53 @@ pub fn split(listed: Set<Digits>) -> List<Range> {
   ranges
 }
 
+// The number is in the range, and no listed prefix or scope tells it from the range's example.
+pub spec fn stands_for(
+  range: Range,
+  number: Digits,
+  scopes: [Digits],
+  listed: Set<Digits>,
+) -> Bool {
+  number.starts_with(range.prefix)
+    and (every prefix in listed {
+      number.starts_with(prefix) == range.example.starts_with(prefix)
+    })
+    and (every scope in scopes {
+      number.starts_with(scope) == range.example.starts_with(scope)
+    })
+}
+
 // Returns the ranges of just the numbers that start with one of `scopes`.
 pub fn within(scopes: [Digits], listed: Set<Digits>) -> List<Range> {
+  claim every number: FullNumber {
+    if any scope in scopes { number.starts_with(scope) } {
+      any range in result { stands_for(range, number, scopes, listed) }
+    }
+  }
+
   outer = Set.of(scopes)
   var inside = copy outer
   for prefix in listed {
+    invariant every scope in scopes { inside.has(scope) }
+    invariant every done in listed {
+      every scope in scopes {
+        if not _rest.has(done) and done.starts_with(scope) { inside.has(done) }
+      }
+    }
+
     if any size in 1..prefix.size { outer.has(prefix[..size]) } { inside.add(prefix) }
   }
 
-  split(inside)
+  found = split(inside)
+  prove every number: FullNumber {
+    if any scope in scopes { number.starts_with(scope) } {
+      any range in found { stands_for(range, number, scopes, listed) }
+    }
+  } by {
+    is_stood_for(number, found, scopes, listed, inside)
+  }
+
+  found
 }
 
 // Extends `start` to a number of the greatest length without running into a listed prefix.

@@ -4,7 +4,7 @@ import time { Date }
 import unicode
 import ./customers { Customer, Terms }
 import ./deck { Deck, Line }
-import ./digits { Digits }
+import ./digits { Digits, FullNumber }
 import ./edits { Edit }
 import ./routing { Supplier }
 
@@ -114,6 +114,19 @@ pub spec fn Register.changes_only(self, id: Int, earlier: Register) -> Bool {
     })
 }
 
+// The call had a price, and now has a higher one.
+pub spec fn costs_more(before: Deck, after: Deck, number: Digits, day: Date) -> Bool {
+  before.price(number, day) is some(was) and after.price(number, day) is some(now) and now > was
+}
+
+// The edits would make some call cost the customer more, before a notice given today would end.
+pub spec fn raises_early(customer: Customer, changes: [Edit], today: Date) -> Bool {
+  any number: Digits, day: Date {
+    time.days_between(today, day) < customer.terms.notice_days
+      and costs_more(customer.deck, edits.applied(customer.deck, changes), number, day)
+  }
+}
+
 // Edits a deck by hand. An increase inside a customer's notice period is refused, unless the
 // analyst is only recording one that the customer `was_told` of in good time.
 pub fn Register.revise(edit self, id: Int, changes: [Edit], today: Date, was_told: Bool) {
@@ -136,6 +149,20 @@ pub fn Register.revise(edit self, id: Int, changes: [Edit], today: Date, was_tol
 
   claim (fails :gone) == (old @deck(id) is none)
 
+  // Unless the customer was told, no call of its costs more until a notice given today would end.
+  claim every at, before in old @customers {
+    every number: FullNumber, day: Date {
+      if not was_told and time.days_between(today, day) < before.terms.notice_days {
+        not costs_more(before.deck, @customers[at].deck, number, day)
+      }
+    }
+  }
+
+  // An edit to a list that's there is refused only for such an increase.
+  claim every before in old @customers {
+    if fails and before.id == id { not was_told and raises_early(before, changes, today) }
+  }
+
   if edit @suppliers.first_where(it => it.id == id) is some(supplier) {
     supplier.deck = edits.applied(supplier.deck, changes)
     return
@@ -144,7 +171,13 @@ pub fn Register.revise(edit self, id: Int, changes: [Edit], today: Date, was_tol
   edit customer = @customers.first_where(it => it.id == id) else fail Refusal.gone
   first_allowed = customer.terms.first_allowed(today)
   if not was_told
-      and edits.early_increase(edits.shifts(customer.deck, changes), first_allowed) is not none {
+      and edits.early_increase(edits.shifts(customer.deck, changes), first_allowed) is some(shift) {
+    prove costs_more(
+      customer.deck,
+      edits.applied(customer.deck, changes),
+      shift.range.example,
+      shift.span.from,
+    )
     fail Refusal.too_soon(first_allowed)
   }
 

@@ -53,3 +53,29 @@ pub proof fn has_a_range(number: Digits, start: Digits, listed: Set<Digits>) {
     has_a_range(number, longer, listed)
   }
 }
+
+// A prefix that's outside the scopes is too broad to tell two numbers in one of them apart.
+proof fn is_stood_for(
+  number: FullNumber,
+  found: [Range],
+  scopes: [Digits],
+  listed: Set<Digits>,
+  inside: Set<Digits>,
+) {
+  require is_split(found, inside)
+  require every scope in scopes { inside.has(scope) }
+  require every prefix in listed {
+    every scope in scopes {
+      if prefix.starts_with(scope) { inside.has(prefix) }
+    }
+  }
+
+  require any scope in scopes { number.starts_with(scope) }
+  claim any range in found { stands_for(range, number, scopes, listed) }
+
+  start = scopes.first_where(scope => number.starts_with(scope)) else return
+  has_a_range(number, start, inside)
+  own = found.first_where(range => belongs_to(number, range.prefix, inside)) else return
+  prove own.prefix.starts_with(start)
+  prove stands_for(own, number, scopes, listed)
+}

@@ -1,0 +1,56 @@
+// Why checking one example in each touched range misses no change of rate.
+part of edits
+
+// The list has a shift in this range for each day on which its example's rate is changed.
+spec fn covers(found: [Shift], range: Range, deck: Deck, revised: Deck, since: Date) -> Bool {
+  every day: Date {
+    if day >= since and revised.rate(range.example, day) != deck.rate(range.example, day) {
+      any shift in found {
+        shift.range == range and describes(shift, deck, revised, range.example, day)
+      }
+    }
+  }
+}
+
+// A number's rate only changes if an edit to one of its prefixes has begun. The number is then in a
+// touched range, whose example is priced as it is in both decks.
+proof fn is_shown(
+  found: [Shift],
+  all_ranges: [Range],
+  listed: Set<Digits>,
+  edits: [Edit],
+  deck: Deck,
+  revised: Deck,
+  since: Date,
+  number: FullNumber,
+  day: Date,
+) {
+  spec scopes = edits.map(change => change.prefix())
+
+  require every prefix, _ in deck.listings { listed.has(prefix) }
+  require every prefix, _ in revised.listings { listed.has(prefix) or scopes.has(prefix) }
+  require every change in edits { since <= change.from() }
+  require every prefix: Text {
+    if leaves_alone(edits, prefix, day) {
+      revised.price_of(prefix, day) == deck.price_of(prefix, day)
+    }
+  }
+
+  require if any scope in scopes { number.starts_with(scope) } {
+    any range in all_ranges { ranges.stands_for(range, number, scopes, listed) }
+  }
+
+  require every range in all_ranges { covers(found, range, deck, revised, since) }
+  require revised.rate(number, day) != deck.rate(number, day)
+
+  claim any shift in found { describes(shift, deck, revised, number, day) }
+
+  prove any change in edits { number.starts_with(change.prefix()) and change.from() <= day }
+  range = all_ranges.first_where(it => ranges.stands_for(it, number, scopes, listed)) else return
+  same_rate(deck, number, day, range.example, day)
+  same_rate(revised, number, day, range.example, day)
+  shift = found.first_where(
+    it => it.range == range and describes(it, deck, revised, range.example, day)
+  ) else return
+  prove describes(shift, deck, revised, number, day)
+}
