@@ -94,13 +94,22 @@ pub fn Deck.next_change(self, number: Digits, day: Date) -> Date? {
     if day <= later and is_before(later, result) { @rate(number, later) == @rate(number, day) }
   }
 
+  // None of its prefixes has a new entry before then, even one that repeats a price.
+  claim every later: Date {
+    if day <= later and is_before(later, result) {
+      every prefix, _ in @listings {
+        if number.starts_with(prefix) { @entry_of(prefix, later) == @entry_of(prefix, day) }
+      }
+    }
+  }
+
   var next: Date? = none
   for size in 1..number.size + 1 {
     invariant every later: Date {
       if day <= later and is_before(later, next) {
         every prefix, _ in @listings {
           if prefix.size < size and number.starts_with(prefix) {
-            @price_of(prefix, later) == @price_of(prefix, day)
+            @entry_of(prefix, later) == @entry_of(prefix, day)
           }
         }
       }

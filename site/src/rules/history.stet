@@ -36,7 +36,7 @@ pub fn History.price_on(self, day: Date) -> Price? { (try @change_on(day)).price
 pub fn History.next_change(self, day: Date) -> Date? {
   claim is_before(day, result)
   claim every later: Date {
-    if day <= later and is_before(later, result) { @price_on(later) == @price_on(day) }
+    if day <= later and is_before(later, result) { @change_on(later) == @change_on(day) }
   }
 
   (try @changes.first_where(change => change.from > day)).from

@@ -2,17 +2,24 @@
 // just the days that it would lose money, and every other call keeps the price that it has.
 import time { Date }
 import ./customers { Customer }
-import ./days { earliest }
-import ./deck { Deck, Line }
-import ./digits { Digits }
+import ./days { earliest, is_before }
+import ./deck { Deck, Line, same_rate }
+import ./digits { Digits, FullNumber }
+import ./losses { loses_money }
 import ./naming
 import ./prices { Markup, Price }
 import ./quotes { Quote }
 import ./ranges { Range }
 import ./routing { Supplier }
 
+part proofs/proposals
+
 // What the analyst has chosen. The ranges in `skipped` are left to lose money.
 pub data Choices { markup: Markup, start: Date? = none, skipped: Set<Digits> = Set() }
+
+fn Choices.markup_for(self, range: Range) -> Markup? {
+  if @skipped.has(range.prefix) { none } else { some(@markup) }
+}
 
 // A line that holds a price keeps a narrower range out of a broader increase. One that reverts
 // ends an increase when the cost has come down.
@@ -20,6 +27,41 @@ pub type Purpose = raise | hold | revert
 
 // `listed` is what the deck now gives for the line's first day, and `proposed` is what it would.
 pub data Step { line: Line, purpose: Purpose, listed: Price?, proposed: Price?, cost: Price? }
+
+pub spec fn lines_of(steps: [Step]) -> [Line] { steps.map(step => step.line) }
+
+// A call that loses money goes up to its cost plus the markup, if there's one to add.
+pub spec fn mended_price(
+  deck: Deck,
+  suppliers: [Supplier],
+  markup: Markup?,
+  number: Digits,
+  day: Date,
+) -> Price? {
+  if markup is some(percent)
+      and loses_money(deck, suppliers, number, day)
+      and routing.cheapest(suppliers, number, day) is some(route) {
+    return prices.marked_up(route.rate.price, percent)
+  }
+
+  deck.price(number, day)
+}
+
+// The proposal has started by that day, and the analyst hasn't left the number's range out.
+pub spec fn is_in_reach(
+  customer: Customer,
+  suppliers: [Supplier],
+  choices: Choices,
+  today: Date,
+  number: Digits,
+  day: Date,
+) -> Bool {
+  time.days_between(today, day) >= customer.terms.notice_days
+    and (if choices.start is some(wanted) { day >= wanted })
+    and not any prefix in choices.skipped {
+      ranges.is_range_of(prefix, number, customer.deck, suppliers)
+    }
+}
 
 pub fn propose(
   customer: Customer,
@@ -32,14 +74,67 @@ pub fn propose(
     time.days_between(today, step.line.from) >= customer.terms.notice_days
   }
 
+  // Once its lines are in the deck, each losing call within its reach is marked up, and every other
+  // call has the price that it had.
+  claim every after: Deck, number: FullNumber, day: Date {
+    if after.adds(lines_of(result), customer.deck) {
+      after.price(number, day)
+        == if is_in_reach(customer, suppliers, choices, today, number, day) {
+          mended_price(customer.deck, suppliers, choices.markup, number, day)
+        } else {
+          customer.deck.price(number, day)
+        }
+    }
+  }
+
   start = start_day(customer, choices, today)
   var revised = copy customer.deck
   var steps = List<Step>()
 
   // Broader ranges come first, so each range sees the new lines that would spill into it.
-  for range in ranges.split(ranges.listed_in(customer.deck, suppliers)) {
-    markup = if choices.skipped.has(range.prefix) { none } else { some(choices.markup) }
-    steps.append(reprice(edit revised, customer.deck, suppliers, range, markup, start))
+  listed = ranges.listed_in(customer.deck, suppliers)
+  all_ranges = ranges.split(listed)
+  for at, range in all_ranges {
+    invariant revised.adds(lines_of(steps), customer.deck)
+    invariant is_draft(revised, customer.deck, suppliers, start)
+    invariant sells_no_more(revised, customer.deck)
+    invariant every done in all_ranges[..at] {
+      is_mended(revised, customer.deck, suppliers, choices.markup_for(done), done, start, none)
+    }
+
+    spec before = revised
+    added = reprice(edit revised, customer.deck, suppliers, range, choices.markup_for(range), start)
+    proof adds_both(customer.deck, steps, before, added, revised)
+    prove every done in all_ranges[..at] {
+      is_mended(revised, customer.deck, suppliers, choices.markup_for(done), done, start, none)
+    } by {
+      stays_mended(
+        before,
+        revised,
+        customer.deck,
+        suppliers,
+        choices.markup_for(done),
+        done,
+        range,
+        start,
+      )
+    }
+
+    steps.append(added)
+  }
+
+  prove every after: Deck, number: FullNumber, day: Date {
+    if after.adds(lines_of(steps), customer.deck) {
+      after.price(number, day)
+        == if is_in_reach(customer, suppliers, choices, today, number, day) {
+          mended_price(customer.deck, suppliers, choices.markup, number, day)
+        } else {
+          customer.deck.price(number, day)
+        }
+    }
+  } by {
+    same_entries(after, revised, number, day)
+    is_priced(revised, customer, suppliers, choices, today, start, listed, all_ranges, number, day)
   }
 
   steps
@@ -48,6 +143,8 @@ pub fn propose(
 // The analyst may put the start off, but can't bring it forward.
 pub fn start_day(customer: Customer, choices: Choices, today: Date) -> Date {
   claim time.days_between(today, result) >= customer.terms.notice_days
+  claim if choices.start is some(wanted) { result >= wanted }
+  claim result == choices.start or time.days_between(today, result) == customer.terms.notice_days
 
   first_allowed = customer.terms.first_allowed(today)
   if choices.start is some(wanted) and wanted > first_allowed { wanted } else { first_allowed }
@@ -62,13 +159,31 @@ fn reprice(
   markup: Markup?,
   start: Date,
 ) -> List<Step> {
+  proved require ranges.is_range_of(range.prefix, range.example, deck, suppliers)
+  proved require is_draft(revised, deck, suppliers, start) and sells_no_more(revised, deck)
   claim every step in result { step.line.from >= start }
+  claim revised.adds(lines_of(result), old revised)
+  claim is_draft(revised, deck, suppliers, start)
+  claim differs_only_at(range.prefix, revised, old revised)
+  claim is_mended(revised, deck, suppliers, markup, range, start, none)
+  claim sells_no_more(revised, deck) by {
+    still_sells_no_more(old revised, revised, deck, suppliers, markup, range, start)
+  }
 
   var steps = List<Step>()
   var next = some(start)
   while next is some(day) {
+    invariant if next is some(first) { first >= start }
+    invariant every step in steps { step.line.from >= start }
+    invariant revised.adds(lines_of(steps), old revised)
+    invariant is_draft(revised, deck, suppliers, start)
+    invariant differs_only_at(range.prefix, revised, old revised)
+    invariant is_mended(revised, deck, suppliers, markup, range, start, next)
+
+    spec before = revised
     quote = quotes.quote(deck, suppliers, range.example, day)
     wanted = wanted_price(quote, markup)
+    prove wanted == mended_price(deck, suppliers, markup, range.example, day)
     if revised.price(range.example, day) != wanted {
       line = Line {
         prefix: range.prefix,
@@ -80,6 +195,8 @@ fn reprice(
       listed = quote.sell?.price
       purpose = purpose_of(listed, wanted, steps.last()?.purpose)
       revised.put(line)
+      proof stays_a_draft(before, revised, deck, suppliers, line, start)
+      proof gives_wanted(old revised, before, revised, deck, suppliers, range, line, wanted)
       steps.push(Step { line, purpose, listed, proposed: wanted, cost: quote.route?.rate.price })
     }
 
@@ -87,6 +204,7 @@ fn reprice(
       revised.next_change(range.example, day),
       routing.next_change(suppliers, range.example, day),
     )
+    proof is_mended_until(before, revised, deck, suppliers, markup, range, start, day, next)
   }
 
   steps
