@@ -17,8 +17,8 @@ part proofs/proposals
 // What the analyst has chosen. The ranges in `skipped` are left to lose money.
 pub data Choices { markup: Markup, start: Date? = none, skipped: Set<Digits> = Set() }
 
-fn Choices.markup_for(self, range: Range) -> Markup? {
-  if @skipped.has(range.prefix) { none } else { some(@markup) }
+fn Choices.markup_for(self, prefix: Digits) -> Markup? {
+  if @skipped.has(prefix) { none } else { some(@markup) }
 }
 
 // A line that holds a price keeps a narrower range out of a broader increase. One that reverts
@@ -45,6 +45,31 @@ pub spec fn mended_price(
   }
 
   deck.price(number, day)
+}
+
+pub spec fn Step.shows(
+  self,
+  deck: Deck,
+  suppliers: [Supplier],
+  markup: Markup?,
+  number: Digits,
+) -> Bool {
+  @listed == deck.price(number, @line.from)
+    and @cost == routing.cheapest(suppliers, number, @line.from)?.rate.price
+    and @proposed == mended_price(deck, suppliers, markup, number, @line.from)
+}
+
+pub spec fn shows_its_range(
+  step: Step,
+  deck: Deck,
+  suppliers: [Supplier],
+  choices: Choices,
+) -> Bool {
+  every number: Digits {
+    if ranges.is_range_of(step.line.prefix, number, deck, suppliers) {
+      step.shows(deck, suppliers, choices.markup_for(step.line.prefix), number)
+    }
+  }
 }
 
 // The proposal has started by that day, and the analyst hasn't left the number's range out.
@@ -87,6 +112,26 @@ pub fn propose(
     }
   }
 
+  // So none of those calls still loses money. No call gets cheaper, gains a rate or loses its rate.
+  claim every after: Deck, number: FullNumber, day: Date {
+    if after.adds(lines_of(result), customer.deck)
+        and is_in_reach(customer, suppliers, choices, today, number, day) {
+      not loses_money(after, suppliers, number, day)
+    }
+  }
+
+  claim every after: Deck, number: FullNumber, day: Date {
+    if after.adds(lines_of(result), customer.deck) {
+      match customer.deck.price(number, day) {
+        some(was) => after.price(number, day) is some(now) and now >= was
+        none => after.price(number, day) is none
+      }
+    }
+  }
+
+  // The prices beside each line are those of the numbers in its range, on its first day.
+  claim every step in result { shows_its_range(step, customer.deck, suppliers, choices) }
+
   start = start_day(customer, choices, today)
   var revised = copy customer.deck
   var steps = List<Step>()
@@ -98,26 +143,54 @@ pub fn propose(
     invariant revised.adds(lines_of(steps), customer.deck)
     invariant is_draft(revised, customer.deck, suppliers, start)
     invariant sells_no_more(revised, customer.deck)
+    invariant every step in steps { shows_its_range(step, customer.deck, suppliers, choices) }
     invariant every done in all_ranges[..at] {
-      is_mended(revised, customer.deck, suppliers, choices.markup_for(done), done, start, none)
+      is_mended(
+        revised,
+        customer.deck,
+        suppliers,
+        choices.markup_for(done.prefix),
+        done,
+        start,
+        none,
+      )
     }
 
     spec before = revised
-    added = reprice(edit revised, customer.deck, suppliers, range, choices.markup_for(range), start)
+    added = reprice(
+      edit revised,
+      customer.deck,
+      suppliers,
+      range,
+      choices.markup_for(range.prefix),
+      start,
+    )
     proof adds_both(customer.deck, steps, before, added, revised)
     prove every done in all_ranges[..at] {
-      is_mended(revised, customer.deck, suppliers, choices.markup_for(done), done, start, none)
+      is_mended(
+        revised,
+        customer.deck,
+        suppliers,
+        choices.markup_for(done.prefix),
+        done,
+        start,
+        none,
+      )
     } by {
       stays_mended(
         before,
         revised,
         customer.deck,
         suppliers,
-        choices.markup_for(done),
+        choices.markup_for(done.prefix),
         done,
         range,
         start,
       )
+    }
+
+    prove every step in added { shows_its_range(step, customer.deck, suppliers, choices) } by {
+      example_is_enough(step, customer.deck, suppliers, choices, range.example)
     }
 
     steps.append(added)
@@ -162,6 +235,10 @@ fn reprice(
   proved require ranges.is_range_of(range.prefix, range.example, deck, suppliers)
   proved require is_draft(revised, deck, suppliers, start) and sells_no_more(revised, deck)
   claim every step in result { step.line.from >= start }
+  claim every step in result {
+    step.line.prefix == range.prefix and step.shows(deck, suppliers, markup, range.example)
+  }
+
   claim revised.adds(lines_of(result), old revised)
   claim is_draft(revised, deck, suppliers, start)
   claim differs_only_at(range.prefix, revised, old revised)
@@ -175,6 +252,10 @@ fn reprice(
   while next is some(day) {
     invariant if next is some(first) { first >= start }
     invariant every step in steps { step.line.from >= start }
+    invariant every step in steps {
+      step.line.prefix == range.prefix and step.shows(deck, suppliers, markup, range.example)
+    }
+
     invariant revised.adds(lines_of(steps), old revised)
     invariant is_draft(revised, deck, suppliers, start)
     invariant differs_only_at(range.prefix, revised, old revised)

@@ -89,3 +89,45 @@ test "a proposal marks up each losing call after the notice, and changes no othe
   expect losses.find(customer.deck, suppliers, day(notice_days))
     .all(loss => choices.skipped.has(loss.range.prefix))
 }
+
+// Wide lines nest up to a whole number's length, and have any price and far-off days.
+const whole_numbers: List<Digits> = ["447700900123456", "447700900123450", "447711111111111"]
+const far_days = [-400, 0, 1, 29, 30, 31, 3650, 2_000_000]
+
+type WideSize = Int where 1 <= it <= 15
+data WideLine { number: u8, size: WideSize, from: u8, price: Price? }
+
+fn wide_deck(lines: [WideLine]) -> Deck {
+  deck_of(
+    lines.map(
+      line => (
+        Digits(whole_numbers[line.number % 3][..line.size]),
+        far_days[line.from % 8],
+        line.price,
+      )
+    )
+  )
+}
+
+test "a proposal is exact for long prefixes, far days, and any price or markup" (
+  sold: List<WideLine>,
+  bought: List<WideLine>,
+  markup: Markup,
+) {
+  (before, costs) = (wide_deck(sold), wide_deck(bought))
+  var customer = Customer { id: 9, name: "Lumen", terms: Terms { notice_days: 30 }, deck: before }
+  steps = propose(customer, suppliers_of([costs]), Choices { markup }, day(0))
+  customer.give_notice(steps.map(step => step.line), day(0))
+
+  for number in whole_numbers {
+    for on in far_days {
+      var expected = before.price(number, day(on))?.units
+      cost = costs.price(number, day(on))?.units else 0
+      if on >= 30 and expected is some(sell) and sell < cost {
+        expected = min((cost * (100 + markup) + 9999) / 10_000 * 100, 1_000_000_000_000)
+      }
+
+      expect customer.deck.price(number, day(on))?.units == expected
+    }
+  }
+}

@@ -286,7 +286,7 @@ proof fn is_priced(
   require every range in all_ranges { listed.has(range.prefix) }
   require is_draft(revised, deck, suppliers, start)
   require every range in all_ranges {
-    is_mended(revised, deck, suppliers, choices.markup_for(range), range, start, none)
+    is_mended(revised, deck, suppliers, choices.markup_for(range.prefix), range, start, none)
   }
 
   claim revised.price(number, day)
@@ -315,5 +315,30 @@ proof fn is_priced(
     == not choices.skipped.has(own.prefix)
   ranges.priced_alike(revised, listed, own.prefix, number, own.example, day)
   ranges.quoted_alike(deck, suppliers, own.prefix, number, own.example, day)
-  same_mended_price(deck, suppliers, choices.markup_for(own), number, day, own.example, day)
+  same_mended_price(deck, suppliers, choices.markup_for(own.prefix), number, day, own.example, day)
+}
+
+proof fn example_is_enough(
+  step: Step,
+  deck: Deck,
+  suppliers: [Supplier],
+  choices: Choices,
+  example: Digits,
+) {
+  spec (prefix, day) = (step.line.prefix, step.line.from)
+  spec markup = choices.markup_for(prefix)
+
+  require ranges.is_range_of(prefix, example, deck, suppliers)
+  require step.shows(deck, suppliers, markup, example)
+
+  claim shows_its_range(step, deck, suppliers, choices)
+
+  prove every number: Digits {
+    if ranges.is_range_of(prefix, number, deck, suppliers) {
+      step.shows(deck, suppliers, markup, number)
+    }
+  } by {
+    ranges.quoted_alike(deck, suppliers, prefix, number, example, day)
+    same_mended_price(deck, suppliers, markup, number, day, example, day)
+  }
 }
