@@ -215,13 +215,16 @@ pub fn Deck.lines(self) -> List<Line> {
   lines
 }
 
+// The two decks give each prefix the same price, on this day and every later one.
+pub spec fn Deck.agrees_from(self, day: Date, other: Deck) -> Bool {
+  every prefix: Text, later: Date {
+    if later >= day { @price_of(prefix, later) == other.price_of(prefix, later) }
+  }
+}
+
 // Drops the prices that had ended by this day, to save room.
 pub fn Deck.forget_before(edit self, day: Date) {
-  claim every prefix: Text, later: Date {
-    if later >= day {
-      @price_of(prefix, later) == (old self).price_of(prefix, later)
-    }
-  }
+  claim @agrees_from(day, old self)
 
   for _, edit listing in @listings { listing.history.forget_before(day) }
   @drop_unpriced()

@@ -28,8 +28,26 @@ pub type Register {
   claim every supplier in @suppliers {
     every customer in @customers { supplier.id != customer.id }
   }
+  // Only these three change a list's rates, and each has its own claims. Any other method,
+  // including one that's added later, can only add an empty list or remove a whole one.
+  claim every method except [revise, give_notice, forget_before] { @keeps_rates_of(old self) }
 
 pub Register is Json
+
+pub spec fn Register.keeps_rates_of(self, earlier: Register) -> Bool {
+  (every supplier in @suppliers {
+    (supplier.id >= earlier.next_id and supplier.deck.listings.is_empty())
+      or any before in earlier.suppliers {
+        before.id == supplier.id and identical(before.deck, supplier.deck)
+      }
+  })
+    and every customer in @customers {
+      (customer.id >= earlier.next_id and customer.deck.listings.is_empty())
+        or any before in earlier.customers {
+          before.id == customer.id and identical(before.deck, customer.deck)
+        }
+    }
+}
 
 pub type Refusal = gone | no_name | name_taken | too_soon(first_allowed: Date)
 
@@ -98,6 +116,9 @@ fn checked_name(name: Str, others: [Text]) -> Text {
 }
 
 pub fn Register.remove(edit self, id: Int) {
+  claim identical(@suppliers, (old @suppliers).filter(it => it.id != id))
+  claim identical(@customers, (old @customers).filter(it => it.id != id))
+
   @suppliers.retain(it => it.id != id)
   @customers.retain(it => it.id != id)
 }
@@ -216,6 +237,11 @@ pub fn Register.give_notice(edit self, id: Int, lines: [Line], today: Date) {
 }
 
 pub fn Register.forget_before(edit self, day: Date) {
+  // Every list keeps all its prices from that day on.
+  claim @suppliers.size == old @suppliers.size and @customers.size == old @customers.size
+  claim every at, before in old @suppliers { @suppliers[at].deck.agrees_from(day, before.deck) }
+  claim every at, before in old @customers { @customers[at].deck.agrees_from(day, before.deck) }
+
   for edit supplier in @suppliers { supplier.deck.forget_before(day) }
   for edit customer in @customers { customer.deck.forget_before(day) }
 }
