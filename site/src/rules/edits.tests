@@ -1,4 +1,4 @@
-import ./fixtures { SmallDay, SmallLine, day, deck_of, small_deck, small_numbers }
+import ./fixtures { SmallDay, SmallEdit, SmallLine, day, deck_of, small_deck, small_numbers }
 import ./prices { Price }
 
 fn rate_text(rate: Rate?) -> Text { rate.map(it => "{it.prefix}") else "nothing" }
@@ -28,16 +28,6 @@ test "deleting a cheap prefix, or canceling a cut, is an increase" {
   expect early_increase(shifts(uk, [:delete("4420", day(6))]), day(7)) is not none
   expect early_increase(shifts(uk, [:delete("4420", day(7))]), day(7)) is none
   expect early_increase(shifts(uk, [:erase("44", day(6))]), day(7)) is not none
-}
-
-type SmallEdit = put(SmallLine) | delete(SmallLine) | erase(SmallLine)
-
-fn SmallEdit.full(self) -> Edit {
-  match self {
-    :put(small) => :put(small.line())
-    :delete(small) => :delete(small.line().prefix, small.line().from)
-    :erase(small) => :erase(small.line().prefix, small.line().from)
-  }
 }
 
 // The model keeps a plain list of entries, and shares nothing with the deck.

@@ -2,6 +2,7 @@
 import time { Date }
 import ./deck { Deck, Line }
 import ./digits { Digits }
+import ./edits { Edit }
 import ./prices { Amount, Price }
 import ./routing { Supplier }
 
@@ -36,6 +37,16 @@ pub fn small_deck(lines: [SmallLine]) -> Deck {
   var built = Deck {}
   for small in lines { built.put(small.line()) }
   built
+}
+
+pub type SmallEdit = put(SmallLine) | delete(SmallLine) | erase(SmallLine)
+
+pub fn SmallEdit.full(self) -> Edit {
+  match self {
+    :put(small) => :put(small.line())
+    :delete(small) => :delete(small.line().prefix, small.line().from)
+    :erase(small) => :erase(small.line().prefix, small.line().from)
+  }
 }
 
 // These reach every range that small lines can make.

@@ -17,6 +17,23 @@ pub data NewLoss { customer: Text, loss: Loss }
 pub data Impact { shifts: List<Shift> = [], early: Shift? = none, new_losses: List<NewLoss> = [] }
 
 pub fn assess(register: Register, id: Int, changes: [Edit], today: Date) -> Impact {
+  // The preview lists the shifts of this list's own deck.
+  claim if register.deck(id) is some(deck) {
+    if edits.shifts(deck, changes) returns found { result.shifts == found }
+  }
+
+  // It warns of an early increase just if there's one, which is when `Register.revise` refuses.
+  claim every customer in register.customers {
+    if customer.id == id {
+      (result.early is not none) == any shift in result.shifts {
+        shift.is_increase()
+          and time.days_between(today, shift.span.from) < customer.terms.notice_days
+      }
+    }
+  }
+
+  claim if register.customer(id) is none { result.early is none }
+
   deck = register.deck(id) else return Impact {}
   shifts = edits.shifts(deck, changes)
   if shifts.is_empty() { return Impact {} }

@@ -1,7 +1,7 @@
 import ./customers { Terms }
 import ./deck { Line }
 import ./digits { Digits }
-import ./fixtures { day }
+import ./fixtures { SmallDay, SmallEdit, SmallLine, day, small_numbers }
 import ./prices { Price }
 
 fn put(prefix: Digits, from: Int, price: Price) -> Edit {
@@ -29,4 +29,61 @@ test "a loss that's opened or deepened is reported" {
 test "a loss that's unchanged or eased isn't" {
   expect opened_by(1, put("44", 3, 0.015)).is_empty()
   expect opened_by(1, put("447", 3, 0.04)).is_empty()
+}
+
+// What a customer loses on a call, in millionths of a dollar. It's 0 if the call loses nothing.
+fn model_loss(register: Register, customer: Int, number: Digits, on: Date) -> Int {
+  sell = register.customers[customer].deck.price(number, on) else return 0
+  cost = register.suppliers.filter_map(it => it.deck.price(number, on)).min() else return 0
+  max(cost.units - sell.units, 0)
+}
+
+type ListId = Int where 1 <= it <= 4
+
+test "the preview reports just the losses that saving the edits opens or deepens" (
+  lines: List<(ListId, SmallLine)>,
+  id: ListId,
+  edited: List<SmallEdit>,
+  today: SmallDay,
+) {
+  var before = Register()
+  for name in ["North", "South"] { _ = before.save_supplier(none, name) }
+  for name in ["Lumen", "Harbor"] {
+    _ = before.save_customer(none, name, Terms { notice_days: 2 })
+  }
+
+  for (list, small) in lines { before.revise(list, [:put(small.line())], day(0), true) }
+
+  changes = edited.map(change => change.full())
+  impact = assess(before, id, changes, day(today))
+  var after = copy before
+  if impact.early is not none {
+    expect after.revise(id, changes, day(today), false) fails :too_soon(_)
+  }
+
+  after.revise(id, changes, day(today), impact.early is not none)
+
+  for at, customer in after.customers {
+    reported = impact.new_losses.filter(it => it.customer == customer.name).map(it => it.loss)
+    for number in small_numbers {
+      for on in today..=6 {
+        lost = model_loss(after, at, number, day(on))
+        if lost <= model_loss(before, at, number, day(on)) { continue }
+        expect any loss in reported {
+          number.starts_with(loss.range.prefix)
+            and loss.span.has(day(on))
+            and loss.per_minute().units == lost
+        }
+      }
+    }
+
+    for loss in reported {
+      example = loss.range.example
+      expect model_loss(after, at, example, loss.span.from) == loss.per_minute().units
+      expect any on in today..=6 {
+        loss.span.has(day(on))
+          and model_loss(before, at, example, day(on)) < loss.per_minute().units
+      }
+    }
+  }
 }

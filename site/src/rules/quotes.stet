@@ -9,9 +9,20 @@ import ./routing { Route, Supplier }
 // `sell` is none if the customer has no rate for the call, and `route` if no supplier has.
 pub data Quote { sell: Rate?, route: Route? }
 
-pub fn Quote.margin(self) -> Amount? { Amount((try @sell).price) - (try @route).rate.price }
+pub fn Quote.margin(self) -> Amount? {
+  claim match (@sell, @route) {
+    (some(sell), some(route)) => result?.units == sell.price.units - route.rate.price.units
+    else => result is none
+  }
 
-pub fn Quote.is_loss(self) -> Bool { @margin() is some(margin) and margin < 0 }
+  Amount((try @sell).price) - (try @route).rate.price
+}
+
+pub fn Quote.is_loss(self) -> Bool {
+  claim result == (@sell is some(sell) and @route is some(route) and sell.price < route.rate.price)
+
+  @margin() is some(margin) and margin < 0
+}
 
 pub spec fn is_right(
   quote: Quote,
