@@ -1,4 +1,4 @@
-import test_tabs { css, role, wait }
+import test_tabs { css, open_blank_tab, open_tab, role, wait }
 import ../page_fixtures { column, open_empty, open_small }
 
 with test_tabs
@@ -87,4 +87,65 @@ test "a loss that begins on the day of the increase isn't counted in the wait" {
   expect tab.is_visible("2 ranges lose money meanwhile")
   tab.type("Start no sooner than", "2027-03-22")
   expect tab.is_visible("3 ranges lose money meanwhile")
+}
+
+test "what's saved is the proposal that was shown, with the analyst's choices" {
+  tab = open_small("/proposals")
+  tab.type("Markup on cost, %", "33")
+  tab.type("Start no sooner than", "2027-03-10")
+  tab.click("Leave out 33")
+  expect column(tab, proposed, 6) == ["$0.0665", "$0.2660", "$0.0200"]
+  tab.click("Schedule and give notice")
+
+  tab.visit("/lists/3")
+  tab.reload()
+  tab.click("More for this list")
+  tab.click("Download as CSV")
+  expect tab.downloads()[0].text().lines()[1..] == [
+    "33,France,0.0300,2027-01-01",
+    "44,United Kingdom,0.0200,2027-01-01",
+    "4420,London,0.0150,2027-01-01",
+    "447,UK Mobile,0.0665,2027-03-10",
+    "4470,UK Personal,0.2660,2027-03-10",
+    "4477,UK Cheap Mobile,0.0200,2027-03-10",
+  ]
+}
+
+test "a proposal that's open in two tabs follows a longer notice, and is scheduled once" {
+  first = open_small("/proposals")
+  second = open_tab("/lists/3")
+  second.click("More for this list")
+  second.click("Edit customer")
+  second.type("Notice period, days", "14")
+  second.click("Save")
+  second.click("Proposals")
+  expect column(first, proposed, 2)[1] == "Mar 15 in 14 days"
+
+  first.click("Schedule and give notice")
+  expect second.is_disabled("Schedule and give notice")
+  expect second.texts(css(".notice summary")) == ["Mar 1: 4 lines"]
+  expect second.has_text(css(".notice pre"), "2027-03-15")
+}
+
+test "the notice is counted from the device's own date" {
+  expect column(open_small("/proposals"), proposed, 2)[1] == "Mar 8 in 7 days"
+
+  // It's still February 28 there.
+  tab = open_blank_tab()
+  tab.set_time_zone("Pacific/Honolulu")
+  tab.visit("/proposals")
+  expect column(tab, proposed, 2)[1] == "Mar 7 in 7 days"
+}
+
+test "a press of Redo just after midnight doesn't bring back yesterday's notice" {
+  tab = open_small("/proposals")
+  wait(30s)
+  tab.reload()
+  tab.click("Schedule and give notice")
+  tab.click("Undo")
+
+  // The page hasn't read the date since midnight, so it still offers Redo.
+  wait(15h - 20s)
+  tab.click("Redo")
+  expect tab.count(css(".notice")) == 0 and column(tab, proposed, 2)[1] == "Mar 9 in 7 days"
 }
