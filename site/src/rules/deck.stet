@@ -145,6 +145,16 @@ pub spec fn Deck.has_entry(self, prefix: Str, entry: Change) -> Bool {
   @listings.get(prefix) is some(listing) and listing.history.changes.has(entry)
 }
 
+// Many claims are about 15-digit numbers. A shorter one has the rate of any that begins with it,
+// unless it stops partway through a listed prefix.
+pub proof fn shorter_is_alike(deck: Deck, shorter: Digits, longer: Digits, day: Date) {
+  require longer.starts_with(shorter)
+  require every prefix, _ in deck.listings { prefix == shorter or not prefix.starts_with(shorter) }
+  claim deck.rate(shorter, day) == deck.rate(longer, day)
+
+  same_rate(deck, shorter, day, longer, day)
+}
+
 // The entry that's in force for exactly this prefix, which may be its deletion.
 pub spec fn Deck.entry_of(self, prefix: Str, day: Date) -> Change? {
   (try @listings.get(prefix)).history.change_on(day)

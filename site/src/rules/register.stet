@@ -28,8 +28,8 @@ pub type Register {
   claim every supplier in @suppliers {
     every customer in @customers { supplier.id != customer.id }
   }
-  // Only these three change a list's rates, and each has its own claims. Any other method,
-  // including one that's added later, can only add an empty list or remove a whole one.
+  // Only these three change a list's rates, and each has its own claims. After any other method,
+  // even one that's added later, each list has the rates that it had, or is new and empty.
   claim every method except [revise, give_notice, forget_before] { @keeps_rates_of(old self) }
 
 pub Register is Json
@@ -64,6 +64,11 @@ pub fn Refusal.message(self) -> Text {
 pub fn Register.new() -> Register { Register { suppliers: [], customers: [], next_id: 1 } }
 
 pub fn Register.customer(self, id: Int) -> read Customer? {
+  claim every customer in @customers { (customer.id == id) == identical(result, some(customer)) }
+  claim if result is some(found) {
+    any customer in @customers { identical(customer, found) }
+  }
+
   @customers.first_where(it => it.id == id)
 }
 
@@ -72,6 +77,10 @@ pub fn Register.supplier(self, id: Int) -> read Supplier? {
 }
 
 pub fn Register.deck(self, id: Int) -> read Deck? {
+  claim every customer in @customers { customer.id != id or identical(result, some(customer.deck)) }
+  claim every supplier in @suppliers { supplier.id != id or identical(result, some(supplier.deck)) }
+  claim result is none or @customers.any(it => it.id == id) or @suppliers.any(it => it.id == id)
+
   if @customer(id) is some(found) { return found.deck }
   (try @supplier(id)).deck
 }
