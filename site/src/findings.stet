@@ -133,8 +133,6 @@ pub fn find_all(register: Register, today: Date) -> List<Finding> {
       lists_all(found, done, register.suppliers, today)
     }
 
-    invariant are_apart(found)
-
     found.append(find_for(customer, register.suppliers, today))
   }
 

@@ -57,8 +57,7 @@ pub fn Customer.give_notice(edit self, lines: [Line], today: Date) {
 
   first_allowed = @terms.first_allowed(today)
   if lines.any(line => line.from < first_allowed) { fail TooSoon {} }
-  for at, line in lines {
-    invariant @deck.adds(lines[..at], old @deck)
+  for line in lines {
     invariant every prefix: Text, day: Date {
       if day < first_allowed {
         @deck.price_of(prefix, day) == (old @deck).price_of(prefix, day)

@@ -151,8 +151,6 @@ pub proof fn shorter_is_alike(deck: Deck, shorter: Digits, longer: Digits, day: 
   require longer.starts_with(shorter)
   require every prefix, _ in deck.listings { prefix == shorter or not prefix.starts_with(shorter) }
   claim deck.rate(shorter, day) == deck.rate(longer, day)
-
-  same_rate(deck, shorter, day, longer, day)
 }
 
 // The entry that's in force for exactly this prefix, which may be its deletion.

@@ -140,10 +140,9 @@ pub fn propose(
   listed = ranges.listed_in(customer.deck, suppliers)
   all_ranges = ranges.split(listed)
   for at, range in all_ranges {
+    // The draft is the deck with the lines so far, and it's right for each range so far.
     invariant revised.adds(lines_of(steps), customer.deck)
     invariant is_draft(revised, customer.deck, suppliers, start)
-    invariant sells_no_more(revised, customer.deck)
-    invariant every step in steps { shows_its_range(step, customer.deck, suppliers, choices) }
     invariant every done in all_ranges[..at] {
       is_mended(
         revised,

@@ -45,12 +45,9 @@ proof fn is_shown(
 
   claim any shift in found { describes(shift, deck, revised, number, day) }
 
+  // Some edit that has begun is to one of the number's prefixes, so the number is in a scope.
   prove any change in edits { number.starts_with(change.prefix()) and change.from() <= day }
   range = all_ranges.first_where(it => ranges.stands_for(it, number, scopes, listed)) else return
   same_rate(deck, number, day, range.example, day)
   same_rate(revised, number, day, range.example, day)
-  shift = found.first_where(
-    it => it.range == range and describes(it, deck, revised, range.example, day)
-  ) else return
-  prove describes(shift, deck, revised, number, day)
 }

@@ -23,8 +23,6 @@ proof fn stands_for(loss: Loss, deck: Deck, suppliers: [Supplier], number: Digit
   require includes(loss, deck, suppliers, number, day)
   claim shows(loss, deck, suppliers, number, day)
 
-  prove shows(loss, deck, suppliers, loss.range.example, day)
-
   ranges.quoted_alike(deck, suppliers, loss.range.prefix, number, loss.range.example, day)
 }
 
@@ -58,6 +56,7 @@ proof fn is_reported(
     ranges.priced_alike(supplier.deck, listed, range.prefix, number, range.example, day)
   }
 
+  // So the example loses money too, and `covers` applies to it.
   prove loses_money(deck, suppliers, range.example, day)
 
   // The loss that was found for the example shows this number's prices too.

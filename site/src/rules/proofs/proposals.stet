@@ -87,28 +87,6 @@ proof fn adds_both(deck: Deck, first: [Step], middle: Deck, second: [Step], revi
   claim revised.adds(lines_of(first + second), deck)
 
   prove lines_of(first + second) == lines_of(first) + lines_of(second)
-  prove every prefix: Text, day: Date {
-    middle.entry_after(lines_of(second), prefix, day)
-      == deck.entry_after(lines_of(first) + lines_of(second), prefix, day)
-  } by {
-    entry_after_both(deck, lines_of(first), middle, lines_of(second), prefix, day)
-  }
-}
-
-proof fn entry_after_both(
-  deck: Deck,
-  first: [Line],
-  middle: Deck,
-  second: [Line],
-  prefix: Str,
-  day: Date,
-) {
-  require middle.entry_of(prefix, day) == deck.entry_after(first, prefix, day)
-  claim middle.entry_after(second, prefix, day) == deck.entry_after(first + second, prefix, day)
-
-  if second.size > 0 {
-    entry_after_both(deck, first, middle, second[..second.size - 1], prefix, day)
-  }
 }
 
 proof fn stays_a_draft(
@@ -151,10 +129,10 @@ proof fn gives_wanted(
 
   if line.price is none {
     prove revised.rate(range.example, line.from) == before.fallback(range.prefix, line.from)
+
+    // If a broader prefix takes over then the deck sells this call too, so some price is wanted.
     if before.fallback(range.prefix, line.from) is some(broader) {
-      prove first.price_of(broader.prefix, line.from) is not none
       prove deck.rate(broader.prefix, line.from) is not none
-      prove deck.rate(range.example, line.from) is not none
     }
   }
 }
@@ -207,8 +185,6 @@ proof fn has_no_change(revised: Deck, deck: Deck, number: Digits, day: Date, lat
 
   prove every prefix, _ in deck.listings {
     if number.starts_with(prefix) { deck.entry_of(prefix, later) == deck.entry_of(prefix, day) }
-  } by {
-    prove revised.entry_of(prefix, later) == revised.entry_of(prefix, day)
   }
 
   same_rate(deck, number, later, number, day)
@@ -257,7 +233,6 @@ proof fn stays_mended(
   claim is_mended(revised, deck, suppliers, markup, done, start, none)
 
   prove not done.prefix.starts_with(range.prefix)
-  prove not done.example.starts_with(range.prefix)
   prove every day: Date {
     revised.rate(done.example, day) == before.rate(done.example, day)
   } by {
@@ -339,6 +314,5 @@ proof fn example_is_enough(
     }
   } by {
     ranges.quoted_alike(deck, suppliers, prefix, number, example, day)
-    same_mended_price(deck, suppliers, markup, number, day, example, day)
   }
 }

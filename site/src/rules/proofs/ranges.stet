@@ -35,8 +35,6 @@ pub proof fn quoted_alike(
   } by {
     same_rate(supplier.deck, number, day, other, day)
   }
-
-  same_rate(deck, number, day, other, day)
 }
 
 // A number that starts with any listed prefix belongs to one of them.
@@ -76,6 +74,5 @@ proof fn is_stood_for(
   start = scopes.first_where(scope => number.starts_with(scope)) else return
   has_a_range(number, start, inside)
   own = found.first_where(range => belongs_to(number, range.prefix, inside)) else return
-  prove own.prefix.starts_with(start)
   prove stands_for(own, number, scopes, listed)
 }
