@@ -88,6 +88,22 @@ pub spec fn is_in_reach(
     }
 }
 
+// Each losing call within the proposal's reach is marked up, and every other keeps its price.
+pub spec fn due_price(
+  customer: Customer,
+  suppliers: [Supplier],
+  choices: Choices,
+  today: Date,
+  number: Digits,
+  day: Date,
+) -> Price? {
+  if is_in_reach(customer, suppliers, choices, today, number, day) {
+    mended_price(customer.deck, suppliers, choices.markup, number, day)
+  } else {
+    customer.deck.price(number, day)
+  }
+}
+
 pub fn propose(
   customer: Customer,
   suppliers: [Supplier],
@@ -99,20 +115,14 @@ pub fn propose(
     time.days_between(today, step.line.from) >= customer.terms.notice_days
   }
 
-  // Once its lines are in the deck, each losing call within its reach is marked up, and every other
-  // call has the price that it had.
+  // Once its lines are in the deck, every call has the price that's due.
   claim every after: Deck, number: FullNumber, day: Date {
     if after.adds(lines_of(result), customer.deck) {
-      after.price(number, day)
-        == if is_in_reach(customer, suppliers, choices, today, number, day) {
-          mended_price(customer.deck, suppliers, choices.markup, number, day)
-        } else {
-          customer.deck.price(number, day)
-        }
+      after.price(number, day) == due_price(customer, suppliers, choices, today, number, day)
     }
   }
 
-  // So none of those calls still loses money. No call gets cheaper, gains a rate or loses its rate.
+  // No call within its reach still loses money.
   claim every after: Deck, number: FullNumber, day: Date {
     if after.adds(lines_of(result), customer.deck)
         and is_in_reach(customer, suppliers, choices, today, number, day) {
@@ -120,6 +130,7 @@ pub fn propose(
     }
   }
 
+  // No call gets cheaper, gains a rate or loses its rate.
   claim every after: Deck, number: FullNumber, day: Date {
     if after.adds(lines_of(result), customer.deck) {
       match customer.deck.price(number, day) {
@@ -143,51 +154,22 @@ pub fn propose(
     // The draft is the deck with the lines so far, and it's right for each range so far.
     invariant revised.adds(lines_of(steps), customer.deck)
     invariant is_draft(revised, customer.deck, suppliers, start)
-    invariant every done in all_ranges[..at] {
-      is_mended(
-        revised,
-        customer.deck,
-        suppliers,
-        choices.markup_for(done.prefix),
-        done,
-        start,
-        none,
-      )
-    }
+    invariant are_mended(all_ranges[..at], revised, customer.deck, suppliers, choices, start)
 
     spec before = revised
-    added = reprice(
-      edit revised,
+    markup = choices.markup_for(range.prefix)
+    added = reprice(edit revised, customer.deck, suppliers, range, markup, start)
+    proof adds_both(customer.deck, steps, before, added, revised)
+    proof stay_mended(
+      all_ranges[..at],
+      range,
+      before,
+      revised,
       customer.deck,
       suppliers,
-      range,
-      choices.markup_for(range.prefix),
+      choices,
       start,
     )
-    proof adds_both(customer.deck, steps, before, added, revised)
-    prove every done in all_ranges[..at] {
-      is_mended(
-        revised,
-        customer.deck,
-        suppliers,
-        choices.markup_for(done.prefix),
-        done,
-        start,
-        none,
-      )
-    } by {
-      stays_mended(
-        before,
-        revised,
-        customer.deck,
-        suppliers,
-        choices.markup_for(done.prefix),
-        done,
-        range,
-        start,
-      )
-    }
-
     prove every step in added { shows_its_range(step, customer.deck, suppliers, choices) } by {
       example_is_enough(step, customer.deck, suppliers, choices, range.example)
     }
@@ -197,12 +179,7 @@ pub fn propose(
 
   prove every after: Deck, number: FullNumber, day: Date {
     if after.adds(lines_of(steps), customer.deck) {
-      after.price(number, day)
-        == if is_in_reach(customer, suppliers, choices, today, number, day) {
-          mended_price(customer.deck, suppliers, choices.markup, number, day)
-        } else {
-          customer.deck.price(number, day)
-        }
+      after.price(number, day) == due_price(customer, suppliers, choices, today, number, day)
     }
   } by {
     same_entries(after, revised, number, day)

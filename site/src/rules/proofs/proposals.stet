@@ -18,6 +18,19 @@ spec fn is_mended(
   }
 }
 
+spec fn are_mended(
+  done: [Range],
+  revised: Deck,
+  deck: Deck,
+  suppliers: [Supplier],
+  choices: Choices,
+  start: Date,
+) -> Bool {
+  every range in done {
+    is_mended(revised, deck, suppliers, choices.markup_for(range.prefix), range, start, none)
+  }
+}
+
 // A draft has no prefix that isn't listed, and is the deck itself until the start.
 spec fn is_draft(revised: Deck, deck: Deck, suppliers: [Supplier], start: Date) -> Bool {
   (every prefix, _ in revised.listings { ranges.is_listed(prefix, deck, suppliers) })
@@ -178,6 +191,7 @@ proof fn is_mended_until(
   }
 }
 
+// The deck doesn't change before the draft does, so `reprice` needn't look at its dates.
 proof fn has_no_change(revised: Deck, deck: Deck, number: Digits, day: Date, later: Date) {
   require keeps_dates(revised, deck)
   require day <= later and is_before(later, revised.next_change(number, day))
@@ -215,28 +229,33 @@ proof fn still_sells_no_more(
 }
 
 // A range that comes later in dialing order is never one of an earlier example's prefixes.
-proof fn stays_mended(
+proof fn stay_mended(
+  done: [Range],
+  range: Range,
   before: Deck,
   revised: Deck,
   deck: Deck,
   suppliers: [Supplier],
-  markup: Markup?,
-  done: Range,
-  range: Range,
+  choices: Choices,
   start: Date,
 ) {
-  require is_mended(before, deck, suppliers, markup, done, start, none)
+  require are_mended(done, before, deck, suppliers, choices, start)
   require differs_only_at(range.prefix, revised, before)
   require ranges.is_listed(range.prefix, deck, suppliers)
-    and ranges.is_range_of(done.prefix, done.example, deck, suppliers)
-  require done.prefix < range.prefix
-  claim is_mended(revised, deck, suppliers, markup, done, start, none)
+  require every earlier in done {
+    earlier.prefix < range.prefix
+      and ranges.is_range_of(earlier.prefix, earlier.example, deck, suppliers)
+  }
 
-  prove not done.prefix.starts_with(range.prefix)
-  prove every day: Date {
-    revised.rate(done.example, day) == before.rate(done.example, day)
+  claim are_mended(done, revised, deck, suppliers, choices, start)
+
+  prove every earlier in done {
+    every day: Date {
+      revised.rate(earlier.example, day) == before.rate(earlier.example, day)
+    }
   } by {
-    same_entries(revised, before, done.example, day)
+    prove not earlier.prefix.starts_with(range.prefix)
+    same_entries(revised, before, earlier.example, day)
   }
 }
 
@@ -260,16 +279,9 @@ proof fn is_priced(
   require every prefix in listed { ranges.is_listed(prefix, deck, suppliers) }
   require every range in all_ranges { listed.has(range.prefix) }
   require is_draft(revised, deck, suppliers, start)
-  require every range in all_ranges {
-    is_mended(revised, deck, suppliers, choices.markup_for(range.prefix), range, start, none)
-  }
+  require are_mended(all_ranges, revised, deck, suppliers, choices, start)
 
-  claim revised.price(number, day)
-    == if is_in_reach(customer, suppliers, choices, today, number, day) {
-      mended_price(deck, suppliers, choices.markup, number, day)
-    } else {
-      deck.price(number, day)
-    }
+  claim revised.price(number, day) == due_price(customer, suppliers, choices, today, number, day)
 
   if day < start {
     same_entries(revised, deck, number, day)
@@ -293,6 +305,7 @@ proof fn is_priced(
   same_mended_price(deck, suppliers, choices.markup_for(own.prefix), number, day, own.example, day)
 }
 
+// The prices that are right for a range's example are right for all its numbers.
 proof fn example_is_enough(
   step: Step,
   deck: Deck,
