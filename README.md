@@ -36,23 +36,60 @@ No list of headings fits every supplier. So before you press Import, the page sh
 
 ## Its rules
 
-They're in site/src/rules, which knows nothing of the page.
+They're in site/src/rules and site/src/findings.stet, which know nothing of the page. `stet prove --list-claims` prints the claims.
 
-**The longest matching prefix in force on the date decides the rate.** It's proved that a number gets the price of a matching prefix in force, that no longer one is in force, and that it has a rate whenever any is. It's proved that a prefix's latest change to have begun is the one in force, and that a fallback is the longest broader prefix in force. See deck.stet and history.stet.
+**The longest matching prefix in force on the date decides the rate.** It's proved that:
+- A number gets the price of a matching prefix in force, no longer one is in force, and it has a rate whenever any is. A fallback is the longest broader prefix in force.
+- A prefix's price is that of its latest entry to have begun. A new line lasts from its own day until the prefix's next entry, and changes no other day or prefix.
 
-**Every reported loss has an example number that shows it, in exact decimals.** It's proved that on each of a loss's days, its example has just the selling price and the cheapest cost that are reported, and that the cost is higher. It's also proved that no loss is missed: if any 15-digit number loses money on any day from today on, a loss with its prices covers it. A shorter number is priced as it would be with digits added, unless it stops partway through a listed prefix. Prices have six decimal places, and one with more is refused. See losses.stet.
+See deck.stet, history.stet and days.stet.
 
-**A proposed increase never starts before the customer's notice period ends.** It's proved that no proposed line starts sooner. It's proved again when they're scheduled: they're refused just if one starts too soon, and otherwise no number's rate changes on any day before the notice ends. It's also proved that a marked-up price is never under its cost. See proposals.stet, customers.stet and prices.stet.
+**Every reported loss has an example number that shows it, in exact decimals.** It's proved of the rows that the Losses screen is given that:
+- On each of a row's days, its example, and every other number in its range, has just the selling price and the cheapest cost that the row reports. The cost is higher, by just the amount reported.
+- From today on, each call that loses money, for any customer, is in one row, and never in two.
+- A notice given on a row's deadline ends just as its loss begins. The next notice that's due is the earliest of those, leaving out ranges that are already losing.
+- "Losing now" is the number of rows in force today. The deepest loss is today's deepest, or else the deepest to come, and there is one whenever there's a row.
 
-**A file that's refused changes nothing.** It's proved that a file in which a problem was found gives no edits, and that any other gives an edit for every line that was read. Finding the problems is only tested. See sheets.stet.
+Prices have six decimal places, and one with more is refused. See losses.stet and findings.stet.
+
+**A proposed increase never starts before the customer's notice period ends.** It's proved that no proposed line starts sooner. The dates are checked again whenever lines are scheduled, and it's proved that:
+- They're refused just if one starts too soon or the customer has gone, and then nothing changes.
+- Otherwise the customer's list and its saved notice get those same lines, no other list changes, and no number's rate changes on any day before the notice ends.
+
+See proposals.stet, customers.stet and register.stet.
+
+**A proposal ends each loss, and changes no other price.** It's proved that once its lines are scheduled:
+- From its start on, each call that would have lost money sells at its cost plus the markup, and no longer loses, unless its range was left out. That price is rounded up to four places, and stops at $1,000,000.
+- Every other call has the price that it had. None gets cheaper, gains a rate or loses one.
+- The listed price, the cost and the proposed price beside each line are those of its range on its first day.
+
+See proposals.stet and prices.stet.
+
+**An increase by hand, by import or by deleting a cheap prefix needs notice too.** That's checked on every save. It's proved that:
+- Unless you tick that the customer was told, no call of its costs more before a notice given today would end. Edits to a list that's still there are refused only for such an increase, and then nothing changes.
+- Each change of rate in the preview is real, none is missed, and the preview warns just if one is an early increase.
+- Saved edits change no other list, no other prefix and no earlier day. A prefix that only gets lines has their prices, and the last edit to each prefix has its effect.
+- Nothing else changes a list's rates, but for giving notice, and for forgetting the past, which keeps every price from that day on.
+
+See edits.stet, impact.stet and register.stet.
+
+**A file that's refused changes nothing.** It's proved that a file in which a problem was found gives no edits, and that any other gives an edit for every line that was read. A whole list also deletes, from the chosen day, each prefix that it leaves out and that still has a price to come. It deletes none that it lists, and no import makes any other edit. Finding the problems is only tested. See sheets.stet.
+
+**Where the proofs stop:**
+- Those about every call are for 15-digit numbers. It's proved that a shorter number has the rate that it would with digits added, unless it stops partway through a listed prefix.
+- They're about calls that return. That a search ends, and doesn't panic, is only tested.
+- They take today's date, the customer and the analyst's choices as the page passes them in.
+- Undo, Redo, restoring a backup and starting over replace the whole register, and aren't held to the notice period.
+- Each save is judged alone. If one leaves some numbers with no rate, the next may give them any price at once.
+
+**Checked when a saved register or a backup is read:** that each list has its own id, that each prefix's entries are in order with no day twice, and that prefixes, prices and terms are in range. One that fails is refused.
 
 **These are only tested:**
-- That a proposal ends each loss from its start on, and changes no other price. That's compared with a plain model on generated lists.
-- That an increase made by hand, by import or by deleting a cheap prefix is held to the notice period too, and the preview of what an edit would change.
-- Two small helpers that the claims share with the code: `Deck.price_of`, which looks up one prefix's price, and `is_before`, which compares a day with the end of a loss.
+- The losses that a preview says an edit would open, the "Losing soon" count, and the prices that result from mixing lines, deletions and erasures for one prefix. Each is compared with a plain model on generated lists.
 - The rules for importing a file, and that the rates come from the columns that the page names. Those are tried on generated files of each kind.
-- Reading and writing CSV, saving, undo, and knowing today's date.
-- Everything on the screen, including that it shows what the proved functions gave. Page tests read back the figures and the chart.
+- Reading and writing prices, prefixes and CSV, the letter's text, the names of ranges, and the reason beside each proposed line.
+- Saving, undo, two tabs at once, and knowing today's date.
+- Everything on the screen, including that it passes the right values to the proved functions and shows what they gave. Page tests read back the figures, the chart and what was saved.
 
 ## What the brief left open
 
