@@ -70,3 +70,18 @@ test "typed digits are only joined across a break after the country code" (prefi
     expect tab.is_disabled("Undo") and tab.texts(role(:alert))[0].contains("its own row")
   }
 }
+
+test "a prefix that's deleted and then added back dearer has to wait for the notice" {
+  tab = open_small("/lists/3")
+  tab.click("Delete 33")
+  tab.click("Delete prefix")
+  tab.click("Change 33")
+  tab.type("Dollars a minute", "0.03")
+  expect not tab.is_disabled("Save rate")
+  tab.type("Dollars a minute", "0.5")
+  expect tab.is_disabled("Save rate")
+  expect tab.texts(css(".shifts li")) == ["+33 From today No rate last $0.0300 → $0.5000 by 33"]
+  tab.click("Move it to Mar 8")
+  tab.click("Save rate")
+  expect column(tab, "Rates", 5)[0] == "$0.5000 from Mar 8"
+}
