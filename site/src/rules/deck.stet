@@ -67,6 +67,15 @@ pub fn Deck.price(self, number: Digits, day: Date) -> Price? {
   @rate(number, day)?.price
 }
 
+// The number has had this price by that day, and no other since, though it may now have none.
+pub spec fn Deck.last_charged(self, price: Price, number: Digits, day: Date) -> Bool {
+  any since: Date {
+    since <= day and @price(number, since) == price and every later: Date {
+      if since <= later <= day and @price(number, later) is some(other) { other == price }
+    }
+  }
+}
+
 // Returns the rate that a prefix's numbers would have without it.
 pub fn Deck.fallback(self, prefix: Digits, day: Date) -> Rate? {
   claim if result is some(rate) {

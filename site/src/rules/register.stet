@@ -6,6 +6,7 @@ import ./customers { Customer, Terms }
 import ./deck { Deck, Line }
 import ./digits { Digits, FullNumber }
 import ./edits { Edit }
+import ./prices { Price }
 import ./routing { Supplier }
 
 pub type Register {
@@ -144,9 +145,10 @@ pub spec fn Register.changes_only(self, id: Int, earlier: Register) -> Bool {
     })
 }
 
-// The call had a price, and now has a higher one.
+// The call now has a higher price than it had, or than it last had if its rate had been withdrawn.
 pub spec fn costs_more(before: Deck, after: Deck, number: Digits, day: Date) -> Bool {
-  before.price(number, day) is some(was) and after.price(number, day) is some(now) and now > was
+  after.price(number, day) is some(now)
+    and any was: Price { was < now and before.last_charged(was, number, day) }
 }
 
 // The edits would make some call cost the customer more, before a notice given today would end.

@@ -1,5 +1,4 @@
-import ./fixtures { day }
-import ./prices { Price }
+import ./fixtures { SmallEdit, SmallLine, day, small_numbers }
 
 fn uk_at(price: Price, from: Int) -> Edit { :put(Line { prefix: "44", from: day(from), price }) }
 
@@ -31,6 +30,30 @@ test "a customer's price goes up by hand only after its notice, or if it was tol
   register.revise(id, [uk_at(0.03, 7)], day(0), false)
   register.revise(id, [uk_at(0.04, 2)], day(0), true)
   expect [2, 7].map(on => register.deck(id)?.price("44", day(on))) == [some(0.04), some(0.03)]
+}
+
+// The customer has paid its prices since before day 0. Erasing an entry is left out, since that
+// says that it was never charged.
+test "no run of saves has a customer pay more than it did yesterday, until a notice could end" (
+  paid: List<SmallLine>,
+  changes: List<SmallEdit>,
+) {
+  var register = Register()
+  id = register.save_customer(none, "Lumen", Terms { notice_days: 4 })
+  past = paid.map(small => Edit.put(Line { ..small.line(), from: day(-1) }))
+  register.revise(id, past, day(-1), true)
+  yesterday = copy register.customers[0].deck
+
+  for change in changes {
+    if change is :erase(_) { continue }
+    register.revise(id, [change.full()], day(0), false) catch :too_soon(_) { continue }
+    for number in small_numbers {
+      was = yesterday.price(number, day(-1)) else continue
+      for on in 0..4 {
+        expect (register.customers[0].deck.price(number, day(on)) else 0) <= was
+      }
+    }
+  }
 }
 
 test "a notice goes to one customer, and is held to that customer's own period" {
