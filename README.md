@@ -66,7 +66,7 @@ See proposals.stet, customers.stet and register.stet.
 See proposals.stet and prices.stet.
 
 **An increase by hand, by import or by deleting a cheap prefix needs notice too.** That's checked on every save. It's proved that:
-- Unless you tick that the customer was told, no call of its costs more before a notice given today would end. Edits to a list that's still there are refused only for such an increase, and then nothing changes.
+- Unless you tick that the customer was told, no call of its costs more before a notice given today would end. A call whose rate was deleted is judged by the last price that it had. Edits to a list that's still there are refused only for such an increase, and then nothing changes.
 - Each change of rate in the preview is real, none is missed, and the preview warns just if one is an early increase.
 - Saved edits change no other list, no other prefix and no earlier day. A prefix that only gets lines has their prices, and the last edit to each prefix has its effect.
 - Nothing else changes a list's rates, but for giving notice, and for forgetting the past, which keeps every price from that day on.
@@ -80,7 +80,7 @@ See edits.stet, impact.stet and register.stet.
 - They're about calls that return. That a search ends, and doesn't panic, is only tested.
 - They take today's date, the customer and the analyst's choices as the page passes them in.
 - Undo, Redo, restoring a backup and starting over replace the whole register, and aren't held to the notice period.
-- Each save is judged alone. If one leaves some numbers with no rate, the next may give them any price at once.
+- Each save is judged by the prices that the list still records. If one leaves some numbers with no rate, and their last price is then erased, canceled by the deletion or forgotten with the past, the next isn't held to that price.
 
 **Checked when a saved register or a backup is read:** that each list has its own id, that each prefix's entries are in order with no day twice, and that prefixes, prices and terms are in range. One that fails is refused.
 
@@ -97,7 +97,7 @@ See edits.stet, impact.stet and register.stet.
 - "Soon" has no limit, so every scheduled change is counted. Selling at exactly cost isn't a loss.
 - Notice is in calendar days from today, on this device's clock. Seven days from the 1st allows an increase on the 8th. Changing a customer's notice period doesn't move rates that are already scheduled.
 - A proposal charges cost plus the markup, rounded up to four places, on just the days that a range would lose. It adds lines that hold a cheap narrower range at its price.
-- You can record an early increase by hand if you tick that the customer has already had its notice. A proposal has no such box. A first price for numbers that had none isn't an increase.
+- You can record an early increase by hand if you tick that the customer has already had its notice. A proposal has no such box. A first price for numbers that never had one isn't an increase, and nor is leaving them with no rate.
 - Deleting a prefix also cancels its later prices. A `delete` row in a CSV file doesn't.
 - All prices are dollars a minute. There are no billing increments, connection fees or traffic volumes.
 - An example is in the right range and of its country's usual length, but it may not be a number that's in service.

@@ -3,6 +3,7 @@ import time { Date }
 import ../rules/edits { Edit, Shift }
 import ../rules/deck { Rate }
 import ../rules/impact { Impact, NewLoss, assess }
+import ../rules/prices { Price }
 import ../state
 import ./numbers { Dialed }
 import ./wording { dollars, short_date, span_text }
@@ -88,7 +89,7 @@ view Shifts(shifts: [Shift]) {
             <Dialed number={shift.range.prefix}/>
             <small>{span_text(shift.span.from, shift.span.until, state.today)}</small>
           </span>
-          <RateCell rate={shift.before}/>
+          <RateCell rate={shift.before} last_price={shift.last_price}/>
           <span class="muted">"→"</span>
           <RateCell rate={shift.after}/>
         </li>
@@ -102,12 +103,13 @@ view Shifts(shifts: [Shift]) {
   </div>
 }
 
-view RateCell(rate: Rate?) {
+view RateCell(rate: Rate?, last_price: Price? = none) {
   <span>
     if rate is some(found) {
       <b>{dollars(found.price)}</b><small>"by {found.prefix}"</small>
     } else {
       <b>"No rate"</b>
+      if last_price is some(price) { <small>"last {dollars(price)}"</small> }
     }
   </span>
 }

@@ -76,6 +76,32 @@ pub spec fn Deck.last_charged(self, price: Price, number: Digits, day: Date) -> 
   }
 }
 
+// Returns the number's price on that day, or else the last that it had before its rate was
+// withdrawn.
+pub fn Deck.last_price(self, number: Digits, day: Date) -> Price? {
+  claim every price: Price { (result == price) == @last_charged(price, number, day) }
+
+  var priced_on: Date? = none
+  var next = some(Date { year: 0, month: 1, day: 1 })
+  while next is some(from) and from <= day {
+    decreases if next is some(first) { max(time.days_between(first, day) + 1, 0) } else { 0 }
+    invariant if priced_on is some(since) {
+      since <= day and is_before(since, next) and @price(number, since) is not none
+    }
+
+    invariant every other: Date {
+      if is_before(other, next) and @price(number, other) is some(price) {
+        priced_on is some(since) and (other < since or @price(number, since) == price)
+      }
+    }
+
+    if @price(number, from) is not none { priced_on = from }
+    next = @next_change(number, from)
+  }
+
+  @price(number, try priced_on)
+}
+
 // Returns the rate that a prefix's numbers would have without it.
 pub fn Deck.fallback(self, prefix: Digits, day: Date) -> Rate? {
   claim if result is some(rate) {

@@ -4,6 +4,7 @@ import ./days { Span, earliest, is_before }
 import ./deck { Deck, Line, Rate, same_rate }
 import ./digits { Digits, FullNumber }
 import ./history { Change }
+import ./prices { Price }
 import ./ranges { Range }
 
 part proofs/edits
@@ -150,12 +151,13 @@ pub fn touched(edits: [Edit], listed: Set<Digits>) -> List<Range> {
   ranges.within(edits.map(change => change.prefix()), listed)
 }
 
-// Days on which the edits give a range a different rate.
-pub data Shift { range: Range, span: Span, before: Rate?, after: Rate? }
+// Days on which the edits give a range a different rate. `last_price` is that of `before`, or else
+// the last that the range had before its rate was withdrawn.
+pub data Shift { range: Range, span: Span, before: Rate?, after: Rate?, last_price: Price? }
 
-// A price for numbers that had none isn't an increase.
+// A price for numbers that never had one isn't an increase.
 pub fn Shift.is_increase(self) -> Bool {
-  @before is some(before) and @after is some(after) and after.price > before.price
+  @last_price is some(was) and @after is some(after) and after.price > was
 }
 
 // On each of the shift's days, its example has one rate before the edits and another after them.
@@ -170,6 +172,7 @@ pub spec fn describes(shift: Shift, deck: Deck, revised: Deck, number: Digits, d
     and number.starts_with(shift.range.prefix)
     and shift.before == deck.rate(number, day)
     and shift.after == revised.rate(number, day)
+    and shift.last_price == deck.last_price(number, day)
 }
 
 // Returns every shift that the edits make, in dialing order and then by date.
@@ -226,12 +229,19 @@ fn shifts_in(range: Range, deck: Deck, revised: Deck, since: Date) -> List<Shift
     until =
       earliest(deck.next_change(range.example, from), revised.next_change(range.example, from))
     (before, after) = (deck.rate(range.example, from), revised.rate(range.example, from))
+    last_price = deck.last_price(range.example, from)
+    prove every day: Date {
+      if from <= day and is_before(day, until) { deck.last_price(range.example, day) == last_price }
+    } by {
+      keeps_last_price(deck, range.example, from, day)
+    }
+
     if edit found.last() is some(last)
         and last.span.until == from
-        and (last.before, last.after) == (before, after) {
+        and (last.before, last.after, last.last_price) == (before, after, last_price) {
       last.span.until = until
     } else if before != after {
-      found.push(Shift { range, span: Span { from, until }, before, after })
+      found.push(Shift { range, span: Span { from, until }, before, after, last_price })
     }
 
     next = until

@@ -1,5 +1,4 @@
 import ./fixtures { SmallDay, SmallEdit, SmallLine, day, deck_of, small_deck, small_numbers }
-import ./prices { Price }
 
 fn rate_text(rate: Rate?) -> Text { rate.map(it => "{it.prefix}") else "nothing" }
 
@@ -73,7 +72,7 @@ test "an early increase is found just when some number's price goes up early" (
   after = applied(before, made)
   goes_up = any number in small_numbers {
     any on in 0..allowed {
-      before.price(number, day(on)) is some(was)
+      day(0).through(day(on)).filter_map(it => before.price(number, it)).last() is some(was)
         and after.price(number, day(on)) is some(now)
         and now > was
     }

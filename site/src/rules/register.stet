@@ -5,9 +5,11 @@ import unicode
 import ./customers { Customer, Terms }
 import ./deck { Deck, Line }
 import ./digits { Digits, FullNumber }
-import ./edits { Edit }
+import ./edits { Edit, Shift }
 import ./prices { Price }
 import ./routing { Supplier }
+
+part proofs/register
 
 pub type Register {
   pub readonly suppliers: List<Supplier>,
@@ -202,18 +204,22 @@ pub fn Register.revise(edit self, id: Int, changes: [Edit], today: Date, was_tol
 
   edit customer = @customers.first_where(it => it.id == id) else fail Refusal.gone
   first_allowed = customer.terms.first_allowed(today)
-  if not was_told
-      and edits.early_increase(edits.shifts(customer.deck, changes), first_allowed) is some(shift) {
-    prove costs_more(
-      customer.deck,
-      edits.applied(customer.deck, changes),
-      shift.range.example,
-      shift.span.from,
-    )
-    fail Refusal.too_soon(first_allowed)
+  revised = edits.applied(customer.deck, changes)
+  if not was_told {
+    shifts = edits.shifts(customer.deck, changes)
+    if edits.early_increase(shifts, first_allowed) is some(shift) {
+      proof increase_is_real(shift, customer.deck, revised)
+      fail Refusal.too_soon(first_allowed)
+    }
+
+    prove every number: FullNumber, day: Date {
+      day >= first_allowed or not costs_more(customer.deck, revised, number, day)
+    } by {
+      increase_is_found(shifts, customer.deck, revised, number, day)
+    }
   }
 
-  customer.deck = edits.applied(customer.deck, changes)
+  customer.deck = revised
 }
 
 pub fn Register.give_notice(edit self, id: Int, lines: [Line], today: Date) {

@@ -50,4 +50,28 @@ proof fn is_shown(
   range = all_ranges.first_where(it => ranges.stands_for(it, number, scopes, listed)) else return
   same_rate(deck, number, day, range.example, day)
   same_rate(revised, number, day, range.example, day)
+  same_last_price(deck, number, range.example, day)
+}
+
+// Two numbers that match the same prefixes have had the same prices all along.
+proof fn same_last_price(deck: Deck, number: Digits, other: Digits, day: Date) {
+  require every prefix, _ in deck.listings {
+    number.starts_with(prefix) == other.starts_with(prefix)
+  }
+
+  claim deck.last_price(number, day) == deck.last_price(other, day)
+
+  prove every on: Date { deck.price(number, on) == deck.price(other, on) } by {
+    same_rate(deck, number, on, other, on)
+  }
+}
+
+// A number's last price only changes when its rate does.
+proof fn keeps_last_price(deck: Deck, number: Digits, from: Date, day: Date) {
+  require from <= day
+  require every on: Date {
+    if from <= on <= day { deck.rate(number, on) == deck.rate(number, from) }
+  }
+
+  claim deck.last_price(number, day) == deck.last_price(number, from)
 }
