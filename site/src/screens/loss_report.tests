@@ -1,5 +1,5 @@
 import test_tabs { css, open_tab, wait }
-import ../page_fixtures { column, open_empty, open_small }
+import ../page_fixtures { column, open_empty, open_pair, open_small }
 
 with test_tabs
 
@@ -55,4 +55,22 @@ test "an empty register isn't given a clean bill, and one with no losses is" {
 
   tab.click("Losses")
   expect tab.is_visible("Nothing is sold below cost")
+}
+
+fn deadline_after(rows: Str) -> List<Text> {
+  tab = open_pair("/lists/1")
+  tab.click("Import rates")
+  tab.type(css("textarea"), "Prefix,Price,Effective\n{rows}")
+  tab.click("Import")
+  tab.click("Losses")
+  tab.texts(css(".deadline dd"))
+}
+
+test "a range that's losing now still gets a deadline for a new loss after this one" {
+  expect deadline_after("447,0.05,2027-03-01\n447,0.015,2027-03-03\n447,0.09,2027-03-20")
+    == ["Mar 13, in 12 days", "Tell Z by then to head off the loss on United Kingdom."]
+}
+
+test "a loss that begins too soon to head off isn't given the deadline of its next price" {
+  expect deadline_after("447,0.05,2027-03-03\n447,0.06,2027-03-28")[0] == "No deadline"
 }
