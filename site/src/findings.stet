@@ -195,10 +195,10 @@ fn finding_of(loss: Loss, customer: Customer, suppliers: [Supplier], today: Date
 // if it isn't losing `now`.
 pub data Summary { now: Int, soon: Int, deepest: Finding?, most_urgent: Finding? }
 
-// There's still time for a notice, and the row's range isn't losing today.
-pub spec fn is_preventable(finding: Finding, findings: [Finding], today: Date) -> Bool {
+// There's still time for a notice, and the row's range isn't already losing on the day before it.
+pub spec fn is_preventable(finding: Finding, findings: [Finding]) -> Bool {
   finding.notice_by is not none and not any other in findings {
-    other.from == today
+    other.until == finding.from
       and (other.customer_id, other.prefix) == (finding.customer_id, finding.prefix)
   }
 }
@@ -218,13 +218,13 @@ pub fn summarize(findings: [Finding], today: Date) -> Summary {
     result.now == findings.count(finding => finding.from == today)
   }
 
-  // No deadline comes before the one that's shown, but for a range that's already losing.
+  // Of the losses that a notice could still head off, the one that's shown has the first deadline.
   claim if result.most_urgent is some(urgent) {
-    findings.has(urgent) and is_preventable(urgent, findings, today)
+    findings.has(urgent) and is_preventable(urgent, findings)
   }
 
   claim every other in findings {
-    if is_preventable(other, findings, today) {
+    if is_preventable(other, findings) {
       result.most_urgent?.notice_by is some(first) and other.notice_by is some(day) and first <= day
     }
   }

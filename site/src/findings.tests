@@ -72,3 +72,31 @@ test "each customer's range is counted once, as losing now or else as losing soo
   expect (summary.now, summary.soon) == (now, soon)
   expect Set.of(findings.map(finding => finding.id())).size == findings.size
 }
+
+type ShortNotice = Int where 0 <= it <= 2
+
+test "the next notice is due just in time for the first call that would start to lose money" (
+  bought: List<SmallLine>,
+  sold: List<SmallLine>,
+  notice_days: ShortNotice,
+) {
+  var built = Register()
+  supplier = built.save_supplier(none, "North")
+  built.revise(supplier, puts(bought), day(0), true)
+  customer = built.save_customer(none, "Lumen", Terms { notice_days })
+  built.revise(customer, puts(sold), day(0), true)
+
+  var deadlines = List<Date>()
+  for number in small_numbers {
+    is_losing = List.filled_by(7, on => {
+      built.customers[0].deck.price(number, day(on)) is some(sell)
+        and sell < (built.suppliers[0].deck.price(number, day(on)) else 0)
+    })
+
+    for on in max(notice_days, 1)..7 {
+      if is_losing[on] and not is_losing[on - 1] { deadlines.push(day(on - notice_days)) }
+    }
+  }
+
+  expect summarize(find_all(built, day(0)), day(0)).most_urgent?.notice_by == deadlines.min()
+}
