@@ -47,7 +47,7 @@ See deck.stet, history.stet and days.stet.
 **Every reported loss has an example number that shows it, in exact decimals.** It's proved of the rows that the Losses screen is given that:
 - On each of a row's days, its example, and every other number in its range, has just the selling price and the cheapest cost that the row reports. The cost is higher, by just the amount reported.
 - From today on, each call that loses money, for any customer, is in one row, and never in two.
-- A notice given on a row's deadline ends just as its loss begins. The next notice that's due is the earliest of those, leaving out ranges that are already losing.
+- A notice given on a row's deadline ends just as its loss begins. The next notice that's due is the earliest of those that can still be met, leaving out a row that only carries on from the one before it.
 - "Losing now" is the number of rows in force today. The deepest loss is today's deepest, or else the deepest to come, and there is one whenever there's a row.
 
 Prices have six decimal places, and one with more is refused. See losses.stet and findings.stet.

@@ -232,8 +232,10 @@ pub fn summarize(findings: [Finding], today: Date) -> Summary {
   current = findings.filter(finding => finding.from == today)
   losing = Set.of(current.map(finding => (finding.customer_id, finding.prefix)))
   all = Set.of(findings.map(finding => (finding.customer_id, finding.prefix)))
+  ends = Set.of(findings.map(finding => (finding.customer_id, finding.prefix, finding.until)))
   preventable = findings.filter(finding => {
-    finding.notice_by is not none and not losing.has((finding.customer_id, finding.prefix))
+    finding.notice_by is not none
+      and not ends.has((finding.customer_id, finding.prefix, some(finding.from)))
   })
 
   Summary {
