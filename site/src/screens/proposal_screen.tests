@@ -149,3 +149,15 @@ test "a press of Redo just after midnight doesn't bring back yesterday's notice"
   tab.click("Redo")
   expect tab.count(css(".notice")) == 0 and column(tab, proposed, 2)[1] == "Mar 9 in 7 days"
 }
+
+test "a press of Undo just after midnight doesn't take back yesterday's notice" {
+  tab = open_small("/proposals")
+  wait(30s)
+  tab.reload()
+  tab.click("Schedule and give notice")
+
+  // The page hasn't read the date since midnight, so it still offers Undo.
+  wait(15h - 20s)
+  tab.click("Undo")
+  expect tab.texts(css(".notice summary")) == ["Mar 1: 4 lines"] and tab.is_disabled("Undo")
+}
