@@ -7,6 +7,7 @@ import ./screens/lookup
 import ./screens/loss_report
 import ./screens/overlay_screen
 import ./screens/proposal_screen
+import ./state
 
 view NotFound(error: CallError) at else in Layout {
   <title>"Rate Deck Register"</title>
@@ -15,3 +16,7 @@ view NotFound(error: CallError) at else in Layout {
     <a href="/">"See the losses"</a>
   </div>
 }
+
+// The page may have slept through a midnight, so whatever saves reads the date again first.
+claim before Storage.set { state.read_the_date called }
+claim before Storage.set_if_unchanged { state.read_the_date called }

@@ -37,7 +37,7 @@ fn local_today() -> Date {
 
 // Redo could bring back yesterday's notice with a day too few to run, so the history ends at
 // midnight too.
-fn read_the_date() {
+pub fn read_the_date() {
   day = local_today()
   if day == @today { return }
   @today = day
