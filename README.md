@@ -36,7 +36,7 @@ No list of headings fits every supplier. So before you press Import, the page sh
 
 ## Its rules
 
-They're in site/src/rules and site/src/findings.stet, which know nothing of the page. `stet prove --list-claims` prints the claims.
+All but one are in site/src/rules and site/src/findings.stet, which know nothing of the page. `stet prove --list-claims` prints the claims.
 
 **The longest matching prefix in force on the date decides the rate.** It's proved that:
 - A number gets the price of a matching prefix in force, no longer one is in force, and it has a rate whenever any is. A fallback is the longest broader prefix in force.
@@ -72,6 +72,8 @@ See proposals.stet and prices.stet.
 - Nothing else changes a list's rates, but for giving notice, and for forgetting the past, which keeps every price from that day on.
 
 See edits.stet, impact.stet and register.stet.
+
+**A page that's left open doesn't save by yesterday's date.** It's proved that whatever saves the register, Undo included, reads the date again first. See app.stet.
 
 **A file that's refused changes nothing.** It's proved that a file in which a problem was found gives no edits, and that any other gives an edit for every line that was read. A whole list also deletes, from the chosen day, each prefix that it leaves out and that still has a price to come. It deletes none that it lists, and no import makes any other edit. Finding the problems is only tested. See sheets.stet.
 

@@ -63,6 +63,7 @@ fn change<R: Owned>(make: pure fn(edit Register, Date) -> R fails Refusal) -> R 
 }
 
 pub fn undo() {
+  read_the_date()
   @store.read_again()
   var current = copy @register
   if @history.undo(edit current) { @store.set(current) }
