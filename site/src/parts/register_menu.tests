@@ -1,4 +1,4 @@
-import test_tabs { BrowserTab, css, open_blank_tab, open_tab, role }
+import test_tabs { BrowserTab, css, open_blank_tab, open_tab, role, wait }
 import ../page_fixtures { column, open_small }
 
 with test_tabs
@@ -85,4 +85,13 @@ test "past prices can be forgotten, to make room" {
   expect column(tab, "Rates", 1) == ["+44", "+44 7", "+44 70"]
   tab.click("History of 44")
   expect tab.texts(css("fieldset label")) == ["$0.0090 from Mar 1"]
+}
+
+test "starting over doesn't promise an Undo that's gone by morning" {
+  tab = open_small("/lists")
+  choose(tab, "Start empty…")
+  warning = tab.texts(css("dialog"))[0]
+  tab.click("Replace")
+  wait(16h)
+  expect tab.is_disabled("Undo") and warning.contains("until midnight")
 }
