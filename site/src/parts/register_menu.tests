@@ -1,5 +1,7 @@
+import json
 import test_tabs { BrowserTab, css, open_blank_tab, open_tab, role, wait }
 import ../page_fixtures { column, open_small }
+import ../rules/register { Register }
 
 with test_tabs
 
@@ -94,4 +96,66 @@ test "starting over doesn't promise an Undo that's gone by morning" {
   tab.click("Replace")
   wait(16h)
   expect tab.is_disabled("Undo") and warning.contains("until midnight")
+}
+
+type Wipe = start_empty | load_sample | restore_backup | remove_list
+
+// Does away with the supplier North, and returns what the page said about it.
+fn wipe_out(tab: BrowserTab, wipe: Wipe) -> Text {
+  if wipe == :remove_list {
+    tab.click("North")
+    tab.click("More for this list")
+    tab.click("Remove supplier")
+    return tab.screen()
+  }
+
+  if wipe == :restore_backup {
+    choose(tab, "Restore a backup…")
+    said = tab.screen()
+    tab.add_file("empty.json", "application/json", json.encode(Register()).bytes)
+    tab.type(css("input[type=file]"), "empty.json")
+    return said
+  }
+
+  choose(tab, if wipe == :start_empty { "Start empty…" } else { "Load the sample…" })
+  said = tab.screen()
+  tab.click("Replace")
+  said
+}
+
+table Interlude | words: Str? {
+  browsing      | none
+  midnight      | "midnight"
+  reload        | "a reload"
+  other_tab     | "another tab"
+}
+
+test "Undo brings back what was wiped out, unless the page warned of what came between" {
+  (wipe, interlude) = (each(Wipe.all), each(Interlude.all))
+  tab = open_small("/lists")
+  said = wipe_out(tab, wipe)
+  expect not names(tab).has("North")
+
+  match interlude {
+    :browsing => {
+      tab.click("Losses")
+      wait(1h)
+      tab.click("Rate lists")
+    }
+    :midnight => wait(16h)
+    :reload => tab.reload()
+    :other_tab => {
+      other = open_tab("/lists")
+      other.click("Add supplier")
+      other.type("Name", "East")
+      other.click("Save")
+    }
+  }
+
+  if interlude.words is some(words) {
+    expect tab.is_disabled("Undo") and said.contains(words)
+  } else {
+    tab.click("Undo")
+    expect names(tab) == ["North", "South", "Lumen", "Harbor"]
+  }
 }
