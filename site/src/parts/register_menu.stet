@@ -52,7 +52,7 @@ action start_over(fresh: Register, name: Text) {
   skip if running
 
   if not state.is_sample {
-    detail = "Every list here will go. Undo can bring them back until you leave the page."
+    detail = "Every list here will go. Undo can bring them back, but only {state.undo_limits}."
     is_sure = await dialog.confirm(
       "Replace everything with {name}?",
       detail: detail,
@@ -87,7 +87,7 @@ view RestoreDialog(on.close) {
     <uploads.DropZone class="stack" on.files={restore(value)}>
       <h2>"Restore a backup"</h2>
       <p>
-        "It takes the place of every list here. Undo can bring them back until you leave the page."
+        "It takes the place of every list here. Undo can bring them back, but only {state.undo_limits}."
       </p>
       if @has_failed {
         <p class="alert danger" role="alert">

@@ -44,7 +44,7 @@ view RateList(id: Int, party: Party, deck: Deck) {
 
   fn remove() {
     state.remove_party(id)
-    toasts.show("{party.name} was removed. Undo brings it back.")
+    toasts.show("{party.name} was removed. Undo can bring it back {state.undo_limits}.")
     router.push("/lists")
   }
 
