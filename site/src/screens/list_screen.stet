@@ -79,7 +79,13 @@ view RateList(id: Int, party: Party, deck: Deck) {
     on.delete={@open = :delete(value)}
   />
   match @open {
-    some(:details) => <PartyDialog party={party} on.saved={@open = none} on.close={@open = none}/>
+    // The form starts over if another tab changes the details, or it would save the old ones again.
+    some(:details) => <PartyDialog
+      key={party}
+      party={party}
+      on.saved={@open = none}
+      on.close={@open = none}
+    />
     some(:rate(known)) => <RateDialog id={id} deck={deck} known={known} on.close={@open = none}/>
     some(:history(prefix)) => <HistoryDialog
       id={id}
