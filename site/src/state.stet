@@ -14,7 +14,8 @@ import ./sample { sample_register }
 const most_undo_steps = 30
 
 // Whatever promises an Undo has to say how long it lasts.
-pub const undo_limits: Text = "until midnight, a reload, a save in another tab or {most_undo_steps} more changes"
+pub const undo_limits: Text =
+  "until midnight, a reload, a save in another tab or {most_undo_steps} more changes"
 
 pub var today = local_today()
 

@@ -70,3 +70,10 @@ test "a long list of changes is summed up" {
   tab.type(rows_field, "Prefix,Price\n33,0.5\n44,0.001\n447,0.001\n4470,0.001\n49,0.01\n53,0.01")
   expect tab.count(css(".shifts li")) == 4 and tab.is_visible("And 2 more. Increases in all: 1.")
 }
+
+test "an increase that the file itself dates today isn't offered a move" {
+  tab = open_small("/lists/3")
+  tab.click("Import rates")
+  tab.type(rows_field, "Prefix,Price,Effective\n33,0.05,2027-03-01")
+  expect tab.is_disabled("Import") and not tab.is_visible("Move it to Mar 8")
+}
