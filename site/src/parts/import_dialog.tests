@@ -77,3 +77,18 @@ test "an increase that the file itself dates today isn't offered a move" {
   tab.type(rows_field, "Prefix,Price,Effective\n33,0.05,2027-03-01")
   expect tab.is_disabled("Import") and not tab.is_visible("Move it to Mar 8")
 }
+
+const row_dates: List<Text> = ["", "2027-03-01", "2027-03-02"]
+
+test "a move is offered just when it would put all of an import after the notice" {
+  (first, second) = (each(row_dates), each(row_dates))
+  tab = open_small("/lists/3")
+  tab.click("Import rates")
+  tab.type(rows_field, "Prefix,Price,Effective\n33,0.05,{first}\n44,0.05,{second}")
+  expect tab.is_visible("Move it to Mar 8") == (first.is_empty() and second.is_empty())
+  if tab.is_visible("Move it to Mar 8") {
+    tab.click("Move it to Mar 8")
+    tab.click("Import")
+    expect column(tab, "Rates", 5)[..2] == ["$0.0500 from Mar 8", "$0.0500 from Mar 8"]
+  }
+}
