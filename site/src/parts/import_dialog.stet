@@ -58,7 +58,7 @@ pub view ImportDialog(id: Int, deck: Deck, on.close) {
       changes={@changes}
       missing={@missing}
       button="Import"
-      can_postpone={@sheet.lines.all(line => line.from == @from)}
+      can_postpone={not @sheet.has_dates}
       on.postpone={@from = value}
       on.close={on.close()}
     >

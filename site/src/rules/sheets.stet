@@ -9,8 +9,13 @@ import ./prefixes
 import ./prices { Price }
 
 // What a file holds, and the columns that it was read by. It's only fit to import if there are no
-// problems.
-pub data Sheet { columns: Columns? = none, lines: List<Line> = [], problems: List<Text> = [] }
+// problems. `has_dates` says that some row gives its own start date.
+pub data Sheet {
+  columns: Columns? = none,
+  lines: List<Line> = [],
+  has_dates: Bool = false,
+  problems: List<Text> = [],
+}
 
 data Problem { reason: Text }
 
@@ -58,6 +63,7 @@ fn read_rows(text: Str, separator: csv.Separator, default_from: Date) -> Sheet {
     }
 
     sheet.lines.push(line)
+    if not cell(reader.row, columns.from).is_empty() { sheet.has_dates = true }
   }
 
   sheet
