@@ -74,3 +74,9 @@ test "a range that's losing now still gets a deadline for a new loss after this 
 test "a loss that begins too soon to head off isn't given the deadline of its next price" {
   expect deadline_after("447,0.05,2027-03-03\n447,0.06,2027-03-28")[0] == "No deadline"
 }
+
+test "a range is found by searching for it as it's shown" {
+  tab = open_small("/")
+  tab.type("Search", "+44 70")
+  expect column(tab, "Losses", 7) == ["$0.1800", "$0.1550", "$0.1300"]
+}
