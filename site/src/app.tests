@@ -1,4 +1,5 @@
 import test_tabs { css, open_tab }
+import ./page_fixtures { open_small }
 
 test "an unknown address leads back to the losses" with test_tabs {
   tab = open_tab("/nowhere")
@@ -23,4 +24,14 @@ test "every screen fits a phone" with test_tabs {
 test "clicking and typing at random breaks nothing" with test_tabs {
   set_time_limit(120s)
   open_tab(each(screens)).run_random_steps(25)
+}
+
+test "each number in a table is found by searching for it as it's shown" with test_tabs {
+  tab = open_small(each("/", "/lists/1"))
+  numbers = css("tbody .digits")
+  expect tab.count(numbers) >= 5
+  for shown in tab.texts(numbers) {
+    tab.type("Search", shown)
+    expect tab.texts(numbers).has(shown)
+  }
 }
