@@ -1,6 +1,7 @@
 // Every customer's losses, as the rows and figures of the first screen.
 import fields
 import time { Date }
+import ./rules/countries
 import ./rules/customers { Customer, Terms }
 import ./rules/days { is_before }
 import ./rules/deck { Rate }
@@ -18,6 +19,8 @@ pub data Finding {
   prefix: Digits,
   destination: Text,
   example: Digits,
+  // The example as it's shown, so that a search can find it, or its range, written that way.
+  dialed: Text,
   from: Date,
   until: Date?,
   sell: Price,
@@ -175,6 +178,7 @@ fn finding_of(loss: Loss, customer: Customer, suppliers: [Supplier], today: Date
     prefix: loss.range.prefix,
     destination: naming.destination(customer.deck, suppliers, loss.range.prefix),
     example: loss.range.example,
+    dialed: countries.dialed(loss.range.example),
     from: loss.span.from,
     until: loss.span.until,
     sell: loss.sell.price,

@@ -3,6 +3,7 @@ import fields
 import icons { Icon }
 import time { Date }
 import extra/data_table { DataTable }
+import ../rules/countries
 import ../rules/deck { Deck }
 import ../rules/digits { Digits }
 import ../rules/prices { Price }
@@ -19,6 +20,8 @@ table Status | label: Str {
 
 data Row {
   prefix: Digits,
+  // The prefix as it's shown, for the search.
+  dialed: Text,
   // The table sorts digits by their value, which is dialing order once they're all the same length.
   padded: Text,
   destination: Text,
@@ -43,6 +46,7 @@ fn rows_of(deck: Deck, today: Date) -> List<Row> {
     fallback = deck.fallback(prefix, today)
     rows.push(Row {
       prefix,
+      dialed: countries.dialed(prefix),
       padded: prefix.pad_end(digits.max_size, fill: '0'),
       destination: listing.destination,
       status: status_of(price is not none, next is not none),
@@ -66,7 +70,7 @@ table status_of(has_price: Bool, has_next: Bool) -> Status {
 }
 
 const columns = [
-  data_table.column("padded", "Prefix", searchable: false, also_shows: ["prefix"]),
+  data_table.column("padded", "Prefix", searchable: false, also_shows: ["prefix", "dialed"]),
   data_table.column("destination", "Destination"),
   data_table.column(
     "status",

@@ -130,7 +130,7 @@ const columns = [
   data_table.column("destination", "Range", also_shows: ["prefix"]),
   data_table.column("customer", "Customer", filter: true),
   data_table.column("from", "When"),
-  data_table.column("example", "Example number"),
+  data_table.column("example", "Example number", also_shows: ["dialed"]),
   data_table.column("sell", "Sells at"),
   data_table.column("cost", "Costs", also_shows: ["supplier"]),
   data_table.column("loss", "Loss a minute"),
