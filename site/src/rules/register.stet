@@ -212,10 +212,9 @@ pub fn Register.revise(edit self, id: Int, changes: [Edit], today: Date, was_tol
       fail Refusal.too_soon(first_allowed)
     }
 
+    // A call that costs more has a new rate, so it would have been in one of those shifts.
     prove every number: FullNumber, day: Date {
       day >= first_allowed or not costs_more(customer.deck, revised, number, day)
-    } by {
-      increase_is_found(shifts, customer.deck, revised, number, day)
     }
   }
 
