@@ -9,6 +9,17 @@ It's a web page with no server, written in Stet, whose pages are experimental. I
     stet prove          # proves the claims
     stet release        # writes the site to site/dist, for a host that answers any path with index.html
 
+## Questions for the owner
+
+The spec doesn't settle these, and each can cost money as it stands.
+
+1. **Should taking a customer's rate away need notice?** Today it doesn't. So erasing a prefix's only price, or deleting it and forgetting the past, lets the next save charge any price at once. Holding withdrawals to the notice would stop that, but you couldn't stop selling a range today without the tick.
+2. **Should Undo and restoring a backup be held to the notice?** Today they aren't, so last week's backup takes back this week's price cut at once. They could list the increases and ask first.
+3. **Should an import refuse a status that it doesn't know?** Today a row marked `Blocked` or `Pending Delete` is saved at its price, even $0.0000, and can hide a loss as the cheapest route. Refusing needs a list of the words that your suppliers use.
+4. **Should an import refuse more of what it can't be sure of?** The cases are at the end of "Importing a file". Each would also refuse some good files.
+5. **When does a whole list take over?** Today it deletes what it leaves out from the day in the form, even if all its rows start later, and those numbers fall back early. It also leaves the later prices that were already scheduled for the prefixes that it lists. It could start on its first row's date, and cancel them.
+6. **How many customers must it handle?** See "Limits".
+
 ## Using it
 
 A first visit shows a made-up register. The menu at the top right starts an empty one, and makes and restores backups.
@@ -17,7 +28,7 @@ A first visit shows a made-up register. The menu at the top right starts an empt
 - **Overlay** draws one country for one customer on one day. A bar that breaks through the selling price is a loss, and the lanes below show how each list divides the same numbers.
 - **Look up** shows which prefix decides a number's rate in every list, on any day.
 - **Proposals** works out the rates that end a customer's losses, schedules them after the notice, and writes the letter. You send it yourself.
-- **Rate lists** is where you add suppliers, customers and rates, by hand or from CSV. Before any rate is saved or deleted, you see what would change, what a deleted prefix falls back to, and which losses would open.
+- **Rate lists** is where you add suppliers, customers and rates, by hand or from CSV. Before any rate is saved or deleted, you see what would change, what a deleted prefix falls back to, and which losses would open. The preview lists the first four changes and losses, and counts the rest. Removing a whole list has no preview.
 
 ## Importing a file
 
@@ -25,6 +36,7 @@ A CSV file needs the columns `Prefix` and `Price`, and may have `Destination` an
 
 - **The price** is the `New Rate` or `New Price` column whenever there is one, and otherwise `Price`, `Rate` or `USD`. If that leaves two columns, even `New Rate` and `New Price`, the file is refused.
 - **The start date** is the first of `Effective`, `Effective Date`, `Effective From`, `Valid From`, `Date`, `From` and `Start Date` that the file has. If it has none of them, but an unused column holds a date written as 2027-03-15, the file is refused. That date may be in any row, and have a time or words around it.
+- **A row is a deletion** if its price, or its `Status` or else `Change` cell, is just `delete`, `deleted`, `remove`, `removed` or `closed`. Any other status leaves it a price.
 - **A prefix includes its country code.** If a row's `Country Code` cell holds digits, as `44`, `+44` or `0044` do, and its prefix doesn't begin with them, the row is bad. The two are never joined.
 - **Each prefix needs its own row.** In a file, and in Add rate, its digits may be broken only once, straight after the country code, as in `44-7624` or `+1 (876)`. So `4471-4479` and `4471 4472` are refused. A prefix whose country code the page doesn't know can't be broken at all. Look up takes a number with any spacing.
 - **Prices are in dollars a minute.** The price's heading is refused if its round or square brackets say anything but `USD`, `$`, `USD/min` or `$/min`. A `New Rate` with no brackets goes by those of the old price, so it's refused beside `Rate (EUR)`. A row is bad if its `Currency` cell is anything but blank, `USD` or `$`.
@@ -32,7 +44,9 @@ A CSV file needs the columns `Prefix` and `Price`, and may have `Destination` an
 No list of headings fits every supplier. So before you press Import, the page shows which headings it took for the prefix, the price and the start date, which other columns it read, and which it ignores. Check them, since these rules can't catch everything:
 - `44-45` still reads as 4445, since its break comes straight after the country code.
 - A prefix that lacks its country code passes if the file gives the code only in letters, such as `GB`, or if the prefix happens to begin with the same digits.
-- A column under an unknown heading is ignored, even if it has the new price, the currency, or dates written another way, such as 15/03/2027. So are a heading's words after its brackets.
+- A column under an unknown heading is ignored, even if it has the new price, the currency, or dates written another way, such as 15/03/2027. So is an end date, and the second of two start dates.
+- A heading's words after its brackets are ignored, so `Rate (USD) per second` passes.
+- A row may leave off its last cells. So under `Prefix,Rate,Notes`, the row `447,0,05` has a price of $0.0000.
 
 ## Its rules
 
@@ -67,13 +81,13 @@ See proposals.stet and prices.stet.
 
 **An increase by hand, by import or by deleting a cheap prefix needs notice too.** That's checked on every save. It's proved that:
 - Unless you tick that the customer was told, no call of its costs more before a notice given today would end. A call whose rate was deleted is judged by the last price that it had. Edits to a list that's still there are refused only for such an increase, and then nothing changes.
-- Each change of rate in the preview is real, none is missed, and the preview warns just if one is an early increase.
+- Each change of rate that the preview is given is real, none is missed, and the preview warns just if one is an early increase.
 - Saved edits change no other list, no other prefix and no earlier day. A prefix that only gets lines has their prices, and the last edit to each prefix has its effect.
 - Nothing else changes a list's rates, but for giving notice, and for forgetting the past, which keeps every price from that day on.
 
 See edits.stet, impact.stet and register.stet.
 
-**A page that's left open doesn't save by yesterday's date.** It's proved that whatever saves the register, Undo included, reads the date again first. See app.stet.
+**A page that's left open doesn't save by yesterday's date.** It's proved that whatever saves the register, Undo included, reads the date again first. That it then goes by that date is only tested. See app.stet.
 
 **A file that's refused changes nothing.** It's proved that a file in which a problem was found gives no edits, and that any other gives an edit for every line that was read. A whole list also deletes, from the chosen day, each prefix that it leaves out and that still has a price to come. It deletes none that it lists, and no import makes any other edit. Finding the problems is only tested. See sheets.stet.
 
@@ -84,7 +98,7 @@ See edits.stet, impact.stet and register.stet.
 - Undo, Redo, restoring a backup and starting over replace the whole register, and aren't held to the notice period.
 - Each save is judged by the prices that the list still records. If one leaves some numbers with no rate, and their last price is then erased, canceled by the deletion or forgotten with the past, the next isn't held to that price.
 
-**Checked when a saved register or a backup is read:** that each list has its own id, that each prefix's entries are in order with no day twice, and that prefixes, prices and terms are in range. One that fails is refused.
+**Checked when a saved register or a backup is read:** that each list has its own id, that each prefix's entries are in order with no day twice, and that prefixes, prices and terms are in range. One that fails is refused. Names aren't checked, and a field that's missing from a backup that was edited by hand may get its default, such as no rates or 7 days' notice.
 
 **These are only tested:**
 - The losses that a preview says an edit would open, the "Losing soon" count, and the prices that result from mixing lines, deletions and erasures for one prefix. Each is compared with a plain model on generated lists.
@@ -107,6 +121,8 @@ See edits.stet, impact.stet and register.stet.
 ## Limits
 
 The register is kept in this browser alone, which has room for about 5 MB, or some 45,000 prefixes over all the lists. The page says so if a save fails, and can forget past prices to make room. With 24,000 prefixes, opening the page and the slowest changes each took about a second.
+
+That time grows with the number of customers, since each is compared with every supplier's prefixes. In a test's build, with 24,000 suppliers' prefixes, the Losses screen opened in about half a second for one customer with 200 prefixes, and in about 17 seconds for 50 of them.
 
 Undo goes back 30 changes. It starts afresh at a reload, at midnight, and when another tab saves.
 
