@@ -72,6 +72,20 @@ pub fn open_pair(address: Str) -> BrowserTab {
   open_with(built, address)
 }
 
+// Suppliers A and B have the ids 1 and 2, and customer Z has 3. Z's calls to +44 70 lose $0.18.
+// `scheduled` has any more rows for A.
+pub fn open_losing(address: Str, scheduled: Str = "") -> BrowserTab {
+  var built = Register()
+  first = built.save_supplier(none, "A")
+  fill(edit built, first, "44,,0.01,2027-02-20\n447,,0.015,2027-02-20\n4470,,0.2,2027-02-20")
+  fill(edit built, first, scheduled)
+  second = built.save_supplier(none, "B")
+  fill(edit built, second, "44,,0.25,2027-02-20")
+  customer = built.save_customer(none, "Z", Terms { notice_days: 7, markup: 10 })
+  fill(edit built, customer, "44,,0.02,2027-02-20")
+  open_with(built, address)
+}
+
 pub fn open_empty(address: Str) -> BrowserTab { open_with(Register(), address) }
 
 // Returns the cells of one column, counted from 1, in the table that has this label.

@@ -1,11 +1,12 @@
 // The kinds of file that suppliers send, each followed from the import to the Losses screen.
 import test_tabs { BrowserTab, css, role }
-import ./page_fixtures { column, open_pair }
+import ./page_fixtures { column, open_losing, open_pair }
 
 with test_tabs
 
-fn paste(file: Str) -> BrowserTab {
-  tab = open_pair("/lists/1")
+fn paste(file: Str) -> BrowserTab { paste_in(open_pair("/lists/1"), file) }
+
+fn paste_in(tab: BrowserTab, file: Str) -> BrowserTab {
   tab.click("Import rates")
   tab.type(css("textarea"), file)
   tab
@@ -16,9 +17,13 @@ fn columns_said(tab: BrowserTab) -> List<Text> {
   List.filled_by(terms.size, at => "{terms[at]}: {values[at]}")
 }
 
-// Presses Import, and returns each loss's range, days, selling price, cost and loss.
 fn losses_after_import(tab: BrowserTab) -> List<Text> {
   tab.click("Import")
+  losses(tab)
+}
+
+// Returns each loss's range, days, selling price, cost and loss.
+fn losses(tab: BrowserTab) -> List<Text> {
   tab.click("Losses")
   tab.texts(css("tbody td:first-child small"))
     + [3, 5, 6, 7].flat_map(number => column(tab, "Losses", number))
@@ -149,4 +154,26 @@ test "the columns that are shown follow the file" {
   expect columns_said(tab)[3] == "Ignored: “Code” (column 2), Column 4"
   tab.type(css("textarea"), "Code,Rate,Price")
   expect columns_said(tab) == []
+}
+
+const known_statuses = "A price's status is blank, a number, or one of: new, added, active, current, same, unchanged, no change, increase, increased, decrease, decreased. A deletion's is one of: delete, deleted, remove, removed, closed."
+
+test "a blocked range isn't imported as a free route" {
+  status = each("Blocked", "Pending Delete")
+  tab = paste_in(open_losing("/lists/1"), "Prefix,Rate,Status\n44,0.011,Increase\n4470,0,{status}")
+  expect tab.texts(css(".problems li"))
+    == ["Row 3: the status “{status}” isn't one that the page knows. {known_statuses}"]
+  tab.click("Import")
+  tab.click("Cancel")
+  expect column(tab, "Rates", 4)[0] == "$0.0100 since Feb 20" and tab.is_disabled("Undo")
+  expect losses(tab) == ["+44 70", "From today", "$0.0200 by 44", "$0.2000 A, by 4470", "$0.1800"]
+}
+
+test "a row whose status is a known word, a number or blank is a price" {
+  file = each(
+    "Prefix,Rate,Status\n44,0.01,No Change\n4470,0.19,DECREASE\n4471,0.02,",
+    "Prefix,Rate,Change\n4470,0.19,-5%",
+  )
+  expect losses_after_import(paste_in(open_losing("/lists/1"), file))
+    == ["+44 70", "From today", "$0.0200 by 44", "$0.1900 A, by 4470", "$0.1700"]
 }
