@@ -296,6 +296,71 @@ test "a price is only saved as dollars if nothing in its file says otherwise" (
   }
 }
 
+type Meaning = price | deletion | unknown
+
+table Status | text: Str   | meaning: Meaning {
+  blank      | ""          | :price
+  fall       | "-0.002"    | :price
+  rise       | "+5%"       | :price
+  tiny       | "1E-07"     | :price
+  fresh      | "New"       | :price
+  added      | "Added"     | :price
+  active     | "Active"    | :price
+  current    | "Current"   | :price
+  same       | "Same"      | :price
+  unchanged  | "Unchanged" | :price
+  no_change  | "No Change" | :price
+  increase   | "Increase"  | :price
+  increased  | "Increased" | :price
+  decrease   | "Decrease"  | :price
+  decreased  | "Decreased" | :price
+  delete     | "Delete"    | :deletion
+  deleted    | "Deleted"   | :deletion
+  remove     | "Remove"    | :deletion
+  removed    | "Removed"   | :deletion
+  closed     | "Closed"    | :deletion
+  blocked    | "Blocked"   | :unknown
+  inactive   | "Inactive"  | :unknown
+  dash       | "-"         | :unknown
+  percent    | "%"         | :unknown
+  no_number  | "NaN"       | :unknown
+}
+
+table Remark | before: Str | after: Str {
+  alone      | ""          | ""
+  pending    | "Pending "  | ""
+  negated    | "Not "      | ""
+  barred     | ""          | " (barred)"
+}
+
+test "a row is only saved if its whole status says what it is" (
+  remark: Remark,
+  is_upper: Bool,
+  is_under_change: Bool,
+  is_priced: Bool,
+) {
+  for status in Status.all {
+    phrase = "{remark.before}{status.text}{remark.after}".trim()
+    written: Text = if is_upper { phrase.upper_ascii() } else { phrase }
+    sheet = read(
+      file_of([
+        ["Prefix", "44", "4470"],
+        ["Rate", "0.01", if is_priced { "0" } else { "delete" }],
+        [if is_under_change { "Change" } else { "Status" }, "", " {written} "],
+      ]),
+      day(0),
+    )
+
+    if remark != :alone or status.meaning == :unknown {
+      expect sheet.problems is [problem] and problem.starts_with("Row 3: the status “{written}”")
+    } else {
+      expect sheet.problems == []
+        and sheet.lines is [_, line]
+        and line.price == if is_priced and status.meaning == :price { some(0) } else { none }
+    }
+  }
+}
+
 table Heading | text: Str {
   prefix      | "Prefix"
   code        | "Code"
