@@ -15,10 +15,9 @@ The spec doesn't settle these, and each can cost money as it stands.
 
 1. **Should taking a customer's rate away need notice?** Today it doesn't. So erasing a prefix's only price, or deleting it and forgetting the past, lets the next save charge any price at once. Holding withdrawals to the notice would stop that, but you couldn't stop selling a range today without the tick.
 2. **Should Undo and restoring a backup be held to the notice?** Today they aren't, so last week's backup takes back this week's price cut at once. They could list the increases and ask first.
-3. **Should an import refuse a status that it doesn't know?** Today a row marked `Blocked` or `Pending Delete` is saved at its price, even $0.0000, and can hide a loss as the cheapest route. Refusing needs a list of the words that your suppliers use.
-4. **Should an import refuse more of what it can't be sure of?** The cases are at the end of "Importing a file". Each would also refuse some good files.
-5. **When does a whole list take over?** Today it deletes what it leaves out from the day in the form, even if all its rows start later, and those numbers fall back early. It also leaves the later prices that were already scheduled for the prefixes that it lists. It could start on its first row's date, and cancel them.
-6. **How many customers must it handle?** See "Limits".
+3. **Should an import refuse more of what it can't be sure of?** The cases are at the end of "Importing a file". Each would also refuse some good files.
+4. **When does a whole list take over?** Today it deletes what it leaves out from the day in the form, even if all its rows start later, and those numbers fall back early. It also leaves the later prices that were already scheduled for the prefixes that it lists. It could start on its first row's date, and cancel them.
+5. **How many customers must it handle?** See "Limits".
 
 ## Using it
 
@@ -36,7 +35,8 @@ A CSV file needs the columns `Prefix` and `Price`, and may have `Destination` an
 
 - **The price** is the `New Rate` or `New Price` column whenever there is one, and otherwise `Price`, `Rate` or `USD`. If that leaves two columns, even `New Rate` and `New Price`, the file is refused.
 - **The start date** is the first of `Effective`, `Effective Date`, `Effective From`, `Valid From`, `Date`, `From` and `Start Date` that the file has. If it has none of them, but an unused column holds a date written as 2027-03-15, the file is refused. That date may be in any row, and have a time or words around it.
-- **A row is a deletion** if its price, or its `Status` or else `Change` cell, is just `delete`, `deleted`, `remove`, `removed` or `closed`. Any other status leaves it a price.
+- **A row's status** is its `Status` cell, or its `Change` cell if the file has no `Status` column. For a price, it's blank, a number such as `-0.002` or `+5%`, or one of `new`, `added`, `active`, `current`, `same`, `unchanged`, `no change`, `increase`, `increased`, `decrease` and `decreased`.
+- **A row is a deletion** if its price or its status is just `delete`, `deleted`, `remove`, `removed` or `closed`. Any other status, such as `Blocked` or `Pending Delete`, makes the row bad, even if its price is `delete`.
 - **A prefix includes its country code.** If a row's `Country Code` cell holds digits, as `44`, `+44` or `0044` do, and its prefix doesn't begin with them, the row is bad. The two are never joined.
 - **Each prefix needs its own row.** In a file, and in Add rate, its digits may be broken only once, straight after the country code, as in `44-7624` or `+1 (876)`. So `4471-4479` and `4471 4472` are refused. A prefix whose country code the page doesn't know can't be broken at all. Look up takes a number with any spacing.
 - **Prices are in dollars a minute.** The price's heading is refused if its round or square brackets say anything but `USD`, `$`, `USD/min` or `$/min`. A `New Rate` with no brackets goes by those of the old price, so it's refused beside `Rate (EUR)`. A row is bad if its `Currency` cell is anything but blank, `USD` or `$`.

@@ -21,6 +21,11 @@ data Problem { reason: Text }
 
 const deletion_words: List<Text> = ["delete", "deleted", "remove", "removed", "closed"]
 
+const price_words: List<Text> = [
+  "new", "added", "active", "current", "same", "unchanged", "no change", "increase", "increased",
+  "decrease", "decreased",
+]
+
 // A row with no date starts on `default_from`.
 pub fn read(text: Str, default_from: Date) -> Sheet {
   separator = csv.guess_separator(text)
@@ -90,6 +95,7 @@ fn read_line(row: [Text], columns: Columns, default_from: Date) -> Line {
     else fail Problem { reason: prefixes.explain("“{written}” isn't a prefix.", written) }
   for column in columns.country_codes { check_country(prefix, cell(row, column)) }
   for column in columns.currencies { check_currency(cell(row, column)) }
+  check_status(cell(row, columns.status))
   date = cell(row, columns.from)
   from = if date.is_empty() {
     default_from
@@ -115,6 +121,17 @@ fn check_country(prefix: Digits, written: Str) {
 fn check_currency(written: Str) {
   if written.lower_ascii() is not "" | "usd" | "$" {
     fail Problem { reason: "the currency is “{written}”, and prices have to be in USD." }
+  }
+}
+
+// A supplier may list a range that it won't carry at $0, so an unknown status can't pass as a
+// price.
+fn check_status(written: Str) {
+  word = written.lower_ascii()
+  is_number = (written.strip_suffix("%") else written).to_float() is not none
+  if word.is_empty() or is_number or price_words.has(word) or deletion_words.has(word) { return }
+  fail Problem {
+    reason: "the status “{written}” isn't one that the page knows. A price's status is blank, a number, or one of: {price_words.join(", ")}. A deletion's is one of: {deletion_words.join(", ")}.",
   }
 }
 
