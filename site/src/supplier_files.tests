@@ -177,3 +177,59 @@ test "a row whose status is a known word, a number or blank is a price" {
   expect losses_after_import(paste_in(open_losing("/lists/1"), file))
     == ["+44 70", "From today", "$0.0200 by 44", "$0.1900 A, by 4470", "$0.1700"]
 }
+
+fn paste_whole(tab: BrowserTab, file: Str) -> BrowserTab {
+  paste_in(tab, file).click("This is the whole list, so delete any other prefix from that day")
+  tab
+}
+
+// Returns what Z pays for a call, and what A and B charge for it.
+fn prices_on(tab: BrowserTab, number: Str, day: Str) -> List<Text> {
+  tab.visit("/lookup?number={number}&day={day}")
+  tab.texts(css(".trace .price"))
+}
+
+const from_march_15 = "Prefix,Rate,Effective\n44,0.011,2027-03-15\n447,0.016,2027-03-15"
+
+test "a whole list deletes nothing until its rows begin" {
+  tab = paste_whole(open_losing("/lists/1"), from_march_15)
+  expect losses_after_import(tab)
+    == ["+44 70", "Now to Mar 14", "$0.0200 by 44", "$0.2000 A, by 4470", "$0.1800"]
+  expect prices_on(tab, "447012345678", "2027-03-15")[1] == "$0.0160"
+  expect tab.texts(css(".trace small"))[1].starts_with("by 447,")
+}
+
+test "only a whole list cancels the prices that were scheduled for after it" {
+  tab = open_losing("/lists/1", scheduled: "447,,0.018,2027-03-10\n44,,0.09,2027-03-20")
+  is_whole = each(true, false)
+  _ = if is_whole { paste_whole(tab, from_march_15) } else { paste_in(tab, from_march_15) }
+  tab.click("Import")
+  expect prices_on(tab, "4471", "2027-03-12")[1] == "$0.0180"
+  expect prices_on(tab, "4471", "2027-03-15")[1] == "$0.0160"
+  expect prices_on(tab, "4420", "2027-03-25")[1] == if is_whole { "$0.0110" } else { "$0.0900" }
+}
+
+test "a whole list's old row gives the price from the takeover, and a later row waits" {
+  file = "Prefix,Rate,Effective\n44,0.012,2026-11-01\n447,0.016,2027-03-15"
+  tab = paste_whole(open_losing("/lists/1"), file)
+  tab.click("Import")
+  for (number, day, cost) in [
+    ("4470", "2027-02-28", "$0.2000"),
+    ("4470", "2027-03-01", "$0.0150"),
+    ("4420", "2027-02-25", "$0.0100"),
+    ("4420", "2027-03-01", "$0.0120"),
+    ("4471", "2027-03-14", "$0.0150"),
+    ("4471", "2027-03-15", "$0.0160"),
+  ] {
+    expect prices_on(tab, number, day)[1] == cost
+  }
+}
+
+test "a customer's whole list waits for the notice, though its row is dated long ago" {
+  tab = paste_whole(open_losing("/lists/3"), "Prefix,Rate,Effective\n44,0.03,2026-11-01")
+  expect tab.is_disabled("Import") and tab.is_visible("They've already had their notice")
+  tab.type("Rows with no date start on", "2027-03-08")
+  tab.click("Import")
+  expect prices_on(tab, "4420", "2027-03-07")[0] == "$0.0200"
+  expect prices_on(tab, "4420", "2027-03-08")[0] == "$0.0300"
+}
