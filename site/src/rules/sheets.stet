@@ -151,11 +151,44 @@ fn cell(row: [Text], column: Size?) -> Text {
   (row.get(column else return "") else return "").trim()
 }
 
+// As a whole list, the file has taken over by that day, and has begun on this prefix if it lists
+// it.
+pub spec fn Sheet.has_replaced(self, prefix: Str, from: Date, day: Date) -> Bool {
+  day >= from
+    and (@lines.is_empty() or any line in @lines { line.from <= day })
+    and ((every line in @lines { line.prefix != prefix })
+      or any line in @lines { line.prefix == prefix and line.from <= day })
+}
+
 // A file that `is_complete` is the whole list, so the prefixes that it leaves out are deleted.
 pub fn Sheet.edits(self, deck: Deck, is_complete: Bool, from: Date) -> List<Edit> {
   // A file that's refused changes nothing, and any other is taken whole.
   claim if not @problems.is_empty() { result.is_empty() }
   claim if @problems.is_empty() { result.starts_with(@lines.map(line => Edit.put(line))) }
+
+  // Where a whole list has replaced the old one, a prefix has just the file's prices. Everywhere
+  // else the file's lines are recorded among the old entries, and nothing is canceled.
+  claim if edits.applied(deck, result) returns after {
+    every prefix: Text, day: Date {
+      kept = if is_complete and @has_replaced(prefix, from, day) { Deck {} } else { deck }
+      if @problems.is_empty() {
+        after.price_of(prefix, day) == kept.entry_after(@lines, prefix, day)?.price
+      }
+    }
+  }
+
+  // Once a whole list has taken over and all its rows have begun, no call is priced by the old one.
+  claim if edits.applied(deck, result) returns after {
+    every alone: Deck, number: Digits, day: Date {
+      if @problems.is_empty()
+          and is_complete
+          and alone.adds(@lines, Deck {})
+          and day >= from
+          and every line in @lines { line.from <= day } {
+        after.rate(number, day) == alone.rate(number, day)
+      }
+    }
+  }
 
   // Nothing else is done, but to delete from that day what a whole list leaves out.
   claim if not is_complete { result.size <= @lines.size }

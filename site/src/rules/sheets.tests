@@ -66,7 +66,7 @@ test "a complete list deletes what it leaves out, even a prefix that's yet to st
   expect sheet.edits(before, false, day(3)).size == 1
 }
 
-test "an import changes a prefix that it leaves out only if it's the whole list" (
+test "a whole list's prices are its own once they've taken over, and any other import is merged" (
   listed: List<SmallLine>,
   imported: List<SmallLine>,
   is_complete: Bool,
@@ -75,12 +75,14 @@ test "an import changes a prefix that it leaves out only if it's the whole list"
   before = small_deck(listed)
   sheet = Sheet { lines: imported.map(small => small.line()) }
   after = edits.applied(before, sheet.edits(before, is_complete, day(from)))
-  merged = small_deck(listed + imported)
+  (merged, alone) = (small_deck(listed + imported), small_deck(imported))
+  takeover = max(from, imported.map(small => small.from).min() else from)
   for prefix, _ in merged.listings {
-    is_dropped = is_complete and sheet.lines.all(line => line.prefix != prefix)
+    first_row = imported.filter(it => it.line().prefix == prefix).map(it => it.from).min()
     for on in 0..=6 {
-      expected = if is_dropped and on >= from { none } else { merged.price_of(prefix, day(on)) }
-      expect after.price_of(prefix, day(on)) == expected
+      is_replaced = is_complete and on >= takeover and on >= (first_row else takeover)
+      expected = if is_replaced { alone } else { merged }
+      expect after.price_of(prefix, day(on)) == expected.price_of(prefix, day(on))
     }
   }
 }
