@@ -16,8 +16,7 @@ The spec doesn't settle these, and each can cost money as it stands.
 1. **Should taking a customer's rate away need notice?** Today it doesn't. So erasing a prefix's only price, or deleting it and forgetting the past, lets the next save charge any price at once. Holding withdrawals to the notice would stop that, but you couldn't stop selling a range today without the tick.
 2. **Should Undo and restoring a backup be held to the notice?** Today they aren't, so last week's backup takes back this week's price cut at once. They could list the increases and ask first.
 3. **Should an import refuse more of what it can't be sure of?** The cases are at the end of "Importing a file". Each would also refuse some good files.
-4. **When does a whole list take over?** Today it deletes what it leaves out from the day in the form, even if all its rows start later, and those numbers fall back early. It also leaves the later prices that were already scheduled for the prefixes that it lists. It could start on its first row's date, and cancel them.
-5. **How many customers must it handle?** See "Limits".
+4. **How many customers must it handle?** See "Limits".
 
 ## Using it
 
@@ -40,6 +39,13 @@ A CSV file needs the columns `Prefix` and `Price`, and may have `Destination` an
 - **A prefix includes its country code.** If a row's `Country Code` cell holds digits, as `44`, `+44` or `0044` do, and its prefix doesn't begin with them, the row is bad. The two are never joined.
 - **Each prefix needs its own row.** In a file, and in Add rate, its digits may be broken only once, straight after the country code, as in `44-7624` or `+1 (876)`. So `4471-4479` and `4471 4472` are refused. A prefix whose country code the page doesn't know can't be broken at all. Look up takes a number with any spacing.
 - **Prices are in dollars a minute.** The price's heading is refused if its round or square brackets say anything but `USD`, `$`, `USD/min` or `$/min`. A `New Rate` with no brackets goes by those of the old price, so it's refused beside `Rate (EUR)`. A row is bad if its `Currency` cell is anything but blank, `USD` or `$`.
+
+An import adds its rows to the list, and cancels nothing, unless you tick that it's **the whole list**. Then:
+- It takes over on the day in the form, or on the earliest start date of its rows if that's later. A row with no date starts on the form's day. The page shows the takeover day before you press Import.
+- A prefix that it leaves out is deleted from the takeover day.
+- Once both the takeover day and a listed prefix's first row have come, that prefix has just the prices that the file gives it. Any other price or deletion recorded for those days gives way. The page says how many do, and the preview includes the changes of rate.
+- On earlier days the rows act as in any other import, so each lasts until its prefix's next entry.
+- A customer's whole list is held to the notice period, as any other save is.
 
 No list of headings fits every supplier. So before you press Import, the page shows which headings it took for the prefix, the price and the start date, which other columns it read, and which it ignores. Check them, since these rules can't catch everything:
 - `44-45` still reads as 4445, since its break comes straight after the country code.
@@ -89,7 +95,9 @@ See edits.stet, impact.stet and register.stet.
 
 **A page that's left open doesn't save by yesterday's date.** It's proved that whatever saves the register, Undo included, reads the date again first. That it then goes by that date is only tested. See app.stet.
 
-**A file that's refused changes nothing.** It's proved that a file in which a problem was found gives no edits, and that any other gives an edit for every line that was read. A whole list also deletes, from the chosen day, each prefix that it leaves out and that still has a price to come. It deletes none that it lists, and no import makes any other edit. Finding the problems is only tested. See sheets.stet.
+**A file that's refused changes nothing.** It's proved that a file in which a problem was found gives no edits, and that any other gives an edit for every line that was read. Finding the problems, such as a status that the page doesn't know, is only tested. See sheets.stet.
+
+**Once a whole list has taken over and all its rows have begun, every number has the rate that the file alone would give it.** That's proved, from the lines that were read. So is the takeover day, and that after any import each prefix has, on every day, the price that "Importing a file" gives it. See sheets.stet.
 
 **Where the proofs stop:**
 - Those about every call are for 15-digit numbers. It's proved that a shorter number has the rate that it would with digits added, unless it stops partway through a listed prefix.
@@ -102,6 +110,7 @@ See edits.stet, impact.stet and register.stet.
 
 **These are only tested:**
 - The losses that a preview says an edit would open, the "Losing soon" count, and the prices that result from mixing lines, deletions and erasures for one prefix. Each is compared with a plain model on generated lists.
+- The count of the prices and deletions that give way to a whole list.
 - The rules for importing a file, and that the rates come from the columns that the page names. Those are tried on generated files of each kind.
 - Reading and writing prices, prefixes and CSV, the letter's text, the names of ranges, and the reason beside each proposed line.
 - Saving, undo, two tabs at once, and knowing today's date.
@@ -114,7 +123,7 @@ See edits.stet, impact.stet and register.stet.
 - Notice is in calendar days from today, on this device's clock. Seven days from the 1st allows an increase on the 8th. Changing a customer's notice period doesn't move rates that are already scheduled.
 - A proposal charges cost plus the markup, rounded up to four places, on just the days that a range would lose. It adds lines that hold a cheap narrower range at its price.
 - You can record an early increase by hand if you tick that the customer has already had its notice. A proposal has no such box. A first price for numbers that never had one isn't an increase, and nor is leaving them with no rate.
-- Deleting a prefix also cancels its later prices. A `delete` row in a CSV file doesn't.
+- Deleting a prefix also cancels its later prices. A `delete` row in a CSV file doesn't, unless the file is the whole list.
 - All prices are dollars a minute. There are no billing increments, connection fees or traffic volumes.
 - An example is in the right range and of its country's usual length, but it may not be a number that's in service.
 

@@ -34,7 +34,7 @@ fn refusal_of(file: Str) -> List<Text> {
   tab = paste(file)
   saved = tab.stored(:local, "register")
   problems = tab.texts(css(".problems li"))
-  tab.click("This is the whole list, so delete any other prefix from that day")
+  tab.click("This is the whole list, so delete any other prefix")
   tab.click("Import")
   expect tab.stored(:local, "register") == saved and tab.is_disabled("Undo")
   problems
@@ -179,7 +179,7 @@ test "a row whose status is a known word, a number or blank is a price" {
 }
 
 fn paste_whole(tab: BrowserTab, file: Str) -> BrowserTab {
-  paste_in(tab, file).click("This is the whole list, so delete any other prefix from that day")
+  paste_in(tab, file).click("This is the whole list, so delete any other prefix")
   tab
 }
 
@@ -193,6 +193,7 @@ const from_march_15 = "Prefix,Rate,Effective\n44,0.011,2027-03-15\n447,0.016,202
 
 test "a whole list deletes nothing until its rows begin" {
   tab = paste_whole(open_losing("/lists/1"), from_march_15)
+  expect tab.texts(css(".takeover")) == ["This list takes over on Mar 15."]
   expect losses_after_import(tab)
     == ["+44 70", "Now to Mar 14", "$0.0200 by 44", "$0.2000 A, by 4470", "$0.1800"]
   expect prices_on(tab, "447012345678", "2027-03-15")[1] == "$0.0160"
@@ -209,9 +210,34 @@ test "only a whole list cancels the prices that were scheduled for after it" {
   expect prices_on(tab, "4420", "2027-03-25")[1] == if is_whole { "$0.0110" } else { "$0.0900" }
 }
 
+test "the preview counts the prices and deletions that give way to a whole list" {
+  scheduled = """
+    447,,0.018,2027-03-10
+    44,,0.09,2027-03-20
+    447,,delete,2027-03-22
+    44,,0.011,2027-03-24
+    """
+  tab = paste_in(open_losing("/lists/1", scheduled: scheduled), from_march_15)
+  expect tab.count(css(".takeover")) == 0 and tab.count(css(".shifts li")) == 2
+  tab.click("This is the whole list, so delete any other prefix")
+  expect tab.texts(css(".takeover")) == [
+    "This list takes over on Mar 15. It cancels 2 other prices or deletions recorded for the prefixes that it lists.",
+  ]
+  expect tab.texts(css(".shifts li > :first-child small"))
+    == ["Mar 15 to Mar 19", "Mar 20 to Mar 23", "Mar 15 to Mar 21", "Mar 22 to Mar 23"]
+  expect tab.is_visible("And 2 more. Increases in all: 2.")
+}
+
+test "a whole list can't cancel a customer's price cut inside the notice" {
+  tab = paste_in(open_losing("/lists/3"), "Prefix,Rate,Effective\n44,0.01,2027-03-04")
+  tab.click("Import")
+  expect paste_whole(tab, "Prefix,Rate\n44,0.02").is_disabled("Import")
+}
+
 test "a whole list's old row gives the price from the takeover, and a later row waits" {
   file = "Prefix,Rate,Effective\n44,0.012,2026-11-01\n447,0.016,2027-03-15"
   tab = paste_whole(open_losing("/lists/1"), file)
+  expect tab.texts(css(".takeover")) == ["This list takes over on Mar 1."]
   tab.click("Import")
   for (number, day, cost) in [
     ("4470", "2027-02-28", "$0.2000"),
@@ -229,6 +255,7 @@ test "a customer's whole list waits for the notice, though its row is dated long
   tab = paste_whole(open_losing("/lists/3"), "Prefix,Rate,Effective\n44,0.03,2026-11-01")
   expect tab.is_disabled("Import") and tab.is_visible("They've already had their notice")
   tab.type("Rows with no date start on", "2027-03-08")
+  expect tab.texts(css(".takeover")) == ["This list takes over on Mar 8."]
   tab.click("Import")
   expect prices_on(tab, "4420", "2027-03-07")[0] == "$0.0200"
   expect prices_on(tab, "4420", "2027-03-08")[0] == "$0.0300"

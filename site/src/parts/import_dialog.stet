@@ -9,6 +9,7 @@ import ../rules/edits { Edit }
 import ../rules/sheets
 import ../state
 import ./review { ReviewForm }
+import ./wording { short_date }
 
 const most_problems_listed = 5
 
@@ -104,10 +105,22 @@ pub view ImportDialog(id: Int, deck: Deck, on.close) {
       </div>
       <label>
         <input type="checkbox" checked={edit @is_complete}/>
-        "This is the whole list, so delete any other prefix from that day"
+        "This is the whole list, so delete any other prefix"
       </label>
+      if @is_complete and @is_ready and @from is some(day) {
+        <Takeover day={@sheet.takeover(day)} overruled={edits.count_overruled(deck, @changes)}/>
+      }
     </ReviewForm>
   </dialog.AlertDialog>
+}
+
+view Takeover(day: Date, overruled: Int) {
+  <p class="alert takeover" role="status">
+    "This list takes over on {short_date(day, state.today)}."
+    if overruled > 0 {
+      " It cancels {overruled.with_noun("other price or deletion", "other prices or deletions")} recorded for the prefixes that it lists."
+    }
+  </p>
 }
 
 // No list of headings fits every supplier, so the analyst gets to see what was made of them.

@@ -11,7 +11,7 @@ test "a supplier's whole new list replaces the old one from its day" {
   tab.add_file("south.csv", "text/csv", "Code;Rate\n44;0.009\n33;0.02\n".bytes)
   tab.drop_files(css(".drop-zone"), ["south.csv"])
   tab.type("Rows with no date start on", "2027-03-10")
-  tab.click("This is the whole list, so delete any other prefix from that day")
+  tab.click("This is the whole list, so delete any other prefix")
   expect tab.is_visible("2 rows read")
   tab.click("Import")
   expect column(tab, "Rates", 5)
@@ -35,7 +35,7 @@ test "a price that's only listed again isn't shown as changing" {
 test "one bad row stops the whole import, and an empty list can't wipe a deck" {
   tab = open_small("/lists/2")
   tab.click("Import rates")
-  tab.click("This is the whole list, so delete any other prefix from that day")
+  tab.click("This is the whole list, so delete any other prefix")
   tab.type(rows_field, "Prefix,Price")
   tab.click("Import")
   expect tab.texts(role(:alert)) == ["Choose a file, or paste some rows under their headings."]

@@ -1,28 +1,33 @@
 // The changes that an analyst makes to a deck, and what they do to its numbers' rates.
 import time { Date }
 import ./days { Span, earliest, is_before }
-import ./deck { Deck, Line, Rate, same_rate }
+import ./deck { Deck, Line, Listing, Rate, same_rate }
 import ./digits { Digits, FullNumber }
-import ./history { Change }
+import ./history { Change, History }
 import ./prices { Price }
 import ./ranges { Range }
 
 part proofs/edits
 
 // `delete` takes a prefix out from a day on. `erase` forgets one dated entry, as for a mistake.
-pub type Edit = put(Line) | delete(prefix: Digits, from: Date) | erase(prefix: Digits, from: Date)
+// `relist` gives a prefix just a history's prices from a day on, as a whole list does.
+pub type Edit =
+  | put(Line)
+  | delete(prefix: Digits, from: Date)
+  | erase(prefix: Digits, from: Date)
+  | relist(prefix: Digits, from: Date, history: History)
 
 pub fn Edit.prefix(self) -> Digits {
   match self {
     :put(line) => line.prefix
-    :delete(prefix, _) | :erase(prefix, _) => prefix
+    :delete(prefix, _) | :erase(prefix, _) | :relist(prefix, _, _) => prefix
   }
 }
 
 pub fn Edit.from(self) -> Date {
   match self {
     :put(line) => line.from
-    :delete(_, from) | :erase(_, from) => from
+    :delete(_, from) | :erase(_, from) | :relist(_, from, _) => from
   }
 }
 
@@ -33,9 +38,11 @@ pub spec fn lines_of(edits: [Edit]) -> [Line] {
   if last is :put(line) { earlier + [line] } else { earlier }
 }
 
-// None of the edits deletes this prefix, or erases an entry of its.
-pub spec fn only_puts(edits: [Edit], prefix: Str) -> Bool {
-  every change in edits { change is :put(_) or change.prefix() != prefix }
+// The only edits to this prefix that have begun by that day are lines.
+pub spec fn only_puts(edits: [Edit], prefix: Str, day: Date) -> Bool {
+  every change in edits {
+    change is :put(_) or change.prefix() != prefix or day < change.from()
+  }
 }
 
 // None of the edits to this prefix has begun by that day.
@@ -57,6 +64,9 @@ pub spec fn is_in_effect(change: Edit, deck: Deck) -> Bool {
     :erase(prefix, from) => every entry: Change {
       entry.from != from or not deck.has_entry(prefix, entry)
     }
+    :relist(prefix, from, history) => every day: Date {
+      day < from or deck.price_of(prefix, day) == history.price_on(day)
+    }
   }
 }
 
@@ -72,9 +82,9 @@ pub fn applied(deck: Deck, edits: [Edit]) -> Deck {
     deck.listings.has(prefix) or any change in edits { change.prefix() == prefix }
   }
 
-  // A prefix that only gets lines has their prices, on just the days that they last.
+  // Until it gets another kind of edit, a prefix has its lines' prices on just the days they last.
   claim every prefix: Text, day: Date {
-    if only_puts(edits, prefix) {
+    if only_puts(edits, prefix, day) {
       result.price_of(prefix, day) == deck.entry_after(lines_of(edits), prefix, day)?.price
     }
   }
@@ -97,7 +107,7 @@ pub fn applied(deck: Deck, edits: [Edit]) -> Deck {
     }
 
     invariant every prefix: Text, day: Date {
-      if only_puts(edits, prefix) {
+      if only_puts(edits, prefix, day) {
         revised.entry_of(prefix, day) == deck.entry_after(lines_of(edits[..done]), prefix, day)
       }
     }
@@ -122,7 +132,7 @@ fn apply(edit deck: Deck, change: Edit) {
 
   claim every day: Date {
     if day < change.from() {
-      deck.price_of(change.prefix(), day) == (old deck).price_of(change.prefix(), day)
+      deck.entry_of(change.prefix(), day) == (old deck).entry_of(change.prefix(), day)
     }
   }
 
@@ -143,7 +153,22 @@ fn apply(edit deck: Deck, change: Edit) {
     :erase(prefix, from) => if edit deck.listings.get(prefix) is some(listing) {
       listing.history.erase(from)
     }
+    :relist(prefix, from, history) => {
+      edit listing =
+        deck.listings.get_or_insert(prefix, Listing { destination: "", history: History() })
+      listing.history.follow(history, from)
+    }
   }
+}
+
+// Counts the prices and deletions that were to start on days that the edits relist, and that don't
+// agree with what's put in their place.
+pub fn count_overruled(deck: Deck, edits: [Edit]) -> Int {
+  edits.sum(change => {
+    :relist(prefix, from, history) = change else return 0
+    listing = deck.listings.get(prefix) else return 0
+    listing.history.changes.count(it => it.from >= from and it.price != history.price_on(it.from))
+  })
 }
 
 // Returns the ranges, out of those that `listed` makes, whose rates the edits could change.

@@ -50,6 +50,15 @@ test "any mix of edits agrees with a plain list of entries" (changes: List<Small
         }
       }
       :erase(prefix, from) => entries.retain(it => it.prefix != prefix or it.from != from)
+      :relist(prefix, from, history) => {
+        rows = history.changes.map(it => Line { prefix, from: it.from, price: it.price })
+        entries.retain(it => it.prefix != prefix or it.from < from)
+        entries.extend(rows.filter(it => it.from >= from))
+        price = model_price(rows, prefix, from)
+        if model_price(entries, prefix, from) != price {
+          entries.push(Line { prefix, from, price })
+        }
+      }
     }
   }
 

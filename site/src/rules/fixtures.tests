@@ -3,6 +3,7 @@ import time { Date }
 import ./deck { Deck, Line }
 import ./digits { Digits }
 import ./edits { Edit }
+import ./history { Change, History }
 import ./prices { Amount, Price }
 import ./routing { Supplier }
 
@@ -39,13 +40,26 @@ pub fn small_deck(lines: [SmallLine]) -> Deck {
   built
 }
 
-pub type SmallEdit = put(SmallLine) | delete(SmallLine) | erase(SmallLine)
+// `relist` has the prefix and the day of its first line, and the days and prices of the rest.
+pub type SmallEdit =
+  | put(SmallLine)
+  | delete(SmallLine)
+  | erase(SmallLine)
+  | relist(SmallLine, List<SmallLine>)
 
 pub fn SmallEdit.full(self) -> Edit {
   match self {
     :put(small) => :put(small.line())
     :delete(small) => :delete(small.line().prefix, small.line().from)
     :erase(small) => :erase(small.line().prefix, small.line().from)
+    :relist(small, rows) => {
+      var history = History()
+      for row in rows {
+        history.put(Change { from: day(row.from), price: row.line().price })
+      }
+
+      :relist(small.line().prefix, small.line().from, history)
+    }
   }
 }
 

@@ -93,6 +93,24 @@ pub fn History.end(edit self, from: Date) {
   }
 }
 
+// From this day on, has just the other history's prices, in place of any that were recorded.
+pub fn History.follow(edit self, other: History, from: Date) {
+  claim every day: Date {
+    if day < from {
+      @change_on(day) == (old self).change_on(day)
+    } else {
+      @price_on(day) == other.price_on(day)
+    }
+  }
+
+  @changes.retain(change => change.from < from)
+  @changes.extend(other.changes.filter(change => change.from >= from))
+
+  // Suppliers repeat their old rows in every list, so those only take up an entry if they must.
+  price = other.price_on(from)
+  if @price_on(from) != price { @put(Change { from, price }) }
+}
+
 // Returns the first change after this day that isn't just the same price listed again.
 pub fn History.next_new_price(self, day: Date) -> Change? {
   price = @price_on(day)

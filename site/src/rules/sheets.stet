@@ -8,6 +8,8 @@ import ./edits { Edit }
 import ./prefixes
 import ./prices { Price }
 
+part proofs/sheets
+
 // What a file holds, and the columns that it was read by. It's only fit to import if there are no
 // problems. `has_dates` says that some row gives its own start date.
 pub data Sheet {
@@ -160,19 +162,41 @@ pub spec fn Sheet.has_replaced(self, prefix: Str, from: Date, day: Date) -> Bool
       or any line in @lines { line.prefix == prefix and line.from <= day })
 }
 
-// A file that `is_complete` is the whole list, so the prefixes that it leaves out are deleted.
+// Where a whole list has replaced the old one, a prefix has just the file's prices. Everywhere else
+// the file's lines are recorded among the old entries, and nothing is canceled.
+pub spec fn Sheet.due_price(
+  self,
+  deck: Deck,
+  is_complete: Bool,
+  from: Date,
+  prefix: Str,
+  day: Date,
+) -> Price? {
+  kept = if is_complete and @has_replaced(prefix, from, day) { Deck {} } else { deck }
+  kept.entry_after(@lines, prefix, day)?.price
+}
+
+// A whole list takes over on the day that's asked for, unless none of its rows has begun by then.
+pub fn Sheet.takeover(self, from: Date) -> Date {
+  claim every day: Date {
+    (day >= result)
+      == (day >= from and (@lines.is_empty() or any line in @lines { line.from <= day }))
+  }
+
+  max(from, @lines.map(line => line.from).min() else from)
+}
+
+// A file that `is_complete` is the whole list, so it replaces the old one from its takeover.
 pub fn Sheet.edits(self, deck: Deck, is_complete: Bool, from: Date) -> List<Edit> {
   // A file that's refused changes nothing, and any other is taken whole.
   claim if not @problems.is_empty() { result.is_empty() }
   claim if @problems.is_empty() { result.starts_with(@lines.map(line => Edit.put(line))) }
 
-  // Where a whole list has replaced the old one, a prefix has just the file's prices. Everywhere
-  // else the file's lines are recorded among the old entries, and nothing is canceled.
+  // Afterward each prefix has the price that's due, on every day.
   claim if edits.applied(deck, result) returns after {
     every prefix: Text, day: Date {
-      kept = if is_complete and @has_replaced(prefix, from, day) { Deck {} } else { deck }
       if @problems.is_empty() {
-        after.price_of(prefix, day) == kept.entry_after(@lines, prefix, day)?.price
+        after.price_of(prefix, day) == @due_price(deck, is_complete, from, prefix, day)
       }
     }
   }
@@ -188,41 +212,115 @@ pub fn Sheet.edits(self, deck: Deck, is_complete: Bool, from: Date) -> List<Edit
         after.rate(number, day) == alone.rate(number, day)
       }
     }
+  } by {
+    if @problems.is_empty() and is_complete { has_its_rates(self, deck, from, result) }
   }
 
-  // Nothing else is done, but to delete from that day what a whole list leaves out.
+  // Nothing else is done, but to relist a whole list's prefixes and delete those that it leaves
+  // out.
   claim if not is_complete { result.size <= @lines.size }
-  claim every at in @lines.size..result.size {
-    result[at] is :delete(prefix, day)
-      and day == from
-      and deck.listings.has(prefix)
-      and not any line in @lines { line.prefix == prefix }
-  }
-
-  // A whole list leaves no other prefix with a price, on that day or a later one.
-  claim every prefix, _ in deck.listings {
-    every day: Date {
-      if @problems.is_empty()
-          and is_complete
-          and day >= from
-          and deck.price_of(prefix, day) is not none {
-        (any line in @lines { line.prefix == prefix }) or result.has(:delete(prefix, from))
-      }
-    }
-  }
+  claim every at in @lines.size..result.size { @is_replacement(result[at], deck, from) }
 
   if not @problems.is_empty() { return [] }
   var changes = @lines.map(line => Edit.put(line))
-  if not is_complete { return changes }
+  if is_complete { changes.append(@replacements(deck, from)) }
+  proof has_its_prices(self, deck, is_complete, from, changes)
+  changes
+}
 
-  kept = Set.of(@lines.map(line => line.prefix))
-  for prefix, listing in deck.listings {
-    has_future =
-      listing.history.price_on(from) is not none or listing.history.next_change(from) is not none
-    if has_future and not kept.has(prefix) { changes.push(:delete(prefix, from)) }
+// Returns the edits that leave a whole list's own prices, once its lines have been put.
+fn Sheet.replacements(self, deck: Deck, from: Date) -> List<Edit> {
+  claim @are_replacements(result, deck, from)
+
+  takeover = @takeover(from)
+  alone = deck_from(@lines)
+  var changes = List<Edit>()
+  for prefix, listing in alone.listings {
+    invariant every change in changes {
+      @is_replacement(change, deck, from)
+        and alone.listings.has(change.prefix())
+        and not _rest.has(change.prefix())
+    }
+
+    invariant changes.all_distinct(change => change.prefix())
+    invariant every done, _ in alone.listings {
+      _rest.has(done) or any change in changes { change.prefix() == done }
+    }
+
+    start = max(takeover, listing.history.changes[0].from)
+    prove any line in @lines { line.prefix == prefix }
+    prove every day: Date {
+      listing.history.change_on(day) == alone.entry_of(prefix, day)
+    }
+
+    prove every day: Date {
+      (day >= listing.history.changes[0].from) == (alone.entry_of(prefix, day) is not none)
+    }
+
+    prove every day: Date { (day >= start) == @has_replaced(prefix, from, day) }
+    prove @is_replacement(:relist(prefix, start, listing.history), deck, from)
+    changes.push(:relist(prefix, start, listing.history))
   }
 
+  for prefix, listing in deck.listings {
+    invariant every change in changes {
+      @is_replacement(change, deck, from)
+        and (alone.listings.has(change.prefix()) or not _rest.has(change.prefix()))
+    }
+
+    invariant changes.all_distinct(change => change.prefix())
+    invariant every done, _ in alone.listings {
+      any change in changes { change.prefix() == done }
+    }
+
+    invariant every done, _ in deck.listings {
+      every day: Date {
+        if not _rest.has(done) and day >= takeover and deck.price_of(done, day) is not none {
+          any change in changes { change.prefix() == done }
+        }
+      }
+    }
+
+    has_future = listing.history.price_on(takeover) is not none
+      or listing.history.next_change(takeover) is not none
+    if has_future and not alone.listings.has(prefix) {
+      prove @is_replacement(:delete(prefix, takeover), deck, from)
+      changes.push(:delete(prefix, takeover))
+    }
+  }
+
+  prove every line in @lines { alone.listings.has(line.prefix) }
+
   changes
+}
+
+fn deck_from(lines: [Line]) -> Deck {
+  claim result.adds(lines, Deck {})
+  claim every prefix: Text {
+    result.listings.has(prefix) == any line in lines { line.prefix == prefix }
+  }
+
+  claim every prefix: Text, day: Date {
+    (result.entry_of(prefix, day) is not none)
+      == any line in lines { line.prefix == prefix and line.from <= day }
+  }
+
+  var built = Deck {}
+  for at, line in lines {
+    invariant built.adds(lines[..at], Deck {})
+    invariant every prefix: Text {
+      built.listings.has(prefix) == any done in lines[..at] { done.prefix == prefix }
+    }
+
+    invariant every prefix: Text, day: Date {
+      (built.entry_of(prefix, day) is not none)
+        == any done in lines[..at] { done.prefix == prefix and done.from <= day }
+    }
+
+    built.put(line)
+  }
+
+  built
 }
 
 pub fn write(lines: [Line]) -> Text {

@@ -62,7 +62,7 @@ test "Valid From is the start date, and not a plain Date beside it" {
 test "a complete list deletes what it leaves out, even a prefix that's yet to start" {
   before = deck_of([("44", 0, 0.02), ("447", 9, 0.05), ("33", 0, 0.01), ("33", 1, none)])
   sheet = read("Prefix,Price\n44,0.03", day(3))
-  expect sheet.edits(before, true, day(3))[1..] == [Edit.delete("447", day(3))]
+  expect sheet.edits(before, true, day(3))[2..] == [Edit.delete("447", day(3))]
   expect sheet.edits(before, false, day(3)).size == 1
 }
 
@@ -85,6 +85,12 @@ test "a whole list's prices are its own once they've taken over, and any other i
       expect after.price_of(prefix, day(on)) == expected.price_of(prefix, day(on))
     }
   }
+}
+
+test "a whole list that only repeats its old rows adds no entries" {
+  before = deck_of([("44", 0, 0.02), ("44", 2, 0.03), ("447", 1, 0.05)])
+  sheet = read("Prefix,Price,Date\n44,0.03,2027-01-03\n447,0.05,2027-01-02", day(9))
+  expect edits.applied(before, sheet.edits(before, true, day(9))) == before
 }
 
 test "a refused file's good rows aren't imported, and it deletes nothing" {

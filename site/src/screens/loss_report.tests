@@ -48,7 +48,7 @@ test "an empty register isn't given a clean bill, and one with no losses is" {
     tab.visit(address)
     tab.click("Import rates")
     tab.type(css("textarea"), "Prefix,Price\n44,1\n4470,1")
-    tab.click("This is the whole list, so delete any other prefix from that day")
+    tab.click("This is the whole list, so delete any other prefix")
     tab.click("They've already had their notice")
     tab.click("Import")
   }
