@@ -1,5 +1,5 @@
 import test_tabs { css, role }
-import ../page_fixtures { open_empty, open_small }
+import ../page_fixtures { open_empty, open_losing, open_small }
 
 with test_tabs
 
@@ -33,4 +33,14 @@ test "what isn't an international number gets a hint, and no price" {
   tab.type("Dialed number", "020 7946 0000")
   expect tab.count(role(:alert)) == 1 and tab.count(css(".trace")) == 0
   expect open_empty("/lookup?number=44").texts(css("h2")) == ["United Kingdom"]
+}
+
+test "a zero in brackets after the country code isn't dialed" {
+  tab = open_losing("/lookup")
+  tab.type("Dialed number", each("+44 (0) 70 1234 5678", "0044(0)7012345678"))
+  expect tab.texts(css(".trace .digits"))[0] == "+44 7012345678"
+  expect tab.texts(css(".trace small"))[1].starts_with("by 4470,")
+  expect tab.texts(css(".trace .verdict"))[0] == "loses $0.1800"
+  tab.type("Dialed number", "+39 06 1234 5678")
+  expect tab.texts(css(".trace .digits"))[0] == "+39 0612345678"
 }
