@@ -24,7 +24,7 @@ A first visit shows a made-up register. The menu at the top right starts an empt
 
 - **Losses** lists each range that a customer buys for less than the cheapest supplier charges, with its days, its prices and an example number.
 - **Overlay** draws one country for one customer on one day. A bar that breaks through the selling price is a loss, and the lanes below show how each list divides the same numbers.
-- **Look up** shows which prefix decides a number's rate in every list, on any day.
+- **Look up** shows which prefix decides a number's rate in every list, on any day. It drops a lone zero in round brackets that comes straight after a country code that it knows, as in `+44 (0) 20`. Any other zero stays, as Italy's must.
 - **Proposals** works out the rates that end a customer's losses, schedules them after the notice, and writes the letter. You send it yourself.
 - **Rate lists** is where you add suppliers, customers and rates, by hand or from CSV. Before any rate is saved or deleted, you see what would change, what a deleted prefix falls back to, and which losses would open. The preview lists the first four changes and losses, and counts the rest. Removing a whole list has no preview.
 
@@ -112,7 +112,7 @@ See edits.stet, impact.stet and register.stet.
 - The losses that a preview says an edit would open, the "Losing soon" count, and the prices that result from mixing lines, deletions and erasures for one prefix. Each is compared with a plain model on generated lists.
 - The count of the prices and deletions that give way to a whole list.
 - The rules for importing a file, and that the rates come from the columns that the page names. Those are tried on generated files of each kind.
-- Reading and writing prices, prefixes and CSV, the letter's text, the names of ranges, and the reason beside each proposed line.
+- Reading and writing prices, prefixes, dialed numbers and CSV, the letter's text, the names of ranges, and the reason beside each proposed line.
 - Saving, undo, two tabs at once, and knowing today's date.
 - Everything on the screen, including that it passes the right values to the proved functions and shows what they gave. Page tests read back the figures, the chart and what was saved.
 

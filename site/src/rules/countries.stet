@@ -1,6 +1,7 @@
-// The country codes. They name ranges, shape examples and say where a written prefix may be broken.
-// No number's price depends on them.
+// The country codes. They name ranges, shape examples and say where the code ends in a number or a
+// prefix that someone wrote. No number's price depends on them.
 import csv
+import unicode
 import ./digits { Digits }
 
 pub type NumberSize = Int where 1 <= it <= digits.max_size
@@ -38,6 +39,19 @@ expect dialed("447700900123") == "+44 7700900123"
 expect dialed("1876") == "+1 876"
 expect dialed("234") == "+234"
 expect dialed("999123") == "+999123"
+
+// Reads a dialed number. The "(0)" in "+44 (0) 20" is only dialed from inside the country, so it's
+// dropped. Any other zero is part of the number, as Italy's is.
+pub fn read_dialed(text: Str) -> Digits? {
+  compact = unicode.words(text).join("")
+  if compact.cut_text("(0)") is (before, some(after))
+      and digits.read(before) is some(code)
+      and by_code.has(code) {
+    return digits.read("{code}{after}")
+  }
+
+  digits.read(text)
+}
 
 test "no country's code hides another's" {
   for code, country in by_code { expect of(code) == country }

@@ -12,7 +12,8 @@ pub type FullNumber = Digits where it.size == max_size
 
 // Reads digits as people write them, such as "+44 (20) 7946" or "0044 20". No country code begins
 // with a zero, so a national number such as "020 7946" is refused. For a rate's prefix, use
-// `prefixes.read`, since this would run a range of them together.
+// `prefixes.read`, since this would run a range of them together. For a number that someone
+// types, use `countries.read_dialed`.
 pub fn read(text: Str) -> Digits? {
   var compact = ""
   for character in text.chars {

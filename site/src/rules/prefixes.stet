@@ -26,3 +26,6 @@ expect read("999-1") is none
 
 // This can't be told from a range.
 expect read("44-45") == some("4445")
+
+// Only a dialed number drops this zero.
+expect read("+44 (0)") == some("440")

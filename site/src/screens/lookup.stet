@@ -4,6 +4,7 @@ import ../findings { summarize }
 import ../parts/call_trace { CallTrace }
 import ../parts/layout { Layout }
 import ../parts/links
+import ../rules/countries
 import ../rules/deck { Deck }
 import ../rules/digits { Digits }
 import ../rules/naming
@@ -35,7 +36,7 @@ pub view Lookup(edit number: Text = "", edit day: Date? = none) at "/lookup" in 
       <input class="dial-day" type="date" value={@day else state.today} on.change={@day = value}/>
     </label>
   </div>
-  if digits.read(@number) is some(dialed) {
+  if countries.read_dialed(@number) is some(dialed) {
     <Result number={dialed} day={@day else state.today}/>
   } else if @number.trim() is "" | "+" | "0" | "00" {
     <div class="empty">

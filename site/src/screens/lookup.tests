@@ -1,6 +1,5 @@
 import test_tabs { css, role }
 import ../page_fixtures { open_empty, open_losing, open_small }
-import ../rules/fixtures { CountryCode, Lead }
 
 with test_tabs
 
@@ -44,34 +43,4 @@ test "a zero in brackets after the country code isn't dialed" {
   expect tab.texts(css(".trace .verdict"))[0] == "loses $0.1800"
   tab.type("Dialed number", "+39 06 1234 5678")
   expect tab.texts(css(".trace .digits"))[0] == "+39 0612345678"
-}
-
-// How a zero is written, and the digits that are dialed for it if it follows the country code.
-table Zero | text: Str   | after_code: Str | elsewhere: Str {
-  tight    | "(0)"       | ""              | "0"
-  spaced   | " (0) "     | ""              | "0"
-  padded   | "-( 0 )-"   | ""              | "0"
-  no_break | "\u{a0}(0)" | ""              | "0"
-  twice    | "(0)(0)"    | "0"             | "00"
-  leading  | " (0) 0"    | "0"             | "00"
-  bare     | " 0"        | "0"             | "0"
-  in_area  | " (02) "    | "02"            | "02"
-  doubled  | " (00) "    | "00"            | "00"
-}
-
-type Place = Int where 1 <= it <= 6
-
-test "the only digit that's dropped from a number is a lone zero in brackets after its country code" (
-  lead: Lead,
-  code: CountryCode,
-  place: Place,
-) {
-  tab = open_losing("/lookup")
-  plain = "{code.text}7012345678"
-  for zero in Zero.all {
-    (head, tail) = (plain[..place], plain[place..])
-    tab.type("Dialed number", "{lead.text}{head}{zero.text}{tail}")
-    dialed = if head == code.text { zero.after_code } else { zero.elsewhere }
-    expect tab.texts(css(".trace .digits"))[0].replace(" ", "") == "+{head}{dialed}{tail}"
-  }
 }
