@@ -1,0 +1,151 @@
+#!/usr/bin/env node
+// Times the built site in Chromium, with 24,000 prefixes over three suppliers and customers of 200
+// prefixes each. Machines differ, so it compares fifty customers' times with one customer's.
+import { spawn } from "node:child_process";
+import { once } from "node:events";
+import { existsSync, mkdtempSync, readFileSync, rmSync } from "node:fs";
+import { createServer } from "node:http";
+import { tmpdir } from "node:os";
+import { extname, join } from "node:path";
+
+// Fifty customers may take this many times as long as one takes to open Losses.
+const mostSlowdown = 5;
+
+// Each area has a broad prefix and 119 narrow ones, and every customer pays $0.02 for all of it.
+// The areas are all under +1, so that one rate for +1 touches the whole book.
+const areas = 200;
+const prefixesInArea = 120;
+const dearInArea = Number(process.env.DEAR_IN_AREA ?? 2);
+
+function register(customerCount) {
+  const listing = (price) => ({ destination: "", history: { changes: [{ from: "2020-01-01", price }] } });
+  const decks = [{}, {}, {}];
+  const sold = {};
+  for (let area = 0; area < areas; area++) {
+    const broad = `1${200 + area}`;
+    sold[broad] = listing(0.02);
+    decks[0][broad] = listing(0.01);
+    for (let at = 1; at < prefixesInArea; at++) {
+      const isDear = at <= dearInArea;
+      decks[isDear ? 0 : at % 3][`${broad}${100 + at * 7}`] = listing(isDear ? 0.2 : 0.012);
+    }
+  }
+
+  const party = (id, listings) => ({ id, name: `List ${id}`, deck: { listings } });
+  return JSON.stringify({
+    suppliers: decks.map((listings, at) => party(at + 1, listings)),
+    customers: Array.from({ length: customerCount }, (_, at) => party(at + 4, sold)),
+    next_id: customerCount + 4,
+  });
+}
+
+const types = { ".html": "text/html", ".js": "text/javascript", ".css": "text/css" };
+const server = createServer((request, response) => {
+  const path = new URL(request.url, "http://site").pathname;
+  const file = join(process.env.SITE, extname(path) ? path : "index.html");
+  if (!existsSync(file)) return response.writeHead(404).end();
+  response.writeHead(200, { "content-type": types[extname(file)] ?? "text/plain" }).end(readFileSync(file));
+});
+await once(server.listen(0, "127.0.0.1"), "listening");
+
+// Chromium takes commands on one pipe and answers on another, each ended by a zero byte.
+const profile = mkdtempSync(join(tmpdir(), "rates-"));
+const chromium = spawn(
+  process.env.CHROME_PATH ?? "chromium",
+  ["--headless", "--no-sandbox", "--remote-debugging-pipe", `--user-data-dir=${profile}`],
+  { stdio: ["ignore", "ignore", "ignore", "pipe", "pipe"], timeout: 300_000 },
+);
+const answers = new EventTarget();
+let unread = "";
+let lastId = 0;
+chromium.stdio[4].setEncoding("utf8").on("data", (text) => {
+  const messages = (unread + text).split("\0");
+  unread = messages.pop();
+  for (const detail of messages.map((message) => JSON.parse(message))) {
+    answers.dispatchEvent(new CustomEvent(detail.id ?? detail.method, { detail }));
+  }
+});
+
+async function send(method, params, sessionId) {
+  chromium.stdio[3].write(`${JSON.stringify({ id: ++lastId, method, params, sessionId })}\0`);
+  const [{ detail }] = await once(answers, `${lastId}`, { signal: AbortSignal.timeout(120_000) });
+  if (detail.error ?? detail.result.exceptionDetails) throw new Error(JSON.stringify(detail));
+  return detail.result;
+}
+
+const { targetId } = await send("Target.createTarget", { url: "about:blank" });
+const { sessionId } = await send("Target.attachToTarget", { targetId, flatten: true });
+await send("Page.enable", {}, sessionId);
+
+async function run(expression) {
+  const params = { expression, awaitPromise: true, returnByValue: true };
+  return (await send("Runtime.evaluate", params, sessionId)).result.value;
+}
+
+async function visit(path) {
+  const loaded = once(answers, "Page.loadEventFired");
+  await send("Page.navigate", { url: `http://127.0.0.1:${server.address().port}${path}` }, sessionId);
+  await loaded;
+}
+
+async function until(condition) {
+  await run(`(async () => { do await new Promise(requestAnimationFrame); while (!(${condition})) })()`);
+}
+
+const shows = (text) => `document.body.innerText.includes(${JSON.stringify(text)})`;
+const find = (tag, text) => `[...document.querySelectorAll("${tag}")].find(it => it.innerText.trim() == "${text}")`;
+const click = (tag, text) => run(`${find(tag, text)}.click()`);
+
+async function type(label, text) {
+  await run(`${find("label", label)}.control.focus()`);
+  await send("Input.insertText", { text }, sessionId);
+}
+
+// Returns the seconds from the start of a step until the page has drawn the answer that it should.
+async function time(step, condition) {
+  const start = performance.now();
+  await step();
+  await until(condition);
+  return (performance.now() - start) / 1000;
+}
+
+async function timeRate(listId, prefix, price, preview) {
+  await visit(`/lists/${listId}`);
+  await until(shows("Add rate"));
+  await click("button", "Add rate");
+  await until(shows("Dollars a minute"));
+  await type("Prefix", prefix);
+  return [
+    await time(() => type("Dollars a minute", price), shows(preview)),
+    await time(() => click("button", "Save rate"), `!${shows("Save rate")}`),
+  ];
+}
+
+async function timeBook(customerCount) {
+  const count = (each) => (each * customerCount).toLocaleString("en-US");
+  const times = {};
+  await visit("/lists");
+  await run(`localStorage.setItem("register", ${JSON.stringify(register(customerCount))})`);
+  times["open Losses"] = await time(() => visit("/"), shows(`${count(areas * dearInArea)} ranges`));
+  [times["preview a supplier's narrow rate"], times["save that"]] =
+    await timeRate(1, "12009999", "0.5", `opens or deepens ${count(1)} loss`);
+  [times["preview a supplier's rate for all of +1"], times["save that one"]] =
+    await timeRate(2, "1", "0.5", "What changes");
+  [times["preview a customer's rate"], times["save the customer's"]] =
+    await timeRate(4, "12019999", "0.001", "opens or deepens 1 loss");
+  return times;
+}
+
+try {
+  const [one, fifty] = [await timeBook(1), await timeBook(50)];
+  for (const step in one) {
+    const isSlow = fifty[step] > mostSlowdown * one["open Losses"];
+    console.log(`${step}: ${one[step].toFixed(1)} s for one, ${fifty[step].toFixed(1)} s for fifty${isSlow ? ", TOO SLOW" : ""}`);
+    if (isSlow) process.exitCode = 1;
+  }
+} finally {
+  await send("Browser.close");
+  await once(chromium, "close");
+  server.close();
+  rmSync(profile, { recursive: true, force: true });
+}
