@@ -16,7 +16,6 @@ The spec doesn't settle these, and each can cost money as it stands.
 1. **Should taking a customer's rate away need notice?** Today it doesn't. So erasing a prefix's only price, or deleting it and forgetting the past, lets the next save charge any price at once. Holding withdrawals to the notice would stop that, but you couldn't stop selling a range today without the tick.
 2. **Should Undo and restoring a backup be held to the notice?** Today they aren't, so last week's backup takes back this week's price cut at once. They could list the increases and ask first.
 3. **Should an import refuse more of what it can't be sure of?** The cases are at the end of "Importing a file". Each would also refuse some good files.
-4. **How many customers must it handle?** See "Limits".
 
 ## Using it
 
@@ -70,7 +69,7 @@ See deck.stet, history.stet and days.stet.
 - A notice given on a row's deadline ends just as its loss begins. The next notice that's due is the earliest of those that can still be met, leaving out a row that only carries on from the one before it.
 - "Losing now" is the number of rows in force today. The deepest loss is today's deepest, or else the deepest to come, and there is one whenever there's a row.
 
-Prices have six decimal places, and one with more is refused. See losses.stet and findings.stet.
+Each prefix's cost is worked out once for all the customers, and the proof covers that. Prices have six decimal places, and one with more is refused. See costs.stet, losses.stet and findings.stet.
 
 **A proposed increase never starts before the customer's notice period ends.** It's proved that no proposed line starts sooner. The dates are checked again whenever lines are scheduled, and it's proved that:
 - They're refused just if one starts too soon or the customer has gone, and then nothing changes.
@@ -129,9 +128,18 @@ See edits.stet, impact.stet and register.stet.
 
 ## Limits
 
-The register is kept in this browser alone, which has room for about 5 MB, or some 45,000 prefixes over all the lists. The page says so if a save fails, and can forget past prices to make room. With 24,000 prefixes, opening the page and the slowest changes each took about a second.
+The register is kept in this browser alone, which has room for about 5 MB, or some 45,000 prefixes over all the lists. The page says so if a save fails, and can forget past prices to make room.
 
-That time grows with the number of customers, since each is compared with every supplier's prefixes. In a test's build, with 24,000 suppliers' prefixes, the Losses screen opened in about half a second for one customer with 200 prefixes, and in about 17 seconds for 50 of them.
+These times are for the released page in Chromium, on a 4-core machine, with 24,000 prefixes over three suppliers and customers of 200 prefixes each. test/fifty_customers.mjs measures them, and `stet test --scripts` runs it.
+
+| Seconds to | 1 customer, 400 losses | 50 customers, 20,000 losses | 50 customers, 120,000 losses |
+|-|-:|-:|-:|
+| Open Losses | 0.3 | 1.0 | 1.9 |
+| Preview one narrow rate | 0.1 | 0.2 | 0.2 |
+| Preview one rate that covers all 24,000 prefixes | 0.2 | 0.9 | 1.9 |
+| Save one rate | 0.1 | 0.2 | 0.2 |
+
+The time grows with the number of losses. With 360,000, which is 30% of every customer's ranges, Losses took 3.4 seconds and the broadest preview 4.3. With 50 customers and 100,000 losses, previewing a supplier's whole list of 8,000 rows took 4 seconds.
 
 Undo goes back 30 changes. It starts afresh at a reload, at midnight, and when another tab saves.
 

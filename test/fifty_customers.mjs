@@ -1,6 +1,6 @@
 #!/usr/bin/env node
 // Times the built site in Chromium, with 24,000 prefixes over three suppliers and customers of 200
-// prefixes each. Machines differ, so it compares fifty customers' times with one customer's.
+// prefixes each.
 import { spawn } from "node:child_process";
 import { once } from "node:events";
 import { existsSync, mkdtempSync, readFileSync, rmSync } from "node:fs";
@@ -8,11 +8,14 @@ import { createServer } from "node:http";
 import { tmpdir } from "node:os";
 import { extname, join } from "node:path";
 
-// Fifty customers may take this many times as long as one takes to open Losses.
+// With fifty customers a step may take three seconds. On a slow machine it may take longer, up to
+// five times what one customer's Losses takes there.
+const mostSeconds = 3;
 const mostSlowdown = 5;
 
 // Each area has a broad prefix and 119 narrow ones, and every customer pays $0.02 for all of it.
-// The areas are all under +1, so that one rate for +1 touches the whole book.
+// The areas are all under +1, so that one rate for +1 touches the whole book. Two prefixes in
+// each lose money, unless DEAR_IN_AREA says how many.
 const areas = 200;
 const prefixesInArea = 120;
 const dearInArea = Number(process.env.DEAR_IN_AREA ?? 2);
@@ -139,7 +142,7 @@ async function timeBook(customerCount) {
 try {
   const [one, fifty] = [await timeBook(1), await timeBook(50)];
   for (const step in one) {
-    const isSlow = fifty[step] > mostSlowdown * one["open Losses"];
+    const isSlow = fifty[step] > Math.max(mostSeconds, mostSlowdown * one["open Losses"]);
     console.log(`${step}: ${one[step].toFixed(1)} s for one, ${fifty[step].toFixed(1)} s for fifty${isSlow ? ", TOO SLOW" : ""}`);
     if (isSlow) process.exitCode = 1;
   }

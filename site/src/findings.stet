@@ -1,10 +1,11 @@
 // Every customer's losses, as the rows and figures of the first screen.
 import fields
 import time { Date }
+import ./rules/costs { Costs }
 import ./rules/countries
 import ./rules/customers { Customer, Terms }
 import ./rules/days { is_before }
-import ./rules/deck { Rate }
+import ./rules/deck { Deck, Rate }
 import ./rules/digits { Digits, FullNumber }
 import ./rules/losses { Loss }
 import ./rules/naming
@@ -124,6 +125,7 @@ pub fn find_all(register: Register, today: Date) -> List<Finding> {
     }
   }
 
+  costs = Costs(register.suppliers, ranges.listed_in(Deck {}, register.suppliers), today)
   var found = List<Finding>()
   for at, customer in register.customers {
     invariant every finding in found {
@@ -136,7 +138,7 @@ pub fn find_all(register: Register, today: Date) -> List<Finding> {
       lists_all(found, done, register.suppliers, today)
     }
 
-    found.append(find_for(customer, register.suppliers, today))
+    found.append(find_for(customer, costs))
   }
 
   found
@@ -156,7 +158,10 @@ pub spec fn lists_all(
   }
 }
 
-fn find_for(customer: Customer, suppliers: [Supplier], today: Date) -> List<Finding> {
+fn find_for(customer: Customer, costs: Costs) -> List<Finding> {
+  spec suppliers = costs.suppliers
+  spec today = costs.since
+
   claim every finding in result {
     finding.is_true(customer, suppliers) and finding.has_its_deadline(customer.terms, today)
   }
@@ -164,8 +169,8 @@ fn find_for(customer: Customer, suppliers: [Supplier], today: Date) -> List<Find
   claim lists_all(result, customer, suppliers, today)
   claim are_apart(result)
 
-  losses.find(customer.deck, suppliers, today)
-    .map(loss => finding_of(loss, customer, suppliers, today))
+  losses.find(customer.deck, costs)
+    .map(loss => finding_of(loss, customer, costs.suppliers, costs.since))
 }
 
 fn finding_of(loss: Loss, customer: Customer, suppliers: [Supplier], today: Date) -> Finding {

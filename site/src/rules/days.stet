@@ -34,3 +34,13 @@ pub fn Span.has(self, day: Date) -> Bool {
 
   @from <= day and is_before(day, @until)
 }
+
+// Returns the days that are in both, if there are any.
+pub fn Span.overlap(self, other: Span) -> Span? {
+  claim every day: Date {
+    (result is some(both) and both.has(day)) == (@has(day) and other.has(day))
+  }
+
+  (from, until) = (max(@from, other.from), earliest(@until, other.until))
+  if is_before(from, until) { Span { from, until } } else { none }
+}

@@ -172,7 +172,7 @@ pub fn count_overruled(deck: Deck, edits: [Edit]) -> Int {
 }
 
 // Returns the ranges, out of those that `listed` makes, whose rates the edits could change.
-pub fn touched(edits: [Edit], listed: Set<Digits>) -> List<Range> {
+fn touched(edits: [Edit], listed: Set<Digits>) -> List<Range> {
   ranges.within(edits.map(change => change.prefix()), listed)
 }
 

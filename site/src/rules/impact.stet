@@ -1,8 +1,10 @@
 // What some edits would do, worked out before they're made.
 import time { Date }
+import ./costs { Costs }
 import ./customers { Customer }
 import ./days { is_before }
 import ./deck { Deck }
+import ./digits { Digits }
 import ./edits { Edit, Shift }
 import ./losses { Loss }
 import ./quotes
@@ -39,12 +41,12 @@ pub fn assess(register: Register, id: Int, changes: [Edit], today: Date) -> Impa
   if shifts.is_empty() { return Impact {} }
 
   revised = edits.applied(deck, changes)
+  scopes = changes.map(change => change.prefix())
   if register.customer(id) is some(customer) {
+    costs = costs_under(scopes, register.suppliers, today)
     return Impact {
       early: edits.early_increase(shifts, customer.terms.first_allowed(today)),
-      new_losses: new_losses(
-        customer, register.suppliers, revised, register.suppliers, changes, today,
-      ),
+      new_losses: new_losses(customer, register.suppliers, revised, costs, scopes),
       shifts,
     }
   }
@@ -55,25 +57,32 @@ pub fn assess(register: Register, id: Int, changes: [Edit], today: Date) -> Impa
     it
   })
 
+  costs = costs_under(scopes, suppliers, today)
   Impact {
     shifts,
     new_losses: register.customers.flat_map(
-      it => new_losses(it, register.suppliers, it.deck, suppliers, changes, today)
+      it => new_losses(it, register.suppliers, it.deck, costs, scopes)
     ),
   }
 }
 
+fn costs_under(scopes: [Digits], suppliers: [Supplier], today: Date) -> Costs {
+  Costs(suppliers, ranges.listed_under(scopes, ranges.listed_in(Deck {}, suppliers)), today)
+}
+
+// `scopes` are the prefixes that were edited.
 fn new_losses(
   customer: Customer,
   suppliers: [Supplier],
   new_deck: Deck,
-  new_suppliers: [Supplier],
-  changes: [Edit],
-  today: Date,
+  new_costs: Costs,
+  scopes: [Digits],
 ) -> List<NewLoss> {
+  touched = ranges.listed_under(scopes, ranges.listed_in(new_deck, new_costs.suppliers))
+  shortfalls = new_costs.shortfalls(new_deck, touched)
   var found = List<NewLoss>()
-  for range in edits.touched(changes, ranges.listed_in(new_deck, new_suppliers)) {
-    for loss in losses.in_range(new_deck, new_suppliers, range, today) {
+  for range in ranges.split_only(Set.of(shortfalls.keys()), touched) {
+    for loss in losses.in_range(range, shortfalls[range.prefix]) {
       if was_better(loss, customer.deck, suppliers) {
         found.push(NewLoss { customer: customer.name, loss })
       }

@@ -1,10 +1,10 @@
 // Finds the ranges in which a customer pays less than the cheapest supplier charges.
 import time { Date }
+import ./costs { Costs, Shortfall }
 import ./days { Span }
 import ./deck { Deck, Rate }
 import ./digits { Digits, FullNumber }
 import ./prices { Amount }
-import ./quotes { Quote }
 import ./ranges { Range }
 import ./routing { Route, Supplier }
 
@@ -65,8 +65,12 @@ pub spec fn is_in_order(found: [Loss]) -> Bool {
   }
 }
 
-// Returns the losses from `since` on, however far ahead, in dialing order and then by date.
-pub fn find(deck: Deck, suppliers: [Supplier], since: Date) -> List<Loss> {
+// Returns the losses from the costs' first day on, however far ahead, in dialing order and then by
+// date.
+pub fn find(deck: Deck, costs: Costs) -> List<Loss> {
+  spec suppliers = costs.suppliers
+  spec since = costs.since
+
   // Each loss has an example number that shows it, on every one of its days.
   claim every loss in result {
     since <= loss.span.from and has_evidence(loss, deck, suppliers)
@@ -103,16 +107,24 @@ pub fn find(deck: Deck, suppliers: [Supplier], since: Date) -> List<Loss> {
     }
   }
 
-  listed = ranges.listed_in(deck, suppliers)
-  all_ranges = ranges.split(listed)
+  listed = ranges.listed_in(deck, costs.suppliers)
+  shortfalls = costs.shortfalls(deck, listed)
+  losing = Set.of(shortfalls.keys())
+  all_ranges = ranges.split_only(losing, listed)
   var found = List<Loss>()
   for at, range in all_ranges {
     // Each range so far is reported on every day that its example loses money.
     invariant every done in all_ranges[..at] { covers(found, deck, suppliers, done, since) }
     invariant every loss in found { all_ranges[..at].has(loss.range) }
+    invariant every loss in found {
+      since <= loss.span.from and has_evidence(loss, deck, suppliers)
+    }
+
     invariant is_in_order(found)
 
-    found.append(in_range(deck, suppliers, range, since))
+    added = in_range(range, shortfalls[range.prefix])
+    proof is_like_its_prefix(added, shortfalls[range.prefix], deck, suppliers, range, since)
+    found.append(added)
   }
 
   prove every loss in found {
@@ -134,37 +146,15 @@ pub fn find(deck: Deck, suppliers: [Supplier], since: Date) -> List<Loss> {
       }
     }
   } by {
-    is_reported(found, deck, suppliers, listed, all_ranges, since, number, day)
+    is_reported(found, deck, suppliers, listed, losing, all_ranges, since, number, day)
   }
 
   found
 }
 
-// Returns one range's losses from `since` on.
-pub fn in_range(deck: Deck, suppliers: [Supplier], range: Range, since: Date) -> List<Loss> {
-  claim every loss in result {
-    since <= loss.span.from and has_evidence(loss, deck, suppliers)
-  }
+// A range loses money just when its prefix does.
+pub fn in_range(range: Range, shortfalls: [Shortfall]) -> List<Loss> {
+  claim are_copies(result, range, shortfalls)
 
-  claim covers(result, deck, suppliers, range, since)
-  claim is_in_order(result) and every loss in result { loss.range == range }
-
-  var found = List<Loss>()
-  periods = quotes.timeline(deck, suppliers, range.example, since)
-  for at, period in periods {
-    invariant every loss in found {
-      every rest in at..periods.size { loss.span.ends_by(periods[rest].span.from) }
-    }
-
-    invariant every done in periods[..at] {
-      if done.quote.is_loss() {
-        any loss in found { loss.range == range and loss.span == done.span }
-      }
-    }
-
-    Quote { sell: some(sell), route: some(route) } = period.quote else continue
-    if sell.price < route.rate.price { found.push(Loss { range, span: period.span, sell, route }) }
-  }
-
-  found
+  shortfalls.map(it => Loss { range, span: it.span, sell: it.sell, route: it.route })
 }

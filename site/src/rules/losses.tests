@@ -1,8 +1,13 @@
 import ./fixtures { SmallDay, SmallLine, day, deck_of, small_deck, small_numbers, suppliers_of }
 import ./prices
+import ./quotes { Quote }
+
+fn find_in(selling: Deck, suppliers: [Supplier], since: Date) -> List<Loss> {
+  find(selling, Costs(suppliers, ranges.listed_in(Deck {}, suppliers), since))
+}
 
 fn report(selling: Deck, supplier_decks: [Deck]) -> List<Text> {
-  find(selling, suppliers_of(supplier_decks), day(0)).map(loss => {
+  find_in(selling, suppliers_of(supplier_decks), day(0)).map(loss => {
     until = if loss.span.until is some(end) { "{end}" } else { "" }
     "{loss.range.example} {loss.span.from}..{until} {prices.text(loss.per_minute())}"
   })
@@ -57,7 +62,7 @@ test "each number is in one loss on the days that it loses, and in none on other
   selling = small_deck(sold)
   suppliers = suppliers_of([small_deck(first), small_deck(second)])
   prefixes = (sold + first + second).map(small => small.line().prefix)
-  found = find(selling, suppliers, day(0))
+  found = find_in(selling, suppliers, day(0))
 
   for number in small_numbers {
     longest = prefixes.filter(prefix => number.starts_with(prefix)).max_by(prefix => prefix.size)
@@ -69,4 +74,25 @@ test "each number is in one loss on the days that it loses, and in none on other
       expect reported.is_empty()
     }
   }
+}
+
+test "the shared costs give the same losses as quoting every range's example" (
+  sold: List<SmallLine>,
+  first: List<SmallLine>,
+  second: List<SmallLine>,
+  since: SmallDay,
+) {
+  selling = small_deck(sold)
+  suppliers = suppliers_of([small_deck(first), small_deck(second)])
+  var expected = List<Loss>()
+  for range in ranges.split(ranges.listed_in(selling, suppliers)) {
+    for period in quotes.timeline(selling, suppliers, range.example, day(since)) {
+      Quote { sell: some(sell), route: some(route) } = period.quote else continue
+      if period.quote.is_loss() {
+        expected.push(Loss { range, span: period.span, sell, route })
+      }
+    }
+  }
+
+  expect find_in(selling, suppliers, day(since)) == expected
 }

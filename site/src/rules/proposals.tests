@@ -1,3 +1,4 @@
+import ./costs { Costs }
 import ./customers { Terms, TooSoon }
 import ./fixtures { SmallDay, SmallLine, day, deck_of, small_deck, small_numbers, suppliers_of }
 import ./losses
@@ -86,7 +87,7 @@ test "a proposal marks up each losing call after the notice, and changes no othe
 
   // There's nothing left to propose a second time.
   expect propose(customer, suppliers, choices, day(0)).is_empty()
-  expect losses.find(customer.deck, suppliers, day(notice_days))
+  expect losses.find(customer.deck, Costs(suppliers, Set(), day(notice_days)))
     .all(loss => choices.skipped.has(loss.range.prefix))
 }
 

@@ -57,9 +57,14 @@ fn add_prefixes(edit listed: Set<Digits>, deck: Deck) {
 
 // Each example is in its own range, and no prefix that has a number of its own is left out.
 pub spec fn is_split(ranges: [Range], listed: Set<Digits>) -> Bool {
+  has_ranges(ranges, listed, listed)
+}
+
+// That's so of the `wanted` prefixes.
+pub spec fn has_ranges(ranges: [Range], wanted: Set<Digits>, listed: Set<Digits>) -> Bool {
   (every range in ranges { belongs_to(range.example, range.prefix, listed) })
     and every number: FullNumber {
-      every prefix in listed {
+      every prefix in wanted {
         if belongs_to(number, prefix, listed) {
           any range in ranges { range.prefix == prefix }
         }
@@ -81,12 +86,21 @@ pub fn split(listed: Set<Digits>) -> List<Range> {
   claim is_ascending(result)
   claim every range in result { listed.has(range.prefix) }
 
+  split_only(listed, listed)
+}
+
+// Returns just those of the ranges that have a `wanted` prefix.
+pub fn split_only(wanted: Set<Digits>, listed: Set<Digits>) -> List<Range> {
+  claim has_ranges(result, wanted, listed)
+  claim is_ascending(result)
+  claim every range in result { wanted.has(range.prefix) }
+
   var ranges = List<Range>()
-  for prefix in listed {
-    invariant every range in ranges { listed.has(range.prefix) and not _rest.has(range.prefix) }
+  for prefix in wanted {
+    invariant every range in ranges { wanted.has(range.prefix) and not _rest.has(range.prefix) }
     invariant ranges.all_distinct(range => range.prefix)
     invariant every number: FullNumber {
-      every done in listed {
+      every done in wanted {
         if not _rest.has(done) and belongs_to(number, done, listed) {
           any range in ranges { range.prefix == done }
         }
@@ -126,6 +140,28 @@ pub fn within(scopes: [Digits], listed: Set<Digits>) -> List<Range> {
     }
   }
 
+  inside = listed_under(scopes, listed)
+  found = split(inside)
+  prove every number: FullNumber {
+    if any scope in scopes { number.starts_with(scope) } {
+      any range in found { stands_for(range, number, scopes, listed) }
+    }
+  } by {
+    is_stood_for(number, found, scopes, listed, inside)
+  }
+
+  found
+}
+
+// Returns the scopes, and each listed prefix that starts with one.
+pub fn listed_under(scopes: [Digits], listed: Set<Digits>) -> Set<Digits> {
+  claim every scope in scopes { result.has(scope) }
+  claim every prefix in listed {
+    every scope in scopes {
+      if prefix.starts_with(scope) { result.has(prefix) }
+    }
+  }
+
   outer = Set.of(scopes)
   var inside = copy outer
   for prefix in listed {
@@ -139,16 +175,7 @@ pub fn within(scopes: [Digits], listed: Set<Digits>) -> List<Range> {
     if any size in 1..prefix.size { outer.has(prefix[..size]) } { inside.add(prefix) }
   }
 
-  found = split(inside)
-  prove every number: FullNumber {
-    if any scope in scopes { number.starts_with(scope) } {
-      any range in found { stands_for(range, number, scopes, listed) }
-    }
-  } by {
-    is_stood_for(number, found, scopes, listed, inside)
-  }
-
-  found
+  inside
 }
 
 // Extends `start` to a number of the greatest length without running into a listed prefix.
