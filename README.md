@@ -9,14 +9,6 @@ It's a web page with no server, written in Stet, whose pages are experimental. I
     stet prove          # proves the claims
     stet release        # writes the site to site/dist, for a host that answers any path with index.html
 
-## Questions for the owner
-
-The spec doesn't settle these, and each can cost money as it stands.
-
-1. **Should taking a customer's rate away need notice?** Today it doesn't. So erasing a prefix's only price, or deleting it and forgetting the past, lets the next save charge any price at once. Holding withdrawals to the notice would stop that, but you couldn't stop selling a range today without the tick.
-2. **Should Undo and restoring a backup be held to the notice?** Today they aren't, so last week's backup takes back this week's price cut at once. They could list the increases and ask first.
-3. **Should an import refuse more of what it can't be sure of?** The cases are at the end of "Importing a file". Each would also refuse some good files.
-
 ## Using it
 
 A first visit shows a made-up register. The menu at the top right starts an empty one, and makes and restores backups.
@@ -46,7 +38,7 @@ An import adds its rows to the list, and cancels nothing, unless you tick that i
 - On earlier days the rows act as in any other import, so each lasts until its prefix's next entry.
 - A customer's whole list is held to the notice period, as any other save is.
 
-No list of headings fits every supplier. So before you press Import, the page shows which headings it took for the prefix, the price and the start date, which other columns it read, and which it ignores. Check them, since these rules can't catch everything:
+No list of headings fits every supplier. So before you press Import, the page shows which headings it took for the prefix, the price and the start date, which other columns it read, and which it ignores. Check them, since these rules can't catch everything, and refusing more would turn away good files too:
 - `44-45` still reads as 4445, since its break comes straight after the country code.
 - A prefix that lacks its country code passes if the file gives the code only in letters, such as `GB`, or if the prefix happens to begin with the same digits.
 - A column under an unknown heading is ignored, even if it has the new price, the currency, or dates written another way, such as 15/03/2027. So is an end date, and the second of two start dates.
@@ -87,7 +79,7 @@ See proposals.stet and prices.stet.
 **An increase by hand, by import or by deleting a cheap prefix needs notice too.** That's checked on every save. It's proved that:
 - Unless you tick that the customer was told, no call of its costs more before a notice given today would end. A call whose rate was deleted is judged by the last price that it had. Edits to a list that's still there are refused only for such an increase, and then nothing changes.
 - Each change of rate that the preview is given is real, none is missed, and the preview warns just if one is an early increase.
-- Saved edits change no other list, no other prefix and no earlier day. A prefix that only gets lines has their prices, and the last edit to each prefix has its effect.
+- Saved edits change no other list, no other prefix and no earlier day. A prefix has its lines' prices until it gets another kind of edit, and the last edit to each prefix has its effect.
 - Nothing else changes a list's rates, but for giving notice, and for forgetting the past, which keeps every price from that day on.
 
 See edits.stet, impact.stet and register.stet.
@@ -121,7 +113,9 @@ See edits.stet, impact.stet and register.stet.
 - "Soon" has no limit, so every scheduled change is counted. Selling at exactly cost isn't a loss.
 - Notice is in calendar days from today, on this device's clock. Seven days from the 1st allows an increase on the 8th. Changing a customer's notice period doesn't move rates that are already scheduled.
 - A proposal charges cost plus the markup, rounded up to four places, on just the days that a range would lose. It adds lines that hold a cheap narrower range at its price.
-- You can record an early increase by hand if you tick that the customer has already had its notice. A proposal has no such box. A first price for numbers that never had one isn't an increase, and nor is leaving them with no rate.
+- You can record an early increase by hand if you tick that the customer has already had its notice. A proposal has no such box. A first price for numbers that never had one isn't an increase.
+- Taking a customer's rate away needs no notice.
+- Erasing an entry, forgetting the past, Undo and restoring a backup are for putting the record right. Undo and a restore aren't held to the notice, so last week's backup takes back this week's price cut at once. Once a prefix's only price is erased, or deleted and forgotten, the next save may charge any price at once.
 - Deleting a prefix also cancels its later prices. A `delete` row in a CSV file doesn't, unless the file is the whole list.
 - All prices are dollars a minute. There are no billing increments, connection fees or traffic volumes.
 - An example is in the right range and of its country's usual length, but it may not be a number that's in service.
