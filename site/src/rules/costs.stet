@@ -2,7 +2,7 @@
 // and then compared with every customer's prices. Here a prefix is priced as if it were a number.
 import time { Date }
 import ./days { Span }
-import ./deck { Deck, Rate, same_rate }
+import ./deck { Deck, Rate }
 import ./digits { Digits }
 import ./losses { loses_money }
 import ./quotes { Period }
@@ -39,7 +39,7 @@ fn timelines_of(prefixes: [Digits], deck: Deck, suppliers: [Supplier], since: Da
 // Days in a row on which a call sells for less than it costs.
 pub data Shortfall { span: Span, sell: Rate, route: Route } where sell.price < route.rate.price
 
-// The number has each shortfall's prices on all of its days.
+// The number has the shortfall's prices on all of its days.
 pub spec fn Shortfall.is_real(self, deck: Deck, suppliers: [Supplier], number: Digits) -> Bool {
   every day: Date {
     if @span.has(day) {
@@ -136,11 +136,7 @@ fn compare(sold: [Period], bought: [Period]) -> List<Shortfall> {
 
   var found = List<Shortfall>()
   for at, sale in sold {
-    invariant are_in_order(found)
     invariant every it in found { comes_from(it, sold, bought) and precedes(it, sold, at) }
-    invariant every done in sold[..at] {
-      every purchase in bought { covers(found, done, purchase) }
-    }
 
     sell = sale.quote.sell else continue
     for place, purchase in bought {

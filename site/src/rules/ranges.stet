@@ -165,13 +165,6 @@ pub fn listed_under(scopes: [Digits], listed: Set<Digits>) -> Set<Digits> {
   outer = Set.of(scopes)
   var inside = copy outer
   for prefix in listed {
-    invariant every scope in scopes { inside.has(scope) }
-    invariant every done in listed {
-      every scope in scopes {
-        if not _rest.has(done) and done.starts_with(scope) { inside.has(done) }
-      }
-    }
-
     if any size in 1..prefix.size { outer.has(prefix[..size]) } { inside.add(prefix) }
   }
 

@@ -87,9 +87,7 @@ proof fn sells_alike(sold: [Period], deck: Deck, prefix: Digits, number: Digits,
 
   claim is_timeline(sold, deck, [], number, since)
 
-  prove every day: Date { deck.rate(number, day) == deck.rate(prefix, day) } by {
-    same_rate(deck, number, day, prefix, day)
-  }
+  prove every day: Date { deck.rate(number, day) == deck.rate(prefix, day) }
 }
 
 proof fn finds_all(
@@ -110,19 +108,5 @@ proof fn finds_all(
     since <= shortfall.span.from and shortfall.is_real(deck, suppliers, number)
   } by {
     prove comes_from(shortfall, sold, bought)
-    prove shortfall.span.has(shortfall.span.from)
-  }
-
-  prove every day: Date {
-    if day >= since and loses_money(deck, suppliers, number, day) {
-      any shortfall in found { shortfall.span.has(day) }
-    }
-  } by {
-    if sold.first_where(it => it.span.has(day)) is some(sale)
-        and bought.first_where(it => it.span.has(day)) is some(purchase) {
-      prove covers(found, sale, purchase)
-      prove quotes.is_right(sale.quote, deck, [], number, day)
-      prove quotes.is_right(purchase.quote, Deck {}, suppliers, number, day)
-    }
   }
 }

@@ -41,6 +41,7 @@ proof fn is_like_its_prefix(
 
   claim covers(found, deck, suppliers, range, since) and is_in_order(found)
 
+  // Both numbers are in the range, so every list prices them alike.
   prove every day: Date {
     deck.rate(range.example, day) == deck.rate(range.prefix, day) and every supplier in suppliers {
       supplier.deck.rate(range.example, day) == supplier.deck.rate(range.prefix, day)
@@ -100,7 +101,6 @@ proof fn is_reported(
     ranges.priced_alike(supplier.deck, listed, own, number, own, day)
   }
 
-  prove loses_money(deck, suppliers, own, day)
   range = all_ranges.first_where(it => ranges.belongs_to(number, it.prefix, listed)) else return
   ranges.priced_alike(deck, listed, range.prefix, number, range.example, day)
   prove every supplier in suppliers {

@@ -49,11 +49,9 @@ proof fn has_its_prices(sheet: Sheet, deck: Deck, is_complete: Bool, from: Date,
     after.price_of(prefix, day) == sheet.due_price(deck, is_complete, from, prefix, day)
   } by {
     is_untouched(Deck {}, sheet.lines, prefix, day)
-    is_untouched(deck, sheet.lines, prefix, day)
     if is_complete
         and sheet.has_replaced(prefix, from, day)
         and rest.find_where(change => change.prefix() == prefix) is some(at) {
-      prove changes[sheet.lines.size + at] == rest[at]
       prove edits.is_last_word(changes, sheet.lines.size + at)
       prove edits.is_in_effect(rest[at], after)
       prove sheet.is_replacement(rest[at], deck, from)
@@ -88,15 +86,10 @@ proof fn has_its_rates(sheet: Sheet, deck: Deck, from: Date, changes: [Edit]) {
   } by {
     prove every prefix: Text { sheet.has_replaced(prefix, from, day) }
     prove every prefix: Text { after.price_of(prefix, day) == alone.price_of(prefix, day) }
-    priced_alike(after, alone, number, day)
   }
 }
 
-proof fn priced_alike(deck: Deck, other: Deck, number: Digits, day: Date) {
-  require every prefix: Text { deck.price_of(prefix, day) == other.price_of(prefix, day) }
-  claim deck.rate(number, day) == other.rate(number, day)
-}
-
+// Edits that begin with these lines, and put no others, put just these.
 proof fn puts_just(lines: [Line], changes: [Edit]) {
   require lines.size <= changes.size
   require every at, change in changes {
@@ -109,6 +102,7 @@ proof fn puts_just(lines: [Line], changes: [Edit]) {
   puts_just(lines[..min(lines.size, changes.size - 1)], changes[..changes.size - 1])
 }
 
+// Lines change no prefix but their own.
 proof fn is_untouched(deck: Deck, lines: [Line], prefix: Text, day: Date) {
   claim if every line in lines { line.prefix != prefix } {
     deck.entry_after(lines, prefix, day) == deck.entry_of(prefix, day)
