@@ -13,25 +13,43 @@ It's a web page with no server, written in Stet, whose pages are experimental. I
 
 A first visit shows a made-up register. The menu at the top right starts an empty one, and makes and restores backups.
 
-- **Losses** lists each range that a customer buys for less than the cheapest supplier charges, with its days, its prices and an example number.
+- **Losses** lists each range that a customer buys for less than the cheapest of its suppliers charges, with its days, its prices and an example number. Under those, it lists each range that's sold with no route.
 - **Overlay** draws one country for one customer on one day. A bar that breaks through the selling price is a loss, and the lanes below show how each list divides the same numbers.
 - **Look up** shows which prefix decides a number's rate in every list, on any day. It drops a lone zero in round brackets that comes straight after a country code that it knows, as in `+44 (0) 20`. Any other zero stays, as Italy's must.
 - **Proposals** works out the rates that end a customer's losses, schedules them after the notice, and writes the letter. You send it yourself.
-- **Rate lists** is where you add suppliers, customers and rates, by hand or from CSV. Before any rate is saved or deleted, you see what would change, what a deleted prefix falls back to, and which losses would open. The preview lists the first four changes and losses, and counts the rest. Removing a whole list has no preview.
+- **Rate lists** is where you add suppliers, customers and rates, by hand or from CSV. Before any rate is saved or deleted, you see what would change, what a deleted prefix falls back to, which losses would open, and which ranges would be left with no route. The preview lists the first four of each, and counts the rest. Removing a whole list has no preview.
+
+## A customer's suppliers
+
+A customer uses all suppliers, later ones included, or just those that you choose, at least one. Its page shows which, and **Choose suppliers** there previews a new choice. A choice has no dates and needs no notice.
+
+- Its calls cost what the cheapest of those charges, on every screen. Other suppliers don't divide its ranges, and Look up marks them as not used.
+- A renamed supplier stays chosen, and a removed one drops out. A customer that's left with none has no route until you choose again.
+- A range that a customer buys, but that none of its suppliers carries, is **sold with no route**. It isn't a loss, counts in none of the figures and gets no proposed rate.
+
+## Blocks
+
+To block a prefix in any list, tick **Block this prefix** in Add rate or Change. A block is an entry like a price. It lasts until the prefix's next entry, and can be erased. Deleting the prefix ends it, and its numbers fall back as usual.
+
+- If the longest matching prefix in force is blocked, the number has no rate in that list, and doesn't fall back. A longer prefix with a price still gives that price.
+- A supplier doesn't carry a call that it blocks. A call that's blocked in the customer's list isn't sold, so it isn't a loss.
+- Blocking a customer's range needs no notice. Reopening it above its last price is an increase.
+- A proposal never blocks a call, and never reopens one.
 
 ## Importing a file
 
-A CSV file needs the columns `Prefix` and `Price`, and may have `Destination` and `Effective` (as 2027-03-01). Other usual headings, such as `Code` and `Rate`, work too, and letter case doesn't matter. A price of `delete` deletes the prefix. One bad row stops the whole import. A file that's refused changes nothing, and the page names the row or the column to mend.
+A CSV file needs the columns `Prefix` and `Price`, and may have `Destination` and `Effective` (as 2027-03-01). Other usual headings, such as `Code` and `Rate`, work too, and letter case doesn't matter. A price of `delete` deletes the prefix, and one of `blocked` blocks it. One bad row stops the whole import. A file that's refused changes nothing, and the page names the row or the column to mend.
 
 - **The price** is the `New Rate` or `New Price` column whenever there is one, and otherwise `Price`, `Rate` or `USD`. If that leaves two columns, even `New Rate` and `New Price`, the file is refused.
 - **The start date** is the first of `Effective`, `Effective Date`, `Effective From`, `Valid From`, `Date`, `From` and `Start Date` that the file has. If it has none of them, but an unused column holds a date written as 2027-03-15, the file is refused. That date may be in any row, and have a time or words around it.
 - **A row's status** is its `Status` cell, or its `Change` cell if the file has no `Status` column. For a price, it's blank, a number such as `-0.002` or `+5%`, or one of `new`, `added`, `active`, `current`, `same`, `unchanged`, `no change`, `increase`, `increased`, `decrease` and `decreased`.
-- **A row is a deletion** if its price or its status is just `delete`, `deleted`, `remove`, `removed` or `closed`. Any other status, such as `Blocked` or `Pending Delete`, makes the row bad, even if its price is `delete`.
+- **A row is a block** if its price or its status is just `block` or `blocked`. With that status, the price may be blank or any price, and is ignored. A row that's both a block and a deletion is bad.
+- **A row is a deletion** if its price or its status is just `delete`, `deleted`, `remove`, `removed` or `closed`. Any other status, such as `Pending Delete`, makes the row bad, even if its price is `delete` or `blocked`.
 - **A prefix includes its country code.** If a row's `Country Code` cell holds digits, as `44`, `+44` or `0044` do, and its prefix doesn't begin with them, the row is bad. The two are never joined.
 - **Each prefix needs its own row.** In a file, and in Add rate, its digits may be broken only once, straight after the country code, as in `44-7624` or `+1 (876)`. So `4471-4479` and `4471 4472` are refused. A prefix whose country code the page doesn't know can't be broken at all. Look up takes a number with any spacing.
 - **Prices are in dollars a minute.** The price's heading is refused if its round or square brackets say anything but `USD`, `$`, `USD/min` or `$/min`. A `New Rate` with no brackets goes by those of the old price, so it's refused beside `Rate (EUR)`. A row is bad if its `Currency` cell is anything but blank, `USD` or `$`.
 
-An import adds its rows to the list, and cancels nothing, unless you tick that it's **the whole list**. Then:
+An import adds its rows to the list, and cancels nothing, unless you tick that it's **the whole list**. Then, with blocks counting as prices:
 - It takes over on the day in the form, or on the earliest start date of its rows if that's later. A row with no date starts on the form's day. The page shows the takeover day before you press Import.
 - A prefix that it leaves out is deleted from the takeover day.
 - Once both the takeover day and a listed prefix's first row have come, that prefix has just the prices that the file gives it. Any other price or deletion recorded for those days gives way. The page says how many do, and the preview includes the changes of rate.
@@ -109,12 +127,12 @@ See edits.stet, impact.stet and register.stet.
 
 ## What the brief left open
 
-- A call costs what the cheapest supplier with a rate for it charges, and any supplier may carry any customer's calls. A call that no supplier carries isn't a loss. The overlay marks it "no route".
 - "Soon" has no limit, so every scheduled change is counted. Selling at exactly cost isn't a loss.
 - Notice is in calendar days from today, on this device's clock. Seven days from the 1st allows an increase on the 8th. Changing a customer's notice period doesn't move rates that are already scheduled.
 - A proposal charges cost plus the markup, rounded up to four places, on just the days that a range would lose. It adds lines that hold a cheap narrower range at its price.
 - You can record an early increase by hand if you tick that the customer has already had its notice. A proposal has no such box. A first price for numbers that never had one isn't an increase.
 - Taking a customer's rate away needs no notice.
+- A notice's letter stays as it was sent, even if a later save cancels its rates. Only the customer's name in it follows a renaming.
 - Erasing an entry, forgetting the past, Undo and restoring a backup are for putting the record right. Undo and a restore aren't held to the notice, so last week's backup takes back this week's price cut at once. Once a prefix's only price is erased, or deleted and forgotten, the next save may charge any price at once.
 - Deleting a prefix also cancels its later prices. A `delete` row in a CSV file doesn't, unless the file is the whole list.
 - All prices are dollars a minute. There are no billing increments, connection fees or traffic volumes.
