@@ -156,10 +156,10 @@ test "the columns that are shown follow the file" {
   expect columns_said(tab) == []
 }
 
-const known_statuses = "A price's status is blank, a number, or one of: new, added, active, current, same, unchanged, no change, increase, increased, decrease, decreased. A deletion's is one of: delete, deleted, remove, removed, closed."
+const known_statuses = "A price's status is blank, a number, or one of: new, added, active, current, same, unchanged, no change, increase, increased, decrease, decreased. A deletion's is one of: delete, deleted, remove, removed, closed. A block's is block or blocked."
 
-test "a blocked range isn't imported as a free route" {
-  status = each("Blocked", "Pending Delete")
+test "a range with an unknown status isn't imported as a free route" {
+  status = each("Barred", "Pending Delete")
   tab = paste_in(open_losing("/lists/1"), "Prefix,Rate,Status\n44,0.011,Increase\n4470,0,{status}")
   expect tab.texts(css(".problems li"))
     == ["Row 3: the status “{status}” isn't one that the page knows. {known_statuses}"]

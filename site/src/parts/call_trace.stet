@@ -7,7 +7,7 @@ import ../rules/quotes { Quote }
 import ../rules/routing
 import ../state
 import ./numbers { Matched }
-import ./wording { dollars, margin_text, span_text }
+import ./wording { charge_text, dollars, margin_text, span_text }
 
 pub view CallTrace(number: Digits, day: Date, customers: [Customer]) {
   live suppliers = state.register.suppliers
@@ -31,7 +31,7 @@ pub view CallTrace(number: Digits, day: Date, customers: [Customer]) {
 }
 
 view TraceRow(name: Str, verb: Str, deck: Deck, number: Digits, day: Date, children: view()) {
-  rate = deck.rate(number, day)
+  rate = deck.longest_match(number, day)
 
   <li>
     <div class="who">
@@ -40,7 +40,10 @@ view TraceRow(name: Str, verb: Str, deck: Deck, number: Digits, day: Date, child
         if rate is some(found) {
           "by {found.prefix}"
           if deck.fallback(found.prefix, day) is some(broader) {
-            ", and not {broader.prefix} at {dollars(broader.price)}"
+            match broader.charge {
+              :priced(price) => ", and not {broader.prefix} at {dollars(price)}"
+              :blocked => ", and not the block on {broader.prefix}"
+            }
           }
         } else {
           "No prefix matches"
@@ -48,7 +51,7 @@ view TraceRow(name: Str, verb: Str, deck: Deck, number: Digits, day: Date, child
       </small>
     </div>
     <Matched number={number} prefix={rate?.prefix else ""}/>
-    <b class="price">{rate.map(found => dollars(found.price)) else "–"}</b>
+    <b class="price">{rate.map(found => charge_text(found.charge)) else "–"}</b>
     <span class="verdict">children()</span>
   </li>
 }

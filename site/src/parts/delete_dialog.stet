@@ -8,7 +8,7 @@ import ../rules/edits { Edit }
 import ../state
 import ./numbers { Dialed }
 import ./review { ReviewForm }
-import ./wording { dollars, short_date }
+import ./wording { charge_text, short_date }
 
 const most_named = 6
 
@@ -41,18 +41,20 @@ view Fallback(deck: Deck, prefix: Digits, day: Date) {
   fallback = deck.fallback(prefix, day)
   narrower = deck.listings.keys()
     .filter(other => {
-      other != prefix and other.starts_with(prefix) and deck.price_of(other, day) is not none
+      other != prefix and other.starts_with(prefix) and deck.charge_of(other, day) is not none
     })
     .sorted()
-  dropped = deck.listings.get(prefix)?.history.changes
-      .count(it => it.from > day and it.price is not none)
-    else 0
+  later = deck.listings.get(prefix)?.history.changes.filter(it => it.from > day) else []
+  dropped = [
+    (later.count(it => it.price is not none), "later price"),
+    (later.count(it => it.is_blocked), "later block"),
+  ].filter_map(((count, noun)) => if count > 0 { count.with_noun(noun, "{noun}s") } else { none })
 
   <ol class="ladder" aria-label="What it falls back to on {short_date(day, state.today)}">
     <Rung deck={deck} prefix={prefix} day={day} class="going">
       <span class="badge danger">"deleted"</span>
     </Rung>
-    for size in reverse 1..prefix.size if deck.price_of(prefix[..size], day) is not none {
+    for size in reverse 1..prefix.size if deck.charge_of(prefix[..size], day) is not none {
       <Rung
         deck={deck}
         prefix={prefix[..size]}
@@ -72,10 +74,8 @@ view Fallback(deck: Deck, prefix: Digits, day: Date) {
       if narrower.size > most_named { " and {narrower.size - most_named} more." } else { "." }
     </p>
   }
-  if dropped > 0 {
-    <p class="muted">
-      "This also cancels {dropped.with_noun("later price", "later prices")} for it."
-    </p>
+  if not dropped.is_empty() {
+    <p class="muted">"This also cancels {dropped.join(" and ")} for it."</p>
   }
 }
 
@@ -84,6 +84,6 @@ view Rung(deck: Deck, prefix: Digits, day: Date, children: view(), ...li) {
     <b><Dialed number={prefix}/></b>
     <span class="name">{deck.listings.get(prefix)?.destination else ""}</span>
     children()
-    <b>{deck.price_of(prefix, day).map(price => dollars(price)) else "–"}</b>
+    <b>{deck.charge_of(prefix, day).map(charge => charge_text(charge)) else "–"}</b>
   </li>
 }

@@ -1,4 +1,4 @@
-// Lists every price that a prefix has had or will have, and erases one that's a mistake.
+// Lists every price or block that a prefix has had or will have, and erases one that's a mistake.
 import time { Date }
 import widgets/dialog
 import ../rules/countries
@@ -7,7 +7,7 @@ import ../rules/digits { Digits }
 import ../rules/edits { Edit }
 import ../state
 import ./review { ReviewForm }
-import ./wording { dollars, short_date }
+import ./wording { charge_text, short_date }
 
 pub view HistoryDialog(id: Int, deck: Deck, prefix: Digits, on.close) {
   var chosen: Date? = none
@@ -40,7 +40,7 @@ pub view HistoryDialog(id: Int, deck: Deck, prefix: Digits, on.close) {
                 checked={@chosen == change.from}
                 on.change={@chosen = change.from}
               />
-              "{change.price.map(price => dollars(price)) else "Deleted"} from {short_date(change.from, state.today)}"
+              "{change.charge().map(charge => charge_text(charge)) else "Deleted"} from {short_date(change.from, state.today)}"
             </label>
           }
         }

@@ -1,4 +1,4 @@
-// Gives a prefix a price from some day on.
+// Gives a prefix a price from some day on, or blocks it.
 import time { Date }
 import widgets/dialog
 import ../rules/deck { Deck, Line }
@@ -13,7 +13,8 @@ import ./review { ReviewForm }
 pub view RateDialog(id: Int, deck: Deck, known: Digits?, on.close) {
   var prefix: Text = known else ""
   var destination: Text = deck.listings.get(known else "")?.destination else ""
-  var price = deck.price_of(known else "", state.today).map(it => prices.text(it)) else ""
+  var price =
+    (deck.charge_of(known else "", state.today)?.price()).map(it => prices.text(it)) else ""
   var from: Date? = state.today
 
   live changes: List<Edit> = match (prefixes.read(@prefix), prices.read(@price), @from) {

@@ -6,6 +6,7 @@ import extra/data_table { DataTable }
 import ../rules/countries
 import ../rules/deck { Deck }
 import ../rules/digits { Digits }
+import ../rules/history { Charge }
 import ../rules/prices { Price }
 import ../state
 import ./numbers { Dialed }
@@ -14,6 +15,7 @@ import ./wording { dollars, short_date }
 table Status | label: Str {
   in_force   | "In force"
   changing   | "Changing"
+  blocked    | "Blocked"
   coming     | "Not started"
   deleted    | "Deleted"
 }
@@ -30,6 +32,7 @@ data Row {
   since: Date?,
   next_from: Date?,
   next_price: Price?,
+  is_next_blocked: Bool,
   fallback_prefix: Digits?,
   fallback_price: Price?,
 }
@@ -41,32 +44,34 @@ fn rows_of(deck: Deck, today: Date) -> List<Row> {
   for prefix in deck.listings.keys().sorted() {
     listing = deck.listings[prefix]
     current = listing.history.change_on(today)
-    next = listing.history.next_new_price(today)
-    price = listing.history.price_on(today)
+    next = listing.history.next_new_charge(today)
+    charge = listing.history.charge_on(today)
     fallback = deck.fallback(prefix, today)
     rows.push(Row {
       prefix,
       dialed: countries.dialed(prefix),
       padded: prefix.pad_end(digits.max_size, fill: '0'),
       destination: listing.destination,
-      status: status_of(price is not none, next is not none),
-      price,
+      status: status_of(charge, next is not none),
+      price: charge?.price(),
       since: current?.from,
       next_from: next?.from,
       next_price: next?.price,
+      is_next_blocked: next is some(change) and change.is_blocked,
       fallback_prefix: fallback?.prefix,
-      fallback_price: fallback?.price,
+      fallback_price: fallback?.charge.price(),
     })
   }
 
   rows
 }
 
-table status_of(has_price: Bool, has_next: Bool) -> Status {
-  true  | false => :in_force
-  true  | true  => :changing
-  false | true  => :coming
-  false | false => :deleted
+table status_of(charge: Charge?, has_next: Bool) -> Status {
+  some(:priced(_)) | false => :in_force
+  some(:priced(_)) | true  => :changing
+  some(:blocked)   | _     => :blocked
+  none             | true  => :coming
+  none             | false => :deleted
 }
 
 const columns = [
@@ -96,12 +101,23 @@ pub view RateTable(deck: Deck, on.change: Digits, on.history: Digits, on.delete:
         "status" => <span
           class="status"
           class.success={row.status == :in_force}
+          class.danger={row.status == :blocked}
           class.warning={row.status is :changing | :coming}
         >
           {row.status.label}
         </span>
-        "price" => <Dated price={row.price} word="since" day={row.since}/>
-        "next_price" => <Dated price={row.next_price} word="from" day={row.next_from}/>
+        "price" => <Dated
+          price={row.price}
+          is_blocked={row.status == :blocked}
+          word="since"
+          day={row.since}
+        />
+        "next_price" => <Dated
+          price={row.next_price}
+          is_blocked={row.is_next_blocked}
+          word="from"
+          day={row.next_from}
+        />
         "actions" => <div class="actions">
           <RowButton label="Change {row.prefix}" on.click={on.change(row.prefix)}>
             <Icon name={icons.pencil}/>
@@ -117,8 +133,11 @@ pub view RateTable(deck: Deck, on.change: Digits, on.history: Digits, on.delete:
             <Icon name={icons.trash}/>
           </RowButton>
         </div>
-        else => if row.fallback_prefix is some(prefix) and row.fallback_price is some(price) {
-          <div>{dollars(price)}<small>"by {prefix}"</small></div>
+        else => if row.fallback_prefix is some(prefix) {
+          <div>
+            {row.fallback_price.map(price => dollars(price)) else "Blocked"}
+            <small>"by {prefix}"</small>
+          </div>
         } else {
           <span class="muted">"No rate"</span>
         }
@@ -131,10 +150,10 @@ view RowButton(label: Str, children: view(), ...button) {
   <button class="ghost icon small" aria-label={label} data-tip={label} ...>children()</button>
 }
 
-view Dated(price: Price?, word: Str, day: Date?) {
+view Dated(price: Price?, is_blocked: Bool, word: Str, day: Date?) {
   if day is some(from) {
     <div>
-      {price.map(amount => dollars(amount)) else "Deleted"}
+      {price.map(amount => dollars(amount)) else if is_blocked { "Blocked" } else { "Deleted" }}
       <small>"{word} {short_date(from, state.today)}"</small>
     </div>
   } else {

@@ -1,12 +1,12 @@
 // The lower half of every form that edits a deck: what the edits would do, and the buttons.
 import time { Date }
 import ../rules/edits { Edit, Shift }
-import ../rules/deck { Rate }
+import ../rules/deck { Match }
 import ../rules/impact { Impact, NewLoss, assess }
 import ../rules/prices { Price }
 import ../state
 import ./numbers { Dialed }
-import ./wording { dollars, short_date, span_text }
+import ./wording { charge_text, dollars, short_date, span_text }
 
 const most_listed = 4
 
@@ -103,13 +103,15 @@ view Shifts(shifts: [Shift]) {
   </div>
 }
 
-view RateCell(rate: Rate?, last_price: Price? = none) {
+view RateCell(rate: Match?, last_price: Price? = none) {
   <span>
     if rate is some(found) {
-      <b>{dollars(found.price)}</b><small>"by {found.prefix}"</small>
+      <b>{charge_text(found.charge)}</b><small>"by {found.prefix}"</small>
     } else {
       <b>"No rate"</b>
-      if last_price is some(price) { <small>"last {dollars(price)}"</small> }
+    }
+    if rate?.charge.price() is none and last_price is some(price) {
+      <small>"last {dollars(price)}"</small>
     }
   </span>
 }

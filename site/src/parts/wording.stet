@@ -1,11 +1,16 @@
 // How the page writes prices and dates.
 import locale
 import time { Date }
+import ../rules/history { Charge }
 import ../rules/prices { Amount }
 import ../rules/quotes { Quote }
 
 pub fn dollars(amount: Amount) -> Text {
   "{if amount < 0 { "−" } else { "" }}${prices.text(amount.abs())}"
+}
+
+pub fn charge_text(charge: Charge) -> Text {
+  charge.price().map(price => dollars(price)) else "Blocked"
 }
 
 pub fn signed_dollars(amount: Amount) -> Text {

@@ -60,7 +60,7 @@ pub fn Customer.give_notice(edit self, lines: [Line], today: Date) {
   for line in lines {
     invariant every prefix: Text, day: Date {
       if day < first_allowed {
-        @deck.price_of(prefix, day) == (old @deck).price_of(prefix, day)
+        @deck.charge_of(prefix, day) == (old @deck).charge_of(prefix, day)
       }
     }
 

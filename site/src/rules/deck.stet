@@ -1,61 +1,104 @@
-// A rate deck is one supplier's or customer's dated list of prefixes and prices. Every price that
-// the page gives for a number comes from `Deck.rate`.
+// A rate deck is one supplier's or customer's dated list of prefixes, prices and blocks. Every
+// price that the page gives for a number comes from `Deck.longest_match`.
+import json { Json }
 import time { Date }
 import ./days { earliest, is_before }
 import ./digits { Digits }
-import ./history { Change, History }
+import ./history { Change, Charge, History }
 import ./prices { Price }
 
 pub data Listing { destination: Text, history: History }
 
 pub data Deck { listings: Map<Digits, Listing> = Map() }
 
-// One line of a rate list. With no price, it deletes the prefix from that day.
-pub data Line { prefix: Digits, from: Date, price: Price?, destination: Text = "" }
+// One line of a rate list. With no price and no block, it deletes the prefix from that day.
+pub data Line {
+  prefix: Digits,
+  from: Date,
+  price: Price?,
+  is_blocked: Bool = false,
+  destination: Text = "",
+} where price is none or not is_blocked
+
+pub Line is Json { omits_defaults = true }
+
+pub fn Line.change(self) -> Change {
+  Change { from: @from, price: @price, is_blocked: @is_blocked }
+}
+
+pub fn Line.charge(self) -> Charge? { @change().charge() }
+
+// The prefix that decides a number's rate, and what it says.
+pub data Match { prefix: Digits, charge: Charge }
 
 // A price, and the prefix that decided it.
 pub data Rate { prefix: Digits, price: Price }
 
-// Returns the price of exactly this prefix, if it's in force on the day.
-pub fn Deck.price_of(self, prefix: Str, day: Date) -> Price? {
-  // An entry gives the price from its own day until the prefix's next entry begins.
+// Returns the price or the block of exactly this prefix, if it's in force on the day.
+pub fn Deck.charge_of(self, prefix: Str, day: Date) -> Charge? {
+  // An entry holds from its own day until the prefix's next entry begins.
   claim if @listings.get(prefix) is some(listing) {
     every entry in listing.history.changes {
       if entry.from <= day
           and not any next in listing.history.changes { entry.from < next.from <= day } {
-        result == entry.price
+        result == entry.charge()
       }
     }
   }
 
-  // There's no price before the prefix's first entry, or for a prefix that isn't listed.
+  // There's nothing before the prefix's first entry, or for a prefix that isn't listed.
   claim if result is not none {
     @listings.get(prefix) is some(listing)
-      and any entry in listing.history.changes { entry.from <= day and entry.price == result }
+      and any entry in listing.history.changes { entry.from <= day and entry.charge() == result }
   }
 
-  (try @listings.get(prefix)).history.price_on(day)
+  (try @listings.get(prefix)).history.charge_on(day)
 }
 
 // The longest matching prefix in force on the day decides the rate.
-pub fn Deck.rate(self, number: Digits, day: Date) -> Rate? {
+pub fn Deck.longest_match(self, number: Digits, day: Date) -> Match? {
   claim never panics
-  claim if result is some(rate) {
-    number.starts_with(rate.prefix) and @price_of(rate.prefix, day) == rate.price
+  claim if result is some(found) {
+    number.starts_with(found.prefix) and @charge_of(found.prefix, day) == found.charge
   }
 
   claim every prefix, _ in @listings {
-    if number.starts_with(prefix) and @price_of(prefix, day) is not none {
-      result is some(rate) and rate.prefix.size >= prefix.size
+    if number.starts_with(prefix) and @charge_of(prefix, day) is not none {
+      result is some(found) and found.prefix.size >= prefix.size
     }
   }
 
   for size in reverse 1..number.size + 1 {
     prefix = number[..size]
-    if @price_of(prefix, day) is some(price) { return Rate { prefix, price } }
+    if @charge_of(prefix, day) is some(charge) { return Match { prefix, charge } }
   }
 
   none
+}
+
+// A number whose longest match is blocked has no rate, and doesn't fall back.
+pub fn Deck.rate(self, number: Digits, day: Date) -> Rate? {
+  claim never panics
+
+  // No longer prefix is in force, whether with a price or with a block.
+  claim if result is some(rate) {
+    number.starts_with(rate.prefix)
+      and @charge_of(rate.prefix, day) == :priced(rate.price)
+      and every prefix, _ in @listings {
+        if number.starts_with(prefix) and @charge_of(prefix, day) is not none {
+          rate.prefix.size >= prefix.size
+        }
+      }
+  }
+
+  claim (result is none) == (@longest_match(number, day) is none or @blocks(number, day))
+
+  found = try @longest_match(number, day)
+  Rate { prefix: found.prefix, price: try found.charge.price() }
+}
+
+pub fn Deck.blocks(self, number: Digits, day: Date) -> Bool {
+  @longest_match(number, day)?.charge == :blocked
 }
 
 pub fn Deck.price(self, number: Digits, day: Date) -> Price? {
@@ -77,7 +120,7 @@ pub spec fn Deck.last_charged(self, price: Price, number: Digits, day: Date) -> 
 }
 
 // Returns the number's price on that day, or else the last that it had before its rate was
-// withdrawn.
+// deleted or blocked.
 pub fn Deck.last_price(self, number: Digits, day: Date) -> Price? {
   claim every price: Price { (result == price) == @last_charged(price, number, day) }
 
@@ -102,31 +145,34 @@ pub fn Deck.last_price(self, number: Digits, day: Date) -> Price? {
   @price(number, try priced_on)
 }
 
-// Returns the rate that a prefix's numbers would have without it.
-pub fn Deck.fallback(self, prefix: Digits, day: Date) -> Rate? {
-  claim if result is some(rate) {
-    rate.prefix.size < prefix.size
-      and prefix.starts_with(rate.prefix)
-      and @price_of(rate.prefix, day) == rate.price
+// Returns the match that a prefix's numbers would have without it.
+pub fn Deck.fallback(self, prefix: Digits, day: Date) -> Match? {
+  claim if result is some(found) {
+    found.prefix.size < prefix.size
+      and prefix.starts_with(found.prefix)
+      and @charge_of(found.prefix, day) == found.charge
   }
 
   claim every broader, _ in @listings {
     if broader.size < prefix.size
         and prefix.starts_with(broader)
-        and @price_of(broader, day) is not none {
-      result is some(rate) and rate.prefix.size >= broader.size
+        and @charge_of(broader, day) is not none {
+      result is some(found) and found.prefix.size >= broader.size
     }
   }
 
   if prefix.size == 1 { return none }
-  @rate(prefix[..prefix.size - 1], day)
+  @longest_match(prefix[..prefix.size - 1], day)
 }
 
 // Returns the first day after this one on which the number's rate may be different.
 pub fn Deck.next_change(self, number: Digits, day: Date) -> Date? {
   claim is_before(day, result)
   claim every later: Date {
-    if day <= later and is_before(later, result) { @rate(number, later) == @rate(number, day) }
+    if day <= later and is_before(later, result) {
+      @longest_match(number, later) == @longest_match(number, day)
+        and @rate(number, later) == @rate(number, day)
+    }
   }
 
   // None of its prefixes has a new entry before then, even one that repeats a price.
@@ -156,7 +202,9 @@ pub fn Deck.next_change(self, number: Digits, day: Date) -> Date? {
   }
 
   prove every later: Date {
-    if day <= later and is_before(later, next) { @rate(number, later) == @rate(number, day) }
+    if day <= later and is_before(later, next) {
+      @longest_match(number, later) == @longest_match(number, day)
+    }
   } by {
     same_rate(self, number, later, number, day)
   }
@@ -164,15 +212,16 @@ pub fn Deck.next_change(self, number: Digits, day: Date) -> Date? {
   next
 }
 
-// Two calls have the same rate if they match the same prefixes, at the same prices.
+// Two calls have the same rate if they match the same prefixes, with the same charges.
 pub proof fn same_rate(deck: Deck, number: Digits, day: Date, other: Digits, other_day: Date) {
   require every prefix, _ in deck.listings {
     number.starts_with(prefix) == other.starts_with(prefix)
       and if number.starts_with(prefix) {
-        deck.price_of(prefix, day) == deck.price_of(prefix, other_day)
+        deck.charge_of(prefix, day) == deck.charge_of(prefix, other_day)
       }
   }
 
+  claim deck.longest_match(number, day) == deck.longest_match(other, other_day)
   claim deck.rate(number, day) == deck.rate(other, other_day)
 }
 
@@ -195,22 +244,18 @@ pub spec fn Deck.entry_of(self, prefix: Str, day: Date) -> Change? {
 
 // Records a line. One that names no destination leaves the prefix's name as it was.
 pub fn Deck.put(edit self, line: Line) {
-  claim @price_of(line.prefix, line.from) == line.price
+  claim @charge_of(line.prefix, line.from) == line.charge()
 
   // The line lasts until its prefix's next entry, and that one and any after it still stand.
   claim every prefix: Text, day: Date {
     was = (old self).entry_of(prefix, day)
     @entry_of(prefix, day)
-      == if prefix == line.prefix {
-        history.overlaid(was, Change { from: line.from, price: line.price }, day)
-      } else {
-        was
-      }
+      == if prefix == line.prefix { history.overlaid(was, line.change(), day) } else { was }
   }
 
   claim every prefix: Text, day: Date {
     if prefix != line.prefix or day < line.from {
-      @price_of(prefix, day) == (old self).price_of(prefix, day)
+      @charge_of(prefix, day) == (old self).charge_of(prefix, day)
     }
   }
 
@@ -221,7 +266,7 @@ pub fn Deck.put(edit self, line: Line) {
 
   edit listing =
     @listings.get_or_insert(line.prefix, Listing { destination: "", history: History() })
-  listing.history.put(Change { from: line.from, price: line.price })
+  listing.history.put(line.change())
   if not line.destination.is_empty() { listing.destination = line.destination }
 }
 
@@ -230,7 +275,7 @@ pub spec fn Deck.entry_after(self, lines: [Line], prefix: Str, day: Date) -> Cha
   line = lines.last() else return @entry_of(prefix, day)
   was = @entry_after(lines[..lines.size - 1], prefix, day)
   if prefix != line.prefix { return was }
-  history.overlaid(was, Change { from: line.from, price: line.price }, day)
+  history.overlaid(was, line.change(), day)
 }
 
 // This deck is the earlier one with these lines recorded, and no other change to its entries.
@@ -249,6 +294,7 @@ pub fn Deck.lines(self) -> List<Line> {
         prefix,
         from: change.from,
         price: change.price,
+        is_blocked: change.is_blocked,
         destination: listing.destination,
       })
     }
@@ -258,10 +304,10 @@ pub fn Deck.lines(self) -> List<Line> {
   lines
 }
 
-// The two decks give each prefix the same price, on this day and every later one.
+// The two decks give each prefix the same price or block, on this day and every later one.
 pub spec fn Deck.agrees_from(self, day: Date, other: Deck) -> Bool {
   every prefix: Text, later: Date {
-    if later >= day { @price_of(prefix, later) == other.price_of(prefix, later) }
+    if later >= day { @charge_of(prefix, later) == other.charge_of(prefix, later) }
   }
 }
 
@@ -270,14 +316,18 @@ pub fn Deck.forget_before(edit self, day: Date) {
   claim @agrees_from(day, old self)
 
   for _, edit listing in @listings { listing.history.forget_before(day) }
-  @drop_unpriced()
+  @drop_unused()
 }
 
-// A prefix that never has a price would only cut the ranges finer.
-pub fn Deck.drop_unpriced(edit self) {
-  claim every prefix: Text, day: Date { @price_of(prefix, day) == (old self).price_of(prefix, day) }
+// A prefix that never has a price or a block would only cut the ranges finer.
+pub fn Deck.drop_unused(edit self) {
+  claim every prefix: Text, day: Date {
+    @charge_of(prefix, day) == (old self).charge_of(prefix, day)
+  }
 
   claim every prefix, listing in @listings { identical((old @listings).get(prefix), some(listing)) }
 
-  @listings.retain((_, listing) => listing.history.changes.any(change => change.price is not none))
+  @listings.retain(
+    (_, listing) => listing.history.changes.any(change => change.charge() is not none)
+  )
 }

@@ -1,4 +1,4 @@
-import ./fixtures { SmallDay, SmallLine, day, deck_of, small_deck, small_numbers }
+import ./fixtures { SmallDay, SmallLine, block, day, deck_of, small_deck, small_numbers }
 
 test "the longest prefix wins, even if it's the cheaper one" {
   uk = deck_of([("4477", 0, 0.01), ("44", 0, 0.02), ("447", 0, 0.05)])
@@ -17,15 +17,33 @@ test "a prefix counts from its first day until the day that it's deleted" {
 
 test "a line that's put between two others lasts until the later one" {
   uk = deck_of([("44", 0, 0.02), ("44", 9, 0.04), ("44", 5, 0.03)])
-  expect [4, 5, 8, 9, 999].map(number => uk.price_of("44", day(number)))
+  expect [4, 5, 8, 9, 999].map(number => uk.price("44", day(number)))
     == [some(0.02), some(0.03), some(0.03), some(0.04), some(0.04)]
+}
+
+test "a blocked prefix doesn't fall back, and a longer one keeps its price" {
+  var uk = deck_of([("44", 0, 0.02), ("4470", 0, 0.2), ("447", 9, 0.05)])
+  uk.put(block("447", 5))
+  expect [4, 5, 8, 9].map(number => uk.price("4477", day(number)))
+    == [some(0.02), none, none, some(0.05)]
+  expect uk.longest_match("4477", day(5)) == Match { prefix: "447", charge: :blocked }
+  expect uk.price("44701", day(5)) == some(0.2)
+  expect uk.fallback("4470", day(5)) == Match { prefix: "447", charge: :blocked }
+}
+
+test "only a block takes more room than a price did" {
+  var uk = deck_of([("44", 0, 0.02)])
+  uk.put(block("44", 1))
+  expect json.encode(uk.listings["44"].history)
+    == `{"changes":[{"from":"2027-01-01","price":0.020000},{"from":"2027-01-02","is_blocked":true}]}`
 }
 
 // The model reads the lines as they were entered, and shares nothing with the deck.
 fn model_price(lines: [Line], number: Str, on: Date) -> Price? {
   var best: Line? = none
   for at, line in lines {
-    if line.from > on or line.price is none or not number.starts_with(line.prefix) { continue }
+    is_deletion = line.price is none and not line.is_blocked
+    if line.from > on or is_deletion or not number.starts_with(line.prefix) { continue }
     is_replaced = any other_at, other in lines {
       other.prefix == line.prefix and other.from <= on and (other.from, other_at) > (line.from, at)
     }
@@ -52,7 +70,7 @@ test "forgetting the past changes no rate from that day on" (
   after.forget_before(day(today))
   for number in small_numbers {
     for on in today..=6 {
-      expect after.rate(number, day(on)) == before.rate(number, day(on))
+      expect after.longest_match(number, day(on)) == before.longest_match(number, day(on))
     }
   }
 }

@@ -1,7 +1,7 @@
 // The changes that an analyst makes to a deck, and what they do to its numbers' rates.
 import time { Date }
 import ./days { Span, earliest, is_before }
-import ./deck { Deck, Line, Listing, Rate, same_rate }
+import ./deck { Deck, Line, Listing, Match, same_rate }
 import ./digits { Digits, FullNumber }
 import ./history { Change, History }
 import ./prices { Price }
@@ -10,7 +10,7 @@ import ./ranges { Range }
 part proofs/edits
 
 // `delete` takes a prefix out from a day on. `erase` forgets one dated entry, as for a mistake.
-// `relist` gives a prefix just a history's prices from a day on, as a whole list does.
+// `relist` gives a prefix just a history's prices and blocks from a day on, as a whole list does.
 pub type Edit =
   | put(Line)
   | delete(prefix: Digits, from: Date)
@@ -59,13 +59,13 @@ pub spec fn is_last_word(edits: [Edit], at: Int) -> Bool {
 
 pub spec fn is_in_effect(change: Edit, deck: Deck) -> Bool {
   match change {
-    :put(line) => deck.price_of(line.prefix, line.from) == line.price
-    :delete(prefix, from) => every day: Date { day < from or deck.price_of(prefix, day) is none }
+    :put(line) => deck.charge_of(line.prefix, line.from) == line.charge()
+    :delete(prefix, from) => every day: Date { day < from or deck.charge_of(prefix, day) is none }
     :erase(prefix, from) => every entry: Change {
       entry.from != from or not deck.has_entry(prefix, entry)
     }
     :relist(prefix, from, history) => every day: Date {
-      day < from or deck.price_of(prefix, day) == history.price_on(day)
+      day < from or deck.charge_of(prefix, day) == history.charge_on(day)
     }
   }
 }
@@ -74,7 +74,7 @@ pub fn applied(deck: Deck, edits: [Edit]) -> Deck {
   // An edit changes no other prefix, and no earlier day.
   claim every prefix: Text, day: Date {
     if leaves_alone(edits, prefix, day) {
-      result.price_of(prefix, day) == deck.price_of(prefix, day)
+      result.charge_of(prefix, day) == deck.charge_of(prefix, day)
     }
   }
 
@@ -85,7 +85,7 @@ pub fn applied(deck: Deck, edits: [Edit]) -> Deck {
   // Until it gets another kind of edit, a prefix has its lines' prices on just the days they last.
   claim every prefix: Text, day: Date {
     if only_puts(edits, prefix, day) {
-      result.price_of(prefix, day) == deck.entry_after(lines_of(edits), prefix, day)?.price
+      result.charge_of(prefix, day) == deck.entry_after(lines_of(edits), prefix, day)?.charge()
     }
   }
 
@@ -98,7 +98,7 @@ pub fn applied(deck: Deck, edits: [Edit]) -> Deck {
   for done, change in edits {
     invariant every prefix: Text, day: Date {
       if leaves_alone(edits, prefix, day) {
-        revised.price_of(prefix, day) == deck.price_of(prefix, day)
+        revised.charge_of(prefix, day) == deck.charge_of(prefix, day)
       }
     }
 
@@ -119,7 +119,7 @@ pub fn applied(deck: Deck, edits: [Edit]) -> Deck {
     apply(edit revised, change)
   }
 
-  revised.drop_unpriced()
+  revised.drop_unused()
   revised
 }
 
@@ -161,13 +161,15 @@ fn apply(edit deck: Deck, change: Edit) {
   }
 }
 
-// Counts the prices and deletions that were to start on days that the edits relist, and that don't
-// agree with what's put in their place.
+// Counts the prices, blocks and deletions that were to start on days that the edits relist, and
+// that don't agree with what's put in their place.
 pub fn count_overruled(deck: Deck, edits: [Edit]) -> Int {
   edits.sum(change => {
     :relist(prefix, from, history) = change else return 0
     listing = deck.listings.get(prefix) else return 0
-    listing.history.changes.count(it => it.from >= from and it.price != history.price_on(it.from))
+    listing.history.changes.count(
+      it => it.from >= from and it.charge() != history.charge_on(it.from)
+    )
   })
 }
 
@@ -176,16 +178,16 @@ fn touched(edits: [Edit], listed: Set<Digits>) -> List<Range> {
   ranges.within(edits.map(change => change.prefix()), listed)
 }
 
-// Days on which the edits give a range a different rate. `last_price` is that of `before`, or else
-// the last that the range had before its rate was withdrawn.
-pub data Shift { range: Range, span: Span, before: Rate?, after: Rate?, last_price: Price? }
+// Days on which the edits give a range a different match. `last_price` is that of `before`, or else
+// the last that the range had before its rate was deleted or blocked.
+pub data Shift { range: Range, span: Span, before: Match?, after: Match?, last_price: Price? }
 
 // A price for numbers that never had one isn't an increase.
 pub fn Shift.is_increase(self) -> Bool {
-  @last_price is some(was) and @after is some(after) and after.price > was
+  @last_price is some(was) and @after?.charge is some(:priced(now)) and now > was
 }
 
-// On each of the shift's days, its example has one rate before the edits and another after them.
+// On each of the shift's days, its example has one match before the edits and another after them.
 pub spec fn is_real(shift: Shift, deck: Deck, revised: Deck) -> Bool {
   shift.before != shift.after and every day: Date {
     if shift.span.has(day) { describes(shift, deck, revised, shift.range.example, day) }
@@ -195,8 +197,8 @@ pub spec fn is_real(shift: Shift, deck: Deck, revised: Deck) -> Bool {
 pub spec fn describes(shift: Shift, deck: Deck, revised: Deck, number: Digits, day: Date) -> Bool {
   shift.span.has(day)
     and number.starts_with(shift.range.prefix)
-    and shift.before == deck.rate(number, day)
-    and shift.after == revised.rate(number, day)
+    and shift.before == deck.longest_match(number, day)
+    and shift.after == revised.longest_match(number, day)
     and shift.last_price == deck.last_price(number, day)
 }
 
@@ -204,10 +206,10 @@ pub spec fn describes(shift: Shift, deck: Deck, revised: Deck, number: Digits, d
 pub fn shifts(deck: Deck, edits: [Edit]) -> List<Shift> {
   claim every shift in result { is_real(shift, deck, applied(deck, edits)) }
 
-  // No call's rate changes unseen, on any day.
+  // No call's rate changes unseen, on any day, and none is blocked or reopened unseen.
   claim if applied(deck, edits) returns after {
     every number: FullNumber, day: Date {
-      if after.rate(number, day) != deck.rate(number, day) {
+      if after.longest_match(number, day) != deck.longest_match(number, day) {
         any shift in result { describes(shift, deck, after, number, day) }
       }
     }
@@ -225,7 +227,7 @@ pub fn shifts(deck: Deck, edits: [Edit]) -> List<Shift> {
   }
 
   prove every number: FullNumber, day: Date {
-    if revised.rate(number, day) != deck.rate(number, day) {
+    if revised.longest_match(number, day) != deck.longest_match(number, day) {
       any shift in found { describes(shift, deck, revised, number, day) }
     }
   } by {
@@ -246,14 +248,15 @@ fn shifts_in(range: Range, deck: Deck, revised: Deck, since: Date) -> List<Shift
     invariant every day: Date {
       if since <= day
           and is_before(day, next)
-          and revised.rate(range.example, day) != deck.rate(range.example, day) {
+          and revised.longest_match(range.example, day) != deck.longest_match(range.example, day) {
         any shift in found { shift.span.has(day) }
       }
     }
 
     until =
       earliest(deck.next_change(range.example, from), revised.next_change(range.example, from))
-    (before, after) = (deck.rate(range.example, from), revised.rate(range.example, from))
+    (before, after) =
+      (deck.longest_match(range.example, from), revised.longest_match(range.example, from))
     last_price = deck.last_price(range.example, from)
     prove every day: Date {
       if from <= day and is_before(day, until) { deck.last_price(range.example, day) == last_price }

@@ -1,6 +1,7 @@
-import ./fixtures { SmallDay, SmallEdit, SmallLine, day, deck_of, small_deck, small_numbers }
+import ./history { Charge }
+import ./fixtures { SmallDay, SmallEdit, SmallLine, block, day, deck_of, small_deck, small_numbers }
 
-fn rate_text(rate: Rate?) -> Text { rate.map(it => "{it.prefix}") else "nothing" }
+fn rate_text(rate: Match?) -> Text { rate.map(it => "{it.prefix}") else "nothing" }
 
 fn summary(before: Deck, change: Edit) -> List<Text> {
   shifts(before, [change]).map(shift => {
@@ -29,9 +30,23 @@ test "deleting a cheap prefix, or canceling a cut, is an increase" {
   expect early_increase(shifts(uk, [:erase("44", day(6))]), day(7)) is not none
 }
 
+test "a block needs no notice, and ending it is an increase only above the last price" {
+  before = deck_of([("44", 0, 0.02), ("44", 4, 0.03)])
+  expect early_increase(shifts(before, [:put(block("447", 2))]), day(7)) is none
+
+  uk = applied(before, [:put(block("447", 2))])
+  expect early_increase(shifts(uk, [:delete("447", day(6))]), day(7)) is not none
+  expect early_increase(shifts(uk, [:erase("447", day(2))]), day(7)) is not none
+  expect early_increase(
+    shifts(uk, [:put(Line { prefix: "447", from: day(6), price: some(0.02) })]),
+    day(7),
+  ) is none
+}
+
 // The model keeps a plain list of entries, and shares nothing with the deck.
-fn model_price(entries: [Line], prefix: Str, on: Date) -> Price? {
-  (try entries.filter(it => it.prefix == prefix and it.from <= on).max_by(it => it.from)).price
+fn model_charge(entries: [Line], prefix: Str, on: Date) -> Charge? {
+  line = try entries.filter(it => it.prefix == prefix and it.from <= on).max_by(it => it.from)
+  if line.is_blocked { :blocked } else { :priced(try line.price) }
 }
 
 test "any mix of edits agrees with a plain list of entries" (changes: List<SmallEdit>) {
@@ -45,18 +60,29 @@ test "any mix of edits agrees with a plain list of entries" (changes: List<Small
       }
       :delete(prefix, from) => {
         entries.retain(it => it.prefix != prefix or it.from < from)
-        if model_price(entries, prefix, from) is not none {
+        if model_charge(entries, prefix, from) is not none {
           entries.push(Line { prefix, from, price: none })
         }
       }
       :erase(prefix, from) => entries.retain(it => it.prefix != prefix or it.from != from)
       :relist(prefix, from, history) => {
-        rows = history.changes.map(it => Line { prefix, from: it.from, price: it.price })
+        rows = history.changes.map(it => Line {
+          prefix,
+          from: it.from,
+          price: it.price,
+          is_blocked: it.is_blocked,
+        })
+
         entries.retain(it => it.prefix != prefix or it.from < from)
         entries.extend(rows.filter(it => it.from >= from))
-        price = model_price(rows, prefix, from)
-        if model_price(entries, prefix, from) != price {
-          entries.push(Line { prefix, from, price })
+        charge = model_charge(rows, prefix, from)
+        if model_charge(entries, prefix, from) != charge {
+          entries.push(Line {
+            prefix,
+            from,
+            price: charge?.price(),
+            is_blocked: charge == :blocked,
+          })
         }
       }
     }
@@ -65,8 +91,8 @@ test "any mix of edits agrees with a plain list of entries" (changes: List<Small
   after = applied(Deck {}, made)
   for change in made {
     for on in 0..=6 {
-      expect after.price_of(change.prefix(), day(on))
-        == model_price(entries, change.prefix(), day(on))
+      expect after.charge_of(change.prefix(), day(on))
+        == model_charge(entries, change.prefix(), day(on))
     }
   }
 }

@@ -3,7 +3,7 @@ import time { Date }
 import ./deck { Deck, Line }
 import ./digits { Digits }
 import ./edits { Edit }
-import ./history { Change, History }
+import ./history { History }
 import ./prices { Amount, Price }
 import ./routing { Supplier }
 
@@ -19,11 +19,23 @@ pub fn deck_of(rows: [(Digits, Int, Price?)]) -> Deck {
   built
 }
 
+pub fn block(prefix: Digits, from: Int) -> Line {
+  Line { prefix, from: day(from), price: none, is_blocked: true }
+}
+
 // Generated lines have few digits, days and prices, so that they often overlap and tie.
 pub type SmallDigit = Int where 1 <= it <= 2
 pub type SmallDay = Int where 0 <= it <= 5
 pub type SmallCents = Int where 0 <= it <= 4
-pub data SmallLine { second: SmallDigit?, third: SmallDigit?, from: SmallDay, cents: SmallCents? }
+
+// A line that has no cents is a block or else a deletion.
+pub data SmallLine {
+  second: SmallDigit?,
+  third: SmallDigit?,
+  from: SmallDay,
+  cents: SmallCents?,
+  blocks: Bool,
+}
 
 pub fn SmallLine.line(self) -> Line {
   var prefix = "9"
@@ -31,7 +43,12 @@ pub fn SmallLine.line(self) -> Line {
     if digit is some(value) { prefix.add("{value}") }
   }
 
-  Line { prefix, from: day(@from), price: @cents.map(cents => Price(Amount.units(cents * 10_000))) }
+  Line {
+    prefix,
+    from: day(@from),
+    price: @cents.map(cents => Price(Amount.units(cents * 10_000))),
+    is_blocked: @blocks and @cents is none,
+  }
 }
 
 pub fn small_deck(lines: [SmallLine]) -> Deck {
@@ -54,9 +71,7 @@ pub fn SmallEdit.full(self) -> Edit {
     :erase(small) => :erase(small.line().prefix, small.line().from)
     :relist(small, rows) => {
       var history = History()
-      for row in rows {
-        history.put(Change { from: day(row.from), price: row.line().price })
-      }
+      for row in rows { history.put(row.line().change()) }
 
       :relist(small.line().prefix, small.line().from, history)
     }

@@ -4,8 +4,25 @@ import time { Date }
 import ./days { is_before }
 import ./prices { Price }
 
-// From this day on, the prefix has this price. With no price, it's deleted from that day.
-pub data Change { from: Date, price: Price? }
+// What a prefix that's in force does to its numbers.
+pub type Charge = priced(Price) | blocked
+
+pub fn Charge.price(self) -> Price? {
+  claim every price: Price { (result == price) == (self == :priced(price)) }
+
+  if self is :priced(price) { price } else { none }
+}
+
+// From this day on, the prefix has this price, or is blocked. With neither, it's deleted.
+pub data Change { from: Date, price: Price?, is_blocked: Bool = false }
+  where price is none or not is_blocked
+
+// Few entries are blocks, and the browser has little room.
+pub Change is Json { omits_defaults = true }
+
+pub fn Change.charge(self) -> Charge? {
+  if @is_blocked { :blocked } else { :priced(try @price) }
+}
 
 pub type History { pub readonly changes: List<Change> }
   // The changes are in order of date, and no day has two.
@@ -30,7 +47,7 @@ pub fn History.change_on(self, day: Date) -> Change? {
   @changes.last_where(change => change.from <= day)
 }
 
-pub fn History.price_on(self, day: Date) -> Price? { (try @change_on(day)).price }
+pub fn History.charge_on(self, day: Date) -> Charge? { (try @change_on(day)).charge() }
 
 // Returns the first day after this one on which the price may be different.
 pub fn History.next_change(self, day: Date) -> Date? {
@@ -81,25 +98,27 @@ pub fn History.erase(edit self, from: Date) {
   @changes.retain(change => change.from != from)
 }
 
-// Ends the price on this day for good, so any change that was to come later is dropped.
+// Ends the price or the block on this day for good, so any change that was to come later is
+// dropped.
 pub fn History.end(edit self, from: Date) {
   claim every day: Date {
-    @price_on(day) == if day < from { (old self).price_on(day) } else { none }
+    @charge_on(day) == if day < from { (old self).charge_on(day) } else { none }
   }
 
   @changes.retain(change => change.from < from)
-  if @changes.last() is some(last) and last.price is not none {
+  if @changes.last() is some(last) and last.charge() is not none {
     @changes.push(Change { from, price: none })
   }
 }
 
-// From this day on, has just the other history's prices, in place of any that were recorded.
+// From this day on, has just the other history's prices and blocks, in place of any that were
+// recorded.
 pub fn History.follow(edit self, other: History, from: Date) {
   claim every day: Date {
     if day < from {
       @change_on(day) == (old self).change_on(day)
     } else {
-      @price_on(day) == other.price_on(day)
+      @charge_on(day) == other.charge_on(day)
     }
   }
 
@@ -107,20 +126,22 @@ pub fn History.follow(edit self, other: History, from: Date) {
   @changes.extend(other.changes.filter(change => change.from >= from))
 
   // Suppliers repeat their old rows in every list, so those only take up an entry if they must.
-  price = other.price_on(from)
-  if @price_on(from) != price { @put(Change { from, price }) }
+  charge = other.charge_on(from)
+  if @charge_on(from) != charge {
+    @put(Change { from, price: charge?.price(), is_blocked: charge == :blocked })
+  }
 }
 
-// Returns the first change after this day that isn't just the same price listed again.
-pub fn History.next_new_price(self, day: Date) -> Change? {
-  price = @price_on(day)
-  @changes.first_where(change => change.from > day and change.price != price)
+// Returns the first change after this day that isn't just the same price or block listed again.
+pub fn History.next_new_charge(self, day: Date) -> Change? {
+  charge = @charge_on(day)
+  @changes.first_where(change => change.from > day and change.charge() != charge)
 }
 
 // Drops the changes that had been replaced by this day.
 pub fn History.forget_before(edit self, day: Date) {
   claim every later: Date {
-    if later >= day { @price_on(later) == (old self).price_on(later) }
+    if later >= day { @charge_on(later) == (old self).charge_on(later) }
   }
 
   current = copy @change_on(day) else return

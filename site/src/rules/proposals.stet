@@ -140,6 +140,13 @@ pub fn propose(
     }
   }
 
+  // It blocks no call, and reopens none.
+  claim every after: Deck, number: FullNumber, day: Date {
+    if after.adds(lines_of(result), customer.deck) {
+      after.blocks(number, day) == customer.deck.blocks(number, day)
+    }
+  }
+
   // The prices beside each line are those of the numbers in its range, on its first day.
   claim every step in result { shows_its_range(step, customer.deck, suppliers, choices) }
 
@@ -277,7 +284,7 @@ fn wanted_price(quote: Quote, markup: Markup?) -> Price? {
 
 // A prefix that the proposal itself added can go again, once a broader one gives the right price.
 fn is_redundant(revised: Deck, deck: Deck, prefix: Digits, day: Date, wanted: Price?) -> Bool {
-  deck.price_of(prefix, day) is none and revised.fallback(prefix, day)?.price == wanted
+  deck.charge_of(prefix, day) is none and revised.fallback(prefix, day)?.charge.price() == wanted
 }
 
 fn purpose_of(listed: Price?, proposed: Price?, previous: Purpose?) -> Purpose {

@@ -1,6 +1,8 @@
 import ./costs { Costs }
 import ./customers { Terms, TooSoon }
-import ./fixtures { SmallDay, SmallLine, day, deck_of, small_deck, small_numbers, suppliers_of }
+import ./fixtures {
+  SmallDay, SmallLine, block, day, deck_of, small_deck, small_numbers, suppliers_of,
+}
 import ./losses
 
 fn customer_of(selling: Deck, notice_days: SmallDay) -> Customer {
@@ -33,6 +35,13 @@ test "a loss that's over before the notice ends gets no increase" {
 test "a price cut that's already scheduled isn't left to reopen the loss" {
   expect summary(deck_of([("44", 0, 0.02), ("44", 9, 0.01)]), deck_of([("44", 0, 0.05)]))
     == ["raise 44 2027-01-06 0.0550", "raise 44 2027-01-10 0.0550"]
+}
+
+test "a new prefix goes again when the range around it is blocked" {
+  var selling = copy broad
+  selling.put(block("447", 14))
+  expect summary(selling, deck_of([("44", 0, 0.01), ("4470", 0, 0.2)]))
+    == ["raise 4470 2027-01-06 0.2200", "revert 4470 2027-01-15 delete"]
 }
 
 test "the start can be put off, but not brought forward" {
@@ -82,6 +91,7 @@ test "a proposal marks up each losing call after the notice, and changes no othe
       }
 
       expect customer.deck.price(number, day(on))?.units == expected
+      expect customer.deck.blocks(number, day(on)) == before.blocks(number, day(on))
     }
   }
 

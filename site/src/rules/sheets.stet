@@ -5,8 +5,9 @@ import ./columns { Columns, HeadingProblem }
 import ./deck { Deck, Line }
 import ./digits { Digits }
 import ./edits { Edit }
+import ./history { Charge }
 import ./prefixes
-import ./prices { Price }
+import ./prices
 
 part proofs/sheets
 
@@ -22,6 +23,8 @@ pub data Sheet {
 data Problem { reason: Text }
 
 const deletion_words: List<Text> = ["delete", "deleted", "remove", "removed", "closed"]
+
+const block_words: List<Text> = ["block", "blocked"]
 
 const price_words: List<Text> = [
   "new", "added", "active", "current", "same", "unchanged", "no change", "increase", "increased",
@@ -45,7 +48,7 @@ fn read_rows(text: Str, separator: csv.Separator, default_from: Date) -> Sheet {
   }
 
   var sheet = Sheet { columns }
-  var seen = Map<(Digits, Date), Price?>()
+  var seen = Map<(Digits, Date), Charge?>()
 
   // A date in one of these may be the start date, under a heading that isn't known.
   suspects = if columns.from is none { columns.ignored() } else { [] }
@@ -65,7 +68,7 @@ fn read_rows(text: Str, separator: csv.Separator, default_from: Date) -> Sheet {
       continue
     }
 
-    if seen.get_or_insert((line.prefix, line.from), line.price) != line.price {
+    if seen.get_or_insert((line.prefix, line.from), line.charge()) != line.charge() {
       sheet.problems.push("Row {reader.row_number}: {line.prefix} has two prices for {line.from}.")
     }
 
@@ -106,7 +109,8 @@ fn read_line(row: [Text], columns: Columns, default_from: Date) -> Line {
   }
 
   destination = csv.unescape_formula(cell(row, columns.destination))
-  Line { prefix, from, price: read_price(row, columns), destination }
+  charge = read_charge(row, columns)
+  Line { prefix, from, price: charge?.price(), is_blocked: charge == :blocked, destination }
 }
 
 // The code may be written as "+44", "0044" or "UK (44)". One with no digits, such as "GB", passes.
@@ -131,22 +135,27 @@ fn check_currency(written: Str) {
 fn check_status(written: Str) {
   word = written.lower_ascii()
   is_number = (written.strip_suffix("%") else written).to_float() is not none
-  if word.is_empty() or is_number or price_words.has(word) or deletion_words.has(word) { return }
+  is_known = price_words.has(word) or deletion_words.has(word) or block_words.has(word)
+  if word.is_empty() or is_number or is_known { return }
   fail Problem {
-    reason: "the status “{written}” isn't one that the page knows. A price's status is blank, a number, or one of: {price_words.join(", ")}. A deletion's is one of: {deletion_words.join(", ")}.",
+    reason: "the status “{written}” isn't one that the page knows. A price's status is blank, a number, or one of: {price_words.join(", ")}. A deletion's is one of: {deletion_words.join(", ")}. A block's is {block_words.join(" or ")}.",
   }
 }
 
 // Returns none for a deletion.
-fn read_price(row: [Text], columns: Columns) -> Price? {
+fn read_charge(row: [Text], columns: Columns) -> Charge? {
   written = cell(row, columns.price)
-  if [written, cell(row, columns.status)].any(word => deletion_words.has(word.lower_ascii())) {
+  words = [written.lower_ascii(), cell(row, columns.status).lower_ascii()]
+  is_block = words.any(word => block_words.has(word))
+  if words.any(word => deletion_words.has(word)) {
+    if is_block { fail Problem { reason: "it's both a block and a deletion." } }
     return none
   }
 
+  if is_block and (written.is_empty() or block_words.has(words[0])) { return :blocked }
   price = prices.read(written)
     else fail Problem { reason: "“{written}” isn't a price such as 0.0125." }
-  price
+  if is_block { :blocked } else { :priced(price) }
 }
 
 fn cell(row: [Text], column: Size?) -> Text {
@@ -164,16 +173,16 @@ pub spec fn Sheet.has_replaced(self, prefix: Str, from: Date, day: Date) -> Bool
 
 // Where a whole list has replaced the old one, a prefix has just the file's prices. Everywhere else
 // the file's lines are recorded among the old entries, and nothing is canceled.
-pub spec fn Sheet.due_price(
+pub spec fn Sheet.due_charge(
   self,
   deck: Deck,
   is_complete: Bool,
   from: Date,
   prefix: Str,
   day: Date,
-) -> Price? {
+) -> Charge? {
   kept = if is_complete and @has_replaced(prefix, from, day) { Deck {} } else { deck }
-  kept.entry_after(@lines, prefix, day)?.price
+  kept.entry_after(@lines, prefix, day)?.charge()
 }
 
 // A whole list takes over on the day that's asked for, unless none of its rows has begun by then.
@@ -192,11 +201,11 @@ pub fn Sheet.edits(self, deck: Deck, is_complete: Bool, from: Date) -> List<Edit
   claim if not @problems.is_empty() { result.is_empty() }
   claim if @problems.is_empty() { result.starts_with(@lines.map(line => Edit.put(line))) }
 
-  // Afterward each prefix has the price that's due, on every day.
+  // Afterward each prefix has the price or the block that's due, on every day.
   claim if edits.applied(deck, result) returns after {
     every prefix: Text, day: Date {
       if @problems.is_empty() {
-        after.price_of(prefix, day) == @due_price(deck, is_complete, from, prefix, day)
+        after.charge_of(prefix, day) == @due_charge(deck, is_complete, from, prefix, day)
       }
     }
   }
@@ -275,13 +284,13 @@ fn Sheet.replacements(self, deck: Deck, from: Date) -> List<Edit> {
 
     invariant every done, _ in deck.listings {
       every day: Date {
-        if not _rest.has(done) and day >= takeover and deck.price_of(done, day) is not none {
+        if not _rest.has(done) and day >= takeover and deck.charge_of(done, day) is not none {
           any change in changes { change.prefix() == done }
         }
       }
     }
 
-    has_future = listing.history.price_on(takeover) is not none
+    has_future = listing.history.charge_on(takeover) is not none
       or listing.history.next_change(takeover) is not none
     if has_future and not alone.listings.has(prefix) {
       prove @is_replacement(:delete(prefix, takeover), deck, from)
@@ -327,7 +336,8 @@ pub fn write(lines: [Line]) -> Text {
   var writer = csv.Writer.for_people(',')
   writer.write_row(["Prefix", "Destination", "Price", "Effective"])
   for line in lines {
-    price = line.price.map(amount => prices.text(amount)) else "delete"
+    price = line.price.map(amount => prices.text(amount))
+      else if line.is_blocked { "blocked" } else { "delete" }
     writer.write_row([line.prefix, line.destination, price, "{line.from}"])
   }
 

@@ -1,4 +1,6 @@
-import ./fixtures { CountryCode, SmallDay, SmallLine, SpacedPrefix, day, deck_of, small_deck }
+import ./fixtures {
+  CountryCode, SmallDay, SmallLine, SpacedPrefix, block, day, deck_of, small_deck,
+}
 
 test "columns are found by their usual names, in any order" {
   text = "Rate (USD);Dial Code;Status;Effective_Date;Name\n0.05;+44 7;new;2027-01-05;UK Mobile\n0.1;53;Deleted;;\n;;;;\n"
@@ -82,7 +84,7 @@ test "a whole list's prices are its own once they've taken over, and any other i
     for on in 0..=6 {
       is_replaced = is_complete and on >= takeover and on >= (first_row else takeover)
       expected = if is_replaced { alone } else { merged }
-      expect after.price_of(prefix, day(on)) == expected.price_of(prefix, day(on))
+      expect after.charge_of(prefix, day(on)) == expected.charge_of(prefix, day(on))
     }
   }
 }
@@ -304,7 +306,7 @@ test "a price is only saved as dollars if nothing in its file says otherwise" (
   }
 }
 
-type Meaning = price | deletion | unknown
+type Meaning = price | deletion | block | unknown
 
 table Status | text: Str   | meaning: Meaning {
   blank      | ""          | :price
@@ -327,11 +329,20 @@ table Status | text: Str   | meaning: Meaning {
   remove     | "Remove"    | :deletion
   removed    | "Removed"   | :deletion
   closed     | "Closed"    | :deletion
-  blocked    | "Blocked"   | :unknown
+  block      | "Block"     | :block
+  blocked    | "Blocked"   | :block
+  unblocked  | "Unblocked" | :unknown
   inactive   | "Inactive"  | :unknown
   dash       | "-"         | :unknown
   percent    | "%"         | :unknown
   no_number  | "NaN"       | :unknown
+}
+
+table RateCell | text: Str | meaning: Meaning {
+  free         | "0"       | :price
+  delete       | "delete"  | :deletion
+  block        | "BLOCK"   | :block
+  blocked      | "blocked" | :block
 }
 
 table Remark | before: Str | after: Str {
@@ -345,7 +356,7 @@ test "a row is only saved if its whole status says what it is" (
   remark: Remark,
   is_upper: Bool,
   is_under_change: Bool,
-  is_priced: Bool,
+  rate: RateCell,
 ) {
   for status in Status.all {
     phrase = "{remark.before}{status.text}{remark.after}".trim()
@@ -353,20 +364,31 @@ test "a row is only saved if its whole status says what it is" (
     sheet = read(
       file_of([
         ["Prefix", "44", "4470"],
-        ["Rate", "0.01", if is_priced { "0" } else { "delete" }],
+        ["Rate", "0.01", rate.text],
         [if is_under_change { "Change" } else { "Status" }, "", " {written} "],
       ]),
       day(0),
     )
 
+    said = [status.meaning, rate.meaning]
     if remark != :alone or status.meaning == :unknown {
       expect sheet.problems is [problem] and problem.starts_with("Row 3: the status “{written}”")
+    } else if said.has(:block) and said.has(:deletion) {
+      expect sheet.problems == ["Row 3: it's both a block and a deletion."]
     } else {
       expect sheet.problems == []
         and sheet.lines is [_, line]
-        and line.price == if is_priced and status.meaning == :price { some(0) } else { none }
+        and line.is_blocked == said.has(:block)
+        and line.price == if said.has(:block) or said.has(:deletion) { none } else { some(0) }
     }
   }
+}
+
+test "a blocked row's price may be blank, but not nonsense, and its day has no other entry" {
+  sheet = read("Prefix,Rate,Status\n44,,Blocked\n44,0.5,block\n33,n/a,Blocked\n44,delete,", day(0))
+  expect sheet.lines[..2] == [block("44", 0), block("44", 0)]
+  expect sheet.problems
+    == ["Row 4: “n/a” isn't a price such as 0.0125.", "Row 5: 44 has two prices for 2027-01-01."]
 }
 
 table Heading | text: Str {

@@ -56,9 +56,9 @@ pub view ListIndex() at "/lists" in Layout {
 }
 
 view ListCard(id: Int, name: Str, deck: Deck, terms: Terms? = none) {
-  in_force = deck.listings.count((_, listing) => listing.history.price_on(state.today) is not none)
+  in_force = deck.listings.count((_, listing) => listing.history.charge_on(state.today) is not none)
   changing =
-    deck.listings.count((_, listing) => listing.history.next_new_price(state.today) is not none)
+    deck.listings.count((_, listing) => listing.history.next_new_charge(state.today) is not none)
   losing = Set.of(state.findings.filter(it => it.customer_id == id).map(it => it.prefix)).size
 
   <a class="card list-card" href="/lists/{id}" aria-label={name}>

@@ -4,7 +4,8 @@ part of edits
 // The list has a shift in this range for each day on which its example's rate is changed.
 spec fn covers(found: [Shift], range: Range, deck: Deck, revised: Deck, since: Date) -> Bool {
   every day: Date {
-    if day >= since and revised.rate(range.example, day) != deck.rate(range.example, day) {
+    if day >= since
+        and revised.longest_match(range.example, day) != deck.longest_match(range.example, day) {
       any shift in found {
         shift.range == range and describes(shift, deck, revised, range.example, day)
       }
@@ -32,7 +33,7 @@ proof fn is_shown(
   require every change in edits { since <= change.from() }
   require every prefix: Text {
     if leaves_alone(edits, prefix, day) {
-      revised.price_of(prefix, day) == deck.price_of(prefix, day)
+      revised.charge_of(prefix, day) == deck.charge_of(prefix, day)
     }
   }
 
@@ -41,7 +42,7 @@ proof fn is_shown(
   }
 
   require every range in all_ranges { covers(found, range, deck, revised, since) }
-  require revised.rate(number, day) != deck.rate(number, day)
+  require revised.longest_match(number, day) != deck.longest_match(number, day)
 
   claim any shift in found { describes(shift, deck, revised, number, day) }
 
@@ -70,7 +71,9 @@ proof fn same_last_price(deck: Deck, number: Digits, other: Digits, day: Date) {
 proof fn keeps_last_price(deck: Deck, number: Digits, from: Date, day: Date) {
   require from <= day
   require every on: Date {
-    if from <= on <= day { deck.rate(number, on) == deck.rate(number, from) }
+    if from <= on <= day {
+      deck.longest_match(number, on) == deck.longest_match(number, from)
+    }
   }
 
   claim deck.last_price(number, day) == deck.last_price(number, from)

@@ -65,7 +65,7 @@ spec fn differs_only_at(own: Digits, revised: Deck, before: Deck) -> Bool {
 // deleting its own is enough.
 spec fn sells_no_more(revised: Deck, deck: Deck) -> Bool {
   every prefix: Digits, day: Date {
-    if revised.price_of(prefix, day) is not none { deck.rate(prefix, day) is not none }
+    if revised.charge_of(prefix, day) is not none { deck.rate(prefix, day) is not none }
   }
 }
 
@@ -134,14 +134,15 @@ proof fn gives_wanted(
     and differs_only_at(range.prefix, revised, before)
   require ranges.is_range_of(range.prefix, range.example, deck, suppliers)
   require every prefix, _ in revised.listings { ranges.is_listed(prefix, deck, suppliers) }
-  require revised.price_of(range.prefix, line.from) == line.price
+  require revised.charge_of(range.prefix, line.from) == line.charge() and not line.is_blocked
   require line.price == wanted
-    or (line.price is none and before.fallback(range.prefix, line.from)?.price == wanted)
+    or (line.price is none and before.fallback(range.prefix, line.from)?.charge.price() == wanted)
   require if wanted is none { deck.rate(range.example, line.from) is none }
   claim revised.price(range.example, line.from) == wanted
 
   if line.price is none {
-    prove revised.rate(range.example, line.from) == before.fallback(range.prefix, line.from)
+    prove revised.longest_match(range.example, line.from)
+      == before.fallback(range.prefix, line.from)
 
     // If a broader prefix takes over then the deck sells this call too, so some price is wanted.
     if before.fallback(range.prefix, line.from) is some(broader) {
@@ -220,7 +221,7 @@ proof fn still_sells_no_more(
   claim sells_no_more(revised, deck)
 
   prove every day: Date {
-    if revised.price_of(range.prefix, day) is not none { deck.rate(range.prefix, day) is not none }
+    if revised.charge_of(range.prefix, day) is not none { deck.rate(range.prefix, day) is not none }
   } by {
     prove revised.price(range.example, day) is not none
     prove deck.rate(range.example, day) is not none

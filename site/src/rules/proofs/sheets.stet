@@ -24,7 +24,7 @@ spec fn Sheet.are_replacements(self, changes: [Edit], deck: Deck, from: Date) ->
       any change in changes { change.prefix() == line.prefix }
     })
     and every prefix: Text, day: Date {
-      if @has_replaced(prefix, from, day) and deck.price_of(prefix, day) is not none {
+      if @has_replaced(prefix, from, day) and deck.charge_of(prefix, day) is not none {
         any change in changes { change.prefix() == prefix }
       }
     }
@@ -39,14 +39,14 @@ proof fn has_its_prices(sheet: Sheet, deck: Deck, is_complete: Bool, from: Date,
 
   claim if edits.applied(deck, changes) returns after {
     every prefix: Text, day: Date {
-      after.price_of(prefix, day) == sheet.due_price(deck, is_complete, from, prefix, day)
+      after.charge_of(prefix, day) == sheet.due_charge(deck, is_complete, from, prefix, day)
     }
   }
 
   puts_just(sheet.lines, changes)
   after = edits.applied(deck, changes)
   prove every prefix: Text, day: Date {
-    after.price_of(prefix, day) == sheet.due_price(deck, is_complete, from, prefix, day)
+    after.charge_of(prefix, day) == sheet.due_charge(deck, is_complete, from, prefix, day)
   } by {
     is_untouched(Deck {}, sheet.lines, prefix, day)
     if is_complete
@@ -85,7 +85,7 @@ proof fn has_its_rates(sheet: Sheet, deck: Deck, from: Date, changes: [Edit]) {
     }
   } by {
     prove every prefix: Text { sheet.has_replaced(prefix, from, day) }
-    prove every prefix: Text { after.price_of(prefix, day) == alone.price_of(prefix, day) }
+    prove every prefix: Text { after.charge_of(prefix, day) == alone.charge_of(prefix, day) }
   }
 }
 
