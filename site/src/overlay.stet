@@ -1,7 +1,7 @@
 // Lays one customer's list over the suppliers' for one country, as columns and lanes to draw.
 import time { Date }
 import ./rules/countries
-import ./rules/deck { Deck, Rate }
+import ./rules/deck { Deck, Match }
 import ./rules/digits { Digits }
 import ./rules/naming
 import ./rules/prices { Price }
@@ -58,18 +58,18 @@ pub fn position_of(prefix: Str, all: [Range]) -> Size {
   all.find_last_where(range => prefix.starts_with(range.prefix)) else 0
 }
 
-// Neighboring columns that one deck prices by the same prefix. A prefix's numbers are all together
-// in dialing order, so no column that lacks a rate can come between two of them.
-pub data Block { key start: Size, width: Size, rate: Rate }
+// Neighboring columns that one deck prices or blocks by the same prefix. A prefix's numbers are all
+// together in dialing order, so no column that lacks a match can come between two of them.
+pub data Segment { key start: Size, width: Size, rate: Match }
 
-pub fn blocks(deck: Deck, drawn: [Column], day: Date) -> List<Block> {
-  var found = List<Block>()
+pub fn segments(deck: Deck, drawn: [Column], day: Date) -> List<Segment> {
+  var found = List<Segment>()
   for at, column in drawn {
-    rate = deck.rate(column.range.example, day) else continue
+    rate = deck.longest_match(column.range.example, day) else continue
     if edit found.last() is some(last) and last.rate == rate {
       last.width += 1
     } else {
-      found.push(Block { start: at, width: 1, rate })
+      found.push(Segment { start: at, width: 1, rate })
     }
   }
 

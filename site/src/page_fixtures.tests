@@ -86,6 +86,55 @@ pub fn open_losing(address: Str, scheduled: Str = "") -> BrowserTab {
   open_with(built, address)
 }
 
+// Suppliers A and B have the ids 1 and 2, and customers Y and Z have 3 and 4. Nothing loses, since B
+// carries +44 70 for less than A does.
+pub fn open_routes(address: Str) -> BrowserTab {
+  var built = Register()
+  first = built.save_supplier(none, "A")
+  fill(edit built, first, "44,,0.01,2027-02-20\n447,,0.015,2027-02-20\n4470,,0.2,2027-02-20")
+  second = built.save_supplier(none, "B")
+  fill(edit built, second, "44,,0.012,2027-02-20")
+  for name in ["Y", "Z"] {
+    id = built.save_customer(none, name, Terms { notice_days: 7, markup: 10 })
+    fill(edit built, id, "44,,0.02,2027-02-20")
+  }
+
+  open_with(built, address)
+}
+
+// Fills in Add rate for a list, and leaves it open. With no price, it's a block.
+pub fn enter_rate(tab: BrowserTab, list: Int, prefix: Str, price: Str?, from: Str) {
+  tab.visit("/lists/{list}")
+  tab.click("Add rate")
+  tab.type("Prefix", prefix)
+  match price {
+    some(amount) => tab.type("Dollars a minute", amount)
+    none => tab.click("Block this prefix")
+  }
+
+  tab.type("Starts on", from)
+}
+
+pub fn save_rate(tab: BrowserTab, list: Int, prefix: Str, price: Str?, from: Str) {
+  enter_rate(tab, list, prefix, price, from)
+  tab.click("Save rate")
+  expect tab.count(css("dialog")) == 0
+}
+
+// Opens Losses, and returns each loss's customer, range, days and amount.
+pub fn loss_rows(tab: BrowserTab) -> List<Text> {
+  tab.click("Losses")
+  ranges = tab.texts(css("table[aria-label='Losses'] tbody td:first-child small"))
+  (customers, days, amounts) = (column(tab, "Losses", 2), column(tab, "Losses", 3), column(tab, "Losses", 7))
+  List.filled_by(ranges.size, at => "{customers[at]}, {ranges[at]}, {days[at]}, {amounts[at]}")
+}
+
+// Returns what Look up says of +44 7012345678 in each list.
+pub fn trace_on(tab: BrowserTab, day: Str) -> List<Text> {
+  tab.visit("/lookup?number=447012345678&day={day}")
+  tab.texts(css(".trace li")).map(row => row.replace(" +44 7012345678", ":"))
+}
+
 pub fn open_empty(address: Str) -> BrowserTab { open_with(Register(), address) }
 
 // Returns the cells of one column, counted from 1, in the table that has this label.

@@ -85,6 +85,7 @@
 .block small { color: var(--muted-foreground); font-size: 0.6875rem; }
 .selling .block { background: var(--primary); color: var(--primary-foreground); }
 .selling .block small { color: inherit; }
+.lane .blocked { border: 1px dashed var(--loss); background: var(--background); color: var(--loss); }
 
 .route { align-self: end; height: 3px; margin: 0 0.375rem 0.25rem; border-radius: 2px; background: var(--gain); }
 .route.losing { background: var(--loss); }

@@ -128,14 +128,16 @@ view Lane(name: Str, deck: Deck, columns: [Column], day: Date, is_selling: Bool)
     </small>
   </div>
   <div class="lane" class.selling={is_selling} role="group" aria-label={name}>
-    for block in overlay.blocks(deck, columns, day) {
+    for segment in overlay.segments(deck, columns, day) {
+      price = segment.rate.charge.price().map(amount => prices.text(amount))
       <div
         class="block"
-        title="{block.rate.prefix} at {prices.text(block.rate.price)}"
-        style.grid-column="{block.start + 1} / span {block.width}"
+        class.blocked={price is none}
+        title="{segment.rate.prefix} {price.map(amount => "at {amount}") else "is blocked"}"
+        style.grid-column="{segment.start + 1} / span {segment.width}"
       >
-        <small class="digits">{block.rate.prefix}</small>
-        <span>{prices.text(block.rate.price)}</span>
+        <small class="digits">{segment.rate.prefix}</small>
+        <span>{price else "Blocked"}</span>
       </div>
     }
     for at, column in columns key at {

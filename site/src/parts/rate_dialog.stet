@@ -15,18 +15,19 @@ pub view RateDialog(id: Int, deck: Deck, known: Digits?, on.close) {
   var destination: Text = deck.listings.get(known else "")?.destination else ""
   var price =
     (deck.charge_of(known else "", state.today)?.price()).map(it => prices.text(it)) else ""
+  var is_blocked = false
   var from: Date? = state.today
 
   live changes: List<Edit> = match (prefixes.read(@prefix), prices.read(@price), @from) {
-    (some(start), some(amount), some(day)) => [
-      :put(Line { prefix: start, from: day, price: amount, destination: @destination.trim() }),
+    (some(start), amount, some(day)) if @is_blocked or amount is not none => [
+      :put(Line { prefix: start, from: day, price: if @is_blocked { none } else { amount }, is_blocked: @is_blocked, destination: @destination.trim() }),
     ]
     else => []
   }
 
   live missing = if prefixes.read(@prefix) is none {
     prefixes.explain("A prefix has 1 to 15 digits, and begins with the country code.", @prefix)
-  } else if prices.read(@price) is none {
+  } else if not @is_blocked and prices.read(@price) is none {
     "Give a price such as 0.0125, with at most six decimal places."
   } else {
     "Give the day that it starts."
@@ -60,10 +61,11 @@ pub view RateDialog(id: Int, deck: Deck, known: Digits?, on.close) {
       <div class="fields">
         <label>
           "Dollars a minute"
-          <input inputmode="decimal" autofocus={known is not none} value={edit @price}/>
+          <input inputmode="decimal" autofocus={known is not none} disabled={@is_blocked} value={edit @price}/>
         </label>
         <label>"Starts on" <input type="date" value={edit @from}/></label>
       </div>
+      <label><input type="checkbox" checked={edit @is_blocked}/>"Block this prefix"</label>
     </ReviewForm>
   </dialog.AlertDialog>
 }

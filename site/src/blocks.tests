@@ -1,0 +1,105 @@
+// Blocks, each followed from its entry to the screens that show it.
+import test_tabs { BrowserTab, css }
+import ./page_fixtures { column, enter_rate, loss_rows, open_routes, save_rate, trace_on }
+
+with test_tabs
+
+fn paste(tab: BrowserTab, file: Str) {
+  tab.click("Import rates")
+  tab.type(css("textarea"), file)
+}
+
+test "a supplier's imported block sends the call to a dearer one, but for a longer prefix" {
+  tab = open_routes("/lists/2")
+  row = each("4470,0,Blocked", "4470,,blocked", "4470,BLOCK,")
+  paste(tab, "Prefix,Rate,Status\n{row}\n44701,0.013,New")
+  expect tab.texts(css(".shifts li"))[0] == "+44 70 From today $0.0120 by 44 → Blocked by 4470"
+  tab.click("Import")
+  expect loss_rows(tab) == ["Y, +44 70, From today, $0.1800", "Z, +44 70, From today, $0.1800"]
+  expect column(tab, "Losses", 4) == ["+44 7045678901", "+44 7045678901"]
+  expect column(tab, "Losses", 6) == ["$0.2000 A, by 4470", "$0.2000 A, by 4470"]
+  expect trace_on(tab, "2027-03-01").last()
+    == "B charges by 44701, and not the block on 4470: $0.0130 cheapest"
+}
+
+test "a row that's both a block and a deletion is refused, as an unknown status is" {
+  tab = open_routes("/lists/2")
+  saved = tab.stored(:local, "register")
+  row = each("4470,delete,Blocked", "4470,0,Pending Delete")
+  paste(tab, "Prefix,Rate,Status\n{row}\n44701,0.013,New")
+  expect tab.texts(css(".problems li")) is [problem] and problem.starts_with("Row 2:")
+  tab.click("Import")
+  expect tab.stored(:local, "register") == saved
+}
+
+// B blocks 4470 from March 5, and prices it from March 12.
+fn open_blocked_week() -> BrowserTab {
+  tab = open_routes("/")
+  save_rate(tab, 2, "4470", none, "2027-03-05")
+  save_rate(tab, 2, "4470", "0.014", "2027-03-12")
+  tab
+}
+
+fn both_lose(days: Str) -> List<Text> {
+  ["Y, +44 70, {days}, $0.1800", "Z, +44 70, {days}, $0.1800"]
+}
+
+test "a block lasts until its prefix's next entry, and can be erased" {
+  tab = open_blocked_week()
+  expect column(tab, "Rates", 5) == ["–", "Blocked from Mar 5"]
+  expect loss_rows(tab) == both_lose("Mar 5 to Mar 11")
+  tab.visit("/lists/2")
+  tab.click("History of 4470")
+  expect tab.texts(css("fieldset label")) == ["Blocked from Mar 5", "$0.0140 from Mar 12"]
+  tab.click("Blocked from Mar 5")
+  tab.click("Erase entry")
+  expect loss_rows(tab) == []
+}
+
+test "deleting a blocked prefix ends the block, and its numbers fall back" {
+  tab = open_blocked_week()
+  tab.click("Delete 4470")
+  expect tab.is_visible("This also cancels 1 later price and 1 later block for it.")
+  tab.type("From", "2027-03-09")
+  expect tab.texts(css(".ladder li")) == ["+44 70 deleted Blocked", "+44 takes over $0.0120"]
+  expect tab.texts(css(".shifts li"))[0]
+    == "+44 70 Mar 9 to Mar 11 Blocked by 4470 last $0.0120 → $0.0120 by 44"
+  tab.click("Delete prefix")
+  expect loss_rows(tab) == both_lose("Mar 5 to Mar 8")
+}
+
+test "a whole list ends a block that it leaves out" {
+  tab = open_blocked_week()
+  paste(tab, "Prefix,Rate,Effective\n44,0.012,2027-03-10")
+  tab.click("This is the whole list, so delete any other prefix")
+  tab.click("Import")
+  expect loss_rows(tab) == both_lose("Mar 5 to Mar 9")
+}
+
+test "a list, Look up and the overlay show a block with its prefix" {
+  tab = open_routes("/")
+  enter_rate(tab, 1, "447", none, "2027-03-01")
+  expect tab.texts(css(".shifts li")) == ["+44 7 From today $0.0150 by 447 → Blocked by 447"]
+  tab.click("Save rate")
+  expect column(tab, "Rates", 3) == ["In force", "Blocked", "In force"]
+  expect column(tab, "Rates", 4)[1] == "Blocked since Mar 1"
+  expect column(tab, "Rates", 6) == ["No rate", "$0.0100 by 44", "Blocked by 447"]
+  tab.visit("/lookup?number=447123456789")
+  expect tab.texts(css(".trace li"))[2]
+    == "A charges by 447, and not 44 at $0.0100 +44 7123456789 Blocked"
+  tab.click("See it in the overlay")
+  expect tab.texts(css(".lane[aria-label=A] .block")) == ["44 0.0100", "447 Blocked", "4470 0.2000"]
+}
+
+test "a list that's downloaded imports again with its blocks" {
+  tab = open_blocked_week()
+  tab.click("More for this list")
+  tab.click("Download as CSV")
+  file = tab.downloads()[0].text()
+  tab.visit("/lists/1")
+  paste(tab, file)
+  tab.click("Import")
+  tab.click("History of 4470")
+  expect tab.texts(css("fieldset label"))
+    == ["$0.2000 from Feb 20", "Blocked from Mar 5", "$0.0140 from Mar 12"]
+}
