@@ -103,3 +103,13 @@ test "a list that's downloaded imports again with its blocks" {
   expect tab.texts(css("fieldset label"))
     == ["$0.2000 from Feb 20", "Blocked from Mar 5", "$0.0140 from Mar 12"]
 }
+
+test "a customer's range can't be reopened dearer inside the notice, whatever the block's day" {
+  tab = open_routes("/")
+  save_rate(tab, 4, each("44", "4470"), none, each("2027-01-01", "2027-02-20", "2027-03-01"))
+  enter_rate(tab, 4, "4470", "0.22", "2027-03-07")
+  expect tab.is_disabled("Save rate")
+  tab.click("Move it to Mar 8")
+  expect not tab.is_disabled("Save rate")
+  save_rate(tab, 4, "4470", "0.02", "2027-03-03")
+}

@@ -2,7 +2,9 @@
 import time { Date }
 import ./deck { Deck, Line, same_rate }
 import ./digits { Digits }
+import ./edits { Shift }
 import ./prices { Markup }
+import ./reopening { Covered }
 
 pub type NoticeDays = Int where 0 <= it <= 3650, "must be from 0 to 3650"
 
@@ -18,6 +20,7 @@ pub data Customer {
   terms: Terms = Terms {},
   deck: Deck = Deck {},
   notices: List<Notice> = [],
+  covered: List<Covered> = [],
 }
 
 pub data TooSoon {}
@@ -27,6 +30,20 @@ pub fn Terms.first_allowed(self, notice_day: Date) -> Date {
   claim time.days_between(notice_day, result) == @notice_days
 
   notice_day.plus_days(@notice_days) else panic("the notice would end after the year 9999")
+}
+
+// Returns a shift that raises a price before a notice given today would end, if there is one.
+pub fn Customer.early_increase(self, shifts: [Shift], today: Date) -> Shift? {
+  first_allowed = @terms.first_allowed(today)
+  if edits.early_increase(shifts, first_allowed) is some(shift) { return shift }
+  for covered in @covered {
+    for shift in shifts {
+      reopened = covered.increase_in(shift, @deck) else continue
+      if reopened.span.from < first_allowed { return reopened }
+    }
+  }
+
+  none
 }
 
 // This is the earlier customer, with these lines in its deck and in a notice that's dated today.

@@ -311,11 +311,24 @@ pub spec fn Deck.agrees_from(self, day: Date, other: Deck) -> Bool {
   }
 }
 
-// Drops the prices that had ended by this day, to save room.
-pub fn Deck.forget_before(edit self, day: Date) {
+// Returns the prefixes that are blocked on this day or a later one.
+pub fn Deck.blocked_from(self, day: Date) -> List<Digits> {
+  @listings.keys().filter(prefix => {
+    @charge_of(prefix, day) == :blocked
+      or @listings[prefix].history.changes.any(it => it.from > day and it.is_blocked)
+  })
+}
+
+// Drops the prices that had ended by this day, to save room. The numbers that start with a prefix in
+// `keeping` keep their past.
+pub fn Deck.forget_before(edit self, day: Date, keeping: [Digits] = []) {
   claim @agrees_from(day, old self)
 
-  for _, edit listing in @listings { listing.history.forget_before(day) }
+  for prefix, edit listing in @listings {
+    if keeping.any(kept => kept.starts_with(prefix) or prefix.starts_with(kept)) { continue }
+    listing.history.forget_before(day)
+  }
+
   @drop_unused()
 }
 

@@ -45,7 +45,7 @@ pub fn assess(register: Register, id: Int, changes: [Edit], today: Date) -> Impa
   if register.customer(id) is some(customer) {
     costs = costs_under(scopes, register.suppliers, today)
     return Impact {
-      early: edits.early_increase(shifts, customer.terms.first_allowed(today)),
+      early: customer.early_increase(shifts, today),
       new_losses: new_losses(customer, register.suppliers, revised, costs, scopes),
       shifts,
     }

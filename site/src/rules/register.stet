@@ -7,6 +7,7 @@ import ./deck { Deck, Line }
 import ./digits { Digits, FullNumber }
 import ./edits { Edit, Shift }
 import ./prices { Price }
+import ./reopening
 import ./routing { Supplier }
 
 part proofs/register
@@ -147,7 +148,8 @@ pub spec fn Register.changes_only(self, id: Int, earlier: Register) -> Bool {
     })
 }
 
-// The call now has a higher price than it had, or than it last had if its rate had been withdrawn.
+// The call now has a higher price than it had, or than it last had if it had been deleted or
+// blocked.
 pub spec fn costs_more(before: Deck, after: Deck, number: Digits, day: Date) -> Bool {
   after.price(number, day) is some(now)
     and any was: Price { was < now and before.last_charged(was, number, day) }
@@ -157,7 +159,10 @@ pub spec fn costs_more(before: Deck, after: Deck, number: Digits, day: Date) -> 
 pub spec fn raises_early(customer: Customer, changes: [Edit], today: Date) -> Bool {
   any number: Digits, day: Date {
     time.days_between(today, day) < customer.terms.notice_days
-      and costs_more(customer.deck, edits.applied(customer.deck, changes), number, day)
+      and (costs_more(customer.deck, edits.applied(customer.deck, changes), number, day)
+        or any covered in customer.covered {
+          covered.is_exceeded(customer.deck, edits.applied(customer.deck, changes), number, day)
+        })
   }
 }
 
@@ -177,7 +182,11 @@ pub fn Register.revise(edit self, id: Int, changes: [Edit], today: Date, was_tol
 
   claim every at, before in old @customers {
     if succeeds and before.id == id {
-      @customers[at] == Customer { ..before, deck: edits.applied(before.deck, changes) }
+      @customers[at] == Customer {
+        ..before,
+        deck: edits.applied(before.deck, changes),
+        covered: @customers[at].covered,
+      } and @customers[at].covered.starts_with(before.covered)
     }
   }
 
@@ -205,9 +214,9 @@ pub fn Register.revise(edit self, id: Int, changes: [Edit], today: Date, was_tol
   edit customer = @customers.first_where(it => it.id == id) else fail Refusal.gone
   first_allowed = customer.terms.first_allowed(today)
   revised = edits.applied(customer.deck, changes)
+  shifts = edits.shifts(customer.deck, changes)
   if not was_told {
-    shifts = edits.shifts(customer.deck, changes)
-    if edits.early_increase(shifts, first_allowed) is some(shift) {
+    if customer.early_increase(shifts, today) is some(shift) {
       proof increase_is_real(shift, customer.deck, revised)
       fail Refusal.too_soon(first_allowed)
     }
@@ -218,6 +227,9 @@ pub fn Register.revise(edit self, id: Int, changes: [Edit], today: Date, was_tol
     }
   }
 
+  customer.covered.append(
+    reopening.covered_by(shifts, customer.deck, revised, today, first_allowed)
+  )
   customer.deck = revised
 }
 
@@ -259,5 +271,10 @@ pub fn Register.forget_before(edit self, day: Date) {
   claim every at, before in old @customers { @customers[at].deck.agrees_from(day, before.deck) }
 
   for edit supplier in @suppliers { supplier.deck.forget_before(day) }
-  for edit customer in @customers { customer.deck.forget_before(day) }
+
+  // A range that's blocked is held to its last price, so that has to stay.
+  for edit customer in @customers {
+    blocked = customer.deck.blocked_from(day)
+    customer.deck.forget_before(day, keeping: blocked)
+  }
 }

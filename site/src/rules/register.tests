@@ -1,4 +1,4 @@
-import ./fixtures { SmallEdit, SmallLine, day, small_numbers }
+import ./fixtures { SmallEdit, SmallLine, block, day, small_numbers }
 
 fn uk_at(price: Price, from: Int) -> Edit { :put(Line { prefix: "44", from: day(from), price }) }
 
@@ -54,6 +54,74 @@ test "no run of saves has a customer pay more than it did yesterday, until a not
       }
     }
   }
+}
+
+// A block may be dated back over the last price, or take a price cut's own day.
+test "no run of blocks lets a customer be charged more than its list said, until a notice could end" (
+  listed: List<SmallLine>,
+  blocked: List<SmallLine>,
+  entered: List<SmallLine>,
+  last: SmallEdit,
+  forgets: Bool,
+) {
+  set_time_limit(120s)
+  var register = Register()
+  id = register.save_customer(none, "Lumen", Terms { notice_days: 3 })
+  register.revise(id, listed.map(small => Edit.put(small.line())), day(0), true)
+  promised = copy register.customers[0].deck
+
+  for small in blocked {
+    register.revise(id, [:put(block(small.line().prefix, small.from))], day(2), false)
+  }
+
+  if forgets { register.forget_before(day(2)) }
+  changes = entered.map(small => small.line()).filter(line => line.charge() is not none)
+  for change in changes.map(line => Edit.put(line)) + [last.full()] {
+    register.revise(id, [change], day(2), false) catch :too_soon(_) { continue }
+    for number in small_numbers {
+      for on in 2..5 {
+        was = promised.price(number, day(on)) else continue
+        expect (register.customers[0].deck.price(number, day(on)) else 0) <= was
+      }
+    }
+  }
+}
+
+test "a block that's dated back holds a range to its last price, until it has a new one" {
+  var register = Register()
+  id = register.save_customer(none, "Lumen", Terms { notice_days: 7 })
+  register.revise(id, [uk_at(0.01, -9), uk_at(0.02, -5)], day(0), true)
+  register.revise(id, [:put(block("44", -5)), :put(block("44", -9))], day(0), false)
+  expect register.revise(id, [uk_at(0.03, 6)], day(0), false) fails :too_soon(_)
+  expect register.revise(id, [uk_at(0.03, 36)], day(30), false) fails :too_soon(_)
+  expect json.try_decode<Register>(json.encode(register)) == register
+
+  var other = copy register
+  other.revise(id, [uk_at(0.02, 0)], day(0), false)
+
+  register.revise(id, [uk_at(0.03, 7), :put(block("44", 20))], day(0), false)
+  register.revise(id, [uk_at(0.03, 30)], day(30), false)
+}
+
+test "forgetting the past keeps a blocked range's last price" {
+  var register = Register()
+  id = register.save_customer(none, "Lumen", Terms { notice_days: 7 })
+  blocked = each("44", "4470")
+  register.revise(
+    id,
+    [uk_at(0.02, -9), :put(block(blocked, -5)), uk_at(0.5, if blocked == "44" { 9 } else { -3 })],
+    day(0),
+    true,
+  )
+  register.forget_before(day(0))
+  line = Line { prefix: "4470", from: day(0), price: some(0.02) }
+  expect register.revise(
+    id,
+    [:put(Line { ..line, price: some(0.03) })],
+    day(0),
+    false,
+  ) fails :too_soon(_)
+  register.revise(id, [:put(line)], day(0), false)
 }
 
 test "a notice goes to one customer, and is held to that customer's own period" {
