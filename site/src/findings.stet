@@ -5,7 +5,7 @@ import ./rules/costs { Costs }
 import ./rules/countries
 import ./rules/customers { Customer, Terms }
 import ./rules/days { is_before }
-import ./rules/deck { Deck, Rate }
+import ./rules/deck { Rate }
 import ./rules/digits { Digits, FullNumber }
 import ./rules/losses { Loss }
 import ./rules/naming
@@ -103,14 +103,30 @@ pub fn find_all(register: Register, today: Date) -> List<Finding> {
   // Each row is a real loss of the customer that it names.
   claim every finding in result {
     any customer in register.customers {
-      finding.is_true(customer, register.suppliers)
+      finding.is_true(customer, register.suppliers_of(customer))
         and finding.has_its_deadline(customer.terms, today)
+    }
+  }
+
+  // No call is costed by a supplier that its customer doesn't use, or that blocks it on that day.
+  claim every finding in result {
+    every customer in register.customers {
+      every number: Digits, day: Date {
+        if finding.includes(customer, register.suppliers_of(customer), number, day) {
+          any supplier in register.suppliers {
+            supplier.name == finding.supplier
+              and (if customer.choice is some(ids) { ids.has(supplier.id) })
+              and not supplier.deck.blocks(number, day)
+              and supplier.deck.price(number, day) == finding.cost
+          }
+        }
+      }
     }
   }
 
   // Each call that loses money, for any customer, is in a row, and none is in two.
   claim every customer in register.customers {
-    lists_all(result, customer, register.suppliers, today)
+    lists_all(result, customer, register.suppliers_of(customer), today)
   }
 
   claim are_apart(result)
@@ -118,27 +134,28 @@ pub fn find_all(register: Register, today: Date) -> List<Finding> {
     every number: Digits, day: Date {
       every later in 0..result.size {
         every earlier in 0..later {
-          not (result[earlier].includes(customer, register.suppliers, number, day)
-            and result[later].includes(customer, register.suppliers, number, day))
+          not (result[earlier].includes(customer, register.suppliers_of(customer), number, day)
+            and result[later].includes(customer, register.suppliers_of(customer), number, day))
         }
       }
     }
   }
 
-  costs = Costs(register.suppliers, ranges.listed_in(Deck {}, register.suppliers), today)
+  by_choice = costs.by_choice(register.customers, register.suppliers, today)
   var found = List<Finding>()
   for at, customer in register.customers {
     invariant every finding in found {
       any done in register.customers[..at] {
-        finding.is_true(done, register.suppliers) and finding.has_its_deadline(done.terms, today)
+        finding.is_true(done, register.suppliers_of(done))
+          and finding.has_its_deadline(done.terms, today)
       }
     }
 
     invariant every done in register.customers[..at] {
-      lists_all(found, done, register.suppliers, today)
+      lists_all(found, done, register.suppliers_of(done), today)
     }
 
-    found.append(find_for(customer, costs))
+    found.append(find_for(customer, by_choice[customer.choice]))
   }
 
   found

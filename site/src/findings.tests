@@ -1,7 +1,7 @@
 import ./rules/customers { Terms }
 import ./rules/deck { Line }
 import ./rules/edits { Edit }
-import ./rules/fixtures { SmallDay, SmallLine, day, small_numbers }
+import ./rules/fixtures { SmallDay, SmallLine, SmallRegister, day, model_cost, small_numbers }
 
 // The customer pays 0.02 for all of +44 and gets 7 days' notice. Today is day 0.
 fn summary_of(costs: [(Digits, Int, Price)]) -> Summary {
@@ -71,6 +71,35 @@ test "each customer's range is counted once, as losing now or else as losing soo
   summary = summarize(findings, day(today))
   expect (summary.now, summary.soon) == (now, soon)
   expect Set.of(findings.map(finding => finding.id())).size == findings.size
+}
+
+test "each call is costed and divided by its own customer's suppliers" (
+  small: SmallRegister,
+  on: SmallDay,
+) {
+  built = small.full()
+  findings = find_all(built, day(0))
+  for at, customer in built.customers {
+    lists = (customer.choice else [1, 2]) + [customer.id]
+    prefixes = lists.flat_map(id => built.deck(id)?.listings.keys() else [])
+    for number in small_numbers {
+      range = prefixes.filter(it => number.starts_with(it)).max_by(it => it.size)
+      reported = findings.filter(it => {
+        it.customer_id == customer.id
+          and it.prefix == range
+          and it.from <= day(on)
+          and is_before(day(on), it.until)
+      })
+
+      if customer.deck.price(number, day(on)) is some(sell)
+          and model_cost(built, at, number, day(on)) is some(cost)
+          and sell < cost {
+        expect reported.map(it => it.cost) == [cost]
+      } else {
+        expect reported.is_empty()
+      }
+    }
+  }
 }
 
 type ShortNotice = Int where 0 <= it <= 2

@@ -86,8 +86,8 @@ pub fn open_losing(address: Str, scheduled: Str = "") -> BrowserTab {
   open_with(built, address)
 }
 
-// Suppliers A and B have the ids 1 and 2, and customers Y and Z have 3 and 4. Nothing loses, since B
-// carries +44 70 for less than A does.
+// Suppliers A and B have the ids 1 and 2, and customers Y and Z have 3 and 4. Nothing loses, since
+// B carries +44 70 for less than A does.
 pub fn open_routes(address: Str) -> BrowserTab {
   var built = Register()
   first = built.save_supplier(none, "A")
@@ -125,7 +125,8 @@ pub fn save_rate(tab: BrowserTab, list: Int, prefix: Str, price: Str?, from: Str
 pub fn loss_rows(tab: BrowserTab) -> List<Text> {
   tab.click("Losses")
   ranges = tab.texts(css("table[aria-label='Losses'] tbody td:first-child small"))
-  (customers, days, amounts) = (column(tab, "Losses", 2), column(tab, "Losses", 3), column(tab, "Losses", 7))
+  (customers, days, amounts) =
+    (column(tab, "Losses", 2), column(tab, "Losses", 3), column(tab, "Losses", 7))
   List.filled_by(ranges.size, at => "{customers[at]}, {ranges[at]}, {days[at]}, {amounts[at]}")
 }
 

@@ -1,7 +1,9 @@
 .trace, .outlook { margin: 0; padding: 0; list-style: none; }
 .trace { container-type: inline-size; }
-.trace + .trace { margin-top: 0.25rem; padding-top: 0.25rem; border-top: 1px solid var(--border); }
-.trace + .trace { --mark: var(--muted-foreground); }
+.suppliers { margin-top: 0.25rem; padding-top: 0.25rem; border-top: 1px solid var(--border); }
+.suppliers { --mark: var(--muted-foreground); }
+.suppliers + .trace { margin-top: 0.75rem; padding-top: 0.75rem; border-top: 3px double var(--border); }
+.trace li:has(.unused) { color: var(--muted-foreground); }
 
 .trace li {
   display: grid;

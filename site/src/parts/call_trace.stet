@@ -4,14 +4,35 @@ import ../rules/customers { Customer }
 import ../rules/deck { Deck }
 import ../rules/digits { Digits }
 import ../rules/quotes { Quote }
-import ../rules/routing
+import ../rules/routing { Choice }
 import ../state
 import ./numbers { Matched }
 import ./wording { charge_text, dollars, margin_text, span_text }
 
+// Customers that use the same suppliers are shown together, above what those charge.
 pub view CallTrace(number: Digits, day: Date, customers: [Customer]) {
+  live groups = Set.of(customers.map(it => ids_used(it.choice))).keys()
+
+  for at, ids in @groups key at {
+    <GroupTrace
+      number={number}
+      day={day}
+      customers={customers.filter(it => ids_used(it.choice) == ids)}
+      choice={ids}
+    />
+  }
+  if customers.is_empty() {
+    <GroupTrace number={number} day={day} customers={[]} choice={none}/>
+  }
+}
+
+fn ids_used(choice: Choice) -> List<Int> {
+  state.register.suppliers.filter_map(it => if routing.is_used(it, choice) { it.id } else { none })
+}
+
+view GroupTrace(number: Digits, day: Date, customers: [Customer], choice: Choice) {
   live suppliers = state.register.suppliers
-  live route = routing.cheapest(@suppliers, number, day)
+  live route = routing.cheapest(routing.used(@suppliers, choice), number, day)
 
   <ul class="trace" aria-label="Customers' rates">
     for customer in customers {
@@ -21,10 +42,11 @@ pub view CallTrace(number: Digits, day: Date, customers: [Customer]) {
       </TraceRow>
     }
   </ul>
-  <ul class="trace" aria-label="Suppliers' rates">
+  <ul class="trace suppliers" aria-label="Suppliers' rates">
     for supplier in @suppliers {
       <TraceRow name={supplier.name} verb="charges" deck={supplier.deck} number={number} day={day}>
         if @route?.supplier == supplier.name { <span class="badge primary">"cheapest"</span> }
+        if not routing.is_used(supplier, choice) { <span class="badge unused">"not used"</span> }
       </TraceRow>
     }
   </ul>
@@ -69,7 +91,12 @@ view Verdict(quote: Quote) {
 
 pub view Outlook(number: Digits, customer: Customer) {
   <ol class="outlook" aria-label="From today on">
-    for period in quotes.timeline(customer.deck, state.register.suppliers, number, state.today)
+    for period in quotes.timeline(
+      customer.deck,
+      state.register.suppliers_of(customer),
+      number,
+      state.today,
+    )
         key "{period.span.from}" {
       <li class.losing={period.quote.is_loss()}>
         <div class="row">

@@ -20,7 +20,13 @@ pub view RateDialog(id: Int, deck: Deck, known: Digits?, on.close) {
 
   live changes: List<Edit> = match (prefixes.read(@prefix), prices.read(@price), @from) {
     (some(start), amount, some(day)) if @is_blocked or amount is not none => [
-      :put(Line { prefix: start, from: day, price: if @is_blocked { none } else { amount }, is_blocked: @is_blocked, destination: @destination.trim() }),
+      :put(Line {
+        prefix: start,
+        from: day,
+        price: if @is_blocked { none } else { amount },
+        is_blocked: @is_blocked,
+        destination: @destination.trim(),
+      }),
     ]
     else => []
   }
@@ -61,7 +67,12 @@ pub view RateDialog(id: Int, deck: Deck, known: Digits?, on.close) {
       <div class="fields">
         <label>
           "Dollars a minute"
-          <input inputmode="decimal" autofocus={known is not none} disabled={@is_blocked} value={edit @price}/>
+          <input
+            inputmode="decimal"
+            autofocus={known is not none}
+            disabled={@is_blocked}
+            value={edit @price}
+          />
         </label>
         <label>"Starts on" <input type="date" value={edit @from}/></label>
       </div>

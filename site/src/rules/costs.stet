@@ -1,27 +1,59 @@
 // Suppliers list far more prefixes than a customer does. So what each one costs is worked out once,
-// and then compared with every customer's prices. Here a prefix is priced as if it were a number.
+// and then compared with the prices of every customer that uses those suppliers. Here a prefix is
+// priced as if it were a number.
 import time { Date }
+import ./customers { Customer }
 import ./days { Span }
 import ./deck { Deck, Rate }
 import ./digits { Digits }
 import ./losses { loses_money }
 import ./quotes { Period }
-import ./routing { Route, Supplier }
+import ./ranges
+import ./routing { Choice, Route, Supplier }
 
 part proofs/costs
 
 type Timelines = Map<Digits, List<Period>>
 
-pub type Costs { pub readonly suppliers: [Supplier], pub readonly since: Date, known: Timelines }
+pub type Costs {
+  pub readonly suppliers: List<Supplier>,
+  pub readonly since: Date,
+  known: Timelines,
+}
   // What's remembered is what the suppliers' lists would give.
   claim are_timelines(@known, Deck {}, @suppliers, @since)
 
 // The choice of `prefixes` only affects the speed, since any other is worked out when it's needed.
-pub fn Costs.new(suppliers: [Supplier], prefixes: Set<Digits>, since: Date) -> Costs {
-  from suppliers
+pub fn Costs.new(take suppliers: List<Supplier>, prefixes: Set<Digits>, since: Date) -> Costs {
   claim identical(result.suppliers, suppliers) and result.since == since
 
-  Costs { suppliers, since, known: timelines_of(prefixes.keys(), Deck {}, suppliers, since) }
+  known = timelines_of(prefixes.keys(), Deck {}, suppliers, since)
+  Costs { suppliers, since, known }
+}
+
+// Returns the costs over each choice that the customers have. With `scopes`, just the prefixes
+// under them are worked out ahead.
+pub fn by_choice(
+  customers: [Customer],
+  suppliers: [Supplier],
+  since: Date,
+  scopes: [Digits]? = none,
+) -> Map<Choice, Costs> {
+  claim every customer in customers { result.has(customer.choice) }
+  claim every choice, costs in result {
+    identical(costs.suppliers, routing.used(suppliers, choice)) and costs.since == since
+  }
+
+  var found = Map<Choice, Costs>()
+  for customer in customers {
+    if found.has(customer.choice) { continue }
+    used = routing.used(suppliers, customer.choice)
+    listed = ranges.listed_in(Deck {}, used)
+    prefixes = if scopes is some(outer) { ranges.listed_under(outer, listed) } else { listed }
+    found[customer.choice] = Costs(used, prefixes, since)
+  }
+
+  found
 }
 
 fn timelines_of(prefixes: [Digits], deck: Deck, suppliers: [Supplier], since: Date) -> Timelines {

@@ -5,6 +5,7 @@ import ./digits { Digits }
 import ./edits { Shift }
 import ./prices { Markup }
 import ./reopening { Covered }
+import ./routing { Choice }
 
 pub type NoticeDays = Int where 0 <= it <= 3650, "must be from 0 to 3650"
 
@@ -18,6 +19,7 @@ pub data Customer {
   key id: Int,
   name: Text,
   terms: Terms = Terms {},
+  choice: Choice = none,
   deck: Deck = Deck {},
   notices: List<Notice> = [],
   covered: List<Covered> = [],
@@ -48,7 +50,8 @@ pub fn Customer.early_increase(self, shifts: [Shift], today: Date) -> Shift? {
 
 // This is the earlier customer, with these lines in its deck and in a notice that's dated today.
 pub spec fn Customer.is_notified(self, earlier: Customer, lines: [Line], today: Date) -> Bool {
-  (@id, @name, @terms) == (earlier.id, earlier.name, earlier.terms)
+  (@id, @name, @terms, @choice) == (earlier.id, earlier.name, earlier.terms, earlier.choice)
+    and @covered == earlier.covered
     and @deck.adds(lines, earlier.deck)
     and @notices.last() is some(notice)
     and notice.given_on == today

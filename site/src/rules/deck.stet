@@ -319,8 +319,8 @@ pub fn Deck.blocked_from(self, day: Date) -> List<Digits> {
   })
 }
 
-// Drops the prices that had ended by this day, to save room. The numbers that start with a prefix in
-// `keeping` keep their past.
+// Drops the prices that had ended by this day, to save room. The numbers that start with a prefix
+// in `keeping` keep their past.
 pub fn Deck.forget_before(edit self, day: Date, keeping: [Digits] = []) {
   claim @agrees_from(day, old self)
 

@@ -1,11 +1,13 @@
 // Helpers that the rules' tests share.
 import time { Date }
+import ./customers { Terms }
 import ./deck { Deck, Line }
 import ./digits { Digits }
 import ./edits { Edit }
 import ./history { History }
 import ./prices { Amount, Price }
-import ./routing { Supplier }
+import ./register { Register }
+import ./routing { Choice, Supplier }
 
 // Tests count their days from January 1, 2027.
 pub fn day(number: Int) -> Date {
@@ -90,6 +92,36 @@ pub fn suppliers_of(decks: [Deck]) -> List<Supplier> {
     name: "{Char('A' + u8(id % 26))}",
     deck: decks[id],
   })
+}
+
+pub table SmallChoice | ids: Choice {
+  every_one           | none
+  north               | some([1])
+  south               | some([2])
+  both                | some([1, 2])
+}
+
+pub type ListId = Int where 1 <= it <= 4
+
+// Suppliers North and South have the ids 1 and 2, and customers Lumen and Harbor have 3 and 4.
+pub data SmallRegister { lines: List<(ListId, SmallLine)>, lumen: SmallChoice, harbor: SmallChoice }
+
+pub fn SmallRegister.full(self) -> Register {
+  var built = Register()
+  for name in ["North", "South"] { _ = built.save_supplier(none, name) }
+  for (name, choice) in [("Lumen", @lumen), ("Harbor", @harbor)] {
+    id = built.save_customer(none, name, Terms { notice_days: 2 })
+    built.choose_suppliers(id, choice.ids)
+  }
+
+  for (list, small) in @lines { built.revise(list, [:put(small.line())], day(0), true) }
+  built
+}
+
+// A plain model of what a call costs one of the register's customers, counted from 0.
+pub fn model_cost(register: Register, customer: Int, number: Digits, on: Date) -> Price? {
+  ids = register.customers[customer].choice else register.suppliers.map(it => it.id)
+  ids.filter_map(id => register.deck(id)?.price(number, on)).min()
 }
 
 pub table CountryCode | text: Str {

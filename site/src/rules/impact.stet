@@ -43,10 +43,11 @@ pub fn assess(register: Register, id: Int, changes: [Edit], today: Date) -> Impa
   revised = edits.applied(deck, changes)
   scopes = changes.map(change => change.prefix())
   if register.customer(id) is some(customer) {
-    costs = costs_under(scopes, register.suppliers, today)
+    used = register.suppliers_of(customer)
+    new_costs = Costs(used, ranges.listed_under(scopes, ranges.listed_in(Deck {}, used)), today)
     return Impact {
       early: customer.early_increase(shifts, today),
-      new_losses: new_losses(customer, register.suppliers, revised, costs, scopes),
+      new_losses: new_losses(customer, used, revised, new_costs, scopes),
       shifts,
     }
   }
@@ -57,17 +58,14 @@ pub fn assess(register: Register, id: Int, changes: [Edit], today: Date) -> Impa
     it
   })
 
-  costs = costs_under(scopes, suppliers, today)
+  users = register.customers.filter(it => (it.choice else [id]).has(id))
+  new_costs = costs.by_choice(users, suppliers, today, scopes: scopes)
   Impact {
     shifts,
-    new_losses: register.customers.flat_map(
-      it => new_losses(it, register.suppliers, it.deck, costs, scopes)
+    new_losses: users.flat_map(
+      it => new_losses(it, register.suppliers_of(it), it.deck, new_costs[it.choice], scopes)
     ),
   }
-}
-
-fn costs_under(scopes: [Digits], suppliers: [Supplier], today: Date) -> Costs {
-  Costs(suppliers, ranges.listed_under(scopes, ranges.listed_in(Deck {}, suppliers)), today)
 }
 
 // `scopes` are the prefixes that were edited.

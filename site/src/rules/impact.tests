@@ -1,7 +1,7 @@
 import ./customers { Terms }
 import ./deck { Line }
 import ./digits { Digits }
-import ./fixtures { SmallDay, SmallEdit, SmallLine, day, small_numbers }
+import ./fixtures { ListId, SmallDay, SmallEdit, SmallRegister, day, model_cost, small_numbers }
 import ./prices { Price }
 
 fn put(prefix: Digits, from: Int, price: Price) -> Edit {
@@ -34,26 +34,17 @@ test "a loss that's unchanged or eased isn't" {
 // What a customer loses on a call, in millionths of a dollar. It's 0 if the call loses nothing.
 fn model_loss(register: Register, customer: Int, number: Digits, on: Date) -> Int {
   sell = register.customers[customer].deck.price(number, on) else return 0
-  cost = register.suppliers.filter_map(it => it.deck.price(number, on)).min() else return 0
+  cost = model_cost(register, customer, number, on) else return 0
   max(cost.units - sell.units, 0)
 }
 
-type ListId = Int where 1 <= it <= 4
-
 test "the preview reports just the losses that saving the edits opens or deepens" (
-  lines: List<(ListId, SmallLine)>,
+  small: SmallRegister,
   id: ListId,
   edited: List<SmallEdit>,
   today: SmallDay,
 ) {
-  var before = Register()
-  for name in ["North", "South"] { _ = before.save_supplier(none, name) }
-  for name in ["Lumen", "Harbor"] {
-    _ = before.save_customer(none, name, Terms { notice_days: 2 })
-  }
-
-  for (list, small) in lines { before.revise(list, [:put(small.line())], day(0), true) }
-
+  before = small.full()
   changes = edited.map(change => change.full())
   impact = assess(before, id, changes, day(today))
   var after = copy before

@@ -1,4 +1,4 @@
-// Finds the ranges in which a customer pays less than the cheapest supplier charges.
+// Finds the ranges in which a customer pays less than the cheapest of its suppliers charges.
 import time { Date }
 import ./costs { Costs, Shortfall }
 import ./days { Span }

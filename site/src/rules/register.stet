@@ -8,7 +8,7 @@ import ./digits { Digits, FullNumber }
 import ./edits { Edit, Shift }
 import ./prices { Price }
 import ./reopening
-import ./routing { Supplier }
+import ./routing { Choice, Supplier }
 
 part proofs/register
 
@@ -53,13 +53,14 @@ pub spec fn Register.keeps_rates_of(self, earlier: Register) -> Bool {
     }
 }
 
-pub type Refusal = gone | no_name | name_taken | too_soon(first_allowed: Date)
+pub type Refusal = gone | no_name | name_taken | no_supplier | too_soon(first_allowed: Date)
 
 pub fn Refusal.message(self) -> Text {
   match self {
     :gone => "That list has been removed."
     :no_name => "Give it a name."
     :name_taken => "There's already one with that name."
+    :no_supplier => "Choose at least one supplier."
     :too_soon(first_allowed) =>
       "An increase can't start before {first_allowed}, when the notice ends."
   }
@@ -78,6 +79,10 @@ pub fn Register.customer(self, id: Int) -> read Customer? {
 
 pub fn Register.supplier(self, id: Int) -> read Supplier? {
   @suppliers.first_where(it => it.id == id)
+}
+
+pub fn Register.suppliers_of(self, customer: Customer) -> List<Supplier> {
+  routing.used(@suppliers, customer.choice)
 }
 
 pub fn Register.deck(self, id: Int) -> read Deck? {
@@ -115,6 +120,26 @@ pub fn Register.save_customer(edit self, id: Int?, name: Str, terms: Terms) -> I
   @customers.push(Customer { id: @next_id, name: clean, terms })
   @next_id += 1
   @next_id - 1
+}
+
+pub fn Register.choose_suppliers(edit self, id: Int, choice: Choice) {
+  // It's refused just if the customer has gone, or the choice names no supplier that's there.
+  claim succeeds
+    == ((any customer in old @customers { customer.id == id })
+      and if choice is some(ids) {
+        any supplier in old @suppliers { ids.has(supplier.id) }
+      })
+
+  claim if fails { identical(self, old self) }
+  claim @changes_only(id, old self) and identical(@suppliers, old @suppliers)
+  claim every at, before in old @customers {
+    if succeeds and before.id == id { identical(@customers[at], Customer { ..before, choice }) }
+  }
+
+  names_none = choice is some(ids) and not @suppliers.any(it => ids.has(it.id))
+  edit customer = @customers.first_where(it => it.id == id) else fail Refusal.gone
+  if names_none { fail Refusal.no_supplier }
+  customer.choice = choice
 }
 
 // A company may be both a supplier and a customer, so a name is compared only with its own side's.
@@ -172,7 +197,8 @@ pub fn Register.revise(edit self, id: Int, changes: [Edit], today: Date, was_tol
   claim if fails { identical(self, old self) }
   claim @changes_only(id, old self)
 
-  // The list that has this id gets the edits, and keeps its name, its terms and its notices.
+  // The list that has this id gets the edits, and keeps its name, its terms, its suppliers and its
+  // notices.
   claim every at, before in old @suppliers {
     if before.id == id {
       succeeds

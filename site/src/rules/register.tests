@@ -19,6 +19,30 @@ test "a removed list's id isn't used again, and takes no edits" {
   expect register.revise(id, [uk_at(0.01, 0)], day(0), false) fails :gone
 }
 
+test "a choice needs a supplier, follows a renaming, and loses one that's removed" {
+  var register = Register()
+  (first, second) = (register.save_supplier(none, "A"), register.save_supplier(none, "B"))
+  id = register.save_customer(none, "Lumen", Terms {})
+  expect register.choose_suppliers(id, some([])) fails :no_supplier
+  expect register.choose_suppliers(id, some([id])) fails :no_supplier
+  expect register.choose_suppliers(second, none) fails :gone
+
+  register.choose_suppliers(id, some([first]))
+  _ = register.save_supplier(first, "Aster")
+  _ = register.save_supplier(none, "C")
+  _ = register.save_customer(id, "Lumen Ltd", Terms {})
+  expect names_used(register) == ["Aster"]
+  register.remove(first)
+  _ = register.save_supplier(none, "Aster")
+  expect names_used(register) == []
+  register.choose_suppliers(id, none)
+  expect names_used(register) == ["B", "C", "Aster"]
+}
+
+fn names_used(register: Register) -> List<Text> {
+  register.suppliers_of(register.customers[0]).map(it => it.name)
+}
+
 test "a customer's price goes up by hand only after its notice, or if it was told" {
   var register = Register()
   id = register.save_customer(none, "Lumen", Terms { notice_days: 7 })

@@ -40,7 +40,13 @@ pub spec fn Covered.is_last(self, deck: Deck, number: Digits, day: Date) -> Bool
   }
 }
 
-pub spec fn Covered.is_exceeded(self, deck: Deck, revised: Deck, number: Digits, day: Date) -> Bool {
+pub spec fn Covered.is_exceeded(
+  self,
+  deck: Deck,
+  revised: Deck,
+  number: Digits,
+  day: Date,
+) -> Bool {
   @is_last(deck, number, day) and revised.price(number, day) is some(now) and now > @price
 }
 

@@ -1,11 +1,29 @@
 // What a call costs the carrier. Each supplier prices it by its own longest prefix, and the call
-// goes to the cheapest of them.
+// goes to the cheapest of those that its customer uses.
 import time { Date }
 import ./days { earliest, is_before }
 import ./deck { Deck, Rate }
 import ./digits { Digits }
 
 pub data Supplier { key id: Int, name: Text, deck: Deck = Deck {} }
+
+// The ids of the suppliers that a customer uses, or `none` for all of them, later ones included. An
+// id is never given out twice, so that of a removed supplier matches nothing.
+pub type Choice = List<Int>?
+
+pub fn is_used(supplier: Supplier, choice: Choice) -> Bool {
+  (choice else return true).has(supplier.id)
+}
+
+pub fn used(suppliers: [Supplier], choice: Choice) -> List<Supplier> {
+  claim identical(result, suppliers.filter(it => if choice is some(ids) {
+    ids.has(it.id)
+  } else {
+    true
+  }))
+
+  suppliers.filter(supplier => is_used(supplier, choice))
+}
 
 // A supplier, by name, and what it charges for some call.
 pub data Route { supplier: Text, rate: Rate }
@@ -26,6 +44,13 @@ pub fn cheapest(suppliers: [Supplier], number: Digits, day: Date) -> Route? {
   claim match result {
     some(route) => is_cheapest(route, suppliers, number, day)
     none => every supplier in suppliers { supplier.deck.rate(number, day) is none }
+  }
+
+  // No call goes to a supplier that blocks it.
+  claim if result is some(route) {
+    any supplier in suppliers {
+      supplier.name == route.supplier and not supplier.deck.blocks(number, day)
+    }
   }
 
   var best: Route? = none

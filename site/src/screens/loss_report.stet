@@ -21,7 +21,7 @@ pub view LossReport() at "/" in Layout {
     <hgroup>
       <h1>"Where you sell below cost"</h1>
       <p>
-        "Each customer's price against the cheapest supplier's, from {locale.date(state.today)} on."
+        "Each customer's price against the cheapest of its suppliers', from {locale.date(state.today)} on."
       </p>
     </hgroup>
     if @summary.deepest is some(deepest) {

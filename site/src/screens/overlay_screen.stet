@@ -1,4 +1,4 @@
-// One customer's list laid over every supplier's, for one country and one day.
+// One customer's list laid over its suppliers', for one country and one day.
 import time { Date }
 import extra/data_table/pagination { Pagination }
 import ../overlay { area_name, area_of }
@@ -61,7 +61,8 @@ view Workbench(
   on.move: (Int, Digits),
   on.day: Date?,
 ) {
-  live listed = ranges.listed_in(customer.deck, state.register.suppliers)
+  live suppliers = state.register.suppliers_of(customer)
+  live listed = ranges.listed_in(customer.deck, @suppliers)
   live areas = overlay.areas(@listed)
   live prefix = wanted else @areas.first() else Digits("1")
   live area = area_of(@prefix)
@@ -69,8 +70,7 @@ view Workbench(
   live position = overlay.position_of(@prefix, @all)
   live page = @position / columns_per_page
   live first = @page * columns_per_page
-  live columns =
-    overlay.columns(@all, @first, columns_per_page, customer.deck, state.register.suppliers, day)
+  live columns = overlay.columns(@all, @first, columns_per_page, customer.deck, @suppliers, day)
   live selected = @columns.get(@position % columns_per_page)
 
   <div class="controls">
@@ -88,7 +88,7 @@ view Workbench(
     />
     <DayPicker
       day={day}
-      changes={overlay.change_days(@area, customer.deck, state.register.suppliers, state.today)}
+      changes={overlay.change_days(@area, customer.deck, @suppliers, state.today)}
       on.pick={on.day(value)}
     />
   </div>
@@ -109,7 +109,7 @@ view Workbench(
   <OverlayChart
     columns={@columns}
     customer={customer}
-    suppliers={state.register.suppliers}
+    suppliers={@suppliers}
     day={day}
     selected={@selected?.range.prefix}
     on.select={on.move((customer.id, value))}

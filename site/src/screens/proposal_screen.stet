@@ -58,7 +58,8 @@ view Proposal(customer: Customer) {
   }
 
   live start = proposals.start_day(customer, @choices, state.today)
-  live steps = proposals.propose(customer, state.register.suppliers, @choices, state.today)
+  live steps =
+    proposals.propose(customer, state.register.suppliers_of(customer), @choices, state.today)
 
   fn give_notice() {
     if @markup is none or @steps.is_empty() { return }
