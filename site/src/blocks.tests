@@ -1,6 +1,8 @@
 // Blocks, each followed from its entry to the screens that show it.
 import test_tabs { BrowserTab, css }
-import ./page_fixtures { column, enter_rate, loss_rows, open_routes, save_rate, trace_on }
+import ./page_fixtures {
+  column, enter_rate, loss_rows, open_routes, open_z_on_a, save_rate, trace_on,
+}
 
 with test_tabs
 
@@ -112,4 +114,31 @@ test "a customer's range can't be reopened dearer inside the notice, whatever th
   tab.click("Move it to Mar 8")
   expect not tab.is_disabled("Save rate")
   save_rate(tab, 4, "4470", "0.02", "2027-03-03")
+}
+
+test "a customer's block needs no notice and ends its loss, and reopening it dearer does need one" {
+  tab = open_z_on_a()
+  save_rate(tab, 4, "4470", none, "2027-03-01")
+  expect loss_rows(tab) == []
+  expect trace_on(tab, "2027-03-01")[3] == "Z pays by 4470, and not 44 at $0.0200: Blocked not sold"
+  enter_rate(tab, 4, "4470", "0.22", "2027-03-07")
+  expect tab.is_disabled("Save rate")
+  tab.click("They've already had their notice")
+  expect not tab.is_disabled("Save rate")
+  (price, from) = each(("0.22", "2027-03-08"), ("0.02", "2027-03-03"))
+  save_rate(tab, 4, "4470", price, from)
+}
+
+test "a proposal doesn't reopen a range that's blocked later" {
+  tab = open_z_on_a()
+  save_rate(tab, 4, "447", none, "2027-03-15")
+  expect loss_rows(tab) == ["Z, +44 70, Now to Mar 14, $0.1800"]
+  tab.visit("/proposals?customer=4")
+  tab.click("Schedule and give notice")
+  expect ["07", "08", "14", "15"].map(day => trace_on(tab, "2027-03-{day}")[3]) == [
+    "Z pays by 44: $0.0200 loses $0.1800",
+    "Z pays by 4470, and not 44 at $0.0200: $0.2200 earns $0.0200",
+    "Z pays by 4470, and not 44 at $0.0200: $0.2200 earns $0.0200",
+    "Z pays by 447, and not 44 at $0.0200: Blocked not sold",
+  ]
 }

@@ -102,6 +102,25 @@ pub fn open_routes(address: Str) -> BrowserTab {
   open_with(built, address)
 }
 
+// Picks these suppliers for Z, and leaves the form open.
+pub fn pick_suppliers(tab: BrowserTab, names: [Str]) {
+  tab.visit("/lists/4")
+  tab.click("Choose suppliers")
+  tab.click("Just the ones that I choose")
+  for name in names {
+    tab.type("Chosen suppliers", name)
+    tab.click(css("[role=option]", text: name))
+  }
+}
+
+// The same register, but Z uses just A, and so loses $0.18 on +44 70.
+pub fn open_z_on_a() -> BrowserTab {
+  tab = open_routes("/")
+  pick_suppliers(tab, ["A"])
+  tab.click("Save suppliers")
+  tab
+}
+
 // Fills in Add rate for a list, and leaves it open. With no price, it's a block.
 pub fn enter_rate(tab: BrowserTab, list: Int, prefix: Str, price: Str?, from: Str) {
   tab.visit("/lists/{list}")

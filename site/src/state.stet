@@ -9,6 +9,7 @@ import ./rules/customers { Terms }
 import ./rules/deck { Line }
 import ./rules/edits { Edit }
 import ./rules/register { Refusal, Register }
+import ./rules/routing { Choice }
 import ./sample { sample_register }
 
 const most_undo_steps = 30
@@ -86,6 +87,10 @@ pub fn save_party(id: Int?, name: Str, terms: Terms?) -> Int {
     some(agreed) => it.save_customer(id, name, agreed)
     none => it.save_supplier(id, name)
   })
+}
+
+pub fn choose_suppliers(customer_id: Int, choice: Choice) {
+  change((it, _) => it.choose_suppliers(customer_id, choice))
 }
 
 pub fn remove_party(id: Int) { change((it, _) => it.remove(id)) }

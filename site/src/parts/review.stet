@@ -116,7 +116,7 @@ view RateCell(rate: Match?, last_price: Price? = none) {
   </span>
 }
 
-view NewLosses(found: [NewLoss]) {
+pub view NewLosses(found: [NewLoss]) {
   <div class="alert danger new-losses">
     <b>"This opens or deepens {found.size.with_noun("loss", "losses")}"</b>
     <ul>

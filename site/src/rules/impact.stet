@@ -1,4 +1,4 @@
-// What some edits would do, worked out before they're made.
+// What some edits, or a choice of suppliers, would do, worked out before it's saved.
 import time { Date }
 import ./costs { Costs }
 import ./customers { Customer }
@@ -8,9 +8,9 @@ import ./digits { Digits }
 import ./edits { Edit, Shift }
 import ./losses { Loss }
 import ./quotes
-import ./ranges
+import ./ranges { Range }
 import ./register { Register }
-import ./routing { Supplier }
+import ./routing { Choice, Supplier }
 
 // A loss that the edits would open or deepen.
 pub data NewLoss { customer: Text, loss: Loss }
@@ -47,7 +47,13 @@ pub fn assess(register: Register, id: Int, changes: [Edit], today: Date) -> Impa
     new_costs = Costs(used, ranges.listed_under(scopes, ranges.listed_in(Deck {}, used)), today)
     return Impact {
       early: customer.early_increase(shifts, today),
-      new_losses: new_losses(customer, used, revised, new_costs, scopes),
+      new_losses: new_losses(
+        customer,
+        used,
+        revised,
+        new_costs,
+        ranges.listed_under(scopes, ranges.listed_in(revised, used)),
+      ),
       shifts,
     }
   }
@@ -62,21 +68,50 @@ pub fn assess(register: Register, id: Int, changes: [Edit], today: Date) -> Impa
   new_costs = costs.by_choice(users, suppliers, today, scopes: scopes)
   Impact {
     shifts,
-    new_losses: users.flat_map(
-      it => new_losses(it, register.suppliers_of(it), it.deck, new_costs[it.choice], scopes)
-    ),
+    new_losses: users.flat_map(it => {
+      own = new_costs[it.choice]
+      touched = ranges.listed_under(scopes, ranges.listed_in(it.deck, own.suppliers))
+      new_losses(it, register.suppliers_of(it), it.deck, own, touched)
+    }),
   }
 }
 
-// `scopes` are the prefixes that were edited.
+pub fn assess_choice(register: Register, id: Int, choice: Choice, today: Date) -> Impact {
+  customer = register.customer(id) else return Impact {}
+  (before, after) = (register.suppliers_of(customer), routing.used(register.suppliers, choice))
+
+  // A supplier that's dropped may have carried just part of a range, so its prefixes are tried too.
+  touched = ranges.listed_in(customer.deck, before + after)
+  found = new_losses(customer, before, customer.deck, Costs(after, Set(), today), touched)
+
+  // Each range is then reported once, as Losses will divide them.
+  listed = ranges.listed_in(customer.deck, after)
+  var losses_by_range = Map<(Digits, Date), NewLoss>()
+  for it in found {
+    loss = Loss { ..it.loss, range: widened(it.loss.range, listed) }
+    _ = losses_by_range.get_or_insert((loss.range.prefix, loss.span.from), NewLoss { ..it, loss })
+  }
+
+  Impact { new_losses: losses_by_range.values() }
+}
+
+// Returns the range that `listed` has around this one, with the same example.
+fn widened(range: Range, listed: Set<Digits>) -> Range {
+  for size in reverse 1..=range.prefix.size {
+    if listed.has(range.prefix[..size]) { return Range { ..range, prefix: range.prefix[..size] } }
+  }
+
+  panic("a range that's sold is inside one of the customer's prefixes")
+}
+
+// `touched` has the prefixes whose ranges may have changed.
 fn new_losses(
   customer: Customer,
   suppliers: [Supplier],
   new_deck: Deck,
   new_costs: Costs,
-  scopes: [Digits],
+  touched: Set<Digits>,
 ) -> List<NewLoss> {
-  touched = ranges.listed_under(scopes, ranges.listed_in(new_deck, new_costs.suppliers))
   shortfalls = new_costs.shortfalls(new_deck, touched)
   var found = List<NewLoss>()
   for range in ranges.split_only(Set.of(shortfalls.keys()), touched) {

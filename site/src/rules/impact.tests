@@ -1,7 +1,9 @@
 import ./customers { Terms }
 import ./deck { Line }
 import ./digits { Digits }
-import ./fixtures { ListId, SmallDay, SmallEdit, SmallRegister, day, model_cost, small_numbers }
+import ./fixtures {
+  ListId, SmallChoice, SmallDay, SmallEdit, SmallRegister, day, model_cost, small_numbers,
+}
 import ./prices { Price }
 
 fn put(prefix: Digits, from: Int, price: Price) -> Edit {
@@ -54,6 +56,27 @@ test "the preview reports just the losses that saving the edits opens or deepens
 
   after.revise(id, changes, day(today), impact.early is not none)
 
+  expect_matches(impact, before, after, today)
+}
+
+test "the preview of a choice reports just the losses that it opens or deepens, each once" (
+  small: SmallRegister,
+  choice: SmallChoice,
+  today: SmallDay,
+) {
+  before = small.full()
+  impact = assess_choice(before, 3, choice.ids, day(today))
+  var after = copy before
+  after.choose_suppliers(3, choice.ids)
+  expect_matches(impact, before, after, today)
+
+  listed = ranges.listed_in(after.customers[0].deck, after.suppliers_of(after.customers[0]))
+  expect impact.new_losses.all(it => listed.has(it.loss.range.prefix))
+  expect Set.of(impact.new_losses.map(it => (it.loss.range.prefix, it.loss.span.from))).size
+    == impact.new_losses.size
+}
+
+fn expect_matches(impact: Impact, before: Register, after: Register, today: Int) {
   for at, customer in after.customers {
     reported = impact.new_losses.filter(it => it.customer == customer.name).map(it => it.loss)
     for number in small_numbers {

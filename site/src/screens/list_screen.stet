@@ -4,6 +4,7 @@ import icons { Icon }
 import router
 import widgets/menus { Menu, MenuItem }
 import widgets/toasts
+import ../parts/choice_dialog { ChoiceDialog }
 import ../parts/delete_dialog { DeleteDialog }
 import ../parts/history_dialog { HistoryDialog }
 import ../parts/import_dialog { ImportDialog }
@@ -11,6 +12,7 @@ import ../parts/layout { Layout }
 import ../parts/party_dialog { Party, PartyDialog }
 import ../parts/rate_dialog { RateDialog }
 import ../parts/rate_table { RateTable }
+import ../rules/customers { Customer }
 import ../rules/deck { Deck }
 import ../rules/digits { Digits }
 import ../rules/sheets
@@ -37,7 +39,14 @@ fn party_of(id: Int) -> Party? {
   Party { id, name: (try state.register.supplier(id)).name }
 }
 
-type OpenDialog = details | importing | rate(Digits?) | history(Digits) | delete(Digits)
+fn routing_text(customer: Customer) -> Text {
+  ids = customer.choice else return "Routed over all suppliers."
+  names = state.register.suppliers.filter_map(it => if ids.has(it.id) { it.name } else { none })
+  if names.is_empty() { return "Its chosen suppliers have been removed, so it has no route." }
+  "Routed over just {names.join(", ")}."
+}
+
+type OpenDialog = details | suppliers | importing | rate(Digits?) | history(Digits) | delete(Digits)
 
 view RateList(id: Int, party: Party, deck: Deck) {
   var open: OpenDialog? = none
@@ -72,6 +81,12 @@ view RateList(id: Int, party: Party, deck: Deck) {
       <MenuItem class="danger" on.click={remove()}>"Remove {party.role()}"</MenuItem>
     </Menu>
   </header>
+  if state.register.customer(id) is some(customer) {
+    <div class="row routed">
+      <span>{routing_text(customer)}</span>
+      <button class="small" on.click={@open = :suppliers}>"Choose suppliers"</button>
+    </div>
+  }
   <RateTable
     deck={deck}
     on.change={@open = :rate(value)}
@@ -86,6 +101,9 @@ view RateList(id: Int, party: Party, deck: Deck) {
       on.saved={@open = none}
       on.close={@open = none}
     />
+    some(:suppliers) => if state.register.customer(id) is some(customer) {
+      <ChoiceDialog key={customer.choice} customer={customer} on.close={@open = none}/>
+    }
     some(:rate(known)) => <RateDialog id={id} deck={deck} known={known} on.close={@open = none}/>
     some(:history(prefix)) => <HistoryDialog
       id={id}

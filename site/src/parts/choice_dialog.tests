@@ -1,0 +1,80 @@
+import test_tabs { css, open_tab, role }
+import ../page_fixtures {
+  column, loss_rows, open_routes, open_z_on_a, pick_suppliers, save_rate, trace_on,
+}
+
+with test_tabs
+
+const z_loses = "Z, +44 70, From today, $0.1800"
+
+test "a choice shows the loss that it would open, and then costs just that customer's calls" {
+  tab = open_routes("/lists/4")
+  expect tab.is_visible("Routed over all suppliers.")
+  pick_suppliers(tab, ["A"])
+  expect tab.texts(css(".new-losses li"))
+    == ["From today, Z pays $0.0200 for +44 7045678901, which costs $0.2000."]
+  tab.click("Save suppliers")
+  expect tab.is_visible("Routed over just A.")
+  expect loss_rows(tab) == [z_loses]
+  expect trace_on(tab, "2027-03-01") == [
+    "Y pays by 44: $0.0200 earns $0.0080",
+    "A charges by 4470, and not 447 at $0.0150: $0.2000",
+    "B charges by 44: $0.0120 cheapest",
+    "Z pays by 44: $0.0200 loses $0.1800",
+    "A charges by 4470, and not 447 at $0.0150: $0.2000 cheapest",
+    "B charges by 44: $0.0120 not used",
+  ]
+  tab.visit("/proposals?customer=4")
+  expect [1, 2, 6].flat_map(number => column(tab, "Proposed rates", number))
+    == ["United Kingdom +44 70", "Mar 8 in 7 days", "$0.2200"]
+}
+
+test "a choice of no suppliers can't be saved, and all of them can be chosen again" {
+  tab = open_routes("/")
+  pick_suppliers(tab, [])
+  tab.click("Save suppliers")
+  expect tab.texts(role(:alert)).has("Choose at least one supplier.") and tab.is_disabled("Undo")
+
+  pick_suppliers(tab, ["A"])
+  tab.click("Save suppliers")
+  tab.click("Choose suppliers")
+  tab.click("All suppliers, later ones included")
+  expect tab.is_visible("This opens no loss.")
+  tab.click("Save suppliers")
+  expect loss_rows(tab) == []
+}
+
+test "a later supplier isn't used, and doesn't divide the ranges, and a renamed one stays chosen" {
+  tab = open_z_on_a()
+  tab.click("Rate lists")
+  tab.click("Add supplier")
+  tab.type("Name", "C")
+  tab.click("Save")
+  for prefix in ["44", "44701"] { save_rate(tab, 5, prefix, "0.005", "2027-03-01") }
+  expect trace_on(tab, "2027-03-01")[0] == "Y pays by 44: $0.0200 earns $0.0150"
+  expect loss_rows(tab) == [z_loses]
+  tab.visit("/overlay?customer=4")
+  expect tab.texts(css(".column .digits")) == ["44", "447", "4470"]
+  expect tab.texts(css(".lane-name b")) == ["Z", "A"]
+  expect tab.texts(css(".outlook small")) == ["Sells at $0.0200. A charges $0.2000."]
+
+  tab.visit("/lists/1")
+  tab.click("More for this list")
+  tab.click("Edit supplier")
+  tab.type("Name", "Aster")
+  tab.click("Save")
+  expect loss_rows(tab) == [z_loses] and column(tab, "Losses", 6) == ["$0.2000 Aster, by 4470"]
+}
+
+test "a form that's open follows another tab's choice, and its removal of a supplier" {
+  (first, second) = (open_routes("/lists/4"), open_tab("/"))
+  first.click("Choose suppliers")
+  pick_suppliers(second, ["A"])
+  second.click("Save suppliers")
+  expect first.is_checked("Just the ones that I choose")
+  second.visit("/lists/1")
+  second.click("More for this list")
+  second.click("Remove supplier")
+  first.click("Save suppliers")
+  expect first.texts(role(:alert)).has("Choose at least one supplier.")
+}
