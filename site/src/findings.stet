@@ -13,6 +13,7 @@ import ./rules/prices { Amount, Price }
 import ./rules/ranges
 import ./rules/register { Register }
 import ./rules/routing { Route, Supplier }
+import ./unrouted { Unrouted }
 
 pub data Finding {
   customer_id: Int,
@@ -99,9 +100,11 @@ pub spec fn are_apart(findings: [Finding]) -> Bool {
   }
 }
 
-pub fn find_all(register: Register, today: Date) -> List<Finding> {
+pub data Report { losses: List<Finding>, unrouted: List<Unrouted> }
+
+pub fn find_all(register: Register, today: Date) -> Report {
   // Each row is a real loss of the customer that it names.
-  claim every finding in result {
+  claim every finding in result.losses {
     any customer in register.customers {
       finding.is_true(customer, register.suppliers_of(customer))
         and finding.has_its_deadline(customer.terms, today)
@@ -109,7 +112,7 @@ pub fn find_all(register: Register, today: Date) -> List<Finding> {
   }
 
   // No call is costed by a supplier that its customer doesn't use, or that blocks it on that day.
-  claim every finding in result {
+  claim every finding in result.losses {
     every customer in register.customers {
       every number: Digits, day: Date {
         if finding.includes(customer, register.suppliers_of(customer), number, day) {
@@ -126,23 +129,44 @@ pub fn find_all(register: Register, today: Date) -> List<Finding> {
 
   // Each call that loses money, for any customer, is in a row, and none is in two.
   claim every customer in register.customers {
-    lists_all(result, customer, register.suppliers_of(customer), today)
+    lists_all(result.losses, customer, register.suppliers_of(customer), today)
   }
 
-  claim are_apart(result)
+  claim are_apart(result.losses)
   claim every customer in register.customers {
     every number: Digits, day: Date {
-      every later in 0..result.size {
+      every later in 0..result.losses.size {
         every earlier in 0..later {
-          not (result[earlier].includes(customer, register.suppliers_of(customer), number, day)
-            and result[later].includes(customer, register.suppliers_of(customer), number, day))
+          not (result.losses[earlier].includes(
+            customer,
+            register.suppliers_of(customer),
+            number,
+            day,
+          )
+            and result.losses[later].includes(
+              customer,
+              register.suppliers_of(customer),
+              number,
+              day,
+            ))
         }
       }
     }
   }
 
+  // Each call that's sold with no route is listed too, and no other is.
+  claim every customer in register.customers {
+    unrouted.lists_all(result.unrouted, customer, register.suppliers_of(customer), today)
+  }
+
+  claim every row in result.unrouted {
+    row.from >= today and any customer in register.customers {
+      row.is_true(customer, register.suppliers_of(customer))
+    }
+  }
+
   by_choice = costs.by_choice(register.customers, register.suppliers, today)
-  var found = List<Finding>()
+  var found = List<Finding>(), no_route = List<Unrouted>()
   for at, customer in register.customers {
     invariant every finding in found {
       any done in register.customers[..at] {
@@ -156,9 +180,10 @@ pub fn find_all(register: Register, today: Date) -> List<Finding> {
     }
 
     found.append(find_for(customer, by_choice[customer.choice]))
+    no_route.append(unrouted.find_for(customer, by_choice[customer.choice]))
   }
 
-  found
+  Report { losses: found, unrouted: no_route }
 }
 
 // From today on, each of the customer's losing calls is in some row.

@@ -16,7 +16,7 @@ fn summary_of(costs: [(Digits, Int, Price)]) -> Summary {
     day(0),
     true,
   )
-  summarize(find_all(built, day(0)), day(0))
+  summarize(find_all(built, day(0)).losses, day(0))
 }
 
 test "the deepest loss is today's, even if a deeper one is coming" {
@@ -67,7 +67,7 @@ test "each customer's range is counted once, as losing now or else as losing soo
     }
   }
 
-  findings = find_all(built, day(today))
+  findings = find_all(built, day(today)).losses
   summary = summarize(findings, day(today))
   expect (summary.now, summary.soon) == (now, soon)
   expect Set.of(findings.map(finding => finding.id())).size == findings.size
@@ -78,7 +78,7 @@ test "each call is costed and divided by its own customer's suppliers" (
   on: SmallDay,
 ) {
   built = small.full()
-  findings = find_all(built, day(0))
+  findings = find_all(built, day(0)).losses
   for at, customer in built.customers {
     lists = (customer.choice else [1, 2]) + [customer.id]
     prefixes = lists.flat_map(id => built.deck(id)?.listings.keys() else [])
@@ -97,6 +97,30 @@ test "each call is costed and divided by its own customer's suppliers" (
         expect reported.map(it => it.cost) == [cost]
       } else {
         expect reported.is_empty()
+      }
+    }
+  }
+}
+
+test "each call that's sold with no route is in one row, whose days are all in a stretch" (
+  small: SmallRegister,
+  today: SmallDay,
+) {
+  built = small.full()
+  rows = find_all(built, day(today)).unrouted
+  for at, customer in built.customers {
+    lists = (customer.choice else [1, 2]) + [customer.id]
+    prefixes = lists.flat_map(id => built.deck(id)?.listings.keys() else [])
+    for number in small_numbers {
+      range = prefixes.filter(it => number.starts_with(it)).max_by(it => it.size)
+      own = rows.filter(it => it.customer_id == customer.id and it.prefix == range)
+      expect own.all(row => own.all(other => other.until != row.from))
+      for on in 0..=6 {
+        is_due = on >= today
+          and customer.deck.price(number, day(on)) is not none
+          and model_cost(built, at, number, day(on)) is none
+        expect own.count(it => it.from <= day(on) and is_before(day(on), it.until))
+          == if is_due { 1 } else { 0 }
       }
     }
   }
@@ -127,5 +151,5 @@ test "the next notice is due just in time for the first call that would start to
     }
   }
 
-  expect summarize(find_all(built, day(0)), day(0)).most_urgent?.notice_by == deadlines.min()
+  expect summarize(find_all(built, day(0)).losses, day(0)).most_urgent?.notice_by == deadlines.min()
 }

@@ -149,6 +149,12 @@ pub fn loss_rows(tab: BrowserTab) -> List<Text> {
   List.filled_by(ranges.size, at => "{customers[at]}, {ranges[at]}, {days[at]}, {amounts[at]}")
 }
 
+// Opens Losses, and returns the cells of each range that's sold with no route.
+pub fn unrouted_rows(tab: BrowserTab) -> List<Text> {
+  tab.click("Losses")
+  tab.texts(css("table[aria-label='Sold with no route'] tbody tr"))
+}
+
 // Returns what Look up says of +44 7012345678 in each list.
 pub fn trace_on(tab: BrowserTab, day: Str) -> List<Text> {
   tab.visit("/lookup?number=447012345678&day={day}")

@@ -28,7 +28,9 @@ live store =
   storage.slot("register", @first_sample, shows_notice: false, on.outside_change: @history.clear())
 
 pub live register = @store.value
-pub live findings = find_all(@register, @today)
+live report = find_all(@register, @today)
+pub live findings = @report.losses
+pub live unrouted = @report.unrouted
 pub live is_sample = @store.found is none
 pub live is_unreadable = @store.is_unreadable
 pub live has_save_failed = @store.has_failed

@@ -83,7 +83,7 @@ view Verdict(quote: Quote) {
     class="badge"
     class.danger={quote.is_loss()}
     class.success={quote.margin() is not none and not quote.is_loss()}
-    class.warning={quote.sell is not none and quote.route is none}
+    class.warning={quote.is_unrouted()}
   >
     {margin_text(quote)}
   </span>

@@ -68,6 +68,26 @@ fn timelines_of(prefixes: [Digits], deck: Deck, suppliers: [Supplier], since: Da
   timelines
 }
 
+// Returns the prefixes, but for those that are known to have a route on every day.
+pub fn Costs.not_always_carried(self, prefixes: Set<Digits>) -> Set<Digits> {
+  claim every prefix in result { prefixes.has(prefix) }
+  claim every prefix in prefixes {
+    every day: Date {
+      if day >= @since and every supplier in @suppliers { supplier.deck.rate(prefix, day) is none } {
+        result.has(prefix)
+      }
+    }
+  }
+
+  var found = Set<Digits>()
+  for prefix in prefixes {
+    is_carried = @known.get(prefix) is some(periods) and periods.all(it => it.quote.route is not none)
+    if not is_carried { found.add(prefix) }
+  }
+
+  found
+}
+
 // Days in a row on which a call sells for less than it costs.
 pub data Shortfall { span: Span, sell: Rate, route: Route } where sell.price < route.rate.price
 

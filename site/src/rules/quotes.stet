@@ -24,6 +24,8 @@ pub fn Quote.is_loss(self) -> Bool {
   @margin() is some(margin) and margin < 0
 }
 
+pub fn Quote.is_unrouted(self) -> Bool { @sell is not none and @route is none }
+
 pub spec fn is_right(
   quote: Quote,
   deck: Deck,

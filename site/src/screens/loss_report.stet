@@ -1,7 +1,7 @@
 // The first screen: where the carrier sells below cost, now or soon.
 import icons { Icon }
 import locale
-import time
+import time { Date }
 import extra/data_table { DataTable }
 import ../findings { Finding, Summary, summarize }
 import ../parts/layout { Layout }
@@ -30,12 +30,22 @@ pub view LossReport() at "/" in Layout {
       </a>
     }
   </header>
+  if not state.unrouted.is_empty() {
+    count = Set.of(state.unrouted.map(it => (it.customer_id, it.prefix))).size
+    <p class="alert warning unrouted-count">
+      <a href="#unrouted">
+        "{count.with_noun("range is", "ranges are")} sold with no route, now or soon."
+      </a>
+    </p>
+  }
   if @summary.deepest is some(deepest) {
     <div class="overview">
       <Spotlight finding={deepest}/>
       <Figures summary={@summary}/>
     </div>
     <LossTable/>
+  } else if not state.unrouted.is_empty() {
+    <p class="muted">"Nothing that has a route is sold below cost."</p>
   } else if not can_compare() {
     <div class="empty">
       <Icon name={icons.library}/>
@@ -50,6 +60,7 @@ pub view LossReport() at "/" in Layout {
       <p>"That holds today, and after every change that's scheduled."</p>
     </div>
   }
+  if not state.unrouted.is_empty() { <UnroutedTable/> }
 }
 
 fn can_compare() -> Bool {
@@ -147,7 +158,7 @@ view LossTable() {
           <a class="row-link" href={overlay_of(finding)}><b>{finding.destination}</b></a>
           <small><Dialed number={finding.prefix}/></small>
         </div>
-        "from" => <When finding={finding}/>
+        "from" => <When from={finding.from} until={finding.until}/>
         "example" => <Matched number={finding.example} prefix={finding.prefix}/>
         "sell" => <div>{dollars(finding.sell)}<small>"by {finding.sell_prefix}"</small></div>
         "cost" => <div>
@@ -160,15 +171,48 @@ view LossTable() {
   </DataTable>
 }
 
-view When(finding: Finding) {
-  start = min(time.days_between(state.today, finding.from), days_drawn - 1)
-  end = min(
-    finding.until.map(day => time.days_between(state.today, day)) else days_drawn,
-    days_drawn,
-  )
+const unrouted_columns = [
+  data_table.column("destination", "Range", also_shows: ["prefix"]),
+  data_table.column("customer", "Customer", filter: true),
+  data_table.column("from", "When"),
+  data_table.column("example", "Example number", also_shows: ["dialed"]),
+]
+
+view UnroutedTable() {
+  live table =
+    data_table.table(state.unrouted, row => row.id(), unrouted_columns, default_sort: "from")
+
+  <section id="unrouted">
+    <hgroup>
+      <h2>"Sold with no route"</h2>
+      <p>
+        "None of the customer's suppliers carries these calls, so they have no cost and aren't counted as losses."
+      </p>
+    </hgroup>
+    <DataTable table={@table} label="Sold with no route" class="two-line">
+      view cell(row, field) {
+        match field {
+          "destination" => <div>
+            <a class="row-link" href={links.to_overlay(row.customer_id, row.prefix, row.from)}>
+              <b>{row.destination}</b>
+            </a>
+            <small><Dialed number={row.prefix}/></small>
+          </div>
+          "from" => <When from={row.from} until={row.until}/>
+          "example" => <Matched number={row.example} prefix={row.prefix}/>
+          else => "{row.customer}"
+        }
+      }
+    </DataTable>
+  </section>
+}
+
+view When(from: Date, until: Date?) {
+  start = min(time.days_between(state.today, from), days_drawn - 1)
+  end = min(until.map(day => time.days_between(state.today, day)) else days_drawn, days_drawn)
 
   <div>
-    {span_text(finding.from, finding.until, state.today)}
+    {span_text(from, until, state.today)}
     <span class="calendar" class.soon={start > 0} title="The next {days_drawn} days">
       <span
         style.left="{start * 100 / days_drawn}%"

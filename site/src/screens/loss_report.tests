@@ -1,5 +1,7 @@
 import test_tabs { css, open_tab, wait }
-import ../page_fixtures { column, open_empty, open_pair, open_small }
+import ../page_fixtures {
+  column, loss_rows, open_empty, open_pair, open_small, open_z_on_a, save_rate, unrouted_rows,
+}
 
 with test_tabs
 
@@ -79,4 +81,30 @@ test "a range is found by searching for it as it's shown" {
   tab = open_small("/")
   tab.type("Search", "+44 70")
   expect column(tab, "Losses", 7) == ["$0.1800", "$0.1550", "$0.1300"]
+}
+
+test "a range that no supplier of its customer carries is listed apart from the losses" {
+  tab = open_z_on_a()
+  save_rate(tab, 1, "447", none, "2027-03-10")
+  expect unrouted_rows(tab) == ["United Kingdom +44 7 Z From Mar 10 +44 7345678901"]
+  expect tab.texts(css(".unrouted-count")) == ["1 range is sold with no route, now or soon."]
+  expect loss_rows(tab) == ["Z, +44 70, From today, $0.1800"]
+  expect tab.texts(css(".figures dd"))[..2] == ["1 range", "0 ranges"]
+  tab.visit("/proposals?customer=4")
+  expect column(tab, "Proposed rates", 1) == ["United Kingdom +44 70"]
+}
+
+test "a customer whose only supplier is removed has no route, until that's undone" {
+  tab = open_z_on_a()
+  tab.visit("/lists/1")
+  tab.click("More for this list")
+  tab.click("Remove supplier")
+  tab.click("Z")
+  expect tab.is_visible("Its chosen suppliers have been removed, so it has no route.")
+  expect loss_rows(tab) == []
+  expect unrouted_rows(tab) == ["United Kingdom +44 Z From today +44 2345678901"]
+  tab.click("Undo")
+  expect loss_rows(tab) == ["Z, +44 70, From today, $0.1800"] and unrouted_rows(tab) == []
+  tab.visit("/lists/4")
+  expect tab.is_visible("Routed over just A.")
 }

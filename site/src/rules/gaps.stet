@@ -1,0 +1,85 @@
+// Finds the ranges that a customer buys, but that none of its suppliers carries.
+import time { Date }
+import ./costs { Costs }
+import ./days { Span }
+import ./deck { Deck }
+import ./digits { Digits, FullNumber }
+import ./quotes
+import ./ranges { Range }
+import ./routing { Supplier }
+
+// Days in a row on which a range is sold with no route.
+pub data Gap { range: Range, span: Span }
+
+pub spec fn has_no_route(deck: Deck, suppliers: [Supplier], number: Digits, day: Date) -> Bool {
+  deck.rate(number, day) is not none
+    and every supplier in suppliers { supplier.deck.rate(number, day) is none }
+}
+
+// The gap is reported for this number's own range, on this day among others.
+pub spec fn includes(gap: Gap, deck: Deck, suppliers: [Supplier], number: Digits, day: Date) -> Bool {
+  gap.span.has(day) and ranges.is_range_of(gap.range.prefix, number, deck, suppliers)
+}
+
+// The gap's example is one of its calls, and all its calls are sold with no route.
+pub spec fn is_true(gap: Gap, deck: Deck, suppliers: [Supplier]) -> Bool {
+  ranges.is_range_of(gap.range.prefix, gap.range.example, deck, suppliers)
+    and every number: Digits, day: Date {
+      if includes(gap, deck, suppliers, number, day) { has_no_route(deck, suppliers, number, day) }
+    }
+}
+
+// Returns the gaps from the costs' first day on, in dialing order and then by date.
+pub fn find(deck: Deck, costs: Costs) -> List<Gap> {
+  spec suppliers = costs.suppliers
+
+  claim every gap in result { costs.since <= gap.span.from and is_true(gap, deck, suppliers) }
+
+  // No call that's sold with no route goes unreported.
+  claim every number: FullNumber, day: Date {
+    if day >= costs.since and has_no_route(deck, suppliers, number, day) {
+      any gap in result { includes(gap, deck, suppliers, number, day) }
+    }
+  }
+
+  listed = ranges.listed_in(deck, costs.suppliers)
+  doubtful = costs.not_always_carried(listed)
+  all_ranges = ranges.split_only(doubtful, listed)
+  in_ranges(all_ranges, deck, costs.suppliers, costs.since)
+}
+
+pub fn in_ranges(all_ranges: [Range], deck: Deck, suppliers: [Supplier], since: Date) -> List<Gap> {
+  var found = List<Gap>()
+  for range in all_ranges {
+    found.append(days_unrouted(deck, suppliers, range.example, since).map(span => Gap { range, span }))
+  }
+
+  found
+}
+
+// A change in the selling price doesn't start a new stretch.
+fn days_unrouted(deck: Deck, suppliers: [Supplier], number: Digits, since: Date) -> List<Span> {
+  claim every span in result {
+    since <= span.from and every day: Date {
+      if span.has(day) { has_no_route(deck, suppliers, number, day) }
+    }
+  }
+
+  claim every day: Date {
+    if day >= since and has_no_route(deck, suppliers, number, day) {
+      any span in result { span.has(day) }
+    }
+  }
+
+  var spans = List<Span>()
+  for period in quotes.timeline(deck, suppliers, number, since) {
+    if not period.quote.is_unrouted() { continue }
+    if edit spans.last() is some(last) and last.until == period.span.from {
+      last.until = period.span.until
+    } else {
+      spans.push(period.span)
+    }
+  }
+
+  spans
+}
