@@ -6,7 +6,7 @@ import ../rules/customers { Customer }
 import ../rules/impact { Impact, assess_choice }
 import ../rules/routing { Choice, Supplier }
 import ../state
-import ./review { NewLosses }
+import ./review { Opened }
 
 fn option_of(supplier: Supplier) -> Option {
   Option { value: "{supplier.id}", label: supplier.name }
@@ -71,10 +71,9 @@ pub view ChoiceDialog(customer: Customer, on.close) {
           on.change={pick(value)}
         />
       }
-      if not @impact.new_losses.is_empty() {
-        <NewLosses found={@impact.new_losses}/>
-      } else if @is_complete {
-        <p class="muted">"This opens no loss."</p>
+      <Opened impact={@impact}/>
+      if @is_complete and @impact == Impact {} {
+        <p class="muted">"This opens no loss, and takes no call's last route away."</p>
       }
       if @problem is some(message) { <p class="alert danger" role="alert">{message}</p> }
       <footer>

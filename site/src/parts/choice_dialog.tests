@@ -39,9 +39,17 @@ test "a choice of no suppliers can't be saved, and all of them can be chosen aga
   tab.click("Save suppliers")
   tab.click("Choose suppliers")
   tab.click("All suppliers, later ones included")
-  expect tab.is_visible("This opens no loss.")
+  expect tab.is_visible("This opens no loss, and takes no call's last route away.")
   tab.click("Save suppliers")
   expect loss_rows(tab) == []
+}
+
+test "a choice shows the range that it would leave with no route" {
+  tab = open_routes("/")
+  save_rate(tab, 2, "4420", none, "2027-03-05")
+  pick_suppliers(tab, ["B"])
+  expect tab.texts(css(".new-gaps li"))
+    == ["From Mar 5, Z buys +44 2045678901, which none of its suppliers carries."]
 }
 
 test "a later supplier isn't used, and doesn't divide the ranges, and a renamed one stays chosen" {

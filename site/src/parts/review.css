@@ -15,5 +15,5 @@ p, ul, li { margin: 0; }
 .shifts small { color: var(--muted-foreground); }
 .shifts > p { margin-top: 0.375rem; }
 
-.notice-check, .new-losses { display: grid; grid-template-columns: minmax(0, 1fr); gap: 0.375rem; }
-.new-losses ul { padding-inline-start: 1.125rem; }
+.notice-check, .new-losses, .new-gaps { display: grid; grid-template-columns: minmax(0, 1fr); gap: 0.375rem; }
+.new-losses ul, .new-gaps ul { padding-inline-start: 1.125rem; }

@@ -2,7 +2,7 @@
 import time { Date }
 import ../rules/edits { Edit, Shift }
 import ../rules/deck { Match }
-import ../rules/impact { Impact, NewLoss, assess }
+import ../rules/impact { Impact, NewGap, NewLoss, assess }
 import ../rules/prices { Price }
 import ../state
 import ./numbers { Dialed }
@@ -45,7 +45,7 @@ pub view ReviewForm(
   <form on.submit={save()} on.input={@problem = none}>
     children()
     if not changes.is_empty() { <Shifts shifts={@impact.shifts}/> }
-    if not @impact.new_losses.is_empty() { <NewLosses found={@impact.new_losses}/> }
+    <Opened impact={@impact}/>
     if @impact.early is some(shift) and state.register.customer(id) is some(customer) {
       first_allowed = customer.terms.first_allowed(state.today)
       <div class="alert warning notice-check">
@@ -116,7 +116,12 @@ view RateCell(rate: Match?, last_price: Price? = none) {
   </span>
 }
 
-pub view NewLosses(found: [NewLoss]) {
+pub view Opened(impact: Impact) {
+  if not impact.new_losses.is_empty() { <NewLosses found={impact.new_losses}/> }
+  if not impact.new_gaps.is_empty() { <NewGaps found={impact.new_gaps}/> }
+}
+
+view NewLosses(found: [NewLoss]) {
   <div class="alert danger new-losses">
     <b>"This opens or deepens {found.size.with_noun("loss", "losses")}"</b>
     <ul>
@@ -125,6 +130,24 @@ pub view NewLosses(found: [NewLoss]) {
           "{span_text(loss.span.from, loss.span.until, state.today)}, {customer} pays {dollars(loss.sell.price)} for "
           <Dialed number={loss.range.example}/>
           ", which costs {dollars(loss.route.rate.price)}."
+        </li>
+      }
+    </ul>
+    if found.size > most_listed { <span>"The Losses screen will list the rest."</span> }
+  </div>
+}
+
+view NewGaps(found: [NewGap]) {
+  count = Set.of(found.map(it => (it.customer, it.gap.range.prefix))).size
+
+  <div class="alert warning new-gaps">
+    <b>"This leaves {count.with_noun("range", "ranges")} sold with no route"</b>
+    <ul>
+      for at, NewGap { customer, gap } in found[..min(found.size, most_listed)] key at {
+        <li>
+          "{span_text(gap.span.from, gap.span.until, state.today)}, {customer} buys "
+          <Dialed number={gap.range.example}/>
+          ", which none of its suppliers carries."
         </li>
       }
     </ul>

@@ -6,6 +6,7 @@ import ./days { is_before }
 import ./deck { Deck }
 import ./digits { Digits }
 import ./edits { Edit, Shift }
+import ./gaps { Gap }
 import ./losses { Loss }
 import ./quotes
 import ./ranges { Range }
@@ -15,8 +16,16 @@ import ./routing { Choice, Supplier }
 // A loss that the edits would open or deepen.
 pub data NewLoss { customer: Text, loss: Loss }
 
+// A range that they would leave sold with no route, on some day when it wasn't.
+pub data NewGap { customer: Text, gap: Gap }
+
 // `early` is an increase that would come inside the customer's notice period.
-pub data Impact { shifts: List<Shift> = [], early: Shift? = none, new_losses: List<NewLoss> = [] }
+pub data Impact {
+  shifts: List<Shift> = [],
+  early: Shift? = none,
+  new_losses: List<NewLoss> = [],
+  new_gaps: List<NewGap> = [],
+}
 
 pub fn assess(register: Register, id: Int, changes: [Edit], today: Date) -> Impact {
   // The preview lists the shifts of this list's own deck.
@@ -45,15 +54,11 @@ pub fn assess(register: Register, id: Int, changes: [Edit], today: Date) -> Impa
   if register.customer(id) is some(customer) {
     used = register.suppliers_of(customer)
     new_costs = Costs(used, ranges.listed_under(scopes, ranges.listed_in(Deck {}, used)), today)
+    touched = ranges.listed_under(scopes, ranges.listed_in(revised, used))
     return Impact {
       early: customer.early_increase(shifts, today),
-      new_losses: new_losses(
-        customer,
-        used,
-        revised,
-        new_costs,
-        ranges.listed_under(scopes, ranges.listed_in(revised, used)),
-      ),
+      new_losses: new_losses(customer, used, revised, new_costs, touched),
+      new_gaps: new_gaps(customer, used, revised, new_costs, touched),
       shifts,
     }
   }
@@ -66,14 +71,16 @@ pub fn assess(register: Register, id: Int, changes: [Edit], today: Date) -> Impa
 
   users = register.customers.filter(it => (it.choice else [id]).has(id))
   new_costs = costs.by_choice(users, suppliers, today, scopes: scopes)
-  Impact {
-    shifts,
-    new_losses: users.flat_map(it => {
-      own = new_costs[it.choice]
-      touched = ranges.listed_under(scopes, ranges.listed_in(it.deck, own.suppliers))
-      new_losses(it, register.suppliers_of(it), it.deck, own, touched)
-    }),
+  var impact = Impact { shifts }
+  for user in users {
+    used = register.suppliers_of(user)
+    own_costs = new_costs[user.choice]
+    touched = ranges.listed_under(scopes, ranges.listed_in(user.deck, own_costs.suppliers))
+    impact.new_losses.append(new_losses(user, used, user.deck, own_costs, touched))
+    impact.new_gaps.append(new_gaps(user, used, user.deck, own_costs, touched))
   }
+
+  impact
 }
 
 pub fn assess_choice(register: Register, id: Int, choice: Choice, today: Date) -> Impact {
@@ -82,17 +89,23 @@ pub fn assess_choice(register: Register, id: Int, choice: Choice, today: Date) -
 
   // A supplier that's dropped may have carried just part of a range, so its prefixes are tried too.
   touched = ranges.listed_in(customer.deck, before + after)
-  found = new_losses(customer, before, customer.deck, Costs(after, Set(), today), touched)
+  new_costs = Costs(after, touched, today)
 
   // Each range is then reported once, as Losses will divide them.
   listed = ranges.listed_in(customer.deck, after)
   var losses_by_range = Map<(Digits, Date), NewLoss>()
-  for it in found {
+  for it in new_losses(customer, before, customer.deck, new_costs, touched) {
     loss = Loss { ..it.loss, range: widened(it.loss.range, listed) }
     _ = losses_by_range.get_or_insert((loss.range.prefix, loss.span.from), NewLoss { ..it, loss })
   }
 
-  Impact { new_losses: losses_by_range.values() }
+  var gaps_by_range = Map<(Digits, Date), NewGap>()
+  for it in new_gaps(customer, before, customer.deck, new_costs, touched) {
+    gap = Gap { ..it.gap, range: widened(it.gap.range, listed) }
+    _ = gaps_by_range.get_or_insert((gap.range.prefix, gap.span.from), NewGap { ..it, gap })
+  }
+
+  Impact { new_losses: losses_by_range.values(), new_gaps: gaps_by_range.values() }
 }
 
 // Returns the range that `listed` has around this one, with the same example.
@@ -123,6 +136,23 @@ fn new_losses(
   }
 
   found
+}
+
+fn new_gaps(
+  customer: Customer,
+  suppliers: [Supplier],
+  new_deck: Deck,
+  new_costs: Costs,
+  touched: Set<Digits>,
+) -> List<NewGap> {
+  doubtful = ranges.split_only(new_costs.not_always_carried(touched), touched)
+  gaps.in_ranges(doubtful, new_deck, new_costs.suppliers, new_costs.since)
+    .filter(gap => {
+      quotes.timeline(customer.deck, suppliers, gap.range.example, gap.span.from).any(
+        period => is_before(period.span.from, gap.span.until) and not period.quote.is_unrouted()
+      )
+    })
+    .map(gap => NewGap { customer: customer.name, gap })
 }
 
 // On at least one of the loss's days, these decks lose less than it does, or nothing.

@@ -56,7 +56,8 @@ test "the preview reports just the losses that saving the edits opens or deepens
 
   after.revise(id, changes, day(today), impact.early is not none)
 
-  expect_matches(impact, before, after, today)
+  expect_losses(impact, before, after, today)
+  expect_gaps(impact, before, after, today)
 }
 
 test "the preview of a choice reports just the losses that it opens or deepens, each once" (
@@ -68,7 +69,8 @@ test "the preview of a choice reports just the losses that it opens or deepens, 
   impact = assess_choice(before, 3, choice.ids, day(today))
   var after = copy before
   after.choose_suppliers(3, choice.ids)
-  expect_matches(impact, before, after, today)
+  expect_losses(impact, before, after, today)
+  expect_gaps(impact, before, after, today)
 
   listed = ranges.listed_in(after.customers[0].deck, after.suppliers_of(after.customers[0]))
   expect impact.new_losses.all(it => listed.has(it.loss.range.prefix))
@@ -76,7 +78,32 @@ test "the preview of a choice reports just the losses that it opens or deepens, 
     == impact.new_losses.size
 }
 
-fn expect_matches(impact: Impact, before: Register, after: Register, today: Int) {
+fn is_unrouted(register: Register, customer: Int, number: Digits, on: Date) -> Bool {
+  register.customers[customer].deck.price(number, on) is not none
+    and model_cost(register, customer, number, on) is none
+}
+
+fn expect_gaps(impact: Impact, before: Register, after: Register, today: Int) {
+  for at, customer in after.customers {
+    reported = impact.new_gaps.filter(it => it.customer == customer.name).map(it => it.gap)
+    for number in small_numbers {
+      for on in today..=6 {
+        if is_unrouted(after, at, number, day(on))
+            and not is_unrouted(before, at, number, day(on)) {
+          expect reported.any(gap => number.starts_with(gap.range.prefix) and gap.span.has(day(on)))
+        }
+      }
+    }
+
+    for gap in reported {
+      days = day(today).through(day(6)).filter(it => gap.span.has(it))
+      expect days.all(it => is_unrouted(after, at, gap.range.example, it))
+      expect days.any(it => not is_unrouted(before, at, gap.range.example, it))
+    }
+  }
+}
+
+fn expect_losses(impact: Impact, before: Register, after: Register, today: Int) {
   for at, customer in after.customers {
     reported = impact.new_losses.filter(it => it.customer == customer.name).map(it => it.loss)
     for number in small_numbers {

@@ -1,6 +1,6 @@
 import test_tabs { css, open_tab, wait }
 import ../page_fixtures {
-  column, loss_rows, open_empty, open_pair, open_small, open_z_on_a, save_rate, unrouted_rows,
+  column, loss_rows, open_empty, open_pair, open_small, open_z_on_a, enter_rate, unrouted_rows,
 }
 
 with test_tabs
@@ -85,7 +85,11 @@ test "a range is found by searching for it as it's shown" {
 
 test "a range that no supplier of its customer carries is listed apart from the losses" {
   tab = open_z_on_a()
-  save_rate(tab, 1, "447", none, "2027-03-10")
+  enter_rate(tab, 1, "447", none, "2027-03-10")
+  expect tab.texts(css(".new-gaps b")) == ["This leaves 1 range sold with no route"]
+  expect tab.texts(css(".new-gaps li"))
+    == ["From Mar 10, Z buys +44 7345678901, which none of its suppliers carries."]
+  tab.click("Save rate")
   expect unrouted_rows(tab) == ["United Kingdom +44 7 Z From Mar 10 +44 7345678901"]
   expect tab.texts(css(".unrouted-count")) == ["1 range is sold with no route, now or soon."]
   expect loss_rows(tab) == ["Z, +44 70, From today, $0.1800"]
