@@ -1,3 +1,4 @@
+import ./sample { sample_register }
 import ./rules/customers { Terms }
 import ./rules/deck { Line }
 import ./rules/edits { Edit }
@@ -32,6 +33,20 @@ test "the next notice is the earliest that can still be given, which may be toda
 
 test "no notice can head off a loss that has begun, though it deepens later" {
   expect summary_of([("441", 0, 0.03), ("441", 20, 0.04)]).most_urgent is none
+}
+
+fn lumen_losing_today(built: Register) -> List<Text> {
+  find_all(built, day(0)).losses
+    .filter(it => it.customer == "Lumen Mobile" and it.from == day(0))
+    .map(it => it.prefix)
+}
+
+// The other suppliers would cut these six into ten, at 4487, 4915, 49151 and 4916.
+test "the sample's Lumen Mobile loses on more ranges over Meridian Transit alone" {
+  var built = sample_register(day(0))
+  expect lumen_losing_today(built) == ["4470", "447624", "4487"]
+  built.choose_suppliers(4, some([2]))
+  expect lumen_losing_today(built) == ["18763", "4470", "447624", "447797", "448", "491"]
 }
 
 fn puts(lines: [SmallLine]) -> List<Edit> { lines.map(small => Edit.put(small.line())) }

@@ -30,6 +30,7 @@ Borealis Carrier,4916,Germany Mobile,0.0198,-60
 Borealis Carrier,4917,Germany Mobile,0.0198,-60
 Borealis Carrier,61,Australia,0.0092,-60
 Borealis Carrier,61145,Australia Satellite,0.4300,-60
+Borealis Carrier,61145,Australia Satellite,blocked,18
 Borealis Carrier,614,Australia Mobile,0.0210,-60
 Borealis Carrier,63,Philippines,0.1080,-60
 Borealis Carrier,639,Philippines Mobile,0.1240,-60
@@ -63,6 +64,7 @@ Meridian Transit,491,Germany Mobile,0.0342,-60
 Meridian Transit,4917,Germany Mobile,0.0189,-60
 Meridian Transit,61,Australia,0.0088,-60
 Meridian Transit,611,Australia Special Services,0.3850,-60
+Meridian Transit,61145,Australia Satellite,blocked,-60
 Meridian Transit,614,Australia Mobile,0.0235,-60
 Meridian Transit,63,Philippines,0.1130,-60
 Meridian Transit,63917,Philippines Mobile Globe,0.1195,-60

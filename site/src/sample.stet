@@ -6,11 +6,12 @@ import ./rules/customers { Terms }
 import ./rules/deck { Line }
 import ./rules/digits { Digits }
 import ./rules/edits { Edit }
-import ./rules/prices { Price }
+import ./rules/prices
 import ./rules/register { Register }
+import ./rules/routing { Choice }
 
-// A row with no price is a deletion.
-data Row { list: Text, prefix: Digits, destination: Text, price: Price?, starts_in: Int }
+// A price is an amount, `blocked`, or blank for a deletion.
+data Row { list: Text, prefix: Digits, destination: Text, price: Text, starts_in: Int }
 Row is csv.Csv
 
 const source: Str = embed "sample.csv"
@@ -18,10 +19,11 @@ const rows: List<Row> = csv.decode<Row>(source, ',') catch _ { panic("sample.csv
 
 const supplier_names: List<Text> = ["Borealis Carrier", "Meridian Transit", "Kestrel Voice"]
 
-const customer_terms: List<(Text, Terms)> = [
-  ("Lumen Mobile", Terms { notice_days: 7, markup: 12 }),
-  ("Harbor Calling Cards", Terms { notice_days: 5, markup: 8 }),
-  ("Atlas Contact Centers", Terms { notice_days: 30, markup: 15 }),
+// The suppliers get the ids 1 to 3, in that order.
+const customer_terms: List<(Text, Terms, Choice)> = [
+  ("Lumen Mobile", Terms { notice_days: 7, markup: 12 }, none),
+  ("Harbor Calling Cards", Terms { notice_days: 5, markup: 8 }, none),
+  ("Atlas Contact Centers", Terms { notice_days: 30, markup: 15 }, some([1, 2])),
 ]
 
 pub fn sample_register(today: Date) -> Register {
@@ -35,8 +37,9 @@ fn build(today: Date) -> Register {
     built.revise(id, rates_of(name, today), today, true)
   }
 
-  for (name, terms) in customer_terms {
+  for (name, terms, choice) in customer_terms {
     id = built.save_customer(none, name, terms)
+    built.choose_suppliers(id, choice)
     built.revise(id, rates_of(name, today), today, true)
   }
 
@@ -46,6 +49,6 @@ fn build(today: Date) -> Register {
 fn rates_of(name: Str, today: Date) -> List<Edit> {
   rows.filter(row => row.list == name).map(row => {
     from = today.plus_days(row.starts_in) else panic("the clock is far out")
-    Edit.put(Line { prefix: row.prefix, from, price: row.price, destination: row.destination })
+    Edit.put(Line { prefix: row.prefix, from, price: prices.read(row.price), is_blocked: row.price == "blocked", destination: row.destination })
   })
 }

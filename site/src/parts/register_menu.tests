@@ -1,6 +1,6 @@
 import json
 import test_tabs { BrowserTab, css, open_blank_tab, open_tab, role, wait }
-import ../page_fixtures { column, open_small }
+import ../page_fixtures { column, loss_rows, open_small, open_z_on_a, save_rate }
 import ../rules/register { Register }
 
 with test_tabs
@@ -36,6 +36,63 @@ test "starting over asks first, and a backup brings everything back" {
   expect names(tab).size == 6
   restore(tab, tab.downloads()[0].text())
   expect names(tab) == ["North", "South", "Lumen", "Harbor"]
+}
+
+test "a choice and a block outlast a reload, forgetting the past and a backup" {
+  tab = open_z_on_a()
+  save_rate(tab, 2, "4470", none, "2027-02-25")
+  expect_choice_and_block(tab)
+  tab.reload()
+  expect_choice_and_block(tab)
+  choose(tab, "Forget past prices…")
+  tab.click("Forget them")
+  expect_choice_and_block(tab)
+  choose(tab, "Download a backup")
+  choose(tab, "Start empty…")
+  tab.click("Replace")
+  restore(tab, tab.downloads()[0].text())
+  expect_choice_and_block(tab)
+}
+
+fn expect_choice_and_block(tab: BrowserTab) {
+  expect loss_rows(tab) == ["Y, +44 70, From today, $0.1800", "Z, +44 70, From today, $0.1800"]
+  tab.visit("/lists/4")
+  expect tab.is_visible("Routed over just A.")
+  tab.visit("/lists/2")
+  expect column(tab, "Rates", 4) == ["$0.0120 since Feb 20", "Blocked since Feb 25"]
+}
+
+// This is how the page wrote a register before it had choices and blocks.
+const older_backup = [
+  `{"suppliers":[{"id":1,"name":"A","deck":{"listings":{`,
+  `"44":{"destination":"","history":{"changes":[{"from":"2027-02-20","price":0.010000}]}},`,
+  `"447":{"destination":"","history":{"changes":[{"from":"2027-02-20","price":0.015000}]}},`,
+  `"4470":{"destination":"","history":{"changes":[{"from":"2027-02-20","price":0.200000}]}}}}},`,
+  `{"id":2,"name":"B","deck":{"listings":{`,
+  `"44":{"destination":"","history":{"changes":[{"from":"2027-02-20","price":0.012000}]}}}}}],`,
+  `"customers":[`,
+  `{"id":3,"name":"Y","terms":{"notice_days":7,"markup":10},"notices":[],"deck":{"listings":{`,
+  `"44":{"destination":"","history":{"changes":[{"from":"2027-02-20","price":0.020000}]}}}}},`,
+  `{"id":4,"name":"Z","terms":{"notice_days":7,"markup":10},"notices":[],"deck":{"listings":{`,
+  `"44":{"destination":"","history":{"changes":[{"from":"2027-02-20","price":0.020000}]}}}}}],`,
+  `"next_id":5}`,
+].join("")
+
+test "an older backup or saved register opens with every customer on all suppliers" {
+  tab = open_z_on_a()
+  if each(true, false) {
+    restore(tab, older_backup)
+  } else {
+    tab.store(:local, "register", older_backup)
+    tab.reload()
+  }
+
+  tab.click("Losses")
+  expect tab.is_visible("Nothing is sold below cost")
+  for id in [3, 4] {
+    tab.visit("/lists/{id}")
+    expect tab.is_visible("Routed over all suppliers.")
+  }
 }
 
 test "a damaged backup changes nothing" {

@@ -41,6 +41,10 @@ test "a page that's left open overnight moves on to the new day" {
 test "a first visit shows the sample's losses" {
   tab = open_tab("/")
   expect tab.texts(css(".spotlight h2")) == ["UK Personal Numbers"]
+  expect unrouted_rows(tab)
+    == ["Australia Satellite +61 145 Atlas Contact Centers From Mar 19 +61 145567890"]
+  tab.visit("/lists/6")
+  expect tab.is_visible("Routed over just Borealis Carrier, Meridian Transit.")
 }
 
 test "an empty register isn't given a clean bill, and one with no losses is" {
