@@ -1,6 +1,6 @@
 #!/usr/bin/env node
 // Times the built site in Chromium, with 24,000 prefixes over three suppliers and customers of 200
-// prefixes each.
+// prefixes each. The customers use all the suppliers, and then each choice of them in turn.
 import { spawn } from "node:child_process";
 import { once } from "node:events";
 import { existsSync, mkdtempSync, readFileSync, rmSync } from "node:fs";
@@ -20,7 +20,9 @@ const areas = 200;
 const prefixesInArea = 120;
 const dearInArea = Number(process.env.DEAR_IN_AREA ?? 2);
 
-function register(customerCount) {
+const everyChoice = [undefined, [1], [2], [3], [1, 2], [1, 3], [2, 3], [1, 2, 3]];
+
+function register(choices) {
   const listing = (price) => ({ destination: "", history: { changes: [{ from: "2020-01-01", price }] } });
   const decks = [{}, {}, {}];
   const sold = {};
@@ -37,8 +39,8 @@ function register(customerCount) {
   const party = (id, listings) => ({ id, name: `List ${id}`, deck: { listings } });
   return JSON.stringify({
     suppliers: decks.map((listings, at) => party(at + 1, listings)),
-    customers: Array.from({ length: customerCount }, (_, at) => party(at + 4, sold)),
-    next_id: customerCount + 4,
+    customers: choices.map((choice, at) => ({ ...party(at + 4, sold), choice })),
+    next_id: choices.length + 4,
   });
 }
 
@@ -124,12 +126,32 @@ async function timeRate(listId, prefix, price, preview) {
   ];
 }
 
-async function timeBook(customerCount) {
-  const count = (each) => (each * customerCount).toLocaleString("en-US");
+async function timeChoice(listId, supplier, preview) {
+  await visit(`/lists/${listId}`);
+  await until(shows("Choose suppliers"));
+  await click("button", "Choose suppliers");
+  await until(shows("Just the ones that I choose"));
+  await click("label", "Just the ones that I choose");
+  await until(`document.querySelector("[role=combobox]")`);
+  await run(`document.querySelector("[role=combobox]").focus()`);
+  await send("Input.insertText", { text: supplier }, sessionId);
+  await until(find("[role=option]", supplier));
+  return time(() => click("[role=option]", supplier), shows(preview));
+}
+
+// Only the first supplier has the broad prefixes and the dear ones. So a customer that doesn't use
+// it loses nothing, and has no route for the rest of each area.
+async function timeBook(customerCount, turns = [undefined]) {
+  const choices = Array.from({ length: customerCount }, (_, at) => turns[at % turns.length]);
+  const losing = choices.filter((choice) => choice?.includes(1) ?? true).length;
+  const count = (each) => (each * losing).toLocaleString("en-US");
+  const unrouted = ((customerCount - losing) * areas).toLocaleString("en-US");
   const times = {};
   await visit("/lists");
-  await run(`localStorage.setItem("register", ${JSON.stringify(register(customerCount))})`);
+  await run(`localStorage.setItem("register", ${JSON.stringify(register(choices))})`);
   times["open Losses"] = await time(() => visit("/"), shows(`${count(areas * dearInArea)} ranges`));
+  if (losing < customerCount) await until(shows(`${unrouted} ranges are sold with no route`));
+  times["preview a choice"] = await timeChoice(4, "List 2", `leaves ${areas} ranges sold with no route`);
   [times["preview a supplier's narrow rate"], times["save that"]] =
     await timeRate(1, "12009999", "0.5", `opens or deepens ${count(1)} loss`);
   [times["preview a supplier's rate for all of +1"], times["save that one"]] =
@@ -140,10 +162,10 @@ async function timeBook(customerCount) {
 }
 
 try {
-  const [one, fifty] = [await timeBook(1), await timeBook(50)];
+  const [one, fifty, differing] = [await timeBook(1), await timeBook(50), await timeBook(50, everyChoice)];
   for (const step in one) {
-    const isSlow = fifty[step] > Math.max(mostSeconds, mostSlowdown * one["open Losses"]);
-    console.log(`${step}: ${one[step].toFixed(1)} s for one, ${fifty[step].toFixed(1)} s for fifty${isSlow ? ", TOO SLOW" : ""}`);
+    const isSlow = Math.max(fifty[step], differing[step]) > Math.max(mostSeconds, mostSlowdown * one["open Losses"]);
+    console.log(`${step}: ${one[step].toFixed(1)} s for one, ${fifty[step].toFixed(1)} s for fifty, ${differing[step].toFixed(1)} s on differing choices${isSlow ? ", TOO SLOW" : ""}`);
     if (isSlow) process.exitCode = 1;
   }
 } finally {
