@@ -77,6 +77,36 @@ pub spec fn Finding.is_true(self, customer: Customer, suppliers: [Supplier]) -> 
     }
 }
 
+// Each of the row's calls is costed by a supplier that the customer uses, and that doesn't block
+// it.
+pub spec fn Finding.is_routed_rightly(
+  self,
+  customer: Customer,
+  used: [Supplier],
+  all: [Supplier],
+) -> Bool {
+  every number: Digits, day: Date {
+    if @includes(customer, used, number, day) {
+      any supplier in all {
+        supplier.name == @supplier
+          and (if customer.choice is some(ids) { ids.has(supplier.id) })
+          and not supplier.deck.blocks(number, day)
+          and supplier.deck.price(number, day) == @cost
+      }
+    }
+  }
+}
+
+proof fn routes_rightly(finding: Finding, customer: Customer, used: [Supplier], all: [Supplier]) {
+  require every supplier in used {
+    (if customer.choice is some(ids) { ids.has(supplier.id) })
+      and any other in all { identical(other, supplier) }
+  }
+
+  require finding.is_true(customer, used)
+  claim finding.is_routed_rightly(customer, used, all)
+}
+
 // A notice that's given on the deadline ends just as the loss begins. There's a deadline whenever
 // the loss is still to come, and a notice given today would end in time.
 pub spec fn Finding.has_its_deadline(self, terms: Terms, today: Date) -> Bool {
@@ -114,16 +144,7 @@ pub fn find_all(register: Register, today: Date) -> Report {
   // No call is costed by a supplier that its customer doesn't use, or that blocks it on that day.
   claim every finding in result.losses {
     every customer in register.customers {
-      every number: Digits, day: Date {
-        if finding.includes(customer, register.suppliers_of(customer), number, day) {
-          any supplier in register.suppliers {
-            supplier.name == finding.supplier
-              and (if customer.choice is some(ids) { ids.has(supplier.id) })
-              and not supplier.deck.blocks(number, day)
-              and supplier.deck.price(number, day) == finding.cost
-          }
-        }
-      }
+      finding.is_routed_rightly(customer, register.suppliers_of(customer), register.suppliers)
     }
   }
 
@@ -179,8 +200,27 @@ pub fn find_all(register: Register, today: Date) -> Report {
       lists_all(found, done, register.suppliers_of(done), today)
     }
 
+    invariant every row in no_route {
+      row.from >= today
+        and any done in register.customers[..at] { row.is_true(done, register.suppliers_of(done)) }
+    }
+
+    invariant every done in register.customers[..at] {
+      unrouted.lists_all(no_route, done, register.suppliers_of(done), today)
+    }
+
     found.append(find_for(customer, by_choice[customer.choice]))
     no_route.append(unrouted.find_for(customer, by_choice[customer.choice]))
+  }
+
+  prove every finding in found {
+    every customer in register.customers {
+      finding.is_routed_rightly(customer, register.suppliers_of(customer), register.suppliers)
+    }
+  } by {
+    if finding.customer_id == customer.id {
+      routes_rightly(finding, customer, register.suppliers_of(customer), register.suppliers)
+    }
   }
 
   Report { losses: found, unrouted: no_route }

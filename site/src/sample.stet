@@ -49,6 +49,12 @@ fn build(today: Date) -> Register {
 fn rates_of(name: Str, today: Date) -> List<Edit> {
   rows.filter(row => row.list == name).map(row => {
     from = today.plus_days(row.starts_in) else panic("the clock is far out")
-    Edit.put(Line { prefix: row.prefix, from, price: prices.read(row.price), is_blocked: row.price == "blocked", destination: row.destination })
+    Edit.put(Line {
+      prefix: row.prefix,
+      from,
+      price: prices.read(row.price),
+      is_blocked: row.price == "blocked",
+      destination: row.destination,
+    })
   })
 }

@@ -28,7 +28,13 @@ pub Unrouted is fields.Fields
 pub fn Unrouted.id(self) -> Text { "{@customer_id}/{@prefix}/{@from}" }
 
 // The row is about this customer's call to this number on this day.
-pub spec fn Unrouted.includes(self, customer: Customer, suppliers: [Supplier], number: Digits, day: Date) -> Bool {
+pub spec fn Unrouted.includes(
+  self,
+  customer: Customer,
+  suppliers: [Supplier],
+  number: Digits,
+  day: Date,
+) -> Bool {
   @customer_id == customer.id
     and @from <= day
     and is_before(day, @until)
@@ -40,12 +46,19 @@ pub spec fn Unrouted.is_true(self, customer: Customer, suppliers: [Supplier]) ->
   @customer == customer.name
     and @includes(customer, suppliers, @example, @from)
     and every number: Digits, day: Date {
-      if @includes(customer, suppliers, number, day) { has_no_route(customer.deck, suppliers, number, day) }
+      if @includes(customer, suppliers, number, day) {
+        has_no_route(customer.deck, suppliers, number, day)
+      }
     }
 }
 
 // From today on, each of the customer's calls that's sold with no route is in some row.
-pub spec fn lists_all(rows: [Unrouted], customer: Customer, suppliers: [Supplier], today: Date) -> Bool {
+pub spec fn lists_all(
+  rows: [Unrouted],
+  customer: Customer,
+  suppliers: [Supplier],
+  today: Date,
+) -> Bool {
   every number: FullNumber, day: Date {
     if day >= today and has_no_route(customer.deck, suppliers, number, day) {
       any row in rows { row.includes(customer, suppliers, number, day) }
@@ -54,7 +67,10 @@ pub spec fn lists_all(rows: [Unrouted], customer: Customer, suppliers: [Supplier
 }
 
 pub fn find_for(customer: Customer, costs: Costs) -> List<Unrouted> {
-  claim every row in result { row.from >= costs.since and row.is_true(customer, costs.suppliers) }
+  claim every row in result {
+    row.from >= costs.since and row.is_true(customer, costs.suppliers)
+  }
+
   claim lists_all(result, customer, costs.suppliers, costs.since)
 
   gaps.find(customer.deck, costs).map(gap => Unrouted {

@@ -73,7 +73,8 @@ pub fn Costs.not_always_carried(self, prefixes: Set<Digits>) -> Set<Digits> {
   claim every prefix in result { prefixes.has(prefix) }
   claim every prefix in prefixes {
     every day: Date {
-      if day >= @since and every supplier in @suppliers { supplier.deck.rate(prefix, day) is none } {
+      if day >= @since
+          and every supplier in @suppliers { supplier.deck.rate(prefix, day) is none } {
         result.has(prefix)
       }
     }
@@ -81,7 +82,8 @@ pub fn Costs.not_always_carried(self, prefixes: Set<Digits>) -> Set<Digits> {
 
   var found = Set<Digits>()
   for prefix in prefixes {
-    is_carried = @known.get(prefix) is some(periods) and periods.all(it => it.quote.route is not none)
+    is_carried =
+      @known.get(prefix) is some(periods) and periods.all(it => it.quote.route is not none)
     if not is_carried { found.add(prefix) }
   }
 

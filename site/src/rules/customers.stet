@@ -34,8 +34,25 @@ pub fn Terms.first_allowed(self, notice_day: Date) -> Date {
   notice_day.plus_days(@notice_days) else panic("the notice would end after the year 9999")
 }
 
+// One of the shifts goes above a price that a block covered up, before a notice would end.
+pub spec fn Customer.reopens_early(self, shifts: [Shift], today: Date) -> Bool {
+  any covered in @covered {
+    any shift in shifts {
+      any day: Date {
+        time.days_between(today, day) < @terms.notice_days
+          and covered.is_exceeded(shift, @deck, day)
+      }
+    }
+  }
+}
+
 // Returns a shift that raises a price before a notice given today would end, if there is one.
 pub fn Customer.early_increase(self, shifts: [Shift], today: Date) -> Shift? {
+  claim (result is not none)
+    == (@reopens_early(shifts, today) or any shift in shifts {
+      shift.is_increase() and time.days_between(today, shift.span.from) < @terms.notice_days
+    })
+
   first_allowed = @terms.first_allowed(today)
   if edits.early_increase(shifts, first_allowed) is some(shift) { return shift }
   for covered in @covered {

@@ -8,6 +8,8 @@ import ./quotes
 import ./ranges { Range }
 import ./routing { Supplier }
 
+part proofs/gaps
+
 // Days in a row on which a range is sold with no route.
 pub data Gap { range: Range, span: Span }
 
@@ -17,7 +19,13 @@ pub spec fn has_no_route(deck: Deck, suppliers: [Supplier], number: Digits, day:
 }
 
 // The gap is reported for this number's own range, on this day among others.
-pub spec fn includes(gap: Gap, deck: Deck, suppliers: [Supplier], number: Digits, day: Date) -> Bool {
+pub spec fn includes(
+  gap: Gap,
+  deck: Deck,
+  suppliers: [Supplier],
+  number: Digits,
+  day: Date,
+) -> Bool {
   gap.span.has(day) and ranges.is_range_of(gap.range.prefix, number, deck, suppliers)
 }
 
@@ -33,7 +41,9 @@ pub spec fn is_true(gap: Gap, deck: Deck, suppliers: [Supplier]) -> Bool {
 pub fn find(deck: Deck, costs: Costs) -> List<Gap> {
   spec suppliers = costs.suppliers
 
-  claim every gap in result { costs.since <= gap.span.from and is_true(gap, deck, suppliers) }
+  claim every gap in result {
+    costs.since <= gap.span.from and is_true(gap, deck, suppliers)
+  }
 
   // No call that's sold with no route goes unreported.
   claim every number: FullNumber, day: Date {
@@ -45,13 +55,33 @@ pub fn find(deck: Deck, costs: Costs) -> List<Gap> {
   listed = ranges.listed_in(deck, costs.suppliers)
   doubtful = costs.not_always_carried(listed)
   all_ranges = ranges.split_only(doubtful, listed)
-  in_ranges(all_ranges, deck, costs.suppliers, costs.since)
+  found = in_ranges(all_ranges, deck, costs.suppliers, costs.since)
+  prove every gap in found { is_true(gap, deck, suppliers) } by { stands_for(gap, deck, suppliers) }
+
+  prove every number: FullNumber, day: Date {
+    if day >= costs.since and has_no_route(deck, suppliers, number, day) {
+      any gap in found { includes(gap, deck, suppliers, number, day) }
+    }
+  } by {
+    is_reported(found, deck, suppliers, listed, doubtful, all_ranges, costs.since, number, day)
+  }
+
+  found
 }
 
 pub fn in_ranges(all_ranges: [Range], deck: Deck, suppliers: [Supplier], since: Date) -> List<Gap> {
+  claim every gap in result {
+    all_ranges.has(gap.range) and since <= gap.span.from and has_evidence(gap, deck, suppliers)
+  }
+
+  claim every range in all_ranges { covers(result, deck, suppliers, range, since) }
+
   var found = List<Gap>()
-  for range in all_ranges {
-    found.append(days_unrouted(deck, suppliers, range.example, since).map(span => Gap { range, span }))
+  for at, range in all_ranges {
+    invariant every done in all_ranges[..at] { covers(found, deck, suppliers, done, since) }
+
+    found.append(days_unrouted(deck, suppliers, range.example, since)
+      .map(span => Gap { range, span }))
   }
 
   found
@@ -72,7 +102,16 @@ fn days_unrouted(deck: Deck, suppliers: [Supplier], number: Digits, since: Date)
   }
 
   var spans = List<Span>()
-  for period in quotes.timeline(deck, suppliers, number, since) {
+  periods = quotes.timeline(deck, suppliers, number, since)
+  for at, period in periods {
+    invariant every done in periods[..at] {
+      every day: Date {
+        if done.quote.is_unrouted() and done.span.has(day) {
+          any span in spans { span.has(day) }
+        }
+      }
+    }
+
     if not period.quote.is_unrouted() { continue }
     if edit spans.last() is some(last) and last.until == period.span.from {
       last.until = period.span.until

@@ -36,10 +36,11 @@ pub fn assess(register: Register, id: Int, changes: [Edit], today: Date) -> Impa
   // It warns of an early increase just if there's one, which is when `Register.revise` refuses.
   claim every customer in register.customers {
     if customer.id == id {
-      (result.early is not none) == any shift in result.shifts {
-        shift.is_increase()
-          and time.days_between(today, shift.span.from) < customer.terms.notice_days
-      }
+      (result.early is not none)
+        == (customer.reopens_early(result.shifts, today) or any shift in result.shifts {
+          shift.is_increase()
+            and time.days_between(today, shift.span.from) < customer.terms.notice_days
+        })
     }
   }
 

@@ -186,7 +186,9 @@ pub spec fn raises_early(customer: Customer, changes: [Edit], today: Date) -> Bo
     time.days_between(today, day) < customer.terms.notice_days
       and (costs_more(customer.deck, edits.applied(customer.deck, changes), number, day)
         or any covered in customer.covered {
-          covered.is_exceeded(customer.deck, edits.applied(customer.deck, changes), number, day)
+          covered.is_last(customer.deck, number, day)
+            and edits.applied(customer.deck, changes).price(number, day) is some(now)
+            and now > covered.price
         })
   }
 }
@@ -242,8 +244,23 @@ pub fn Register.revise(edit self, id: Int, changes: [Edit], today: Date, was_tol
   revised = edits.applied(customer.deck, changes)
   shifts = edits.shifts(customer.deck, changes)
   if not was_told {
-    if customer.early_increase(shifts, today) is some(shift) {
-      proof increase_is_real(shift, customer.deck, revised)
+    if customer.early_increase(shifts, today) is not none {
+      prove every shift in shifts {
+        if shift.is_increase() {
+          costs_more(customer.deck, revised, shift.range.example, shift.span.from)
+        }
+      } by {
+        increase_is_real(shift, customer.deck, revised)
+      }
+
+      prove every shift in shifts {
+        every day: Date {
+          if shift.span.has(day) {
+            revised.price(shift.range.example, day) == shift.after?.charge.price()
+          }
+        }
+      }
+
       fail Refusal.too_soon(first_allowed)
     }
 

@@ -40,18 +40,21 @@ pub spec fn Covered.is_last(self, deck: Deck, number: Digits, day: Date) -> Bool
   }
 }
 
-pub spec fn Covered.is_exceeded(
-  self,
-  deck: Deck,
-  revised: Deck,
-  number: Digits,
-  day: Date,
-) -> Bool {
-  @is_last(deck, number, day) and revised.price(number, day) is some(now) and now > @price
+// On that day, the shift takes its example above this price, which was still its last.
+pub spec fn Covered.is_exceeded(self, shift: Shift, deck: Deck, day: Date) -> Bool {
+  shift.span.has(day)
+    and @is_last(deck, shift.range.example, day)
+    and shift.after?.charge is some(:priced(now))
+    and now > @price
 }
 
 // Returns the part of a shift that reopens a range above this price, if any does.
 pub fn Covered.increase_in(self, shift: Shift, deck: Deck) -> Shift? {
+  claim if result is some(part) { @is_exceeded(shift, deck, part.span.from) }
+  claim every day: Date {
+    if @is_exceeded(shift, deck, day) { result is some(part) and part.span.from <= day }
+  }
+
   number = shift.range.example
   if not number.starts_with(@prefix) or (try shift.after?.charge.price()) <= @price { return none }
   span = try shift.span.overlap(Span { from: @since, until: none })

@@ -42,7 +42,10 @@ fn party_of(id: Int) -> Party? {
 fn routing_text(customer: Customer) -> Text {
   ids = customer.choice else return "Routed over all suppliers."
   names = state.register.suppliers.filter_map(it => if ids.has(it.id) { it.name } else { none })
-  if names.is_empty() { return "Its chosen suppliers have been removed, so it has no route." }
+  if names.is_empty() {
+    return "Its chosen suppliers have been removed, so it has no route."
+  }
+
   "Routed over just {names.join(", ")}."
 }
 

@@ -35,6 +35,7 @@ spec fn are_mended(
 spec fn is_draft(revised: Deck, deck: Deck, suppliers: [Supplier], start: Date) -> Bool {
   (every prefix, _ in revised.listings { ranges.is_listed(prefix, deck, suppliers) })
     and keeps_dates(revised, deck)
+    and keeps_blocks(revised, deck)
     and agrees_before(start, revised, deck)
 }
 
@@ -44,6 +45,12 @@ spec fn keeps_dates(revised: Deck, deck: Deck) -> Bool {
     if deck.entry_of(prefix, day) is some(entry) {
       revised.entry_of(prefix, day) is some(kept) and kept.from >= entry.from
     }
+  }
+}
+
+spec fn keeps_blocks(revised: Deck, deck: Deck) -> Bool {
+  every prefix: Text, day: Date {
+    (revised.charge_of(prefix, day) == :blocked) == (deck.charge_of(prefix, day) == :blocked)
   }
 }
 
@@ -65,7 +72,7 @@ spec fn differs_only_at(own: Digits, revised: Deck, before: Deck) -> Bool {
 // deleting its own is enough.
 spec fn sells_no_more(revised: Deck, deck: Deck) -> Bool {
   every prefix: Digits, day: Date {
-    if revised.charge_of(prefix, day) is not none { deck.rate(prefix, day) is not none }
+    if revised.charge_of(prefix, day) is some(:priced(_)) { deck.rate(prefix, day) is not none }
   }
 }
 
@@ -74,6 +81,7 @@ proof fn same_entries(deck: Deck, other: Deck, number: Digits, day: Date) {
     if number.starts_with(prefix) { deck.entry_of(prefix, day) == other.entry_of(prefix, day) }
   }
 
+  claim deck.longest_match(number, day) == other.longest_match(number, day)
   claim deck.rate(number, day) == other.rate(number, day)
 }
 
@@ -111,11 +119,19 @@ proof fn stays_a_draft(
   start: Date,
 ) {
   require is_draft(before, deck, suppliers, start) and revised.adds([line], before)
+  require not line.is_blocked and deck.charge_of(line.prefix, line.from) != :blocked
   require line.from >= start
     and every prefix, _ in revised.listings { ranges.is_listed(prefix, deck, suppliers) }
   claim is_draft(revised, deck, suppliers, start)
   claim differs_only_at(line.prefix, revised, before)
   claim agrees_before(line.from, revised, before)
+
+  // The line only lasts while the deck's own entry does, and that isn't a block.
+  prove every day: Date {
+    if revised.entry_of(line.prefix, day) != before.entry_of(line.prefix, day) {
+      deck.entry_of(line.prefix, day) == deck.entry_of(line.prefix, line.from)
+    }
+  }
 }
 
 // A line for the range's own prefix gives its example the price that's wanted.
@@ -129,7 +145,8 @@ proof fn gives_wanted(
   line: Line,
   wanted: Price?,
 ) {
-  require sells_no_more(first, deck)
+  require sells_no_more(first, deck) and keeps_blocks(before, deck)
+  require deck.charge_of(range.prefix, line.from) != :blocked
   require differs_only_at(range.prefix, before, first)
     and differs_only_at(range.prefix, revised, before)
   require ranges.is_range_of(range.prefix, range.example, deck, suppliers)
@@ -144,9 +161,14 @@ proof fn gives_wanted(
     prove revised.longest_match(range.example, line.from)
       == before.fallback(range.prefix, line.from)
 
-    // If a broader prefix takes over then the deck sells this call too, so some price is wanted.
-    if before.fallback(range.prefix, line.from) is some(broader) {
+    // If a broader price takes over then the deck sells this call too, so some price is wanted.
+    if before.fallback(range.prefix, line.from) is some(broader) and broader.charge != :blocked {
       prove deck.rate(broader.prefix, line.from) is not none
+      if deck.longest_match(range.example, line.from) is some(own) and own.charge == :blocked {
+        prove before.charge_of(own.prefix, line.from) == :blocked
+        prove own.prefix.size <= broader.prefix.size
+        prove deck.longest_match(broader.prefix, line.from) == own
+      }
     }
   }
 }
@@ -221,7 +243,9 @@ proof fn still_sells_no_more(
   claim sells_no_more(revised, deck)
 
   prove every day: Date {
-    if revised.charge_of(range.prefix, day) is not none { deck.rate(range.prefix, day) is not none }
+    if revised.charge_of(range.prefix, day) is some(:priced(_)) {
+      deck.rate(range.prefix, day) is not none
+    }
   } by {
     prove revised.price(range.example, day) is not none
     prove deck.rate(range.example, day) is not none
@@ -304,6 +328,21 @@ proof fn is_priced(
   ranges.priced_alike(revised, listed, own.prefix, number, own.example, day)
   ranges.quoted_alike(deck, suppliers, own.prefix, number, own.example, day)
   same_mended_price(deck, suppliers, choices.markup_for(own.prefix), number, day, own.example, day)
+}
+
+// The draft has the deck's blocks, and no new price inside one.
+proof fn is_blocked_alike(revised: Deck, deck: Deck, number: Digits, day: Date) {
+  require keeps_blocks(revised, deck)
+  require (revised.price(number, day) is none) == (deck.price(number, day) is none)
+  claim revised.blocks(number, day) == deck.blocks(number, day)
+
+  if revised.longest_match(number, day) is some(found) and found.charge == :blocked {
+    prove deck.charge_of(found.prefix, day) == :blocked
+  }
+
+  if deck.longest_match(number, day) is some(found) and found.charge == :blocked {
+    prove revised.charge_of(found.prefix, day) == :blocked
+  }
 }
 
 // The prices that are right for a range's example are right for all its numbers.
