@@ -87,8 +87,7 @@ test "a list, Look up and the overlay show a block with its prefix" {
   expect column(tab, "Rates", 4)[1] == "Blocked since Mar 1"
   expect column(tab, "Rates", 6) == ["No rate", "$0.0100 by 44", "Blocked by 447"]
   tab.visit("/lookup?number=447123456789")
-  expect tab.texts(css(".trace li"))[2]
-    == "A charges by 447, and not 44 at $0.0100 +44 7123456789 Blocked"
+  expect tab.texts(css(".trace li"))[2] == "A by 447, and not 44 at $0.0100 +44 7123456789 Blocked"
   tab.click("See it in the overlay")
   expect tab.texts(css(".lane[aria-label=A] .block")) == ["44 0.0100", "447 Blocked", "4470 0.2000"]
 }
@@ -120,7 +119,7 @@ test "a customer's block needs no notice and ends its loss, and reopening it dea
   tab = open_z_on_a()
   save_rate(tab, 4, "4470", none, "2027-03-01")
   expect loss_rows(tab) == []
-  expect trace_on(tab, "2027-03-01")[3] == "Z pays by 4470, and not 44 at $0.0200: Blocked not sold"
+  expect trace_on(tab, "2027-03-01")[3] == "Z by 4470, and not 44 at $0.0200: Blocked not sold"
   enter_rate(tab, 4, "4470", "0.22", "2027-03-07")
   expect tab.is_disabled("Save rate")
   tab.click("They've already had their notice")
@@ -139,6 +138,6 @@ test "a proposal doesn't reopen a range that's blocked later" {
     "Z pays by 44: $0.0200 loses $0.1800",
     "Z pays by 4470, and not 44 at $0.0200: $0.2200 earns $0.0200",
     "Z pays by 4470, and not 44 at $0.0200: $0.2200 earns $0.0200",
-    "Z pays by 447, and not 44 at $0.0200: Blocked not sold",
+    "Z by 447, and not 44 at $0.0200: Blocked not sold",
   ]
 }

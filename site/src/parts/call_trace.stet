@@ -57,7 +57,10 @@ view TraceRow(name: Str, verb: Str, deck: Deck, number: Digits, day: Date, child
 
   <li>
     <div class="who">
-      <span><b>{name}</b>" {verb}"</span>
+      <span>
+        <b>{name}</b>
+        if rate?.charge != :blocked { " {verb}" }
+      </span>
       <small>
         if rate is some(found) {
           "by {found.prefix}"

@@ -44,6 +44,15 @@ test "a choice of no suppliers can't be saved, and all of them can be chosen aga
   expect loss_rows(tab) == []
 }
 
+test "the other suppliers are offered again once one has been found and picked" {
+  tab = open_routes("/")
+  pick_suppliers(tab, ["B"])
+  tab.click("Chosen suppliers")
+  tab.click(css("[role=option]", text: "A"))
+  tab.click("Save suppliers")
+  expect tab.is_visible("Routed over just A, B.")
+}
+
 test "a choice shows the range that it would leave with no route" {
   tab = open_routes("/")
   save_rate(tab, 2, "4420", none, "2027-03-05")

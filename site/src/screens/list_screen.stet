@@ -85,7 +85,7 @@ view RateList(id: Int, party: Party, deck: Deck) {
     </Menu>
   </header>
   if state.register.customer(id) is some(customer) {
-    <div class="row routed">
+    <div class="row">
       <span>{routing_text(customer)}</span>
       <button class="small" on.click={@open = :suppliers}>"Choose suppliers"</button>
     </div>

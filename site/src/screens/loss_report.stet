@@ -32,11 +32,11 @@ pub view LossReport() at "/" in Layout {
   </header>
   if not state.unrouted.is_empty() {
     count = Set.of(state.unrouted.map(it => (it.customer_id, it.prefix))).size
-    <p class="alert warning unrouted-count">
+    <div class="alert warning unrouted-count">
       <a href="#unrouted">
         "{count.with_noun("range is", "ranges are")} sold with no route, now or soon."
       </a>
-    </p>
+    </div>
   }
   if @summary.deepest is some(deepest) {
     <div class="overview">
