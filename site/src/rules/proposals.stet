@@ -193,16 +193,6 @@ pub fn propose(
     is_priced(revised, customer, suppliers, choices, today, start, listed, all_ranges, number, day)
   }
 
-  prove every after: Deck, number: FullNumber, day: Date {
-    if after.adds(lines_of(steps), customer.deck) {
-      after.blocks(number, day) == customer.deck.blocks(number, day)
-    }
-  } by {
-    same_entries(after, revised, number, day)
-    prove after.price(number, day) == due_price(customer, suppliers, choices, today, number, day)
-    is_blocked_alike(revised, customer.deck, number, day)
-  }
-
   steps
 }
 

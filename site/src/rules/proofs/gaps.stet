@@ -57,7 +57,6 @@ proof fn is_reported(
   own = listed.keys().first_where(it => ranges.belongs_to(number, it, listed)) else return
   prove ranges.is_range_of(own, number, deck, suppliers)
   ranges.quoted_alike(deck, suppliers, own, number, own, day)
-  prove doubtful.has(own)
 
   range = all_ranges.first_where(it => it.prefix == own) else return
   ranges.quoted_alike(deck, suppliers, own, number, range.example, day)

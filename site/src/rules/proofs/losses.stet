@@ -116,5 +116,6 @@ proof fn is_reported(
   reported = found.first_where(loss => loss.range == range and loss.span.has(day)) else return
   prove shows(reported, deck, suppliers, range.example, day)
   prove shows(reported, deck, suppliers, number, day)
+  ranges.is_own_range(range.prefix, number, deck, suppliers, listed)
   prove includes(reported, deck, suppliers, number, day)
 }

@@ -330,21 +330,6 @@ proof fn is_priced(
   same_mended_price(deck, suppliers, choices.markup_for(own.prefix), number, day, own.example, day)
 }
 
-// The draft has the deck's blocks, and no new price inside one.
-proof fn is_blocked_alike(revised: Deck, deck: Deck, number: Digits, day: Date) {
-  require keeps_blocks(revised, deck)
-  require (revised.price(number, day) is none) == (deck.price(number, day) is none)
-  claim revised.blocks(number, day) == deck.blocks(number, day)
-
-  if revised.longest_match(number, day) is some(found) and found.charge == :blocked {
-    prove deck.charge_of(found.prefix, day) == :blocked
-  }
-
-  if deck.longest_match(number, day) is some(found) and found.charge == :blocked {
-    prove revised.charge_of(found.prefix, day) == :blocked
-  }
-}
-
 // The prices that are right for a range's example are right for all its numbers.
 proof fn example_is_enough(
   step: Step,

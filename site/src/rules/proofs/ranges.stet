@@ -37,6 +37,19 @@ pub proof fn quoted_alike(
   }
 }
 
+// Among all the decks' prefixes, the one that a number belongs to is its range.
+pub proof fn is_own_range(
+  prefix: Digits,
+  number: Digits,
+  deck: Deck,
+  suppliers: [Supplier],
+  listed: Set<Digits>,
+) {
+  require lists_all(listed, deck, suppliers) and is_listed(prefix, deck, suppliers)
+  require belongs_to(number, prefix, listed)
+  claim is_range_of(prefix, number, deck, suppliers)
+}
+
 // A number that starts with any listed prefix belongs to one of them.
 pub proof fn has_a_range(number: Digits, start: Digits, listed: Set<Digits>) {
   require listed.has(start) and number.starts_with(start)
