@@ -9,6 +9,11 @@ It's a web page with no server, written in Stet, whose pages are experimental. I
     stet prove          # proves the claims
     stet release        # writes the site to site/dist, for a host that answers any path with index.html
 
+## Open questions
+
+- **Should Lumen Mobile lose on 6 ranges over Meridian Transit alone, or on 10?** The ticket says 10, but also that other suppliers don't divide a customer's ranges. The page follows that rule, and shows 6. They're the same calls: the other two suppliers would cut them at 4487, 4915, 49151 and 4916.
+- **Should a block keep a price cut alive?** If a block covers a cut that was due inside the notice period, the page counts the cut as the range's last price. Otherwise blocking and reopening would cancel it with no notice.
+
 ## Using it
 
 A first visit shows a made-up register. The menu at the top right starts an empty one, and makes and restores backups.
@@ -23,7 +28,7 @@ A first visit shows a made-up register. The menu at the top right starts an empt
 
 A customer uses all suppliers, later ones included, or just those that you choose, at least one. Its page shows which, and **Choose suppliers** there previews a new choice. A choice has no dates and needs no notice.
 
-- Its calls cost what the cheapest of those charges, on every screen. Other suppliers don't divide its ranges, and Look up marks them as not used.
+- Its calls cost what the cheapest of those charges, on every screen. Other suppliers don't divide its ranges, and Look up marks them as not used. There, customers with the same suppliers are shown together, above what those charge.
 - A renamed supplier stays chosen, and a removed one drops out. A customer that's left with none has no route until you choose again.
 - A range that a customer buys, but that none of its suppliers carries, is **sold with no route**. It isn't a loss, counts in none of the figures and gets no proposed rate.
 
@@ -33,7 +38,8 @@ To block a prefix in any list, tick **Block this prefix** in Add rate or Change.
 
 - If the longest matching prefix in force is blocked, the number has no rate in that list, and doesn't fall back. A longer prefix with a price still gives that price.
 - A supplier doesn't carry a call that it blocks. A call that's blocked in the customer's list isn't sold, so it isn't a loss.
-- Blocking a customer's range needs no notice. Reopening it above its last price is an increase.
+- Blocking a customer's range needs no notice. Reopening it above its last price is an increase, whether by a price or by deleting or erasing the block.
+- That last price is remembered even if the block is dated back over it or takes its day. Forgetting the past keeps the history of a customer's blocked ranges for the same reason.
 - A proposal never blocks a call, and never reopens one.
 
 ## Importing a file
@@ -65,21 +71,26 @@ No list of headings fits every supplier. So before you press Import, the page sh
 
 ## Its rules
 
-All but one are in site/src/rules and site/src/findings.stet, which know nothing of the page. `stet prove --list-claims` prints the claims.
+All but one are in site/src/rules, site/src/findings.stet and site/src/unrouted.stet, which know nothing of the page. `stet prove --list-claims` prints the claims.
 
 **The longest matching prefix in force on the date decides the rate.** It's proved that:
-- A number gets the price of a matching prefix in force, no longer one is in force, and it has a rate whenever any is. A fallback is the longest broader prefix in force.
-- A prefix's price is that of its latest entry to have begun. A new line lasts from its own day until the prefix's next entry, and changes no other day or prefix.
+- A number is decided by a matching prefix in force whenever there is one, and no longer one is in force. It has that prefix's price, or no rate if that one is blocked. A fallback is the longest broader prefix in force.
+- A prefix's price or block is that of its latest entry to have begun. A new line lasts from its own day until the prefix's next entry, and changes no other day or prefix.
 
 See deck.stet, history.stet and days.stet.
 
 **Every reported loss has an example number that shows it, in exact decimals.** It's proved of the rows that the Losses screen is given that:
-- On each of a row's days, its example, and every other number in its range, has just the selling price and the cheapest cost that the row reports. The cost is higher, by just the amount reported.
+- On each of a row's days, its example, and every other number in its range, has just the selling price that the row reports, and its cost is the cheapest among the customer's own suppliers. The cost is higher, by just the amount reported.
+- No row's call is costed by a supplier that its customer doesn't use, or that blocks it on that day. That the other screens and the previews pass the customer's own suppliers is only tested.
 - From today on, each call that loses money, for any customer, is in one row, and never in two.
 - A notice given on a row's deadline ends just as its loss begins. The next notice that's due is the earliest of those that can still be met, leaving out a row that only carries on from the one before it.
 - "Losing now" is the number of rows in force today. The deepest loss is today's deepest, or else the deepest to come, and there is one whenever there's a row.
 
-Each prefix's cost is worked out once for all the customers, and the proof covers that. Prices have six decimal places, and one with more is refused. See costs.stet, losses.stet and findings.stet.
+Each prefix's cost is worked out once for all the customers that have the same choice, and the proof covers that. Prices have six decimal places, and one with more is refused. See routing.stet, costs.stet, losses.stet and findings.stet.
+
+**Every sold call with no route is listed.** It's proved that from today on each such call, for any customer, is in a row that the Losses screen is given. On each of a row's days, its example and every other number in its range is sold, and none of the customer's suppliers has a rate for it. See gaps.stet and unrouted.stet.
+
+**A choice names at least one supplier when it's saved.** It's proved that it's refused just if it names none or the customer has gone, and that it changes nothing else. See register.stet.
 
 **A proposed increase never starts before the customer's notice period ends.** It's proved that no proposed line starts sooner. The dates are checked again whenever lines are scheduled, and it's proved that:
 - They're refused just if one starts too soon or the customer has gone, and then nothing changes.
@@ -89,37 +100,37 @@ See proposals.stet, customers.stet and register.stet.
 
 **A proposal ends each loss, and changes no other price.** It's proved that once its lines are scheduled:
 - From its start on, each call that would have lost money sells at its cost plus the markup, and no longer loses, unless its range was left out. That price is rounded up to four places, and stops at $1,000,000.
-- Every other call has the price that it had. None gets cheaper, gains a rate or loses one.
+- Every other call has the price that it had. None gets cheaper, gains a rate or loses one, and none is blocked or reopened.
 - The listed price, the cost and the proposed price beside each line are those of its range on its first day.
 
 See proposals.stet and prices.stet.
 
-**An increase by hand, by import or by deleting a cheap prefix needs notice too.** That's checked on every save. It's proved that:
-- Unless you tick that the customer was told, no call of its costs more before a notice given today would end. A call whose rate was deleted is judged by the last price that it had. Edits to a list that's still there are refused only for such an increase, and then nothing changes.
-- Each change of rate that the preview is given is real, none is missed, and the preview warns just if one is an early increase.
+**An increase by hand, by import, by deleting a cheap prefix or by reopening a block needs notice too.** That's checked on every save. It's proved that:
+- Unless you tick that the customer was told, no call of its costs more before a notice given today would end. A call that was deleted or blocked is judged by the last price that the list shows for it. Edits to a list that's still there are refused only for such an increase, or for one above a price that a block covered up, and then nothing changes.
+- Each change of rate or block that the preview is given is real, none is missed, and the preview warns just if one is an early increase.
 - Saved edits change no other list, no other prefix and no earlier day. A prefix has its lines' prices until it gets another kind of edit, and the last edit to each prefix has its effect.
-- Nothing else changes a list's rates, but for giving notice, and for forgetting the past, which keeps every price from that day on.
+- Nothing else changes a list's rates, but for giving notice, and for forgetting the past, which keeps every price and block from that day on.
 
-See edits.stet, impact.stet and register.stet.
+That a range is still held to its last price when a block covers that up, or after forgetting the past, is only tested, on generated runs of saves. See edits.stet, reopening.stet, impact.stet and register.stet.
 
 **A page that's left open doesn't save by yesterday's date.** It's proved that whatever saves the register, Undo included, reads the date again first. That it then goes by that date is only tested. See app.stet.
 
 **A file that's refused changes nothing.** It's proved that a file in which a problem was found gives no edits, and that any other gives an edit for every line that was read. Finding the problems, such as a status that the page doesn't know, is only tested. See sheets.stet.
 
-**Once a whole list has taken over and all its rows have begun, every number has the rate that the file alone would give it.** That's proved, from the lines that were read. So is the takeover day, and that after any import each prefix has, on every day, the price that "Importing a file" gives it. See sheets.stet.
+**Once a whole list has taken over and all its rows have begun, every number has the rate that the file alone would give it.** That's proved, from the lines that were read. So is the takeover day, and that after any import each prefix has, on every day, the price or block that "Importing a file" gives it. See sheets.stet.
 
 **Where the proofs stop:**
 - Those about every call are for 15-digit numbers. It's proved that a shorter number has the rate that it would with digits added, unless it stops partway through a listed prefix.
 - They're about calls that return. That a search ends, and doesn't panic, is only tested.
 - They take today's date, the customer and the analyst's choices as the page passes them in.
 - Undo, Redo, restoring a backup and starting over replace the whole register, and aren't held to the notice period.
-- Each save is judged by the prices that the list still records. If one leaves some numbers with no rate, and their last price is then erased, canceled by the deletion or forgotten with the past, the next isn't held to that price.
+- Each save is judged by the prices that the list still records. If a deletion or an erasure leaves some numbers with no rate, and their last price is erased, canceled by the deletion or forgotten with the past, the next isn't held to that price. Nor is it if a blocked range's last price is itself erased, or canceled by a deletion.
 
-**Checked when a saved register or a backup is read:** that each list has its own id, that each prefix's entries are in order with no day twice, and that prefixes, prices and terms are in range. One that fails is refused. Names aren't checked, and a field that's missing from a backup that was edited by hand may get its default, such as no rates or 7 days' notice.
+**Checked when a saved register or a backup is read:** that each list has its own id, that each prefix's entries are in order with no day twice, and that prefixes, prices and terms are in range. One that fails is refused. Names aren't checked, and a field that's missing from a backup that was edited by hand may get its default, such as no rates, all suppliers or 7 days' notice. A register from before there were choices and blocks opens with every customer on all suppliers.
 
 **These are only tested:**
-- The losses that a preview says an edit would open, the "Losing soon" count, and the prices that result from mixing lines, deletions and erasures for one prefix. Each is compared with a plain model on generated lists.
-- The count of the prices and deletions that give way to a whole list.
+- The losses and the ranges with no route that a preview says an edit or a choice would open, that no call is in two rows with no route, the "Losing soon" count, and the prices that result from mixing lines, deletions and erasures for one prefix. Each is compared with a plain model on generated lists.
+- The count of the prices, blocks and deletions that give way to a whole list.
 - The rules for importing a file, and that the rates come from the columns that the page names. Those are tried on generated files of each kind.
 - Reading and writing prices, prefixes, dialed numbers and CSV, the letter's text, the names of ranges, and the reason beside each proposed line.
 - Saving, undo, two tabs at once, and knowing today's date.
@@ -129,12 +140,12 @@ See edits.stet, impact.stet and register.stet.
 
 - "Soon" has no limit, so every scheduled change is counted. Selling at exactly cost isn't a loss.
 - Notice is in calendar days from today, on this device's clock. Seven days from the 1st allows an increase on the 8th. Changing a customer's notice period doesn't move rates that are already scheduled.
-- A proposal charges cost plus the markup, rounded up to four places, on just the days that a range would lose. It adds lines that hold a cheap narrower range at its price.
+- A proposal charges cost plus the markup, rounded up to four places, on just the days that a range would lose. It adds lines that hold a cheap narrower range at its price, and deletes a prefix that it added when a block around it begins.
 - You can record an early increase by hand if you tick that the customer has already had its notice. A proposal has no such box. A first price for numbers that never had one isn't an increase.
 - Taking a customer's rate away needs no notice.
 - A notice's letter stays as it was sent, even if a later save cancels its rates. Only the customer's name in it follows a renaming.
 - Erasing an entry, forgetting the past, Undo and restoring a backup are for putting the record right. Undo and a restore aren't held to the notice, so last week's backup takes back this week's price cut at once. Once a prefix's only price is erased, or deleted and forgotten, the next save may charge any price at once.
-- Deleting a prefix also cancels its later prices. A `delete` row in a CSV file doesn't, unless the file is the whole list.
+- Deleting a prefix also cancels its later prices and blocks. A `delete` row in a CSV file doesn't, unless the file is the whole list.
 - All prices are dollars a minute. There are no billing increments, connection fees or traffic volumes.
 - An example is in the right range and of its country's usual length, but it may not be a number that's in service.
 
@@ -144,20 +155,21 @@ The register is kept in this browser alone, which has room for about 5 MB, or so
 
 These times are for the released page in Chromium, on a 4-core machine, with 24,000 prefixes over three suppliers and customers of 200 prefixes each. test/fifty_customers.mjs measures them, and `stet test --scripts` runs it.
 
-| Seconds to | 1 customer, 400 losses | 50 customers, 20,000 losses | 50 customers, 120,000 losses |
-|-|-:|-:|-:|
-| Open Losses | 0.3 | 1.0 | 1.9 |
-| Preview one narrow rate | 0.1 | 0.2 | 0.2 |
-| Preview one rate that covers all 24,000 prefixes | 0.2 | 0.9 | 1.9 |
-| Save one rate | 0.1 | 0.2 | 0.2 |
+| Seconds to | 1 customer, 400 losses | 50 customers, 20,000 losses | 50 customers, 120,000 losses | 50 customers on every choice, 12,400 losses |
+|-|-:|-:|-:|-:|
+| Open Losses | 0.3 | 1.1 | 1.7 | 1.1 |
+| Preview one narrow rate | 0.1 | 0.2 | 0.2 | 0.2 |
+| Preview one rate that covers all 24,000 prefixes | 0.2 | 1.0 | 1.8 | 0.7 |
+| Preview a choice of suppliers | 0.3 | 0.3 | 0.3 | 0.3 |
+| Save one rate | 0.1 | 0.2 | 0.2 | 0.2 |
 
-The time grows with the number of losses. With 360,000, which is 30% of every customer's ranges, Losses took 3.4 seconds and the broadest preview 4.3. With 50 customers and 100,000 losses, previewing a supplier's whole list of 8,000 rows took 4 seconds.
+The time grows with the number of losses. With 360,000, which is 30% of every customer's ranges, Losses and the broadest preview each took 3.1 seconds. With 125,000 ranges sold with no route, Losses took 2.5. It also grows with the number of different choices: with the same prefixes over eight suppliers, and no two of the 50 customers alike, Losses took 4.8 seconds. With 50 customers and 100,000 losses, previewing a supplier's whole list of 8,000 rows took 4 seconds.
 
 Undo goes back 30 changes. It starts afresh at a reload, at midnight, and when another tab saves.
 
 ## Stet's parts
 
-It uses the starter's look, data_table, undo, uploads, icons, dialog, toasts, tabs, menus, tooltips and shortcuts. It leaves these:
-- combobox, since the country and the customer are picked from fixed lists, which a plain select does well on a phone too.
+It uses the starter's look, data_table, undo, uploads, icons, dialog, toasts, tabs, menus, tooltips, shortcuts, and combobox's MultiSelect for a customer's suppliers. It leaves these:
+- combobox for the country and the customer, since those are picked from fixed lists, which a plain select does well on a phone too.
 - tree_view, since prefixes nest differently in each list, and the overlay has to show them side by side.
 - data_table's grid, since an edit needs a start date and a preview before it's saved.
