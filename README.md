@@ -9,11 +9,6 @@ It's a web page with no server, written in Stet, whose pages are experimental. I
     stet prove          # proves the claims
     stet release        # writes the site to site/dist, for a host that answers any path with index.html
 
-## Open questions
-
-- **Should Lumen Mobile lose on 6 ranges over Meridian Transit alone, or on 10?** The ticket says 10, but also that other suppliers don't divide a customer's ranges. The page follows that rule, and shows 6. They're the same calls: the other two suppliers would cut them at 4487, 4915, 49151 and 4916.
-- **Should a block keep a price cut alive?** If a block covers a cut that was due inside the notice period, the page counts the cut as the range's last price. Otherwise blocking and reopening would cancel it with no notice.
-
 ## Using it
 
 A first visit shows a made-up register. The menu at the top right starts an empty one, and makes and restores backups.
@@ -21,7 +16,7 @@ A first visit shows a made-up register. The menu at the top right starts an empt
 - **Losses** lists each range that a customer buys for less than the cheapest of its suppliers charges, with its days, its prices and an example number. Under those, it lists each range that's sold with no route.
 - **Overlay** draws one country for one customer on one day. A bar that breaks through the selling price is a loss, and the lanes below show how each list divides the same numbers.
 - **Look up** shows which prefix decides a number's rate in every list, on any day. It drops a lone zero in round brackets that comes straight after a country code that it knows, as in `+44 (0) 20`. Any other zero stays, as Italy's must.
-- **Proposals** works out the rates that end a customer's losses, schedules them after the notice, and writes the letter. You send it yourself.
+- **Proposals** works out the rates that end a customer's losses, schedules them after the notice, and writes the letter. You send it yourself. It can block the losing ranges until then.
 - **Rate lists** is where you add suppliers, customers and rates, by hand or from CSV. Before any rate is saved or deleted, you see what would change, what a deleted prefix falls back to, which losses would open, and which ranges would be left with no route. The preview lists the first four of each, and counts the rest. Removing a whole list has no preview.
 
 ## A customer's suppliers
@@ -39,8 +34,18 @@ To block a prefix in any list, tick **Block this prefix** in Add rate or Change.
 - If the longest matching prefix in force is blocked, the number has no rate in that list, and doesn't fall back. A longer prefix with a price still gives that price.
 - A supplier doesn't carry a call that it blocks. A call that's blocked in the customer's list isn't sold, so it isn't a loss.
 - Blocking a customer's range needs no notice. Reopening it above its last price is an increase, whether by a price or by deleting or erasing the block.
-- That last price is remembered even if the block is dated back over it or takes its day. Forgetting the past keeps the history of a customer's blocked ranges for the same reason.
-- A proposal never blocks a call, and never reopens one.
+- That last price is remembered even if the block is dated back over it or takes its day. If a block covers a cut that was due inside the notice period, the cut counts as the last price. Forgetting the past keeps the history of a customer's blocked ranges for the same reason.
+- A proposal never reopens a call that the list blocks, and blocks one only as follows.
+
+## Blocking while the notice runs
+
+Tick **Block them until then** on Proposals, and the proposal also blocks each range on the days from today that it would lose money before the increases may start. That's the end of the notice, or "Start no sooner than" if that's later. The box is unticked whenever you open a customer's proposal.
+
+- Once it's scheduled, none of that customer's calls loses money from today on, unless you left its range out. A range that's left out is neither raised nor blocked.
+- A block lasts just those days. Afterwards the range has the price that it would have had without the tick.
+- A narrower range that isn't to be blocked gets a line that holds it at its price. A prefix that was added only for a block is deleted again when that ends.
+- The blocks, and the lines that end them, are in the proposal, the letter and its CSV. The letter says that blocks start on their own dates, without notice.
+- It's all one save, even if there's no increase, and one Undo takes it back. If midnight has passed and a block would start yesterday, the save is refused and the page shows today's proposal.
 
 ## Importing a file
 
