@@ -1,8 +1,8 @@
 // A customer, and the notice that it's owed before a price goes up.
 import time { Date }
 import ./deck { Deck, Line, same_rate }
-import ./digits { Digits }
-import ./edits { Shift }
+import ./digits { Digits, FullNumber }
+import ./edits { Edit, Shift }
 import ./prices { Markup }
 import ./reopening { Covered }
 import ./routing { Choice }
@@ -12,7 +12,7 @@ pub type NoticeDays = Int where 0 <= it <= 3650, "must be from 0 to 3650"
 // `markup` is the percentage over cost at which new rates are proposed.
 pub data Terms { notice_days: NoticeDays = 7, markup: Markup = 10 }
 
-// New rates that the customer was told of.
+// New rates and blocks that the customer was told of.
 pub data Notice { given_on: Date, lines: List<Line> }
 
 pub data Customer {
@@ -26,6 +26,7 @@ pub data Customer {
 }
 
 pub data TooSoon {}
+pub data Backdated {}
 
 // With seven days' notice given on the 1st, an increase may start on the 8th.
 pub fn Terms.first_allowed(self, notice_day: Date) -> Date {
@@ -66,9 +67,11 @@ pub fn Customer.early_increase(self, shifts: [Shift], today: Date) -> Shift? {
 }
 
 // This is the earlier customer, with these lines in its deck and in a notice that's dated today.
+// Only a block can cover up a price.
 pub spec fn Customer.is_notified(self, earlier: Customer, lines: [Line], today: Date) -> Bool {
   (@id, @name, @terms, @choice) == (earlier.id, earlier.name, earlier.terms, earlier.choice)
-    and @covered == earlier.covered
+    and @covered.starts_with(earlier.covered)
+    and (@covered == earlier.covered or any line in lines { line.is_blocked })
     and @deck.adds(lines, earlier.deck)
     and @notices.last() is some(notice)
     and notice.given_on == today
@@ -76,33 +79,59 @@ pub spec fn Customer.is_notified(self, earlier: Customer, lines: [Line], today: 
     and @notices[..@notices.size - 1] == earlier.notices
 }
 
-// Puts proposed rates into the customer's deck. They may have been proposed on an earlier day, or
-// under other terms, so their dates are checked again.
+// The lines would do more to some call than block it, before a notice given today would end.
+pub spec fn Customer.is_repriced_early(self, lines: [Line], today: Date) -> Bool {
+  any after: Deck, number: Digits, day: Date {
+    after.adds(lines, @deck)
+      and time.days_between(today, day) < @terms.notice_days
+      and not after.blocks(number, day)
+      and after.charge(number, day) != @deck.charge(number, day)
+  }
+}
+
+// Puts proposed rates and blocks into the customer's deck. They may have been proposed on an
+// earlier day, or under other terms, so their dates are checked again. A block needs no notice, and
+// nor do the lines that end it or keep a narrower range out of it.
 pub fn Customer.give_notice(edit self, lines: [Line], today: Date) {
-  claim fails == any line in lines { time.days_between(today, line.from) < old @terms.notice_days }
+  spec has_block = any line in lines { line.is_blocked }
+  spec is_early = any line in lines { time.days_between(today, line.from) < old @terms.notice_days }
+  spec is_backdated = any line in lines { line.from < today }
+
+  claim if not has_block { fails == is_early }
+  claim if has_block and fails { is_backdated or (old self).is_repriced_early(lines, today) }
+  claim if is_backdated { fails }
   claim if fails { identical(self, old self) }
 
   // The deck gets just the lines that the customer is told of, and nothing else of its changes.
   claim if succeeds { @is_notified(old self, lines, today) }
 
-  // Whatever the lines are, no call costs the customer anything different until the notice ends.
+  // No call's past changes. Without a block, nor does anything else until the notice ends.
   claim every number: Digits, day: Date {
-    if time.days_between(today, day) < @terms.notice_days {
+    if day < today or (not has_block and time.days_between(today, day) < @terms.notice_days) {
       @deck.rate(number, day) == (old @deck).rate(number, day)
     }
   }
 
-  first_allowed = @terms.first_allowed(today)
-  if lines.any(line => line.from < first_allowed) { fail TooSoon {} }
-  for line in lines {
-    invariant every prefix: Text, day: Date {
-      if day < first_allowed {
-        @deck.charge_of(prefix, day) == (old @deck).charge_of(prefix, day)
-      }
+  // Whatever the lines are, a call that isn't blocked costs nothing different until then.
+  claim every number: FullNumber, day: Date {
+    if time.days_between(today, day) < @terms.notice_days and not @deck.blocks(number, day) {
+      @deck.charge(number, day) == (old @deck).charge(number, day)
     }
-
-    @deck.put(line)
   }
 
+  first_allowed = @terms.first_allowed(today)
+  var revised = copy @deck
+  for line in lines { revised.put(line) }
+
+  if lines.any(line => line.is_blocked) {
+    shifts = edits.shifts(@deck, lines.map(line => Edit.put(line)))
+    if shifts.any(shift => shift.reprices() and shift.span.from < first_allowed) { fail TooSoon {} }
+    if lines.any(line => line.from < today) { fail Backdated {} }
+    @covered.append(reopening.covered_by(shifts, @deck, revised, today, first_allowed))
+  } else if lines.any(line => line.from < first_allowed) {
+    fail TooSoon {}
+  }
+
+  @deck = revised
   @notices.push(Notice { given_on: today, lines })
 }

@@ -97,6 +97,11 @@ pub fn Deck.rate(self, number: Digits, day: Date) -> Rate? {
   Rate { prefix: found.prefix, price: try found.charge.price() }
 }
 
+// Returns the price or the block of the number's longest match.
+pub fn Deck.charge(self, number: Digits, day: Date) -> Charge? {
+  @longest_match(number, day)?.charge
+}
+
 pub fn Deck.blocks(self, number: Digits, day: Date) -> Bool {
   @longest_match(number, day)?.charge == :blocked
 }

@@ -187,6 +187,11 @@ pub fn Shift.is_increase(self) -> Bool {
   @last_price is some(was) and @after?.charge is some(:priced(now)) and now > was
 }
 
+// The range doesn't just keep its price under another prefix, or get blocked.
+pub fn Shift.reprices(self) -> Bool {
+  @after?.charge != :blocked and @after?.charge != @before?.charge
+}
+
 // On each of the shift's days, its example has one match before the edits and another after them.
 pub spec fn is_real(shift: Shift, deck: Deck, revised: Deck) -> Bool {
   shift.before != shift.after and every day: Date {

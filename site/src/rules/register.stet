@@ -2,7 +2,7 @@
 import json { Json }
 import time { Date }
 import unicode
-import ./customers { Customer, Terms }
+import ./customers { Backdated, Customer, Terms, TooSoon }
 import ./deck { Deck, Line }
 import ./digits { Digits, FullNumber }
 import ./edits { Edit, Shift }
@@ -53,7 +53,13 @@ pub spec fn Register.keeps_rates_of(self, earlier: Register) -> Bool {
     }
 }
 
-pub type Refusal = gone | no_name | name_taken | no_supplier | too_soon(first_allowed: Date)
+pub type Refusal =
+  | gone
+  | no_name
+  | name_taken
+  | no_supplier
+  | backdated
+  | too_soon(first_allowed: Date)
 
 pub fn Refusal.message(self) -> Text {
   match self {
@@ -61,6 +67,8 @@ pub fn Refusal.message(self) -> Text {
     :no_name => "Give it a name."
     :name_taken => "There's already one with that name."
     :no_supplier => "Choose at least one supplier."
+    :backdated =>
+      "The date has changed, and a block can't start before today. Check the proposal again."
     :too_soon(first_allowed) =>
       "An increase can't start before {first_allowed}, when the notice ends."
   }
@@ -277,10 +285,27 @@ pub fn Register.revise(edit self, id: Int, changes: [Edit], today: Date, was_tol
 }
 
 pub fn Register.give_notice(edit self, id: Int, lines: [Line], today: Date) {
-  // It's refused just if the customer has gone, or a line starts before its notice ends.
-  claim succeeds == any customer in old @customers {
-    customer.id == id and every line in lines {
-      time.days_between(today, line.from) >= customer.terms.notice_days
+  spec has_block = any line in lines { line.is_blocked }
+  spec is_backdated = any line in lines { line.from < today }
+
+  // With no block, it's refused just if the customer has gone, or a line starts before its notice
+  // ends.
+  claim if not has_block {
+    succeeds == any customer in old @customers {
+      customer.id == id and every line in lines {
+        time.days_between(today, line.from) >= customer.terms.notice_days
+      }
+    }
+  }
+
+  // With one, a line may start from today on, unless it changes a price before the notice ends.
+  claim if succeeds {
+    not is_backdated and any customer in old @customers { customer.id == id }
+  }
+
+  claim every before in old @customers {
+    if has_block and fails and before.id == id {
+      is_backdated or before.is_repriced_early(lines, today)
     }
   }
 
@@ -292,18 +317,32 @@ pub fn Register.give_notice(edit self, id: Int, lines: [Line], today: Date) {
     if succeeds and before.id == id { @customers[at].is_notified(before, lines, today) }
   }
 
-  // No call costs any customer anything different until its notice ends.
+  // No call's past changes. Without a block, nor does anything else until the notice ends.
   claim every at, before in old @customers {
     every number: Digits, day: Date {
-      if time.days_between(today, day) < before.terms.notice_days {
+      if day < today
+          or (not has_block and time.days_between(today, day) < before.terms.notice_days) {
         @customers[at].deck.rate(number, day) == before.deck.rate(number, day)
       }
     }
   }
 
+  // No call that isn't blocked costs any customer anything different until its notice ends.
+  claim every at, before in old @customers {
+    every number: FullNumber, day: Date {
+      if time.days_between(today, day) < before.terms.notice_days
+          and not @customers[at].deck.blocks(number, day) {
+        @customers[at].deck.charge(number, day) == before.deck.charge(number, day)
+      }
+    }
+  }
+
   edit customer = @customers.first_where(it => it.id == id) else fail Refusal.gone
-  customer.give_notice(lines, today) catch _ {
-    fail Refusal.too_soon(customer.terms.first_allowed(today))
+  customer.give_notice(lines, today) catch refusal {
+    match refusal {
+      TooSoon(_) => fail Refusal.too_soon(customer.terms.first_allowed(today))
+      Backdated(_) => fail Refusal.backdated
+    }
   }
 }
 

@@ -163,6 +163,40 @@ test "a notice goes to one customer, and is held to that customer's own period" 
   expect register.customers.map(it => it.notices.size) == [1, 0]
 }
 
+fn priced(prefix: Digits, from: Int, price: Price?) -> Line {
+  Line { prefix, from: day(from), price }
+}
+
+test "a notice may block a range at once, but changes no price early and no day that's past" {
+  var register = Register()
+  id = register.save_customer(none, "Lumen", Terms { notice_days: 7 })
+  register.revise(id, [uk_at(0.02, -9)], day(0), true)
+  for early in [
+    priced("44", 6, 0.03), priced("447", 0, 0.01), priced("33", 0, 0.02), priced("44", 3, none),
+  ] {
+    expect register.give_notice(id, [block("44", 0), early], day(0)) fails :too_soon(day(7))
+  }
+
+  expect register.give_notice(id, [priced("447", 0, 0.02)], day(0)) fails :too_soon(day(7))
+  expect register.give_notice(id, [block("44", -1)], day(0)) fails :backdated
+
+  lines = [block("44", 0), priced("44", 3, 0.02), priced("44", 7, 0.03), priced("447", 0, 0.02)]
+  register.give_notice(id, lines, day(0))
+  expect [-1, 0, 3, 7].map(on => register.deck(id)?.price("441", day(on)))
+    == [some(0.02), none, some(0.02), some(0.03)]
+  expect register.deck(id)?.price("447", day(0)) == some(0.02)
+}
+
+test "a notice's block keeps alive a price cut that it covers" {
+  var register = Register()
+  id = register.save_customer(none, "Lumen", Terms { notice_days: 7 })
+  (blocked, cut_on) = (each("44", "4470"), each(0, 3))
+  register.revise(id, [uk_at(0.02, -9), uk_at(0.01, cut_on)], day(0), true)
+  register.give_notice(id, [block(blocked, 0), block(blocked, 3), priced(blocked, 7, 0.22)], day(0))
+  expect register.revise(id, [:put(priced(blocked, 4, 0.02))], day(0), false) fails :too_soon(_)
+  register.revise(id, [:put(priced(blocked, 4, 0.01))], day(0), false)
+}
+
 test "a register reads back from its saved form" {
   var register = Register()
   id = register.save_supplier(none, "Borealis")
