@@ -80,13 +80,17 @@ view Reason(row: Row) {
   <div>
     match row.purpose {
       :raise => <span class="badge warning">"Increase"</span>
-      :hold => <span class="badge">"No change"</span>
+      :hold | :spare => <span class="badge">"No change"</span>
       :revert => <span class="badge success">"Increase ends"</span>
+      :block => <span class="badge danger">"Block"</span>
+      :reopen => <span class="badge success">"Block ends"</span>
     }
     if row.is_deletion {
       <small>"The prefix is deleted again"</small>
     } else if row.purpose == :hold {
       <small>"Keeps it out of a broader increase"</small>
+    } else if row.purpose == :spare {
+      <small>"Keeps it out of a broader block"</small>
     }
   </div>
 }

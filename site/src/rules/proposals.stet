@@ -1,10 +1,12 @@
 // Proposes the rates that end a customer's losses. A call goes up to its cost plus the markup on
-// just the days that it would lose money, and every other call keeps the price that it has.
+// just the days that it would lose money, and every other call keeps the price that it has. Until
+// the increases may start, the analyst can have such a call blocked.
 import time { Date }
 import ./customers { Customer }
 import ./days { earliest, is_before }
 import ./deck { Deck, Line, same_rate }
 import ./digits { Digits, FullNumber }
+import ./history { Charge }
 import ./losses { loses_money }
 import ./naming
 import ./prices { Markup, Price }
@@ -15,15 +17,20 @@ import ./routing { Supplier }
 part proofs/proposals
 
 // What the analyst has chosen. The ranges in `skipped` are left to lose money.
-pub data Choices { markup: Markup, start: Date? = none, skipped: Set<Digits> = Set() }
+pub data Choices {
+  markup: Markup,
+  start: Date? = none,
+  skipped: Set<Digits> = Set(),
+  blocks_meanwhile: Bool = false,
+}
 
 fn Choices.markup_for(self, prefix: Digits) -> Markup? {
   if @skipped.has(prefix) { none } else { some(@markup) }
 }
 
 // A line that holds a price keeps a narrower range out of a broader increase. One that reverts
-// ends an increase when the cost has come down.
-pub type Purpose = raise | hold | revert
+// ends an increase when the cost has come down. `spare` and `reopen` do the same for a block.
+pub type Purpose = raise | hold | revert | block | spare | reopen
 
 // `listed` is what the deck now gives for the line's first day, and `proposed` is what it would.
 pub data Step { line: Line, purpose: Purpose, listed: Price?, proposed: Price?, cost: Price? }
@@ -47,16 +54,37 @@ pub spec fn mended_price(
   deck.price(number, day)
 }
 
+// Before the increases start, such a call is blocked instead.
+pub spec fn mended_charge(
+  deck: Deck,
+  suppliers: [Supplier],
+  markup: Markup?,
+  start: Date,
+  number: Digits,
+  day: Date,
+) -> Charge? {
+  if markup is none or not loses_money(deck, suppliers, number, day) {
+    return deck.charge(number, day)
+  }
+
+  if day < start {
+    :blocked
+  } else {
+    :priced(try mended_price(deck, suppliers, markup, number, day))
+  }
+}
+
 pub spec fn Step.shows(
   self,
   deck: Deck,
   suppliers: [Supplier],
   markup: Markup?,
+  start: Date,
   number: Digits,
 ) -> Bool {
   @listed == deck.price(number, @line.from)
     and @cost == routing.cheapest(suppliers, number, @line.from)?.rate.price
-    and @proposed == mended_price(deck, suppliers, markup, number, @line.from)
+    and @proposed == mended_charge(deck, suppliers, markup, start, number, @line.from)?.price()
 }
 
 pub spec fn shows_its_range(
@@ -64,15 +92,25 @@ pub spec fn shows_its_range(
   deck: Deck,
   suppliers: [Supplier],
   choices: Choices,
+  start: Date,
 ) -> Bool {
   every number: Digits {
     if ranges.is_range_of(step.line.prefix, number, deck, suppliers) {
-      step.shows(deck, suppliers, choices.markup_for(step.line.prefix), number)
+      step.shows(deck, suppliers, choices.markup_for(step.line.prefix), start, number)
     }
   }
 }
 
-// The proposal has started by that day, and the analyst hasn't left the number's range out.
+pub spec fn is_left_out(
+  deck: Deck,
+  suppliers: [Supplier],
+  choices: Choices,
+  number: Digits,
+) -> Bool {
+  any prefix in choices.skipped { ranges.is_range_of(prefix, number, deck, suppliers) }
+}
+
+// The increases have started by that day, and the analyst hasn't left the number's range out.
 pub spec fn is_in_reach(
   customer: Customer,
   suppliers: [Supplier],
@@ -83,9 +121,23 @@ pub spec fn is_in_reach(
 ) -> Bool {
   time.days_between(today, day) >= customer.terms.notice_days
     and (if choices.start is some(wanted) { day >= wanted })
-    and not any prefix in choices.skipped {
-      ranges.is_range_of(prefix, number, customer.deck, suppliers)
-    }
+    and not is_left_out(customer.deck, suppliers, choices, number)
+}
+
+// The analyst has asked for blocks, and the call would lose money while it waits for an increase.
+pub spec fn is_to_block(
+  customer: Customer,
+  suppliers: [Supplier],
+  choices: Choices,
+  today: Date,
+  number: Digits,
+  day: Date,
+) -> Bool {
+  choices.blocks_meanwhile
+    and day >= today
+    and loses_money(customer.deck, suppliers, number, day)
+    and not is_left_out(customer.deck, suppliers, choices, number)
+    and not is_in_reach(customer, suppliers, choices, today, number, day)
 }
 
 // Each losing call within the proposal's reach is marked up, and every other keeps its price.
@@ -110,14 +162,26 @@ pub fn propose(
   choices: Choices,
   today: Date,
 ) -> List<Step> {
-  // Nothing that's proposed starts before the customer's notice period ends.
+  // Without blocks, nothing that's proposed starts before the customer's notice period ends. With
+  // them, nothing starts before today.
   claim every step in result {
-    time.days_between(today, step.line.from) >= customer.terms.notice_days
+    time.days_between(today, step.line.from)
+      >= if choices.blocks_meanwhile { 0 } else { customer.terms.notice_days }
   }
 
-  // Once its lines are in the deck, every call has the price that's due.
+  // Either way, no call that's still sold has a different price until then.
   claim every after: Deck, number: FullNumber, day: Date {
-    if after.adds(lines_of(result), customer.deck) {
+    if after.adds(lines_of(result), customer.deck)
+        and time.days_between(today, day) < customer.terms.notice_days {
+      after.blocks(number, day) or after.price(number, day) == customer.deck.price(number, day)
+    }
+  }
+
+  // Once its lines are in the deck, every call that isn't to be blocked has the price that's due,
+  // which is the same with blocks or without.
+  claim every after: Deck, number: FullNumber, day: Date {
+    if after.adds(lines_of(result), customer.deck)
+        and not is_to_block(customer, suppliers, choices, today, number, day) {
       after.price(number, day) == due_price(customer, suppliers, choices, today, number, day)
     }
   }
@@ -130,9 +194,18 @@ pub fn propose(
     }
   }
 
-  // No call gets cheaper, gains a rate or loses its rate.
+  // With blocks, none does from today on, unless its range was left out.
   claim every after: Deck, number: FullNumber, day: Date {
-    if after.adds(lines_of(result), customer.deck) {
+    if after.adds(lines_of(result), customer.deck) and choices.blocks_meanwhile and day >= today {
+      is_left_out(customer.deck, suppliers, choices, number)
+        or not loses_money(after, suppliers, number, day)
+    }
+  }
+
+  // No call gets cheaper or gains a rate, and none loses its rate unless it's to be blocked.
+  claim every after: Deck, number: FullNumber, day: Date {
+    if after.adds(lines_of(result), customer.deck)
+        and not is_to_block(customer, suppliers, choices, today, number, day) {
       match customer.deck.price(number, day) {
         some(was) => after.price(number, day) is some(now) and now >= was
         none => after.price(number, day) is none
@@ -140,17 +213,22 @@ pub fn propose(
     }
   }
 
-  // It blocks no call, and reopens none.
+  // It blocks just those calls, on just those days, and reopens none.
   claim every after: Deck, number: FullNumber, day: Date {
     if after.adds(lines_of(result), customer.deck) {
-      after.blocks(number, day) == customer.deck.blocks(number, day)
+      after.blocks(number, day)
+        == (customer.deck.blocks(number, day)
+          or is_to_block(customer, suppliers, choices, today, number, day))
     }
   }
 
   // The prices beside each line are those of the numbers in its range, on its first day.
-  claim every step in result { shows_its_range(step, customer.deck, suppliers, choices) }
+  claim every step in result {
+    shows_its_range(step, customer.deck, suppliers, choices, start_day(customer, choices, today))
+  }
 
   start = start_day(customer, choices, today)
+  first = first_day(customer, choices, today)
   var revised = copy customer.deck
   var steps = List<Step>()
 
@@ -160,12 +238,12 @@ pub fn propose(
   for at, range in all_ranges {
     // The draft is the deck with the lines so far, and it's right for each range so far.
     invariant revised.adds(lines_of(steps), customer.deck)
-    invariant is_draft(revised, customer.deck, suppliers, start)
-    invariant are_mended(all_ranges[..at], revised, customer.deck, suppliers, choices, start)
+    invariant is_draft(revised, customer.deck, suppliers, first)
+    invariant are_mended(all_ranges[..at], revised, customer.deck, suppliers, choices, first, start)
 
     spec before = revised
     markup = choices.markup_for(range.prefix)
-    added = reprice(edit revised, customer.deck, suppliers, range, markup, start)
+    added = reprice(edit revised, customer.deck, suppliers, range, markup, first, start)
     proof adds_both(customer.deck, steps, before, added, revised)
     proof stay_mended(
       all_ranges[..at],
@@ -175,10 +253,13 @@ pub fn propose(
       customer.deck,
       suppliers,
       choices,
+      first,
       start,
     )
-    prove every step in added { shows_its_range(step, customer.deck, suppliers, choices) } by {
-      example_is_enough(step, customer.deck, suppliers, choices, range.example)
+    prove every step in added {
+      shows_its_range(step, customer.deck, suppliers, choices, start)
+    } by {
+      example_is_enough(step, customer.deck, suppliers, choices, start, range.example)
     }
 
     steps.append(added)
@@ -186,14 +267,21 @@ pub fn propose(
 
   prove every after: Deck, number: FullNumber, day: Date {
     if after.adds(lines_of(steps), customer.deck) {
-      after.price(number, day) == due_price(customer, suppliers, choices, today, number, day)
+      is_as_due(after, customer, suppliers, choices, today, number, day)
     }
   } by {
     same_entries(after, revised, number, day)
-    is_priced(revised, customer, suppliers, choices, today, start, listed, all_ranges, number, day)
+    is_priced(
+      revised, customer, suppliers, choices, today, first, start, listed, all_ranges, number, day,
+    )
   }
 
   steps
+}
+
+// Returns the first day that the proposal looks at.
+pub fn first_day(customer: Customer, choices: Choices, today: Date) -> Date {
+  if choices.blocks_meanwhile { today } else { start_day(customer, choices, today) }
 }
 
 // The analyst may put the start off, but can't bring it forward.
@@ -206,88 +294,126 @@ pub fn start_day(customer: Customer, choices: Choices, today: Date) -> Date {
   if choices.start is some(wanted) and wanted > first_allowed { wanted } else { first_allowed }
 }
 
-// Adds a line to `revised` on each day from `start` on that the range's price isn't as wanted.
+// Adds a line to `revised` on each day from `first` on that the range isn't as wanted. Its losses
+// are blocked before `start`, and raised from then on.
 fn reprice(
   edit revised: Deck,
   deck: Deck,
   suppliers: [Supplier],
   range: Range,
   markup: Markup?,
+  first: Date,
   start: Date,
 ) -> List<Step> {
   proved require ranges.is_range_of(range.prefix, range.example, deck, suppliers)
-  proved require is_draft(revised, deck, suppliers, start) and sells_no_more(revised, deck)
-  claim every step in result { step.line.from >= start }
+  proved require is_draft(revised, deck, suppliers, first) and covers_no_more(revised, deck)
+  claim every step in result { step.line.from >= first }
   claim every step in result {
-    step.line.prefix == range.prefix and step.shows(deck, suppliers, markup, range.example)
+    step.line.prefix == range.prefix and step.shows(deck, suppliers, markup, start, range.example)
   }
 
   claim revised.adds(lines_of(result), old revised)
-  claim is_draft(revised, deck, suppliers, start)
+  claim is_draft(revised, deck, suppliers, first)
   claim differs_only_at(range.prefix, revised, old revised)
-  claim is_mended(revised, deck, suppliers, markup, range, start, none)
-  claim sells_no_more(revised, deck) by {
-    still_sells_no_more(old revised, revised, deck, suppliers, markup, range, start)
+  claim is_mended(revised, deck, suppliers, markup, range, first, start, none)
+  claim covers_no_more(revised, deck) by {
+    still_covers_no_more(old revised, revised, deck, suppliers, markup, range, first, start)
   }
 
   var steps = List<Step>()
-  var next = some(start)
+  var next = some(first)
   while next is some(day) {
-    invariant if next is some(first) { first >= start }
-    invariant every step in steps { step.line.from >= start }
+    invariant if next is some(coming) { coming >= first }
+    invariant every step in steps { step.line.from >= first }
     invariant every step in steps {
-      step.line.prefix == range.prefix and step.shows(deck, suppliers, markup, range.example)
+      step.line.prefix == range.prefix and step.shows(deck, suppliers, markup, start, range.example)
     }
 
     invariant revised.adds(lines_of(steps), old revised)
-    invariant is_draft(revised, deck, suppliers, start)
+    invariant is_draft(revised, deck, suppliers, first)
     invariant differs_only_at(range.prefix, revised, old revised)
-    invariant is_mended(revised, deck, suppliers, markup, range, start, next)
+    invariant is_mended(revised, deck, suppliers, markup, range, first, start, next)
 
     spec before = revised
     quote = quotes.quote(deck, suppliers, range.example, day)
-    wanted = wanted_price(quote, markup)
-    prove wanted == mended_price(deck, suppliers, markup, range.example, day)
-    if revised.price(range.example, day) != wanted {
+    is_blocking = day < start and quote.is_loss() and markup is not none
+    wanted = if is_blocking {
+      Charge.blocked
+    } else {
+      wanted_charge(deck, range, day, quote, markup)
+    }
+
+    prove wanted == mended_charge(deck, suppliers, markup, start, range.example, day)
+    own = if not is_blocking and is_redundant(revised, deck, range.prefix, day, wanted) {
+      none
+    } else {
+      wanted
+    }
+
+    // Up to the start, the prefix itself has to be right, and not just its price. So each blocked
+    // range has a line of its own, and nothing that was added for a block outlasts it.
+    is_wrong = if day <= start {
+      revised.charge_of(range.prefix, day) != own
+    } else {
+      revised.charge(range.example, day) != wanted
+    }
+
+    // The letter says when a block ends, even if an entry that's already listed would end it.
+    previous = steps.last()?.purpose
+    if is_wrong or (previous == :block and own != :blocked) {
       line = Line {
         prefix: range.prefix,
         from: day,
-        price: if is_redundant(revised, deck, range.prefix, day, wanted) { none } else { wanted },
+        price: own?.price(),
+        is_blocked: own == :blocked,
         destination: naming.destination(deck, suppliers, range.prefix),
       }
 
-      prove deck.charge_of(range.prefix, day) != :blocked
-      listed = quote.sell?.price
-      purpose = purpose_of(listed, wanted, steps.last()?.purpose)
+      (listed, proposed) = (quote.sell?.price, wanted?.price())
+      purpose = purpose_of(is_blocking, proposed != listed, previous, day < start)
       revised.put(line)
-      proof stays_a_draft(before, revised, deck, suppliers, line, start)
-      proof gives_wanted(old revised, before, revised, deck, suppliers, range, line, wanted)
-      steps.push(Step { line, purpose, listed, proposed: wanted, cost: quote.route?.rate.price })
+      proof stays_a_draft(before, revised, deck, suppliers, line, first)
+      steps.push(Step { line, purpose, listed, proposed, cost: quote.route?.rate.price })
+    }
+
+    if is_wrong or day <= start {
+      proof gives_wanted(old revised, before, revised, deck, suppliers, range, day, wanted)
     }
 
     next = earliest(
       revised.next_change(range.example, day),
       routing.next_change(suppliers, range.example, day),
     )
-    proof is_mended_until(before, revised, deck, suppliers, markup, range, start, day, next)
+    if day < start { next = earliest(next, start) }
+    proof is_mended_until(before, revised, deck, suppliers, markup, range, first, start, day, next)
   }
 
   steps
 }
 
-fn wanted_price(quote: Quote, markup: Markup?) -> Price? {
+fn wanted_charge(deck: Deck, range: Range, day: Date, quote: Quote, markup: Markup?) -> Charge? {
   if quote.is_loss() and quote.route is some(route) and markup is some(percent) {
-    return prices.marked_up(route.rate.price, percent)
+    return :priced(prices.marked_up(route.rate.price, percent))
   }
 
-  quote.sell?.price
+  deck.charge(range.example, day)
 }
 
-// A prefix that the proposal itself added can go again, once a broader one gives the right price.
-fn is_redundant(revised: Deck, deck: Deck, prefix: Digits, day: Date, wanted: Price?) -> Bool {
-  deck.charge_of(prefix, day) is none and revised.fallback(prefix, day)?.charge.price() == wanted
+// A prefix that the proposal itself added can go again, once a broader one gives what's wanted.
+fn is_redundant(revised: Deck, deck: Deck, prefix: Digits, day: Date, wanted: Charge?) -> Bool {
+  deck.charge_of(prefix, day) is none and revised.fallback(prefix, day)?.charge == wanted
 }
 
-fn purpose_of(listed: Price?, proposed: Price?, previous: Purpose?) -> Purpose {
-  if proposed != listed { :raise } else if previous == :raise { :revert } else { :hold }
+table purpose_of(
+  is_blocking: Bool,
+  is_dearer: Bool,
+  previous: Purpose?,
+  is_meanwhile: Bool,
+) -> Purpose {
+  true | _    | _            | _    => :block
+  _    | true | _            | _    => :raise
+  _    | _    | some(:raise) | _    => :revert
+  _    | _    | some(:block) | _    => :reopen
+  _    | _    | _            | true => :spare
+  _    | _    | _            | _    => :hold
 }

@@ -11,7 +11,8 @@ fn customer_of(selling: Deck, notice_days: SmallDay) -> Customer {
 
 fn summary(selling: Deck, buying: Deck, choices: Choices = Choices { markup: 10 }) -> List<Text> {
   propose(customer_of(selling, 5), suppliers_of([buying]), choices, day(0)).map(step => {
-    price = if step.line.price is some(amount) { prices.text(amount) } else { "delete" }
+    price = step.line.price.map(amount => prices.text(amount))
+      else if step.line.is_blocked { "blocked" } else { "delete" }
     "{step.purpose.name} {step.line.prefix} {step.line.from} {price}"
   })
 }
@@ -50,6 +51,48 @@ test "the start can be put off, but not brought forward" {
     == ["raise 44 2027-01-31 0.0500"]
   expect summary(broad, dear, choices: Choices { markup: 0, start: day(4) })
     == ["raise 44 2027-01-06 0.0500"]
+}
+
+const blocking = Choices { markup: 10, blocks_meanwhile: true }
+
+test "each losing range gets a block of its own, and a cheap one inside is spared" {
+  buying = deck_of([("44", 0, 0.01), ("447", 0, 0.05), ("4470", 0, 0.05), ("4477", 0, 0.015)])
+  expect summary(broad, buying, choices: blocking) == [
+    "block 447 2027-01-01 blocked",
+    "raise 447 2027-01-06 0.0550",
+    "block 4470 2027-01-01 blocked",
+    "raise 4470 2027-01-06 delete",
+    "spare 4477 2027-01-01 0.0200",
+  ]
+}
+
+test "a prefix that's added for a block goes again when that ends" {
+  buying = deck_of([("44", 0, 0.05), ("44", 3, 0.01), ("4477", 0, 0.015)])
+  expect summary(broad, buying, choices: blocking) == [
+    "block 44 2027-01-01 blocked",
+    "reopen 44 2027-01-04 0.0200",
+    "spare 4477 2027-01-01 0.0200",
+    "spare 4477 2027-01-04 delete",
+  ]
+}
+
+test "a block goes on over a price cut, which the range has when it reopens" {
+  selling = deck_of([("44", -9, 0.02), ("44", 2, 0.015)])
+  expect summary(selling, deck_of([("44", 0, 0.05), ("44", 4, 0.01)]), choices: blocking)
+    == ["block 44 2027-01-01 blocked", "block 44 2027-01-03 blocked", "reopen 44 2027-01-05 0.0150"]
+}
+
+test "a block's end is given even if it's an increase that's already listed" {
+  selling = deck_of([("44", -9, 0.02), ("44", 3, 0.06)])
+  expect summary(selling, deck_of([("44", 0, 0.05)]), choices: blocking)
+    == ["block 44 2027-01-01 blocked", "reopen 44 2027-01-04 0.0600"]
+}
+
+test "a block doesn't linger under a broader one that the list already has" {
+  var selling = copy broad
+  selling.put(block("447", 2))
+  expect summary(selling, deck_of([("44", 0, 0.01), ("4470", 0, 0.2)]), choices: blocking)
+    == ["block 4470 2027-01-01 blocked", "reopen 4470 2027-01-03 delete"]
 }
 
 test "yesterday's proposal is refused today" {
@@ -101,6 +144,58 @@ test "a proposal marks up each losing call after the notice, and changes no othe
     .all(loss => choices.skipped.has(loss.range.prefix))
 }
 
+// Today is day 1, so that there's a past to leave alone.
+test "blocks cover just the losing days before the start, and leave the list as it is without them" (
+  sold: List<SmallLine>,
+  first: List<SmallLine>,
+  second: List<SmallLine>,
+  notice_days: SmallDay,
+  wanted: SmallDay?,
+  skips: List<SmallLine>,
+) {
+  before = small_deck(sold)
+  suppliers = suppliers_of([small_deck(first), small_deck(second)])
+  prefixes = (sold + first + second).map(small => small.line().prefix)
+  skipped = Set.of(
+    skips.map(small => small.line().prefix).filter(prefix => prefix.size % 2 == skips.size % 2)
+  )
+  unticked = Choices { markup: 50, start: wanted.map(on => day(on)), skipped }
+  ticked = Choices { ..unticked, blocks_meanwhile: true }
+  start = max(1 + notice_days, wanted else 0)
+
+  var plain = customer_of(before, notice_days)
+  var customer = copy plain
+  plain.give_notice(propose(plain, suppliers, unticked, day(1)).map(step => step.line), day(1))
+  lines = propose(customer, suppliers, ticked, day(1)).map(step => step.line)
+  customer.give_notice(lines, day(1))
+  expect Set.of(lines.map(line => (line.prefix, line.from))).size == lines.size
+
+  for number in small_numbers {
+    range = prefixes.filter(prefix => number.starts_with(prefix)).max_by(prefix => prefix.size)
+    is_skipped = range is some(prefix) and skipped.has(prefix)
+    for on in 0..=7 {
+      cost = suppliers.filter_map(supplier => supplier.deck.price(number, day(on))).min() else 0
+      loses = before.price(number, day(on)) is some(sell) and sell < cost
+      if loses and 1 <= on < start and not is_skipped {
+        expect customer.deck.blocks(number, day(on))
+      } else {
+        expect customer.deck.charge(number, day(on)) == plain.deck.charge(number, day(on))
+      }
+    }
+  }
+
+  // From the start on, not even a spare prefix is left of the blocks.
+  for prefix in prefixes {
+    for on in start..=7 {
+      expect customer.deck.charge_of(prefix, day(on)) == plain.deck.charge_of(prefix, day(on))
+    }
+  }
+
+  expect propose(customer, suppliers, ticked, day(1)).is_empty()
+  expect losses.find(customer.deck, Costs(suppliers, Set(), day(1)))
+    .all(loss => skipped.has(loss.range.prefix))
+}
+
 // Wide lines nest up to a whole number's length, and have any price and far-off days.
 const whole_numbers: List<Digits> = ["447700900123456", "447700900123450", "447711111111111"]
 const far_days = [-400, 0, 1, 29, 30, 31, 3650, 2_000_000]
@@ -124,10 +219,11 @@ test "a proposal is exact for long prefixes, far days, and any price or markup" 
   sold: List<WideLine>,
   bought: List<WideLine>,
   markup: Markup,
+  blocks_meanwhile: Bool,
 ) {
   (before, costs) = (wide_deck(sold), wide_deck(bought))
   var customer = Customer { id: 9, name: "Lumen", terms: Terms { notice_days: 30 }, deck: before }
-  steps = propose(customer, suppliers_of([costs]), Choices { markup }, day(0))
+  steps = propose(customer, suppliers_of([costs]), Choices { markup, blocks_meanwhile }, day(0))
   customer.give_notice(steps.map(step => step.line), day(0))
 
   for number in whole_numbers {
@@ -136,6 +232,8 @@ test "a proposal is exact for long prefixes, far days, and any price or markup" 
       cost = costs.price(number, day(on))?.units else 0
       if on >= 30 and expected is some(sell) and sell < cost {
         expected = min((cost * (100 + markup) + 9999) / 10_000 * 100, 1_000_000_000_000)
+      } else if blocks_meanwhile and on >= 0 and expected is some(sell) and sell < cost {
+        expected = none
       }
 
       expect customer.deck.price(number, day(on))?.units == expected

@@ -12,6 +12,7 @@ pub proof fn priced_alike(
 ) {
   require every own, _ in deck.listings { listed.has(own) }
   require belongs_to(number, prefix, listed) and belongs_to(other, prefix, listed)
+  claim deck.longest_match(number, day) == deck.longest_match(other, day)
   claim deck.rate(number, day) == deck.rate(other, day)
 
   // Both numbers match just those of the deck's prefixes that their range starts with.
@@ -29,6 +30,7 @@ pub proof fn quoted_alike(
 ) {
   require is_range_of(prefix, number, deck, suppliers)
   require is_range_of(prefix, other, deck, suppliers)
+  claim deck.longest_match(number, day) == deck.longest_match(other, day)
   claim deck.rate(number, day) == deck.rate(other, day)
   claim every supplier in suppliers {
     supplier.deck.rate(number, day) == supplier.deck.rate(other, day)
