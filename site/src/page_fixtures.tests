@@ -2,7 +2,7 @@
 import json
 import test_tabs { BrowserTab, css, open_blank_tab }
 import time { Date }
-import ./rules/customers { Terms }
+import ./rules/customers { NoticeDays, Terms }
 import ./rules/deck { Deck }
 import ./rules/register { Register }
 import ./rules/sheets
@@ -100,6 +100,20 @@ pub fn open_routes(address: Str) -> BrowserTab {
   }
 
   open_with(built, address)
+}
+
+// Supplier A has the id 1, and customers Y and Z have 2 and 3. `dear` has A's rows beside 44 and
+// 447. This opens Z's proposal.
+pub fn open_proposal(dear: Str = "4470,,0.2,2027-02-20", notice_days: NoticeDays = 7) -> BrowserTab {
+  var built = Register()
+  supplier = built.save_supplier(none, "A")
+  fill(edit built, supplier, "44,,0.01,2027-02-20\n447,,0.015,2027-02-20\n{dear}")
+  for (name, terms) in [("Y", Terms {}), ("Z", Terms { notice_days })] {
+    id = built.save_customer(none, name, terms)
+    fill(edit built, id, "44,,0.02,2027-02-20")
+  }
+
+  open_with(built, "/proposals?customer=3")
 }
 
 // Picks these suppliers for Z, and leaves the form open.

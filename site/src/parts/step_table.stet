@@ -28,7 +28,7 @@ fn row_of(step: Step) -> Row {
     destination: step.line.destination,
     from: step.line.from,
     purpose: step.purpose,
-    is_deletion: step.line.price is none,
+    is_deletion: step.line.charge() is none,
     listed: step.listed,
     cost: step.cost,
     proposed: step.proposed,
@@ -60,8 +60,8 @@ pub view StepTable(steps: [Step], on.skip: Digits) {
         "purpose" => <Reason row={row}/>
         "listed" => "{price_text(row.listed)}"
         "cost" => "{price_text(row.cost)}"
-        "proposed" => <b>{price_text(row.proposed)}</b>
-        else => if row.purpose == :raise {
+        "proposed" => <b>if row.purpose == :block { "Blocked" } else { {price_text(row.proposed)} }</b>
+        else => if row.purpose is :raise | :block {
           <button
             class="ghost small"
             aria-label="Leave out {row.prefix}"

@@ -1,4 +1,5 @@
 .markup { width: 8.5rem; }
+.meanwhile { margin-bottom: 0.375rem; }
 
 .strip {
   display: grid;

@@ -50,14 +50,17 @@ view Proposal(customer: Customer) {
   var markup: Markup? = customer.terms.markup
   var wanted_start: Date? = none
   var skipped = Set<Digits>()
+  var blocks_meanwhile = false
 
   live choices = Choices {
     markup: @markup else customer.terms.markup,
     start: @wanted_start,
     skipped: @skipped,
+    blocks_meanwhile: @blocks_meanwhile,
   }
 
   live start = proposals.start_day(customer, @choices, state.today)
+  live first = proposals.first_day(customer, @choices, state.today)
   live steps =
     proposals.propose(customer, state.register.suppliers_of(customer), @choices, state.today)
 
@@ -83,6 +86,9 @@ view Proposal(customer: Customer) {
         value={edit @wanted_start}
       />
     </label>
+    <label class="meanwhile">
+      <input type="checkbox" checked={edit @blocks_meanwhile}/>"Block them until then"
+    </label>
     <button
       class="primary end"
       disabled={@steps.is_empty() or @markup is none}
@@ -98,14 +104,16 @@ view Proposal(customer: Customer) {
   } else if @steps.is_empty() {
     <p class="alert success" role="status">
       if @skipped.is_empty() { "Nothing" } else { "Nothing else" }
-      " loses money from {short_date(@start, state.today)} on, so there's nothing to propose."
+      " loses money from {short_date(@first, state.today)} on, so there's nothing to propose."
     </p>
   } else {
     <StepTable steps={@steps} on.skip={@skipped.add(value)}/>
   }
   if @wanted_start is some(wanted) and wanted < @start {
     <p class="alert warning" role="alert">
-      "That day is inside the notice period, so nothing starts before {short_date(@start, state.today)}."
+      "That day is inside the notice period, so "
+      if @blocks_meanwhile { "no increase" } else { "nothing" }
+      " starts before {short_date(@start, state.today)}."
     </p>
   }
   if not @skipped.is_empty() {
