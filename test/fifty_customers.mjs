@@ -139,6 +139,15 @@ async function timeChoice(listId, supplier, preview) {
   return time(() => click("[role=option]", supplier), shows(preview));
 }
 
+async function timeProposal(listId) {
+  const opened = await time(() => visit(`/proposals?customer=${listId}`), shows("Leave out"));
+  return [
+    opened,
+    await time(() => click("label", "Block them until then"), shows("Blocked")),
+    await time(() => click("button", "Schedule and give notice"), shows("Nothing loses money meanwhile")),
+  ];
+}
+
 // Only the first supplier has the broad prefixes and the dear ones. So a customer that doesn't use
 // it loses nothing, and has no route for the rest of each area.
 async function timeBook(customerCount, turns = [undefined]) {
@@ -158,6 +167,7 @@ async function timeBook(customerCount, turns = [undefined]) {
     await timeRate(2, "1", "0.5", "What changes");
   [times["preview a customer's rate"], times["save the customer's"]] =
     await timeRate(4, "12019999", "0.001", "opens or deepens 1 loss");
+  [times["open a proposal"], times["add its blocks"], times["schedule it"]] = await timeProposal(4);
   return times;
 }
 
