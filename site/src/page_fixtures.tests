@@ -104,7 +104,10 @@ pub fn open_routes(address: Str) -> BrowserTab {
 
 // Supplier A has the id 1, and customers Y and Z have 2 and 3. `dear` has A's rows beside 44 and
 // 447. This opens Z's proposal.
-pub fn open_proposal(dear: Str = "4470,,0.2,2027-02-20", notice_days: NoticeDays = 7) -> BrowserTab {
+pub fn open_proposal(
+  dear: Str = "4470,,0.2,2027-02-20",
+  notice_days: NoticeDays = 7,
+) -> BrowserTab {
   var built = Register()
   supplier = built.save_supplier(none, "A")
   fill(edit built, supplier, "44,,0.01,2027-02-20\n447,,0.015,2027-02-20\n{dear}")

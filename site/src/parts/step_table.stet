@@ -60,7 +60,9 @@ pub view StepTable(steps: [Step], on.skip: Digits) {
         "purpose" => <Reason row={row}/>
         "listed" => "{price_text(row.listed)}"
         "cost" => "{price_text(row.cost)}"
-        "proposed" => <b>if row.purpose == :block { "Blocked" } else { {price_text(row.proposed)} }</b>
+        "proposed" => <b>
+          if row.purpose == :block { "Blocked" } else { {price_text(row.proposed)} }
+        </b>
         else => if row.purpose is :raise | :block {
           <button
             class="ghost small"

@@ -7,6 +7,8 @@ import ./prices { Markup }
 import ./reopening { Covered }
 import ./routing { Choice }
 
+part proofs/customers
+
 pub type NoticeDays = Int where 0 <= it <= 3650, "must be from 0 to 3650"
 
 // `markup` is the percentage over cost at which new rates are proposed.
@@ -121,15 +123,36 @@ pub fn Customer.give_notice(edit self, lines: [Line], today: Date) {
 
   first_allowed = @terms.first_allowed(today)
   var revised = copy @deck
-  for line in lines { revised.put(line) }
+  for at, line in lines {
+    invariant revised.adds(lines[..at], @deck)
+    invariant every prefix: Text, day: Date {
+      if every other in lines { day < other.from } {
+        revised.charge_of(prefix, day) == @deck.charge_of(prefix, day)
+      }
+    }
+
+    revised.put(line)
+  }
 
   if lines.any(line => line.is_blocked) {
-    shifts = edits.shifts(@deck, lines.map(line => Edit.put(line)))
-    if shifts.any(shift => shift.reprices() and shift.span.from < first_allowed) { fail TooSoon {} }
+    changes = lines.map(line => Edit.put(line))
+    shifts = edits.shifts(@deck, changes)
+    proof are_its_shifts(shifts, @deck, lines, changes, revised)
+    if shifts.first_where(it => it.reprices() and it.span.from < first_allowed) is some(shift) {
+      proof is_early_price(self, lines, revised, shift, today)
+      fail TooSoon {}
+    }
+
     if lines.any(line => line.from < today) { fail Backdated {} }
     @covered.append(reopening.covered_by(shifts, @deck, revised, today, first_allowed))
   } else if lines.any(line => line.from < first_allowed) {
     fail TooSoon {}
+  }
+
+  prove every number: FullNumber, day: Date {
+    if day < first_allowed and not revised.blocks(number, day) {
+      revised.charge(number, day) == @deck.charge(number, day)
+    }
   }
 
   @deck = revised

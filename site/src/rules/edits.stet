@@ -209,6 +209,7 @@ pub spec fn describes(shift: Shift, deck: Deck, revised: Deck, number: Digits, d
 
 // Returns every shift that the edits make, in dialing order and then by date.
 pub fn shifts(deck: Deck, edits: [Edit]) -> List<Shift> {
+  claim edits.is_empty() or applied(deck, edits) returns _
   claim every shift in result { is_real(shift, deck, applied(deck, edits)) }
 
   // No call's rate changes unseen, on any day, and none is blocked or reopened unseen.

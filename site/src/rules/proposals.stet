@@ -223,8 +223,10 @@ pub fn propose(
   }
 
   // The prices beside each line are those of the numbers in its range, on its first day.
-  claim every step in result {
-    shows_its_range(step, customer.deck, suppliers, choices, start_day(customer, choices, today))
+  claim if start_day(customer, choices, today) returns raised_on {
+    every step in result {
+      shows_its_range(step, customer.deck, suppliers, choices, raised_on)
+    }
   }
 
   start = start_day(customer, choices, today)
@@ -376,7 +378,7 @@ fn reprice(
       steps.push(Step { line, purpose, listed, proposed, cost: quote.route?.rate.price })
     }
 
-    if is_wrong or day <= start {
+    if revised.charge_of(range.prefix, day) == own {
       proof gives_wanted(old revised, before, revised, deck, suppliers, range, day, wanted)
     }
 
