@@ -123,8 +123,7 @@ pub fn Customer.give_notice(edit self, lines: [Line], today: Date) {
 
   first_allowed = @terms.first_allowed(today)
   var revised = copy @deck
-  for at, line in lines {
-    invariant revised.adds(lines[..at], @deck)
+  for line in lines {
     invariant every prefix: Text, day: Date {
       if every other in lines { day < other.from } {
         revised.charge_of(prefix, day) == @deck.charge_of(prefix, day)

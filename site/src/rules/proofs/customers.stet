@@ -50,7 +50,6 @@ proof fn is_early_price(
   claim customer.is_repriced_early(lines, today)
 
   (number, day) = (shift.range.example, shift.span.from)
-  prove edits.describes(shift, customer.deck, revised, number, day)
   prove not revised.blocks(number, day)
     and revised.charge(number, day) != customer.deck.charge(number, day)
 }
