@@ -97,18 +97,20 @@ Each prefix's cost is worked out once for all the customers that have the same c
 
 **A choice names at least one supplier when it's saved.** It's proved that it's refused just if it names none or the customer has gone, and that it changes nothing else. See register.stet.
 
-**A proposed increase never starts before the customer's notice period ends.** It's proved that no proposed line starts sooner. The dates are checked again whenever lines are scheduled, and it's proved that:
-- They're refused just if one starts too soon or the customer has gone, and then nothing changes.
-- Otherwise the customer's list and its saved notice get those same lines, no other list changes, and no number's rate changes on any day before the notice ends.
+**A proposed increase never starts before the customer's notice period ends.** It's proved that until then a proposal changes the price of no call, except by blocking it. Without the tick no line starts sooner, and with it none starts before today. The dates are checked again whenever lines are scheduled, and it's proved that:
+- Lines with no block are refused just if one starts too soon or the customer has gone. Otherwise no number's rate changes on any day before the notice ends.
+- Lines with a block are refused only if one starts before today, they'd do more than block some call before the notice ends, or the customer has gone. Otherwise each call is blocked or keeps its price until then, and no past day changes.
+- A refusal changes nothing. Otherwise the customer's list and its saved notice get those same lines, and no other list changes.
 
-See proposals.stet, customers.stet and register.stet.
+That a ticked proposal passes this check on the day that it's made is only tested. See proposals.stet, customers.stet and register.stet.
 
 **A proposal ends each loss, and changes no other price.** It's proved that once its lines are scheduled:
 - From its start on, each call that would have lost money sells at its cost plus the markup, and no longer loses, unless its range was left out. That price is rounded up to four places, and stops at $1,000,000.
+- With the tick, each such call is blocked on just the days from today that it would have lost money before the start. So none loses money from today on, unless its range was left out. On every other day it has the price that it would have had without the tick.
 - Every other call has the price that it had. None gets cheaper, gains a rate or loses one, and none is blocked or reopened.
 - The listed price, the cost and the proposed price beside each line are those of its range on its first day.
 
-See proposals.stet and prices.stet.
+That the blocks leave no extra prefix in force is only tested, on generated lists. See proposals.stet and prices.stet.
 
 **An increase by hand, by import, by deleting a cheap prefix or by reopening a block needs notice too.** That's checked on every save. It's proved that:
 - Unless you tick that the customer was told, no call of its costs more before a notice given today would end. A call that was deleted or blocked is judged by the last price that the list shows for it. Edits to a list that's still there are refused only for such an increase, or for one above a price that a block covered up, and then nothing changes.
@@ -116,7 +118,7 @@ See proposals.stet and prices.stet.
 - Saved edits change no other list, no other prefix and no earlier day. A prefix has its lines' prices until it gets another kind of edit, and the last edit to each prefix has its effect.
 - Nothing else changes a list's rates, but for giving notice, and for forgetting the past, which keeps every price and block from that day on.
 
-That a range is still held to its last price when a block covers that up, or after forgetting the past, is only tested, on generated runs of saves. See edits.stet, reopening.stet, impact.stet and register.stet.
+That a range is still held to its last price when a block covers that up, or after forgetting the past, is only tested, on generated runs of saves, and on examples for a proposal's blocks. See edits.stet, reopening.stet, impact.stet and register.stet.
 
 **A page that's left open doesn't save by yesterday's date.** It's proved that whatever saves the register, Undo included, reads the date again first. That it then goes by that date is only tested. See app.stet.
 
@@ -169,6 +171,8 @@ These times are for the released page in Chromium, on a 4-core machine, with 24,
 | Save one rate | 0.1 | 0.2 | 0.2 | 0.2 |
 
 The time grows with the number of losses. With 360,000, which is 30% of every customer's ranges, Losses and the broadest preview each took 3.1 seconds. With 125,000 ranges sold with no route, Losses took 2.5. It also grows with the number of different choices: with the same prefixes over eight suppliers, and no two of the 50 customers alike, Losses took 4.8 seconds. With 50 customers and 100,000 losses, previewing a supplier's whole list of 8,000 rows took 4 seconds.
+
+With 400 losing ranges in a proposal, ticking "Block them until then" takes 0.5 seconds. Scheduling it takes 0.7 with one customer, and up to 1.7 with 50. With 7,200 losing ranges and one customer, those took 0.5 and 1.0. A proposal's lines take up room too, in the list and in the notice, and one of 24,600 lines didn't fit beside those 24,000 prefixes.
 
 Undo goes back 30 changes. It starts afresh at a reload, at midnight, and when another tab saves.
 
