@@ -79,7 +79,7 @@ No list of headings fits every supplier. So before you press Import, the page sh
 All but one are in site/src/rules, site/src/findings.stet and site/src/unrouted.stet, which know nothing of the page. `stet prove --list-claims` prints the claims.
 
 **The longest matching prefix in force on the date decides the rate.** It's proved that:
-- A number is decided by a matching prefix in force whenever there is one, and no longer one is in force. It has that prefix's price, or no rate if that one is blocked. A fallback is the longest broader prefix in force.
+- If any prefix in force matches a number, the longest of them decides it. The number has that prefix's price, or no rate if that one is blocked. A fallback is the longest broader prefix in force.
 - A prefix's price or block is that of its latest entry to have begun. A new line lasts from its own day until the prefix's next entry, and changes no other day or prefix.
 
 See deck.stet, history.stet and days.stet.
@@ -95,43 +95,45 @@ Each prefix's cost is worked out once for all the customers that have the same c
 
 **Every sold call with no route is listed.** It's proved that from today on each such call, for any customer, is in a row that the Losses screen is given. On each of a row's days, its example and every other number in its range is sold, and none of the customer's suppliers has a rate for it. See gaps.stet and unrouted.stet.
 
-**A choice names at least one supplier when it's saved.** It's proved that it's refused just if it names none or the customer has gone, and that it changes nothing else. See register.stet.
+**A customer's choice of suppliers names at least one when it's saved.** It's proved that it's refused just if it names none or the customer has gone, and that it changes nothing else. See register.stet.
 
-**A proposed increase never starts before the customer's notice period ends.** It's proved that until then a proposal changes the price of no call, except by blocking it. Without the tick no line starts sooner, and with it none starts before today. The dates are checked again whenever lines are scheduled, and it's proved that:
-- Lines with no block are refused just if one starts too soon or the customer has gone. Otherwise no number's rate changes on any day before the notice ends.
-- Lines with a block are refused only if one starts before today, they'd do more than block some call before the notice ends, or the customer has gone. Otherwise each call is blocked or keeps its price until then, and no past day changes.
-- A refusal changes nothing. Otherwise the customer's list and its saved notice get those same lines, and no other list changes.
+**A proposed increase never starts before the customer's notice period ends.** It's proved that until then a proposal changes the price of no call, except by blocking it. Without "Block them until then" no line starts sooner, and with it none starts before today. The dates are checked again whenever lines are scheduled, and it's proved that:
+- A proposal with no block is refused just if a line starts too soon or the customer has gone. Otherwise no number's rate changes on any day before the notice ends.
+- One with a block is refused only if a line starts before today, it would do more than block a call before the notice ends, or the customer has gone. Otherwise each call is blocked or keeps its price until then, and no past day changes.
+- A refusal changes nothing. Otherwise the customer's list and its notice get the same lines, and no other list changes.
 
-That a ticked proposal passes this check on the day that it's made is only tested. See proposals.stet, customers.stet and register.stet.
+That a proposal with blocks passes this check on the day that it's made is only tested. See proposals.stet, customers.stet and register.stet.
 
 **A proposal ends each loss, and changes no other price.** It's proved that once its lines are scheduled:
-- From its start on, each call that would have lost money sells at its cost plus the markup, and no longer loses, unless its range was left out. That price is rounded up to four places, and stops at $1,000,000.
-- With the tick, each such call is blocked on just the days from today that it would have lost money before the start. So none loses money from today on, unless its range was left out. On every other day it has the price that it would have had without the tick.
+- From the day that increases may start, each call that would have lost money sells at its cost plus the markup, and no longer loses, unless its range was left out. That price is rounded up to four places, and stops at $1,000,000.
+- With "Block them until then", the proposal blocks a call on just the days that it would have lost money, from today until increases may start. So none loses money from today on, unless its range was left out. On every other day it has the price that it would have had without the tick.
 - Every other call has the price that it had. None gets cheaper, gains a rate or loses one, and none is blocked or reopened.
 - The listed price, the cost and the proposed price beside each line are those of its range on its first day.
 
 That the blocks leave no extra prefix in force is only tested, on generated lists. See proposals.stet and prices.stet.
 
-**An increase by hand, by import, by deleting a cheap prefix or by reopening a block needs notice too.** That's checked on every save. It's proved that:
-- Unless you tick that the customer was told, no call of its costs more before a notice given today would end. A call that was deleted or blocked is judged by the last price that the list shows for it. Edits to a list that's still there are refused only for such an increase, or for one above a price that a block covered up, and then nothing changes.
-- Each change of rate or block that the preview is given is real, none is missed, and the preview warns just if one is an early increase.
-- Saved edits change no other list, no other prefix and no earlier day. A prefix has its lines' prices until it gets another kind of edit, and the last edit to each prefix has its effect.
-- Nothing else changes a list's rates, but for giving notice, and for forgetting the past, which keeps every price and block from that day on.
+**An increase by hand, by import, by deleting a cheap prefix or by reopening a block needs notice too.** That's checked on every edit to a customer's rates. It's proved that:
+- Unless you tick that the customer was told, no call of its costs more before a notice given today would end. A call that was deleted or blocked is judged by the last price that the list shows for it.
+- An edit is refused only for such an increase, for reopening a range above a price that a block covered up, or because the list has gone. Then nothing changes. The covered price may belong to a broader prefix, so reopening a range at its own last price can be wrongly refused (REVIEWS.md, bug 3).
+- Each change of rate or block that the preview is given is real, and none is missed. It warns about the notice for just those increases and reopenings.
+- Saved edits change no other list, no other prefix and no earlier day. Each price or block starts on its own day, and the last edit to a prefix always takes effect.
+- Short of replacing the whole register, a list's rates change in just two other ways: by scheduling a proposal, and by forgetting the past, which keeps every price and block from that day on.
 
 That a range is still held to its last price when a block covers that up, or after forgetting the past, is only tested, on generated runs of saves, and on examples for a proposal's blocks. See edits.stet, reopening.stet, impact.stet and register.stet.
 
-**A page that's left open doesn't save by yesterday's date.** It's proved that whatever saves the register, Undo included, reads the date again first. That it then goes by that date is only tested. See app.stet.
+**A page that's left open past midnight counts the notice from the new day.** It's proved that whatever saves the register, Undo included, reads the date again first. That it then goes by that date is only tested. A date that's already in a form stays as it is. See app.stet.
 
-**A file that's refused changes nothing.** It's proved that a file in which a problem was found gives no edits, and that any other gives an edit for every line that was read. Finding the problems, such as a status that the page doesn't know, is only tested. See sheets.stet.
+**A file that's refused changes nothing.** It's proved that a file in which a problem was found gives no edits, and that any other gives an edit for every line that was read. That every row of the file is read, and that its problems are found, is only tested. See sheets.stet.
 
 **Once a whole list has taken over and all its rows have begun, every number has the rate that the file alone would give it.** That's proved, from the lines that were read. So is the takeover day, and that after any import each prefix has, on every day, the price or block that "Importing a file" gives it. See sheets.stet.
 
 **Where the proofs stop:**
 - Those about every call are for 15-digit numbers. It's proved that a shorter number has the rate that it would with digits added, unless it stops partway through a listed prefix.
 - They're about calls that return. That a search ends, and doesn't panic, is only tested.
-- They take today's date, the customer and the analyst's choices as the page passes them in.
+- They take today's date, the customer and the analyst's choices as the page passes them in. The notice period is the one that the customer has at that moment, and shortening it needs no notice.
+- They're about the register in the open tab, and don't say that the browser stored it. After a failed save, a tab misses what other tabs save, and its Undo can erase their work (REVIEWS.md, bugs 1 and 2).
 - Undo, Redo, restoring a backup and starting over replace the whole register, and aren't held to the notice period.
-- Each save is judged by the prices that the list still records. If a deletion or an erasure leaves some numbers with no rate, and their last price is erased, canceled by the deletion or forgotten with the past, the next isn't held to that price. Nor is it if a blocked range's last price is itself erased, or canceled by a deletion.
+- Each save is judged by the prices that the list still records. A range that's deleted or blocked can be given any price at once if its last price has been erased, or canceled by a deletion. So can a deleted range once the past is forgotten.
 
 **Checked when a saved register or a backup is read:** that each list has its own id, that each prefix's entries are in order with no day twice, and that prefixes, prices and terms are in range. One that fails is refused. Names aren't checked, and a field that's missing from a backup that was edited by hand may get its default, such as no rates, all suppliers or 7 days' notice. A register from before there were choices and blocks opens with every customer on all suppliers.
 
