@@ -48,3 +48,43 @@ I saw each of these. README.md allows them or doesn't say, but each could hurt.
 - **"Block ends" can label a range that stays blocked.** If Z's own list blocks 447 from Mar 8, the ticked proposal has "Block ends" for 4470 on that day, and no increase.
 - **A form that's left open overnight keeps yesterday's date.** A block by hand that was filled in on Mar 1 and saved on Mar 2 starts on Mar 1.
 - **A long history slows an import's preview.** With 100 prefixes of 365 daily prices each, one row dated a year back took it from 0.4 to 12.5 seconds, and ticking "the whole list" took as long again. With 2,000 prefixes of 52 weekly prices, it took 4.8.
+
+## 2027-01-09, a second review, of commit d758ff1
+
+The code is as the first review saw it, so I looked elsewhere, and my bugs are numbered on from its four. I drove the released page in Chromium with real keys and clicks. I tried runs of blocks, erasures and forgetting over several days, typed dates, Undo's shortcut, sorting and filters, Back with a form open, time zones and locales, damaged backups, unreadable and forbidden storage, file encodings, a phone's width, many customers, and lists of up to 40,000 prefixes. No step took over 3 seconds.
+
+On 105 generated registers, Look up, Overlay's margins and the fallback of a deleted prefix agreed with a separate model. Downloaded lists and backups read back the same, and a notice's CSV laid over the old list gave the new one. No proved claim failed.
+
+Today, A and Z are as in the first review, unless a case says otherwise.
+
+### Bugs, worst first
+
+**5. Blocking and reopening can get around the notice period.**
+- Input: A has just 44 at $0.01, and Z has 44 at $0.30. From today, cut Z's 4470 to $0.02, block 4470, and block 44. Erase 4470's block in its history, since 44's now covers it. Then price 44 at $0.30 from Mar 2.
+- Right: The last save needs notice, since it takes +44 70 from $0.02 to $0.30. README.md says that the last price is remembered even if a block takes its day, and it was the block that was erased. With the last two steps swapped, the page does ask for notice.
+- Seen: Every step is saved with no warning, and Z pays $0.30 for +44 7012345678 on Mar 2. Deleting 4470 in place of erasing its block does the same.
+
+**6. A block on the first day of an increase loses that price, so reopening at it is refused.**
+- Input: Schedule Z's proposal, which has 4470 at $0.22 from Mar 8. On Mar 8, when Z pays $0.22, block 4470 from that day. On Mar 9, price it at $0.22 again.
+- Right: It's saved. $0.22 was in force when the range was blocked, Z had its notice, and README.md says that the last price is remembered even if the block takes its day. With the block and the reopening each a day later, it's saved.
+- Seen: The preview says "last $0.0200" and "This raises the price", and Save rate is disabled unless the analyst waits until Mar 16 or ticks the box. Erasing the block gives $0.02, which loses $0.18 again. The refusal also follows "Block them until then", if A's 4470 rises to $0.30 on Mar 8. Unlike in bug 3, the price that's lost is the higher one.
+
+**7. Forgetting the past brings back a price that was replaced months ago, as the last price.**
+- Input: Z has no rates. Give it 4470 at $0.02 from today, and schedule its proposal with "Block them until then". It pays $0.22 from Mar 8. On Jun 1, delete 4470, forget past prices, and add 4470 at $0.22 from that day.
+- Right: It's saved, as it is without the forgetting. Z's last price was $0.22, and README.md says that a deleted range can be given any price once the past is forgotten.
+- Seen: The preview says "No rate → $0.2200" and "This raises the price", and Save rate is disabled. Z's list is empty, so nothing on the page shows what it's an increase over.
+
+**8. With many customers, Proposals doesn't show whose proposal it is.**
+- Input: Have twelve customers like Z, named "Customer number 1" to "Customer number 12", with the last one's 44 at $0.01. In a window 1,300 pixels wide, press "Propose new rates" on Losses.
+- Right: The screen names customer 12, whose calls it's about to block or reprice.
+- Seen: The tabs show only the first eight customers, with none selected and no scroll bar. The name is nowhere else on the screen until the proposal has been scheduled. The right customer gets it, so this is minor.
+
+### For the owner to decide
+
+I saw each of these, and README.md allows them or doesn't say.
+
+- **A loss that's about to get much deeper has no deadline.** A's 4470 is $0.021 now and $0.90 from Mar 20. Losses says "There's no coming loss that a notice could head off", though a notice by Mar 13 would head off $0.88 a minute. README.md leaves such rows out on purpose. Should a deeper one count?
+- **Look up drops Italy's zero if it's in brackets.** `+39 (0)35 123456`, a Bergamo landline, is priced by the mobile prefix 393, and `+39 035 123456` by 3903. Should +39 keep it?
+- **A file that isn't UTF-8 puts broken names in a customer's letter.** A supplier's `Côte d'Ivoire`, in Windows-1252, is imported with no warning, and the letter says `C�te d'Ivoire`.
+- **The second of two start dates is ignored, even if it's the better named.** Under `Prefix,Price,Date,Start Date`, a price that's dated Feb 25 and starts on Mar 15 takes effect on Feb 25. The page does list `Start Date` as ignored.
+- **An open proposal keeps a markup that has been undone.** Change Z's usual markup to 50%, open Proposals and press Undo. Z is back at 10%, but the field stays at 50. This is close to bug 4.
