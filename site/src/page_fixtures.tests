@@ -119,6 +119,31 @@ pub fn open_proposal(
   open_with(built, "/proposals?customer=3")
 }
 
+// Supplier A has the id 1, and customer Z has 2. Each row is a prefix and a price since February 20.
+pub fn open_a_and_z(
+  address: Str,
+  costs: [Str] = ["44,0.01", "447,0.015", "4470,0.2"],
+  prices: [Str] = ["44,0.02"],
+) -> BrowserTab {
+  var built = Register()
+  supplier = built.save_supplier(none, "A")
+  fill(edit built, supplier, since_february(costs))
+  customer = built.save_customer(none, "Z", Terms { notice_days: 7, markup: 10 })
+  fill(edit built, customer, since_february(prices))
+  open_with(built, address)
+}
+
+fn since_february(rows: [Str]) -> Text {
+  rows.map(row => "{row.replace(",", ",,")},2027-02-20").join("\n")
+}
+
+// Schedules the first customer's proposal.
+pub fn schedule_proposal(tab: BrowserTab, blocks_meanwhile: Bool) {
+  tab.click("Proposals")
+  if blocks_meanwhile { tab.click("Block them until then") }
+  tab.click("Schedule and give notice")
+}
+
 // Picks these suppliers for Z, and leaves the form open.
 pub fn pick_suppliers(tab: BrowserTab, names: [Str]) {
   tab.visit("/lists/4")
