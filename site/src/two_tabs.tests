@@ -1,6 +1,10 @@
 // Two tabs on one register, when one of them can't save or doesn't hear of the other.
+import json
 import test_tabs { BrowserTab, css, open_tab, role }
+import time { Date }
 import ./page_fixtures { open_a_and_z, schedule_proposal }
+import ./rules/deck { Line }
+import ./rules/register { Register }
 
 with test_tabs
 
@@ -67,4 +71,92 @@ test "with no second tab, making room saves what was waiting" {
   expect tab.count(role(:alert)) == 0
   tab.reload()
   expect names(tab) == ["A", "East", "West", "Z"]
+}
+
+fn stored(tab: BrowserTab) -> Register {
+  json.try_decode<Register>(tab.stored(:local, "register") else "") else panic("it's unreadable")
+}
+
+// Stores a notice for Z, as another tab would. A tab that's frozen doesn't hear of it.
+fn store_notice(tab: BrowserTab, is_heard: Bool) -> Register {
+  var newer = stored(tab)
+  today = Date.of(2027, 3, 1) else panic("that's a date")
+  newer.give_notice(2, [Line { prefix: "4470", from: today, price: none, is_blocked: true }], today)
+  tab.store(:local, "register", json.encode(newer), is_heard: is_heard)
+  newer
+}
+
+table Step   | is_aimed_at_z: Bool {
+  undo       | false
+  redo       | false
+  add_list   | false
+  forget     | false
+  rename_z   | true
+  cut_for_z  | true
+  remove_z   | true
+  start_over | true
+  restore    | true
+}
+
+fn choose(tab: BrowserTab, item: Str) {
+  tab.click("Backups and starting over")
+  tab.click(item)
+}
+
+fn take_step(tab: BrowserTab, step: Step) {
+  tab.click("Rate lists")
+  tab.click(css(".list-card b", text: "Z"))
+  match step {
+    :undo => if not tab.is_disabled("Undo") { tab.click("Undo") }
+    :redo => if not tab.is_disabled("Redo") { tab.click("Redo") }
+    :add_list => add_supplier(tab, "West")
+    :forget => {
+      choose(tab, "Forget past prices…")
+      tab.click("Forget them")
+    }
+    :rename_z => {
+      tab.click("More for this list")
+      tab.click("Edit customer")
+      tab.type("Name", "Y")
+      tab.click("Save")
+    }
+    :cut_for_z => {
+      tab.click("Add rate")
+      tab.type("Prefix", "4470")
+      tab.type("Dollars a minute", "0.01")
+      tab.click("Save rate")
+    }
+    :remove_z => {
+      tab.click("More for this list")
+      tab.click("Remove customer")
+    }
+    :start_over => {
+      choose(tab, "Start empty…")
+      tab.click("Replace")
+    }
+    :restore => {
+      choose(tab, "Restore a backup…")
+      tab.add_file("empty.json", "application/json", json.encode(Register()).bytes)
+      tab.type(css("input[type=file]"), "empty.json")
+    }
+  }
+}
+
+test "no step overwrites what another tab has stored, unless it was shown and aimed at" {
+  set_time_limit(120s)
+  (has_failed, is_heard, step) = (each(false, true), each(true, false), each(Step.all))
+  tab = open_a_and_z("/")
+  tab.set_storage_full(has_failed)
+  add_supplier(tab, "East")
+  add_supplier(tab, "North")
+  tab.click("Undo")
+  tab.set_storage_full(false)
+  newer = store_notice(tab, is_heard)
+  tab.click("Proposals")
+  expect tab.count(css(".notice")) == if is_heard { 1 } else { 0 }
+
+  take_step(tab, step)
+  expect (stored(tab).customers == newer.customers) == not (is_heard and step.is_aimed_at_z)
+  expect stored(tab).suppliers.any(it => it.name == "West") == (step == :add_list)
+  expect tab.is_visible("Download a backup of them") == has_failed
 }
