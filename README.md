@@ -74,6 +74,15 @@ No list of headings fits every supplier. So before you press Import, the page sh
 - A heading's words after its brackets are ignored, so `Rate (USD) per second` passes.
 - A row may leave off its last cells. So under `Prefix,Rate,Notes`, the row `447,0,05` has a price of $0.0000.
 
+## Several tabs
+
+No tab overwrites what another has stored without having shown it. Each tab shows another's save as soon as it hears of it.
+
+- Changes that couldn't be saved stay in their tab, and are stored with its next save that fits.
+- If another tab saves first, its register stands. This tab says so, shows that register and saves as usual. It offers a backup with its unsaved changes, until you discard them, reload or leave the page.
+- If what the other tab stored can't be read, this one keeps showing its unsaved changes, stores nothing, and asks you to download a backup and reload.
+- A tab that was frozen may not have heard of a save. A step that would change or remove a list that the other tab saved is then refused, and the tab shows the newer register. Any other step is made on top of it.
+
 ## Its rules
 
 All but one are in site/src/rules, site/src/findings.stet and site/src/unrouted.stet, which know nothing of the page. `stet prove --list-claims` prints the claims.
@@ -131,7 +140,7 @@ That a range is still held to its last price when a block covers that up, or aft
 - Those about every call are for 15-digit numbers. It's proved that a shorter number has the rate that it would with digits added, unless it stops partway through a listed prefix.
 - They're about calls that return. That a search ends, and doesn't panic, is only tested.
 - They take today's date, the customer and the analyst's choices as the page passes them in. The notice period is the one that the customer has at that moment, and shortening it needs no notice.
-- They're about the register in the open tab, and don't say that the browser stored it. After a failed save, a tab misses what other tabs save, and its Undo can erase their work (REVIEWS.md, bugs 1 and 2).
+- They're about the register in the open tab, and don't say that the browser stored it. The compiler checks that only two functions in state.stet write to storage. That they keep what another tab stored is only tested. A browser has no lock on its storage, so of two saves within a few milliseconds, one may be lost.
 - Undo, Redo, restoring a backup and starting over replace the whole register, and aren't held to the notice period.
 - Each save is judged by the prices that the list still records. A range that's deleted or blocked can be given any price at once if its last price has been erased, or canceled by a deletion. So can a deleted range once the past is forgotten.
 
@@ -142,7 +151,7 @@ That a range is still held to its last price when a block covers that up, or aft
 - The count of the prices, blocks and deletions that give way to a whole list.
 - The rules for importing a file, and that the rates come from the columns that the page names. Those are tried on generated files of each kind.
 - Reading and writing prices, prefixes, dialed numbers and CSV, the letter's text, the names of ranges, and the reason beside each proposed line.
-- Saving, undo, two tabs at once, and knowing today's date.
+- Saving, undo, two tabs at once, and knowing today's date. Nine kinds of step are each tried after another tab's save, heard or not, with and without a failed save.
 - Everything on the screen, including that it passes the right values to the proved functions and shows what they gave. Page tests read back the figures, the chart and what was saved.
 
 ## What the brief left open

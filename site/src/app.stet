@@ -20,3 +20,8 @@ view NotFound(error: CallError) at else in Layout {
 // The page may have slept through a midnight, so whatever saves reads the date again first.
 claim before Storage.set { state.read_the_date called }
 claim before Storage.set_if_unchanged { state.read_the_date called }
+
+// Every save goes through the check that it keeps what another tab stored unseen. Catching up only
+// puts back what it has just read.
+claim never uses Storage.set except [state.save, state.catch_up]
+claim never uses Storage.set_if_unchanged except [state.save, state.catch_up]

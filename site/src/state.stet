@@ -1,5 +1,6 @@
 // The register, which is saved in the browser, and what follows from it. Other files change it only
 // through the functions here, which may fail with a `Refusal`.
+import json
 import locale
 import storage
 import time { Date }
@@ -12,6 +13,7 @@ import ./rules/register { Refusal, Register }
 import ./rules/routing { Choice }
 import ./sample { sample_register }
 
+const storage_key = "register"
 const most_undo_steps = 30
 
 // Whatever promises an Undo has to say how long it lasts.
@@ -25,7 +27,17 @@ var history = undo.History<Register>.new(max_steps: most_undo_steps)
 
 // Undo would erase another tab's work, so the history ends when one saves.
 live store =
-  storage.slot("register", @first_sample, shows_notice: false, on.outside_change: @history.clear())
+  storage.slot(storage_key, @first_sample, shows_notice: false, on.outside_change: @history.clear())
+
+// The slot stops listening to other tabs once a save has failed, so the page listens too.
+live other_tabs = storage.watch(storage_key, on.outside_change: catch_up())
+var last_seen: Text? = none
+
+// Registers with changes that couldn't be saved, and that gave way to another tab's.
+pub var set_aside = List<Register>()
+
+// There are such changes, but what the other tab has stored can't be read.
+pub var is_stranded = false
 
 pub live register = @store.value
 live report = find_all(@register, @today)
@@ -58,29 +70,61 @@ task follow_the_date {
   }
 }
 
-// The date is read again first, in case the page has slept through a midnight.
-fn change<R: Owned>(make: pure fn(edit Register, Date) -> R fails Refusal) -> R {
+// The page may have slept through a midnight or another tab's save, so this comes before each
+// change. Any changes that this tab couldn't save are set aside if another tab has saved since.
+fn catch_up() {
   read_the_date()
   @store.read_again()
+  text = Storage.get(:local, storage_key)
+  @is_stranded = false
+  if @store.has_failed and text != @last_seen {
+    @history.clear()
+    stored = json.try_decode<Register>(text else "") else {
+      @is_stranded = true
+      return
+    }
+
+    @set_aside.push(@register)
+
+    // This is what's there already, and it gets the slot listening again.
+    @store.set(stored)
+  }
+
+  @last_seen = Storage.get(:local, storage_key)
+}
+
+pub fn discard_set_aside(at: Int) { @set_aside.remove(at) }
+
+// Changes the stored register, which may be newer than the one that was `shown`.
+fn save<R: Owned>(shown: Register, make: pure fn(edit Register) -> R fails Refusal) -> R {
+  @store.change(it => {
+    stored = copy it
+    answer = make(edit it)
+    if not it.keeps_unseen(stored, shown) { fail Refusal.unseen }
+    answer
+  })
+}
+
+fn change<R: Owned>(make: pure fn(edit Register, Date) -> R fails Refusal) -> R {
+  shown = copy @register
+  catch_up()
   before = copy @register
   day = copy @today
-  answer = @store.change(it => make(edit it, day))
+  answer = save(shown, it => make(edit it, day))
   if @register != before { @history.record(before) }
   answer
 }
 
 pub fn undo() {
-  read_the_date()
-  @store.read_again()
+  catch_up()
   var current = copy @register
-  if @history.undo(edit current) { @store.set(current) }
+  if @history.undo(edit current) { save(copy @register, it => it = copy current) }
 }
 
 pub fn redo() {
-  read_the_date()
-  @store.read_again()
+  catch_up()
   var current = copy @register
-  if @history.redo(edit current) { @store.set(current) }
+  if @history.redo(edit current) { save(copy @register, it => it = copy current) }
 }
 
 // Saves a customer if there are terms, and otherwise a supplier. It's new if there's no id.

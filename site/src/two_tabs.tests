@@ -160,3 +160,46 @@ test "no step overwrites what another tab has stored, unless it was shown and ai
   expect stored(tab).suppliers.any(it => it.name == "West") == (step == :add_list)
   expect tab.is_visible("Download a backup of them") == has_failed
 }
+
+test "a step that's refused for another tab's save says so, shows that, and can be taken again" {
+  tab = open_a_and_z("/")
+  _ = store_notice(tab, false)
+  take_step(tab, :remove_z)
+  expect tab.is_visible(
+    "Another tab has saved changes that this would overwrite. Check them, and try again."
+  )
+  tab.click("Proposals")
+  expect tab.count(css(".notice")) == 1
+  take_step(tab, :remove_z)
+  expect stored(tab).customers.is_empty()
+}
+
+test "each set of unsaved changes that's overtaken has its own backup, even while storage is full" {
+  tab = open_a_and_z("/")
+  tab.set_storage_full(true)
+  for name in ["East", "West"] {
+    add_supplier(tab, name)
+    _ = store_notice(tab, true)
+    expect not tab.has_text(css("main"), full)
+  }
+
+  for _ in 0..2 {
+    tab.click(css(".banner:first-child button", text: "Download a backup of them"))
+    tab.click(css(".banner:first-child button", text: "discard them"))
+  }
+
+  expect tab.downloads().map(it => (it.text().contains("East"), it.text().contains("West")))
+    == [(true, false), (false, true)]
+}
+
+test "unsaved changes don't overwrite what another tab has stored, even if it can't be read" {
+  tab = open_unsaved()
+  tab.store(:local, "register", "from a later version")
+  expect tab.texts(role(:alert)) is [said] and said.starts_with("Another tab has saved")
+  expect tab.is_disabled("Undo")
+  add_supplier(tab, "West")
+  tab.click("Undo")
+  expect tab.stored(:local, "register") == "from a later version"
+  tab.click("Download a backup now")
+  expect tab.downloads()[0].text().contains("East")
+}

@@ -16,7 +16,7 @@ pub view RegisterMenu() {
 
   <Menu class="ghost icon" aria-label="Backups and starting over">
     view label() { <Icon name={icons.database}/> }
-    <MenuItem on.click={download_backup()}>"Download a backup"</MenuItem>
+    <MenuItem on.click={download_backup(state.register)}>"Download a backup"</MenuItem>
     <MenuItem on.click={@is_restoring = true}>"Restore a backup…"</MenuItem>
     <MenuItem on.click={forget_the_past()}>"Forget past prices…"</MenuItem>
     <MenuItem on.click={start_over(sample_register(state.today), "the sample")}>
@@ -27,8 +27,8 @@ pub view RegisterMenu() {
   if @is_restoring { <RestoreDialog on.close={@is_restoring = false}/> }
 }
 
-fn download_backup() {
-  Files.download(File([json.encode(state.register)], "rate deck register {state.today}.json"))
+fn download_backup(register: Register) {
+  Files.download(File([json.encode(register)], "rate deck register {state.today}.json"))
 }
 
 action forget_the_past() {
@@ -41,7 +41,7 @@ action forget_the_past() {
     accept: "Forget them",
     is_destructive: true,
   ) {
-    state.forget_the_past()
+    state.forget_the_past() catch refusal { toasts.show(refusal.message(), kind: :error) }
   }
 }
 
@@ -62,23 +62,30 @@ action start_over(fresh: Register, name: Text) {
     if not is_sure { return }
   }
 
-  state.replace_register(fresh)
+  state.replace_register(fresh) catch refusal {
+    return toasts.show(refusal.message(), kind: :error)
+  }
+
   router.push("/lists")
 }
 
 view RestoreDialog(on.close) {
-  var has_failed = false
+  var problem: Text? = none
 
   action restore(files: List<File>) {
     skip if running
 
     text = await Files.read_text(files.first() else return)
     restored = json.try_decode<Register>(text else "") else {
-      @has_failed = true
+      @problem = "That isn't a backup from this page, or it's damaged. Nothing was changed."
       return
     }
 
-    state.replace_register(restored)
+    state.replace_register(restored) catch refusal {
+      @problem = refusal.message()
+      return
+    }
+
     toasts.show("The backup was restored.", kind: :success)
     await on.close()
   }
@@ -89,11 +96,7 @@ view RestoreDialog(on.close) {
       <p>
         "It takes the place of every list here. Undo can bring them back, but only {state.undo_limits}."
       </p>
-      if @has_failed {
-        <p class="alert danger" role="alert">
-          "That isn't a backup from this page, or it's damaged. Nothing was changed."
-        </p>
-      }
+      if @problem is some(message) { <p class="alert danger" role="alert">{message}</p> }
       <div class="row">
         <button class="end" on.click={on.close()}>"Cancel"</button>
         <uploads.FileButton
@@ -110,10 +113,28 @@ view RestoreDialog(on.close) {
 }
 
 pub view StorageBanner() {
-  if state.has_save_failed {
+  for at, unsaved in state.set_aside key at {
+    <p class="banner trouble" role="alert">
+      "Another tab has saved, so this one now shows that register, without the changes that were unsaved here. "
+      <button class="link" on.click={download_backup(unsaved)}>"Download a backup of them"</button>
+      " before you leave the page, or "
+      <button class="link" on.click={state.discard_set_aside(at)}>"discard them"</button>"."
+    </p>
+  }
+  if state.is_stranded {
+    <p class="banner trouble" role="alert">
+      "Another tab has saved a register that this one can't read, so your changes here are unsaved. "
+      <button class="link" on.click={download_backup(state.register)}>
+        "Download a backup now"
+      </button>
+      ", and then reload the page."
+    </p>
+  } else if state.has_save_failed {
     <p class="banner trouble" role="alert">
       "This browser couldn't save your last change, perhaps because its storage is full. "
-      <button class="link" on.click={download_backup()}>"Download a backup now"</button>
+      <button class="link" on.click={download_backup(state.register)}>
+        "Download a backup now"
+      </button>
       ", and then "
       <button class="link" on.click={forget_the_past()}>"forget past prices"</button>
       " to make room."

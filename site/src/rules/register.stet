@@ -53,8 +53,15 @@ pub spec fn Register.keeps_rates_of(self, earlier: Register) -> Bool {
     }
 }
 
+// Each list that's `stored` is still here as it is, unless that's just how it was `shown`.
+pub fn Register.keeps_unseen(self, stored: Register, shown: Register) -> Bool {
+  stored.suppliers.all(it => shown.supplier(it.id) == it or @supplier(it.id) == it)
+    and stored.customers.all(it => shown.customer(it.id) == it or @customer(it.id) == it)
+}
+
 pub type Refusal =
   | gone
+  | unseen
   | no_name
   | name_taken
   | no_supplier
@@ -64,6 +71,7 @@ pub type Refusal =
 pub fn Refusal.message(self) -> Text {
   match self {
     :gone => "That list has been removed."
+    :unseen => "Another tab has saved changes that this would overwrite. Check them, and try again."
     :no_name => "Give it a name."
     :name_taken => "There's already one with that name."
     :no_supplier => "Choose at least one supplier."

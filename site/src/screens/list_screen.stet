@@ -55,7 +55,7 @@ view RateList(id: Int, party: Party, deck: Deck) {
   var open: OpenDialog? = none
 
   fn remove() {
-    state.remove_party(id)
+    state.remove_party(id) catch refusal { return toasts.show(refusal.message(), kind: :error) }
     toasts.show("{party.name} was removed. Undo can bring it back {state.undo_limits}.")
     router.push("/lists")
   }
