@@ -34,7 +34,10 @@ To block a prefix in any list, tick **Block this prefix** in Add rate or Change.
 - If the longest matching prefix in force is blocked, the number has no rate in that list, and doesn't fall back. A longer prefix with a price still gives that price.
 - A supplier doesn't carry a call that it blocks. A call that's blocked in the customer's list isn't sold, so it isn't a loss.
 - Blocking a customer's range needs no notice. Reopening it above its last price is an increase, whether by a price or by deleting or erasing the block.
-- That last price is remembered even if the block is dated back over it or takes its day. If a block covers a cut that was due inside the notice period, the cut counts as the last price. Forgetting the past keeps the history of a customer's blocked ranges for the same reason.
+- A range is judged by its own last price, which the preview gives as "last". A price that was in force when the range was blocked is its last, even if the block is dated back over it or takes its day. That stays so if its prefix is then erased or deleted while a broader one is blocked. A price that never applied to a range doesn't count for it.
+- If a block covers a cut that was due inside the notice period, the cut is the last price from its own day. So is a first price. An increase that hadn't begun doesn't count.
+- If erasing a price leaves its range blocked, that price still counts if it's lower than the one before it, and otherwise doesn't.
+- Forgetting the past keeps a blocked range's last price. A deleted range then has its own last price or none.
 - A proposal never reopens a call that the list blocks, and blocks one only as follows.
 
 ## Blocking while the notice runs
@@ -122,13 +125,13 @@ That a proposal with blocks passes this check on the day that it's made is only 
 That the blocks leave no extra prefix in force is only tested, on generated lists. See proposals.stet and prices.stet.
 
 **An increase by hand, by import, by deleting a cheap prefix or by reopening a block needs notice too.** That's checked on every edit to a customer's rates. It's proved that:
-- Unless you tick that the customer was told, no call of its costs more before a notice given today would end. A call that was deleted or blocked is judged by the last price that the list shows for it.
-- An edit is refused only for such an increase, for reopening a range above a price that a block covered up, or because the list has gone. Then nothing changes. The covered price may belong to a broader prefix, so reopening a range at its own last price can be wrongly refused (REVIEWS.md, bug 3).
-- Each change of rate or block that the preview is given is real, and none is missed. It warns about the notice for just those increases and reopenings.
+- Unless you tick that the customer was told, no call of its costs more before a notice given today would end. A call that was deleted or blocked is judged by the last price that the list shows for it, or by a later one that's recorded as covered up by a block.
+- An edit is refused only for such an increase, or because the list has gone. Then nothing changes.
+- Each change of rate or block that the preview is given is real, and none is missed. Its last price is the one that the save is judged by, and the preview warns about the notice for just those increases.
 - Saved edits change no other list, no other prefix and no earlier day. Each price or block starts on its own day, and the last edit to a prefix always takes effect.
 - Short of replacing the whole register, a list's rates change in just two other ways: by scheduling a proposal, and by forgetting the past, which keeps every price and block from that day on.
 
-That a range is still held to its last price when a block covers that up, or after forgetting the past, is only tested, on generated runs of saves, and on examples for a proposal's blocks. See edits.stet, reopening.stet, impact.stet and register.stet.
+Which prices are recorded as covered up, and what forgetting the past leaves of them, is only tested, against a plain model on generated runs of saves. See edits.stet, reopening.stet, impact.stet and register.stet.
 
 **A page that's left open past midnight counts the notice from the new day.** It's proved that whatever saves the register, Undo included, reads the date again first. That it then goes by that date is only tested. A date that's already in a form stays as it is. See app.stet.
 
@@ -142,9 +145,9 @@ That a range is still held to its last price when a block covers that up, or aft
 - They take today's date, the customer and the analyst's choices as the page passes them in. The notice period is the one that the customer has at that moment, and shortening it needs no notice.
 - They're about the register in the open tab, and don't say that the browser stored it. The compiler checks that only two functions in state.stet write to storage. That they keep what another tab stored is only tested. A browser has no lock on its storage, so of two saves within a few milliseconds, one may be lost.
 - Undo, Redo, restoring a backup and starting over replace the whole register, and aren't held to the notice period.
-- Each save is judged by the prices that the list still records. A range that's deleted or blocked can be given any price at once if its last price has been erased, or canceled by a deletion. So can a deleted range once the past is forgotten.
+- Each save is judged by the prices that the list still records. A range that's deleted or blocked can be given any price at once if its last price has been erased, or canceled by a deletion. So can most deleted ranges once the past is forgotten.
 
-**Checked when a saved register or a backup is read:** that each list has its own id, that each prefix's entries are in order with no day twice, and that prefixes, prices and terms are in range. One that fails is refused. Names aren't checked, and a field that's missing from a backup that was edited by hand may get its default, such as no rates, all suppliers or 7 days' notice. A register from before there were choices and blocks opens with every customer on all suppliers.
+**Checked when a saved register or a backup is read:** that each list has its own id, that each prefix's entries are in order with no day twice, and that prefixes, prices and terms are in range. One that fails is refused. Names aren't checked, and a field that's missing from a backup that was edited by hand may get its default, such as no rates, all suppliers or 7 days' notice. A register from before there were choices and blocks opens with every customer on all suppliers. One that kept a covered price for a whole prefix opens with that price on each range under it, except those that already had an entry of their own. Releases from before that change can't read what this one saves.
 
 **These are only tested:**
 - The losses and the ranges with no route that a preview says an edit or a choice would open, that no call is in two rows with no route, the "Losing soon" count, and the prices that result from mixing lines, deletions and erasures for one prefix. Each is compared with a plain model on generated lists.

@@ -119,7 +119,8 @@ pub fn open_proposal(
   open_with(built, "/proposals?customer=3")
 }
 
-// Supplier A has the id 1, and customer Z has 2. Each row is a prefix and a price since February 20.
+// Supplier A has the id 1, and customer Z has 2. Each row is a prefix and a price since
+// February 20.
 pub fn open_a_and_z(
   address: Str,
   costs: [Str] = ["44,0.01", "447,0.015", "4470,0.2"],

@@ -1,10 +1,11 @@
 // A customer, and the notice that it's owed before a price goes up.
+import json { Json }
 import time { Date }
 import ./deck { Deck, Line, same_rate }
 import ./digits { Digits, FullNumber }
 import ./edits { Edit, Shift }
 import ./prices { Markup }
-import ./reopening { Covered }
+import ./reopening { Covered, CoveredV1, Save }
 import ./routing { Choice }
 
 part proofs/customers
@@ -24,8 +25,30 @@ pub data Customer {
   choice: Choice = none,
   deck: Deck = Deck {},
   notices: List<Notice> = [],
-  covered: List<Covered> = [],
+  covered: Covered = Covered {},
 }
+
+pub Customer is Json {
+  version = 2
+
+  fn upgrade(take old: CustomerV1) -> Customer {
+    covered = reopening.upgrade(old.covered, old.deck)
+    CustomerV1 { id, name, terms, choice, deck, notices, .. } = take old
+    Customer { id, name, terms, choice, deck, notices, covered }
+  }
+}
+
+data CustomerV1 {
+  id: Int,
+  name: Text,
+  terms: Terms = Terms {},
+  choice: Choice = none,
+  deck: Deck = Deck {},
+  notices: List<Notice> = [],
+  covered: List<CoveredV1> = [],
+}
+
+pub CustomerV1 is Json
 
 pub data TooSoon {}
 pub data Backdated {}
@@ -37,42 +60,10 @@ pub fn Terms.first_allowed(self, notice_day: Date) -> Date {
   notice_day.plus_days(@notice_days) else panic("the notice would end after the year 9999")
 }
 
-// One of the shifts goes above a price that a block covered up, before a notice would end.
-pub spec fn Customer.reopens_early(self, shifts: [Shift], today: Date) -> Bool {
-  any covered in @covered {
-    any shift in shifts {
-      any day: Date {
-        time.days_between(today, day) < @terms.notice_days
-          and covered.is_exceeded(shift, @deck, day)
-      }
-    }
-  }
-}
-
-// Returns a shift that raises a price before a notice given today would end, if there is one.
-pub fn Customer.early_increase(self, shifts: [Shift], today: Date) -> Shift? {
-  claim (result is not none)
-    == (@reopens_early(shifts, today) or any shift in shifts {
-      shift.is_increase() and time.days_between(today, shift.span.from) < @terms.notice_days
-    })
-
-  first_allowed = @terms.first_allowed(today)
-  if edits.early_increase(shifts, first_allowed) is some(shift) { return shift }
-  for covered in @covered {
-    for shift in shifts {
-      reopened = covered.increase_in(shift, @deck) else continue
-      if reopened.span.from < first_allowed { return reopened }
-    }
-  }
-
-  none
-}
-
 // This is the earlier customer, with these lines in its deck and in a notice that's dated today.
 // Only a block can cover up a price.
 pub spec fn Customer.is_notified(self, earlier: Customer, lines: [Line], today: Date) -> Bool {
   (@id, @name, @terms, @choice) == (earlier.id, earlier.name, earlier.terms, earlier.choice)
-    and @covered.starts_with(earlier.covered)
     and (@covered == earlier.covered or any line in lines { line.is_blocked })
     and @deck.adds(lines, earlier.deck)
     and @notices.last() is some(notice)
@@ -143,7 +134,7 @@ pub fn Customer.give_notice(edit self, lines: [Line], today: Date) {
     }
 
     if lines.any(line => line.from < today) { fail Backdated {} }
-    @covered.append(reopening.covered_by(shifts, @deck, revised, today, first_allowed))
+    @covered = @covered.after_save(@deck, revised, Save { changes, today, first_allowed })
   } else if lines.any(line => line.from < first_allowed) {
     fail TooSoon {}
   }

@@ -1,6 +1,9 @@
 // Stretches of days. An end of none means that no end is in sight.
 import time { Date }
 
+// No day is earlier than this.
+pub const dawn = Date { year: 0, month: 1, day: 1 }
+
 pub fn is_before(day: Date, end: Date?) -> Bool {
   // An end isn't one of its own stretch's days.
   claim result == match end {

@@ -130,7 +130,7 @@ pub fn Deck.last_price(self, number: Digits, day: Date) -> Price? {
   claim every price: Price { (result == price) == @last_charged(price, number, day) }
 
   var priced_on: Date? = none
-  var next = some(Date { year: 0, month: 1, day: 1 })
+  var next = some(days.dawn)
   while next is some(from) and from <= day {
     decreases if next is some(first) { max(time.days_between(first, day) + 1, 0) } else { 0 }
     invariant if priced_on is some(since) {
@@ -148,6 +148,27 @@ pub fn Deck.last_price(self, number: Digits, day: Date) -> Price? {
   }
 
   @price(number, try priced_on)
+}
+
+// The number has no price on any day from `since` to `day`.
+pub fn Deck.has_no_price(self, number: Digits, since: Date, day: Date) -> Bool {
+  claim result == every on: Date {
+    if since <= on <= day { @price(number, on) is none }
+  }
+
+  var next = some(since)
+  while next is some(from) and from <= day {
+    decreases if next is some(first) { max(time.days_between(first, day) + 1, 0) } else { 0 }
+    invariant if next is some(coming) { coming >= since }
+    invariant every on: Date {
+      if since <= on and is_before(on, next) { @price(number, on) is none }
+    }
+
+    if @price(number, from) is not none { return false }
+    next = @next_change(number, from)
+  }
+
+  true
 }
 
 // Returns the match that a prefix's numbers would have without it.

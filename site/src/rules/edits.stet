@@ -6,6 +6,7 @@ import ./digits { Digits, FullNumber }
 import ./history { Change, History }
 import ./prices { Price }
 import ./ranges { Range }
+import ./reopening { Covered }
 
 part proofs/edits
 
@@ -179,7 +180,7 @@ fn touched(edits: [Edit], listed: Set<Digits>) -> List<Range> {
 }
 
 // Days on which the edits give a range a different match. `last_price` is that of `before`, or else
-// the last that the range had before its rate was deleted or blocked.
+// the last that the range had before its rate was deleted or blocked, even if a block covers it up.
 pub data Shift { range: Range, span: Span, before: Match?, after: Match?, last_price: Price? }
 
 // A price for numbers that never had one isn't an increase.
@@ -193,64 +194,83 @@ pub fn Shift.reprices(self) -> Bool {
 }
 
 // On each of the shift's days, its example has one match before the edits and another after them.
-pub spec fn is_real(shift: Shift, deck: Deck, revised: Deck) -> Bool {
+pub spec fn is_real(shift: Shift, deck: Deck, covered: Covered, revised: Deck) -> Bool {
   shift.before != shift.after and every day: Date {
-    if shift.span.has(day) { describes(shift, deck, revised, shift.range.example, day) }
+    if shift.span.has(day) {
+      describes(shift, deck, covered, revised, shift.range.example, day)
+    }
   }
 }
 
-pub spec fn describes(shift: Shift, deck: Deck, revised: Deck, number: Digits, day: Date) -> Bool {
+pub spec fn describes(
+  shift: Shift,
+  deck: Deck,
+  covered: Covered,
+  revised: Deck,
+  number: Digits,
+  day: Date,
+) -> Bool {
   shift.span.has(day)
     and number.starts_with(shift.range.prefix)
     and shift.before == deck.longest_match(number, day)
     and shift.after == revised.longest_match(number, day)
-    and shift.last_price == deck.last_price(number, day)
+    and shift.last_price == covered.last_price(deck, number, day)
 }
 
 // Returns every shift that the edits make, in dialing order and then by date.
-pub fn shifts(deck: Deck, edits: [Edit]) -> List<Shift> {
+pub fn shifts(deck: Deck, edits: [Edit], covered: Covered = Covered {}) -> List<Shift> {
   claim edits.is_empty() or applied(deck, edits) returns _
-  claim every shift in result { is_real(shift, deck, applied(deck, edits)) }
+  claim every shift in result { is_real(shift, deck, covered, applied(deck, edits)) }
 
   // No call's rate changes unseen, on any day, and none is blocked or reopened unseen.
   claim if applied(deck, edits) returns after {
     every number: FullNumber, day: Date {
       if after.longest_match(number, day) != deck.longest_match(number, day) {
-        any shift in result { describes(shift, deck, after, number, day) }
+        any shift in result { describes(shift, deck, covered, after, number, day) }
       }
     }
   }
 
   since = edits.map(change => change.from()).min() else return []
   revised = applied(deck, edits)
-  listed = ranges.listed_in(deck, [])
+  listed = covered.listed_with(deck)
   all_ranges = touched(edits, listed)
   var found = List<Shift>()
   for at, range in all_ranges {
-    invariant every done in all_ranges[..at] { covers(found, done, deck, revised, since) }
+    invariant every done in all_ranges[..at] { covers(found, done, deck, covered, revised, since) }
 
-    found.append(shifts_in(range, deck, revised, since))
+    found.append(shifts_in(range, deck, covered, revised, since))
   }
 
   prove every number: FullNumber, day: Date {
     if revised.longest_match(number, day) != deck.longest_match(number, day) {
-      any shift in found { describes(shift, deck, revised, number, day) }
+      any shift in found { describes(shift, deck, covered, revised, number, day) }
     }
   } by {
-    is_shown(found, all_ranges, listed, edits, deck, revised, since, number, day)
+    is_shown(found, all_ranges, listed, edits, deck, covered, revised, since, number, day)
   }
 
   found
 }
 
-fn shifts_in(range: Range, deck: Deck, revised: Deck, since: Date) -> List<Shift> {
-  claim every shift in result { is_real(shift, deck, revised) }
-  claim covers(result, range, deck, revised, since)
+fn shifts_in(
+  range: Range,
+  deck: Deck,
+  covered: Covered,
+  revised: Deck,
+  since: Date,
+) -> List<Shift> {
+  claim every shift in result { is_real(shift, deck, covered, revised) }
+  claim covers(result, range, deck, covered, revised, since)
 
+  covered_prices = covered.prices_of(range.example)
   var found = List<Shift>()
   var next = some(since)
   while next is some(from) {
-    invariant every shift in found { shift.range == range and is_real(shift, deck, revised) }
+    invariant every shift in found {
+      shift.range == range and is_real(shift, deck, covered, revised)
+    }
+
     invariant every day: Date {
       if since <= day
           and is_before(day, next)
@@ -259,15 +279,19 @@ fn shifts_in(range: Range, deck: Deck, revised: Deck, since: Date) -> List<Shift
       }
     }
 
-    until =
-      earliest(deck.next_change(range.example, from), revised.next_change(range.example, from))
+    until = earliest(
+      earliest(deck.next_change(range.example, from), revised.next_change(range.example, from)),
+      covered_prices.next_change(from),
+    )
     (before, after) =
       (deck.longest_match(range.example, from), revised.longest_match(range.example, from))
-    last_price = deck.last_price(range.example, from)
+    last_price = reopening.last_price(deck, covered_prices, range.example, from)
     prove every day: Date {
-      if from <= day and is_before(day, until) { deck.last_price(range.example, day) == last_price }
+      if from <= day and is_before(day, until) {
+        covered.last_price(deck, range.example, day) == last_price
+      }
     } by {
-      keeps_last_price(deck, range.example, from, day)
+      keeps_last_price(deck, covered_prices, range.example, from, day)
     }
 
     if edit found.last() is some(last)

@@ -11,6 +11,7 @@ import ./losses { Loss }
 import ./quotes
 import ./ranges { Range }
 import ./register { Register }
+import ./reopening { Covered }
 import ./routing { Choice, Supplier }
 
 // A loss that the edits would open or deepen.
@@ -28,26 +29,32 @@ pub data Impact {
 }
 
 pub fn assess(register: Register, id: Int, changes: [Edit], today: Date) -> Impact {
-  // The preview lists the shifts of this list's own deck.
+  // The preview lists the shifts of this list's own deck, with the last prices that a save is
+  // judged by.
   claim if register.deck(id) is some(deck) {
-    if edits.shifts(deck, changes) returns found { result.shifts == found }
+    if edits.shifts(
+      deck,
+      changes,
+      covered: register.customer(id)?.covered else Covered {},
+    ) returns found {
+      result.shifts == found
+    }
   }
 
   // It warns of an early increase just if there's one, which is when `Register.revise` refuses.
   claim every customer in register.customers {
     if customer.id == id {
-      (result.early is not none)
-        == (customer.reopens_early(result.shifts, today) or any shift in result.shifts {
-          shift.is_increase()
-            and time.days_between(today, shift.span.from) < customer.terms.notice_days
-        })
+      (result.early is not none) == (any shift in result.shifts {
+        shift.is_increase()
+          and time.days_between(today, shift.span.from) < customer.terms.notice_days
+      })
     }
   }
 
   claim if register.customer(id) is none { result.early is none }
 
   deck = register.deck(id) else return Impact {}
-  shifts = edits.shifts(deck, changes)
+  shifts = edits.shifts(deck, changes, covered: register.customer(id)?.covered else Covered {})
   if shifts.is_empty() { return Impact {} }
 
   revised = edits.applied(deck, changes)
@@ -57,7 +64,7 @@ pub fn assess(register: Register, id: Int, changes: [Edit], today: Date) -> Impa
     new_costs = Costs(used, ranges.listed_under(scopes, ranges.listed_in(Deck {}, used)), today)
     touched = ranges.listed_under(scopes, ranges.listed_in(revised, used))
     return Impact {
-      early: customer.early_increase(shifts, today),
+      early: edits.early_increase(shifts, customer.terms.first_allowed(today)),
       new_losses: new_losses(customer, used, revised, new_costs, touched),
       new_gaps: new_gaps(customer, used, revised, new_costs, touched),
       shifts,

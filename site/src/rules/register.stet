@@ -6,8 +6,7 @@ import ./customers { Backdated, Customer, Terms, TooSoon }
 import ./deck { Deck, Line }
 import ./digits { Digits, FullNumber }
 import ./edits { Edit, Shift }
-import ./prices { Price }
-import ./reopening
+import ./reopening { Save }
 import ./routing { Choice, Supplier }
 
 part proofs/register
@@ -36,7 +35,7 @@ pub type Register {
   // even one that's added later, each list has the rates that it had, or is new and empty.
   claim every method except [revise, give_notice, forget_before] { @keeps_rates_of(old self) }
 
-pub Register is Json
+pub Register is Json { is_saved = true }
 
 pub spec fn Register.keeps_rates_of(self, earlier: Register) -> Bool {
   (every supplier in @suppliers {
@@ -191,21 +190,17 @@ pub spec fn Register.changes_only(self, id: Int, earlier: Register) -> Bool {
 
 // The call now has a higher price than it had, or than it last had if it had been deleted or
 // blocked.
-pub spec fn costs_more(before: Deck, after: Deck, number: Digits, day: Date) -> Bool {
+pub spec fn costs_more(before: Customer, after: Deck, number: Digits, day: Date) -> Bool {
   after.price(number, day) is some(now)
-    and any was: Price { was < now and before.last_charged(was, number, day) }
+    and before.covered.last_price(before.deck, number, day) is some(was)
+    and was < now
 }
 
 // The edits would make some call cost the customer more, before a notice given today would end.
 pub spec fn raises_early(customer: Customer, changes: [Edit], today: Date) -> Bool {
   any number: Digits, day: Date {
     time.days_between(today, day) < customer.terms.notice_days
-      and (costs_more(customer.deck, edits.applied(customer.deck, changes), number, day)
-        or any covered in customer.covered {
-          covered.is_last(customer.deck, number, day)
-            and edits.applied(customer.deck, changes).price(number, day) is some(now)
-            and now > covered.price
-        })
+      and costs_more(customer, edits.applied(customer.deck, changes), number, day)
   }
 }
 
@@ -230,7 +225,7 @@ pub fn Register.revise(edit self, id: Int, changes: [Edit], today: Date, was_tol
         ..before,
         deck: edits.applied(before.deck, changes),
         covered: @customers[at].covered,
-      } and @customers[at].covered.starts_with(before.covered)
+      }
     }
   }
 
@@ -240,7 +235,7 @@ pub fn Register.revise(edit self, id: Int, changes: [Edit], today: Date, was_tol
   claim every at, before in old @customers {
     every number: FullNumber, day: Date {
       if not was_told and time.days_between(today, day) < before.terms.notice_days {
-        not costs_more(before.deck, @customers[at].deck, number, day)
+        not costs_more(before, @customers[at].deck, number, day)
       }
     }
   }
@@ -258,23 +253,15 @@ pub fn Register.revise(edit self, id: Int, changes: [Edit], today: Date, was_tol
   edit customer = @customers.first_where(it => it.id == id) else fail Refusal.gone
   first_allowed = customer.terms.first_allowed(today)
   revised = edits.applied(customer.deck, changes)
-  shifts = edits.shifts(customer.deck, changes)
+  shifts = edits.shifts(customer.deck, changes, covered: customer.covered)
   if not was_told {
-    if customer.early_increase(shifts, today) is not none {
+    if edits.early_increase(shifts, first_allowed) is not none {
       prove every shift in shifts {
         if shift.is_increase() {
-          costs_more(customer.deck, revised, shift.range.example, shift.span.from)
+          costs_more(customer, revised, shift.range.example, shift.span.from)
         }
       } by {
-        increase_is_real(shift, customer.deck, revised)
-      }
-
-      prove every shift in shifts {
-        every day: Date {
-          if shift.span.has(day) {
-            revised.price(shift.range.example, day) == shift.after?.charge.price()
-          }
-        }
+        increase_is_real(shift, customer, revised)
       }
 
       fail Refusal.too_soon(first_allowed)
@@ -282,13 +269,14 @@ pub fn Register.revise(edit self, id: Int, changes: [Edit], today: Date, was_tol
 
     // A call that costs more has a new rate, so it would have been in one of those shifts.
     prove every number: FullNumber, day: Date {
-      day >= first_allowed or not costs_more(customer.deck, revised, number, day)
+      day >= first_allowed or not costs_more(customer, revised, number, day)
+    } by {
+      increase_is_seen(shifts, customer, revised, first_allowed, number, day)
     }
   }
 
-  customer.covered.append(
-    reopening.covered_by(shifts, customer.deck, revised, today, first_allowed)
-  )
+  customer.covered =
+    customer.covered.after_save(customer.deck, revised, Save { changes, today, first_allowed })
   customer.deck = revised
 }
 
@@ -364,7 +352,8 @@ pub fn Register.forget_before(edit self, day: Date) {
 
   // A range that's blocked is held to its last price, so that has to stay.
   for edit customer in @customers {
-    blocked = customer.deck.blocked_from(day)
-    customer.deck.forget_before(day, keeping: blocked)
+    whole = copy customer.deck
+    customer.deck.forget_before(day, keeping: whole.blocked_from(day))
+    customer.covered = customer.covered.after_forgetting(whole, customer.deck, day)
   }
 }

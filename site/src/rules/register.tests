@@ -1,4 +1,5 @@
 import ./fixtures { SmallEdit, SmallLine, block, day, small_numbers }
+import ./prices { Price }
 
 fn uk_at(price: Price, from: Int) -> Edit { :put(Line { prefix: "44", from: day(from), price }) }
 

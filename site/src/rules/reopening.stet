@@ -2,63 +2,201 @@
 // cover that price up, by being dated back over it or by taking its day. It's then kept here, or
 // blocking and reopening would get around the notice period.
 import time { Date }
-import ./days { Span }
+import ./days { earliest, is_before }
 import ./deck { Deck }
 import ./digits { Digits }
-import ./edits { Shift }
+import ./edits { Edit }
+import ./history { Change, History }
 import ./prices { Price }
-import ./quotes
+import ./ranges
 
-// The last price of a range that has been blocked since this day.
-pub data Covered { prefix: Digits, since: Date, price: Price }
+// Each range's covered prices, by the day that they count from. A number has just those of its
+// longest prefix here, so a narrower range that never had a price is listed without it.
+pub data Covered { by_prefix: Map<Digits, History> = Map() }
 
-// Returns the prices that the blocks among these shifts cover up, of those that a notice given
-// today protects.
-pub fn covered_by(
-  shifts: [Shift],
+spec fn Covered.is_longest(self, prefix: Digits, number: Digits) -> Bool {
+  number.starts_with(prefix) and every other, _ in @by_prefix {
+    if number.starts_with(other) { other.size <= prefix.size }
+  }
+}
+
+pub fn Covered.prices_of(self, number: Digits) -> History {
+  claim never panics
+  claim every prefix, found in @by_prefix {
+    if @is_longest(prefix, number) { identical(result, found) }
+  }
+
+  claim result.changes.is_empty()
+    or any prefix, found in @by_prefix { @is_longest(prefix, number) and identical(result, found) }
+
+  for size in reverse 1..number.size + 1 {
+    if @by_prefix.get(number[..size]) is some(found) { return found }
+  }
+
+  History()
+}
+
+// Returns those that a prefix's numbers would have if it weren't listed here.
+fn Covered.prices_around(self, prefix: Digits) -> History {
+  if prefix.size == 1 { History() } else { @prices_of(prefix[..prefix.size - 1]) }
+}
+
+// Returns the price that an increase is judged by. That's the number's price on the day, or else
+// the later of the last that the list shows and the last that was `covered`.
+pub fn last_price(deck: Deck, covered: History, number: Digits, day: Date) -> Price? {
+  claim if deck.price(number, day) is some(price) { result == price }
+
+  // It's the last that the list shows, unless a covered price has begun since the number had that.
+  claim match covered.change_on(day) {
+    some(entry)
+      if every on: Date {
+        if entry.from <= on <= day { deck.price(number, on) is none }
+      } => result == entry.price
+    else => every price: Price { (result == price) == deck.last_charged(price, number, day) }
+  }
+
+  if covered.change_on(day) is some(entry) and deck.has_no_price(number, entry.from, day) {
+    return entry.price
+  }
+
+  deck.last_price(number, day)
+}
+
+pub spec fn Covered.last_price(self, deck: Deck, number: Digits, day: Date) -> Price? {
+  last_price(deck, @prices_of(number), number, day)
+}
+
+// A range may still have its own last price after the deck has stopped listing it.
+pub fn Covered.listed_with(self, deck: Deck) -> Set<Digits> {
+  claim every prefix, _ in deck.listings { result.has(prefix) }
+  claim every prefix, _ in @by_prefix { result.has(prefix) }
+
+  var listed = ranges.listed_in(deck, [])
+  for prefix, _ in @by_prefix { listed.add(prefix) }
+  listed
+}
+
+// What's being saved. `first_allowed` is the day that a notice given today would end.
+pub data Save { changes: [Edit], today: Date, first_allowed: Date }
+
+// Returns the covered prices once a save has made `revised` out of the deck.
+pub fn Covered.after_save(self, deck: Deck, revised: Deck, save: Save) -> Covered {
+  erased =
+    Set.of(save.changes.filter_map(it => if it is :erase(_, _) { it.prefix() } else { none }))
+  var all = copy self
+
+  // A prefix matches just what the numbers in its range do, so it can stand for them.
+  for prefix in ranges.listed_under(save.changes.map(it => it.prefix()), @listed_with(deck)) {
+    all.by_prefix[prefix] = followed(@prices_of(prefix), deck, revised, prefix, save, erased)
+  }
+
+  all.compacted()
+}
+
+// Goes through one number's days, and keeps each price that counts and that `revised` doesn't show.
+fn followed(
+  covered: History,
   deck: Deck,
   revised: Deck,
-  today: Date,
-  first_allowed: Date,
-) -> List<Covered> {
-  var found = List<Covered>()
-  for shift in shifts {
-    if shift.after?.charge != :blocked or shift.span.from >= first_allowed { continue }
-    day = max(shift.span.from, today)
-    price = deck.last_price(shift.range.example, day) else continue
-    if revised.last_price(shift.range.example, day) is some(shown) and shown <= price { continue }
-    found.push(Covered { prefix: shift.range.prefix, since: shift.span.from, price })
+  number: Digits,
+  save: Save,
+  erased: Set<Digits>,
+) -> History {
+  var kept = History()
+  var previous: Price? = none
+  var next = some(days.dawn)
+  while next is some(day) {
+    rate = deck.rate(number, day)
+    has_begun = day <= save.today
+    is_taken = rate is not none
+      and revised.blocks(number, day)
+      and (has_begun or (day < save.first_allowed and rate?.price != previous))
+    is_still_covered =
+      rate is none and revised.price(number, day) is none and covered.change_on(day)?.from == day
+
+    if is_taken or is_still_covered {
+      price = if is_taken { rate?.price } else { covered.change_on(day)?.price }
+      shown = last_price(revised, kept, number, day)
+
+      // A price that hasn't begun, or that was erased as a mistake, only counts if it's lower.
+      was_charged = has_begun and not (rate is some(found) and erased.has(found.prefix))
+      if price != shown and (was_charged or is_lower(price, shown)) {
+        kept.put(Change { from: day, price })
+      }
+    }
+
+    previous = rate?.price
+    next = earliest(
+      earliest(deck.next_change(number, day), revised.next_change(number, day)),
+      covered.next_change(day),
+    )
   }
 
-  found
+  kept
 }
 
-// The number has had no price since the block, so this is still its last.
-pub spec fn Covered.is_last(self, deck: Deck, number: Digits, day: Date) -> Bool {
-  number.starts_with(@prefix) and @since <= day and every on: Date {
-    if @since <= on <= day { deck.rate(number, on) is none }
+fn is_lower(price: Price?, limit: Price?) -> Bool {
+  price is some(amount) and not (limit is some(most) and amount >= most)
+}
+
+// Returns the covered prices once the deck has been `shortened` by forgetting what ended by that
+// day. A range may then have no last price, but never an older one, or another range's.
+pub fn Covered.after_forgetting(self, deck: Deck, shortened: Deck, day: Date) -> Covered {
+  var all = Covered {}
+  for prefix in @listed_with(deck) {
+    covered = @prices_of(prefix)
+    var kept = History()
+    for entry in covered.changes {
+      if deck.has_no_price(prefix, entry.from, day) { kept.put(entry) }
+    }
+
+    price = last_price(deck, covered, prefix, day)
+    if last_price(shortened, kept, prefix, day) is some(shown) and shown != price {
+      kept.put(Change { from: day, price })
+    }
+
+    all.by_prefix[prefix] = kept
   }
+
+  all.compacted()
 }
 
-// On that day, the shift takes its example above this price, which was still its last.
-pub spec fn Covered.is_exceeded(self, shift: Shift, deck: Deck, day: Date) -> Bool {
-  shift.span.has(day)
-    and @is_last(deck, shift.range.example, day)
-    and shift.after?.charge is some(:priced(now))
-    and now > @price
-}
-
-// Returns the part of a shift that reopens a range above this price, if any does.
-pub fn Covered.increase_in(self, shift: Shift, deck: Deck) -> Shift? {
-  claim if result is some(part) { @is_exceeded(shift, deck, part.span.from) }
-  claim every day: Date {
-    if @is_exceeded(shift, deck, day) { result is some(part) and part.span.from <= day }
+// Leaves out each range that has the same covered prices as the one around it.
+fn Covered.compacted(self) -> Covered {
+  var fewer = Covered {}
+  for prefix, covered in @by_prefix {
+    if covered != @prices_around(prefix) { fewer.by_prefix[prefix] = covered }
   }
 
-  number = shift.range.example
-  if not number.starts_with(@prefix) or (try shift.after?.charge.price()) <= @price { return none }
-  span = try shift.span.overlap(Span { from: @since, until: none })
-  is_repriced = quotes.timeline(deck, [], number, @since)
-    .any(period => period.span.from <= span.from and period.quote.sell is not none)
-  if is_repriced { none } else { Shift { ..shift, span, last_price: @price } }
+  fewer
+}
+
+// An earlier release held every number under a prefix to its covered price.
+pub data CoveredV1 { prefix: Digits, since: Date, price: Price }
+
+// Each price goes to the ranges under its prefix, but for those that already had their own entry.
+pub fn upgrade(entries: [CoveredV1], deck: Deck) -> Covered {
+  var grouped = Map<Digits, List<CoveredV1>>()
+  for entry in entries { grouped.get_or_insert(entry.prefix, []).push(entry) }
+
+  var all = Covered {}
+  for prefix in ranges.listed_under(grouped.keys(), ranges.listed_in(deck, [])) {
+    var around = List<CoveredV1>()
+    for size in 1..prefix.size + 1 { around.extend(grouped.get(prefix[..size]) else []) }
+
+    var kept = History()
+    for entry in around.sorted_by(it => it.since) {
+      had_its_own = deck.longest_match(prefix, entry.since) is some(found)
+        and found.prefix.size > entry.prefix.size
+        and deck.listings.get(found.prefix) is some(listing)
+        and listing.history.changes.any(it => it.from < entry.since)
+      if not had_its_own and is_lower(entry.price, last_price(deck, kept, prefix, entry.since)) {
+        kept.put(Change { from: entry.since, price: entry.price })
+      }
+    }
+
+    all.by_prefix[prefix] = kept
+  }
+
+  all.compacted()
 }

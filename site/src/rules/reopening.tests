@@ -1,4 +1,4 @@
-import time { Date }
+import json
 import ./customers { Terms }
 import ./deck { Deck, Line }
 import ./digits { Digits }
@@ -146,4 +146,74 @@ test "after any run of saves, each number is judged by its own last price, and t
       expect remembered == last or (remembered is none and deck.charge(number, day(today)) is none)
     }
   }
+}
+
+fn priced(prefix: Digits, from: Int, price: Price) -> Edit {
+  :put(Line { prefix, from: day(from), price })
+}
+
+// Saves each edit in turn on day 0, for a customer that was told of them all.
+fn after_saving(changes: [Edit]) -> Register {
+  var register = Register()
+  id = register.save_customer(none, "Lumen", Terms { notice_days: 7 })
+  for change in changes { register.revise(id, [change], day(0), true) }
+  register
+}
+
+test "a block that's dated back over a change of price can be erased again" {
+  var register = after_saving([
+    priced("44", -9, 0.02), priced("44", -5, each(0.01, 0.03)), :put(block("4470", -7)),
+  ])
+  register.revise(1, [:erase("4470", day(-7))], day(0), false)
+  expect register.customers[0].covered == Covered {}
+}
+
+test "a price that's erased can lower a blocked range's last price, but not raise it" {
+  (mistake, last) = each((Price(0.3), Price(0.02)), (Price(0.01), Price(0.01)))
+  register = after_saving([
+    priced("44", -9, 0.02),
+    :put(block("44", -5)),
+    priced("44", 0, mistake),
+    :erase("44", day(0)),
+  ])
+  expect previewed(register, "4470", 1) == last
+}
+
+test "a covered cut gives way to a lower price before it" {
+  register = after_saving([
+    priced("44", -9, 0.03), priced("44", 4, 0.02), :put(block("44", 4)), priced("44", 2, 0.01),
+  ])
+  expect previewed(register, "4470", 5) == some(0.01)
+}
+
+test "forgetting a deleted range's past doesn't give it the last price of one that's kept" {
+  var register = after_saving([
+    priced("44", -9, 0.02),
+    priced("4470", -9, 0.22),
+    :put(block("4420", -5)),
+    :delete("44", day(-3)),
+    :delete("4470", day(-3)),
+  ])
+  register.forget_before(day(0))
+  expect previewed(register, "44701", 0) == some(0.22)
+}
+
+// The last release wrote this after cutting 44 from $0.06 to $0.02 and blocking it, both on day 0.
+// 4470 had been blocked before that, and 4420 was blocked afterwards.
+const older_register = [
+  `{"suppliers":[],"next_id":2,"customers":[{"id":1,"name":"Z","notices":[],`,
+  `"terms":{"notice_days":7,"markup":10},"deck":{"listings":{`,
+  `"44":{"destination":"","history":{"changes":[{"from":"2026-12-20","price":0.060000},`,
+  `{"from":"2027-01-01","is_blocked":true}]}},`,
+  `"4470":{"destination":"","history":{"changes":[{"from":"2026-12-20","price":0.250000},`,
+  `{"from":"2026-12-25","is_blocked":true}]}},`,
+  `"4420":{"destination":"","history":{"changes":[{"from":"2027-01-01","is_blocked":true}]}}}},`,
+  `"covered":[{"prefix":"44","since":"2027-01-01","price":0.020000}]}]}`,
+].join("")
+
+test "an older register's covered price is kept, for just the ranges that had it" {
+  register = json.try_decode<Register>(older_register) else panic("it's unreadable")
+  expect ["4411", "44201", "44701"].map(number => previewed(register, Digits(number), 1))
+    == [some(0.02), some(0.02), some(0.25)]
+  expect json.try_decode<Register>(json.encode(register)) == register
 }

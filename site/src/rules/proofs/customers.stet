@@ -21,10 +21,12 @@ proof fn are_its_shifts(
   require revised.adds(lines, deck)
   require edits.applied(deck, changes) returns _
   require edits.shifts(deck, changes) == shifts
-  claim every shift in shifts { edits.is_real(shift, deck, revised) }
+  claim every shift in shifts { edits.is_real(shift, deck, Covered {}, revised) }
   claim every number: FullNumber, day: Date {
     if revised.charge(number, day) != deck.charge(number, day) {
-      any shift in shifts { edits.describes(shift, deck, revised, number, day) }
+      any shift in shifts {
+        edits.describes(shift, deck, Covered {}, revised, number, day)
+      }
     }
   }
 
@@ -44,7 +46,8 @@ proof fn is_early_price(
   shift: Shift,
   today: Date,
 ) {
-  require revised.adds(lines, customer.deck) and edits.is_real(shift, customer.deck, revised)
+  require revised.adds(lines, customer.deck)
+    and edits.is_real(shift, customer.deck, Covered {}, revised)
   require shift.reprices()
     and time.days_between(today, shift.span.from) < customer.terms.notice_days
   claim customer.is_repriced_early(lines, today)
