@@ -128,10 +128,11 @@ That the blocks leave no extra prefix in force is only tested, on generated list
 - Unless you tick that the customer was told, no call of its costs more before a notice given today would end. A call that was deleted or blocked is judged by the last price that the list shows for it, or by a later one that's recorded as covered up by a block.
 - An edit is refused only for such an increase, or because the list has gone. Then nothing changes.
 - Each change of rate or block that the preview is given is real, and none is missed. Its last price is the one that the save is judged by, and the preview warns about the notice for just those increases.
+- If an edit or a proposal blocks a call that had a price today, that's then its last price. No call is given a covered price that it didn't have on that day. Neither is proved of a save that erases an entry.
 - Saved edits change no other list, no other prefix and no earlier day. Each price or block starts on its own day, and the last edit to a prefix always takes effect.
 - Short of replacing the whole register, a list's rates change in just two other ways: by scheduling a proposal, and by forgetting the past, which keeps every price and block from that day on.
 
-Which prices are recorded as covered up, and what forgetting the past leaves of them, is only tested, against a plain model on generated runs of saves. See edits.stet, reopening.stet, impact.stet and register.stet.
+That a last price outlasts later saves and forgetting the past, and that a covered cut counts where a covered increase doesn't, is only tested, against a plain model on generated runs of saves. See edits.stet, reopening.stet, impact.stet and register.stet.
 
 **A page that's left open past midnight counts the notice from the new day.** It's proved that whatever saves the register, Undo included, reads the date again first. That it then goes by that date is only tested. A date that's already in a form stays as it is. See app.stet.
 

@@ -60,6 +60,18 @@ pub fn Terms.first_allowed(self, notice_day: Date) -> Date {
   notice_day.plus_days(@notice_days) else panic("the notice would end after the year 9999")
 }
 
+// No call has a covered price that it never had, and none that's now blocked has lost today's.
+pub spec fn Customer.keeps_last_prices(self, earlier: Customer, today: Date) -> Bool {
+  every number: Digits {
+    reopening.are_its_own(
+      @covered.prices_of(number),
+      earlier.covered.prices_of(number),
+      earlier.deck,
+      number,
+    ) and reopening.is_held(@covered.prices_of(number), earlier.deck, @deck, number, today)
+  }
+}
+
 // This is the earlier customer, with these lines in its deck and in a notice that's dated today.
 // Only a block can cover up a price.
 pub spec fn Customer.is_notified(self, earlier: Customer, lines: [Line], today: Date) -> Bool {
@@ -98,6 +110,8 @@ pub fn Customer.give_notice(edit self, lines: [Line], today: Date) {
   // The deck gets just the lines that the customer is told of, and nothing else of its changes.
   claim if succeeds { @is_notified(old self, lines, today) }
 
+  claim if succeeds and has_block { @keeps_last_prices(old self, today) }
+
   // No call's past changes. Without a block, nor does anything else until the notice ends.
   claim every number: Digits, day: Date {
     if day < today or (not has_block and time.days_between(today, day) < @terms.notice_days) {
@@ -121,6 +135,11 @@ pub fn Customer.give_notice(edit self, lines: [Line], today: Date) {
       }
     }
 
+    invariant every prefix: Text {
+      identical(revised.listings.get(prefix), @deck.listings.get(prefix))
+        or any other in lines { other.prefix == prefix }
+    }
+
     revised.put(line)
   }
 
@@ -134,6 +153,7 @@ pub fn Customer.give_notice(edit self, lines: [Line], today: Date) {
     }
 
     if lines.any(line => line.from < today) { fail Backdated {} }
+    prove every at, line in lines { changes[at].prefix() == line.prefix }
     @covered = @covered.after_save(@deck, revised, Save { changes, today, first_allowed })
   } else if lines.any(line => line.from < first_allowed) {
     fail TooSoon {}
@@ -142,6 +162,12 @@ pub fn Customer.give_notice(edit self, lines: [Line], today: Date) {
   prove every number: FullNumber, day: Date {
     if day < first_allowed and not revised.blocks(number, day) {
       revised.charge(number, day) == @deck.charge(number, day)
+    }
+  }
+
+  prove every number: Digits, day: Date {
+    if every line in lines { day < line.from } {
+      revised.longest_match(number, day) == @deck.longest_match(number, day)
     }
   }
 

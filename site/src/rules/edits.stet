@@ -291,7 +291,7 @@ fn shifts_in(
         covered.last_price(deck, range.example, day) == last_price
       }
     } by {
-      keeps_last_price(deck, covered_prices, range.example, from, day)
+      reopening.keeps_last_price(deck, covered_prices, range.example, from, day)
     }
 
     if edit found.last() is some(last)

@@ -162,6 +162,10 @@ pub fn listed_under(scopes: [Digits], listed: Set<Digits>) -> Set<Digits> {
     }
   }
 
+  claim every prefix in result {
+    any scope in scopes { prefix.starts_with(scope) }
+  }
+
   outer = Set.of(scopes)
   var inside = copy outer
   for prefix in listed {

@@ -240,6 +240,14 @@ pub fn Register.revise(edit self, id: Int, changes: [Edit], today: Date, was_tol
     }
   }
 
+  // A block takes no call's last price away, and gives it no other's. An erasure may say that the
+  // price was a mistake.
+  claim every at, before in old @customers {
+    if succeeds and before.id == id and not changes.any(it => it is :erase(_, _)) {
+      @customers[at].keeps_last_prices(before, today)
+    }
+  }
+
   // An edit to a list that's there is refused only for such an increase.
   claim every before in old @customers {
     if fails and before.id == id { not was_told and raises_early(before, changes, today) }
@@ -311,6 +319,12 @@ pub fn Register.give_notice(edit self, id: Int, lines: [Line], today: Date) {
   // The customer's deck gets the lines, and the notice that's saved has the same ones.
   claim every at, before in old @customers {
     if succeeds and before.id == id { @customers[at].is_notified(before, lines, today) }
+  }
+
+  claim every at, before in old @customers {
+    if succeeds and has_block and before.id == id {
+      @customers[at].keeps_last_prices(before, today)
+    }
   }
 
   // No call's past changes. Without a block, nor does anything else until the notice ends.

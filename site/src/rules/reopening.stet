@@ -3,12 +3,14 @@
 // blocking and reopening would get around the notice period.
 import time { Date }
 import ./days { earliest, is_before }
-import ./deck { Deck }
+import ./deck { Deck, same_rate }
 import ./digits { Digits }
 import ./edits { Edit }
 import ./history { Change, History }
 import ./prices { Price }
 import ./ranges
+
+part proofs/reopening
 
 // Each range's covered prices, by the day that they count from. A number has just those of its
 // longest prefix here, so a narrower range that never had a price is listed without it.
@@ -79,15 +81,74 @@ pub fn Covered.listed_with(self, deck: Deck) -> Set<Digits> {
 // What's being saved. `first_allowed` is the day that a notice given today would end.
 pub data Save { changes: [Edit], today: Date, first_allowed: Date }
 
+// Each of a number's covered prices was covered already, or was the number's own on that day.
+pub spec fn are_its_own(kept: History, earlier: History, deck: Deck, number: Digits) -> Bool {
+  every entry in kept.changes {
+    (entry.price is some(price) and deck.price(number, entry.from) == price)
+      or any other in earlier.changes { other.from == entry.from and other.price == entry.price }
+  }
+}
+
+// If the number had a price on that day and is now blocked, that's its last price.
+pub spec fn is_held(kept: History, deck: Deck, revised: Deck, number: Digits, day: Date) -> Bool {
+  if deck.price(number, day) is some(price) and revised.blocks(number, day) {
+    last_price(revised, kept, number, day) == price
+  }
+}
+
+spec fn follows(
+  kept: History,
+  earlier: History,
+  deck: Deck,
+  revised: Deck,
+  number: Digits,
+  save: Save,
+) -> Bool {
+  are_its_own(kept, earlier, deck, number)
+    and (is_held(kept, deck, revised, number, save.today)
+      or any change in save.changes { change is :erase(_, _) })
+}
+
 // Returns the covered prices once a save has made `revised` out of the deck.
 pub fn Covered.after_save(self, deck: Deck, revised: Deck, save: Save) -> Covered {
+  proved require every prefix, _ in revised.listings {
+    deck.listings.has(prefix) or any change in save.changes { change.prefix() == prefix }
+  }
+
+  proved require every prefix: Text {
+    revised.charge_of(prefix, save.today) == deck.charge_of(prefix, save.today)
+      or any change in save.changes { change.prefix() == prefix }
+  }
+
+  claim every number: Digits {
+    follows(result.prices_of(number), @prices_of(number), deck, revised, number, save)
+  }
+
   erased =
     Set.of(save.changes.filter_map(it => if it is :erase(_, _) { it.prefix() } else { none }))
   var all = copy self
 
   // A prefix matches just what the numbers in its range do, so it can stand for them.
-  for prefix in ranges.listed_under(save.changes.map(it => it.prefix()), @listed_with(deck)) {
+  touched = ranges.listed_under(save.changes.map(it => it.prefix()), @listed_with(deck))
+  for prefix in touched {
+    invariant every done in touched {
+      _rest.has(done)
+        or (all.by_prefix.get(done) is some(kept)
+          and follows(kept, @prices_of(done), deck, revised, done, save))
+    }
+
+    invariant every other: Digits {
+      touched.has(other) or identical(all.by_prefix.get(other), @by_prefix.get(other))
+    }
+
     all.by_prefix[prefix] = followed(@prices_of(prefix), deck, revised, prefix, save, erased)
+  }
+
+  prove is_within(touched, self, deck, revised, save)
+  prove every number: Digits {
+    follows(all.prices_of(number), @prices_of(number), deck, revised, number, save)
+  } by {
+    follows_its_range(all, self, deck, revised, save, touched, number)
   }
 
   all.compacted()
@@ -102,10 +163,19 @@ fn followed(
   save: Save,
   erased: Set<Digits>,
 ) -> History {
+  claim are_its_own(result, covered, deck, number)
+  claim if erased.is_empty() { is_held(result, deck, revised, number, save.today) }
+
   var kept = History()
   var previous: Price? = none
   var next = some(days.dawn)
   while next is some(day) {
+    invariant are_its_own(kept, covered, deck, number)
+    invariant every entry in kept.changes { is_before(entry.from, next) }
+    invariant if erased.is_empty() and is_before(save.today, next) {
+      is_held(kept, deck, revised, number, save.today)
+    }
+
     rate = deck.rate(number, day)
     has_begun = day <= save.today
     is_taken = rate is not none
@@ -130,6 +200,9 @@ fn followed(
       earliest(deck.next_change(number, day), revised.next_change(number, day)),
       covered.next_change(day),
     )
+    if has_begun and is_before(save.today, next) {
+      proof keeps_last_price(revised, kept, number, day, save.today)
+    }
   }
 
   kept
@@ -163,8 +236,19 @@ pub fn Covered.after_forgetting(self, deck: Deck, shortened: Deck, day: Date) ->
 
 // Leaves out each range that has the same covered prices as the one around it.
 fn Covered.compacted(self) -> Covered {
+  claim every number: Digits {
+    result.prices_of(number).changes == @prices_of(number).changes
+  } by {
+    same_prices(self, result, number)
+  }
+
   var fewer = Covered {}
   for prefix, covered in @by_prefix {
+    invariant every done, kept in fewer.by_prefix { identical(@by_prefix.get(done), some(kept)) }
+    invariant every done, own in @by_prefix {
+      _rest.has(done) or fewer.by_prefix.has(done) or own.changes == @prices_around(done).changes
+    }
+
     if covered != @prices_around(prefix) { fewer.by_prefix[prefix] = covered }
   }
 

@@ -60,39 +60,6 @@ proof fn is_shown(
   range = all_ranges.first_where(it => ranges.stands_for(it, number, scopes, listed)) else return
   same_rate(deck, number, day, range.example, day)
   same_rate(revised, number, day, range.example, day)
-  same_last_price(deck, covered, number, range.example, day)
-}
-
-// Two numbers that match the same prefixes have had the same prices all along.
-proof fn same_last_price(deck: Deck, covered: Covered, number: Digits, other: Digits, day: Date) {
-  require every prefix, _ in deck.listings {
-    number.starts_with(prefix) == other.starts_with(prefix)
-  }
-
-  require every prefix, _ in covered.by_prefix {
-    number.starts_with(prefix) == other.starts_with(prefix)
-  }
-
-  claim covered.last_price(deck, number, day) == covered.last_price(deck, other, day)
-
-  prove every on: Date { deck.price(number, on) == deck.price(other, on) } by {
-    same_rate(deck, number, on, other, on)
-  }
-
-  prove covered.prices_of(number).changes == covered.prices_of(other).changes
-  prove covered.prices_of(number).change_on(day) == covered.prices_of(other).change_on(day)
-  prove deck.last_price(number, day) == deck.last_price(other, day)
-}
-
-// A number's last price only changes when its rate does, or a covered price begins.
-proof fn keeps_last_price(deck: Deck, covered: History, number: Digits, from: Date, day: Date) {
-  require from <= day and covered.change_on(day) == covered.change_on(from)
-  require every on: Date {
-    if from <= on <= day {
-      deck.longest_match(number, on) == deck.longest_match(number, from)
-    }
-  }
-
-  claim reopening.last_price(deck, covered, number, day)
-    == reopening.last_price(deck, covered, number, from)
+  reopening.same_prices_as(covered, number, range.example)
+  reopening.same_last_price(deck, covered.prices_of(number), number, range.example, day)
 }
