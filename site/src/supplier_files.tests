@@ -1,6 +1,6 @@
 // The kinds of file that suppliers send, each followed from the import to the Losses screen.
 import test_tabs { BrowserTab, css, role }
-import ./page_fixtures { column, open_losing, open_pair }
+import ./page_fixtures { column, loss_rows, open_a_and_z, open_losing, open_pair }
 
 with test_tabs
 
@@ -66,8 +66,28 @@ test "a price starts on the day that it's valid from" {
 
 test "a file whose dates are under an unknown heading is refused" {
   expect refusal_of("Prefix,Rate,Applies\n44,0.03,2027-03-15") == [
-    "“Applies” holds a date, but no column is named as the start date. Rename it Effective, or remove it.",
+    "“Applies” holds a date, but no column is named as the start date. If it's the start date, rename it Effective, and otherwise remove it.",
   ]
+}
+
+test "an end date isn't to be renamed as the start date" {
+  expect refusal_of("Prefix,Price,End Date\n4470,0.01,2027-03-20") == [
+    "“End Date” holds a date, but no column is named as the start date. If it's the start date, rename it Effective, and otherwise remove it.",
+  ]
+}
+
+test "a cut starts on its Start Date, and on its Date only if that's all there is" {
+  (file, said) = each(
+    (
+      "Prefix,Price,Date,Start Date\n4470,0.01,2027-02-25,2027-03-15",
+      "Start date: “Start Date”, Ignored: “Date”",
+    ),
+    ("Prefix,Price,Date\n4470,0.01,2027-03-15", "Start date: “Date”, Ignored: No columns"),
+  )
+  tab = paste_in(open_a_and_z("/lists/1"), file)
+  expect columns_said(tab)[2..].join(", ") == said
+  tab.click("Import")
+  expect loss_rows(tab) == ["Z, +44 70, Now to Mar 14, $0.1800"]
 }
 
 test "a prefix has to include the country code that's beside it" {
