@@ -217,6 +217,31 @@ test "no row starts on another day than its file states" (
   }
 }
 
+table StartHeading | text: Str {
+  effective        | "Effective"
+  effective_date   | "Effective Date"
+  effective_from   | "Effective From"
+  valid_from       | "Valid From"
+  from             | "From"
+  start_date       | "Start Date"
+  date             | "Date"
+}
+
+type StartHeadings = List<StartHeading> where 1 <= it.size <= 4
+
+// A plain Date may only be the day that the file was written.
+test "a price starts on its Date only if no other heading names a start" (
+  headings: StartHeadings,
+  spelling: Spelling,
+) {
+  var drawn: List<List<Text>> = [["Prefix", "44"], ["Price", "0.01"]]
+  for at, heading in headings { drawn.push([spelled(heading.text, spelling), "{day(at)}"]) }
+
+  sheet = read(file_of(drawn), day(99))
+  taken = headings[time.days_between(day(0), sheet.lines[0].from)]
+  expect (taken == :date) == headings.all(it => it == :date)
+}
+
 type CodeStyle = bare | plus | zeros | named | letters | blank
 
 test "no rate is saved under another country than its row states" (
