@@ -55,7 +55,7 @@ Tick **Block them until then** on Proposals, and the proposal also blocks each r
 A CSV file needs the columns `Prefix` and `Price`, and may have `Destination` and `Effective` (as 2027-03-01). Other usual headings, such as `Code` and `Rate`, work too, and letter case doesn't matter. A price of `delete` deletes the prefix, and one of `blocked` blocks it. One bad row stops the whole import. A file that's refused changes nothing, and the page names the row or the column to mend.
 
 - **The price** is the `New Rate` or `New Price` column whenever there is one, and otherwise `Price`, `Rate` or `USD`. If that leaves two columns, even `New Rate` and `New Price`, the file is refused.
-- **The start date** is the first of `Effective`, `Effective Date`, `Effective From`, `Valid From`, `Date`, `From` and `Start Date` that the file has. If it has none of them, but an unused column holds a date written as 2027-03-15, the file is refused. That date may be in any row, and have a time or words around it.
+- **The start date** is the first of `Effective`, `Effective Date`, `Effective From`, `Valid From`, `From`, `Start Date` and `Date` that the file has. If it has none of them, but an unused column holds a date written as 2027-03-15, the file is refused. That date may be in any row, and have a time or words around it. Rename the column if it's the start date, and otherwise remove it.
 - **A row's status** is its `Status` cell, or its `Change` cell if the file has no `Status` column. For a price, it's blank, a number such as `-0.002` or `+5%`, or one of `new`, `added`, `active`, `current`, `same`, `unchanged`, `no change`, `increase`, `increased`, `decrease` and `decreased`.
 - **A row is a block** if its price or its status is just `block` or `blocked`. With that status, the price may be blank or any price, and is ignored. A row that's both a block and a deletion is bad.
 - **A row is a deletion** if its price or its status is just `delete`, `deleted`, `remove`, `removed` or `closed`. Any other status, such as `Pending Delete`, makes the row bad, even if its price is `delete` or `blocked`.

@@ -19,8 +19,9 @@ const new_price_headings: List<Text> = ["new rate", "new price"]
 const price_headings: List<Text> = ["price", "rate", "usd"]
 const destination_headings: List<Text> = ["destination", "name", "description"]
 
+// A plain "date" comes last, since it may only be the day that the file was written.
 const date_headings: List<Text> = [
-  "effective", "effective date", "effective from", "valid from", "date", "from", "start date",
+  "effective", "effective date", "effective from", "valid from", "from", "start date", "date",
 ]
 
 const status_headings: List<Text> = ["status", "change"]

@@ -58,7 +58,7 @@ fn read_rows(text: Str, separator: csv.Separator, default_from: Date) -> Sheet {
     for column in suspects {
       if holds_date(cell(reader.row, column)) and dated.add(column) {
         sheet.problems.push(
-          "{columns.label(column)} holds a date, but no column is named as the start date. Rename it Effective, or remove it."
+          "{columns.label(column)} holds a date, but no column is named as the start date. If it's the start date, rename it Effective, and otherwise remove it."
         )
       }
     }
