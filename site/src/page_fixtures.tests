@@ -138,6 +138,19 @@ fn since_february(rows: [Str]) -> Text {
   rows.map(row => "{row.replace(",", ",,")},2027-02-20").join("\n")
 }
 
+// Every customer is like Z, but the one at `deepest` pays just $0.01. This opens Losses.
+pub fn open_customers(names: [Text], deepest: Int) -> BrowserTab {
+  var built = Register()
+  supplier = built.save_supplier(none, "A")
+  fill(edit built, supplier, since_february(["44,0.01", "447,0.015", "4470,0.2"]))
+  for at, name in names {
+    id = built.save_customer(none, name, Terms { notice_days: 7, markup: 10 })
+    fill(edit built, id, since_february([if at == deepest { "44,0.01" } else { "44,0.02" }]))
+  }
+
+  open_with(built, "/")
+}
+
 // Schedules the first customer's proposal.
 pub fn schedule_proposal(tab: BrowserTab, blocks_meanwhile: Bool) {
   tab.click("Proposals")

@@ -1,5 +1,5 @@
-import test_tabs { css, open_blank_tab, open_tab, role, wait }
-import ../page_fixtures { column, open_empty, open_small }
+import test_tabs { BoundingBox, css, open_blank_tab, open_tab, role, wait }
+import ../page_fixtures { column, open_customers, open_empty, open_small }
 
 with test_tabs
 
@@ -160,4 +160,25 @@ test "a press of Undo just after midnight doesn't take back yesterday's notice" 
   wait(15h - 20s)
   tab.click("Undo")
   expect tab.texts(css(".notice summary")) == ["Mar 1: 4 lines"] and tab.is_disabled("Undo")
+}
+
+fn is_inside(box: BoundingBox, width: Int, height: Int) -> Bool {
+  box.x >= 0
+    and box.x + box.width <= F64(width)
+    and box.y >= 0
+    and box.y + box.height <= F64(height)
+}
+
+test "the twelfth customer's proposal names it, and leads on to the others" {
+  set_time_limit(120s)
+  width = each(1300, 375)
+  tab = open_customers(List.filled_by(12, at => "Customer number {at + 1}"), 11)
+  tab.resize(width, 740)
+  tab.click("Propose new rates")
+  expect tab.texts(css("[role=tab][aria-selected=true]")) == ["Customer number 12"]
+  expect tab.bounding_boxes(role(:tab)).all(box => is_inside(box, width, 740))
+  for name in ["Customer number 1", "Customer number 11"] {
+    tab.click(name)
+    expect tab.texts(css("[role=tabpanel] > h2")) == [name]
+  }
 }
