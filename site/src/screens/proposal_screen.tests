@@ -182,3 +182,22 @@ test "the twelfth customer's proposal names it, and leads on to the others" {
     expect tab.texts(css("[role=tabpanel] > h2")) == [name]
   }
 }
+
+test "however many customers there are, and whatever their names, a proposal shows whose it is" {
+  set_time_limit(120s)
+  (count, stem) = each(
+    (2, "W".repeat(60)),
+    (50, "Customer number"),
+    (50, "A name that is a good deal wider than a phone is, for customer"),
+  )
+  names = List.filled_by(count, at => "{stem} {at + 1}")
+  tab = open_customers(names, count - 1)
+  tab.click("Propose new rates")
+  for (width, height) in [(1300, 800), (800, 600), (375, 667)] {
+    tab.resize(width, height)
+    expect not tab.overflows_horizontally(css("html, [role=tablist]"))
+    heading = css("[role=tabpanel] > h2", text: names[count - 1])
+    expect is_inside(tab.bounding_box(heading), width, height)
+    expect tab.count(role(:tab)) == count
+  }
+}
