@@ -16,7 +16,7 @@ A first visit shows a made-up register. The menu at the top right starts an empt
 - **Losses** lists each range that a customer buys for less than the cheapest of its suppliers charges, with its days, its prices and an example number. Under those, it lists each range that's sold with no route.
 - **Overlay** draws one country for one customer on one day. A bar that breaks through the selling price is a loss, and the lanes below show how each list divides the same numbers.
 - **Look up** shows which prefix decides a number's rate in every list, on any day. It drops a lone zero in round brackets that comes straight after a country code that it knows, as in `+44 (0) 20`. Any other zero stays, as Italy's must.
-- **Proposals** works out the rates that end a customer's losses, schedules them after the notice, and writes the letter. You send it yourself. It can block the losing ranges until then.
+- **Proposals** works out the rates that end a customer's losses, schedules them after the notice, and writes the letter. You send it yourself. It can block the losing ranges until then. The customer's name heads its proposal, under a tab for each customer. The tabs wrap, and scroll once there are more than six rows.
 - **Rate lists** is where you add suppliers, customers and rates, by hand or from CSV. Before any rate is saved or deleted, you see what would change, what a deleted prefix falls back to, which losses would open, and which ranges would be left with no route. The preview lists the first four of each, and counts the rest. Removing a whole list has no preview.
 
 ## A customer's suppliers

@@ -1,3 +1,8 @@
+/* The tabs wrap. Past six and a half rows they scroll, so that the proposal stays in sight. */
+.customer-tabs { flex-wrap: wrap; row-gap: 0; max-height: 15.5rem; overflow-y: auto; scrollbar-width: thin; }
+.customer-tabs :global([role=tab]) { max-width: 100%; padding-block: 0.5rem; white-space: normal; text-align: start; }
+.customer-tabs :global([role=tab]), .whose { overflow-wrap: anywhere; }
+
 .markup { width: 8.5rem; }
 .meanwhile { margin-bottom: 0.375rem; }
 

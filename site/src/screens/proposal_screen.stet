@@ -30,6 +30,7 @@ pub view ProposalScreen(edit customer: Int = 0) at "/proposals" in Layout {
   if @shown is some(buyer) {
     <tabs.Tabs
       id="customers"
+      class="customer-tabs"
       aria-label="Customers"
       items={@customers.map(it => it.id)}
       selected={buyer.id}
@@ -38,6 +39,7 @@ pub view ProposalScreen(edit customer: Int = 0) at "/proposals" in Layout {
       view label(id) { "{state.register.customer(id)?.name else ""}" }
     </tabs.Tabs>
     <tabs.Panel id="customers" class="stack">
+      <h2 class="whose">{buyer.name}</h2>
       <Proposal key={buyer.id} customer={buyer}/>
       if not buyer.notices.is_empty() { <NoticeList customer={buyer}/> }
     </tabs.Panel>
