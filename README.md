@@ -148,7 +148,7 @@ That a last price outlasts later saves and forgetting the past, and that a cover
 - Undo, Redo, restoring a backup and starting over replace the whole register, and aren't held to the notice period.
 - Each save is judged by the prices that the list still records. A range that's deleted or blocked can be given any price at once if its last price has been erased, or canceled by a deletion. So can most deleted ranges once the past is forgotten.
 
-**Checked when a saved register or a backup is read:** that each list has its own id, that each prefix's entries are in order with no day twice, and that prefixes, prices and terms are in range. One that fails is refused. Names aren't checked, and a field that's missing from a backup that was edited by hand may get its default, such as no rates, all suppliers or 7 days' notice. A register from before there were choices and blocks opens with every customer on all suppliers. One that kept a covered price for a whole prefix opens with that price on each range under it, except those that already had an entry of their own. Releases from before that change can't read what this one saves.
+**Checked when a saved register or a backup is read:** that each list has its own id, that each prefix's entries are in order with no day twice, and that prefixes, prices and terms are in range. One that fails is refused. Names aren't checked, and a field that's missing from a backup that was edited by hand may get its default, such as no rates, all suppliers or 7 days' notice. A register from before there were choices and blocks opens with every customer on all suppliers. One that kept a covered price for a whole prefix opens with that price on each range under it, except those that already had an entry of their own.
 
 **These are only tested:**
 - The losses and the ranges with no route that a preview says an edit or a choice would open, that no call is in two rows with no route, the "Losing soon" count, and the prices that result from mixing lines, deletions and erasures for one prefix. Each is compared with a plain model on generated lists.

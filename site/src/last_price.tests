@@ -94,3 +94,40 @@ test "forgetting the past doesn't bring back a price that was replaced" {
   tab.click("Forget them")
   save_rate(tab, z, "4470", "0.22", "2027-03-10")
 }
+
+// An earlier release wrote this after cutting 44 from $0.06 to $0.02 and blocking it, both from
+// today. 4470 had been blocked before that, and 4420 was blocked afterwards.
+const older_register = [
+  `{"suppliers":[],"customers":[{"id":2,"name":"Z",`,
+  `"terms":{"notice_days":7,"markup":10},"deck":{"listings":{`,
+  `"44":{"destination":"","history":{"changes":[{"from":"2027-02-20","price":0.060000},`,
+  `{"from":"2027-03-01","is_blocked":true}]}},`,
+  `"4470":{"destination":"","history":{"changes":[{"from":"2027-02-20","price":0.250000},`,
+  `{"from":"2027-02-25","is_blocked":true}]}},`,
+  `"4420":{"destination":"","history":{"changes":[{"from":"2027-03-01","is_blocked":true}]}}}},`,
+  `"notices":[],"covered":[{"prefix":"44","since":"2027-03-01","price":0.020000}]}],"next_id":3}`,
+].join("")
+
+test "an older register's covered price is kept for just the ranges that had it, in no more room" {
+  tab = open_a_and_z("/")
+  if each(true, false) {
+    tab.store(:local, "register", older_register)
+    tab.reload()
+  } else {
+    tab.click("Backups and starting over")
+    tab.click("Restore a backup…")
+    tab.add_file("older.json", "application/json", older_register.bytes)
+    tab.type(css("input[type=file]"), "older.json")
+  }
+
+  save_rate(tab, z, "4470", "0.25", "2027-03-02")
+  expect tab.stored_keys(:local) == ["register"]
+  for prefix in ["44", "4420"] {
+    expect is_refused(tab, prefix, "0.03", "03-02") and shifts(tab)[0].contains("last $0.0200")
+  }
+
+  // What's covered from then on isn't worked out afresh at the next reload.
+  save_rate(tab, z, "4420", "0.01", "2027-03-01")
+  save_rate(tab, z, "4420", none, "2027-03-01")
+  expect is_refused(tab, "4420", "0.02", "03-02")
+}

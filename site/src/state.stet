@@ -1,6 +1,5 @@
 // The register, which is saved in the browser, and what follows from it. Other files change it only
 // through the functions here, which may fail with a `Refusal`.
-import json
 import locale
 import storage
 import time { Date }
@@ -26,8 +25,13 @@ var first_sample = sample_register(local_today())
 var history = undo.History<Register>.new(max_steps: most_undo_steps)
 
 // Undo would erase another tab's work, so the history ends when one saves.
-live store =
-  storage.slot(storage_key, @first_sample, shows_notice: false, on.outside_change: @history.clear())
+live store = storage.slot(
+  storage_key,
+  @first_sample,
+  from_text: Register.read,
+  shows_notice: false,
+  on.outside_change: @history.clear(),
+)
 
 // The slot stops listening to other tabs once a save has failed, so the page listens too.
 live other_tabs = storage.watch(storage_key, on.outside_change: catch_up())
@@ -79,7 +83,7 @@ fn catch_up() {
   @is_stranded = false
   if @store.has_failed and text != @last_seen {
     @history.clear()
-    stored = json.try_decode<Register>(text else "") else {
+    stored = Register.read(text else "") else {
       @is_stranded = true
       return
     }

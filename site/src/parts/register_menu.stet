@@ -76,7 +76,7 @@ view RestoreDialog(on.close) {
     skip if running
 
     text = await Files.read_text(files.first() else return)
-    restored = json.try_decode<Register>(text else "") else {
+    restored = Register.read(text else "") else {
       @problem = "That isn't a backup from this page, or it's damaged. Nothing was changed."
       return
     }

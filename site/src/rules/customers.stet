@@ -5,7 +5,7 @@ import ./deck { Deck, Line, same_rate }
 import ./digits { Digits, FullNumber }
 import ./edits { Edit, Shift }
 import ./prices { Markup }
-import ./reopening { Covered, CoveredV1, Save }
+import ./reopening { Covered, OlderCovered, Save }
 import ./routing { Choice }
 
 part proofs/customers
@@ -18,6 +18,7 @@ pub data Terms { notice_days: NoticeDays = 7, markup: Markup = 10 }
 // New rates and blocks that the customer was told of.
 pub data Notice { given_on: Date, lines: List<Line> }
 
+// `Register.read` works out `covered_prices` from an earlier release's `older_covered`, just once.
 pub data Customer {
   key id: Int,
   name: Text,
@@ -25,30 +26,14 @@ pub data Customer {
   choice: Choice = none,
   deck: Deck = Deck {},
   notices: List<Notice> = [],
-  covered: Covered = Covered {},
+  covered_prices: Covered = Covered {},
+  older_covered: List<OlderCovered> = [],
+  is_upgraded: Bool = false,
 }
 
-pub Customer is Json {
-  version = 2
-
-  fn upgrade(take old: CustomerV1) -> Customer {
-    covered = reopening.upgrade(old.covered, old.deck)
-    CustomerV1 { id, name, terms, choice, deck, notices, .. } = take old
-    Customer { id, name, terms, choice, deck, notices, covered }
-  }
-}
-
-data CustomerV1 {
-  id: Int,
-  name: Text,
-  terms: Terms = Terms {},
-  choice: Choice = none,
-  deck: Deck = Deck {},
-  notices: List<Notice> = [],
-  covered: List<CoveredV1> = [],
-}
-
-pub CustomerV1 is Json
+// The older list stays in the saved form. If reading dropped anything, as a new version would, the
+// slot would keep a second copy of the whole register, and room is short.
+pub Customer is Json { older_covered as "covered" }
 
 pub data TooSoon {}
 pub data Backdated {}
@@ -64,11 +49,11 @@ pub fn Terms.first_allowed(self, notice_day: Date) -> Date {
 pub spec fn Customer.keeps_last_prices(self, earlier: Customer, today: Date) -> Bool {
   every number: Digits {
     reopening.are_its_own(
-      @covered.prices_of(number),
-      earlier.covered.prices_of(number),
+      @covered_prices.prices_of(number),
+      earlier.covered_prices.prices_of(number),
       earlier.deck,
       number,
-    ) and reopening.is_held(@covered.prices_of(number), earlier.deck, @deck, number, today)
+    ) and reopening.is_held(@covered_prices.prices_of(number), earlier.deck, @deck, number, today)
   }
 }
 
@@ -76,7 +61,7 @@ pub spec fn Customer.keeps_last_prices(self, earlier: Customer, today: Date) -> 
 // Only a block can cover up a price.
 pub spec fn Customer.is_notified(self, earlier: Customer, lines: [Line], today: Date) -> Bool {
   (@id, @name, @terms, @choice) == (earlier.id, earlier.name, earlier.terms, earlier.choice)
-    and (@covered == earlier.covered or any line in lines { line.is_blocked })
+    and (@covered_prices == earlier.covered_prices or any line in lines { line.is_blocked })
     and @deck.adds(lines, earlier.deck)
     and @notices.last() is some(notice)
     and notice.given_on == today
@@ -154,7 +139,8 @@ pub fn Customer.give_notice(edit self, lines: [Line], today: Date) {
 
     if lines.any(line => line.from < today) { fail Backdated {} }
     prove every at, line in lines { changes[at].prefix() == line.prefix }
-    @covered = @covered.after_save(@deck, revised, Save { changes, today, first_allowed })
+    @covered_prices =
+      @covered_prices.after_save(@deck, revised, Save { changes, today, first_allowed })
   } else if lines.any(line => line.from < first_allowed) {
     fail TooSoon {}
   }

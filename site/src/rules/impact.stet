@@ -35,7 +35,7 @@ pub fn assess(register: Register, id: Int, changes: [Edit], today: Date) -> Impa
     if edits.shifts(
       deck,
       changes,
-      covered: register.customer(id)?.covered else Covered {},
+      covered: register.customer(id)?.covered_prices else Covered {},
     ) returns found {
       result.shifts == found
     }
@@ -54,7 +54,8 @@ pub fn assess(register: Register, id: Int, changes: [Edit], today: Date) -> Impa
   claim if register.customer(id) is none { result.early is none }
 
   deck = register.deck(id) else return Impact {}
-  shifts = edits.shifts(deck, changes, covered: register.customer(id)?.covered else Covered {})
+  shifts =
+    edits.shifts(deck, changes, covered: register.customer(id)?.covered_prices else Covered {})
   if shifts.is_empty() { return Impact {} }
 
   revised = edits.applied(deck, changes)

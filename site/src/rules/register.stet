@@ -35,7 +35,7 @@ pub type Register {
   // even one that's added later, each list has the rates that it had, or is new and empty.
   claim every method except [revise, give_notice, forget_before] { @keeps_rates_of(old self) }
 
-pub Register is Json { is_saved = true }
+pub Register is Json
 
 pub spec fn Register.keeps_rates_of(self, earlier: Register) -> Bool {
   (every supplier in @suppliers {
@@ -82,6 +82,21 @@ pub fn Refusal.message(self) -> Text {
 }
 
 pub fn Register.new() -> Register { Register { suppliers: [], customers: [], next_id: 1 } }
+
+// Reads a saved register or a backup, which an earlier release may have written.
+pub fn Register.read(text: Str) -> Register? {
+  var found = try json.try_decode<Register>(text)
+  found.upgrade()
+  found
+}
+
+fn Register.upgrade(edit self) {
+  for edit customer in @customers {
+    if customer.is_upgraded or customer.older_covered.is_empty() { continue }
+    customer.covered_prices = reopening.upgrade(customer.older_covered, customer.deck)
+    customer.is_upgraded = true
+  }
+}
 
 pub fn Register.customer(self, id: Int) -> read Customer? {
   claim every customer in @customers { (customer.id == id) == identical(result, some(customer)) }
@@ -192,7 +207,7 @@ pub spec fn Register.changes_only(self, id: Int, earlier: Register) -> Bool {
 // blocked.
 pub spec fn costs_more(before: Customer, after: Deck, number: Digits, day: Date) -> Bool {
   after.price(number, day) is some(now)
-    and before.covered.last_price(before.deck, number, day) is some(was)
+    and before.covered_prices.last_price(before.deck, number, day) is some(was)
     and was < now
 }
 
@@ -224,7 +239,7 @@ pub fn Register.revise(edit self, id: Int, changes: [Edit], today: Date, was_tol
       @customers[at] == Customer {
         ..before,
         deck: edits.applied(before.deck, changes),
-        covered: @customers[at].covered,
+        covered_prices: @customers[at].covered_prices,
       }
     }
   }
@@ -261,7 +276,7 @@ pub fn Register.revise(edit self, id: Int, changes: [Edit], today: Date, was_tol
   edit customer = @customers.first_where(it => it.id == id) else fail Refusal.gone
   first_allowed = customer.terms.first_allowed(today)
   revised = edits.applied(customer.deck, changes)
-  shifts = edits.shifts(customer.deck, changes, covered: customer.covered)
+  shifts = edits.shifts(customer.deck, changes, covered: customer.covered_prices)
   if not was_told {
     if edits.early_increase(shifts, first_allowed) is not none {
       prove every shift in shifts {
@@ -283,8 +298,12 @@ pub fn Register.revise(edit self, id: Int, changes: [Edit], today: Date, was_tol
     }
   }
 
-  customer.covered =
-    customer.covered.after_save(customer.deck, revised, Save { changes, today, first_allowed })
+  customer.covered_prices = customer.covered_prices.after_save(customer.deck, revised, Save {
+    changes,
+    today,
+    first_allowed,
+  })
+
   customer.deck = revised
 }
 
@@ -368,6 +387,6 @@ pub fn Register.forget_before(edit self, day: Date) {
   for edit customer in @customers {
     whole = copy customer.deck
     customer.deck.forget_before(day, keeping: whole.blocked_from(day))
-    customer.covered = customer.covered.after_forgetting(whole, customer.deck, day)
+    customer.covered_prices = customer.covered_prices.after_forgetting(whole, customer.deck, day)
   }
 }

@@ -256,16 +256,16 @@ fn Covered.compacted(self) -> Covered {
 }
 
 // An earlier release held every number under a prefix to its covered price.
-pub data CoveredV1 { prefix: Digits, since: Date, price: Price }
+pub data OlderCovered { prefix: Digits, since: Date, price: Price }
 
 // Each price goes to the ranges under its prefix, but for those that already had their own entry.
-pub fn upgrade(entries: [CoveredV1], deck: Deck) -> Covered {
-  var grouped = Map<Digits, List<CoveredV1>>()
+pub fn upgrade(entries: [OlderCovered], deck: Deck) -> Covered {
+  var grouped = Map<Digits, List<OlderCovered>>()
   for entry in entries { grouped.get_or_insert(entry.prefix, []).push(entry) }
 
   var all = Covered {}
   for prefix in ranges.listed_under(grouped.keys(), ranges.listed_in(deck, [])) {
-    var around = List<CoveredV1>()
+    var around = List<OlderCovered>()
     for size in 1..prefix.size + 1 { around.extend(grouped.get(prefix[..size]) else []) }
 
     var kept = History()

@@ -1,4 +1,3 @@
-import json
 import ./customers { Terms }
 import ./deck { Deck, Line }
 import ./digits { Digits }
@@ -165,7 +164,7 @@ test "a block that's dated back over a change of price can be erased again" {
     priced("44", -9, 0.02), priced("44", -5, each(0.01, 0.03)), :put(block("4470", -7)),
   ])
   register.revise(1, [:erase("4470", day(-7))], day(0), false)
-  expect register.customers[0].covered == Covered {}
+  expect register.customers[0].covered_prices == Covered {}
 }
 
 test "a price that's erased can lower a blocked range's last price, but not raise it" {
@@ -196,24 +195,4 @@ test "forgetting a deleted range's past doesn't give it the last price of one th
   ])
   register.forget_before(day(0))
   expect previewed(register, "44701", 0) == some(0.22)
-}
-
-// The last release wrote this after cutting 44 from $0.06 to $0.02 and blocking it, both on day 0.
-// 4470 had been blocked before that, and 4420 was blocked afterwards.
-const older_register = [
-  `{"suppliers":[],"next_id":2,"customers":[{"id":1,"name":"Z","notices":[],`,
-  `"terms":{"notice_days":7,"markup":10},"deck":{"listings":{`,
-  `"44":{"destination":"","history":{"changes":[{"from":"2026-12-20","price":0.060000},`,
-  `{"from":"2027-01-01","is_blocked":true}]}},`,
-  `"4470":{"destination":"","history":{"changes":[{"from":"2026-12-20","price":0.250000},`,
-  `{"from":"2026-12-25","is_blocked":true}]}},`,
-  `"4420":{"destination":"","history":{"changes":[{"from":"2027-01-01","is_blocked":true}]}}}},`,
-  `"covered":[{"prefix":"44","since":"2027-01-01","price":0.020000}]}]}`,
-].join("")
-
-test "an older register's covered price is kept, for just the ranges that had it" {
-  register = json.try_decode<Register>(older_register) else panic("it's unreadable")
-  expect ["4411", "44201", "44701"].map(number => previewed(register, Digits(number), 1))
-    == [some(0.02), some(0.02), some(0.25)]
-  expect json.try_decode<Register>(json.encode(register)) == register
 }

@@ -2,7 +2,7 @@
 part of register
 
 proof fn increase_is_real(shift: Shift, before: Customer, after: Deck) {
-  require edits.is_real(shift, before.deck, before.covered, after) and shift.is_increase()
+  require edits.is_real(shift, before.deck, before.covered_prices, after) and shift.is_increase()
   claim costs_more(before, after, shift.range.example, shift.span.from)
 }
 
@@ -17,7 +17,7 @@ proof fn increase_is_seen(
   require every shift in shifts { not shift.is_increase() or shift.span.from >= first_allowed }
   require after.longest_match(number, day) == before.deck.longest_match(number, day)
     or any shift in shifts {
-      edits.describes(shift, before.deck, before.covered, after, number, day)
+      edits.describes(shift, before.deck, before.covered_prices, after, number, day)
     }
 
   claim day >= first_allowed or not costs_more(before, after, number, day)
