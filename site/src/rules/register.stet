@@ -283,8 +283,6 @@ pub fn Register.revise(edit self, id: Int, changes: [Edit], today: Date, was_tol
         if shift.is_increase() {
           costs_more(customer, revised, shift.range.example, shift.span.from)
         }
-      } by {
-        increase_is_real(shift, customer, revised)
       }
 
       fail Refusal.too_soon(first_allowed)

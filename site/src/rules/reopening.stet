@@ -245,9 +245,6 @@ fn Covered.compacted(self) -> Covered {
   var fewer = Covered {}
   for prefix, covered in @by_prefix {
     invariant every done, kept in fewer.by_prefix { identical(@by_prefix.get(done), some(kept)) }
-    invariant every done, own in @by_prefix {
-      _rest.has(done) or fewer.by_prefix.has(done) or own.changes == @prices_around(done).changes
-    }
 
     if covered != @prices_around(prefix) { fewer.by_prefix[prefix] = covered }
   }

@@ -1,10 +1,5 @@
-// Why an edit that's refused really does make some call cost more: its shift's example does.
+// Why an edit with no early increase among its shifts makes no call cost more.
 part of register
-
-proof fn increase_is_real(shift: Shift, before: Customer, after: Deck) {
-  require edits.is_real(shift, before.deck, before.covered_prices, after) and shift.is_increase()
-  claim costs_more(before, after, shift.range.example, shift.span.from)
-}
 
 proof fn increase_is_seen(
   shifts: [Shift],

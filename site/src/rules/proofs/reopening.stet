@@ -8,6 +8,8 @@ proof fn same_prices(all: Covered, fewer: Covered, number: Digits) {
   decreases number.size
 
   if number.size > 1 { same_prices(all, fewer, number[..number.size - 1]) }
+
+  // Each of the two gives the number's own entry, or else what it gives the next shorter prefix.
   own_or_around(all, number)
   own_or_around(fewer, number)
 }
