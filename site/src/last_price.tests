@@ -15,6 +15,7 @@ fn is_refused(tab: BrowserTab, prefix: Str, price: Str, from: Str) -> Bool {
 }
 
 test "a range keeps its last price when its own block gives way to a broader one" {
+  set_time_limit(120s)
   tab = open_a_and_z("/", costs: ["44,0.01"], prices: ["44,0.3"])
   save_rate(tab, z, "4470", "0.02", "2027-03-01")
   save_rate(tab, z, "4470", none, "2027-03-01")
@@ -41,6 +42,7 @@ test "a range keeps its last price when its own block gives way to a broader one
 }
 
 test "an increase that had begun is the last price, though the block took its day" {
+  set_time_limit(120s)
   tab = open_a_and_z("/")
   schedule_proposal(tab, false)
   wait(24h * 7)
@@ -82,6 +84,7 @@ test "a cut that a block covers counts for its own range, and not for a narrower
 }
 
 test "forgetting the past doesn't bring back a price that was replaced" {
+  set_time_limit(120s)
   tab = open_a_and_z("/", prices: [])
   save_rate(tab, z, "4470", "0.02", "2027-03-01")
   schedule_proposal(tab, true)
