@@ -128,7 +128,7 @@ That the blocks leave no extra prefix in force is only tested, on generated list
 - Unless you tick that the customer was told, no call of its costs more before a notice given today would end. A call that was deleted or blocked is judged by the last price that the list shows for it, or by a later one that's recorded as covered up by a block.
 - An edit is refused only for such an increase, or because the list has gone. Then nothing changes.
 - Each change of rate or block that the preview is given is real, and none is missed. Its last price is the one that the save is judged by, and the preview warns about the notice for just those increases.
-- If an edit or a proposal blocks a call that had a price today, that's then its last price. No call is given a covered price that it didn't have on that day. Neither is proved of a save that erases an entry.
+- If an edit or a proposal blocks a call that had a price today, that's then its last price. Neither records a covered price for a call that didn't have it on that day. A save that erases an entry is only tested for these.
 - Saved edits change no other list, no other prefix and no earlier day. Each price or block starts on its own day, and the last edit to a prefix always takes effect.
 - Short of replacing the whole register, a list's rates change in just two other ways: by scheduling a proposal, and by forgetting the past, which keeps every price and block from that day on.
 
@@ -146,7 +146,7 @@ That a last price outlasts later saves and forgetting the past, and that a cover
 - They take today's date, the customer and the analyst's choices as the page passes them in. The notice period is the one that the customer has at that moment, and shortening it needs no notice.
 - They're about the register in the open tab, and don't say that the browser stored it. The compiler checks that only two functions in state.stet write to storage. That they keep what another tab stored is only tested. A browser has no lock on its storage, so of two saves within a few milliseconds, one may be lost.
 - Undo, Redo, restoring a backup and starting over replace the whole register, and aren't held to the notice period.
-- Each save is judged by the prices that the list still records. A range that's deleted or blocked can be given any price at once if its last price has been erased, or canceled by a deletion. So can most deleted ranges once the past is forgotten.
+- Each save is judged by the prices that the list still records. A range that's deleted or blocked can be given any price at once if its last price has been erased, or canceled by a deletion, unless that left it blocked on the price's own days. So can most deleted ranges once the past is forgotten.
 
 **Checked when a saved register or a backup is read:** that each list has its own id, that each prefix's entries are in order with no day twice, and that prefixes, prices and terms are in range. One that fails is refused. Names aren't checked, and a field that's missing from a backup that was edited by hand may get its default, such as no rates, all suppliers or 7 days' notice. A register from before there were choices and blocks opens with every customer on all suppliers. One that kept a covered price for a whole prefix opens with that price on each range under it, except those that already had an entry of their own.
 
