@@ -1,7 +1,7 @@
 // Blocks, each followed from its entry to the screens that show it.
 import test_tabs { BrowserTab, css }
 import ./page_fixtures {
-  column, enter_rate, loss_rows, open_routes, open_z_on_a, save_rate, trace_on,
+  a, b, column, enter_rate, loss_rows, open_lists, open_z_on_a, save_rate, trace_on, two_routes, z,
 }
 
 with test_tabs
@@ -12,7 +12,7 @@ fn paste(tab: BrowserTab, file: Str) {
 }
 
 test "a supplier's imported block sends the call to a dearer one, but for a longer prefix" {
-  tab = open_routes("/lists/2")
+  tab = open_lists("/lists/{b}", lists: two_routes)
   row = each("4470,0,Blocked", "4470,,blocked", "4470,BLOCK,")
   paste(tab, "Prefix,Rate,Status\n{row}\n44701,0.013,New")
   expect tab.texts(css(".shifts li"))[0] == "+44 70 From today $0.0120 by 44 → Blocked by 4470"
@@ -25,7 +25,7 @@ test "a supplier's imported block sends the call to a dearer one, but for a long
 }
 
 test "a row that's both a block and a deletion is refused, as an unknown status is" {
-  tab = open_routes("/lists/2")
+  tab = open_lists("/lists/{b}", lists: two_routes)
   saved = tab.stored(:local, "register")
   row = each("4470,delete,Blocked", "4470,0,Pending Delete")
   paste(tab, "Prefix,Rate,Status\n{row}\n44701,0.013,New")
@@ -36,9 +36,9 @@ test "a row that's both a block and a deletion is refused, as an unknown status 
 
 // B blocks 4470 from March 5, and prices it from March 12.
 fn open_blocked_week() -> BrowserTab {
-  tab = open_routes("/")
-  save_rate(tab, 2, "4470", none, "2027-03-05")
-  save_rate(tab, 2, "4470", "0.014", "2027-03-12")
+  tab = open_lists("/", lists: two_routes)
+  save_rate(tab, b, "4470", none, "2027-03-05")
+  save_rate(tab, b, "4470", "0.014", "2027-03-12")
   tab
 }
 
@@ -50,7 +50,7 @@ test "a block lasts until its prefix's next entry, and can be erased" {
   tab = open_blocked_week()
   expect column(tab, "Rates", 5) == ["–", "Blocked from Mar 5"]
   expect loss_rows(tab) == both_lose("Mar 5 to Mar 11")
-  tab.visit("/lists/2")
+  tab.visit("/lists/{b}")
   tab.click("History of 4470")
   expect tab.texts(css("fieldset label")) == ["Blocked from Mar 5", "$0.0140 from Mar 12"]
   tab.click("Blocked from Mar 5")
@@ -79,8 +79,8 @@ test "a whole list ends a block that it leaves out" {
 }
 
 test "a list, Look up and the overlay show a block with its prefix" {
-  tab = open_routes("/")
-  enter_rate(tab, 1, "447", none, "2027-03-01")
+  tab = open_lists("/", lists: two_routes)
+  enter_rate(tab, a, "447", none, "2027-03-01")
   expect tab.texts(css(".shifts li")) == ["+44 7 From today $0.0150 by 447 → Blocked by 447"]
   tab.click("Save rate")
   expect column(tab, "Rates", 3) == ["In force", "Blocked", "In force"]
@@ -97,7 +97,7 @@ test "a list that's downloaded imports again with its blocks" {
   tab.click("More for this list")
   tab.click("Download as CSV")
   file = tab.downloads()[0].text()
-  tab.visit("/lists/1")
+  tab.visit("/lists/{a}")
   paste(tab, file)
   tab.click("Import")
   tab.click("History of 4470")
@@ -106,33 +106,33 @@ test "a list that's downloaded imports again with its blocks" {
 }
 
 test "a customer's range can't be reopened dearer inside the notice, whatever the block's day" {
-  tab = open_routes("/")
-  save_rate(tab, 4, each("44", "4470"), none, each("2027-01-01", "2027-02-20", "2027-03-01"))
-  enter_rate(tab, 4, "4470", "0.22", "2027-03-07")
+  tab = open_lists("/", lists: two_routes)
+  save_rate(tab, z, each("44", "4470"), none, each("2027-01-01", "2027-02-20", "2027-03-01"))
+  enter_rate(tab, z, "4470", "0.22", "2027-03-07")
   expect tab.is_disabled("Save rate")
   tab.click("Move it to Mar 8")
   expect not tab.is_disabled("Save rate")
-  save_rate(tab, 4, "4470", "0.02", "2027-03-03")
+  save_rate(tab, z, "4470", "0.02", "2027-03-03")
 }
 
 test "a customer's block needs no notice and ends its loss, and reopening it dearer does need one" {
   tab = open_z_on_a()
-  save_rate(tab, 4, "4470", none, "2027-03-01")
+  save_rate(tab, z, "4470", none, "2027-03-01")
   expect loss_rows(tab) == []
   expect trace_on(tab, "2027-03-01")[3] == "Z by 4470, and not 44 at $0.0200: Blocked not sold"
-  enter_rate(tab, 4, "4470", "0.22", "2027-03-07")
+  enter_rate(tab, z, "4470", "0.22", "2027-03-07")
   expect tab.is_disabled("Save rate")
   tab.click("They've already had their notice")
   expect not tab.is_disabled("Save rate")
   (price, from) = each(("0.22", "2027-03-08"), ("0.02", "2027-03-03"))
-  save_rate(tab, 4, "4470", price, from)
+  save_rate(tab, z, "4470", price, from)
 }
 
 test "a proposal doesn't reopen a range that's blocked later" {
   tab = open_z_on_a()
-  save_rate(tab, 4, "447", none, "2027-03-15")
+  save_rate(tab, z, "447", none, "2027-03-15")
   expect loss_rows(tab) == ["Z, +44 70, Now to Mar 14, $0.1800"]
-  tab.visit("/proposals?customer=4")
+  tab.visit("/proposals?customer={z}")
   tab.click("Schedule and give notice")
   expect ["07", "08", "14", "15"].map(day => trace_on(tab, "2027-03-{day}")[3]) == [
     "Z pays by 44: $0.0200 loses $0.1800",

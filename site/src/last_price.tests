@@ -1,10 +1,8 @@
 // The price that a blocked range is held to, followed from the block to the preview and the save.
 import test_tabs { BrowserTab, css, wait }
-import ./page_fixtures { enter_rate, open_a_and_z, save_rate, schedule_proposal }
+import ./page_fixtures { Lists, enter_rate, open_lists, save_rate, schedule_proposal, z }
 
 with test_tabs
-
-const z = 2
 
 fn shifts(tab: BrowserTab) -> List<Text> { tab.texts(css(".shifts li")) }
 
@@ -16,7 +14,7 @@ fn is_refused(tab: BrowserTab, prefix: Str, price: Str, from: Str) -> Bool {
 
 test "a range keeps its last price when its own block gives way to a broader one" {
   set_time_limit(120s)
-  tab = open_a_and_z("/", costs: ["44,0.01"], prices: ["44,0.3"])
+  tab = open_lists("/", lists: Lists { a: ["44,0.01"], z: some(["44,0.3"]) })
   save_rate(tab, z, "4470", "0.02", "2027-03-01")
   save_rate(tab, z, "4470", none, "2027-03-01")
   save_rate(tab, z, "44", none, "2027-03-01")
@@ -43,7 +41,7 @@ test "a range keeps its last price when its own block gives way to a broader one
 
 test "an increase that had begun is the last price, though the block took its day" {
   set_time_limit(120s)
-  tab = open_a_and_z("/")
+  tab = open_lists("/")
   schedule_proposal(tab, false)
   wait(24h * 7)
   save_rate(tab, z, "4470", none, "2027-03-08")
@@ -55,7 +53,7 @@ test "an increase that had begun is the last price, though the block took its da
 }
 
 test "an increase that hadn't begun isn't the last price" {
-  tab = open_a_and_z("/")
+  tab = open_lists("/")
   schedule_proposal(tab, true)
   save_rate(tab, z, "4470", none, "2027-03-08")
   expect is_refused(tab, "4470", "0.22", "03-03")
@@ -63,7 +61,7 @@ test "an increase that hadn't begun isn't the last price" {
 }
 
 test "a broader prefix's cut doesn't count for a range that never had it" {
-  tab = open_a_and_z("/", costs: ["44,0.05"], prices: ["44,0.06", "4470,0.25"])
+  tab = open_lists("/", lists: Lists { a: ["44,0.05"], z: some(["44,0.06", "4470,0.25"]) })
   save_rate(tab, z, "4470", none, "2027-02-25")
   save_rate(tab, z, "44", "0.02", "2027-03-01")
   schedule_proposal(tab, true)
@@ -72,7 +70,11 @@ test "a broader prefix's cut doesn't count for a range that never had it" {
 }
 
 test "a cut that a block covers counts for its own range, and not for a narrower one" {
-  tab = open_a_and_z("/", costs: ["44,0.01", "447,0.05"], prices: ["44,0.02", "4478,0.09"])
+  tab = open_lists("/", lists: Lists {
+    a: ["44,0.01", "447,0.05"],
+    z: some(["44,0.02", "4478,0.09"]),
+  })
+
   save_rate(tab, z, "44", "0.018", "2027-03-04")
   save_rate(tab, z, "4478", none, "2027-02-27")
   schedule_proposal(tab, true)
@@ -85,7 +87,7 @@ test "a cut that a block covers counts for its own range, and not for a narrower
 
 test "forgetting the past doesn't bring back a price that was replaced" {
   set_time_limit(120s)
-  tab = open_a_and_z("/", prices: [])
+  tab = open_lists("/", lists: Lists { z: some([]) })
   save_rate(tab, z, "4470", "0.02", "2027-03-01")
   schedule_proposal(tab, true)
   wait(24h * 9)
@@ -101,18 +103,18 @@ test "forgetting the past doesn't bring back a price that was replaced" {
 // An earlier release wrote this after cutting 44 from $0.06 to $0.02 and blocking it, both from
 // today. 4470 had been blocked before that, and 4420 was blocked afterwards.
 const older_register = [
-  `{"suppliers":[],"customers":[{"id":2,"name":"Z",`,
+  `{"suppliers":[],"customers":[{"id":4,"name":"Z",`,
   `"terms":{"notice_days":7,"markup":10},"deck":{"listings":{`,
   `"44":{"destination":"","history":{"changes":[{"from":"2027-02-20","price":0.060000},`,
   `{"from":"2027-03-01","is_blocked":true}]}},`,
   `"4470":{"destination":"","history":{"changes":[{"from":"2027-02-20","price":0.250000},`,
   `{"from":"2027-02-25","is_blocked":true}]}},`,
   `"4420":{"destination":"","history":{"changes":[{"from":"2027-03-01","is_blocked":true}]}}}},`,
-  `"notices":[],"covered":[{"prefix":"44","since":"2027-03-01","price":0.020000}]}],"next_id":3}`,
+  `"notices":[],"covered":[{"prefix":"44","since":"2027-03-01","price":0.020000}]}],"next_id":5}`,
 ].join("")
 
 test "an older register's covered price is kept for just the ranges that had it, in no more room" {
-  tab = open_a_and_z("/")
+  tab = open_lists("/")
   if each(true, false) {
     tab.store(:local, "register", older_register)
     tab.reload()

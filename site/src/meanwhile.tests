@@ -1,12 +1,21 @@
 // "Block them until then", followed from the proposal to the letter, Look up and Losses.
 import test_tabs { BrowserTab, css, role, wait }
-import ./page_fixtures { column, enter_rate, loss_rows, open_proposal, save_rate }
+import ./page_fixtures {
+  Lists, Rows, cheap_costs, column, enter_rate, loss_rows, open_lists, save_rate, usual_price, z,
+}
+import ./rules/customers { NoticeDays }
 
 with test_tabs
 
 const tick = "Block them until then"
 const schedule = "Schedule and give notice"
 const y_loses = "Y, +44 70, From today, $0.1800"
+
+// Opens Z's proposal, which isn't the first customer's. `dear` has A's rows beside the cheap ones.
+fn open_z_proposal(dear: Rows = ["4470,0.2"], notice_days: NoticeDays = 7) -> BrowserTab {
+  lists = Lists { a: cheap_costs + dear, y: some(usual_price), z_notice_days: notice_days }
+  open_lists("/proposals?customer={z}", lists: lists)
+}
 
 // Returns each proposed line's prefix, day and price.
 fn proposed(tab: BrowserTab) -> List<Text> {
@@ -26,7 +35,7 @@ fn z_pays(tab: BrowserTab, days: [Str], number: Str = "447012345678") -> List<Te
 }
 
 test "a ticked proposal blocks a range until its increase, and the letter and its CSV say so" {
-  tab = open_proposal()
+  tab = open_z_proposal()
   tab.click(tick)
   expect proposed(tab) == ["+44 70, Mar 1 today, Blocked", "+44 70, Mar 8 in 7 days, $0.2200"]
   expect column(tab, "Proposed rates", 3) == ["Block", "Increase"]
@@ -48,7 +57,7 @@ test "a ticked proposal blocks a range until its increase, and the letter and it
 }
 
 test "one Undo takes back the blocks, the increases and the notice" {
-  tab = open_proposal()
+  tab = open_z_proposal()
   saved = tab.stored(:local, "register")
   tab.click(tick)
   tab.click(schedule)
@@ -58,7 +67,7 @@ test "one Undo takes back the blocks, the increases and the notice" {
 }
 
 test "without the tick nothing is blocked, and the letter doesn't speak of blocks" {
-  tab = open_proposal()
+  tab = open_z_proposal()
   expect proposed(tab) == ["+44 70, Mar 8 in 7 days, $0.2200"]
   tab.click(schedule)
   expect not tab.texts(css(".notice pre"))[0].contains("lock")
@@ -66,7 +75,7 @@ test "without the tick nothing is blocked, and the letter doesn't speak of block
 }
 
 test "the box is unticked whenever a customer's proposal is opened" {
-  tab = open_proposal()
+  tab = open_z_proposal()
   for way in ["Y", "Z"] {
     tab.click(tick)
     tab.click(way)
@@ -80,7 +89,7 @@ test "the box is unticked whenever a customer's proposal is opened" {
 }
 
 test "a block lasts until a start that's been put off" {
-  tab = open_proposal()
+  tab = open_z_proposal()
   tab.click(tick)
   tab.type("Start no sooner than", "2027-03-05")
   expect tab.texts(role(:alert))
@@ -91,7 +100,7 @@ test "a block lasts until a start that's been put off" {
 }
 
 test "a block waits for its loss" {
-  tab = open_proposal(dear: "4470,,0.2,2027-03-04")
+  tab = open_z_proposal(dear: ["4470,0.2,2027-03-04"])
   tab.click(tick)
   tab.click(schedule)
   expect z_pays(tab, ["03-03", "03-04", "03-07", "03-08"])
@@ -99,15 +108,15 @@ test "a block waits for its loss" {
 }
 
 test "the tick adds nothing for a loss that begins after the notice" {
-  tab = open_proposal(dear: "4470,,0.2,2027-03-20")
+  tab = open_z_proposal(dear: ["4470,0.2,2027-03-20"])
   tab.click(tick)
   expect proposed(tab) == ["+44 70, Mar 20 in 19 days, $0.2200"]
 }
 
-const brief = "4470,,0.2,2027-02-20\n4470,,0.015,2027-03-05"
+const brief: Rows = ["4470,0.2", "4470,0.015,2027-03-05"]
 
 test "a block ends with its loss, and can be scheduled with no increase" {
-  tab = open_proposal(dear: brief)
+  tab = open_z_proposal(dear: brief)
   expect proposed(tab) == [] and tab.is_disabled(schedule)
   tab.click(tick)
   expect proposed(tab) == ["+44 70, Mar 1 today, Blocked", "+44 70, Mar 5 in 4 days, $0.0200"]
@@ -119,7 +128,7 @@ test "a block ends with its loss, and can be scheduled with no increase" {
 }
 
 test "a range that's left out isn't blocked" {
-  tab = open_proposal(dear: "4470,,0.2,2027-02-20\n4487,,0.1,2027-02-20")
+  tab = open_z_proposal(dear: ["4470,0.2", "4487,0.1"])
   tab.click(tick)
   tab.click(css("tr:last-child [aria-label='Leave out 4487']"))
   tab.click(schedule)
@@ -130,7 +139,7 @@ test "a range that's left out isn't blocked" {
 }
 
 test "a range with just a block can be left out, and is then kept out of a broader block" {
-  tab = open_proposal(dear: "{brief}\n44701,,0.3,2027-02-20\n44701,,0.015,2027-03-03")
+  tab = open_z_proposal(dear: brief + ["44701,0.3", "44701,0.015,2027-03-03"])
   tab.click(tick)
   tab.click("Leave out 44701")
   expect proposed(tab)[2..]
@@ -139,25 +148,25 @@ test "a range with just a block can be left out, and is then kept out of a broad
 }
 
 test "with no notice period there's nothing to block" {
-  tab = open_proposal(notice_days: 0)
+  tab = open_z_proposal(notice_days: 0)
   if each(true, false) { tab.click(tick) }
   expect proposed(tab) == ["+44 70, Mar 1 today, $0.2200"]
 }
 
 test "a proposal's block keeps a price cut alive, as one by hand does" {
-  tab = open_proposal()
-  save_rate(tab, 3, "44", "0.018", "2027-03-03")
-  tab.visit("/proposals?customer=3")
+  tab = open_z_proposal()
+  save_rate(tab, z, "44", "0.018", "2027-03-03")
+  tab.visit("/proposals?customer={z}")
   tab.click(tick)
   tab.click(schedule)
-  enter_rate(tab, 3, "4470", "0.02", "2027-03-04")
+  enter_rate(tab, z, "4470", "0.02", "2027-03-04")
   expect tab.is_disabled("Save rate")
-  save_rate(tab, 3, "4470", "0.018", "2027-03-04")
+  save_rate(tab, z, "4470", "0.018", "2027-03-04")
 }
 
 test "a press just after midnight doesn't block yesterday's calls" {
   // The page reads the date once a minute, so it's loaded again half a minute off the hour.
-  tab = open_proposal(dear: brief)
+  tab = open_z_proposal(dear: brief)
   wait(30s)
   tab.reload()
   tab.click(tick)

@@ -1,4 +1,5 @@
-// A register that's small enough to work out by hand. A page test's clock starts on March 1, 2027.
+// What the page's tests share: registers that are small enough to work out by hand, and the steps
+// and readings that several files need. A page test's clock starts on March 1, 2027.
 import json
 import test_tabs { BrowserTab, css, open_blank_tab }
 import time { Date }
@@ -7,7 +8,7 @@ import ./rules/deck { Deck }
 import ./rules/register { Register }
 import ./rules/sheets
 
-// The lists get the ids 1 to 4, in this order.
+// `open_small` has these lists, with the ids 1 to 4. A row with no date starts on January 1.
 const north = """
   44,United Kingdom,0.01,
   447,UK Mobile,0.05,
@@ -32,22 +33,22 @@ const harbor = """
   447,UK Mobile,0.07,2027-03-04
   """
 
-fn fill(edit built: Register, id: Int, rows: Str) {
-  new_year = Date.of(2027, 1, 1) else panic("that's a date")
-  sheet = sheets.read("Prefix,Destination,Price,Effective\n{rows}", new_year)
-  built.revise(id, sheet.edits(Deck {}, false, new_year), new_year, true)
+fn fill(edit built: Register, id: Int, file: Str, default_from: Str) {
+  from = Date.parse(default_from) else panic("that's a date")
+  sheet = sheets.read(file, from)
+  expect sheet.problems == []
+  built.revise(id, sheet.edits(Deck {}, false, from), from, true)
 }
 
 fn small_register() -> Register {
   var built = Register()
-  for (name, rows) in [("North", north), ("South", south)] {
-    id = built.save_supplier(none, name)
-    fill(edit built, id, rows)
+  for name in ["North", "South"] { _ = built.save_supplier(none, name) }
+  for (name, notice_days) in [("Lumen", 7), ("Harbor", 30)] {
+    _ = built.save_customer(none, name, Terms { notice_days, markup: 10 })
   }
 
-  for (name, notice_days, rows) in [("Lumen", 7, lumen), ("Harbor", 30, harbor)] {
-    id = built.save_customer(none, name, Terms { notice_days, markup: 10 })
-    fill(edit built, id, rows)
+  for at, rows in [north, south, lumen, harbor] {
+    fill(edit built, at + 1, "Prefix,Destination,Price,Effective\n{rows}", "2027-01-01")
   }
 
   built
@@ -62,93 +63,54 @@ fn open_with(saved: Register, address: Str) -> BrowserTab {
 
 pub fn open_small(address: Str) -> BrowserTab { open_with(small_register(), address) }
 
-// Supplier A has the id 1, and nothing that customer Z buys is sold below cost.
-pub fn open_pair(address: Str) -> BrowserTab {
-  var built = Register()
-  supplier = built.save_supplier(none, "A")
-  fill(edit built, supplier, "44,,0.01,2027-02-01\n447,,0.015,2027-02-01")
-  customer = built.save_customer(none, "Z", Terms { notice_days: 7, markup: 10 })
-  fill(edit built, customer, "44,,0.02,2027-02-01")
-  open_with(built, address)
+pub fn open_empty(address: Str) -> BrowserTab { open_with(Register(), address) }
+
+// In `open_lists`, suppliers A and B and customers Y and Z have these ids, whichever are there.
+pub const a = 1
+pub const b = 2
+pub const y = 3
+pub const z = 4
+
+// Each row is a prefix and a price, and starts on February 20 unless it also has a date.
+pub type Rows = List<Text>
+
+// Calls to +44 70 lose $0.18 at the usual price and costs, and nothing loses at the cheap ones.
+pub const usual_price: Rows = ["44,0.02"]
+pub const cheap_costs: Rows = ["44,0.01", "447,0.015"]
+pub const usual_costs: Rows = cheap_costs + ["4470,0.2"]
+
+// A list that's `none` is left out. Each customer has a 10% markup, and all but Z 7 days' notice.
+pub data Lists {
+  a: Rows = usual_costs,
+  b: Rows? = none,
+  y: Rows? = none,
+  z: Rows? = some(usual_price),
+  z_notice_days: NoticeDays = 7,
+  more_customers: List<(Text, Rows)> = [],
 }
 
-// Suppliers A and B have the ids 1 and 2, and customer Z has 3. Z's calls to +44 70 lose $0.18.
-// `scheduled` has any more rows for A.
-pub fn open_losing(address: Str, scheduled: Str = "") -> BrowserTab {
-  var built = Register()
-  first = built.save_supplier(none, "A")
-  fill(edit built, first, "44,,0.01,2027-02-20\n447,,0.015,2027-02-20\n4470,,0.2,2027-02-20")
-  fill(edit built, first, scheduled)
-  second = built.save_supplier(none, "B")
-  fill(edit built, second, "44,,0.25,2027-02-20")
-  customer = built.save_customer(none, "Z", Terms { notice_days: 7, markup: 10 })
-  fill(edit built, customer, "44,,0.02,2027-02-20")
-  open_with(built, address)
-}
+// Nothing loses, since B carries +44 70 for less than A does.
+pub const two_routes = Lists { b: some(["44,0.012"]), y: some(usual_price) }
 
-// Suppliers A and B have the ids 1 and 2, and customers Y and Z have 3 and 4. Nothing loses, since
-// B carries +44 70 for less than A does.
-pub fn open_routes(address: Str) -> BrowserTab {
+pub fn open_lists(address: Str, lists: Lists = Lists {}) -> BrowserTab {
   var built = Register()
-  first = built.save_supplier(none, "A")
-  fill(edit built, first, "44,,0.01,2027-02-20\n447,,0.015,2027-02-20\n4470,,0.2,2027-02-20")
-  second = built.save_supplier(none, "B")
-  fill(edit built, second, "44,,0.012,2027-02-20")
-  for name in ["Y", "Z"] {
-    id = built.save_customer(none, name, Terms { notice_days: 7, markup: 10 })
-    fill(edit built, id, "44,,0.02,2027-02-20")
+  for name in ["A", "B"] { _ = built.save_supplier(none, name) }
+  _ = built.save_customer(none, "Y", Terms {})
+  _ = built.save_customer(none, "Z", Terms { notice_days: lists.z_notice_days })
+
+  var all = [(a, some(lists.a)), (b, lists.b), (y, lists.y), (z, lists.z)].list()
+  for (name, rows) in lists.more_customers {
+    all.push((built.save_customer(none, name, Terms {}), some(rows)))
+  }
+
+  for (id, wanted) in all {
+    match wanted {
+      some(rows) => fill(edit built, id, "Prefix,Price,Effective\n{rows.join("\n")}", "2027-02-20")
+      none => built.remove(id)
+    }
   }
 
   open_with(built, address)
-}
-
-// Supplier A has the id 1, and customers Y and Z have 2 and 3. `dear` has A's rows beside 44 and
-// 447. This opens Z's proposal.
-pub fn open_proposal(
-  dear: Str = "4470,,0.2,2027-02-20",
-  notice_days: NoticeDays = 7,
-) -> BrowserTab {
-  var built = Register()
-  supplier = built.save_supplier(none, "A")
-  fill(edit built, supplier, "44,,0.01,2027-02-20\n447,,0.015,2027-02-20\n{dear}")
-  for (name, terms) in [("Y", Terms {}), ("Z", Terms { notice_days })] {
-    id = built.save_customer(none, name, terms)
-    fill(edit built, id, "44,,0.02,2027-02-20")
-  }
-
-  open_with(built, "/proposals?customer=3")
-}
-
-// Supplier A has the id 1, and customer Z has 2. Each row is a prefix and a price since
-// February 20.
-pub fn open_a_and_z(
-  address: Str,
-  costs: [Str] = ["44,0.01", "447,0.015", "4470,0.2"],
-  prices: [Str] = ["44,0.02"],
-) -> BrowserTab {
-  var built = Register()
-  supplier = built.save_supplier(none, "A")
-  fill(edit built, supplier, since_february(costs))
-  customer = built.save_customer(none, "Z", Terms { notice_days: 7, markup: 10 })
-  fill(edit built, customer, since_february(prices))
-  open_with(built, address)
-}
-
-fn since_february(rows: [Str]) -> Text {
-  rows.map(row => "{row.replace(",", ",,")},2027-02-20").join("\n")
-}
-
-// Every customer is like Z, but the one at `deepest` pays just $0.01. This opens Losses.
-pub fn open_customers(names: [Text], deepest: Int) -> BrowserTab {
-  var built = Register()
-  supplier = built.save_supplier(none, "A")
-  fill(edit built, supplier, since_february(["44,0.01", "447,0.015", "4470,0.2"]))
-  for at, name in names {
-    id = built.save_customer(none, name, Terms { notice_days: 7, markup: 10 })
-    fill(edit built, id, since_february([if at == deepest { "44,0.01" } else { "44,0.02" }]))
-  }
-
-  open_with(built, "/")
 }
 
 // Schedules the first customer's proposal.
@@ -160,7 +122,7 @@ pub fn schedule_proposal(tab: BrowserTab, blocks_meanwhile: Bool) {
 
 // Picks these suppliers for Z, and leaves the form open.
 pub fn pick_suppliers(tab: BrowserTab, names: [Str]) {
-  tab.visit("/lists/4")
+  tab.visit("/lists/{z}")
   tab.click("Choose suppliers")
   tab.click("Just the ones that I choose")
   for name in names {
@@ -169,9 +131,9 @@ pub fn pick_suppliers(tab: BrowserTab, names: [Str]) {
   }
 }
 
-// The same register, but Z uses just A, and so loses $0.18 on +44 70.
+// Opens `two_routes`, but Z uses just A, and so loses $0.18 on +44 70.
 pub fn open_z_on_a() -> BrowserTab {
-  tab = open_routes("/")
+  tab = open_lists("/", lists: two_routes)
   pick_suppliers(tab, ["A"])
   tab.click("Save suppliers")
   tab
@@ -216,8 +178,6 @@ pub fn trace_on(tab: BrowserTab, day: Str) -> List<Text> {
   tab.visit("/lookup?number=447012345678&day={day}")
   tab.texts(css(".trace li")).map(row => row.replace(" +44 7012345678", ":"))
 }
-
-pub fn open_empty(address: Str) -> BrowserTab { open_with(Register(), address) }
 
 // Returns the cells of one column, counted from 1, in the table that has this label.
 pub fn column(tab: BrowserTab, table: Str, number: Int) -> List<Text> {

@@ -1,10 +1,14 @@
 // The kinds of file that suppliers send, each followed from the import to the Losses screen.
 import test_tabs { BrowserTab, css, role }
-import ./page_fixtures { column, loss_rows, open_a_and_z, open_losing, open_pair }
+import ./page_fixtures {
+  Lists, Rows, a, cheap_costs, column, loss_rows, open_lists, usual_costs, z,
+}
 
 with test_tabs
 
-fn paste(file: Str) -> BrowserTab { paste_in(open_pair("/lists/1"), file) }
+fn paste(file: Str) -> BrowserTab {
+  paste_in(open_lists("/lists/{a}", lists: Lists { a: cheap_costs }), file)
+}
 
 fn paste_in(tab: BrowserTab, file: Str) -> BrowserTab {
   tab.click("Import rates")
@@ -84,7 +88,7 @@ test "a cut starts on its Start Date, and on its Date only if that's all there i
     ),
     ("Prefix,Price,Date\n4470,0.01,2027-03-15", "Start date: “Date”, Ignored: No columns"),
   )
-  tab = paste_in(open_a_and_z("/lists/1"), file)
+  tab = paste_in(open_lists("/lists/{a}"), file)
   expect columns_said(tab)[2..].join(", ") == said
   tab.click("Import")
   expect loss_rows(tab) == ["Z, +44 70, Now to Mar 14, $0.1800"]
@@ -110,7 +114,7 @@ test "several prefixes in one cell are refused" {
 }
 
 test "several prefixes are refused in Add rate too" {
-  tab = open_pair("/lists/1")
+  tab = open_lists("/lists/{a}", lists: Lists { a: cheap_costs })
   tab.click("Add rate")
   tab.type("Prefix", each(several_prefixes))
   tab.type("Dollars a minute", "0.09")
@@ -145,7 +149,7 @@ test "a row in another currency is refused" {
 test "a file that says it's in dollars imports" {
   tab = paste("Prefix,Rate (usd),Currency\n447,0.019,USD")
   tab.click("Import")
-  expect column(tab, "Rates", 4) == ["$0.0100 since Feb 1", "$0.0190 since Mar 1"]
+  expect column(tab, "Rates", 4) == ["$0.0100 since Feb 20", "$0.0190 since Mar 1"]
 }
 
 test "a file with no dates starts today, and the page says what it ignored" {
@@ -176,11 +180,17 @@ test "the columns that are shown follow the file" {
   expect columns_said(tab) == []
 }
 
+// B is too dear to take any call that A carries.
+const dear_b = Lists { b: some(["44,0.25"]) }
+
 const known_statuses = "A price's status is blank, a number, or one of: new, added, active, current, same, unchanged, no change, increase, increased, decrease, decreased. A deletion's is one of: delete, deleted, remove, removed, closed. A block's is block or blocked."
 
 test "a range with an unknown status isn't imported as a free route" {
   status = each("Barred", "Pending Delete")
-  tab = paste_in(open_losing("/lists/1"), "Prefix,Rate,Status\n44,0.011,Increase\n4470,0,{status}")
+  tab = paste_in(
+    open_lists("/lists/{a}", lists: dear_b),
+    "Prefix,Rate,Status\n44,0.011,Increase\n4470,0,{status}",
+  )
   expect tab.texts(css(".problems li"))
     == ["Row 3: the status “{status}” isn't one that the page knows. {known_statuses}"]
   tab.click("Import")
@@ -194,7 +204,7 @@ test "a row whose status is a known word, a number or blank is a price" {
     "Prefix,Rate,Status\n44,0.01,No Change\n4470,0.19,DECREASE\n4471,0.02,",
     "Prefix,Rate,Change\n4470,0.19,-5%",
   )
-  expect losses_after_import(paste_in(open_losing("/lists/1"), file))
+  expect losses_after_import(paste_in(open_lists("/lists/{a}", lists: dear_b), file))
     == ["+44 70", "From today", "$0.0200 by 44", "$0.1900 A, by 4470", "$0.1700"]
 }
 
@@ -212,7 +222,7 @@ fn prices_on(tab: BrowserTab, number: Str, day: Str) -> List<Text> {
 const from_march_15 = "Prefix,Rate,Effective\n44,0.011,2027-03-15\n447,0.016,2027-03-15"
 
 test "a whole list deletes nothing until its rows begin" {
-  tab = paste_whole(open_losing("/lists/1"), from_march_15)
+  tab = paste_whole(open_lists("/lists/{a}", lists: dear_b), from_march_15)
   expect tab.texts(css(".takeover")) == ["This list takes over on Mar 15."]
   expect losses_after_import(tab)
     == ["+44 70", "Now to Mar 14", "$0.0200 by 44", "$0.2000 A, by 4470", "$0.1800"]
@@ -221,7 +231,8 @@ test "a whole list deletes nothing until its rows begin" {
 }
 
 test "only a whole list cancels the prices that were scheduled for after it" {
-  tab = open_losing("/lists/1", scheduled: "447,,0.018,2027-03-10\n44,,0.09,2027-03-20")
+  scheduled: Rows = ["447,0.018,2027-03-10", "44,0.09,2027-03-20"]
+  tab = open_lists("/lists/{a}", lists: Lists { ..dear_b, a: usual_costs + scheduled })
   is_whole = each(true, false)
   _ = if is_whole { paste_whole(tab, from_march_15) } else { paste_in(tab, from_march_15) }
   tab.click("Import")
@@ -231,13 +242,11 @@ test "only a whole list cancels the prices that were scheduled for after it" {
 }
 
 test "the preview counts the prices and deletions that give way to a whole list" {
-  scheduled = """
-    447,,0.018,2027-03-10
-    44,,0.09,2027-03-20
-    447,,delete,2027-03-22
-    44,,0.011,2027-03-24
-    """
-  tab = paste_in(open_losing("/lists/1", scheduled: scheduled), from_march_15)
+  scheduled: Rows = [
+    "447,0.018,2027-03-10", "44,0.09,2027-03-20", "447,delete,2027-03-22", "44,0.011,2027-03-24",
+  ]
+  lists = Lists { ..dear_b, a: usual_costs + scheduled }
+  tab = paste_in(open_lists("/lists/{a}", lists: lists), from_march_15)
   expect tab.count(css(".takeover")) == 0 and tab.count(css(".shifts li")) == 2
   tab.click("This is the whole list, so delete any other prefix")
   expect tab.texts(css(".takeover")) == [
@@ -249,14 +258,17 @@ test "the preview counts the prices and deletions that give way to a whole list"
 }
 
 test "a whole list can't cancel a customer's price cut inside the notice" {
-  tab = paste_in(open_losing("/lists/3"), "Prefix,Rate,Effective\n44,0.01,2027-03-04")
+  tab = paste_in(
+    open_lists("/lists/{z}", lists: dear_b),
+    "Prefix,Rate,Effective\n44,0.01,2027-03-04",
+  )
   tab.click("Import")
   expect paste_whole(tab, "Prefix,Rate\n44,0.02").is_disabled("Import")
 }
 
 test "a whole list's old row gives the price from the takeover, and a later row waits" {
   file = "Prefix,Rate,Effective\n44,0.012,2026-11-01\n447,0.016,2027-03-15"
-  tab = paste_whole(open_losing("/lists/1"), file)
+  tab = paste_whole(open_lists("/lists/{a}", lists: dear_b), file)
   expect tab.texts(css(".takeover")) == ["This list takes over on Mar 1."]
   tab.click("Import")
   for (number, day, cost) in [
@@ -272,7 +284,10 @@ test "a whole list's old row gives the price from the takeover, and a later row 
 }
 
 test "a customer's whole list waits for the notice, though its row is dated long ago" {
-  tab = paste_whole(open_losing("/lists/3"), "Prefix,Rate,Effective\n44,0.03,2026-11-01")
+  tab = paste_whole(
+    open_lists("/lists/{z}", lists: dear_b),
+    "Prefix,Rate,Effective\n44,0.03,2026-11-01",
+  )
   expect tab.is_disabled("Import") and tab.is_visible("They've already had their notice")
   tab.type("Rows with no date start on", "2027-03-08")
   expect tab.texts(css(".takeover")) == ["This list takes over on Mar 8."]

@@ -2,7 +2,7 @@
 import json
 import test_tabs { BrowserTab, css, open_tab, role }
 import time { Date }
-import ./page_fixtures { open_a_and_z, schedule_proposal }
+import ./page_fixtures { open_lists, schedule_proposal, z }
 import ./rules/deck { Line }
 import ./rules/register { Register }
 
@@ -24,7 +24,7 @@ fn names(tab: BrowserTab) -> List<Text> {
 
 // The tab couldn't store the supplier East, but there's room again.
 fn open_unsaved() -> BrowserTab {
-  tab = open_a_and_z("/")
+  tab = open_lists("/")
   tab.set_storage_full(true)
   add_supplier(tab, "East")
   expect tab.has_text(role(:alert), full)
@@ -35,7 +35,7 @@ fn open_unsaved() -> BrowserTab {
 fn expect_proposal(tab: BrowserTab) {
   tab.visit("/proposals")
   expect tab.texts(css(".notice summary")) == ["Mar 1: 2 lines"]
-  tab.visit("/lists/2")
+  tab.visit("/lists/{z}")
   tab.click("History of 4470")
   expect tab.texts(css("fieldset label")) == ["Blocked from Mar 1", "$0.2200 from Mar 8"]
 }
@@ -81,7 +81,7 @@ fn stored(tab: BrowserTab) -> Register {
 fn store_notice(tab: BrowserTab, is_heard: Bool) -> Register {
   var newer = stored(tab)
   today = Date.of(2027, 3, 1) else panic("that's a date")
-  newer.give_notice(2, [Line { prefix: "4470", from: today, price: none, is_blocked: true }], today)
+  newer.give_notice(z, [Line { prefix: "4470", from: today, price: none, is_blocked: true }], today)
   tab.store(:local, "register", json.encode(newer), is_heard: is_heard)
   newer
 }
@@ -145,7 +145,7 @@ fn take_step(tab: BrowserTab, step: Step) {
 test "no step overwrites what another tab has stored, unless it was shown and aimed at" {
   set_time_limit(120s)
   (has_failed, is_heard, step) = (each(false, true), each(true, false), each(Step.all))
-  tab = open_a_and_z("/")
+  tab = open_lists("/")
   tab.set_storage_full(has_failed)
   add_supplier(tab, "East")
   add_supplier(tab, "North")
@@ -162,7 +162,7 @@ test "no step overwrites what another tab has stored, unless it was shown and ai
 }
 
 test "a step that's refused for another tab's save says so, shows that, and can be taken again" {
-  tab = open_a_and_z("/")
+  tab = open_lists("/")
   _ = store_notice(tab, false)
   take_step(tab, :remove_z)
   expect tab.is_visible(
@@ -175,7 +175,7 @@ test "a step that's refused for another tab's save says so, shows that, and can 
 }
 
 test "each set of unsaved changes that's overtaken has its own backup, even while storage is full" {
-  tab = open_a_and_z("/")
+  tab = open_lists("/")
   tab.set_storage_full(true)
   for name in ["East", "West"] {
     add_supplier(tab, name)

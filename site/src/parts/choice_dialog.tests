@@ -1,6 +1,7 @@
 import test_tabs { css, open_tab, role }
 import ../page_fixtures {
-  column, loss_rows, open_routes, open_z_on_a, pick_suppliers, save_rate, trace_on,
+  a, b, column, loss_rows, open_lists, open_z_on_a, pick_suppliers, save_rate, trace_on, two_routes,
+  z,
 }
 
 with test_tabs
@@ -8,7 +9,7 @@ with test_tabs
 const z_loses = "Z, +44 70, From today, $0.1800"
 
 test "a choice shows the loss that it would open, and then costs just that customer's calls" {
-  tab = open_routes("/lists/4")
+  tab = open_lists("/lists/{z}", lists: two_routes)
   expect tab.is_visible("Routed over all suppliers.")
   pick_suppliers(tab, ["A"])
   expect tab.texts(css(".new-losses li"))
@@ -24,13 +25,13 @@ test "a choice shows the loss that it would open, and then costs just that custo
     "A charges by 4470, and not 447 at $0.0150: $0.2000 cheapest",
     "B charges by 44: $0.0120 not used",
   ]
-  tab.visit("/proposals?customer=4")
+  tab.visit("/proposals?customer={z}")
   expect [1, 2, 6].flat_map(number => column(tab, "Proposed rates", number))
     == ["United Kingdom +44 70", "Mar 8 in 7 days", "$0.2200"]
 }
 
 test "a choice of no suppliers can't be saved, and all of them can be chosen again" {
-  tab = open_routes("/")
+  tab = open_lists("/", lists: two_routes)
   pick_suppliers(tab, [])
   tab.click("Save suppliers")
   expect tab.texts(role(:alert)).has("Choose at least one supplier.") and tab.is_disabled("Undo")
@@ -45,7 +46,7 @@ test "a choice of no suppliers can't be saved, and all of them can be chosen aga
 }
 
 test "the other suppliers are offered again once one has been found and picked" {
-  tab = open_routes("/")
+  tab = open_lists("/", lists: two_routes)
   pick_suppliers(tab, ["B"])
   tab.click("Chosen suppliers")
   tab.click(css("[role=option]", text: "A"))
@@ -54,8 +55,8 @@ test "the other suppliers are offered again once one has been found and picked" 
 }
 
 test "a choice shows the range that it would leave with no route" {
-  tab = open_routes("/")
-  save_rate(tab, 2, "4420", none, "2027-03-05")
+  tab = open_lists("/", lists: two_routes)
+  save_rate(tab, b, "4420", none, "2027-03-05")
   pick_suppliers(tab, ["B"])
   expect tab.texts(css(".new-gaps li"))
     == ["From Mar 5, Z buys +44 2045678901, which none of its suppliers carries."]
@@ -70,12 +71,12 @@ test "a later supplier isn't used, and doesn't divide the ranges, and a renamed 
   for prefix in ["44", "44701"] { save_rate(tab, 5, prefix, "0.005", "2027-03-01") }
   expect trace_on(tab, "2027-03-01")[0] == "Y pays by 44: $0.0200 earns $0.0150"
   expect loss_rows(tab) == [z_loses]
-  tab.visit("/overlay?customer=4")
+  tab.visit("/overlay?customer={z}")
   expect tab.texts(css(".column .digits")) == ["44", "447", "4470"]
   expect tab.texts(css(".lane-name b")) == ["Z", "A"]
   expect tab.texts(css(".outlook small")) == ["Sells at $0.0200. A charges $0.2000."]
 
-  tab.visit("/lists/1")
+  tab.visit("/lists/{a}")
   tab.click("More for this list")
   tab.click("Edit supplier")
   tab.type("Name", "Aster")
@@ -84,12 +85,12 @@ test "a later supplier isn't used, and doesn't divide the ranges, and a renamed 
 }
 
 test "a form that's open follows another tab's choice, and its removal of a supplier" {
-  (first, second) = (open_routes("/lists/4"), open_tab("/"))
+  (first, second) = (open_lists("/lists/{z}", lists: two_routes), open_tab("/"))
   first.click("Choose suppliers")
   pick_suppliers(second, ["A"])
   second.click("Save suppliers")
   expect first.is_checked("Just the ones that I choose")
-  second.visit("/lists/1")
+  second.visit("/lists/{a}")
   second.click("More for this list")
   second.click("Remove supplier")
   first.click("Save suppliers")

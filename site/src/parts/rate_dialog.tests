@@ -1,5 +1,5 @@
 import test_tabs { css, role }
-import ../page_fixtures { column, open_pair, open_small }
+import ../page_fixtures { Lists, a, cheap_costs, column, open_lists, open_small }
 import ../rules/fixtures { SpacedPrefix }
 
 with test_tabs
@@ -58,7 +58,7 @@ test "an increase that the customer was told of can be recorded, and a cut needs
 }
 
 test "typed digits are only joined across a break after the country code" (prefix: SpacedPrefix) {
-  tab = open_pair("/lists/1")
+  tab = open_lists("/lists/{a}", lists: Lists { a: cheap_costs })
   tab.click("Add rate")
   tab.type("Prefix", prefix.text())
   tab.type("Dollars a minute", "0.09")

@@ -1,6 +1,6 @@
 import json
 import test_tabs { BrowserTab, css, open_blank_tab, open_tab, role, wait }
-import ../page_fixtures { column, loss_rows, open_small, open_z_on_a, save_rate }
+import ../page_fixtures { b, column, loss_rows, open_small, open_z_on_a, save_rate, y, z }
 import ../rules/register { Register }
 
 with test_tabs
@@ -40,7 +40,7 @@ test "starting over asks first, and a backup brings everything back" {
 
 test "a choice and a block outlast a reload, forgetting the past and a backup" {
   tab = open_z_on_a()
-  save_rate(tab, 2, "4470", none, "2027-02-25")
+  save_rate(tab, b, "4470", none, "2027-02-25")
   expect_choice_and_block(tab)
   tab.reload()
   expect_choice_and_block(tab)
@@ -56,9 +56,9 @@ test "a choice and a block outlast a reload, forgetting the past and a backup" {
 
 fn expect_choice_and_block(tab: BrowserTab) {
   expect loss_rows(tab) == ["Y, +44 70, From today, $0.1800", "Z, +44 70, From today, $0.1800"]
-  tab.visit("/lists/4")
+  tab.visit("/lists/{z}")
   expect tab.is_visible("Routed over just A.")
-  tab.visit("/lists/2")
+  tab.visit("/lists/{b}")
   expect column(tab, "Rates", 4) == ["$0.0120 since Feb 20", "Blocked since Feb 25"]
 }
 
@@ -89,7 +89,7 @@ test "an older backup or saved register opens with every customer on all supplie
 
   tab.click("Losses")
   expect tab.is_visible("Nothing is sold below cost")
-  for id in [3, 4] {
+  for id in [y, z] {
     tab.visit("/lists/{id}")
     expect tab.is_visible("Routed over all suppliers.")
   }

@@ -1,4 +1,4 @@
-import test_tabs { css, wait }
+import test_tabs { wait }
 import ../page_fixtures { column, open_small }
 
 with test_tabs

@@ -1,5 +1,5 @@
 import test_tabs { css, role }
-import ../page_fixtures { open_empty, open_losing, open_small }
+import ../page_fixtures { Lists, open_empty, open_lists, open_small }
 
 with test_tabs
 
@@ -36,7 +36,7 @@ test "what isn't an international number gets a hint, and no price" {
 }
 
 test "a zero in brackets after the country code isn't dialed" {
-  tab = open_losing("/lookup")
+  tab = open_lists("/lookup", lists: Lists { b: some(["44,0.25"]) })
   tab.type("Dialed number", each("+44 (0) 70 1234 5678", "0044(0)7012345678"))
   expect tab.texts(css(".trace .digits"))[0] == "+44 7012345678"
   expect tab.texts(css(".trace small"))[1].starts_with("by 4470,")

@@ -1,6 +1,7 @@
 import test_tabs { css, open_tab, wait }
 import ../page_fixtures {
-  column, loss_rows, open_empty, open_pair, open_small, open_z_on_a, enter_rate, unrouted_rows,
+  Lists, a, cheap_costs, column, enter_rate, loss_rows, open_empty, open_lists, open_small,
+  open_z_on_a, unrouted_rows, z,
 }
 
 with test_tabs
@@ -64,7 +65,7 @@ test "an empty register isn't given a clean bill, and one with no losses is" {
 }
 
 fn deadline_after(rows: Str) -> List<Text> {
-  tab = open_pair("/lists/1")
+  tab = open_lists("/lists/{a}", lists: Lists { a: cheap_costs })
   tab.click("Import rates")
   tab.type(css("textarea"), "Prefix,Price,Effective\n{rows}")
   tab.click("Import")
@@ -89,7 +90,7 @@ test "a range is found by searching for it as it's shown" {
 
 test "a range that no supplier of its customer carries is listed apart from the losses" {
   tab = open_z_on_a()
-  enter_rate(tab, 1, "447", none, "2027-03-10")
+  enter_rate(tab, a, "447", none, "2027-03-10")
   expect tab.texts(css(".new-gaps b")) == ["This leaves 1 range sold with no route"]
   expect tab.texts(css(".new-gaps li"))
     == ["From Mar 10, Z buys +44 7345678901, which none of its suppliers carries."]
@@ -98,13 +99,13 @@ test "a range that no supplier of its customer carries is listed apart from the 
   expect tab.texts(css(".unrouted-count")) == ["1 range is sold with no route, now or soon."]
   expect loss_rows(tab) == ["Z, +44 70, From today, $0.1800"]
   expect tab.texts(css(".figures dd"))[..2] == ["1 range", "0 ranges"]
-  tab.visit("/proposals?customer=4")
+  tab.visit("/proposals?customer={z}")
   expect column(tab, "Proposed rates", 1) == ["United Kingdom +44 70"]
 }
 
 test "a customer whose only supplier is removed has no route, until that's undone" {
   tab = open_z_on_a()
-  tab.visit("/lists/1")
+  tab.visit("/lists/{a}")
   tab.click("More for this list")
   tab.click("Remove supplier")
   tab.click("Z")
@@ -113,6 +114,6 @@ test "a customer whose only supplier is removed has no route, until that's undon
   expect unrouted_rows(tab) == ["United Kingdom +44 Z From today +44 2345678901"]
   tab.click("Undo")
   expect loss_rows(tab) == ["Z, +44 70, From today, $0.1800"] and unrouted_rows(tab) == []
-  tab.visit("/lists/4")
+  tab.visit("/lists/{z}")
   expect tab.is_visible("Routed over just A.")
 }

@@ -1,5 +1,5 @@
 import test_tabs { BoundingBox, css, open_blank_tab, open_tab, role, wait }
-import ../page_fixtures { column, open_customers, open_empty, open_small }
+import ../page_fixtures { Lists, column, open_empty, open_lists, open_small, usual_price }
 
 with test_tabs
 
@@ -162,6 +162,13 @@ test "a press of Undo just after midnight doesn't take back yesterday's notice" 
   expect tab.texts(css(".notice summary")) == ["Mar 1: 4 lines"] and tab.is_disabled("Undo")
 }
 
+// The last of these customers pays least, so it has the deepest loss.
+fn named(names: [Text]) -> Lists {
+  var lists = Lists { z: none, more_customers: names.map(name => (name, usual_price)) }
+  lists.more_customers[names.size - 1].1 = ["44,0.01"]
+  lists
+}
+
 fn is_inside(box: BoundingBox, width: Int, height: Int) -> Bool {
   box.x >= 0
     and box.x + box.width <= F64(width)
@@ -172,7 +179,7 @@ fn is_inside(box: BoundingBox, width: Int, height: Int) -> Bool {
 test "the twelfth customer's proposal names it, and leads on to the others" {
   set_time_limit(120s)
   width = each(1300, 375)
-  tab = open_customers(List.filled_by(12, at => "Customer number {at + 1}"), 11)
+  tab = open_lists("/", lists: named(List.filled_by(12, at => "Customer number {at + 1}")))
   tab.resize(width, 740)
   tab.click("Propose new rates")
   expect tab.texts(css("[role=tab][aria-selected=true]")) == ["Customer number 12"]
@@ -191,7 +198,7 @@ test "however many customers there are, and whatever their names, a proposal sho
     (50, "A name that is a good deal wider than a phone is, for customer"),
   )
   names = List.filled_by(count, at => "{stem} {at + 1}")
-  tab = open_customers(names, count - 1)
+  tab = open_lists("/", lists: named(names))
   tab.click("Propose new rates")
   for (width, height) in [(1300, 800), (800, 600), (375, 667)] {
     tab.resize(width, height)
