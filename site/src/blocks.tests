@@ -1,15 +1,11 @@
 // Blocks, each followed from its entry to the screens that show it.
 import test_tabs { BrowserTab, css }
 import ./page_fixtures {
-  a, b, column, enter_rate, loss_rows, open_lists, open_z_on_a, save_rate, trace_on, two_routes, z,
+  a, b, column, enter_rate, look_up, loss_rows, open_lists, open_z_on_a, paste, save_rate,
+  two_routes, z,
 }
 
 with test_tabs
-
-fn paste(tab: BrowserTab, file: Str) {
-  tab.click("Import rates")
-  tab.type(css("textarea"), file)
-}
 
 test "a supplier's imported block sends the call to a dearer one, but for a longer prefix" {
   tab = open_lists("/lists/{b}", lists: two_routes)
@@ -20,7 +16,7 @@ test "a supplier's imported block sends the call to a dearer one, but for a long
   expect loss_rows(tab) == ["Y, +44 70, From today, $0.1800", "Z, +44 70, From today, $0.1800"]
   expect column(tab, "Losses", 4) == ["+44 7045678901", "+44 7045678901"]
   expect column(tab, "Losses", 6) == ["$0.2000 A, by 4470", "$0.2000 A, by 4470"]
-  expect trace_on(tab, "2027-03-01").last()
+  expect look_up(tab, "2027-03-01").rows.last()
     == "B charges by 44701, and not the block on 4470: $0.0130 cheapest"
 }
 
@@ -119,7 +115,7 @@ test "a customer's block needs no notice and ends its loss, and reopening it dea
   tab = open_z_on_a()
   save_rate(tab, z, "4470", none, "2027-03-01")
   expect loss_rows(tab) == []
-  expect trace_on(tab, "2027-03-01")[3] == "Z by 4470, and not 44 at $0.0200: Blocked not sold"
+  expect look_up(tab, "2027-03-01").rows[3] == "Z by 4470, and not 44 at $0.0200: Blocked not sold"
   enter_rate(tab, z, "4470", "0.22", "2027-03-07")
   expect tab.is_disabled("Save rate")
   tab.click("They've already had their notice")
@@ -134,7 +130,7 @@ test "a proposal doesn't reopen a range that's blocked later" {
   expect loss_rows(tab) == ["Z, +44 70, Now to Mar 14, $0.1800"]
   tab.visit("/proposals?customer={z}")
   tab.click("Schedule and give notice")
-  expect ["07", "08", "14", "15"].map(day => trace_on(tab, "2027-03-{day}")[3]) == [
+  expect ["07", "08", "14", "15"].map(day => look_up(tab, "2027-03-{day}").rows[3]) == [
     "Z pays by 44: $0.0200 loses $0.1800",
     "Z pays by 4470, and not 44 at $0.0200: $0.2200 earns $0.0200",
     "Z pays by 4470, and not 44 at $0.0200: $0.2200 earns $0.0200",

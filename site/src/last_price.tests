@@ -1,6 +1,8 @@
 // The price that a blocked range is held to, followed from the block to the preview and the save.
 import test_tabs { BrowserTab, css, wait }
-import ./page_fixtures { Lists, enter_rate, open_lists, save_rate, schedule_proposal, z }
+import ./page_fixtures {
+  Lists, enter_rate, forget_the_past, open_lists, restore, save_rate, schedule_proposal, z,
+}
 
 with test_tabs
 
@@ -94,9 +96,7 @@ test "forgetting the past doesn't bring back a price that was replaced" {
   tab.visit("/lists/{z}")
   tab.click("Delete 4470")
   tab.click("Delete prefix")
-  tab.click("Backups and starting over")
-  tab.click("Forget past prices…")
-  tab.click("Forget them")
+  forget_the_past(tab)
   save_rate(tab, z, "4470", "0.22", "2027-03-10")
 }
 
@@ -119,10 +119,7 @@ test "an older register's covered price is kept for just the ranges that had it,
     tab.store(:local, "register", older_register)
     tab.reload()
   } else {
-    tab.click("Backups and starting over")
-    tab.click("Restore a backup…")
-    tab.add_file("older.json", "application/json", older_register.bytes)
-    tab.type(css("input[type=file]"), "older.json")
+    restore(tab, older_register)
   }
 
   save_rate(tab, z, "4470", "0.25", "2027-03-02")

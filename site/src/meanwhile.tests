@@ -1,7 +1,8 @@
 // "Block them until then", followed from the proposal to the letter, Look up and Losses.
 import test_tabs { BrowserTab, css, role, wait }
 import ./page_fixtures {
-  Lists, Rows, cheap_costs, column, enter_rate, loss_rows, open_lists, save_rate, usual_price, z,
+  Lists, Rows, cheap_costs, column, enter_rate, look_up, loss_rows, open_lists, save_rate,
+  usual_price, z,
 }
 import ./rules/customers { NoticeDays }
 
@@ -24,14 +25,8 @@ fn proposed(tab: BrowserTab) -> List<Text> {
   List.filled_by(ranges.size, at => "{ranges[at]}, {days[at]}, {prices[at]}")
 }
 
-// Returns what Look up says that Z pays on each of these days of 2027.
 fn z_pays(tab: BrowserTab, days: [Str], number: Str = "447012345678") -> List<Text> {
-  days.map(day => {
-    tab.visit("/lookup?number={number}&day=2027-{day}")
-    row = copy tab.texts(css(".trace li"))[1]
-    expect row.starts_with("Z ")
-    Text(row.cut_text("{number[2..]} ").1?.cut(' ').0 else panic("the row has no price"))
-  })
+  days.map(day => look_up(tab, "2027-{day}", number: number).prices["Z"])
 }
 
 test "a ticked proposal blocks a range until its increase, and the letter and its CSV say so" {

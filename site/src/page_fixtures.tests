@@ -113,6 +113,39 @@ pub fn open_lists(address: Str, lists: Lists = Lists {}) -> BrowserTab {
   open_with(built, address)
 }
 
+// Picks an item from the menu at the top right.
+pub fn choose(tab: BrowserTab, item: Str) {
+  tab.click("Backups and starting over")
+  tab.click(item)
+}
+
+pub fn forget_the_past(tab: BrowserTab) {
+  choose(tab, "Forget past prices…")
+  tab.click("Forget them")
+}
+
+// Restores a backup, and returns what the page showed before the file was chosen.
+pub fn restore(tab: BrowserTab, backup: Str) -> ignorable Text {
+  choose(tab, "Restore a backup…")
+  said = tab.screen()
+  tab.add_file("backup.json", "application/json", backup.bytes)
+  tab.type(css("input[type=file]"), "backup.json")
+  said
+}
+
+pub fn add_supplier(tab: BrowserTab, name: Str) {
+  tab.click("Rate lists")
+  tab.click("Add supplier")
+  tab.type("Name", name)
+  tab.click("Save")
+}
+
+// Pastes a file into the import of the list that's showing, and leaves the form open.
+pub fn paste(tab: BrowserTab, file: Str) {
+  tab.click("Import rates")
+  tab.type(css("textarea"), file)
+}
+
 // Schedules the first customer's proposal.
 pub fn schedule_proposal(tab: BrowserTab, blocks_meanwhile: Bool) {
   tab.click("Proposals")
@@ -158,13 +191,17 @@ pub fn save_rate(tab: BrowserTab, list: Int, prefix: Str, price: Str?, from: Str
   expect tab.count(css("dialog")) == 0
 }
 
-// Opens Losses, and returns each loss's customer, range, days and amount.
-pub fn loss_rows(tab: BrowserTab) -> List<Text> {
+// Returns the lists' names, if Rate lists is showing.
+pub fn list_names(tab: BrowserTab) -> List<Text> { tab.texts(css(".list-card b")) }
+
+// Opens Losses, and returns each loss's customer, range, days and amount. Its selling price and its
+// cost come before the amount if they're asked for.
+pub fn loss_rows(tab: BrowserTab, with_prices: Bool = false) -> List<Text> {
   tab.click("Losses")
   ranges = tab.texts(css("table[aria-label='Losses'] tbody td:first-child small"))
-  (customers, days, amounts) =
-    (column(tab, "Losses", 2), column(tab, "Losses", 3), column(tab, "Losses", 7))
-  List.filled_by(ranges.size, at => "{customers[at]}, {ranges[at]}, {days[at]}, {amounts[at]}")
+  rest: List<Int> = if with_prices { [3, 5, 6, 7] } else { [3, 7] }
+  columns = [column(tab, "Losses", 2), ranges] + rest.map(number => column(tab, "Losses", number))
+  List.filled_by(ranges.size, at => columns.map(cells => cells[at]).join(", "))
 }
 
 // Opens Losses, and returns the cells of each range that's sold with no route.
@@ -173,10 +210,16 @@ pub fn unrouted_rows(tab: BrowserTab) -> List<Text> {
   tab.texts(css("table[aria-label='Sold with no route'] tbody tr"))
 }
 
-// Returns what Look up says of +44 7012345678 in each list.
-pub fn trace_on(tab: BrowserTab, day: Str) -> List<Text> {
-  tab.visit("/lookup?number=447012345678&day={day}")
-  tab.texts(css(".trace li")).map(row => row.replace(" +44 7012345678", ":"))
+// What Look up says of a number: each row without the number itself, and each list's price by name.
+pub data Trace { rows: List<Text>, prices: Map<Text, Text> }
+
+pub fn look_up(tab: BrowserTab, day: Str, number: Str = "447012345678") -> Trace {
+  tab.visit("/lookup?number={number}&day={day}")
+  var prices = Map<Text, Text>()
+  shown = tab.texts(css(".trace .price"))
+  for at, name in tab.texts(css(".trace .who b")) { prices[name] = shown[at] }
+  rows = tab.texts(css(".trace li")).map(row => row.replace(" +44 {number[2..]}", ":"))
+  Trace { rows, prices }
 }
 
 // Returns the cells of one column, counted from 1, in the table that has this label.

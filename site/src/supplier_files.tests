@@ -1,18 +1,17 @@
 // The kinds of file that suppliers send, each followed from the import to the Losses screen.
 import test_tabs { BrowserTab, css, role }
 import ./page_fixtures {
-  Lists, Rows, a, cheap_costs, column, loss_rows, open_lists, usual_costs, z,
+  Lists, Rows, a, cheap_costs, column, look_up, loss_rows, open_lists, paste, usual_costs, z,
 }
 
 with test_tabs
 
-fn paste(file: Str) -> BrowserTab {
-  paste_in(open_lists("/lists/{a}", lists: Lists { a: cheap_costs }), file)
-}
+const whole_list = "This is the whole list, so delete any other prefix"
 
-fn paste_in(tab: BrowserTab, file: Str) -> BrowserTab {
-  tab.click("Import rates")
-  tab.type(css("textarea"), file)
+// Opens a list's import with this file in it.
+fn open_import(file: Str, lists: Lists = Lists { a: cheap_costs }, id: Int = a) -> BrowserTab {
+  tab = open_lists("/lists/{id}", lists: lists)
+  paste(tab, file)
   tab
 }
 
@@ -23,33 +22,26 @@ fn columns_said(tab: BrowserTab) -> List<Text> {
 
 fn losses_after_import(tab: BrowserTab) -> List<Text> {
   tab.click("Import")
-  losses(tab)
-}
-
-// Returns each loss's range, days, selling price, cost and loss.
-fn losses(tab: BrowserTab) -> List<Text> {
-  tab.click("Losses")
-  tab.texts(css("tbody td:first-child small"))
-    + [3, 5, 6, 7].flat_map(number => column(tab, "Losses", number))
+  loss_rows(tab, with_prices: true)
 }
 
 // Returns what's said to be wrong with a file, having checked that it can't change the register.
 fn refusal_of(file: Str) -> List<Text> {
-  tab = paste(file)
+  tab = open_import(file)
   saved = tab.stored(:local, "register")
   problems = tab.texts(css(".problems li"))
-  tab.click("This is the whole list, so delete any other prefix")
+  tab.click(whole_list)
   tab.click("Import")
   expect tab.stored(:local, "register") == saved and tab.is_disabled("Undo")
   problems
 }
 
 test "a new rate beside the old one is the price" {
-  tab = paste("Prefix,Rate,New Rate,Effective Date\n447,0.015,0.05,2027-03-15")
+  tab = open_import("Prefix,Rate,New Rate,Effective Date\n447,0.015,0.05,2027-03-15")
   expect columns_said(tab)
     == ["Prefix: “Prefix”", "Price: “New Rate”", "Start date: “Effective Date”", "Ignored: “Rate”"]
   expect losses_after_import(tab)
-    == ["+44 7", "From Mar 15", "$0.0200 by 44", "$0.0500 A, by 447", "$0.0300"]
+    == ["Z, +44 7, From Mar 15, $0.0200 by 44, $0.0500 A, by 447, $0.0300"]
   expect tab.texts(css(".figures dd"))[2] == "Mar 8, in 7 days"
 }
 
@@ -59,12 +51,11 @@ test "a file with two prices is refused" {
 }
 
 test "a price starts on the day that it's valid from" {
-  tab = paste("Prefix,Rate,Valid From\n44,0.03,2027-03-15")
+  tab = open_import("Prefix,Rate,Valid From\n44,0.03,2027-03-15")
   expect losses_after_import(tab)
-    == ["+44", "From Mar 15", "$0.0200 by 44", "$0.0300 A, by 44", "$0.0100"]
+    == ["Z, +44, From Mar 15, $0.0200 by 44, $0.0300 A, by 44, $0.0100"]
   for (day, cost) in [("2027-03-14", "$0.0100"), ("2027-03-15", "$0.0300")] {
-    tab.visit("/lookup?number=442079460000&day={day}")
-    expect tab.texts(css(".trace .price")) == ["$0.0200", cost]
+    expect look_up(tab, day, number: "442079460000").prices.values() == ["$0.0200", cost]
   }
 }
 
@@ -88,7 +79,7 @@ test "a cut starts on its Start Date, and on its Date only if that's all there i
     ),
     ("Prefix,Price,Date\n4470,0.01,2027-03-15", "Start date: “Date”, Ignored: No columns"),
   )
-  tab = paste_in(open_lists("/lists/{a}"), file)
+  tab = open_import(file, lists: Lists {})
   expect columns_said(tab)[2..].join(", ") == said
   tab.click("Import")
   expect loss_rows(tab) == ["Z, +44 70, Now to Mar 14, $0.1800"]
@@ -97,8 +88,8 @@ test "a cut starts on its Start Date, and on its Date only if that's all there i
 test "a prefix has to include the country code that's beside it" {
   expect refusal_of("Country Code,Code,Rate\n44,70,0.09")
     == ["Row 2: the prefix must include the country code, and “70” doesn't begin with 44."]
-  expect losses_after_import(paste("Country Code,Code,Rate\n{each("44", "GB")},4470,0.09"))
-    == ["+44 70", "From today", "$0.0200 by 44", "$0.0900 A, by 4470", "$0.0700"]
+  expect losses_after_import(open_import("Country Code,Code,Rate\n{each("44", "GB")},4470,0.09"))
+    == ["Z, +44 70, From today, $0.0200 by 44, $0.0900 A, by 4470, $0.0700"]
 }
 
 const several_prefixes: List<Text> = [
@@ -125,7 +116,7 @@ test "several prefixes are refused in Add rate too" {
 }
 
 test "a prefix may be broken after its country code, and a number anywhere" {
-  tab = paste("Prefix,Price\n1-809,0.05\n+1 (876),0.2\n44-7624,0.1")
+  tab = open_import("Prefix,Price\n1-809,0.05\n+1 (876),0.2\n44-7624,0.1")
   tab.click("Import")
   expect column(tab, "Rates", 1) == ["+1 809", "+1 876", "+44", "+44 7", "+44 7624"]
   tab.click("Look up")
@@ -147,13 +138,13 @@ test "a row in another currency is refused" {
 }
 
 test "a file that says it's in dollars imports" {
-  tab = paste("Prefix,Rate (usd),Currency\n447,0.019,USD")
+  tab = open_import("Prefix,Rate (usd),Currency\n447,0.019,USD")
   tab.click("Import")
   expect column(tab, "Rates", 4) == ["$0.0100 since Feb 20", "$0.0190 since Mar 1"]
 }
 
 test "a file with no dates starts today, and the page says what it ignored" {
-  tab = paste("Prefix,Price,Billing\n447,0.03,60/60")
+  tab = open_import("Prefix,Price,Billing\n447,0.03,60/60")
   expect columns_said(tab) == [
     "Prefix: “Prefix”",
     "Price: “Price”",
@@ -161,11 +152,11 @@ test "a file with no dates starts today, and the page says what it ignored" {
     "Ignored: “Billing”",
   ]
   expect losses_after_import(tab)
-    == ["+44 7", "From today", "$0.0200 by 44", "$0.0300 A, by 447", "$0.0100"]
+    == ["Z, +44 7, From today, $0.0200 by 44, $0.0300 A, by 447, $0.0100"]
 }
 
 test "the columns that are shown follow the file" {
-  tab = paste("Currency,Name,USD,Valid From,Code\n$,UK,0.03,,44")
+  tab = open_import("Currency,Name,USD,Valid From,Code\n$,UK,0.03,,44")
   expect columns_said(tab) == [
     "Prefix: “Code”",
     "Price: “USD”",
@@ -187,16 +178,14 @@ const known_statuses = "A price's status is blank, a number, or one of: new, add
 
 test "a range with an unknown status isn't imported as a free route" {
   status = each("Barred", "Pending Delete")
-  tab = paste_in(
-    open_lists("/lists/{a}", lists: dear_b),
-    "Prefix,Rate,Status\n44,0.011,Increase\n4470,0,{status}",
-  )
+  tab = open_import("Prefix,Rate,Status\n44,0.011,Increase\n4470,0,{status}", lists: dear_b)
   expect tab.texts(css(".problems li"))
     == ["Row 3: the status “{status}” isn't one that the page knows. {known_statuses}"]
   tab.click("Import")
   tab.click("Cancel")
   expect column(tab, "Rates", 4)[0] == "$0.0100 since Feb 20" and tab.is_disabled("Undo")
-  expect losses(tab) == ["+44 70", "From today", "$0.0200 by 44", "$0.2000 A, by 4470", "$0.1800"]
+  expect loss_rows(tab, with_prices: true)
+    == ["Z, +44 70, From today, $0.0200 by 44, $0.2000 A, by 4470, $0.1800"]
 }
 
 test "a row whose status is a known word, a number or blank is a price" {
@@ -204,41 +193,32 @@ test "a row whose status is a known word, a number or blank is a price" {
     "Prefix,Rate,Status\n44,0.01,No Change\n4470,0.19,DECREASE\n4471,0.02,",
     "Prefix,Rate,Change\n4470,0.19,-5%",
   )
-  expect losses_after_import(paste_in(open_lists("/lists/{a}", lists: dear_b), file))
-    == ["+44 70", "From today", "$0.0200 by 44", "$0.1900 A, by 4470", "$0.1700"]
-}
-
-fn paste_whole(tab: BrowserTab, file: Str) -> BrowserTab {
-  paste_in(tab, file).click("This is the whole list, so delete any other prefix")
-  tab
-}
-
-// Returns what Z pays for a call, and what A and B charge for it.
-fn prices_on(tab: BrowserTab, number: Str, day: Str) -> List<Text> {
-  tab.visit("/lookup?number={number}&day={day}")
-  tab.texts(css(".trace .price"))
+  expect losses_after_import(open_import(file, lists: dear_b))
+    == ["Z, +44 70, From today, $0.0200 by 44, $0.1900 A, by 4470, $0.1700"]
 }
 
 const from_march_15 = "Prefix,Rate,Effective\n44,0.011,2027-03-15\n447,0.016,2027-03-15"
 
 test "a whole list deletes nothing until its rows begin" {
-  tab = paste_whole(open_lists("/lists/{a}", lists: dear_b), from_march_15)
+  tab = open_import(from_march_15, lists: dear_b)
+  tab.click(whole_list)
   expect tab.texts(css(".takeover")) == ["This list takes over on Mar 15."]
   expect losses_after_import(tab)
-    == ["+44 70", "Now to Mar 14", "$0.0200 by 44", "$0.2000 A, by 4470", "$0.1800"]
-  expect prices_on(tab, "447012345678", "2027-03-15")[1] == "$0.0160"
+    == ["Z, +44 70, Now to Mar 14, $0.0200 by 44, $0.2000 A, by 4470, $0.1800"]
+  expect look_up(tab, "2027-03-15", number: "447012345678").prices["A"] == "$0.0160"
   expect tab.texts(css(".trace small"))[1].starts_with("by 447,")
 }
 
 test "only a whole list cancels the prices that were scheduled for after it" {
   scheduled: Rows = ["447,0.018,2027-03-10", "44,0.09,2027-03-20"]
-  tab = open_lists("/lists/{a}", lists: Lists { ..dear_b, a: usual_costs + scheduled })
+  tab = open_import(from_march_15, lists: Lists { ..dear_b, a: usual_costs + scheduled })
   is_whole = each(true, false)
-  _ = if is_whole { paste_whole(tab, from_march_15) } else { paste_in(tab, from_march_15) }
+  if is_whole { tab.click(whole_list) }
   tab.click("Import")
-  expect prices_on(tab, "4471", "2027-03-12")[1] == "$0.0180"
-  expect prices_on(tab, "4471", "2027-03-15")[1] == "$0.0160"
-  expect prices_on(tab, "4420", "2027-03-25")[1] == if is_whole { "$0.0110" } else { "$0.0900" }
+  expect look_up(tab, "2027-03-12", number: "4471").prices["A"] == "$0.0180"
+  expect look_up(tab, "2027-03-15", number: "4471").prices["A"] == "$0.0160"
+  expect look_up(tab, "2027-03-25", number: "4420").prices["A"]
+    == if is_whole { "$0.0110" } else { "$0.0900" }
 }
 
 test "the preview counts the prices and deletions that give way to a whole list" {
@@ -246,9 +226,9 @@ test "the preview counts the prices and deletions that give way to a whole list"
     "447,0.018,2027-03-10", "44,0.09,2027-03-20", "447,delete,2027-03-22", "44,0.011,2027-03-24",
   ]
   lists = Lists { ..dear_b, a: usual_costs + scheduled }
-  tab = paste_in(open_lists("/lists/{a}", lists: lists), from_march_15)
+  tab = open_import(from_march_15, lists: lists)
   expect tab.count(css(".takeover")) == 0 and tab.count(css(".shifts li")) == 2
-  tab.click("This is the whole list, so delete any other prefix")
+  tab.click(whole_list)
   expect tab.texts(css(".takeover")) == [
     "This list takes over on Mar 15. It cancels 2 other prices or deletions recorded for the prefixes that it lists.",
   ]
@@ -258,17 +238,17 @@ test "the preview counts the prices and deletions that give way to a whole list"
 }
 
 test "a whole list can't cancel a customer's price cut inside the notice" {
-  tab = paste_in(
-    open_lists("/lists/{z}", lists: dear_b),
-    "Prefix,Rate,Effective\n44,0.01,2027-03-04",
-  )
+  tab = open_import("Prefix,Rate,Effective\n44,0.01,2027-03-04", lists: dear_b, id: z)
   tab.click("Import")
-  expect paste_whole(tab, "Prefix,Rate\n44,0.02").is_disabled("Import")
+  paste(tab, "Prefix,Rate\n44,0.02")
+  tab.click(whole_list)
+  expect tab.is_disabled("Import")
 }
 
 test "a whole list's old row gives the price from the takeover, and a later row waits" {
   file = "Prefix,Rate,Effective\n44,0.012,2026-11-01\n447,0.016,2027-03-15"
-  tab = paste_whole(open_lists("/lists/{a}", lists: dear_b), file)
+  tab = open_import(file, lists: dear_b)
+  tab.click(whole_list)
   expect tab.texts(css(".takeover")) == ["This list takes over on Mar 1."]
   tab.click("Import")
   for (number, day, cost) in [
@@ -279,19 +259,17 @@ test "a whole list's old row gives the price from the takeover, and a later row 
     ("4471", "2027-03-14", "$0.0150"),
     ("4471", "2027-03-15", "$0.0160"),
   ] {
-    expect prices_on(tab, number, day)[1] == cost
+    expect look_up(tab, day, number: number).prices["A"] == cost
   }
 }
 
 test "a customer's whole list waits for the notice, though its row is dated long ago" {
-  tab = paste_whole(
-    open_lists("/lists/{z}", lists: dear_b),
-    "Prefix,Rate,Effective\n44,0.03,2026-11-01",
-  )
+  tab = open_import("Prefix,Rate,Effective\n44,0.03,2026-11-01", lists: dear_b, id: z)
+  tab.click(whole_list)
   expect tab.is_disabled("Import") and tab.is_visible("They've already had their notice")
   tab.type("Rows with no date start on", "2027-03-08")
   expect tab.texts(css(".takeover")) == ["This list takes over on Mar 8."]
   tab.click("Import")
-  expect prices_on(tab, "4420", "2027-03-07")[0] == "$0.0200"
-  expect prices_on(tab, "4420", "2027-03-08")[0] == "$0.0300"
+  expect look_up(tab, "2027-03-07", number: "4420").prices["Z"] == "$0.0200"
+  expect look_up(tab, "2027-03-08", number: "4420").prices["Z"] == "$0.0300"
 }

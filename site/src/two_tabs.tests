@@ -2,25 +2,15 @@
 import json
 import test_tabs { BrowserTab, css, open_tab, role }
 import time { Date }
-import ./page_fixtures { open_lists, schedule_proposal, z }
+import ./page_fixtures {
+  add_supplier, choose, forget_the_past, list_names, open_lists, restore, schedule_proposal, z,
+}
 import ./rules/deck { Line }
 import ./rules/register { Register }
 
 with test_tabs
 
 const full = "This browser couldn't save your last change, perhaps because its storage is full."
-
-fn add_supplier(tab: BrowserTab, name: Str) {
-  tab.click("Rate lists")
-  tab.click("Add supplier")
-  tab.type("Name", name)
-  tab.click("Save")
-}
-
-fn names(tab: BrowserTab) -> List<Text> {
-  tab.click("Rate lists")
-  tab.texts(css(".list-card b"))
-}
 
 // The tab couldn't store the supplier East, but there's room again.
 fn open_unsaved() -> BrowserTab {
@@ -52,7 +42,8 @@ test "a tab whose unsaved changes are overtaken says so, offers a backup, and sa
   (first, second) = (open_unsaved(), open_tab("/"))
   schedule_proposal(second, true)
   expect first.texts(role(:alert)) is [said] and said.starts_with("Another tab has saved")
-  expect names(first) == ["A", "Z"]
+  first.click("Rate lists")
+  expect list_names(first) == ["A", "Z"]
 
   add_supplier(first, "West")
   first.click("Download a backup of them")
@@ -60,8 +51,8 @@ test "a tab whose unsaved changes are overtaken says so, offers a backup, and sa
   first.click("discard them")
   expect first.count(role(:alert)) == 0
 
-  first.reload()
-  expect names(first) == ["A", "West", "Z"]
+  first.visit("/lists")
+  expect list_names(first) == ["A", "West", "Z"]
   expect_proposal(first)
 }
 
@@ -69,8 +60,8 @@ test "with no second tab, making room saves what was waiting" {
   tab = open_unsaved()
   add_supplier(tab, "West")
   expect tab.count(role(:alert)) == 0
-  tab.reload()
-  expect names(tab) == ["A", "East", "West", "Z"]
+  tab.visit("/lists")
+  expect list_names(tab) == ["A", "East", "West", "Z"]
 }
 
 fn stored(tab: BrowserTab) -> Register {
@@ -98,11 +89,6 @@ table Step   | is_aimed_at_z: Bool {
   restore    | true
 }
 
-fn choose(tab: BrowserTab, item: Str) {
-  tab.click("Backups and starting over")
-  tab.click(item)
-}
-
 fn take_step(tab: BrowserTab, step: Step) {
   tab.click("Rate lists")
   tab.click(css(".list-card b", text: "Z"))
@@ -110,10 +96,7 @@ fn take_step(tab: BrowserTab, step: Step) {
     :undo => if not tab.is_disabled("Undo") { tab.click("Undo") }
     :redo => if not tab.is_disabled("Redo") { tab.click("Redo") }
     :add_list => add_supplier(tab, "West")
-    :forget => {
-      choose(tab, "Forget past prices…")
-      tab.click("Forget them")
-    }
+    :forget => forget_the_past(tab)
     :rename_z => {
       tab.click("More for this list")
       tab.click("Edit customer")
@@ -134,11 +117,7 @@ fn take_step(tab: BrowserTab, step: Step) {
       choose(tab, "Start empty…")
       tab.click("Replace")
     }
-    :restore => {
-      choose(tab, "Restore a backup…")
-      tab.add_file("empty.json", "application/json", json.encode(Register()).bytes)
-      tab.type(css("input[type=file]"), "empty.json")
-    }
+    :restore => restore(tab, json.encode(Register()))
   }
 }
 

@@ -1,7 +1,7 @@
 import test_tabs { css, open_tab, role }
 import ../page_fixtures {
-  a, b, column, loss_rows, open_lists, open_z_on_a, pick_suppliers, save_rate, trace_on, two_routes,
-  z,
+  a, add_supplier, b, column, look_up, loss_rows, open_lists, open_z_on_a, pick_suppliers,
+  save_rate, two_routes, z,
 }
 
 with test_tabs
@@ -17,7 +17,7 @@ test "a choice shows the loss that it would open, and then costs just that custo
   tab.click("Save suppliers")
   expect tab.is_visible("Routed over just A.")
   expect loss_rows(tab) == [z_loses]
-  expect trace_on(tab, "2027-03-01") == [
+  expect look_up(tab, "2027-03-01").rows == [
     "Y pays by 44: $0.0200 earns $0.0080",
     "A charges by 4470, and not 447 at $0.0150: $0.2000",
     "B charges by 44: $0.0120 cheapest",
@@ -64,12 +64,9 @@ test "a choice shows the range that it would leave with no route" {
 
 test "a later supplier isn't used, and doesn't divide the ranges, and a renamed one stays chosen" {
   tab = open_z_on_a()
-  tab.click("Rate lists")
-  tab.click("Add supplier")
-  tab.type("Name", "C")
-  tab.click("Save")
+  add_supplier(tab, "C")
   for prefix in ["44", "44701"] { save_rate(tab, 5, prefix, "0.005", "2027-03-01") }
-  expect trace_on(tab, "2027-03-01")[0] == "Y pays by 44: $0.0200 earns $0.0150"
+  expect look_up(tab, "2027-03-01").rows[0] == "Y pays by 44: $0.0200 earns $0.0150"
   expect loss_rows(tab) == [z_loses]
   tab.visit("/overlay?customer={z}")
   expect tab.texts(css(".column .digits")) == ["44", "447", "4470"]

@@ -1,28 +1,20 @@
 import json
 import test_tabs { BrowserTab, css, open_blank_tab, open_tab, role, wait }
-import ../page_fixtures { b, column, loss_rows, open_small, open_z_on_a, save_rate, y, z }
+import ../page_fixtures {
+  add_supplier, b, choose, column, forget_the_past, list_names, loss_rows, open_small, open_z_on_a,
+  paste, restore, save_rate, y, z,
+}
 import ../rules/register { Register }
 
 with test_tabs
-
-fn choose(tab: BrowserTab, item: Str) {
-  tab.click("Backups and starting over")
-  tab.click(item)
-}
-
-fn restore(tab: BrowserTab, text: Str) {
-  choose(tab, "Restore a backup…")
-  tab.add_file("backup.json", "application/json", text.bytes)
-  tab.drop_files(css(".drop-zone"), ["backup.json"])
-}
-
-fn names(tab: BrowserTab) -> List<Text> { tab.texts(css(".list-card b")) }
 
 test "the sample gives way to an empty register, for good" {
   tab = open_tab("/")
   tab.click("start your own register")
   tab.reload()
-  expect tab.is_visible("Add supplier") and names(tab).is_empty() and tab.count(css(".banner")) == 0
+  expect tab.is_visible("Add supplier")
+    and list_names(tab).is_empty()
+    and tab.count(css(".banner")) == 0
 }
 
 test "starting over asks first, and a backup brings everything back" {
@@ -30,12 +22,14 @@ test "starting over asks first, and a backup brings everything back" {
   choose(tab, "Download a backup")
   choose(tab, "Start empty…")
   tab.click("Cancel")
-  expect names(tab).size == 4
+  expect list_names(tab).size == 4
   choose(tab, "Load the sample…")
   tab.click("Replace")
-  expect names(tab).size == 6
-  restore(tab, tab.downloads()[0].text())
-  expect names(tab) == ["North", "South", "Lumen", "Harbor"]
+  expect list_names(tab).size == 6
+  choose(tab, "Restore a backup…")
+  tab.add_file("backup.json", "application/json", tab.downloads()[0].text().bytes)
+  tab.drop_files(css(".drop-zone"), ["backup.json"])
+  expect list_names(tab) == ["North", "South", "Lumen", "Harbor"]
 }
 
 test "a choice and a block outlast a reload, forgetting the past and a backup" {
@@ -44,8 +38,7 @@ test "a choice and a block outlast a reload, forgetting the past and a backup" {
   expect_choice_and_block(tab)
   tab.reload()
   expect_choice_and_block(tab)
-  choose(tab, "Forget past prices…")
-  tab.click("Forget them")
+  forget_the_past(tab)
   expect_choice_and_block(tab)
   choose(tab, "Download a backup")
   choose(tab, "Start empty…")
@@ -110,19 +103,13 @@ test "a damaged backup changes nothing" {
     tab.click("Cancel")
   }
 
-  expect names(tab).size == 4 and tab.is_disabled("Undo")
+  expect list_names(tab).size == 4 and tab.is_disabled("Undo")
 }
 
 test "changes that can't be saved are reported, and can still be backed up" {
   tab = open_small("/lists")
   tab.set_storage_full(true)
-  for name in ["East", "West"] {
-    tab.click("Add supplier")
-    tab.type("Name", name)
-    tab.click("Save")
-    tab.click("Rate lists")
-  }
-
+  for name in ["East", "West"] { add_supplier(tab, name) }
   tab.click("Download a backup now")
   expect tab.downloads()[0].text().contains("East") and tab.downloads()[0].text().contains("West")
 }
@@ -136,11 +123,9 @@ test "a saved register that can't be read is reported" {
 
 test "past prices can be forgotten, to make room" {
   tab = open_small("/lists/2")
-  tab.click("Import rates")
-  tab.type(css("textarea"), "Prefix,Price\n44,0.009\n33,delete")
+  paste(tab, "Prefix,Price\n44,0.009\n33,delete")
   tab.click("Import")
-  choose(tab, "Forget past prices…")
-  tab.click("Forget them")
+  forget_the_past(tab)
   expect column(tab, "Rates", 1) == ["+44", "+44 7", "+44 70"]
   tab.click("History of 44")
   expect tab.texts(css("fieldset label")) == ["$0.0090 from Mar 1"]
@@ -166,13 +151,7 @@ fn wipe_out(tab: BrowserTab, wipe: Wipe) -> Text {
     return tab.screen()
   }
 
-  if wipe == :restore_backup {
-    choose(tab, "Restore a backup…")
-    said = tab.screen()
-    tab.add_file("empty.json", "application/json", json.encode(Register()).bytes)
-    tab.type(css("input[type=file]"), "empty.json")
-    return said
-  }
+  if wipe == :restore_backup { return restore(tab, json.encode(Register())) }
 
   choose(tab, if wipe == :start_empty { "Start empty…" } else { "Load the sample…" })
   said = tab.screen()
@@ -191,7 +170,7 @@ test "Undo brings back what was wiped out, unless the page warned of what came b
   (wipe, interlude) = (each(Wipe.all), each(Interlude.all))
   tab = open_small("/lists")
   said = wipe_out(tab, wipe)
-  expect not names(tab).has("North")
+  expect not list_names(tab).has("North")
 
   match interlude {
     :browsing => {
@@ -201,18 +180,13 @@ test "Undo brings back what was wiped out, unless the page warned of what came b
     }
     :midnight => wait(16h)
     :reload => tab.reload()
-    :other_tab => {
-      other = open_tab("/lists")
-      other.click("Add supplier")
-      other.type("Name", "East")
-      other.click("Save")
-    }
+    :other_tab => add_supplier(open_tab("/lists"), "East")
   }
 
   if interlude.words is some(words) {
     expect tab.is_disabled("Undo") and said.contains(words)
   } else {
     tab.click("Undo")
-    expect names(tab) == ["North", "South", "Lumen", "Harbor"]
+    expect list_names(tab) == ["North", "South", "Lumen", "Harbor"]
   }
 }

@@ -1,5 +1,5 @@
 import test_tabs { css, open_tab, role }
-import ../page_fixtures { open_empty, open_small }
+import ../page_fixtures { list_names, open_empty, open_small }
 
 with test_tabs
 
@@ -52,7 +52,7 @@ test "two tabs' changes are both kept, and neither can undo the other's" {
   second.click("Save")
   expect first.is_disabled("Undo")
   first.click("Rate lists")
-  expect first.texts(css(".list-card b")) == ["East", "West"]
+  expect list_names(first) == ["East", "West"]
   second.click("Undo")
-  expect first.texts(css(".list-card b")) == ["East"]
+  expect list_names(first) == ["East"]
 }

@@ -1,7 +1,7 @@
 import test_tabs { css, open_tab, wait }
 import ../page_fixtures {
   Lists, a, cheap_costs, column, enter_rate, loss_rows, open_empty, open_lists, open_small,
-  open_z_on_a, unrouted_rows, z,
+  open_z_on_a, paste, unrouted_rows, z,
 }
 
 with test_tabs
@@ -53,8 +53,7 @@ test "an empty register isn't given a clean bill, and one with no losses is" {
   tab = open_small("/lists/3")
   for address in ["/lists/3", "/lists/4"] {
     tab.visit(address)
-    tab.click("Import rates")
-    tab.type(css("textarea"), "Prefix,Price\n44,1\n4470,1")
+    paste(tab, "Prefix,Price\n44,1\n4470,1")
     tab.click("This is the whole list, so delete any other prefix")
     tab.click("They've already had their notice")
     tab.click("Import")
@@ -66,8 +65,7 @@ test "an empty register isn't given a clean bill, and one with no losses is" {
 
 fn deadline_after(rows: Str) -> List<Text> {
   tab = open_lists("/lists/{a}", lists: Lists { a: cheap_costs })
-  tab.click("Import rates")
-  tab.type(css("textarea"), "Prefix,Price,Effective\n{rows}")
+  paste(tab, "Prefix,Price,Effective\n{rows}")
   tab.click("Import")
   tab.click("Losses")
   tab.texts(css(".deadline dd"))
