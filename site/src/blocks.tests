@@ -1,8 +1,8 @@
 // Blocks, each followed from its entry to the screens that show it.
 import test_tabs { BrowserTab, css }
 import ./page_fixtures {
-  a, b, column, enter_rate, look_up, loss_rows, open_lists, open_z_on_a, paste, save_rate,
-  two_routes, z,
+  a, b, column, enter_rate, look_up, loss_rows, open_lists, open_z_on_a, paste, previewed_shifts,
+  save_rate, two_routes, z,
 }
 
 with test_tabs
@@ -11,7 +11,7 @@ test "a supplier's imported block sends the call to a dearer one, but for a long
   tab = open_lists("/lists/{b}", lists: two_routes)
   row = each("4470,0,Blocked", "4470,,blocked", "4470,BLOCK,")
   paste(tab, "Prefix,Rate,Status\n{row}\n44701,0.013,New")
-  expect tab.texts(css(".shifts li"))[0] == "+44 70 From today $0.0120 by 44 → Blocked by 4470"
+  expect previewed_shifts(tab)[0] == "+44 70 From today $0.0120 by 44 → Blocked by 4470"
   tab.click("Import")
   expect loss_rows(tab) == ["Y, +44 70, From today, $0.1800", "Z, +44 70, From today, $0.1800"]
   expect column(tab, "Losses", 4) == ["+44 7045678901", "+44 7045678901"]
@@ -60,7 +60,7 @@ test "deleting a blocked prefix ends the block, and its numbers fall back" {
   expect tab.is_visible("This also cancels 1 later price and 1 later block for it.")
   tab.type("From", "2027-03-09")
   expect tab.texts(css(".ladder li")) == ["+44 70 deleted Blocked", "+44 takes over $0.0120"]
-  expect tab.texts(css(".shifts li"))[0]
+  expect previewed_shifts(tab)[0]
     == "+44 70 Mar 9 to Mar 11 Blocked by 4470 last $0.0120 → $0.0120 by 44"
   tab.click("Delete prefix")
   expect loss_rows(tab) == both_lose("Mar 5 to Mar 8")
@@ -77,7 +77,7 @@ test "a whole list ends a block that it leaves out" {
 test "a list, Look up and the overlay show a block with its prefix" {
   tab = open_lists("/", lists: two_routes)
   enter_rate(tab, a, "447", none, "2027-03-01")
-  expect tab.texts(css(".shifts li")) == ["+44 7 From today $0.0150 by 447 → Blocked by 447"]
+  expect previewed_shifts(tab) == ["+44 7 From today $0.0150 by 447 → Blocked by 447"]
   tab.click("Save rate")
   expect column(tab, "Rates", 3) == ["In force", "Blocked", "In force"]
   expect column(tab, "Rates", 4)[1] == "Blocked since Mar 1"
@@ -99,16 +99,6 @@ test "a list that's downloaded imports again with its blocks" {
   tab.click("History of 4470")
   expect tab.texts(css("fieldset label"))
     == ["$0.2000 from Feb 20", "Blocked from Mar 5", "$0.0140 from Mar 12"]
-}
-
-test "a customer's range can't be reopened dearer inside the notice, whatever the block's day" {
-  tab = open_lists("/", lists: two_routes)
-  save_rate(tab, z, each("44", "4470"), none, each("2027-01-01", "2027-02-20", "2027-03-01"))
-  enter_rate(tab, z, "4470", "0.22", "2027-03-07")
-  expect tab.is_disabled("Save rate")
-  tab.click("Move it to Mar 8")
-  expect not tab.is_disabled("Save rate")
-  save_rate(tab, z, "4470", "0.02", "2027-03-03")
 }
 
 test "a customer's block needs no notice and ends its loss, and reopening it dearer does need one" {

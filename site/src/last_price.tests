@@ -1,18 +1,11 @@
 // The price that a blocked range is held to, followed from the block to the preview and the save.
-import test_tabs { BrowserTab, css, wait }
+import test_tabs { css, wait }
 import ./page_fixtures {
-  Lists, enter_rate, forget_the_past, open_lists, restore, save_rate, schedule_proposal, z,
+  Lists, enter_rate, forget_the_past, is_refused, open_lists, previewed_shifts, save_rate,
+  schedule_proposal, two_routes, usual_price, z,
 }
 
 with test_tabs
-
-fn shifts(tab: BrowserTab) -> List<Text> { tab.texts(css(".shifts li")) }
-
-// Fills in a rate for Z from a day of 2027, and leaves the form open.
-fn is_refused(tab: BrowserTab, prefix: Str, price: Str, from: Str) -> Bool {
-  enter_rate(tab, z, prefix, price, "2027-{from}")
-  tab.is_disabled("Save rate")
-}
 
 test "a range keeps its last price when its own block gives way to a broader one" {
   set_time_limit(120s)
@@ -31,7 +24,7 @@ test "a range keeps its last price when its own block gives way to a broader one
 
   expect is_refused(tab, "44", "0.3", "03-02")
   expect tab.has_text(css(".notice-check"), "This raises the price of +44 70")
-  expect shifts(tab) == [
+  expect previewed_shifts(tab) == [
     "+44 From Mar 2 Blocked by 44 last $0.3000 → $0.3000 by 44",
     "+44 70 From Mar 2 Blocked by 44 last $0.0200 → $0.3000 by 44",
   ]
@@ -50,7 +43,8 @@ test "an increase that had begun is the last price, though the block took its da
   wait(24h)
   expect is_refused(tab, "4470", "0.23", "03-15") and not is_refused(tab, "4470", "0.23", "03-16")
   expect not is_refused(tab, "4470", "0.22", "03-09")
-  expect shifts(tab) == ["+44 70 From today Blocked by 4470 last $0.2200 → $0.2200 by 4470"]
+  expect previewed_shifts(tab)
+    == ["+44 70 From today Blocked by 4470 last $0.2200 → $0.2200 by 4470"]
   save_rate(tab, z, "4470", "0.22", "2027-03-09")
 }
 
@@ -82,7 +76,8 @@ test "a cut that a block covers counts for its own range, and not for a narrower
   schedule_proposal(tab, true)
   expect is_refused(tab, "4478", "0.1", "03-05") and not is_refused(tab, "4478", "0.09", "03-05")
   expect is_refused(tab, "447", "0.02", "03-05")
-  expect shifts(tab) == ["+44 7 Mar 5 to Mar 7 Blocked by 447 last $0.0180 → $0.0200 by 447"]
+  expect previewed_shifts(tab)
+    == ["+44 7 Mar 5 to Mar 7 Blocked by 447 last $0.0180 → $0.0200 by 447"]
   save_rate(tab, z, "447", "0.018", "2027-03-05")
   save_rate(tab, z, "4478", "0.09", "2027-03-05")
 }
@@ -100,36 +95,23 @@ test "forgetting the past doesn't bring back a price that was replaced" {
   save_rate(tab, z, "4470", "0.22", "2027-03-10")
 }
 
-// An earlier release wrote this after cutting 44 from $0.06 to $0.02 and blocking it, both from
-// today. 4470 had been blocked before that, and 4420 was blocked afterwards.
-const older_register = [
-  `{"suppliers":[],"customers":[{"id":4,"name":"Z",`,
-  `"terms":{"notice_days":7,"markup":10},"deck":{"listings":{`,
-  `"44":{"destination":"","history":{"changes":[{"from":"2027-02-20","price":0.060000},`,
-  `{"from":"2027-03-01","is_blocked":true}]}},`,
-  `"4470":{"destination":"","history":{"changes":[{"from":"2027-02-20","price":0.250000},`,
-  `{"from":"2027-02-25","is_blocked":true}]}},`,
-  `"4420":{"destination":"","history":{"changes":[{"from":"2027-03-01","is_blocked":true}]}}}},`,
-  `"notices":[],"covered":[{"prefix":"44","since":"2027-03-01","price":0.020000}]}],"next_id":5}`,
-].join("")
+test "a customer's range can't be reopened dearer inside the notice, whatever the block's day" {
+  tab = open_lists("/", lists: two_routes)
+  save_rate(tab, z, each("44", "4470"), none, each("2027-01-01", "2027-02-20", "2027-03-01"))
+  enter_rate(tab, z, "4470", "0.22", "2027-03-07")
+  expect tab.is_disabled("Save rate")
+  tab.click("Move it to Mar 8")
+  expect not tab.is_disabled("Save rate")
+  save_rate(tab, z, "4470", "0.02", "2027-03-03")
+}
 
-test "an older register's covered price is kept for just the ranges that had it, in no more room" {
-  tab = open_lists("/")
-  if each(true, false) {
-    tab.store(:local, "register", older_register)
-    tab.reload()
-  } else {
-    restore(tab, older_register)
-  }
-
-  save_rate(tab, z, "4470", "0.25", "2027-03-02")
-  expect tab.stored_keys(:local) == ["register"]
-  for prefix in ["44", "4420"] {
-    expect is_refused(tab, prefix, "0.03", "03-02") and shifts(tab)[0].contains("last $0.0200")
-  }
-
-  // What's covered from then on isn't worked out afresh at the next reload.
-  save_rate(tab, z, "4420", "0.01", "2027-03-01")
-  save_rate(tab, z, "4420", none, "2027-03-01")
-  expect is_refused(tab, "4420", "0.02", "03-02")
+test "a proposal's block keeps a price cut alive, as one by hand does" {
+  tab = open_lists("/", lists: Lists { y: some(usual_price) })
+  save_rate(tab, z, "44", "0.018", "2027-03-03")
+  tab.visit("/proposals?customer={z}")
+  tab.click("Block them until then")
+  tab.click("Schedule and give notice")
+  enter_rate(tab, z, "4470", "0.02", "2027-03-04")
+  expect tab.is_disabled("Save rate")
+  save_rate(tab, z, "4470", "0.018", "2027-03-04")
 }

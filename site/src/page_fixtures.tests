@@ -1,7 +1,7 @@
 // What the page's tests share: registers that are small enough to work out by hand, and the steps
 // and readings that several files need. A page test's clock starts on March 1, 2027.
 import json
-import test_tabs { BrowserTab, css, open_blank_tab }
+import test_tabs { BrowserTab, css, open_blank_tab, role }
 import time { Date }
 import ./rules/customers { NoticeDays, Terms }
 import ./rules/deck { Deck }
@@ -140,6 +140,43 @@ pub fn add_supplier(tab: BrowserTab, name: Str) {
   tab.click("Save")
 }
 
+pub type Wipe = start_empty | load_sample | restore_backup | remove_list
+
+// From Rate lists, does away with the supplier North, and returns what the page said about it.
+pub fn wipe_out(tab: BrowserTab, wipe: Wipe) -> Text {
+  var said = ""
+  match wipe {
+    :remove_list => {
+      tab.click("North")
+      tab.click("More for this list")
+      tab.click("Remove supplier")
+      said = tab.screen()
+    }
+    :restore_backup => said = restore(tab, json.encode(Register()))
+    :start_empty | :load_sample => {
+      choose(tab, if wipe == :start_empty { "Start empty…" } else { "Load the sample…" })
+      said = tab.screen()
+      tab.click("Replace")
+    }
+  }
+
+  expect tab.is_visible("Add supplier") and not list_names(tab).has("North")
+  said
+}
+
+pub const storage_is_full =
+  "This browser couldn't save your last change, perhaps because its storage is full."
+
+// The tab couldn't store the supplier East, but there's room again.
+pub fn open_unsaved() -> BrowserTab {
+  tab = open_lists("/")
+  tab.set_storage_full(true)
+  add_supplier(tab, "East")
+  expect tab.has_text(role(:alert), storage_is_full)
+  tab.set_storage_full(false)
+  tab
+}
+
 // Pastes a file into the import of the list that's showing, and leaves the form open.
 pub fn paste(tab: BrowserTab, file: Str) {
   tab.click("Import rates")
@@ -185,6 +222,12 @@ pub fn enter_rate(tab: BrowserTab, list: Int, prefix: Str, price: Str?, from: St
   tab.type("Starts on", from)
 }
 
+// Fills in a rate for Z from a day of 2027, and leaves the form open.
+pub fn is_refused(tab: BrowserTab, prefix: Str, price: Str, from: Str) -> Bool {
+  enter_rate(tab, z, prefix, price, "2027-{from}")
+  tab.is_disabled("Save rate")
+}
+
 pub fn save_rate(tab: BrowserTab, list: Int, prefix: Str, price: Str?, from: Str) {
   enter_rate(tab, list, prefix, price, from)
   tab.click("Save rate")
@@ -210,6 +253,13 @@ pub fn unrouted_rows(tab: BrowserTab) -> List<Text> {
   tab.texts(css("table[aria-label='Sold with no route'] tbody tr"))
 }
 
+// Returns each proposed line's prefix, day and price.
+pub fn proposed_lines(tab: BrowserTab) -> List<Text> {
+  ranges = tab.texts(css("table[aria-label='Proposed rates'] tbody td:first-child small"))
+  (days, prices) = (column(tab, "Proposed rates", 2), column(tab, "Proposed rates", 6))
+  List.filled_by(ranges.size, at => "{ranges[at]}, {days[at]}, {prices[at]}")
+}
+
 // What Look up says of a number: each row without the number itself, and each list's price by name.
 pub data Trace { rows: List<Text>, prices: Map<Text, Text> }
 
@@ -226,3 +276,6 @@ pub fn look_up(tab: BrowserTab, day: Str, number: Str = "447012345678") -> Trace
 pub fn column(tab: BrowserTab, table: Str, number: Int) -> List<Text> {
   tab.texts(css("table[aria-label='{table}'] tbody td:nth-child({number})"))
 }
+
+// Returns the changes of rate that a form's preview lists.
+pub fn previewed_shifts(tab: BrowserTab) -> List<Text> { tab.texts(css(".shifts li")) }

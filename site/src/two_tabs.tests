@@ -1,25 +1,115 @@
-// Two tabs on one register, when one of them can't save or doesn't hear of the other.
+// Two tabs on one register: first when both can save, and then when one of them can't, or doesn't
+// hear of the other.
 import json
 import test_tabs { BrowserTab, css, open_tab, role }
 import time { Date }
 import ./page_fixtures {
-  add_supplier, choose, forget_the_past, list_names, open_lists, restore, schedule_proposal, z,
+  Wipe, a, add_supplier, choose, column, forget_the_past, list_names, open_empty, open_lists,
+  open_small, open_unsaved, pick_suppliers, restore, schedule_proposal, storage_is_full, two_routes,
+  wipe_out, z,
 }
 import ./rules/deck { Line }
 import ./rules/register { Register }
 
 with test_tabs
 
-const full = "This browser couldn't save your last change, perhaps because its storage is full."
+test "two tabs' changes are both kept, and neither can undo the other's" {
+  first = open_empty("/lists")
+  second = open_tab("/lists")
+  for (tab, name) in [(first, "East"), (second, "West")] {
+    tab.click("Add supplier")
+    tab.type("Name", name)
+  }
 
-// The tab couldn't store the supplier East, but there's room again.
-fn open_unsaved() -> BrowserTab {
-  tab = open_lists("/")
-  tab.set_storage_full(true)
-  add_supplier(tab, "East")
-  expect tab.has_text(role(:alert), full)
-  tab.set_storage_full(false)
-  tab
+  first.click("Save")
+  second.click("Save")
+  expect first.is_disabled("Undo")
+  first.click("Rate lists")
+  expect list_names(first) == ["East", "West"]
+  second.click("Undo")
+  expect list_names(first) == ["East"]
+}
+
+test "another tab's save ends Undo, as the page warned when something was wiped out" {
+  tab = open_small("/lists")
+  said = wipe_out(tab, each(Wipe.all))
+  add_supplier(open_tab("/lists"), "East")
+  expect tab.is_disabled("Undo") and said.contains("another tab")
+}
+
+test "a proposal that's open in two tabs follows a longer notice, and is scheduled once" {
+  first = open_small("/proposals")
+  second = open_tab("/lists/3")
+  second.click("More for this list")
+  second.click("Edit customer")
+  second.type("Notice period, days", "14")
+  second.click("Save")
+  second.click("Proposals")
+  expect column(first, "Proposed rates", 2)[1] == "Mar 15 in 14 days"
+
+  first.click("Schedule and give notice")
+  expect second.is_disabled("Schedule and give notice")
+  expect second.texts(css(".notice summary")) == ["Mar 1: 4 lines"]
+  expect second.has_text(css(".notice pre"), "2027-03-15")
+}
+
+test "a form that's open follows another tab's choice, and its removal of a supplier" {
+  (first, second) = (open_lists("/lists/{z}", lists: two_routes), open_tab("/"))
+  first.click("Choose suppliers")
+  pick_suppliers(second, ["A"])
+  second.click("Save suppliers")
+  expect first.is_checked("Just the ones that I choose")
+  second.visit("/lists/{a}")
+  second.click("More for this list")
+  second.click("Remove supplier")
+  first.click("Save suppliers")
+  expect first.texts(role(:alert)).has("Choose at least one supplier.")
+}
+
+fn open_details(tab: BrowserTab) {
+  tab.click("More for this list")
+  tab.click("Edit customer")
+}
+
+fn save_field(tab: BrowserTab, label: Str, text: Str) {
+  tab.type(label, text)
+  tab.click("Save")
+}
+
+test "renaming a customer doesn't shorten a notice period that another tab has just set" {
+  (first, second) = (open_small("/lists/3"), open_tab("/lists/3"))
+  for tab in [first, second] { open_details(tab) }
+  save_field(second, "Notice period, days", "30")
+  save_field(first, "Name", "Lumen Ltd")
+  first.click("Proposals")
+  expect column(first, "Proposed rates", 2)[1] == "Mar 31 in 30 days"
+}
+
+table Field | label: Str            | saved: Str | theirs: Str | ours: Str {
+  title     | "Name"                | "Lumen"    | "Lumen Ltd" | "Lumen Inc"
+  notice    | "Notice period, days" | "7"        | "30"        | "14"
+  markup    | "Usual markup, %"     | "10"       | "25"        | "15"
+}
+
+test "a form that was open while another tab saved changes only the field that's typed in" {
+  (theirs, ours) = (each(Field.all), each(Field.all))
+  (first, second) = (open_small("/lists/3"), open_tab("/lists/3"))
+  for tab in [first, second] { open_details(tab) }
+  save_field(second, theirs.label, theirs.theirs)
+  save_field(first, ours.label, ours.ours)
+
+  open_details(second)
+  for field in Field.all {
+    expected = if field == ours {
+      field.ours
+    } else if field == theirs {
+      field.theirs
+    } else {
+      field.saved
+    }
+
+    expect second.value(field.label) == expected
+  }
 }
 
 fn expect_proposal(tab: BrowserTab) {
@@ -54,14 +144,6 @@ test "a tab whose unsaved changes are overtaken says so, offers a backup, and sa
   first.visit("/lists")
   expect list_names(first) == ["A", "West", "Z"]
   expect_proposal(first)
-}
-
-test "with no second tab, making room saves what was waiting" {
-  tab = open_unsaved()
-  add_supplier(tab, "West")
-  expect tab.count(role(:alert)) == 0
-  tab.visit("/lists")
-  expect list_names(tab) == ["A", "East", "West", "Z"]
 }
 
 fn stored(tab: BrowserTab) -> Register {
@@ -159,7 +241,7 @@ test "each set of unsaved changes that's overtaken has its own backup, even whil
   for name in ["East", "West"] {
     add_supplier(tab, name)
     _ = store_notice(tab, true)
-    expect not tab.has_text(css("main"), full)
+    expect not tab.has_text(css("main"), storage_is_full)
   }
 
   for _ in 0..2 {

@@ -1,4 +1,4 @@
-import test_tabs { css, open_tab, role }
+import test_tabs { css, role }
 import ../page_fixtures {
   a, add_supplier, b, column, look_up, loss_rows, open_lists, open_z_on_a, pick_suppliers,
   save_rate, two_routes, z,
@@ -79,17 +79,4 @@ test "a later supplier isn't used, and doesn't divide the ranges, and a renamed 
   tab.type("Name", "Aster")
   tab.click("Save")
   expect loss_rows(tab) == [z_loses] and column(tab, "Losses", 6) == ["$0.2000 Aster, by 4470"]
-}
-
-test "a form that's open follows another tab's choice, and its removal of a supplier" {
-  (first, second) = (open_lists("/lists/{z}", lists: two_routes), open_tab("/"))
-  first.click("Choose suppliers")
-  pick_suppliers(second, ["A"])
-  second.click("Save suppliers")
-  expect first.is_checked("Just the ones that I choose")
-  second.visit("/lists/{a}")
-  second.click("More for this list")
-  second.click("Remove supplier")
-  first.click("Save suppliers")
-  expect first.texts(role(:alert)).has("Choose at least one supplier.")
 }

@@ -1,5 +1,5 @@
 import test_tabs { css }
-import ../page_fixtures { column, open_small }
+import ../page_fixtures { column, open_small, previewed_shifts }
 
 with test_tabs
 
@@ -36,7 +36,7 @@ test "it says when nothing takes over, what's left alone, and what's canceled" {
 test "deleting a customer's cheap prefix is an increase, which needs notice" {
   tab = open_small("/lists/3")
   tab.click("Delete 4420")
-  expect tab.texts(css(".shifts li")) == ["+44 20 From today $0.0150 by 4420 → $0.0200 by 44"]
+  expect previewed_shifts(tab) == ["+44 20 From today $0.0150 by 4420 → $0.0200 by 44"]
   expect tab.is_disabled("Delete prefix")
   tab.click("Move it to Mar 8")
   tab.click("Delete prefix")

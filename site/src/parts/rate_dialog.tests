@@ -1,5 +1,5 @@
 import test_tabs { css, role }
-import ../page_fixtures { Lists, a, cheap_costs, column, open_lists, open_small }
+import ../page_fixtures { Lists, a, cheap_costs, column, open_lists, open_small, previewed_shifts }
 import ../rules/fixtures { SpacedPrefix }
 
 with test_tabs
@@ -9,7 +9,7 @@ test "a supplier's new rate shows the loss that it would open, and then opens it
   tab.click("Change 4477")
   tab.type("Dollars a minute", "0.020001")
   tab.type("Starts on", "2027-04-01")
-  expect tab.texts(css(".shifts li")) == ["+44 77 From Apr 1 $0.0150 by 4477 → $0.020001 by 4477"]
+  expect previewed_shifts(tab) == ["+44 77 From Apr 1 $0.0150 by 4477 → $0.020001 by 4477"]
   expect tab.texts(css(".new-losses li"))
     == ["From Apr 1, Lumen pays $0.0200 for +44 7745678901, which costs $0.020001."]
   tab.click("Save rate")
@@ -80,7 +80,7 @@ test "a prefix that's deleted and then added back dearer has to wait for the not
   expect not tab.is_disabled("Save rate")
   tab.type("Dollars a minute", "0.5")
   expect tab.is_disabled("Save rate")
-  expect tab.texts(css(".shifts li")) == ["+33 From today No rate last $0.0300 → $0.5000 by 33"]
+  expect previewed_shifts(tab) == ["+33 From today No rate last $0.0300 → $0.5000 by 33"]
   tab.click("Move it to Mar 8")
   tab.click("Save rate")
   expect column(tab, "Rates", 5)[0] == "$0.5000 from Mar 8"

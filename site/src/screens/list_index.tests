@@ -1,5 +1,5 @@
-import test_tabs { css, open_tab, role }
-import ../page_fixtures { list_names, open_empty, open_small }
+import test_tabs { css, role }
+import ../page_fixtures { open_empty, open_small }
 
 with test_tabs
 
@@ -38,21 +38,4 @@ test "a form that's given up saves nothing, and starts afresh" {
   tab.press("escape")
   tab.click("Add supplier")
   expect tab.value("Name") == "" and tab.is_disabled("Undo")
-}
-
-test "two tabs' changes are both kept, and neither can undo the other's" {
-  first = open_empty("/lists")
-  second = open_tab("/lists")
-  for (tab, name) in [(first, "East"), (second, "West")] {
-    tab.click("Add supplier")
-    tab.type("Name", name)
-  }
-
-  first.click("Save")
-  second.click("Save")
-  expect first.is_disabled("Undo")
-  first.click("Rate lists")
-  expect list_names(first) == ["East", "West"]
-  second.click("Undo")
-  expect list_names(first) == ["East"]
 }

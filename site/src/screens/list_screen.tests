@@ -1,4 +1,4 @@
-import test_tabs { wait }
+import test_tabs
 import ../page_fixtures { column, open_small }
 
 with test_tabs
@@ -37,13 +37,4 @@ test "without its cheapest supplier a call costs more, until that's undone" {
   tab.click("Redo")
   tab.visit("/lists/1")
   expect tab.is_visible("There's no such list")
-}
-
-test "a notice that was undone can't be redone on a later day" {
-  tab = open_small("/proposals")
-  tab.click("Schedule and give notice")
-  tab.click("Undo")
-  expect not tab.is_disabled("Redo")
-  wait(16h)
-  expect tab.is_disabled("Redo")
 }

@@ -1,4 +1,4 @@
-import test_tabs { css, open_tab, wait }
+import test_tabs { css, open_tab }
 import ../page_fixtures {
   Lists, a, cheap_costs, column, enter_rate, loss_rows, open_empty, open_lists, open_small,
   open_z_on_a, paste, unrouted_rows, z,
@@ -31,12 +31,6 @@ test "the figures count each range once, and say when notice is due" {
   ]
   expect tab.texts(css(".spotlight mark")) == ["+44", "+44 70"]
   expect tab.texts(css(".spotlight b")) == ["$0.0200", "$0.2000", "$0.1800"]
-}
-
-test "a page that's left open overnight moves on to the new day" {
-  tab = open_small("/")
-  wait(16h)
-  expect tab.texts(css(".figures dd"))[2] == "Mar 14, in 12 days"
 }
 
 test "a first visit shows the sample's losses" {

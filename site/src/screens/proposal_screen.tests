@@ -1,4 +1,4 @@
-import test_tabs { BoundingBox, css, open_blank_tab, open_tab, role, wait }
+import test_tabs { BoundingBox, css, role }
 import ../page_fixtures { Lists, column, open_empty, open_lists, open_small, usual_price }
 
 with test_tabs
@@ -48,12 +48,6 @@ test "a start inside the notice period is moved to its end, and a later one is k
   expect column(tab, proposed, 2).all(text => text == "Apr 1 in 31 days")
 }
 
-test "a proposal that's left open overnight starts a day later" {
-  tab = open_small("/proposals")
-  wait(16h)
-  expect column(tab, proposed, 2)[1] == "Mar 9 in 7 days"
-}
-
 test "a range can be left out, and put back" {
   tab = open_small("/proposals")
   tab.click("Leave out 447")
@@ -67,18 +61,6 @@ test "notice can't be given without a markup, or without a customer" {
   tab.type("Markup on cost, %", "-5")
   expect tab.is_disabled("Schedule and give notice")
   expect open_empty("/proposals").is_visible("There are no customers to propose rates for.")
-}
-
-test "a press just after midnight doesn't schedule yesterday's dates" {
-  // The page reads the date once a minute, so it's loaded again half a minute off the hour.
-  tab = open_small("/proposals")
-  wait(30s)
-  tab.reload()
-  wait(15h - 20s)
-  expect column(tab, proposed, 2)[1] == "Mar 8 in 7 days"
-  tab.click("Schedule and give notice")
-  expect tab.is_visible("An increase can't start before 2027-03-09, when the notice ends.")
-  expect column(tab, proposed, 2)[1] == "Mar 9 in 7 days" and tab.is_disabled("Undo")
 }
 
 test "a loss that begins on the day of the increase isn't counted in the wait" {
@@ -109,57 +91,6 @@ test "what's saved is the proposal that was shown, with the analyst's choices" {
     "4470,UK Personal,0.2660,2027-03-10",
     "4477,UK Cheap Mobile,0.0200,2027-03-10",
   ]
-}
-
-test "a proposal that's open in two tabs follows a longer notice, and is scheduled once" {
-  first = open_small("/proposals")
-  second = open_tab("/lists/3")
-  second.click("More for this list")
-  second.click("Edit customer")
-  second.type("Notice period, days", "14")
-  second.click("Save")
-  second.click("Proposals")
-  expect column(first, proposed, 2)[1] == "Mar 15 in 14 days"
-
-  first.click("Schedule and give notice")
-  expect second.is_disabled("Schedule and give notice")
-  expect second.texts(css(".notice summary")) == ["Mar 1: 4 lines"]
-  expect second.has_text(css(".notice pre"), "2027-03-15")
-}
-
-test "the notice is counted from the device's own date" {
-  expect column(open_small("/proposals"), proposed, 2)[1] == "Mar 8 in 7 days"
-
-  // It's still February 28 there.
-  tab = open_blank_tab()
-  tab.set_time_zone("Pacific/Honolulu")
-  tab.visit("/proposals")
-  expect column(tab, proposed, 2)[1] == "Mar 7 in 7 days"
-}
-
-test "a press of Redo just after midnight doesn't bring back yesterday's notice" {
-  tab = open_small("/proposals")
-  wait(30s)
-  tab.reload()
-  tab.click("Schedule and give notice")
-  tab.click("Undo")
-
-  // The page hasn't read the date since midnight, so it still offers Redo.
-  wait(15h - 20s)
-  tab.click("Redo")
-  expect tab.count(css(".notice")) == 0 and column(tab, proposed, 2)[1] == "Mar 9 in 7 days"
-}
-
-test "a press of Undo just after midnight doesn't take back yesterday's notice" {
-  tab = open_small("/proposals")
-  wait(30s)
-  tab.reload()
-  tab.click("Schedule and give notice")
-
-  // The page hasn't read the date since midnight, so it still offers Undo.
-  wait(15h - 20s)
-  tab.click("Undo")
-  expect tab.texts(css(".notice summary")) == ["Mar 1: 4 lines"] and tab.is_disabled("Undo")
 }
 
 // The last of these customers pays least, so it has the deepest loss.

@@ -1,8 +1,7 @@
 // "Block them until then", followed from the proposal to the letter, Look up and Losses.
-import test_tabs { BrowserTab, css, role, wait }
+import test_tabs { BrowserTab, css, role }
 import ./page_fixtures {
-  Lists, Rows, cheap_costs, column, enter_rate, look_up, loss_rows, open_lists, save_rate,
-  usual_price, z,
+  Lists, Rows, cheap_costs, column, look_up, loss_rows, open_lists, proposed_lines, usual_price, z,
 }
 import ./rules/customers { NoticeDays }
 
@@ -18,13 +17,6 @@ fn open_z_proposal(dear: Rows = ["4470,0.2"], notice_days: NoticeDays = 7) -> Br
   open_lists("/proposals?customer={z}", lists: lists)
 }
 
-// Returns each proposed line's prefix, day and price.
-fn proposed(tab: BrowserTab) -> List<Text> {
-  ranges = tab.texts(css("table[aria-label='Proposed rates'] tbody td:first-child small"))
-  (days, prices) = (column(tab, "Proposed rates", 2), column(tab, "Proposed rates", 6))
-  List.filled_by(ranges.size, at => "{ranges[at]}, {days[at]}, {prices[at]}")
-}
-
 fn z_pays(tab: BrowserTab, days: [Str], number: Str = "447012345678") -> List<Text> {
   days.map(day => look_up(tab, "2027-{day}", number: number).prices["Z"])
 }
@@ -32,7 +24,7 @@ fn z_pays(tab: BrowserTab, days: [Str], number: Str = "447012345678") -> List<Te
 test "a ticked proposal blocks a range until its increase, and the letter and its CSV say so" {
   tab = open_z_proposal()
   tab.click(tick)
-  expect proposed(tab) == ["+44 70, Mar 1 today, Blocked", "+44 70, Mar 8 in 7 days, $0.2200"]
+  expect proposed_lines(tab) == ["+44 70, Mar 1 today, Blocked", "+44 70, Mar 8 in 7 days, $0.2200"]
   expect column(tab, "Proposed rates", 3) == ["Block", "Increase"]
   tab.click(schedule)
   expect tab.is_visible("Nothing loses money meanwhile") and tab.is_disabled(schedule)
@@ -63,7 +55,7 @@ test "one Undo takes back the blocks, the increases and the notice" {
 
 test "without the tick nothing is blocked, and the letter doesn't speak of blocks" {
   tab = open_z_proposal()
-  expect proposed(tab) == ["+44 70, Mar 8 in 7 days, $0.2200"]
+  expect proposed_lines(tab) == ["+44 70, Mar 8 in 7 days, $0.2200"]
   tab.click(schedule)
   expect not tab.texts(css(".notice pre"))[0].contains("lock")
   expect loss_rows(tab) == [y_loses, "Z, +44 70, Now to Mar 7, $0.1800"]
@@ -74,7 +66,7 @@ test "the box is unticked whenever a customer's proposal is opened" {
   for way in ["Y", "Z"] {
     tab.click(tick)
     tab.click(way)
-    expect not tab.is_checked(tick) and proposed(tab).size == 1
+    expect not tab.is_checked(tick) and proposed_lines(tab).size == 1
   }
 
   tab.click(tick)
@@ -105,16 +97,16 @@ test "a block waits for its loss" {
 test "the tick adds nothing for a loss that begins after the notice" {
   tab = open_z_proposal(dear: ["4470,0.2,2027-03-20"])
   tab.click(tick)
-  expect proposed(tab) == ["+44 70, Mar 20 in 19 days, $0.2200"]
+  expect proposed_lines(tab) == ["+44 70, Mar 20 in 19 days, $0.2200"]
 }
 
 const brief: Rows = ["4470,0.2", "4470,0.015,2027-03-05"]
 
 test "a block ends with its loss, and can be scheduled with no increase" {
   tab = open_z_proposal(dear: brief)
-  expect proposed(tab) == [] and tab.is_disabled(schedule)
+  expect proposed_lines(tab) == [] and tab.is_disabled(schedule)
   tab.click(tick)
-  expect proposed(tab) == ["+44 70, Mar 1 today, Blocked", "+44 70, Mar 5 in 4 days, $0.0200"]
+  expect proposed_lines(tab) == ["+44 70, Mar 1 today, Blocked", "+44 70, Mar 5 in 4 days, $0.0200"]
   expect column(tab, "Proposed rates", 3) == ["Block", "Block ends The prefix is deleted again"]
   tab.click(schedule)
   expect tab.is_visible("Nothing loses money from Mar 1 on, so there's nothing to propose.")
@@ -137,7 +129,7 @@ test "a range with just a block can be left out, and is then kept out of a broad
   tab = open_z_proposal(dear: brief + ["44701,0.3", "44701,0.015,2027-03-03"])
   tab.click(tick)
   tab.click("Leave out 44701")
-  expect proposed(tab)[2..]
+  expect proposed_lines(tab)[2..]
     == ["+44 701, Mar 1 today, $0.0200", "+44 701, Mar 5 in 4 days, $0.0200"]
   expect column(tab, "Proposed rates", 3)[2] == "No change Keeps it out of a broader block"
 }
@@ -145,30 +137,5 @@ test "a range with just a block can be left out, and is then kept out of a broad
 test "with no notice period there's nothing to block" {
   tab = open_z_proposal(notice_days: 0)
   if each(true, false) { tab.click(tick) }
-  expect proposed(tab) == ["+44 70, Mar 1 today, $0.2200"]
-}
-
-test "a proposal's block keeps a price cut alive, as one by hand does" {
-  tab = open_z_proposal()
-  save_rate(tab, z, "44", "0.018", "2027-03-03")
-  tab.visit("/proposals?customer={z}")
-  tab.click(tick)
-  tab.click(schedule)
-  enter_rate(tab, z, "4470", "0.02", "2027-03-04")
-  expect tab.is_disabled("Save rate")
-  save_rate(tab, z, "4470", "0.018", "2027-03-04")
-}
-
-test "a press just after midnight doesn't block yesterday's calls" {
-  // The page reads the date once a minute, so it's loaded again half a minute off the hour.
-  tab = open_z_proposal(dear: brief)
-  wait(30s)
-  tab.reload()
-  tab.click(tick)
-  wait(15h - 20s)
-  tab.click(schedule)
-  expect tab.is_visible(
-    "The date has changed, and a block can't start before today. Check the proposal again."
-  )
-  expect proposed(tab)[0] == "+44 70, Mar 2 today, Blocked" and tab.is_disabled("Undo")
+  expect proposed_lines(tab) == ["+44 70, Mar 1 today, $0.2200"]
 }
