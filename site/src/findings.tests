@@ -1,22 +1,18 @@
 import ./sample { sample_register }
 import ./rules/customers { Terms }
-import ./rules/deck { Line }
 import ./rules/edits { Edit }
-import ./rules/fixtures { SmallDay, SmallLine, SmallRegister, day, model_cost, small_numbers }
+import ./rules/fixtures {
+  SmallDay, SmallLine, SmallRegister, day, model_cost, priced, small_numbers,
+}
 
 // The customer pays 0.02 for all of +44 and gets 7 days' notice. Today is day 0.
 fn summary_of(costs: [(Digits, Int, Price)]) -> Summary {
   var built = Register()
   supplier = built.save_supplier(none, "North")
   customer = built.save_customer(none, "Lumen", Terms { notice_days: 7 })
-  changes = costs.map(((prefix, from, price)) => Edit.put(Line { prefix, from: day(from), price }))
+  changes = costs.map(((prefix, from, price)) => Edit.put(priced(prefix, from, price)))
   built.revise(supplier, changes, day(0), true)
-  built.revise(
-    customer,
-    [:put(Line { prefix: "44", from: day(0), price: some(0.02) })],
-    day(0),
-    true,
-  )
+  built.revise(customer, [:put(priced("44", 0, 0.02))], day(0), true)
   summarize(find_all(built, day(0)).losses, day(0))
 }
 

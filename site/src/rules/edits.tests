@@ -1,5 +1,7 @@
 import ./history { Charge }
-import ./fixtures { SmallDay, SmallEdit, SmallLine, block, day, deck_of, small_deck, small_numbers }
+import ./fixtures {
+  SmallDay, SmallEdit, SmallLine, block, day, deck_of, priced, small_deck, small_numbers,
+}
 
 fn rate_text(rate: Match?) -> Text { rate.map(it => "{it.prefix}") else "nothing" }
 
@@ -37,10 +39,7 @@ test "a block needs no notice, and ending it is an increase only above the last 
   uk = applied(before, [:put(block("447", 2))])
   expect early_increase(shifts(uk, [:delete("447", day(6))]), day(7)) is not none
   expect early_increase(shifts(uk, [:erase("447", day(2))]), day(7)) is not none
-  expect early_increase(
-    shifts(uk, [:put(Line { prefix: "447", from: day(6), price: some(0.02) })]),
-    day(7),
-  ) is none
+  expect early_increase(shifts(uk, [:put(priced("447", 6, 0.02))]), day(7)) is none
 }
 
 // The model keeps a plain list of entries, and shares nothing with the deck.

@@ -14,15 +14,20 @@ pub fn day(number: Int) -> Date {
   Date.of(2027, 1, 1)?.plus_days(number) else panic("that day is out of range")
 }
 
-// Builds a deck from rows of a prefix, a day and a price.
-pub fn deck_of(rows: [(Digits, Int, Price?)]) -> Deck {
-  var built = Deck {}
-  for (prefix, from, price) in rows { built.put(Line { prefix, from: day(from), price }) }
-  built
+// With no price, the line deletes its prefix.
+pub fn priced(prefix: Digits, from: Int, price: Price?) -> Line {
+  Line { prefix, from: day(from), price }
 }
 
 pub fn block(prefix: Digits, from: Int) -> Line {
   Line { prefix, from: day(from), price: none, is_blocked: true }
+}
+
+// Builds a deck from rows of a prefix, a day and a price.
+pub fn deck_of(rows: [(Digits, Int, Price?)]) -> Deck {
+  var built = Deck {}
+  for (prefix, from, price) in rows { built.put(priced(prefix, from, price)) }
+  built
 }
 
 // Generated lines have few digits, days and prices, so that they often overlap and tie.

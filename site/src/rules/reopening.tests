@@ -1,8 +1,9 @@
+import json
 import ./customers { Terms }
 import ./deck { Deck, Line }
 import ./digits { Digits }
 import ./edits { Edit }
-import ./fixtures { SmallLine, block, day, small_numbers }
+import ./fixtures { SmallEdit, SmallLine, block, day, priced, small_numbers }
 import ./impact { assess }
 import ./prices { Price }
 import ./register { Register }
@@ -94,8 +95,7 @@ fn corrects_the_past(before: Deck, after: Deck, today: Int) -> Bool {
 
 // Returns the last price that the preview gives for just this number.
 fn previewed(register: Register, number: Digits, on: Int) -> Price? {
-  line = Line { prefix: number, from: day(on), price: some(1) }
-  assess(register, 1, [:put(line)], day(on)).shifts[0].last_price
+  assess(register, 1, [:put(priced(number, on, 1))], day(on)).shifts[0].last_price
 }
 
 test "after any run of saves, each number is judged by its own last price, and the preview gives it" (
@@ -147,10 +147,6 @@ test "after any run of saves, each number is judged by its own last price, and t
   }
 }
 
-fn priced(prefix: Digits, from: Int, price: Price) -> Edit {
-  :put(Line { prefix, from: day(from), price })
-}
-
 // Saves each edit in turn on day 0, for a customer that was told of them all.
 fn after_saving(changes: [Edit]) -> Register {
   var register = Register()
@@ -161,7 +157,7 @@ fn after_saving(changes: [Edit]) -> Register {
 
 test "a block that's dated back over a change of price can be erased again" {
   var register = after_saving([
-    priced("44", -9, 0.02), priced("44", -5, each(0.01, 0.03)), :put(block("4470", -7)),
+    :put(priced("44", -9, 0.02)), :put(priced("44", -5, each(0.01, 0.03))), :put(block("4470", -7)),
   ])
   register.revise(1, [:erase("4470", day(-7))], day(0), false)
   expect register.customers[0].covered_prices == Covered {}
@@ -170,9 +166,9 @@ test "a block that's dated back over a change of price can be erased again" {
 test "a price that's erased can lower a blocked range's last price, but not raise it" {
   (mistake, last) = each((Price(0.3), Price(0.02)), (Price(0.01), Price(0.01)))
   register = after_saving([
-    priced("44", -9, 0.02),
+    :put(priced("44", -9, 0.02)),
     :put(block("44", -5)),
-    priced("44", 0, mistake),
+    :put(priced("44", 0, mistake)),
     :erase("44", day(0)),
   ])
   expect previewed(register, "4470", 1) == last
@@ -180,19 +176,101 @@ test "a price that's erased can lower a blocked range's last price, but not rais
 
 test "a covered cut gives way to a lower price before it" {
   register = after_saving([
-    priced("44", -9, 0.03), priced("44", 4, 0.02), :put(block("44", 4)), priced("44", 2, 0.01),
+    :put(priced("44", -9, 0.03)), :put(priced("44", 4, 0.02)), :put(block("44", 4)),
+    :put(priced("44", 2, 0.01)),
   ])
   expect previewed(register, "4470", 5) == some(0.01)
 }
 
 test "forgetting a deleted range's past doesn't give it the last price of one that's kept" {
   var register = after_saving([
-    priced("44", -9, 0.02),
-    priced("4470", -9, 0.22),
+    :put(priced("44", -9, 0.02)),
+    :put(priced("4470", -9, 0.22)),
     :put(block("4420", -5)),
     :delete("44", day(-3)),
     :delete("4470", day(-3)),
   ])
   register.forget_before(day(0))
   expect previewed(register, "44701", 0) == some(0.22)
+}
+
+// A block may be dated back over the last price, or take a price cut's own day.
+test "no run of blocks lets a customer be charged more than its list said, until a notice could end" (
+  listed: List<SmallLine>,
+  blocked: List<SmallLine>,
+  entered: List<SmallLine>,
+  last: SmallEdit,
+  forgets: Bool,
+) {
+  set_time_limit(120s)
+  var register = Register()
+  id = register.save_customer(none, "Lumen", Terms { notice_days: 3 })
+  register.revise(id, listed.map(small => Edit.put(small.line())), day(0), true)
+  promised = copy register.customers[0].deck
+
+  for small in blocked {
+    register.revise(id, [:put(block(small.line().prefix, small.from))], day(2), false)
+  }
+
+  if forgets { register.forget_before(day(2)) }
+  changes = entered.map(small => small.line()).filter(line => line.charge() is not none)
+  for change in changes.map(line => Edit.put(line)) + [last.full()] {
+    register.revise(id, [change], day(2), false) catch :too_soon(_) { continue }
+    for number in small_numbers {
+      for on in 2..5 {
+        was = promised.price(number, day(on)) else continue
+        expect (register.customers[0].deck.price(number, day(on)) else 0) <= was
+      }
+    }
+  }
+}
+
+test "a block that's dated back holds a range to its last price, until it has a new one" {
+  var register = Register()
+  id = register.save_customer(none, "Lumen", Terms { notice_days: 7 })
+  register.revise(id, [:put(priced("44", -9, 0.01)), :put(priced("44", -5, 0.02))], day(0), true)
+  register.revise(id, [:put(block("44", -5)), :put(block("44", -9))], day(0), false)
+  expect register.revise(id, [:put(priced("44", 6, 0.03))], day(0), false) fails :too_soon(_)
+  expect register.revise(id, [:put(priced("44", 36, 0.03))], day(30), false) fails :too_soon(_)
+  expect json.try_decode<Register>(json.encode(register)) == register
+
+  var other = copy register
+  other.revise(id, [:put(priced("44", 0, 0.02))], day(0), false)
+
+  register.revise(id, [:put(priced("44", 7, 0.03)), :put(block("44", 20))], day(0), false)
+  register.revise(id, [:put(priced("44", 30, 0.03))], day(30), false)
+}
+
+test "forgetting the past keeps a blocked range's last price" {
+  var register = Register()
+  id = register.save_customer(none, "Lumen", Terms { notice_days: 7 })
+  blocked = each("44", "4470")
+  register.revise(
+    id,
+    [
+      :put(priced("44", -9, 0.02)),
+      :put(block(blocked, -5)),
+      :put(priced("44", if blocked == "44" { 9 } else { -3 }, 0.5)),
+    ],
+    day(0),
+    true,
+  )
+  register.forget_before(day(0))
+  expect register.revise(id, [:put(priced("4470", 0, 0.03))], day(0), false) fails :too_soon(_)
+  register.revise(id, [:put(priced("4470", 0, 0.02))], day(0), false)
+}
+
+test "a notice's block keeps alive a price cut that it covers" {
+  var register = Register()
+  id = register.save_customer(none, "Lumen", Terms { notice_days: 7 })
+  (blocked, cut_on) = (each("44", "4470"), each(0, 3))
+  register.revise(
+    id,
+    [:put(priced("44", -9, 0.02)), :put(priced("44", cut_on, 0.01))],
+    day(0),
+    true,
+  )
+  register.give_notice(id, [block(blocked, 0), block(blocked, 3), priced(blocked, 7, 0.22)], day(0))
+  expect register.revise(id, [:put(priced(blocked, 4, 0.02))], day(0), false) fails :too_soon(_)
+  register.revise(id, [:put(priced(blocked, 4, 0.01))], day(0), false)
 }
