@@ -1,7 +1,7 @@
 // Registers and backups that earlier releases wrote, kept here as fixed text.
 import test_tabs
 import ./page_fixtures {
-  is_refused, open_lists, open_z_on_a, previewed_shifts, restore, save_rate, y, z,
+  is_refused, open_empty, open_lists, open_z_on_a, previewed_shifts, restore, save_rate, y, z,
 }
 
 with test_tabs
@@ -72,4 +72,30 @@ test "an older register's covered price is kept for just the ranges that had it,
   save_rate(tab, z, "4420", "0.01", "2027-03-01")
   save_rate(tab, z, "4420", none, "2027-03-01")
   expect is_refused(tab, "4420", "0.02", "03-02")
+}
+
+// This is the backup of January 2027's page, once Z's 4470 was priced at $0.015 and then blocked,
+// both from today.
+const covered_by_range = [
+  `{"suppliers":[{"id":1,"name":"A","deck":{"listings":{`,
+  `"44":{"destination":"","history":{"changes":[{"from":"2027-02-20","price":0.010000}]}},`,
+  `"447":{"destination":"","history":{"changes":[{"from":"2027-02-20","price":0.015000}]}},`,
+  `"4470":{"destination":"","history":{"changes":[{"from":"2027-02-20","price":0.200000}]}}}}}],`,
+  `"customers":[{"id":4,"name":"Z","terms":{"notice_days":7,"markup":10},"deck":{"listings":{`,
+  `"44":{"destination":"","history":{"changes":[{"from":"2027-02-20","price":0.020000}]}},`,
+  `"4470":{"destination":"","history":{"changes":[{"from":"2027-03-01","is_blocked":true}]}}}},`,
+  `"notices":[],`,
+  `"covered_prices":{"by_prefix":{"4470":{"changes":[{"from":"2027-03-01","price":0.015000}]}}},`,
+  `"covered":[],"is_upgraded":false}],"next_id":5}`,
+].join("")
+
+test "a backup's covered price still holds its range, and is stored in just the same text" {
+  tab = open_empty("/")
+  restore(tab, covered_by_range)
+  expect tab.stored(:local, "register") == covered_by_range
+  expect is_refused(tab, "4470", "0.02", "03-02")
+  expect previewed_shifts(tab)
+    == ["+44 70 From Mar 2 Blocked by 4470 last $0.0150 → $0.0200 by 4470"]
+  save_rate(tab, z, "4470", "0.015", "2027-03-02")
+  expect tab.stored_keys(:local) == ["register"]
 }

@@ -146,6 +146,18 @@ test "a tab whose unsaved changes are overtaken says so, offers a backup, and sa
   expect_proposal(first)
 }
 
+test "restoring the backup of unsaved changes replaces the other tab's notice, until it's undone" {
+  (first, second) = (open_unsaved(), open_tab("/"))
+  schedule_proposal(second, true)
+  first.click("Download a backup of them")
+  restore(first, first.downloads()[0].text())
+  first.click("Rate lists")
+  expect list_names(first) == ["A", "East", "Z"] and second.count(css(".notice")) == 0
+  first.click("Undo")
+  expect list_names(first) == ["A", "Z"]
+  expect second.texts(css(".notice summary")) == ["Mar 1: 2 lines"]
+}
+
 fn stored(tab: BrowserTab) -> Register {
   json.try_decode<Register>(tab.stored(:local, "register") else "") else panic("it's unreadable")
 }

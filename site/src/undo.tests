@@ -1,7 +1,7 @@
 // Undo and Redo. That they also end at midnight, and when another tab saves, is in midnight.tests
 // and two_tabs.tests.
-import test_tabs { wait }
-import ./page_fixtures { Wipe, column, list_names, open_small, wipe_out }
+import test_tabs { BrowserTab, wait }
+import ./page_fixtures { Wipe, a, column, list_names, open_lists, open_small, wipe_out }
 
 with test_tabs
 
@@ -32,4 +32,23 @@ test "a reload ends Undo, as the page warned when something was wiped out" {
   said = wipe_out(tab, each(Wipe.all))
   tab.reload()
   expect tab.is_disabled("Undo") and said.contains("a reload")
+}
+
+fn change_44(tab: BrowserTab, price: Str) {
+  tab.click("Change 44")
+  tab.type("Dollars a minute", price)
+  tab.click("Save rate")
+}
+
+test "Undo goes back 30 changes, and a new change ends Redo" {
+  set_time_limit(120s)
+  tab = open_lists("/lists/{a}")
+  for step in 101..=131 { change_44(tab, "0.0{step}") }
+  expect column(tab, "Rates", 4)[0] == "$0.0131 since Mar 1"
+  for _ in 0..30 { tab.click("Undo") }
+  expect column(tab, "Rates", 4)[0] == "$0.0101 since Mar 1" and tab.is_disabled("Undo")
+  tab.click("Redo")
+  expect column(tab, "Rates", 4)[0] == "$0.0102 since Mar 1" and not tab.is_disabled("Redo")
+  change_44(tab, "0.011")
+  expect tab.is_disabled("Redo")
 }

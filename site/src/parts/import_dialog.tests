@@ -1,5 +1,5 @@
-import test_tabs { css, role }
-import ../page_fixtures { column, open_small }
+import test_tabs { BrowserTab, css, role }
+import ../page_fixtures { a, column, open_lists, open_small, paste }
 
 with test_tabs
 
@@ -91,4 +91,30 @@ test "a move is offered just when it would put all of an import after the notice
     tab.click("Import")
     expect column(tab, "Rates", 5)[..2] == ["$0.0500 from Mar 8", "$0.0500 from Mar 8"]
   }
+}
+
+// Opens A's import with a row for each of 4471 to 4477.
+fn paste_seven(price: Str) -> BrowserTab {
+  tab = open_lists("/lists/{a}")
+  rows = List.filled_by(7, at => "{4471 + at},{price}")
+  paste(tab, "Prefix,Price\n{rows.join("\n")}")
+  tab
+}
+
+test "five bad rows are named, and the rest are counted" {
+  named = List.filled_by(5, at => "Row {at + 2}: “free” isn't a price such as 0.0125.")
+  expect paste_seven("free").texts(css(".problems li")) == named + ["And 2 more."]
+}
+
+test "a preview lists four new losses, and a deletion names six narrower prefixes" {
+  tab = paste_seven("0.05")
+  expect tab.texts(css(".new-losses > b")) == ["This opens or deepens 7 losses"]
+  expect tab.texts(css(".new-losses .digits"))
+    == ["+44 7145678901", "+44 7245678901", "+44 7345678901", "+44 7445678901"]
+  expect tab.is_visible("The Losses screen will list the rest.")
+  tab.click("Import")
+  tab.click("Delete 447")
+  expect tab.is_visible(
+    "Narrower prefixes keep their own rates: 4470, 4471, 4472, 4473, 4474, 4475 and 2 more."
+  )
 }

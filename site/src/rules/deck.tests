@@ -1,4 +1,4 @@
-import ./fixtures { SmallDay, SmallLine, block, day, deck_of, small_deck, small_numbers }
+import ./fixtures { SmallDay, SmallLine, block, day, deck_of, priced, small_deck, small_numbers }
 
 test "the longest prefix wins, even if it's the cheaper one" {
   uk = deck_of([("4477", 0, 0.01), ("44", 0, 0.02), ("447", 0, 0.05)])
@@ -36,6 +36,25 @@ test "only a block takes more room than a price did" {
   uk.put(block("44", 1))
   expect json.encode(uk.listings["44"].history)
     == `{"changes":[{"from":"2027-01-01","price":0.020000},{"from":"2027-01-02","is_blocked":true}]}`
+}
+
+test "a line is stored with just the fields that it needs, and reads back" {
+  lines = [
+    priced("44", 0, 0.02),
+    Line { ..block("44", 1), destination: "UK" },
+    priced("44", 2, none),
+  ].list()
+  text = [
+    `[{"prefix":"44","from":"2027-01-01","price":0.020000},`,
+    `{"prefix":"44","from":"2027-01-02","is_blocked":true,"destination":"UK"},`,
+    `{"prefix":"44","from":"2027-01-03"}]`,
+  ].join("")
+  expect json.encode(lines) == text and json.try_decode<List<Line>>(text) == lines
+}
+
+test "a stored entry or line that's both a price and a block is refused" {
+  both = `{"prefix":"44","from":"2027-01-01","price":0.02,"is_blocked":true}`
+  expect json.try_decode<Line>(both) is none and json.try_decode<Change>(both) is none
 }
 
 // The model reads the lines as they were entered, and shares nothing with the deck.

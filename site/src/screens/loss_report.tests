@@ -1,7 +1,7 @@
 import test_tabs { css, open_tab }
 import ../page_fixtures {
   Lists, a, cheap_costs, column, enter_rate, loss_rows, open_empty, open_lists, open_small,
-  open_z_on_a, paste, unrouted_rows, z,
+  open_z_on_a, paste, unrouted_rows, usual_costs, usual_price, z,
 }
 
 with test_tabs
@@ -108,4 +108,17 @@ test "a customer whose only supplier is removed has no route, until that's undon
   expect loss_rows(tab) == ["Z, +44 70, From today, $0.1800"] and unrouted_rows(tab) == []
   tab.visit("/lists/{z}")
   expect tab.is_visible("Routed over just A.")
+}
+
+test "a loss in no known country is listed, and leads to its place in the overlay" {
+  tab = open_lists("/", lists: Lists {
+    a: usual_costs + ["999,0.05"],
+    z: some(usual_price + ["999,0.02"]),
+  })
+
+  expect loss_rows(tab) == ["Z, +44 70, From today, $0.1800", "Z, +999, From today, $0.0300"]
+  expect column(tab, "Losses", 4)[1] == "+999345678901"
+  tab.click(css("a.row-link", text: "Unnamed range"))
+  expect tab.value("Country") == "999"
+  expect tab.texts(css("option[value='999']")) == ["Other numbers +999 · has losses"]
 }

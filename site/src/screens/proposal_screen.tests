@@ -1,5 +1,8 @@
 import test_tabs { BoundingBox, css, role }
-import ../page_fixtures { Lists, column, open_empty, open_lists, open_small, usual_price }
+import ../page_fixtures {
+  Lists, column, open_empty, open_lists, open_small, proposed_lines, schedule_proposal, usual_price,
+  z,
+}
 
 with test_tabs
 
@@ -91,6 +94,27 @@ test "what's saved is the proposal that was shown, with the analyst's choices" {
     "4470,UK Personal,0.2660,2027-03-10",
     "4477,UK Cheap Mobile,0.0200,2027-03-10",
   ]
+}
+
+test "a letter follows a renaming, but neither a longer notice nor an erasure" {
+  tab = open_lists("/")
+  schedule_proposal(tab, false)
+  tab.visit("/lists/{z}")
+  tab.click("More for this list")
+  tab.click("Edit customer")
+  tab.type("Name", "Zed")
+  tab.type("Notice period, days", "30")
+  tab.click("Save")
+  expect column(tab, "Rates", 5) == ["–", "$0.2200 from Mar 8"]
+
+  tab.click("History of 4470")
+  tab.click("$0.2200 from Mar 8")
+  tab.click("Erase entry")
+  tab.click("Proposals")
+  tab.click("Copy letter")
+  expect tab.copied()?.lines().first() == "Rate notice for Zed, March 1, 2027"
+  expect tab.copied()?.lines().last() == "2027-03-08  +44 70        $0.2200    United Kingdom"
+  expect proposed_lines(tab) == ["+44 70, Mar 31 in 30 days, $0.2200"]
 }
 
 // The last of these customers pays least, so it has the deepest loss.
