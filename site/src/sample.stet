@@ -6,6 +6,7 @@ import ./rules/customers { Terms }
 import ./rules/deck { Line }
 import ./rules/digits { Digits }
 import ./rules/edits { Edit }
+import ./rules/history { Charge }
 import ./rules/prices
 import ./rules/register { Register }
 import ./rules/routing { Choice }
@@ -49,12 +50,10 @@ fn build(today: Date) -> Register {
 fn rates_of(name: Str, today: Date) -> List<Edit> {
   rows.filter(row => row.list == name).map(row => {
     from = today.plus_days(row.starts_in) else panic("the clock is far out")
-    Edit.put(Line {
-      prefix: row.prefix,
-      from,
-      price: prices.read(row.price),
-      is_blocked: row.price == "blocked",
-      destination: row.destination,
-    })
+    Edit.put(Line { prefix: row.prefix, from, charge: row.charge(), destination: row.destination })
   })
+}
+
+fn Row.charge(self) -> Charge? {
+  if @price == "blocked" { :blocked } else { :priced(try prices.read(@price)) }
 }

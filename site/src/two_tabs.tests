@@ -166,7 +166,7 @@ fn stored(tab: BrowserTab) -> Register {
 fn store_notice(tab: BrowserTab, is_heard: Bool) -> Register {
   var newer = stored(tab)
   today = Date.of(2027, 3, 1) else panic("that's a date")
-  newer.give_notice(z, [Line { prefix: "4470", from: today, price: none, is_blocked: true }], today)
+  newer.give_notice(z, [Line { prefix: "4470", from: today, charge: :blocked }], today)
   tab.store(:local, "register", json.encode(newer), is_heard: is_heard)
   newer
 }

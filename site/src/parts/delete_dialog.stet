@@ -46,8 +46,8 @@ view Fallback(deck: Deck, prefix: Digits, day: Date) {
     .sorted()
   later = deck.listings.get(prefix)?.history.changes.filter(it => it.from > day) else []
   dropped = [
-    (later.count(it => it.price is not none), "later price"),
-    (later.count(it => it.is_blocked), "later block"),
+    (later.count(it => it.charge is some(:priced(_))), "later price"),
+    (later.count(it => it.charge == :blocked), "later block"),
   ].filter_map(((count, noun)) => if count > 0 { count.with_noun(noun, "{noun}s") } else { none })
 
   <ol class="ladder" aria-label="What it falls back to on {short_date(day, state.today)}">

@@ -40,7 +40,7 @@ pub view HistoryDialog(id: Int, deck: Deck, prefix: Digits, on.close) {
                 checked={@chosen == change.from}
                 on.change={@chosen = change.from}
               />
-              "{change.charge().map(charge => charge_text(charge)) else "Deleted"} from {short_date(change.from, state.today)}"
+              "{change.charge.map(charge => charge_text(charge)) else "Deleted"} from {short_date(change.from, state.today)}"
             </label>
           }
         }

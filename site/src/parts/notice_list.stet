@@ -38,12 +38,12 @@ fn letter(name: Str, notice: Notice) -> Text {
   text.add(
     "These rates, in dollars a minute, take effect on the dates shown. The longest matching prefix decides a call's rate.\n"
   )
-  if notice.lines.any(line => line.is_blocked) {
+  if notice.lines.any(line => line.charge == :blocked) {
     text.add("Blocks start on their own dates, without notice. A blocked call isn't carried.\n")
   }
 
   for line in notice.lines {
-    price = line.charge().map(charge => charge_text(charge)) else "deleted"
+    price = line.charge.map(charge => charge_text(charge)) else "deleted"
     text.add(
       "\n{line.from}  {countries.dialed(line.prefix).pad_end(12)}  {price.pad_end(9)}  {line.destination}"
     )

@@ -4,6 +4,7 @@ import widgets/dialog
 import ../rules/deck { Deck, Line }
 import ../rules/digits { Digits }
 import ../rules/edits { Edit }
+import ../rules/history { Charge }
 import ../rules/prefixes
 import ../rules/prices
 import ../state
@@ -18,22 +19,22 @@ pub view RateDialog(id: Int, deck: Deck, known: Digits?, on.close) {
   var is_blocked = false
   var from: Date? = state.today
 
-  live changes: List<Edit> = match (prefixes.read(@prefix), prices.read(@price), @from) {
-    (some(start), amount, some(day)) if @is_blocked or amount is not none => [
-      :put(Line {
-        prefix: start,
-        from: day,
-        price: if @is_blocked { none } else { amount },
-        is_blocked: @is_blocked,
-        destination: @destination.trim(),
-      }),
+  live charge: Charge? = if @is_blocked {
+    :blocked
+  } else {
+    prices.read(@price).map(it => :priced(it))
+  }
+
+  live changes: List<Edit> = match (prefixes.read(@prefix), @charge, @from) {
+    (some(start), some(charge), some(day)) => [
+      :put(Line { prefix: start, from: day, charge, destination: @destination.trim() }),
     ]
     else => []
   }
 
   live missing = if prefixes.read(@prefix) is none {
     prefixes.explain("A prefix has 1 to 15 digits, and begins with the country code.", @prefix)
-  } else if not @is_blocked and prices.read(@price) is none {
+  } else if @charge is none {
     "Give a price such as 0.0125, with at most six decimal places."
   } else {
     "Give the day that it starts."

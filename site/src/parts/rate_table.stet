@@ -56,8 +56,8 @@ fn rows_of(deck: Deck, today: Date) -> List<Row> {
       price: charge?.price(),
       since: current?.from,
       next_from: next?.from,
-      next_price: next?.price,
-      is_next_blocked: next is some(change) and change.is_blocked,
+      next_price: next?.price(),
+      is_next_blocked: next is some(change) and change.charge == :blocked,
       fallback_prefix: fallback?.prefix,
       fallback_price: fallback?.charge.price(),
     })

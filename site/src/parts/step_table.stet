@@ -28,7 +28,7 @@ fn row_of(step: Step) -> Row {
     destination: step.line.destination,
     from: step.line.from,
     purpose: step.purpose,
-    is_deletion: step.line.charge() is none,
+    is_deletion: step.line.charge is none,
     listed: step.listed,
     cost: step.cost,
     proposed: step.proposed,

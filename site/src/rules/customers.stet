@@ -61,7 +61,7 @@ pub spec fn Customer.keeps_last_prices(self, earlier: Customer, today: Date) -> 
 // Only a block can cover up a price.
 pub spec fn Customer.is_notified(self, earlier: Customer, lines: [Line], today: Date) -> Bool {
   (@id, @name, @terms, @choice) == (earlier.id, earlier.name, earlier.terms, earlier.choice)
-    and (@covered_prices == earlier.covered_prices or any line in lines { line.is_blocked })
+    and (@covered_prices == earlier.covered_prices or any line in lines { line.charge == :blocked })
     and @deck.adds(lines, earlier.deck)
     and @notices.last() is some(notice)
     and notice.given_on == today
@@ -83,7 +83,7 @@ pub spec fn Customer.is_repriced_early(self, lines: [Line], today: Date) -> Bool
 // earlier day, or under other terms, so their dates are checked again. A block needs no notice, and
 // nor do the lines that end it or keep a narrower range out of it.
 pub fn Customer.give_notice(edit self, lines: [Line], today: Date) {
-  spec has_block = any line in lines { line.is_blocked }
+  spec has_block = any line in lines { line.charge == :blocked }
   spec is_early = any line in lines { time.days_between(today, line.from) < old @terms.notice_days }
   spec is_backdated = any line in lines { line.from < today }
 
@@ -128,7 +128,7 @@ pub fn Customer.give_notice(edit self, lines: [Line], today: Date) {
     revised.put(line)
   }
 
-  if lines.any(line => line.is_blocked) {
+  if lines.any(line => line.charge == :blocked) {
     changes = lines.map(line => Edit.put(line))
     shifts = edits.shifts(@deck, changes)
     proof are_its_shifts(shifts, @deck, lines, changes, revised)

@@ -4,15 +4,20 @@ import json { Json }
 import time { Date }
 import ./days { earliest, is_before }
 import ./digits { Digits }
-import ./history { Change, Charge, History }
+import ./history { Change, Charge, History, StoredChange }
 import ./prices { Price }
 
 pub data Listing { destination: Text, history: History }
 
 pub data Deck { listings: Map<Digits, Listing> = Map() }
 
-// One line of a rate list. With no price and no block, it deletes the prefix from that day.
-pub data Line {
+// One line of a rate list. With no charge, it deletes the prefix from that day.
+pub data Line { prefix: Digits, from: Date, charge: Charge?, destination: Text = "" }
+
+pub fn Line.change(self) -> Change { Change { from: @from, charge: @charge } }
+
+// A notice's lines are stored in the same way as a history's changes.
+pub data StoredLine {
   prefix: Digits,
   from: Date,
   price: Price?,
@@ -20,13 +25,19 @@ pub data Line {
   destination: Text = "",
 } where price is none or not is_blocked
 
-pub Line is Json { omits_defaults = true }
+pub StoredLine is Json { omits_defaults = true }
 
-pub fn Line.change(self) -> Change {
-  Change { from: @from, price: @price, is_blocked: @is_blocked }
+pub Line is StandIn {
+  fn stand_in(self) -> StoredLine {
+    StoredChange { from, price, is_blocked } = @change().stand_in()
+    StoredLine { prefix: @prefix, from, price, is_blocked, destination: @destination }
+  }
+
+  fn from_stand_in(take stored: StoredLine) -> Line? {
+    StoredLine { prefix, from, price, is_blocked, destination } = take stored
+    Line { prefix, from, charge: history.stored_charge(price, is_blocked), destination }
+  }
 }
-
-pub fn Line.charge(self) -> Charge? { @change().charge() }
 
 // The prefix that decides a number's rate, and what it says.
 pub data Match { prefix: Digits, charge: Charge }
@@ -41,7 +52,7 @@ pub fn Deck.charge_of(self, prefix: Str, day: Date) -> Charge? {
     every entry in listing.history.changes {
       if entry.from <= day
           and not any next in listing.history.changes { entry.from < next.from <= day } {
-        result == entry.charge()
+        result == entry.charge
       }
     }
   }
@@ -49,7 +60,7 @@ pub fn Deck.charge_of(self, prefix: Str, day: Date) -> Charge? {
   // There's nothing before the prefix's first entry, or for a prefix that isn't listed.
   claim if result is not none {
     @listings.get(prefix) is some(listing)
-      and any entry in listing.history.changes { entry.from <= day and entry.charge() == result }
+      and any entry in listing.history.changes { entry.from <= day and entry.charge == result }
   }
 
   (try @listings.get(prefix)).history.charge_on(day)
@@ -270,7 +281,7 @@ pub spec fn Deck.entry_of(self, prefix: Str, day: Date) -> Change? {
 
 // Records a line. One that names no destination leaves the prefix's name as it was.
 pub fn Deck.put(edit self, line: Line) {
-  claim @charge_of(line.prefix, line.from) == line.charge()
+  claim @charge_of(line.prefix, line.from) == line.charge
 
   // The line lasts until its prefix's next entry, and that one and any after it still stand.
   claim every prefix: Text, day: Date {
@@ -319,8 +330,7 @@ pub fn Deck.lines(self) -> List<Line> {
       lines.push(Line {
         prefix,
         from: change.from,
-        price: change.price,
-        is_blocked: change.is_blocked,
+        charge: change.charge,
         destination: listing.destination,
       })
     }
@@ -341,7 +351,7 @@ pub spec fn Deck.agrees_from(self, day: Date, other: Deck) -> Bool {
 pub fn Deck.blocked_from(self, day: Date) -> List<Digits> {
   @listings.keys().filter(prefix => {
     @charge_of(prefix, day) == :blocked
-      or @listings[prefix].history.changes.any(it => it.from > day and it.is_blocked)
+      or @listings[prefix].history.changes.any(it => it.from > day and it.charge == :blocked)
   })
 }
 
@@ -366,7 +376,5 @@ pub fn Deck.drop_unused(edit self) {
 
   claim every prefix, listing in @listings { identical((old @listings).get(prefix), some(listing)) }
 
-  @listings.retain(
-    (_, listing) => listing.history.changes.any(change => change.charge() is not none)
-  )
+  @listings.retain((_, listing) => listing.history.changes.any(change => change.charge is not none))
 }

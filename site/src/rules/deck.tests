@@ -61,8 +61,7 @@ test "a stored entry or line that's both a price and a block is refused" {
 fn model_price(lines: [Line], number: Str, on: Date) -> Price? {
   var best: Line? = none
   for at, line in lines {
-    is_deletion = line.price is none and not line.is_blocked
-    if line.from > on or is_deletion or not number.starts_with(line.prefix) { continue }
+    if line.from > on or line.charge is none or not number.starts_with(line.prefix) { continue }
     is_replaced = any other_at, other in lines {
       other.prefix == line.prefix and other.from <= on and (other.from, other_at) > (line.from, at)
     }
@@ -70,7 +69,7 @@ fn model_price(lines: [Line], number: Str, on: Date) -> Price? {
     if not is_replaced and line.prefix.size > (best?.prefix.size else 0) { best = line }
   }
 
-  (try best).price
+  if best?.charge is some(:priced(price)) { price } else { none }
 }
 
 test "a deck agrees with a plain reading of its lines" (lines: List<SmallLine>, on: SmallDay) {

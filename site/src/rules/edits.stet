@@ -60,7 +60,7 @@ pub spec fn is_last_word(edits: [Edit], at: Int) -> Bool {
 
 pub spec fn is_in_effect(change: Edit, deck: Deck) -> Bool {
   match change {
-    :put(line) => deck.charge_of(line.prefix, line.from) == line.charge()
+    :put(line) => deck.charge_of(line.prefix, line.from) == line.charge
     :delete(prefix, from) => every day: Date { day < from or deck.charge_of(prefix, day) is none }
     :erase(prefix, from) => every entry: Change {
       entry.from != from or not deck.has_entry(prefix, entry)
@@ -86,7 +86,7 @@ pub fn applied(deck: Deck, edits: [Edit]) -> Deck {
   // Until it gets another kind of edit, a prefix has its lines' prices on just the days they last.
   claim every prefix: Text, day: Date {
     if only_puts(edits, prefix, day) {
-      result.charge_of(prefix, day) == deck.entry_after(lines_of(edits), prefix, day)?.charge()
+      result.charge_of(prefix, day) == deck.entry_after(lines_of(edits), prefix, day)?.charge
     }
   }
 
@@ -168,9 +168,7 @@ pub fn count_overruled(deck: Deck, edits: [Edit]) -> Int {
   edits.sum(change => {
     :relist(prefix, from, history) = change else return 0
     listing = deck.listings.get(prefix) else return 0
-    listing.history.changes.count(
-      it => it.from >= from and it.charge() != history.charge_on(it.from)
-    )
+    listing.history.changes.count(it => it.from >= from and it.charge != history.charge_on(it.from))
   })
 }
 

@@ -45,7 +45,7 @@ test "a block needs no notice, and ending it is an increase only above the last 
 // The model keeps a plain list of entries, and shares nothing with the deck.
 fn model_charge(entries: [Line], prefix: Str, on: Date) -> Charge? {
   line = try entries.filter(it => it.prefix == prefix and it.from <= on).max_by(it => it.from)
-  if line.is_blocked { :blocked } else { :priced(try line.price) }
+  line.charge
 }
 
 test "any mix of edits agrees with a plain list of entries" (changes: List<SmallEdit>) {
@@ -60,28 +60,18 @@ test "any mix of edits agrees with a plain list of entries" (changes: List<Small
       :delete(prefix, from) => {
         entries.retain(it => it.prefix != prefix or it.from < from)
         if model_charge(entries, prefix, from) is not none {
-          entries.push(Line { prefix, from, price: none })
+          entries.push(Line { prefix, from, charge: none })
         }
       }
       :erase(prefix, from) => entries.retain(it => it.prefix != prefix or it.from != from)
       :relist(prefix, from, history) => {
-        rows = history.changes.map(it => Line {
-          prefix,
-          from: it.from,
-          price: it.price,
-          is_blocked: it.is_blocked,
-        })
+        rows = history.changes.map(it => Line { prefix, from: it.from, charge: it.charge })
 
         entries.retain(it => it.prefix != prefix or it.from < from)
         entries.extend(rows.filter(it => it.from >= from))
         charge = model_charge(rows, prefix, from)
         if model_charge(entries, prefix, from) != charge {
-          entries.push(Line {
-            prefix,
-            from,
-            price: charge?.price(),
-            is_blocked: charge == :blocked,
-          })
+          entries.push(Line { prefix, from, charge })
         }
       }
     }

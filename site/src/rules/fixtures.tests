@@ -16,11 +16,11 @@ pub fn day(number: Int) -> Date {
 
 // With no price, the line deletes its prefix.
 pub fn priced(prefix: Digits, from: Int, price: Price?) -> Line {
-  Line { prefix, from: day(from), price }
+  Line { prefix, from: day(from), charge: price.map(amount => :priced(amount)) }
 }
 
 pub fn block(prefix: Digits, from: Int) -> Line {
-  Line { prefix, from: day(from), price: none, is_blocked: true }
+  Line { prefix, from: day(from), charge: :blocked }
 }
 
 // Builds a deck from rows of a prefix, a day and a price.
@@ -50,12 +50,8 @@ pub fn SmallLine.line(self) -> Line {
     if digit is some(value) { prefix.add("{value}") }
   }
 
-  Line {
-    prefix,
-    from: day(@from),
-    price: @cents.map(cents => Price(Amount.units(cents * 10_000))),
-    is_blocked: @blocks and @cents is none,
-  }
+  if @blocks and @cents is none { return block(prefix, @from) }
+  priced(prefix, @from, @cents.map(cents => Price(Amount.units(cents * 10_000))))
 }
 
 pub fn small_deck(lines: [SmallLine]) -> Deck {

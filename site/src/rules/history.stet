@@ -13,15 +13,30 @@ pub fn Charge.price(self) -> Price? {
   if self is :priced(price) { price } else { none }
 }
 
-// From this day on, the prefix has this price, or is blocked. With neither, it's deleted.
-pub data Change { from: Date, price: Price?, is_blocked: Bool = false }
+// From this day on, the prefix has this price, or is blocked. With no charge, it's deleted.
+pub data Change { from: Date, charge: Charge? }
+
+pub fn Change.price(self) -> Price? { @charge?.price() }
+
+// A change is stored as it was before there were blocks, with a flag that only a block writes. The
+// browser has little room.
+pub data StoredChange { from: Date, price: Price?, is_blocked: Bool = false }
   where price is none or not is_blocked
 
-// Few entries are blocks, and the browser has little room.
-pub Change is Json { omits_defaults = true }
+pub StoredChange is Json { omits_defaults = true }
 
-pub fn Change.charge(self) -> Charge? {
-  if @is_blocked { :blocked } else { :priced(try @price) }
+pub Change is StandIn {
+  fn stand_in(self) -> StoredChange {
+    StoredChange { from: @from, price: @price(), is_blocked: @charge == :blocked }
+  }
+
+  fn from_stand_in(take stored: StoredChange) -> Change? {
+    Change { from: stored.from, charge: stored_charge(stored.price, stored.is_blocked) }
+  }
+}
+
+pub fn stored_charge(price: Price?, is_blocked: Bool) -> Charge? {
+  if is_blocked { :blocked } else { :priced(try price) }
 }
 
 pub type History { pub readonly changes: List<Change> }
@@ -47,7 +62,7 @@ pub fn History.change_on(self, day: Date) -> Change? {
   @changes.last_where(change => change.from <= day)
 }
 
-pub fn History.charge_on(self, day: Date) -> Charge? { (try @change_on(day)).charge() }
+pub fn History.charge_on(self, day: Date) -> Charge? { (try @change_on(day)).charge }
 
 // Returns the first day after this one on which the price may be different.
 pub fn History.next_change(self, day: Date) -> Date? {
@@ -106,8 +121,8 @@ pub fn History.end(edit self, from: Date) {
   }
 
   @changes.retain(change => change.from < from)
-  if @changes.last() is some(last) and last.charge() is not none {
-    @changes.push(Change { from, price: none })
+  if @changes.last() is some(last) and last.charge is not none {
+    @changes.push(Change { from, charge: none })
   }
 }
 
@@ -127,15 +142,13 @@ pub fn History.follow(edit self, other: History, from: Date) {
 
   // Suppliers repeat their old rows in every list, so those only take up an entry if they must.
   charge = other.charge_on(from)
-  if @charge_on(from) != charge {
-    @put(Change { from, price: charge?.price(), is_blocked: charge == :blocked })
-  }
+  if @charge_on(from) != charge { @put(Change { from, charge }) }
 }
 
 // Returns the first change after this day that isn't just the same price or block listed again.
 pub fn History.next_new_charge(self, day: Date) -> Change? {
   charge = @charge_on(day)
-  @changes.first_where(change => change.from > day and change.charge() != charge)
+  @changes.first_where(change => change.from > day and change.charge != charge)
 }
 
 // Drops the changes that had been replaced by this day.

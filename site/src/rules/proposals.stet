@@ -366,8 +366,7 @@ fn reprice(
       line = Line {
         prefix: range.prefix,
         from: day,
-        price: own?.price(),
-        is_blocked: own == :blocked,
+        charge: own,
         destination: naming.destination(deck, suppliers, range.prefix),
       }
 

@@ -4,6 +4,7 @@ import ./fixtures {
   SmallDay, SmallLine, block, day, deck_of, small_deck, small_numbers, suppliers_of,
 }
 import ./losses
+import ./sheets
 
 fn customer_of(selling: Deck, notice_days: SmallDay) -> Customer {
   Customer { id: 9, name: "Lumen", terms: Terms { notice_days }, deck: selling }
@@ -11,8 +12,7 @@ fn customer_of(selling: Deck, notice_days: SmallDay) -> Customer {
 
 fn summary(selling: Deck, buying: Deck, choices: Choices = Choices { markup: 10 }) -> List<Text> {
   propose(customer_of(selling, 5), suppliers_of([buying]), choices, day(0)).map(step => {
-    price = step.line.price.map(amount => prices.text(amount))
-      else if step.line.is_blocked { "blocked" } else { "delete" }
+    price = sheets.price_cell(step.line.charge)
     "{step.purpose.name} {step.line.prefix} {step.line.from} {price}"
   })
 }

@@ -306,7 +306,7 @@ pub fn Register.revise(edit self, id: Int, changes: [Edit], today: Date, was_tol
 }
 
 pub fn Register.give_notice(edit self, id: Int, lines: [Line], today: Date) {
-  spec has_block = any line in lines { line.is_blocked }
+  spec has_block = any line in lines { line.charge == :blocked }
   spec is_backdated = any line in lines { line.from < today }
 
   // With no block, it's refused just if the customer has gone, or a line starts before its notice

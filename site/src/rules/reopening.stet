@@ -53,12 +53,12 @@ pub fn last_price(deck: Deck, covered: History, number: Digits, day: Date) -> Pr
     some(entry)
       if every on: Date {
         if entry.from <= on <= day { deck.price(number, on) is none }
-      } => result == entry.price
+      } => result == entry.price()
     else => every price: Price { (result == price) == deck.last_charged(price, number, day) }
   }
 
   if covered.change_on(day) is some(entry) and deck.has_no_price(number, entry.from, day) {
-    return entry.price
+    return entry.price()
   }
 
   deck.last_price(number, day)
@@ -84,8 +84,10 @@ pub data Save { changes: [Edit], today: Date, first_allowed: Date }
 // Each of a number's covered prices was covered already, or was the number's own on that day.
 pub spec fn are_its_own(kept: History, earlier: History, deck: Deck, number: Digits) -> Bool {
   every entry in kept.changes {
-    (entry.price is some(price) and deck.price(number, entry.from) == price)
-      or any other in earlier.changes { other.from == entry.from and other.price == entry.price }
+    (entry.price() is some(price) and deck.price(number, entry.from) == price)
+      or any other in earlier.changes {
+        other.from == entry.from and other.price() == entry.price()
+      }
   }
 }
 
@@ -185,13 +187,13 @@ fn followed(
       rate is none and revised.price(number, day) is none and covered.change_on(day)?.from == day
 
     if is_taken or is_still_covered {
-      price = if is_taken { rate?.price } else { covered.change_on(day)?.price }
+      price = if is_taken { rate?.price } else { covered.change_on(day)?.price() }
       shown = last_price(revised, kept, number, day)
 
       // A price that hasn't begun, or that was erased as a mistake, only counts if it's lower.
       was_charged = has_begun and not (rate is some(found) and erased.has(found.prefix))
       if price != shown and (was_charged or is_lower(price, shown)) {
-        kept.put(Change { from: day, price })
+        kept.put(covering(day, price))
       }
     }
 
@@ -206,6 +208,11 @@ fn followed(
   }
 
   kept
+}
+
+// An entry with no price says that the number has no last price from that day.
+fn covering(from: Date, price: Price?) -> Change {
+  Change { from, charge: price.map(amount => :priced(amount)) }
 }
 
 fn is_lower(price: Price?, limit: Price?) -> Bool {
@@ -225,7 +232,7 @@ pub fn Covered.after_forgetting(self, deck: Deck, shortened: Deck, day: Date) ->
 
     price = last_price(deck, covered, prefix, day)
     if last_price(shortened, kept, prefix, day) is some(shown) and shown != price {
-      kept.put(Change { from: day, price })
+      kept.put(covering(day, price))
     }
 
     all.by_prefix[prefix] = kept
@@ -272,7 +279,7 @@ pub fn upgrade(entries: [OlderCovered], deck: Deck) -> Covered {
         and deck.listings.get(found.prefix) is some(listing)
         and listing.history.changes.any(it => it.from < entry.since)
       if not had_its_own and is_lower(entry.price, last_price(deck, kept, prefix, entry.since)) {
-        kept.put(Change { from: entry.since, price: entry.price })
+        kept.put(covering(entry.since, entry.price))
       }
     }
 

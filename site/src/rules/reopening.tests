@@ -76,7 +76,7 @@ fn edit_for(step: Step, deck: Deck, today: Int) -> Edit? {
     :delete(small, _) => :delete(small.line().prefix, day(max(small.from, today)))
     :erase_block(small) => {
       prefix = small.line().prefix
-      entry = try deck.listings.get(prefix)?.history.changes.last_where(it => it.is_blocked)
+      entry = try deck.listings.get(prefix)?.history.changes.last_where(it => it.charge == :blocked)
       :erase(prefix, entry.from)
     }
     :wait => none
@@ -213,7 +213,7 @@ test "no run of blocks lets a customer be charged more than its list said, until
   }
 
   if forgets { register.forget_before(day(2)) }
-  changes = entered.map(small => small.line()).filter(line => line.charge() is not none)
+  changes = entered.map(small => small.line()).filter(line => line.charge is not none)
   for change in changes.map(line => Edit.put(line)) + [last.full()] {
     register.revise(id, [change], day(2), false) catch :too_soon(_) { continue }
     for number in small_numbers {

@@ -68,7 +68,7 @@ fn read_rows(text: Str, separator: csv.Separator, default_from: Date) -> Sheet {
       continue
     }
 
-    if seen.get_or_insert((line.prefix, line.from), line.charge()) != line.charge() {
+    if seen.get_or_insert((line.prefix, line.from), line.charge) != line.charge {
       sheet.problems.push("Row {reader.row_number}: {line.prefix} has two prices for {line.from}.")
     }
 
@@ -109,8 +109,7 @@ fn read_line(row: [Text], columns: Columns, default_from: Date) -> Line {
   }
 
   destination = csv.unescape_formula(cell(row, columns.destination))
-  charge = read_charge(row, columns)
-  Line { prefix, from, price: charge?.price(), is_blocked: charge == :blocked, destination }
+  Line { prefix, from, charge: read_charge(row, columns), destination }
 }
 
 // The code may be written as "+44", "0044" or "UK (44)". One with no digits, such as "GB", passes.
@@ -182,7 +181,7 @@ pub spec fn Sheet.due_charge(
   day: Date,
 ) -> Charge? {
   kept = if is_complete and @has_replaced(prefix, from, day) { Deck {} } else { deck }
-  kept.entry_after(@lines, prefix, day)?.charge()
+  kept.entry_after(@lines, prefix, day)?.charge
 }
 
 // A whole list takes over on the day that's asked for, unless none of its rows has begun by then.
@@ -336,10 +335,16 @@ pub fn write(lines: [Line]) -> Text {
   var writer = csv.Writer.for_people(',')
   writer.write_row(["Prefix", "Destination", "Price", "Effective"])
   for line in lines {
-    price = line.price.map(amount => prices.text(amount))
-      else if line.is_blocked { "blocked" } else { "delete" }
-    writer.write_row([line.prefix, line.destination, price, "{line.from}"])
+    writer.write_row([line.prefix, line.destination, price_cell(line.charge), "{line.from}"])
   }
 
   writer.take_text()
+}
+
+pub fn price_cell(charge: Charge?) -> Text {
+  match charge {
+    some(:priced(price)) => prices.text(price)
+    some(:blocked) => "blocked"
+    none => "delete"
+  }
 }

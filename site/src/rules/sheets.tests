@@ -7,8 +7,8 @@ test "columns are found by their usual names, in any order" {
   sheet = read(text, day(0))
   expect sheet.problems == []
   expect sheet.lines == [
-    Line { prefix: "447", from: day(4), price: some(0.05), destination: "UK Mobile" },
-    Line { prefix: "53", from: day(0), price: none },
+    Line { prefix: "447", from: day(4), charge: :priced(0.05), destination: "UK Mobile" },
+    Line { prefix: "53", from: day(0), charge: none },
   ]
 }
 
@@ -110,7 +110,7 @@ test "long prefixes, exact prices and awkward names survive a file" {
   line = Line {
     prefix: "447700900123456",
     from: day(0),
-    price: some(12345.678901),
+    charge: :priced(12345.678901),
     destination: "=A, \"B\"",
   }
 
@@ -167,7 +167,8 @@ test "a price is only taken from a column that has no rival" (
 
   sheet = read(file_of(drawn), day(0))
   if rivals is [only] {
-    expect sheet.problems == [] and sheet.lines.map(line => line.price) == [prices.read(only[1])]
+    expect sheet.problems == []
+      and sheet.lines.map(line => line.charge?.price()) == [prices.read(only[1])]
   } else {
     expect sheet.problems.size == 1
     expect rivals.all(cells => sheet.problems[0].contains("“{cells[0]}”"))
@@ -327,7 +328,7 @@ test "a price is only saved as dollars if nothing in its file says otherwise" (
   } else if currency is some(money) and not money.fits_a_cell {
     expect sheet.problems is [problem] and problem.starts_with("Row 2:")
   } else {
-    expect sheet.problems == [] and sheet.lines is [line] and line.price == 0.01
+    expect sheet.problems == [] and sheet.lines is [line] and line.charge == :priced(0.01)
   }
 }
 
@@ -403,8 +404,9 @@ test "a row is only saved if its whole status says what it is" (
     } else {
       expect sheet.problems == []
         and sheet.lines is [_, line]
-        and line.is_blocked == said.has(:block)
-        and line.price == if said.has(:block) or said.has(:deletion) { none } else { some(0) }
+        and (line.charge == :blocked) == said.has(:block)
+        and line.charge?.price()
+          == if said.has(:block) or said.has(:deletion) { none } else { some(0) }
     }
   }
 }
@@ -454,7 +456,7 @@ test "a line comes from the columns that are said to be read, and from no others
   said = sheet.columns else panic("a file that's read has its columns")
   expect sheet.lines is [line]
     and line.prefix == drawn[said.prefix][1]
-    and line.price == prices.read(drawn[said.price][1])
+    and line.charge?.price() == prices.read(drawn[said.price][1])
     and line.from == day(said.from else 99)
 
   listed = [said.prefix, said.price] + [said.from].filter_map(it => it) + said.others()
