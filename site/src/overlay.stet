@@ -60,16 +60,16 @@ pub fn position_of(prefix: Str, all: [Range]) -> Size {
 
 // Neighboring columns that one deck prices or blocks by the same prefix. A prefix's numbers are all
 // together in dialing order, so no column that lacks a match can come between two of them.
-pub data Segment { key start: Size, width: Size, rate: Match }
+pub data Segment { key start: Size, width: Size, matched: Match }
 
 pub fn segments(deck: Deck, drawn: [Column], day: Date) -> List<Segment> {
   var found = List<Segment>()
   for at, column in drawn {
-    rate = deck.longest_match(column.range.example, day) else continue
-    if edit found.last() is some(last) and last.rate == rate {
+    matched = deck.longest_match(column.range.example, day) else continue
+    if edit found.last() is some(last) and last.matched == matched {
       last.width += 1
     } else {
-      found.push(Segment { start: at, width: 1, rate })
+      found.push(Segment { start: at, width: 1, matched })
     }
   }
 

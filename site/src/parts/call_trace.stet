@@ -53,16 +53,16 @@ view GroupTrace(number: Digits, day: Date, customers: [Customer], choice: Choice
 }
 
 view TraceRow(name: Str, verb: Str, deck: Deck, number: Digits, day: Date, children: view()) {
-  rate = deck.longest_match(number, day)
+  matched = deck.longest_match(number, day)
 
   <li>
     <div class="who">
       <span>
         <b>{name}</b>
-        if rate?.charge != :blocked { " {verb}" }
+        if matched?.charge != :blocked { " {verb}" }
       </span>
       <small>
-        if rate is some(found) {
+        if matched is some(found) {
           "by {found.prefix}"
           if deck.fallback(found.prefix, day) is some(broader) {
             match broader.charge {
@@ -75,8 +75,8 @@ view TraceRow(name: Str, verb: Str, deck: Deck, number: Digits, day: Date, child
         }
       </small>
     </div>
-    <Matched number={number} prefix={rate?.prefix else ""}/>
-    <b class="price">{rate.map(found => charge_text(found.charge)) else "–"}</b>
+    <Matched number={number} prefix={matched?.prefix else ""}/>
+    <b class="price">{matched.map(found => charge_text(found.charge)) else "–"}</b>
     <span class="verdict">children()</span>
   </li>
 }

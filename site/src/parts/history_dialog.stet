@@ -7,7 +7,7 @@ import ../rules/digits { Digits }
 import ../rules/edits { Edit }
 import ../state
 import ./review { ReviewForm }
-import ./wording { charge_text, short_date }
+import ./wording { change_text, short_date }
 
 pub view HistoryDialog(id: Int, deck: Deck, prefix: Digits, on.close) {
   var chosen: Date? = none
@@ -40,7 +40,7 @@ pub view HistoryDialog(id: Int, deck: Deck, prefix: Digits, on.close) {
                 checked={@chosen == change.from}
                 on.change={@chosen = change.from}
               />
-              "{change.charge.map(charge => charge_text(charge)) else "Deleted"} from {short_date(change.from, state.today)}"
+              "{change_text(change)} from {short_date(change.from, state.today)}"
             </label>
           }
         }

@@ -129,14 +129,14 @@ view Lane(name: Str, deck: Deck, columns: [Column], day: Date, is_selling: Bool)
   </div>
   <div class="lane" class.selling={is_selling} role="group" aria-label={name}>
     for segment in overlay.segments(deck, columns, day) {
-      price = segment.rate.charge.price().map(amount => prices.text(amount))
+      price = segment.matched.charge.price().map(amount => prices.text(amount))
       <div
         class="block"
         class.blocked={price is none}
-        title="{segment.rate.prefix} {price.map(amount => "at {amount}") else "is blocked"}"
+        title="{segment.matched.prefix} {price.map(amount => "at {amount}") else "is blocked"}"
         style.grid-column="{segment.start + 1} / span {segment.width}"
       >
-        <small class="digits">{segment.rate.prefix}</small>
+        <small class="digits">{segment.matched.prefix}</small>
         <span>{price else "Blocked"}</span>
       </div>
     }

@@ -4,13 +4,13 @@ import icons { Icon }
 import time { Date }
 import extra/data_table { DataTable }
 import ../rules/countries
-import ../rules/deck { Deck }
+import ../rules/deck { Deck, Match }
 import ../rules/digits { Digits }
-import ../rules/history { Charge }
+import ../rules/history { Change, Charge }
 import ../rules/prices { Price }
 import ../state
 import ./numbers { Dialed }
-import ./wording { dollars, short_date }
+import ./wording { change_text, charge_text, short_date }
 
 table Status | label: Str {
   in_force   | "In force"
@@ -28,16 +28,16 @@ data Row {
   padded: Text,
   destination: Text,
   status: Status,
+  current: Change?,
+  next: Change?,
+  fallback: Match?,
+  // The table can't sort by what's inside a charge, so these are just for that.
   price: Price?,
-  since: Date?,
-  next_from: Date?,
   next_price: Price?,
-  is_next_blocked: Bool,
-  fallback_prefix: Digits?,
   fallback_price: Price?,
 }
 
-Row is fields.Fields
+Row is fields.Fields { skip current; skip next; skip fallback }
 
 fn rows_of(deck: Deck, today: Date) -> List<Row> {
   var rows = List<Row>()
@@ -45,20 +45,18 @@ fn rows_of(deck: Deck, today: Date) -> List<Row> {
     listing = deck.listings[prefix]
     current = listing.history.change_on(today)
     next = listing.history.next_new_charge(today)
-    charge = listing.history.charge_on(today)
     fallback = deck.fallback(prefix, today)
     rows.push(Row {
       prefix,
       dialed: countries.dialed(prefix),
       padded: prefix.pad_end(digits.max_size, fill: '0'),
       destination: listing.destination,
-      status: status_of(charge, next is not none),
-      price: charge?.price(),
-      since: current?.from,
-      next_from: next?.from,
+      status: status_of(current?.charge, next is not none),
+      current,
+      next,
+      fallback,
+      price: current?.price(),
       next_price: next?.price(),
-      is_next_blocked: next is some(change) and change.charge == :blocked,
-      fallback_prefix: fallback?.prefix,
       fallback_price: fallback?.charge.price(),
     })
   }
@@ -106,18 +104,8 @@ pub view RateTable(deck: Deck, on.change: Digits, on.history: Digits, on.delete:
         >
           {row.status.label}
         </span>
-        "price" => <Dated
-          price={row.price}
-          is_blocked={row.status == :blocked}
-          word="since"
-          day={row.since}
-        />
-        "next_price" => <Dated
-          price={row.next_price}
-          is_blocked={row.is_next_blocked}
-          word="from"
-          day={row.next_from}
-        />
+        "price" => <Dated change={row.current} word="since"/>
+        "next_price" => <Dated change={row.next} word="from"/>
         "actions" => <div class="actions">
           <RowButton label="Change {row.prefix}" on.click={on.change(row.prefix)}>
             <Icon name={icons.pencil}/>
@@ -133,11 +121,8 @@ pub view RateTable(deck: Deck, on.change: Digits, on.history: Digits, on.delete:
             <Icon name={icons.trash}/>
           </RowButton>
         </div>
-        else => if row.fallback_prefix is some(prefix) {
-          <div>
-            {row.fallback_price.map(price => dollars(price)) else "Blocked"}
-            <small>"by {prefix}"</small>
-          </div>
+        else => if row.fallback is some(broader) {
+          <div>{charge_text(broader.charge)}<small>"by {broader.prefix}"</small></div>
         } else {
           <span class="muted">"No rate"</span>
         }
@@ -150,12 +135,9 @@ view RowButton(label: Str, children: view(), ...button) {
   <button class="ghost icon small" aria-label={label} data-tip={label} ...>children()</button>
 }
 
-view Dated(price: Price?, is_blocked: Bool, word: Str, day: Date?) {
-  if day is some(from) {
-    <div>
-      {price.map(amount => dollars(amount)) else if is_blocked { "Blocked" } else { "Deleted" }}
-      <small>"{word} {short_date(from, state.today)}"</small>
-    </div>
+view Dated(change: Change?, word: Str) {
+  if change is some(entry) {
+    <div>{change_text(entry)}<small>"{word} {short_date(entry.from, state.today)}"</small></div>
   } else {
     <span class="muted">"–"</span>
   }

@@ -89,9 +89,9 @@ view Shifts(shifts: [Shift]) {
             <Dialed number={shift.range.prefix}/>
             <small>{span_text(shift.span.from, shift.span.until, state.today)}</small>
           </span>
-          <RateCell rate={shift.before} last_price={shift.last_price}/>
+          <MatchCell matched={shift.before} last_price={shift.last_price}/>
           <span class="muted">"→"</span>
-          <RateCell rate={shift.after}/>
+          <MatchCell matched={shift.after}/>
         </li>
       }
     </ul>
@@ -103,14 +103,14 @@ view Shifts(shifts: [Shift]) {
   </div>
 }
 
-view RateCell(rate: Match?, last_price: Price? = none) {
+view MatchCell(matched: Match?, last_price: Price? = none) {
   <span>
-    if rate is some(found) {
+    if matched is some(found) {
       <b>{charge_text(found.charge)}</b><small>"by {found.prefix}"</small>
     } else {
       <b>"No rate"</b>
     }
-    if rate?.charge.price() is none and last_price is some(price) {
+    if matched?.charge.price() is none and last_price is some(price) {
       <small>"last {dollars(price)}"</small>
     }
   </span>

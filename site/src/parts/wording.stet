@@ -1,7 +1,7 @@
 // How the page writes prices and dates.
 import locale
 import time { Date }
-import ../rules/history { Charge }
+import ../rules/history { Change, Charge }
 import ../rules/prices { Amount }
 import ../rules/quotes { Quote }
 
@@ -13,8 +13,8 @@ pub fn charge_text(charge: Charge) -> Text {
   charge.price().map(price => dollars(price)) else "Blocked"
 }
 
-pub fn signed_dollars(amount: Amount) -> Text {
-  "{if amount > 0 { "+" } else { "" }}{dollars(amount)}"
+pub fn change_text(change: Change) -> Text {
+  change.charge.map(charge => charge_text(charge)) else "Deleted"
 }
 
 // Leaves out the year if it's this one.

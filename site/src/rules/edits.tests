@@ -3,11 +3,11 @@ import ./fixtures {
   SmallDay, SmallEdit, SmallLine, block, day, deck_of, priced, small_deck, small_numbers,
 }
 
-fn rate_text(rate: Match?) -> Text { rate.map(it => "{it.prefix}") else "nothing" }
+fn match_text(matched: Match?) -> Text { matched.map(it => "{it.prefix}") else "nothing" }
 
 fn summary(before: Deck, change: Edit) -> List<Text> {
   shifts(before, [change]).map(shift => {
-    "{shift.range.prefix} from {shift.span.from}: {rate_text(shift.before)} to {rate_text(shift.after)}"
+    "{shift.range.prefix} from {shift.span.from}: {match_text(shift.before)} to {match_text(shift.after)}"
   })
 }
 
