@@ -8,7 +8,8 @@ import ./findings { find_all }
 import ./rules/customers { Terms }
 import ./rules/deck { Line }
 import ./rules/edits { Edit }
-import ./rules/register { Refusal, Register }
+import ./rules/refusals { Refusal }
+import ./rules/register { Register }
 import ./rules/routing { Choice }
 import ./sample { sample_register }
 

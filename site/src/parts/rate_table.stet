@@ -37,7 +37,11 @@ data Row {
   fallback_price: Price?,
 }
 
-Row is fields.Fields { skip current; skip next; skip fallback }
+Row is fields.Fields {
+  skip current
+  skip next
+  skip fallback
+}
 
 fn rows_of(deck: Deck, today: Date) -> List<Row> {
   var rows = List<Row>()

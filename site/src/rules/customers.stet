@@ -5,6 +5,7 @@ import ./deck { Deck, Line, same_rate }
 import ./digits { Digits, FullNumber }
 import ./edits { Edit, Shift }
 import ./prices { Markup }
+import ./refusals { Refusal }
 import ./reopening { Covered, OlderCovered, Save }
 import ./routing { Choice }
 
@@ -34,9 +35,6 @@ pub data Customer {
 // The older list stays in the saved form. If reading dropped anything, as a new version would, the
 // slot would keep a second copy of the whole register, and room is short.
 pub Customer is Json { older_covered as "covered" }
-
-pub data TooSoon {}
-pub data Backdated {}
 
 // With seven days' notice given on the 1st, an increase may start on the 8th.
 pub fn Terms.first_allowed(self, notice_day: Date) -> Date {
@@ -134,15 +132,15 @@ pub fn Customer.give_notice(edit self, lines: [Line], today: Date) {
     proof are_its_shifts(shifts, @deck, lines, changes, revised)
     if shifts.first_where(it => it.reprices() and it.span.from < first_allowed) is some(shift) {
       proof is_early_price(self, lines, revised, shift, today)
-      fail TooSoon {}
+      fail Refusal.too_soon(first_allowed)
     }
 
-    if lines.any(line => line.from < today) { fail Backdated {} }
+    if lines.any(line => line.from < today) { fail Refusal.backdated }
     prove every at, line in lines { changes[at].prefix() == line.prefix }
     @covered_prices =
       @covered_prices.after_save(@deck, revised, Save { changes, today, first_allowed })
   } else if lines.any(line => line.from < first_allowed) {
-    fail TooSoon {}
+    fail Refusal.too_soon(first_allowed)
   }
 
   prove every number: FullNumber, day: Date {

@@ -1,5 +1,5 @@
 import ./costs { Costs }
-import ./customers { Terms, TooSoon }
+import ./customers { Terms }
 import ./fixtures {
   SmallDay, SmallLine, block, day, deck_of, small_deck, small_numbers, suppliers_of,
 }
@@ -99,7 +99,7 @@ test "yesterday's proposal is refused today" {
   var customer = customer_of(broad, 5)
   steps =
     propose(customer, suppliers_of([deck_of([("44", 0, 0.05)])]), Choices { markup: 10 }, day(0))
-  expect customer.give_notice(steps.map(step => step.line), day(1)) fails TooSoon {}
+  expect customer.give_notice(steps.map(step => step.line), day(1)) fails :too_soon(day(6))
   expect customer.deck == broad
 }
 

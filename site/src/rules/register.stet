@@ -2,12 +2,13 @@
 import json { Json }
 import time { Date }
 import unicode
-import ./customers { Backdated, Customer, Terms, TooSoon }
+import ./customers { Customer, Terms }
 import ./deck { Deck, Line }
 import ./digits { Digits, FullNumber }
 import ./edits { Edit, Shift }
 import ./reopening { Save }
 import ./routing { Choice, Supplier }
+import ./refusals { Refusal }
 
 part proofs/register
 
@@ -56,29 +57,6 @@ pub spec fn Register.keeps_rates_of(self, earlier: Register) -> Bool {
 pub fn Register.keeps_unseen(self, stored: Register, shown: Register) -> Bool {
   stored.suppliers.all(it => shown.supplier(it.id) == it or @supplier(it.id) == it)
     and stored.customers.all(it => shown.customer(it.id) == it or @customer(it.id) == it)
-}
-
-pub type Refusal =
-  | gone
-  | unseen
-  | no_name
-  | name_taken
-  | no_supplier
-  | backdated
-  | too_soon(first_allowed: Date)
-
-pub fn Refusal.message(self) -> Text {
-  match self {
-    :gone => "That list has been removed."
-    :unseen => "Another tab has saved changes that this would overwrite. Check them, and try again."
-    :no_name => "Give it a name."
-    :name_taken => "There's already one with that name."
-    :no_supplier => "Choose at least one supplier."
-    :backdated =>
-      "The date has changed, and a block can't start before today. Check the proposal again."
-    :too_soon(first_allowed) =>
-      "An increase can't start before {first_allowed}, when the notice ends."
-  }
 }
 
 pub fn Register.new() -> Register { Register { suppliers: [], customers: [], next_id: 1 } }
@@ -365,12 +343,7 @@ pub fn Register.give_notice(edit self, id: Int, lines: [Line], today: Date) {
   }
 
   edit customer = @customers.first_where(it => it.id == id) else fail Refusal.gone
-  customer.give_notice(lines, today) catch refusal {
-    match refusal {
-      TooSoon(_) => fail Refusal.too_soon(customer.terms.first_allowed(today))
-      Backdated(_) => fail Refusal.backdated
-    }
-  }
+  customer.give_notice(lines, today)
 }
 
 pub fn Register.forget_before(edit self, day: Date) {
