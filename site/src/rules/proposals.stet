@@ -17,14 +17,14 @@ import ./routing { Supplier }
 part proofs/proposals
 
 // What the analyst has chosen. The ranges in `skipped` are left to lose money.
-pub data Choices {
+pub data Options {
   markup: Markup,
-  start: Date? = none,
+  no_sooner_than: Date? = none,
   skipped: Set<Digits> = Set(),
   blocks_meanwhile: Bool = false,
 }
 
-fn Choices.markup_for(self, prefix: Digits) -> Markup? {
+fn Options.markup_for(self, prefix: Digits) -> Markup? {
   if @skipped.has(prefix) { none } else { some(@markup) }
 }
 
@@ -59,7 +59,7 @@ pub spec fn mended_charge(
   deck: Deck,
   suppliers: [Supplier],
   markup: Markup?,
-  start: Date,
+  increases_from: Date,
   number: Digits,
   day: Date,
 ) -> Charge? {
@@ -67,7 +67,7 @@ pub spec fn mended_charge(
     return deck.charge(number, day)
   }
 
-  if day < start {
+  if day < increases_from {
     :blocked
   } else {
     :priced(try mended_price(deck, suppliers, markup, number, day))
@@ -79,24 +79,25 @@ pub spec fn Step.shows(
   deck: Deck,
   suppliers: [Supplier],
   markup: Markup?,
-  start: Date,
+  increases_from: Date,
   number: Digits,
 ) -> Bool {
   @listed == deck.price(number, @line.from)
     and @cost == routing.cheapest(suppliers, number, @line.from)?.rate.price
-    and @proposed == mended_charge(deck, suppliers, markup, start, number, @line.from)?.price()
+    and @proposed
+      == mended_charge(deck, suppliers, markup, increases_from, number, @line.from)?.price()
 }
 
 pub spec fn shows_its_range(
   step: Step,
   deck: Deck,
   suppliers: [Supplier],
-  choices: Choices,
-  start: Date,
+  options: Options,
+  increases_from: Date,
 ) -> Bool {
   every number: Digits {
     if ranges.is_range_of(step.line.prefix, number, deck, suppliers) {
-      step.shows(deck, suppliers, choices.markup_for(step.line.prefix), start, number)
+      step.shows(deck, suppliers, options.markup_for(step.line.prefix), increases_from, number)
     }
   }
 }
@@ -104,53 +105,53 @@ pub spec fn shows_its_range(
 pub spec fn is_left_out(
   deck: Deck,
   suppliers: [Supplier],
-  choices: Choices,
+  options: Options,
   number: Digits,
 ) -> Bool {
-  any prefix in choices.skipped { ranges.is_range_of(prefix, number, deck, suppliers) }
+  any prefix in options.skipped { ranges.is_range_of(prefix, number, deck, suppliers) }
 }
 
 // The increases have started by that day, and the analyst hasn't left the number's range out.
 pub spec fn is_in_reach(
   customer: Customer,
   suppliers: [Supplier],
-  choices: Choices,
+  options: Options,
   today: Date,
   number: Digits,
   day: Date,
 ) -> Bool {
   time.days_between(today, day) >= customer.terms.notice_days
-    and (if choices.start is some(wanted) { day >= wanted })
-    and not is_left_out(customer.deck, suppliers, choices, number)
+    and (if options.no_sooner_than is some(wanted) { day >= wanted })
+    and not is_left_out(customer.deck, suppliers, options, number)
 }
 
 // The analyst has asked for blocks, and the call would lose money while it waits for an increase.
 pub spec fn is_to_block(
   customer: Customer,
   suppliers: [Supplier],
-  choices: Choices,
+  options: Options,
   today: Date,
   number: Digits,
   day: Date,
 ) -> Bool {
-  choices.blocks_meanwhile
+  options.blocks_meanwhile
     and day >= today
     and loses_money(customer.deck, suppliers, number, day)
-    and not is_left_out(customer.deck, suppliers, choices, number)
-    and not is_in_reach(customer, suppliers, choices, today, number, day)
+    and not is_left_out(customer.deck, suppliers, options, number)
+    and not is_in_reach(customer, suppliers, options, today, number, day)
 }
 
 // Each losing call within the proposal's reach is marked up, and every other keeps its price.
 pub spec fn due_price(
   customer: Customer,
   suppliers: [Supplier],
-  choices: Choices,
+  options: Options,
   today: Date,
   number: Digits,
   day: Date,
 ) -> Price? {
-  if is_in_reach(customer, suppliers, choices, today, number, day) {
-    mended_price(customer.deck, suppliers, choices.markup, number, day)
+  if is_in_reach(customer, suppliers, options, today, number, day) {
+    mended_price(customer.deck, suppliers, options.markup, number, day)
   } else {
     customer.deck.price(number, day)
   }
@@ -159,14 +160,14 @@ pub spec fn due_price(
 pub fn propose(
   customer: Customer,
   suppliers: [Supplier],
-  choices: Choices,
+  options: Options,
   today: Date,
 ) -> List<Step> {
   // Without blocks, nothing that's proposed starts before the customer's notice period ends. With
   // them, nothing starts before today.
   claim every step in result {
     time.days_between(today, step.line.from)
-      >= if choices.blocks_meanwhile { 0 } else { customer.terms.notice_days }
+      >= if options.blocks_meanwhile { 0 } else { customer.terms.notice_days }
   }
 
   // Either way, no call that's still sold has a different price until then.
@@ -181,23 +182,23 @@ pub fn propose(
   // which is the same with blocks or without.
   claim every after: Deck, number: FullNumber, day: Date {
     if after.adds(lines_of(result), customer.deck)
-        and not is_to_block(customer, suppliers, choices, today, number, day) {
-      after.price(number, day) == due_price(customer, suppliers, choices, today, number, day)
+        and not is_to_block(customer, suppliers, options, today, number, day) {
+      after.price(number, day) == due_price(customer, suppliers, options, today, number, day)
     }
   }
 
   // No call within its reach still loses money.
   claim every after: Deck, number: FullNumber, day: Date {
     if after.adds(lines_of(result), customer.deck)
-        and is_in_reach(customer, suppliers, choices, today, number, day) {
+        and is_in_reach(customer, suppliers, options, today, number, day) {
       not loses_money(after, suppliers, number, day)
     }
   }
 
   // With blocks, none does from today on, unless its range was left out.
   claim every after: Deck, number: FullNumber, day: Date {
-    if after.adds(lines_of(result), customer.deck) and choices.blocks_meanwhile and day >= today {
-      is_left_out(customer.deck, suppliers, choices, number)
+    if after.adds(lines_of(result), customer.deck) and options.blocks_meanwhile and day >= today {
+      is_left_out(customer.deck, suppliers, options, number)
         or not loses_money(after, suppliers, number, day)
     }
   }
@@ -205,7 +206,7 @@ pub fn propose(
   // No call gets cheaper or gains a rate, and none loses its rate unless it's to be blocked.
   claim every after: Deck, number: FullNumber, day: Date {
     if after.adds(lines_of(result), customer.deck)
-        and not is_to_block(customer, suppliers, choices, today, number, day) {
+        and not is_to_block(customer, suppliers, options, today, number, day) {
       match customer.deck.price(number, day) {
         some(was) => after.price(number, day) is some(now) and now >= was
         none => after.price(number, day) is none
@@ -218,19 +219,19 @@ pub fn propose(
     if after.adds(lines_of(result), customer.deck) {
       after.blocks(number, day)
         == (customer.deck.blocks(number, day)
-          or is_to_block(customer, suppliers, choices, today, number, day))
+          or is_to_block(customer, suppliers, options, today, number, day))
     }
   }
 
   // The prices beside each line are those of the numbers in its range, on its first day.
-  claim if start_day(customer, choices, today) returns raised_on {
+  claim if first_increase_day(customer, options, today) returns raised_on {
     every step in result {
-      shows_its_range(step, customer.deck, suppliers, choices, raised_on)
+      shows_its_range(step, customer.deck, suppliers, options, raised_on)
     }
   }
 
-  start = start_day(customer, choices, today)
-  first = first_day(customer, choices, today)
+  increases_from = first_increase_day(customer, options, today)
+  lines_from = first_line_day(customer, options, today)
   var revised = copy customer.deck
   var steps = List<Step>()
 
@@ -240,12 +241,21 @@ pub fn propose(
   for at, range in all_ranges {
     // The draft is the deck with the lines so far, and it's right for each range so far.
     invariant revised.adds(lines_of(steps), customer.deck)
-    invariant is_draft(revised, customer.deck, suppliers, first)
-    invariant are_mended(all_ranges[..at], revised, customer.deck, suppliers, choices, first, start)
+    invariant is_draft(revised, customer.deck, suppliers, lines_from)
+    invariant are_mended(
+      all_ranges[..at],
+      revised,
+      customer.deck,
+      suppliers,
+      options,
+      lines_from,
+      increases_from,
+    )
 
     spec before = revised
-    markup = choices.markup_for(range.prefix)
-    added = reprice(edit revised, customer.deck, suppliers, range, markup, first, start)
+    markup = options.markup_for(range.prefix)
+    added =
+      reprice(edit revised, customer.deck, suppliers, range, markup, lines_from, increases_from)
     proof adds_both(customer.deck, steps, before, added, revised)
     proof stay_mended(
       all_ranges[..at],
@@ -254,14 +264,14 @@ pub fn propose(
       revised,
       customer.deck,
       suppliers,
-      choices,
-      first,
-      start,
+      options,
+      lines_from,
+      increases_from,
     )
     prove every step in added {
-      shows_its_range(step, customer.deck, suppliers, choices, start)
+      shows_its_range(step, customer.deck, suppliers, options, increases_from)
     } by {
-      example_is_enough(step, customer.deck, suppliers, choices, start, range.example)
+      example_is_enough(step, customer.deck, suppliers, options, increases_from, range.example)
     }
 
     steps.append(added)
@@ -269,83 +279,100 @@ pub fn propose(
 
   prove every after: Deck, number: FullNumber, day: Date {
     if after.adds(lines_of(steps), customer.deck) {
-      is_as_due(after, customer, suppliers, choices, today, number, day)
+      is_as_due(after, customer, suppliers, options, today, number, day)
     }
   } by {
     same_entries(after, revised, number, day)
     is_priced(
-      revised, customer, suppliers, choices, today, first, start, listed, all_ranges, number, day,
+      revised, customer, suppliers, options, today, lines_from, increases_from, listed, all_ranges,
+      number, day,
     )
   }
 
   steps
 }
 
-// Returns the first day that the proposal looks at.
-pub fn first_day(customer: Customer, choices: Choices, today: Date) -> Date {
-  if choices.blocks_meanwhile { today } else { start_day(customer, choices, today) }
+// Returns the first day on which a line may start. Blocks come before the increases.
+pub fn first_line_day(customer: Customer, options: Options, today: Date) -> Date {
+  if options.blocks_meanwhile { today } else { first_increase_day(customer, options, today) }
 }
 
 // The analyst may put the start off, but can't bring it forward.
-pub fn start_day(customer: Customer, choices: Choices, today: Date) -> Date {
+pub fn first_increase_day(customer: Customer, options: Options, today: Date) -> Date {
   claim time.days_between(today, result) >= customer.terms.notice_days
-  claim if choices.start is some(wanted) { result >= wanted }
-  claim result == choices.start or time.days_between(today, result) == customer.terms.notice_days
+  claim if options.no_sooner_than is some(wanted) { result >= wanted }
+  claim result == options.no_sooner_than
+    or time.days_between(today, result) == customer.terms.notice_days
 
   first_allowed = customer.terms.first_allowed(today)
-  if choices.start is some(wanted) and wanted > first_allowed { wanted } else { first_allowed }
+  if options.no_sooner_than is some(wanted) and wanted > first_allowed {
+    wanted
+  } else {
+    first_allowed
+  }
 }
 
-// Adds a line to `revised` on each day from `first` on that the range isn't as wanted. Its losses
-// are blocked before `start`, and raised from then on.
+// Adds a line to `revised` on each day from `lines_from` on that the range isn't as wanted. Its
+// losses are blocked before `increases_from`, and raised from then on.
 fn reprice(
   edit revised: Deck,
   deck: Deck,
   suppliers: [Supplier],
   range: Range,
   markup: Markup?,
-  first: Date,
-  start: Date,
+  lines_from: Date,
+  increases_from: Date,
 ) -> List<Step> {
   proved require ranges.is_range_of(range.prefix, range.example, deck, suppliers)
-  proved require is_draft(revised, deck, suppliers, first) and covers_no_more(revised, deck)
-  claim every step in result { step.line.from >= first }
+  proved require is_draft(revised, deck, suppliers, lines_from) and covers_no_more(revised, deck)
+  claim every step in result { step.line.from >= lines_from }
   claim every step in result {
-    step.line.prefix == range.prefix and step.shows(deck, suppliers, markup, start, range.example)
+    step.line.prefix == range.prefix
+      and step.shows(deck, suppliers, markup, increases_from, range.example)
   }
 
   claim revised.adds(lines_of(result), old revised)
-  claim is_draft(revised, deck, suppliers, first)
+  claim is_draft(revised, deck, suppliers, lines_from)
   claim differs_only_at(range.prefix, revised, old revised)
-  claim is_mended(revised, deck, suppliers, markup, range, first, start, none)
+  claim is_mended(revised, deck, suppliers, markup, range, lines_from, increases_from, none)
   claim covers_no_more(revised, deck) by {
-    still_covers_no_more(old revised, revised, deck, suppliers, markup, range, first, start)
+    still_covers_no_more(
+      old revised,
+      revised,
+      deck,
+      suppliers,
+      markup,
+      range,
+      lines_from,
+      increases_from,
+    )
   }
 
   var steps = List<Step>()
-  var next = some(first)
+  var next = some(lines_from)
   while next is some(day) {
-    invariant if next is some(coming) { coming >= first }
-    invariant every step in steps { step.line.from >= first }
+    invariant if next is some(coming) { coming >= lines_from }
+    invariant every step in steps { step.line.from >= lines_from }
     invariant every step in steps {
-      step.line.prefix == range.prefix and step.shows(deck, suppliers, markup, start, range.example)
+      step.line.prefix == range.prefix
+        and step.shows(deck, suppliers, markup, increases_from, range.example)
     }
 
     invariant revised.adds(lines_of(steps), old revised)
-    invariant is_draft(revised, deck, suppliers, first)
+    invariant is_draft(revised, deck, suppliers, lines_from)
     invariant differs_only_at(range.prefix, revised, old revised)
-    invariant is_mended(revised, deck, suppliers, markup, range, first, start, next)
+    invariant is_mended(revised, deck, suppliers, markup, range, lines_from, increases_from, next)
 
     spec before = revised
     quote = quotes.quote(deck, suppliers, range.example, day)
-    is_blocking = day < start and quote.is_loss() and markup is not none
+    is_blocking = day < increases_from and quote.is_loss() and markup is not none
     wanted = if is_blocking {
       Charge.blocked
     } else {
       wanted_charge(deck, range, day, quote, markup)
     }
 
-    prove wanted == mended_charge(deck, suppliers, markup, start, range.example, day)
+    prove wanted == mended_charge(deck, suppliers, markup, increases_from, range.example, day)
     own = if not is_blocking and is_redundant(revised, deck, range.prefix, day, wanted) {
       none
     } else {
@@ -354,7 +381,7 @@ fn reprice(
 
     // Up to the start, the prefix itself has to be right, and not just its price. So each blocked
     // range has a line of its own, and nothing that was added for a block outlasts it.
-    is_wrong = if day <= start {
+    is_wrong = if day <= increases_from {
       revised.charge_of(range.prefix, day) != own
     } else {
       revised.charge(range.example, day) != wanted
@@ -371,9 +398,9 @@ fn reprice(
       }
 
       (listed, proposed) = (quote.sell?.price, wanted?.price())
-      purpose = purpose_of(is_blocking, proposed != listed, previous, day < start)
+      purpose = purpose_of(is_blocking, proposed != listed, previous, day < increases_from)
       revised.put(line)
-      proof stays_a_draft(before, revised, deck, suppliers, line, first)
+      proof stays_a_draft(before, revised, deck, suppliers, line, lines_from)
       steps.push(Step { line, purpose, listed, proposed, cost: quote.route?.rate.price })
     }
 
@@ -385,8 +412,10 @@ fn reprice(
       revised.next_change(range.example, day),
       routing.next_change(suppliers, range.example, day),
     )
-    if day < start { next = earliest(next, start) }
-    proof is_mended_until(before, revised, deck, suppliers, markup, range, first, start, day, next)
+    if day < increases_from { next = earliest(next, increases_from) }
+    proof is_mended_until(
+      before, revised, deck, suppliers, markup, range, lines_from, increases_from, day, next,
+    )
   }
 
   steps

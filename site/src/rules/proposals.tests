@@ -10,8 +10,8 @@ fn customer_of(selling: Deck, notice_days: SmallDay) -> Customer {
   Customer { id: 9, name: "Lumen", terms: Terms { notice_days }, deck: selling }
 }
 
-fn summary(selling: Deck, buying: Deck, choices: Choices = Choices { markup: 10 }) -> List<Text> {
-  propose(customer_of(selling, 5), suppliers_of([buying]), choices, day(0)).map(step => {
+fn summary(selling: Deck, buying: Deck, options: Options = Options { markup: 10 }) -> List<Text> {
+  propose(customer_of(selling, 5), suppliers_of([buying]), options, day(0)).map(step => {
     price = sheets.price_cell(step.line.charge)
     "{step.purpose.name} {step.line.prefix} {step.line.from} {price}"
   })
@@ -47,17 +47,17 @@ test "a new prefix goes again when the range around it is blocked" {
 
 test "the start can be put off, but not brought forward" {
   dear = deck_of([("44", 0, 0.05)])
-  expect summary(broad, dear, choices: Choices { markup: 0, start: day(30) })
+  expect summary(broad, dear, options: Options { markup: 0, no_sooner_than: day(30) })
     == ["raise 44 2027-01-31 0.0500"]
-  expect summary(broad, dear, choices: Choices { markup: 0, start: day(4) })
+  expect summary(broad, dear, options: Options { markup: 0, no_sooner_than: day(4) })
     == ["raise 44 2027-01-06 0.0500"]
 }
 
-const blocking = Choices { markup: 10, blocks_meanwhile: true }
+const blocking = Options { markup: 10, blocks_meanwhile: true }
 
 test "each losing range gets a block of its own, and a cheap one inside is spared" {
   buying = deck_of([("44", 0, 0.01), ("447", 0, 0.05), ("4470", 0, 0.05), ("4477", 0, 0.015)])
-  expect summary(broad, buying, choices: blocking) == [
+  expect summary(broad, buying, options: blocking) == [
     "block 447 2027-01-01 blocked",
     "raise 447 2027-01-06 0.0550",
     "block 4470 2027-01-01 blocked",
@@ -68,7 +68,7 @@ test "each losing range gets a block of its own, and a cheap one inside is spare
 
 test "a prefix that's added for a block goes again when that ends" {
   buying = deck_of([("44", 0, 0.05), ("44", 3, 0.01), ("4477", 0, 0.015)])
-  expect summary(broad, buying, choices: blocking) == [
+  expect summary(broad, buying, options: blocking) == [
     "block 44 2027-01-01 blocked",
     "reopen 44 2027-01-04 0.0200",
     "spare 4477 2027-01-01 0.0200",
@@ -78,27 +78,27 @@ test "a prefix that's added for a block goes again when that ends" {
 
 test "a block goes on over a price cut, which the range has when it reopens" {
   selling = deck_of([("44", -9, 0.02), ("44", 2, 0.015)])
-  expect summary(selling, deck_of([("44", 0, 0.05), ("44", 4, 0.01)]), choices: blocking)
+  expect summary(selling, deck_of([("44", 0, 0.05), ("44", 4, 0.01)]), options: blocking)
     == ["block 44 2027-01-01 blocked", "block 44 2027-01-03 blocked", "reopen 44 2027-01-05 0.0150"]
 }
 
 test "a block's end is given even if it's an increase that's already listed" {
   selling = deck_of([("44", -9, 0.02), ("44", 3, 0.06)])
-  expect summary(selling, deck_of([("44", 0, 0.05)]), choices: blocking)
+  expect summary(selling, deck_of([("44", 0, 0.05)]), options: blocking)
     == ["block 44 2027-01-01 blocked", "reopen 44 2027-01-04 0.0600"]
 }
 
 test "a block doesn't linger under a broader one that the list already has" {
   var selling = copy broad
   selling.put(block("447", 2))
-  expect summary(selling, deck_of([("44", 0, 0.01), ("4470", 0, 0.2)]), choices: blocking)
+  expect summary(selling, deck_of([("44", 0, 0.01), ("4470", 0, 0.2)]), options: blocking)
     == ["block 4470 2027-01-01 blocked", "reopen 4470 2027-01-03 delete"]
 }
 
 test "yesterday's proposal is refused today" {
   var customer = customer_of(broad, 5)
   steps =
-    propose(customer, suppliers_of([deck_of([("44", 0, 0.05)])]), Choices { markup: 10 }, day(0))
+    propose(customer, suppliers_of([deck_of([("44", 0, 0.05)])]), Options { markup: 10 }, day(0))
   expect customer.give_notice(steps.map(step => step.line), day(1)) fails :too_soon(day(6))
   expect customer.deck == broad
 }
@@ -113,15 +113,15 @@ test "a proposal marks up each losing call after the notice, and changes no othe
   before = small_deck(sold)
   suppliers = suppliers_of([small_deck(first), small_deck(second)])
   prefixes = (sold + first + second).map(small => small.line().prefix)
-  var choices = Choices { markup: 50 }
-  if skips is some(small) { choices.skipped.add(small.line().prefix) }
+  var options = Options { markup: 50 }
+  if skips is some(small) { options.skipped.add(small.line().prefix) }
 
   var customer = customer_of(before, notice_days)
-  customer.give_notice(propose(customer, suppliers, choices, day(0)).map(step => step.line), day(0))
+  customer.give_notice(propose(customer, suppliers, options, day(0)).map(step => step.line), day(0))
 
   for number in small_numbers {
     range = prefixes.filter(prefix => number.starts_with(prefix)).max_by(prefix => prefix.size)
-    is_skipped = range is some(prefix) and choices.skipped.has(prefix)
+    is_skipped = range is some(prefix) and options.skipped.has(prefix)
     for on in 0..=6 {
       var expected = before.price(number, day(on))?.units
       cost = suppliers.filter_map(supplier => supplier.deck.price(number, day(on))?.units).min()
@@ -139,9 +139,9 @@ test "a proposal marks up each losing call after the notice, and changes no othe
   }
 
   // There's nothing left to propose a second time.
-  expect propose(customer, suppliers, choices, day(0)).is_empty()
+  expect propose(customer, suppliers, options, day(0)).is_empty()
   expect losses.find(customer.deck, Costs(suppliers, Set(), day(notice_days)))
-    .all(loss => choices.skipped.has(loss.range.prefix))
+    .all(loss => options.skipped.has(loss.range.prefix))
 }
 
 // Today is day 1, so that there's a past to leave alone.
@@ -159,8 +159,8 @@ test "blocks cover just the losing days before the start, and leave the list as 
   skipped = Set.of(
     skips.map(small => small.line().prefix).filter(prefix => prefix.size % 2 == skips.size % 2)
   )
-  unticked = Choices { markup: 50, start: wanted.map(on => day(on)), skipped }
-  ticked = Choices { ..unticked, blocks_meanwhile: true }
+  unticked = Options { markup: 50, no_sooner_than: wanted.map(on => day(on)), skipped }
+  ticked = Options { ..unticked, blocks_meanwhile: true }
   start = max(1 + notice_days, wanted else 0)
 
   var plain = customer_of(before, notice_days)
@@ -223,7 +223,7 @@ test "a proposal is exact for long prefixes, far days, and any price or markup" 
 ) {
   (before, costs) = (wide_deck(sold), wide_deck(bought))
   var customer = Customer { id: 9, name: "Lumen", terms: Terms { notice_days: 30 }, deck: before }
-  steps = propose(customer, suppliers_of([costs]), Choices { markup, blocks_meanwhile }, day(0))
+  steps = propose(customer, suppliers_of([costs]), Options { markup, blocks_meanwhile }, day(0))
   customer.give_notice(steps.map(step => step.line), day(0))
 
   for number in whole_numbers {

@@ -11,7 +11,7 @@ import ../parts/wording { short_date }
 import ../rules/customers { Customer }
 import ../rules/digits { Digits }
 import ../rules/prices { Markup }
-import ../rules/proposals { Choices }
+import ../rules/proposals { Options }
 import ../state
 
 pub view ProposalScreen(edit customer: Int = 0) at "/proposals" in Layout {
@@ -50,21 +50,21 @@ pub view ProposalScreen(edit customer: Int = 0) at "/proposals" in Layout {
 
 view Proposal(customer: Customer) {
   var markup: Markup? = customer.terms.markup
-  var wanted_start: Date? = none
+  var no_sooner_than: Date? = none
   var skipped = Set<Digits>()
   var blocks_meanwhile = false
 
-  live choices = Choices {
+  live options = Options {
     markup: @markup else customer.terms.markup,
-    start: @wanted_start,
+    no_sooner_than: @no_sooner_than,
     skipped: @skipped,
     blocks_meanwhile: @blocks_meanwhile,
   }
 
-  live start = proposals.start_day(customer, @choices, state.today)
-  live first = proposals.first_day(customer, @choices, state.today)
+  live increases_from = proposals.first_increase_day(customer, @options, state.today)
+  live lines_from = proposals.first_line_day(customer, @options, state.today)
   live steps =
-    proposals.propose(customer, state.register.suppliers_of(customer), @choices, state.today)
+    proposals.propose(customer, state.register.suppliers_of(customer), @options, state.today)
 
   fn give_notice() {
     if @markup is none or @steps.is_empty() { return }
@@ -75,7 +75,7 @@ view Proposal(customer: Customer) {
     toasts.show("The rates are scheduled. Send {customer.name} the notice today.", kind: :success)
   }
 
-  <NoticeStrip customer={customer} start={@start}/>
+  <NoticeStrip customer={customer} increases_from={@increases_from}/>
   <div class="controls">
     <label>
       "Markup on cost, %" <input class="markup" inputmode="numeric" value={edit @markup}/>
@@ -85,7 +85,7 @@ view Proposal(customer: Customer) {
       <input
         type="date"
         min={customer.terms.first_allowed(state.today)}
-        value={edit @wanted_start}
+        value={edit @no_sooner_than}
       />
     </label>
     <label class="meanwhile">
@@ -106,16 +106,16 @@ view Proposal(customer: Customer) {
   } else if @steps.is_empty() {
     <p class="alert success" role="status">
       if @skipped.is_empty() { "Nothing" } else { "Nothing else" }
-      " loses money from {short_date(@first, state.today)} on, so there's nothing to propose."
+      " loses money from {short_date(@lines_from, state.today)} on, so there's nothing to propose."
     </p>
   } else {
     <StepTable steps={@steps} on.skip={@skipped.add(value)}/>
   }
-  if @wanted_start is some(wanted) and wanted < @start {
+  if @no_sooner_than is some(wanted) and wanted < @increases_from {
     <p class="alert warning" role="alert">
       "That day is inside the notice period, so "
       if @blocks_meanwhile { "no increase" } else { "nothing" }
-      " starts before {short_date(@start, state.today)}."
+      " starts before {short_date(@increases_from, state.today)}."
     </p>
   }
   if not @skipped.is_empty() {
@@ -134,9 +134,9 @@ view Proposal(customer: Customer) {
   }
 }
 
-view NoticeStrip(customer: Customer, start: Date) {
+view NoticeStrip(customer: Customer, increases_from: Date) {
   days = customer.terms.notice_days
-  losing = state.findings.filter(it => it.customer_id == customer.id and it.from < start)
+  losing = state.findings.filter(it => it.customer_id == customer.id and it.from < increases_from)
   count = Set.of(losing.map(it => it.prefix)).size
 
   <div class="strip">
@@ -154,7 +154,7 @@ view NoticeStrip(customer: Customer, start: Date) {
       </small>
     </div>
     <div class="last">
-      <small>"Earliest increase"</small><b>{short_date(start, state.today)}</b>
+      <small>"Earliest increase"</small><b>{short_date(increases_from, state.today)}</b>
     </div>
   </div>
 }

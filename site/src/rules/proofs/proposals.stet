@@ -6,34 +6,34 @@ spec fn is_as_due(
   after: Deck,
   customer: Customer,
   suppliers: [Supplier],
-  choices: Choices,
+  options: Options,
   today: Date,
   number: Digits,
   day: Date,
 ) -> Bool {
-  if is_to_block(customer, suppliers, choices, today, number, day) {
+  if is_to_block(customer, suppliers, options, today, number, day) {
     after.blocks(number, day)
   } else {
-    after.price(number, day) == due_price(customer, suppliers, choices, today, number, day)
+    after.price(number, day) == due_price(customer, suppliers, options, today, number, day)
       and after.blocks(number, day) == customer.deck.blocks(number, day)
   }
 }
 
-// The range's example has its mended charge on each day from `first` until `end`.
+// The range's example has its mended charge on each day from `lines_from` until `end`.
 spec fn is_mended(
   revised: Deck,
   deck: Deck,
   suppliers: [Supplier],
   markup: Markup?,
   range: Range,
-  first: Date,
-  start: Date,
+  lines_from: Date,
+  increases_from: Date,
   end: Date?,
 ) -> Bool {
   every day: Date {
-    if first <= day and is_before(day, end) {
+    if lines_from <= day and is_before(day, end) {
       revised.charge(range.example, day)
-        == mended_charge(deck, suppliers, markup, start, range.example, day)
+        == mended_charge(deck, suppliers, markup, increases_from, range.example, day)
     }
   }
 }
@@ -43,20 +43,29 @@ spec fn are_mended(
   revised: Deck,
   deck: Deck,
   suppliers: [Supplier],
-  choices: Choices,
-  first: Date,
-  start: Date,
+  options: Options,
+  lines_from: Date,
+  increases_from: Date,
 ) -> Bool {
   every range in done {
-    is_mended(revised, deck, suppliers, choices.markup_for(range.prefix), range, first, start, none)
+    is_mended(
+      revised,
+      deck,
+      suppliers,
+      options.markup_for(range.prefix),
+      range,
+      lines_from,
+      increases_from,
+      none,
+    )
   }
 }
 
-// A draft has no prefix that isn't listed, and is the deck itself until the first day.
-spec fn is_draft(revised: Deck, deck: Deck, suppliers: [Supplier], first: Date) -> Bool {
+// A draft has no prefix that isn't listed, and is the deck itself until `lines_from`.
+spec fn is_draft(revised: Deck, deck: Deck, suppliers: [Supplier], lines_from: Date) -> Bool {
   (every prefix, _ in revised.listings { ranges.is_listed(prefix, deck, suppliers) })
     and keeps_dates(revised, deck)
-    and agrees_before(first, revised, deck)
+    and agrees_before(lines_from, revised, deck)
 }
 
 // The draft has an entry on each day that the deck has, so its next change is never the later.
@@ -103,20 +112,20 @@ proof fn same_mended_charge(
   deck: Deck,
   suppliers: [Supplier],
   markup: Markup?,
-  start: Date,
+  increases_from: Date,
   number: Digits,
   day: Date,
   other: Digits,
   other_day: Date,
 ) {
   require deck.longest_match(number, day) == deck.longest_match(other, other_day)
-  require (day < start) == (other_day < start)
+  require (day < increases_from) == (other_day < increases_from)
   require every supplier in suppliers {
     supplier.deck.rate(number, day) == supplier.deck.rate(other, other_day)
   }
 
-  claim mended_charge(deck, suppliers, markup, start, number, day)
-    == mended_charge(deck, suppliers, markup, start, other, other_day)
+  claim mended_charge(deck, suppliers, markup, increases_from, number, day)
+    == mended_charge(deck, suppliers, markup, increases_from, other, other_day)
 }
 
 proof fn adds_both(deck: Deck, first: [Step], middle: Deck, second: [Step], revised: Deck) {
@@ -132,12 +141,12 @@ proof fn stays_a_draft(
   deck: Deck,
   suppliers: [Supplier],
   line: Line,
-  first: Date,
+  lines_from: Date,
 ) {
-  require is_draft(before, deck, suppliers, first) and revised.adds([line], before)
-  require line.from >= first
+  require is_draft(before, deck, suppliers, lines_from) and revised.adds([line], before)
+  require line.from >= lines_from
     and every prefix, _ in revised.listings { ranges.is_listed(prefix, deck, suppliers) }
-  claim is_draft(revised, deck, suppliers, first)
+  claim is_draft(revised, deck, suppliers, lines_from)
   claim differs_only_at(line.prefix, revised, before)
   claim agrees_before(line.from, revised, before)
 }
@@ -184,8 +193,8 @@ proof fn is_mended_until(
   suppliers: [Supplier],
   markup: Markup?,
   range: Range,
-  first: Date,
-  start: Date,
+  lines_from: Date,
+  increases_from: Date,
   day: Date,
   next: Date?,
 ) {
@@ -194,13 +203,13 @@ proof fn is_mended_until(
     routing.next_change(suppliers, range.example, day),
   )
 
-  require is_mended(before, deck, suppliers, markup, range, first, start, day)
+  require is_mended(before, deck, suppliers, markup, range, lines_from, increases_from, day)
   require agrees_before(day, revised, before) and keeps_dates(revised, deck)
   require revised.charge(range.example, day)
-    == mended_charge(deck, suppliers, markup, start, range.example, day)
-  require next == if day < start { earliest(change, start) } else { change }
+    == mended_charge(deck, suppliers, markup, increases_from, range.example, day)
+  require next == if day < increases_from { earliest(change, increases_from) } else { change }
 
-  claim is_mended(revised, deck, suppliers, markup, range, first, start, next)
+  claim is_mended(revised, deck, suppliers, markup, range, lines_from, increases_from, next)
 
   prove every earlier: Date {
     if earlier < day {
@@ -212,12 +221,14 @@ proof fn is_mended_until(
 
   prove every later: Date {
     if day <= later and is_before(later, next) {
-      mended_charge(deck, suppliers, markup, start, range.example, later)
-        == mended_charge(deck, suppliers, markup, start, range.example, day)
+      mended_charge(deck, suppliers, markup, increases_from, range.example, later)
+        == mended_charge(deck, suppliers, markup, increases_from, range.example, day)
     }
   } by {
     has_no_change(revised, deck, range.example, day, later)
-    same_mended_charge(deck, suppliers, markup, start, range.example, later, range.example, day)
+    same_mended_charge(
+      deck, suppliers, markup, increases_from, range.example, later, range.example, day,
+    )
   }
 }
 
@@ -241,13 +252,13 @@ proof fn still_covers_no_more(
   suppliers: [Supplier],
   markup: Markup?,
   range: Range,
-  first: Date,
-  start: Date,
+  lines_from: Date,
+  increases_from: Date,
 ) {
   require covers_no_more(before, deck) and differs_only_at(range.prefix, revised, before)
-  require is_draft(revised, deck, suppliers, first)
+  require is_draft(revised, deck, suppliers, lines_from)
   require ranges.is_range_of(range.prefix, range.example, deck, suppliers)
-  require is_mended(revised, deck, suppliers, markup, range, first, start, none)
+  require is_mended(revised, deck, suppliers, markup, range, lines_from, increases_from, none)
   claim covers_no_more(revised, deck)
 
   prove every day: Date {
@@ -269,11 +280,11 @@ proof fn stay_mended(
   revised: Deck,
   deck: Deck,
   suppliers: [Supplier],
-  choices: Choices,
-  first: Date,
-  start: Date,
+  options: Options,
+  lines_from: Date,
+  increases_from: Date,
 ) {
-  require are_mended(done, before, deck, suppliers, choices, first, start)
+  require are_mended(done, before, deck, suppliers, options, lines_from, increases_from)
   require differs_only_at(range.prefix, revised, before)
   require ranges.is_listed(range.prefix, deck, suppliers)
   require every earlier in done {
@@ -281,7 +292,7 @@ proof fn stay_mended(
       and ranges.is_range_of(earlier.prefix, earlier.example, deck, suppliers)
   }
 
-  claim are_mended(done, revised, deck, suppliers, choices, first, start)
+  claim are_mended(done, revised, deck, suppliers, options, lines_from, increases_from)
 
   prove every earlier in done {
     every day: Date {
@@ -298,10 +309,10 @@ proof fn is_priced(
   revised: Deck,
   customer: Customer,
   suppliers: [Supplier],
-  choices: Choices,
+  options: Options,
   today: Date,
-  first: Date,
-  start: Date,
+  lines_from: Date,
+  increases_from: Date,
   listed: Set<Digits>,
   all_ranges: [Range],
   number: FullNumber,
@@ -309,17 +320,17 @@ proof fn is_priced(
 ) {
   spec deck = customer.deck
 
-  require first == first_day(customer, choices, today)
-    and start == start_day(customer, choices, today)
+  require lines_from == first_line_day(customer, options, today)
+    and increases_from == first_increase_day(customer, options, today)
   require ranges.lists_all(listed, deck, suppliers) and ranges.is_split(all_ranges, listed)
   require every prefix in listed { ranges.is_listed(prefix, deck, suppliers) }
   require every range in all_ranges { listed.has(range.prefix) }
-  require is_draft(revised, deck, suppliers, first)
-  require are_mended(all_ranges, revised, deck, suppliers, choices, first, start)
+  require is_draft(revised, deck, suppliers, lines_from)
+  require are_mended(all_ranges, revised, deck, suppliers, options, lines_from, increases_from)
 
-  claim is_as_due(revised, customer, suppliers, choices, today, number, day)
+  claim is_as_due(revised, customer, suppliers, options, today, number, day)
 
-  if day < first {
+  if day < lines_from {
     same_entries(revised, deck, number, day)
     return
   }
@@ -334,14 +345,14 @@ proof fn is_priced(
   ranges.has_a_range(number, found.prefix, listed)
   own = all_ranges.first_where(it => ranges.belongs_to(number, it.prefix, listed)) else return
   prove ranges.is_range_of(own.prefix, number, deck, suppliers)
-  prove is_left_out(deck, suppliers, choices, number) == choices.skipped.has(own.prefix)
+  prove is_left_out(deck, suppliers, options, number) == options.skipped.has(own.prefix)
   ranges.priced_alike(revised, listed, own.prefix, number, own.example, day)
   ranges.quoted_alike(deck, suppliers, own.prefix, number, own.example, day)
   same_mended_charge(
     deck,
     suppliers,
-    choices.markup_for(own.prefix),
-    start,
+    options.markup_for(own.prefix),
+    increases_from,
     number,
     day,
     own.example,
@@ -354,21 +365,21 @@ proof fn example_is_enough(
   step: Step,
   deck: Deck,
   suppliers: [Supplier],
-  choices: Choices,
-  start: Date,
+  options: Options,
+  increases_from: Date,
   example: Digits,
 ) {
   spec (prefix, day) = (step.line.prefix, step.line.from)
-  spec markup = choices.markup_for(prefix)
+  spec markup = options.markup_for(prefix)
 
   require ranges.is_range_of(prefix, example, deck, suppliers)
-  require step.shows(deck, suppliers, markup, start, example)
+  require step.shows(deck, suppliers, markup, increases_from, example)
 
-  claim shows_its_range(step, deck, suppliers, choices, start)
+  claim shows_its_range(step, deck, suppliers, options, increases_from)
 
   prove every number: Digits {
     if ranges.is_range_of(prefix, number, deck, suppliers) {
-      step.shows(deck, suppliers, markup, start, number)
+      step.shows(deck, suppliers, markup, increases_from, number)
     }
   } by {
     ranges.quoted_alike(deck, suppliers, prefix, number, example, day)
