@@ -365,43 +365,24 @@ fn reprice(
 
     spec before = revised
     quote = quotes.quote(deck, suppliers, range.example, day)
-    is_blocking = day < increases_from and quote.is_loss() and markup is not none
-    wanted = if is_blocking {
-      Charge.blocked
-    } else {
-      wanted_charge(deck, range, day, quote, markup)
-    }
-
+    aim = aim_for(quote, deck, range, markup, day, increases_from)
+    wanted = aim.charge()
     prove wanted == mended_charge(deck, suppliers, markup, increases_from, range.example, day)
-    own = if not is_blocking and is_redundant(revised, deck, range.prefix, day, wanted) {
-      none
-    } else {
-      wanted
-    }
 
-    // Up to the start, the prefix itself has to be right, and not just its price. So each blocked
-    // range has a line of its own, and nothing that was added for a block outlasts it.
-    is_wrong = if day <= increases_from {
-      revised.charge_of(range.prefix, day) != own
-    } else {
-      revised.charge(range.example, day) != wanted
-    }
-
-    // The letter says when a block ends, even if an entry that's already listed would end it.
+    own = own_charge(aim, revised, deck, range.prefix, day)
     previous = steps.last()?.purpose
-    if is_wrong or (previous == :block and own != :blocked) {
-      line = Line {
-        prefix: range.prefix,
-        from: day,
-        charge: own,
-        destination: naming.destination(deck, suppliers, range.prefix),
-      }
-
-      (listed, proposed) = (quote.sell?.price, wanted?.price())
-      purpose = purpose_of(is_blocking, proposed != listed, previous, day < increases_from)
+    if needs_line(revised, range, wanted, own, previous, day, increases_from) {
+      destination = naming.destination(deck, suppliers, range.prefix)
+      line = Line { prefix: range.prefix, from: day, charge: own, destination }
       revised.put(line)
       proof stays_a_draft(before, revised, deck, suppliers, line, lines_from)
-      steps.push(Step { line, purpose, listed, proposed, cost: quote.route?.rate.price })
+      steps.push(Step {
+        line,
+        purpose: purpose_of(aim, previous, day < increases_from),
+        listed: quote.sell?.price,
+        proposed: wanted?.price(),
+        cost: quote.route?.rate.price,
+      })
     }
 
     if revised.charge_of(range.prefix, day) == own {
@@ -421,29 +402,71 @@ fn reprice(
   steps
 }
 
-fn wanted_charge(deck: Deck, range: Range, day: Date, quote: Quote, markup: Markup?) -> Charge? {
-  if quote.is_loss() and quote.route is some(route) and markup is some(percent) {
-    return :priced(prices.marked_up(route.rate.price, percent))
+// What's to become of a range on one day. One that's kept has whatever the list gives it, which may
+// be the list's own block, or no rate.
+type Aim = block | raise(Price) | keep(Charge?)
+
+fn Aim.charge(self) -> Charge? {
+  match self {
+    :block => :blocked
+    :raise(price) => :priced(price)
+    :keep(listed) => listed
   }
-
-  deck.charge(range.example, day)
 }
 
-// A prefix that the proposal itself added can go again, once a broader one gives what's wanted.
-fn is_redundant(revised: Deck, deck: Deck, prefix: Digits, day: Date, wanted: Charge?) -> Bool {
-  deck.charge_of(prefix, day) is none and revised.fallback(prefix, day)?.charge == wanted
+// A range that's left out has no markup, and is kept even if it loses money.
+fn aim_for(
+  quote: Quote,
+  deck: Deck,
+  range: Range,
+  markup: Markup?,
+  day: Date,
+  increases_from: Date,
+) -> Aim {
+  if quote.is_loss() and quote.route is some(route) and markup is some(percent) {
+    if day < increases_from { :block } else { :raise(prices.marked_up(route.rate.price, percent)) }
+  } else {
+    :keep(deck.charge(range.example, day))
+  }
 }
 
-table purpose_of(
-  is_blocking: Bool,
-  is_dearer: Bool,
+// Returns what the range's own prefix should have. A prefix that the list lacks is left out, or
+// deleted again, while a broader one meets the aim. But each range that's blocked is named.
+fn own_charge(aim: Aim, revised: Deck, deck: Deck, prefix: Digits, day: Date) -> Charge? {
+  is_redundant = aim != :block
+    and deck.charge_of(prefix, day) is none
+    and revised.fallback(prefix, day)?.charge == aim.charge()
+  if is_redundant { none } else { aim.charge() }
+}
+
+// The range's numbers should have the `wanted` charge, and its prefix its `own`.
+fn needs_line(
+  revised: Deck,
+  range: Range,
+  wanted: Charge?,
+  own: Charge?,
   previous: Purpose?,
-  is_meanwhile: Bool,
-) -> Purpose {
-  true | _    | _            | _    => :block
-  _    | true | _            | _    => :raise
-  _    | _    | some(:raise) | _    => :revert
-  _    | _    | some(:block) | _    => :reopen
-  _    | _    | _            | true => :spare
-  _    | _    | _            | _    => :hold
+  day: Date,
+  increases_from: Date,
+) -> Bool {
+  // The letter says when a block ends, even if an entry that's already listed would end it.
+  if previous == :block and own != :blocked { return true }
+
+  // Through the first day of the increases, the prefix itself has to be right, so that nothing that
+  // was added for a block outlasts it. After that, only the numbers' charge matters.
+  if day <= increases_from {
+    revised.charge_of(range.prefix, day) != own
+  } else {
+    revised.charge(range.example, day) != wanted
+  }
+}
+
+// `previous` is the purpose of the range's last line.
+table purpose_of(aim: Aim, previous: Purpose?, is_before_increases: Bool) -> Purpose {
+  :block    | _            | _     => :block
+  :raise(_) | _            | _     => :raise
+  :keep(_)  | some(:raise) | _     => :revert
+  :keep(_)  | some(:block) | _     => :reopen
+  :keep(_)  | _            | true  => :spare
+  :keep(_)  | _            | false => :hold
 }
