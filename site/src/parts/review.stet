@@ -1,9 +1,10 @@
 // The lower half of every form that edits a deck: what the edits would do, and the buttons.
 import time { Date }
-import ../rules/edits { Edit, Shift }
+import ../rules/edits { Edit }
 import ../rules/deck { Match }
 import ../rules/impact { Impact, NewGap, NewLoss, assess }
 import ../rules/prices { Price }
+import ../rules/shifts { Shift }
 import ../state
 import ./numbers { Dialed }
 import ./wording { charge_text, dollars, short_date, span_text }

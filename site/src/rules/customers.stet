@@ -3,11 +3,12 @@ import json { Json }
 import time { Date }
 import ./deck { Deck, Line, same_rate }
 import ./digits { Digits, FullNumber }
-import ./edits { Edit, Shift }
+import ./edits { Edit }
 import ./prices { Markup }
 import ./refusals { Refusal }
 import ./reopening { Covered, OlderCovered, Save }
 import ./routing { Choice }
+import ./shifts { Shift }
 
 part proofs/customers
 
@@ -128,9 +129,11 @@ pub fn Customer.give_notice(edit self, lines: [Line], today: Date) {
 
   if lines.any(line => line.charge == :blocked) {
     changes = lines.map(line => Edit.put(line))
-    shifts = edits.shifts(@deck, changes)
-    proof are_its_shifts(shifts, @deck, lines, changes, revised)
-    if shifts.first_where(it => it.reprices() and it.span.from < first_allowed) is some(shift) {
+
+    // This only asks which charges change, so the last prices, and what's covered, don't matter.
+    found = shifts.find(@deck, Covered {}, changes)
+    proof are_its_shifts(found, @deck, lines, changes, revised)
+    if found.first_where(it => it.reprices() and it.span.from < first_allowed) is some(shift) {
       proof is_early_price(self, lines, revised, shift, today)
       fail Refusal.too_soon(first_allowed)
     }

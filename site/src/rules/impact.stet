@@ -5,7 +5,7 @@ import ./customers { Customer }
 import ./days { is_before }
 import ./deck { Deck }
 import ./digits { Digits }
-import ./edits { Edit, Shift }
+import ./edits { Edit }
 import ./gaps { Gap }
 import ./losses { Loss }
 import ./quotes
@@ -13,6 +13,7 @@ import ./ranges { Range }
 import ./register { Register }
 import ./reopening { Covered }
 import ./routing { Choice, Supplier }
+import ./shifts { Shift }
 
 // A loss that the edits would open or deepen.
 pub data NewLoss { customer: Text, loss: Loss }
@@ -32,12 +33,12 @@ pub fn assess(register: Register, id: Int, changes: [Edit], today: Date) -> Impa
   // The preview lists the shifts of this list's own deck, with the last prices that a save is
   // judged by.
   claim if register.deck(id) is some(deck) {
-    if edits.shifts(
+    if shifts.find(
       deck,
+      register.customer(id)?.covered_prices else Covered {},
       changes,
-      covered: register.customer(id)?.covered_prices else Covered {},
-    ) returns found {
-      result.shifts == found
+    ) returns all {
+      result.shifts == all
     }
   }
 
@@ -54,9 +55,10 @@ pub fn assess(register: Register, id: Int, changes: [Edit], today: Date) -> Impa
   claim if register.customer(id) is none { result.early is none }
 
   deck = register.deck(id) else return Impact {}
-  shifts =
-    edits.shifts(deck, changes, covered: register.customer(id)?.covered_prices else Covered {})
-  if shifts.is_empty() { return Impact {} }
+
+  // Only a customer is owed notice, so a supplier has no covered prices.
+  found = shifts.find(deck, register.customer(id)?.covered_prices else Covered {}, changes)
+  if found.is_empty() { return Impact {} }
 
   revised = edits.applied(deck, changes)
   scopes = changes.map(change => change.prefix())
@@ -65,10 +67,10 @@ pub fn assess(register: Register, id: Int, changes: [Edit], today: Date) -> Impa
     new_costs = Costs(used, ranges.listed_under(scopes, ranges.listed_in(Deck {}, used)), today)
     touched = ranges.listed_under(scopes, ranges.listed_in(revised, used))
     return Impact {
-      early: edits.early_increase(shifts, customer.terms.first_allowed(today)),
+      early: shifts.early_increase(found, customer.terms.first_allowed(today)),
       new_losses: new_losses(customer, used, revised, new_costs, touched),
       new_gaps: new_gaps(customer, used, revised, new_costs, touched),
-      shifts,
+      shifts: found,
     }
   }
 
@@ -80,7 +82,7 @@ pub fn assess(register: Register, id: Int, changes: [Edit], today: Date) -> Impa
 
   users = register.customers.filter(it => (it.choice else [id]).has(id))
   new_costs = costs.by_choice(users, suppliers, today, scopes: scopes)
-  var impact = Impact { shifts }
+  var impact = Impact { shifts: found }
   for user in users {
     used = register.suppliers_of(user)
     own_costs = new_costs[user.choice]

@@ -5,9 +5,10 @@ import unicode
 import ./customers { Customer, Terms }
 import ./deck { Deck, Line }
 import ./digits { Digits, FullNumber }
-import ./edits { Edit, Shift }
+import ./edits { Edit }
 import ./reopening { Save }
 import ./routing { Choice, Supplier }
+import ./shifts { Shift }
 import ./refusals { Refusal }
 
 part proofs/register
@@ -254,10 +255,10 @@ pub fn Register.revise(edit self, id: Int, changes: [Edit], today: Date, was_tol
   edit customer = @customers.first_where(it => it.id == id) else fail Refusal.gone
   first_allowed = customer.terms.first_allowed(today)
   revised = edits.applied(customer.deck, changes)
-  shifts = edits.shifts(customer.deck, changes, covered: customer.covered_prices)
+  found = shifts.find(customer.deck, customer.covered_prices, changes)
   if not was_told {
-    if edits.early_increase(shifts, first_allowed) is not none {
-      prove every shift in shifts {
+    if shifts.early_increase(found, first_allowed) is not none {
+      prove every shift in found {
         if shift.is_increase() {
           costs_more(customer, revised, shift.range.example, shift.span.from)
         }
@@ -270,7 +271,7 @@ pub fn Register.revise(edit self, id: Int, changes: [Edit], today: Date, was_tol
     prove every number: FullNumber, day: Date {
       day >= first_allowed or not costs_more(customer, revised, number, day)
     } by {
-      increase_is_seen(shifts, customer, revised, first_allowed, number, day)
+      increase_is_seen(found, customer, revised, first_allowed, number, day)
     }
   }
 

@@ -10,22 +10,16 @@ proof fn puts_its_lines(lines: [Line], changes: [Edit]) {
   }
 }
 
-proof fn are_its_shifts(
-  shifts: [Shift],
-  deck: Deck,
-  lines: [Line],
-  changes: [Edit],
-  revised: Deck,
-) {
+proof fn are_its_shifts(found: [Shift], deck: Deck, lines: [Line], changes: [Edit], revised: Deck) {
   require changes.size == lines.size and every at, line in lines { changes[at] == :put(line) }
   require revised.adds(lines, deck)
   require edits.applied(deck, changes) returns _
-  require edits.shifts(deck, changes) == shifts
-  claim every shift in shifts { edits.is_real(shift, deck, Covered {}, revised) }
+  require shifts.find(deck, Covered {}, changes) == found
+  claim every shift in found { shifts.is_real(shift, deck, Covered {}, revised) }
   claim every number: FullNumber, day: Date {
     if revised.charge(number, day) != deck.charge(number, day) {
-      any shift in shifts {
-        edits.describes(shift, deck, Covered {}, revised, number, day)
+      any shift in found {
+        shifts.describes(shift, deck, Covered {}, revised, number, day)
       }
     }
   }
@@ -47,7 +41,7 @@ proof fn is_early_price(
   today: Date,
 ) {
   require revised.adds(lines, customer.deck)
-    and edits.is_real(shift, customer.deck, Covered {}, revised)
+    and shifts.is_real(shift, customer.deck, Covered {}, revised)
   require shift.reprices()
     and time.days_between(today, shift.span.from) < customer.terms.notice_days
   claim customer.is_repriced_early(lines, today)

@@ -1,5 +1,5 @@
 // Why checking one example in each touched range misses no change of rate.
-part of edits
+part of shifts
 
 // The list has a shift in this range for each day on which its example's rate is changed.
 spec fn covers(
@@ -26,7 +26,7 @@ proof fn is_shown(
   found: [Shift],
   all_ranges: [Range],
   listed: Set<Digits>,
-  edits: [Edit],
+  changes: [Edit],
   deck: Deck,
   covered: Covered,
   revised: Deck,
@@ -34,14 +34,14 @@ proof fn is_shown(
   number: FullNumber,
   day: Date,
 ) {
-  spec scopes = edits.map(change => change.prefix())
+  spec scopes = changes.map(change => change.prefix())
 
   require every prefix, _ in deck.listings { listed.has(prefix) }
   require every prefix, _ in covered.by_prefix { listed.has(prefix) }
   require every prefix, _ in revised.listings { listed.has(prefix) or scopes.has(prefix) }
-  require every change in edits { since <= change.from() }
+  require every change in changes { since <= change.from() }
   require every prefix: Text {
-    if leaves_alone(edits, prefix, day) {
+    if leaves_alone(changes, prefix, day) {
       revised.charge_of(prefix, day) == deck.charge_of(prefix, day)
     }
   }
@@ -56,7 +56,7 @@ proof fn is_shown(
   claim any shift in found { describes(shift, deck, covered, revised, number, day) }
 
   // Some edit that has begun is to one of the number's prefixes, so the number is in a scope.
-  prove any change in edits { number.starts_with(change.prefix()) and change.from() <= day }
+  prove any change in changes { number.starts_with(change.prefix()) and change.from() <= day }
   range = all_ranges.first_where(it => ranges.stands_for(it, number, scopes, listed)) else return
   same_rate(deck, number, day, range.example, day)
   same_rate(revised, number, day, range.example, day)
