@@ -6,7 +6,7 @@ import ./digits { Digits, FullNumber }
 import ./edits { Edit }
 import ./prices { Markup }
 import ./refusals { Refusal }
-import ./reopening { Covered, OlderCovered, Save }
+import ./last_prices { Covered, OlderCovered, Save }
 import ./routing { Choice }
 import ./shifts { Shift }
 
@@ -47,12 +47,19 @@ pub fn Terms.first_allowed(self, notice_day: Date) -> Date {
 // No call has a covered price that it never had, and none that's now blocked has lost today's.
 pub spec fn Customer.keeps_last_prices(self, earlier: Customer, today: Date) -> Bool {
   every number: Digits {
-    reopening.are_its_own(
-      @covered_prices.prices_of(number),
-      earlier.covered_prices.prices_of(number),
+    last_prices.are_its_own(
+      @covered_prices.history_of(number),
+      earlier.covered_prices.history_of(number),
       earlier.deck,
       number,
-    ) and reopening.is_held(@covered_prices.prices_of(number), earlier.deck, @deck, number, today)
+    )
+      and last_prices.is_held(
+        @covered_prices.history_of(number),
+        earlier.deck,
+        @deck,
+        number,
+        today,
+      )
   }
 }
 
@@ -160,4 +167,18 @@ pub fn Customer.give_notice(edit self, lines: [Line], today: Date) {
 
   @deck = revised
   @notices.push(Notice { given_on: today, lines })
+}
+
+// Drops the prices that had ended by this day. It takes two steps to keep the last prices right.
+pub fn Customer.forget_before(edit self, day: Date) {
+  claim @deck.agrees_from(day, old @deck) and @id == old @id
+
+  // First, the prefixes around and inside a blocked range keep their past, since that's where the
+  // list shows its last price.
+  whole = copy @deck
+  @deck.forget_before(day, keeping: whole.blocked_from(day))
+
+  // That leaves a patchy past, which could give some other range a wrong last price: that of a
+  // broader prefix that was kept, or a covered one that a forgotten price had replaced.
+  @covered_prices = @covered_prices.after_forgetting(whole, @deck, day)
 }

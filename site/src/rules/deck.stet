@@ -135,9 +135,10 @@ pub spec fn Deck.last_charged(self, price: Price, number: Digits, day: Date) -> 
   }
 }
 
-// Returns the number's price on that day, or else the last that it had before its rate was
-// deleted or blocked.
-pub fn Deck.last_price(self, number: Digits, day: Date) -> Price? {
+// Returns the number's price on that day, or else the last that the list shows it had before its
+// rate was deleted or blocked. A block may have covered a later one, so an increase is judged by
+// `last_prices.last_price`, and not by this.
+pub fn Deck.last_listed_price(self, number: Digits, day: Date) -> Price? {
   claim every price: Price { (result == price) == @last_charged(price, number, day) }
 
   var priced_on: Date? = none
@@ -356,7 +357,7 @@ pub fn Deck.blocked_from(self, day: Date) -> List<Digits> {
 }
 
 // Drops the prices that had ended by this day, to save room. The numbers that start with a prefix
-// in `keeping` keep their past.
+// in `keeping` keep their past, and so the broader prefixes that they match do too.
 pub fn Deck.forget_before(edit self, day: Date, keeping: [Digits] = []) {
   claim @agrees_from(day, old self)
 

@@ -11,7 +11,7 @@ import ./losses { Loss }
 import ./quotes
 import ./ranges { Range }
 import ./register { Register }
-import ./reopening { Covered }
+import ./last_prices { Covered }
 import ./routing { Choice, Supplier }
 import ./shifts { Shift }
 

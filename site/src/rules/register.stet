@@ -6,7 +6,7 @@ import ./customers { Customer, Terms }
 import ./deck { Deck, Line }
 import ./digits { Digits, FullNumber }
 import ./edits { Edit }
-import ./reopening { Save }
+import ./last_prices { Save }
 import ./routing { Choice, Supplier }
 import ./shifts { Shift }
 import ./refusals { Refusal }
@@ -72,7 +72,7 @@ pub fn Register.read(text: Str) -> Register? {
 fn Register.upgrade(edit self) {
   for edit customer in @customers {
     if customer.is_upgraded or customer.older_covered.is_empty() { continue }
-    customer.covered_prices = reopening.upgrade(customer.older_covered, customer.deck)
+    customer.covered_prices = last_prices.upgrade(customer.older_covered, customer.deck)
     customer.is_upgraded = true
   }
 }
@@ -354,11 +354,5 @@ pub fn Register.forget_before(edit self, day: Date) {
   claim every at, before in old @customers { @customers[at].deck.agrees_from(day, before.deck) }
 
   for edit supplier in @suppliers { supplier.deck.forget_before(day) }
-
-  // A range that's blocked is held to its last price, so that has to stay.
-  for edit customer in @customers {
-    whole = copy customer.deck
-    customer.deck.forget_before(day, keeping: whole.blocked_from(day))
-    customer.covered_prices = customer.covered_prices.after_forgetting(whole, customer.deck, day)
-  }
+  for edit customer in @customers { customer.forget_before(day) }
 }

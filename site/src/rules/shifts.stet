@@ -7,7 +7,7 @@ import ./digits { Digits, FullNumber }
 import ./edits { Edit, applied, leaves_alone }
 import ./prices { Price }
 import ./ranges { Range }
-import ./reopening { Covered }
+import ./last_prices { Covered }
 
 part proofs/shifts
 
@@ -89,7 +89,7 @@ fn find_in(range: Range, deck: Deck, covered: Covered, revised: Deck, since: Dat
   claim every shift in result { is_real(shift, deck, covered, revised) }
   claim covers(result, range, deck, covered, revised, since)
 
-  covered_prices = covered.prices_of(range.example)
+  covered_history = covered.history_of(range.example)
   var found = List<Shift>()
   var next = some(since)
   while next is some(from) {
@@ -107,17 +107,17 @@ fn find_in(range: Range, deck: Deck, covered: Covered, revised: Deck, since: Dat
 
     until = earliest(
       earliest(deck.next_change(range.example, from), revised.next_change(range.example, from)),
-      covered_prices.next_change(from),
+      covered_history.next_change(from),
     )
     (before, after) =
       (deck.longest_match(range.example, from), revised.longest_match(range.example, from))
-    last_price = reopening.last_price(deck, covered_prices, range.example, from)
+    last_price = last_prices.last_price(deck, covered_history, range.example, from)
     prove every day: Date {
       if from <= day and is_before(day, until) {
         covered.last_price(deck, range.example, day) == last_price
       }
     } by {
-      reopening.keeps_last_price(deck, covered_prices, range.example, from, day)
+      last_prices.keeps_last_price(deck, covered_history, range.example, from, day)
     }
 
     if edit found.last() is some(last)

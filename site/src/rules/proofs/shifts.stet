@@ -60,6 +60,6 @@ proof fn is_shown(
   range = all_ranges.first_where(it => ranges.stands_for(it, number, scopes, listed)) else return
   same_rate(deck, number, day, range.example, day)
   same_rate(revised, number, day, range.example, day)
-  reopening.same_prices_as(covered, number, range.example)
-  reopening.same_last_price(deck, covered.prices_of(number), number, range.example, day)
+  last_prices.same_history_as(covered, number, range.example)
+  last_prices.same_last_price(deck, covered.history_of(number), number, range.example, day)
 }

@@ -1,13 +1,13 @@
 // Why following one prefix in each range gives every number its own covered prices.
-part of reopening
+part of last_prices
 
 // Leaving out a range changes nothing, since its numbers then go by the one around it.
-proof fn same_prices(all: Covered, fewer: Covered, number: Digits) {
+proof fn same_history(all: Covered, fewer: Covered, number: Digits) {
   require is_compacted(fewer, all)
-  claim fewer.prices_of(number).changes == all.prices_of(number).changes
+  claim fewer.history_of(number).changes == all.history_of(number).changes
   decreases number.size
 
-  if number.size > 1 { same_prices(all, fewer, number[..number.size - 1]) }
+  if number.size > 1 { same_history(all, fewer, number[..number.size - 1]) }
 
   // Each of the two gives the number's own entry, or else what it gives the next shorter prefix.
   own_or_around(all, number)
@@ -15,15 +15,15 @@ proof fn same_prices(all: Covered, fewer: Covered, number: Digits) {
 }
 
 spec fn is_compacted(fewer: Covered, all: Covered) -> Bool {
-  (every prefix, covered in fewer.by_prefix { identical(all.by_prefix.get(prefix), some(covered)) })
-    and every prefix, covered in all.by_prefix {
-      fewer.by_prefix.has(prefix) or covered.changes == all.prices_around(prefix).changes
+  (every prefix, own in fewer.by_prefix { identical(all.by_prefix.get(prefix), some(own)) })
+    and every prefix, own in all.by_prefix {
+      fewer.by_prefix.has(prefix) or own.changes == all.history_around(prefix).changes
     }
 }
 
 proof fn own_or_around(covered: Covered, number: Digits) {
-  claim covered.prices_of(number).changes
-    == (covered.by_prefix.get(number) else covered.prices_around(number)).changes
+  claim covered.history_of(number).changes
+    == (covered.by_prefix.get(number) else covered.history_around(number)).changes
 }
 
 // A number that an edit touches matches just what the longest of the touched prefixes does.
@@ -39,17 +39,17 @@ proof fn follows_its_range(
   require is_within(touched, earlier, deck, revised, save)
   require every prefix in touched {
     all.by_prefix.get(prefix) is some(kept)
-      and follows(kept, earlier.prices_of(prefix), deck, revised, prefix, save)
+      and follows(kept, earlier.history_of(prefix), deck, revised, prefix, save)
   }
 
   require every prefix: Digits {
     touched.has(prefix) or identical(all.by_prefix.get(prefix), earlier.by_prefix.get(prefix))
   }
 
-  claim follows(all.prices_of(number), earlier.prices_of(number), deck, revised, number, save)
+  claim follows(all.history_of(number), earlier.history_of(number), deck, revised, number, save)
 
   start = touched.keys().first_where(it => number.starts_with(it)) else {
-    prove all.prices_of(number).changes == earlier.prices_of(number).changes
+    prove all.history_of(number).changes == earlier.history_of(number).changes
     prove revised.longest_match(number, save.today) == deck.longest_match(number, save.today)
     return
   }
@@ -57,13 +57,13 @@ proof fn follows_its_range(
   ranges.has_a_range(number, start, touched)
   own = touched.keys().first_where(it => ranges.belongs_to(number, it, touched)) else return
   prove all.is_longest(own, number)
-  same_prices_as(earlier, number, own)
+  same_history_as(earlier, number, own)
   prove every day: Date { deck.price(number, day) == deck.price(own, day) } by {
     same_rate(deck, number, day, own, day)
   }
 
   same_rate(revised, number, save.today, own, save.today)
-  same_last_price(revised, all.prices_of(number), number, own, save.today)
+  same_last_price(revised, all.history_of(number), number, own, save.today)
 }
 
 // The set has each edited prefix, and every narrower one that could tell two numbers apart.
@@ -89,18 +89,18 @@ spec fn is_within(
     }
 }
 
-pub proof fn same_prices_as(covered: Covered, number: Digits, other: Digits) {
+pub proof fn same_history_as(covered: Covered, number: Digits, other: Digits) {
   require every prefix, _ in covered.by_prefix {
     number.starts_with(prefix) == other.starts_with(prefix)
   }
 
-  claim covered.prices_of(number).changes == covered.prices_of(other).changes
+  claim covered.history_of(number).changes == covered.history_of(other).changes
 }
 
 // Two numbers that match the same prefixes have had the same prices all along.
 pub proof fn same_last_price(
   deck: Deck,
-  covered: History,
+  covered_history: History,
   number: Digits,
   other: Digits,
   day: Date,
@@ -109,23 +109,31 @@ pub proof fn same_last_price(
     number.starts_with(prefix) == other.starts_with(prefix)
   }
 
-  claim last_price(deck, covered, number, day) == last_price(deck, covered, other, day)
+  claim last_price(deck, covered_history, number, day)
+    == last_price(deck, covered_history, other, day)
 
   prove every on: Date { deck.price(number, on) == deck.price(other, on) } by {
     same_rate(deck, number, on, other, on)
   }
 
-  prove deck.last_price(number, day) == deck.last_price(other, day)
+  prove deck.last_listed_price(number, day) == deck.last_listed_price(other, day)
 }
 
 // A number's last price only changes when its rate does, or a covered price begins.
-pub proof fn keeps_last_price(deck: Deck, covered: History, number: Digits, from: Date, day: Date) {
-  require from <= day and covered.change_on(day) == covered.change_on(from)
+pub proof fn keeps_last_price(
+  deck: Deck,
+  covered_history: History,
+  number: Digits,
+  from: Date,
+  day: Date,
+) {
+  require from <= day and covered_history.change_on(day) == covered_history.change_on(from)
   require every on: Date {
     if from <= on <= day {
       deck.longest_match(number, on) == deck.longest_match(number, from)
     }
   }
 
-  claim last_price(deck, covered, number, day) == last_price(deck, covered, number, from)
+  claim last_price(deck, covered_history, number, day)
+    == last_price(deck, covered_history, number, from)
 }

@@ -1,16 +1,18 @@
-// A blocked range is held to its last price, which the list usually still shows. But a block can
-// cover that price up, by being dated back over it or by taking its day. It's then kept here, or
-// blocking and reopening would get around the notice period.
+// A customer's range that's blocked or deleted is held to its last price, or blocking and reopening
+// would get around the notice period. The deck usually still shows that price. But a block can
+// cover it up, by being dated back over it or by taking its day, and it's then kept here.
+//
+// A `Covered` has all of a customer's covered prices, and one number's are a `History`.
 import time { Date }
 import ./days { earliest, is_before }
-import ./deck { Deck, same_rate }
+import ./deck { Deck, Rate, same_rate }
 import ./digits { Digits }
 import ./edits { Edit }
 import ./history { Change, History }
 import ./prices { Price }
 import ./ranges
 
-part proofs/reopening
+part proofs/last_prices
 
 // Each range's covered prices, by the day that they count from. A number has just those of its
 // longest prefix here, so a narrower range that never had a price is listed without it.
@@ -22,7 +24,7 @@ spec fn Covered.is_longest(self, prefix: Digits, number: Digits) -> Bool {
   }
 }
 
-pub fn Covered.prices_of(self, number: Digits) -> History {
+pub fn Covered.history_of(self, number: Digits) -> History {
   claim never panics
   claim every prefix, found in @by_prefix {
     if @is_longest(prefix, number) { identical(result, found) }
@@ -39,17 +41,17 @@ pub fn Covered.prices_of(self, number: Digits) -> History {
 }
 
 // Returns those that a prefix's numbers would have if it weren't listed here.
-fn Covered.prices_around(self, prefix: Digits) -> History {
-  if prefix.size == 1 { History() } else { @prices_of(prefix[..prefix.size - 1]) }
+fn Covered.history_around(self, prefix: Digits) -> History {
+  if prefix.size == 1 { History() } else { @history_of(prefix[..prefix.size - 1]) }
 }
 
 // Returns the price that an increase is judged by. That's the number's price on the day, or else
-// the later of the last that the list shows and the last that was `covered`.
-pub fn last_price(deck: Deck, covered: History, number: Digits, day: Date) -> Price? {
+// the later of the last that the list shows and the last in its `covered_history`.
+pub fn last_price(deck: Deck, covered_history: History, number: Digits, day: Date) -> Price? {
   claim if deck.price(number, day) is some(price) { result == price }
 
   // It's the last that the list shows, unless a covered price has begun since the number had that.
-  claim match covered.change_on(day) {
+  claim match covered_history.change_on(day) {
     some(entry)
       if every on: Date {
         if entry.from <= on <= day { deck.price(number, on) is none }
@@ -57,15 +59,15 @@ pub fn last_price(deck: Deck, covered: History, number: Digits, day: Date) -> Pr
     else => every price: Price { (result == price) == deck.last_charged(price, number, day) }
   }
 
-  if covered.change_on(day) is some(entry) and deck.has_no_price(number, entry.from, day) {
+  if covered_history.change_on(day) is some(entry) and deck.has_no_price(number, entry.from, day) {
     return entry.price()
   }
 
-  deck.last_price(number, day)
+  deck.last_listed_price(number, day)
 }
 
 pub spec fn Covered.last_price(self, deck: Deck, number: Digits, day: Date) -> Price? {
-  last_price(deck, @prices_of(number), number, day)
+  last_price(deck, @history_of(number), number, day)
 }
 
 // A range may still have its own last price after the deck has stopped listing it.
@@ -123,7 +125,7 @@ pub fn Covered.after_save(self, deck: Deck, revised: Deck, save: Save) -> Covere
   }
 
   claim every number: Digits {
-    follows(result.prices_of(number), @prices_of(number), deck, revised, number, save)
+    follows(result.history_of(number), @history_of(number), deck, revised, number, save)
   }
 
   erased =
@@ -136,19 +138,20 @@ pub fn Covered.after_save(self, deck: Deck, revised: Deck, save: Save) -> Covere
     invariant every done in touched {
       _rest.has(done)
         or (all.by_prefix.get(done) is some(kept)
-          and follows(kept, @prices_of(done), deck, revised, done, save))
+          and follows(kept, @history_of(done), deck, revised, done, save))
     }
 
     invariant every other: Digits {
       touched.has(other) or identical(all.by_prefix.get(other), @by_prefix.get(other))
     }
 
-    all.by_prefix[prefix] = followed(@prices_of(prefix), deck, revised, prefix, save, erased)
+    all.by_prefix[prefix] =
+      history_after_save(@history_of(prefix), deck, revised, prefix, save, erased)
   }
 
   prove is_within(touched, self, deck, revised, save)
   prove every number: Digits {
-    follows(all.prices_of(number), @prices_of(number), deck, revised, number, save)
+    follows(all.history_of(number), @history_of(number), deck, revised, number, save)
   } by {
     follows_its_range(all, self, deck, revised, save, touched, number)
   }
@@ -156,53 +159,53 @@ pub fn Covered.after_save(self, deck: Deck, revised: Deck, save: Save) -> Covere
   all.compacted()
 }
 
-// Goes through one number's days, and keeps each price that counts and that `revised` doesn't show.
-fn followed(
-  covered: History,
+// Returns one number's covered prices after the save, given the `earlier` ones. It goes through the
+// number's days, and keeps each price that `revised` doesn't show and that alters the last price.
+fn history_after_save(
+  earlier: History,
   deck: Deck,
   revised: Deck,
   number: Digits,
   save: Save,
   erased: Set<Digits>,
 ) -> History {
-  claim are_its_own(result, covered, deck, number)
+  claim are_its_own(result, earlier, deck, number)
   claim if erased.is_empty() { is_held(result, deck, revised, number, save.today) }
 
   var kept = History()
   var previous: Price? = none
   var next = some(days.dawn)
   while next is some(day) {
-    invariant are_its_own(kept, covered, deck, number)
+    invariant are_its_own(kept, earlier, deck, number)
     invariant every entry in kept.changes { is_before(entry.from, next) }
     invariant if erased.is_empty() and is_before(save.today, next) {
       is_held(kept, deck, revised, number, save.today)
     }
 
     rate = deck.rate(number, day)
-    has_begun = day <= save.today
-    is_taken = rate is not none
-      and revised.blocks(number, day)
-      and (has_begun or (day < save.first_allowed and rate?.price != previous))
-    is_still_covered =
-      rate is none and revised.price(number, day) is none and covered.change_on(day)?.from == day
+    hidden = match rate {
+      some(listed) => newly_covered(listed.price, previous, revised, number, day, save)
+      none => still_covered(earlier, revised, number, day)
+    }
 
-    if is_taken or is_still_covered {
-      price = if is_taken { rate?.price } else { covered.change_on(day)?.price() }
-      shown = last_price(revised, kept, number, day)
-
-      // A price that hasn't begun, or that was erased as a mistake, only counts if it's lower.
-      was_charged = has_begun and not (rate is some(found) and erased.has(found.prefix))
-      if price != shown and (was_charged or is_lower(price, shown)) {
-        kept.put(covering(day, price))
+    // A price that was charged is the last price. Any other only counts if it's a cut.
+    if hidden is some(entry) {
+      last = last_price(revised, kept, number, day)
+      counts = if was_charged(rate, day, save, erased) {
+        entry.price() != last
+      } else {
+        is_lower(entry.price(), last)
       }
+
+      if counts { kept.put(entry) }
     }
 
     previous = rate?.price
     next = earliest(
       earliest(deck.next_change(number, day), revised.next_change(number, day)),
-      covered.next_change(day),
+      earlier.next_change(day),
     )
-    if has_begun and is_before(save.today, next) {
+    if day <= save.today and is_before(save.today, next) {
       proof keeps_last_price(revised, kept, number, day, save.today)
     }
   }
@@ -210,11 +213,39 @@ fn followed(
   kept
 }
 
+// Returns an entry for the price that the number had on that day, if the save has blocked it. After
+// today, only a new price inside the notice period matters. One that just carries on the `previous`
+// day's has been seen already, and a later one could still be taken back with notice.
+fn newly_covered(
+  price: Price,
+  previous: Price?,
+  revised: Deck,
+  number: Digits,
+  day: Date,
+  save: Save,
+) -> Change? {
+  matters = day <= save.today or (day < save.first_allowed and previous != price)
+  if matters and revised.blocks(number, day) { entry_for(day, price) } else { none }
+}
+
+// Returns the earlier entry that begins on that day, unless the save has given the day a price.
+fn still_covered(earlier: History, revised: Deck, number: Digits, day: Date) -> Change? {
+  entry = try earlier.change_on(day)
+  if entry.from == day and revised.price(number, day) is none { entry } else { none }
+}
+
+// The day has come, and the save doesn't say that its `rate` was a mistake, by erasing an entry of
+// that prefix.
+fn was_charged(rate: Rate?, day: Date, save: Save, erased: Set<Digits>) -> Bool {
+  day <= save.today and not (rate is some(listed) and erased.has(listed.prefix))
+}
+
 // An entry with no price says that the number has no last price from that day.
-fn covering(from: Date, price: Price?) -> Change {
+fn entry_for(from: Date, price: Price?) -> Change {
   Change { from, charge: price.map(amount => :priced(amount)) }
 }
 
+// Any price is lower than no limit at all, so a first price counts as a cut.
 fn is_lower(price: Price?, limit: Price?) -> Bool {
   price is some(amount) and not (limit is some(most) and amount >= most)
 }
@@ -224,15 +255,18 @@ fn is_lower(price: Price?, limit: Price?) -> Bool {
 pub fn Covered.after_forgetting(self, deck: Deck, shortened: Deck, day: Date) -> Covered {
   var all = Covered {}
   for prefix in @listed_with(deck) {
-    covered = @prices_of(prefix)
+    earlier = @history_of(prefix)
+
+    // A covered price that a listed one has replaced mustn't come back once that's forgotten.
     var kept = History()
-    for entry in covered.changes {
+    for entry in earlier.changes {
       if deck.has_no_price(prefix, entry.from, day) { kept.put(entry) }
     }
 
-    price = last_price(deck, covered, prefix, day)
+    // If what's left would give the range another price, its own is recorded.
+    price = last_price(deck, earlier, prefix, day)
     if last_price(shortened, kept, prefix, day) is some(shown) and shown != price {
-      kept.put(covering(day, price))
+      kept.put(entry_for(day, price))
     }
 
     all.by_prefix[prefix] = kept
@@ -244,16 +278,16 @@ pub fn Covered.after_forgetting(self, deck: Deck, shortened: Deck, day: Date) ->
 // Leaves out each range that has the same covered prices as the one around it.
 fn Covered.compacted(self) -> Covered {
   claim every number: Digits {
-    result.prices_of(number).changes == @prices_of(number).changes
+    result.history_of(number).changes == @history_of(number).changes
   } by {
-    same_prices(self, result, number)
+    same_history(self, result, number)
   }
 
   var fewer = Covered {}
-  for prefix, covered in @by_prefix {
+  for prefix, own in @by_prefix {
     invariant every done, kept in fewer.by_prefix { identical(@by_prefix.get(done), some(kept)) }
 
-    if covered != @prices_around(prefix) { fewer.by_prefix[prefix] = covered }
+    if own != @history_around(prefix) { fewer.by_prefix[prefix] = own }
   }
 
   fewer
@@ -279,7 +313,7 @@ pub fn upgrade(entries: [OlderCovered], deck: Deck) -> Covered {
         and deck.listings.get(found.prefix) is some(listing)
         and listing.history.changes.any(it => it.from < entry.since)
       if not had_its_own and is_lower(entry.price, last_price(deck, kept, prefix, entry.since)) {
-        kept.put(covering(entry.since, entry.price))
+        kept.put(entry_for(entry.since, entry.price))
       }
     }
 
