@@ -4,12 +4,15 @@ import time { Date }
 import ./deck { Deck, Line, same_rate }
 import ./digits { Digits, FullNumber }
 import ./edits { Edit }
-import ./prices { Markup }
+import ./prices { Markup, Price }
+import ./ranges
 import ./refusals { Refusal }
-import ./last_prices { Covered, OlderCovered, Save }
+import ./history { History }
+import ./last_prices { Covered, Save, entry_for, is_lower, last_price }
 import ./routing { Choice }
 import ./shifts { Shift }
 
+part older_registers
 part proofs/customers
 
 pub type NoticeDays = Int where 0 <= it <= 3650, "must be from 0 to 3650"
@@ -20,7 +23,6 @@ pub data Terms { notice_days: NoticeDays = 7, markup: Markup = 10 }
 // New rates and blocks that the customer was told of.
 pub data Notice { given_on: Date, lines: List<Line> }
 
-// `Register.read` works out `covered_prices` from an earlier release's `older_covered`, just once.
 pub data Customer {
   key id: Int,
   name: Text,
@@ -29,13 +31,10 @@ pub data Customer {
   deck: Deck = Deck {},
   notices: List<Notice> = [],
   covered_prices: Covered = Covered {},
+  // Only older_registers.stet uses these two.
   older_covered: List<OlderCovered> = [],
   is_upgraded: Bool = false,
 }
-
-// The older list stays in the saved form. If reading dropped anything, as a new version would, the
-// slot would keep a second copy of the whole register, and room is short.
-pub Customer is Json { older_covered as "covered" }
 
 // With seven days' notice given on the 1st, an increase may start on the 8th.
 pub fn Terms.first_allowed(self, notice_day: Date) -> Date {

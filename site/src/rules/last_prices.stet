@@ -241,12 +241,12 @@ fn was_charged(rate: Rate?, day: Date, save: Save, erased: Set<Digits>) -> Bool 
 }
 
 // An entry with no price says that the number has no last price from that day.
-fn entry_for(from: Date, price: Price?) -> Change {
+pub fn entry_for(from: Date, price: Price?) -> Change {
   Change { from, charge: price.map(amount => :priced(amount)) }
 }
 
 // Any price is lower than no limit at all, so a first price counts as a cut.
-fn is_lower(price: Price?, limit: Price?) -> Bool {
+pub fn is_lower(price: Price?, limit: Price?) -> Bool {
   price is some(amount) and not (limit is some(most) and amount >= most)
 }
 
@@ -276,7 +276,7 @@ pub fn Covered.after_forgetting(self, deck: Deck, shortened: Deck, day: Date) ->
 }
 
 // Leaves out each range that has the same covered prices as the one around it.
-fn Covered.compacted(self) -> Covered {
+pub fn Covered.compacted(self) -> Covered {
   claim every number: Digits {
     result.history_of(number).changes == @history_of(number).changes
   } by {
@@ -291,34 +291,4 @@ fn Covered.compacted(self) -> Covered {
   }
 
   fewer
-}
-
-// An earlier release held every number under a prefix to its covered price.
-pub data OlderCovered { prefix: Digits, since: Date, price: Price }
-
-// Each price goes to the ranges under its prefix, but for those that already had their own entry.
-pub fn upgrade(entries: [OlderCovered], deck: Deck) -> Covered {
-  var grouped = Map<Digits, List<OlderCovered>>()
-  for entry in entries { grouped.get_or_insert(entry.prefix, []).push(entry) }
-
-  var all = Covered {}
-  for prefix in ranges.listed_under(grouped.keys(), ranges.listed_in(deck, [])) {
-    var around = List<OlderCovered>()
-    for size in 1..prefix.size + 1 { around.extend(grouped.get(prefix[..size]) else []) }
-
-    var kept = History()
-    for entry in around.sorted_by(it => it.since) {
-      had_its_own = deck.longest_match(prefix, entry.since) is some(found)
-        and found.prefix.size > entry.prefix.size
-        and deck.listings.get(found.prefix) is some(listing)
-        and listing.history.changes.any(it => it.from < entry.since)
-      if not had_its_own and is_lower(entry.price, last_price(deck, kept, prefix, entry.since)) {
-        kept.put(entry_for(entry.since, entry.price))
-      }
-    }
-
-    all.by_prefix[prefix] = kept
-  }
-
-  all.compacted()
 }

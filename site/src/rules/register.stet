@@ -64,17 +64,14 @@ pub fn Register.new() -> Register { Register { suppliers: [], customers: [], nex
 
 // Reads a saved register or a backup, which an earlier release may have written.
 pub fn Register.read(text: Str) -> Register? {
-  var found = try json.try_decode<Register>(text)
-  found.upgrade()
-  found
-}
-
-fn Register.upgrade(edit self) {
-  for edit customer in @customers {
-    if customer.is_upgraded or customer.older_covered.is_empty() { continue }
-    customer.covered_prices = last_prices.upgrade(customer.older_covered, customer.deck)
-    customer.is_upgraded = true
+  // Upgrading it changes no list's rates.
+  claim if result is some(upgraded) {
+    json.try_decode<Register>(text) is some(stored) and upgraded.keeps_rates_of(stored)
   }
+
+  var found = try json.try_decode<Register>(text)
+  for edit customer in found.customers { customer.upgrade() }
+  found
 }
 
 pub fn Register.customer(self, id: Int) -> read Customer? {
