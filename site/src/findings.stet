@@ -1,6 +1,7 @@
 // Every customer's losses, as the rows and figures of the first screen.
 import fields
 import time { Date }
+import ./range_row { RangeRow }
 import ./rules/costs { Costs }
 import ./rules/countries
 import ./rules/customers { Customer, Terms }
@@ -13,7 +14,7 @@ import ./rules/prices { Amount, Price }
 import ./rules/ranges
 import ./rules/register { Register }
 import ./rules/routing { Route, Supplier }
-import ./unrouted { Unrouted }
+import ./unrouted_rows
 
 pub data Finding {
   customer_id: Int,
@@ -38,6 +39,11 @@ pub data Finding {
 pub Finding is fields.Fields
 
 pub fn Finding.id(self) -> Text { "{@customer_id}/{@prefix}/{@from}" }
+
+pub fn Finding.range_row(self) -> RangeRow {
+  Finding { customer_id, customer, prefix, destination, example, dialed, from, until, .. } = self
+  RangeRow { customer_id, customer, prefix, destination, example, dialed, from, until }
+}
 
 // The row is about this customer's call to this number on this day.
 pub spec fn Finding.includes(
@@ -130,7 +136,7 @@ pub spec fn are_apart(findings: [Finding]) -> Bool {
   }
 }
 
-pub data Report { losses: List<Finding>, unrouted: List<Unrouted> }
+pub data Report { losses: List<Finding>, unrouted: List<RangeRow> }
 
 pub fn find_all(register: Register, today: Date) -> Report {
   // Each row is a real loss of the customer that it names.
@@ -177,17 +183,17 @@ pub fn find_all(register: Register, today: Date) -> Report {
 
   // Each call that's sold with no route is listed too, and no other is.
   claim every customer in register.customers {
-    unrouted.lists_all(result.unrouted, customer, register.suppliers_of(customer), today)
+    unrouted_rows.lists_all(result.unrouted, customer, register.suppliers_of(customer), today)
   }
 
   claim every row in result.unrouted {
     row.from >= today and any customer in register.customers {
-      row.is_true(customer, register.suppliers_of(customer))
+      unrouted_rows.is_true(row, customer, register.suppliers_of(customer))
     }
   }
 
   by_choice = costs.by_choice(register.customers, register.suppliers, today)
-  var found = List<Finding>(), no_route = List<Unrouted>()
+  var found = List<Finding>(), no_route = List<RangeRow>()
   for at, customer in register.customers {
     invariant every finding in found {
       any done in register.customers[..at] {
@@ -201,16 +207,17 @@ pub fn find_all(register: Register, today: Date) -> Report {
     }
 
     invariant every row in no_route {
-      row.from >= today
-        and any done in register.customers[..at] { row.is_true(done, register.suppliers_of(done)) }
+      row.from >= today and any done in register.customers[..at] {
+        unrouted_rows.is_true(row, done, register.suppliers_of(done))
+      }
     }
 
     invariant every done in register.customers[..at] {
-      unrouted.lists_all(no_route, done, register.suppliers_of(done), today)
+      unrouted_rows.lists_all(no_route, done, register.suppliers_of(done), today)
     }
 
     found.append(find_for(customer, by_choice[customer.choice]))
-    no_route.append(unrouted.find_for(customer, by_choice[customer.choice]))
+    no_route.append(unrouted_rows.find_for(customer, by_choice[customer.choice]))
   }
 
   prove every finding in found {

@@ -58,7 +58,7 @@ test "a choice shows the range that it would leave with no route" {
   tab = open_lists("/", lists: two_routes)
   save_rate(tab, b, "4420", none, "2027-03-05")
   pick_suppliers(tab, ["B"])
-  expect tab.texts(css(".new-gaps li"))
+  expect tab.texts(css(".new-unrouted li"))
     == ["From Mar 5, Z buys +44 2045678901, which none of its suppliers carries."]
 }
 

@@ -2,7 +2,7 @@
 import time { Date }
 import ../rules/edits { Edit }
 import ../rules/deck { Match }
-import ../rules/impact { Impact, NewGap, NewLoss, assess }
+import ../rules/impact { Impact, NewUnrouted, NewLoss, assess }
 import ../rules/prices { Price }
 import ../rules/shifts { Shift }
 import ../state
@@ -119,7 +119,7 @@ view MatchCell(matched: Match?, last_price: Price? = none) {
 
 pub view Opened(impact: Impact) {
   if not impact.new_losses.is_empty() { <NewLosses found={impact.new_losses}/> }
-  if not impact.new_gaps.is_empty() { <NewGaps found={impact.new_gaps}/> }
+  if not impact.new_unrouted.is_empty() { <NewUnroutedRanges found={impact.new_unrouted}/> }
 }
 
 view NewLosses(found: [NewLoss]) {
@@ -138,16 +138,16 @@ view NewLosses(found: [NewLoss]) {
   </div>
 }
 
-view NewGaps(found: [NewGap]) {
-  count = Set.of(found.map(it => (it.customer, it.gap.range.prefix))).size
+view NewUnroutedRanges(found: [NewUnrouted]) {
+  count = Set.of(found.map(it => (it.customer, it.stretch.range.prefix))).size
 
-  <div class="alert warning new-gaps">
+  <div class="alert warning new-unrouted">
     <b>"This leaves {count.with_noun("range", "ranges")} sold with no route"</b>
     <ul>
-      for at, NewGap { customer, gap } in found[..min(found.size, most_listed)] key at {
+      for at, NewUnrouted { customer, stretch } in found[..min(found.size, most_listed)] key at {
         <li>
-          "{span_text(gap.span.from, gap.span.until, state.today)}, {customer} buys "
-          <Dialed number={gap.range.example}/>
+          "{span_text(stretch.span.from, stretch.span.until, state.today)}, {customer} buys "
+          <Dialed number={stretch.range.example}/>
           ", which none of its suppliers carries."
         </li>
       }

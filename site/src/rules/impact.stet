@@ -6,7 +6,6 @@ import ./days { is_before }
 import ./deck { Deck }
 import ./digits { Digits }
 import ./edits { Edit }
-import ./gaps { Gap }
 import ./losses { Loss }
 import ./quotes
 import ./ranges { Range }
@@ -14,19 +13,20 @@ import ./register { Register }
 import ./last_prices { Covered }
 import ./routing { Choice, Supplier }
 import ./shifts { Shift }
+import ./unrouted { Unrouted }
 
 // A loss that the edits would open or deepen.
 pub data NewLoss { customer: Text, loss: Loss }
 
 // A range that they would leave sold with no route, on some day when it wasn't.
-pub data NewGap { customer: Text, gap: Gap }
+pub data NewUnrouted { customer: Text, stretch: Unrouted }
 
 // `early` is an increase that would come inside the customer's notice period.
 pub data Impact {
   shifts: List<Shift> = [],
   early: Shift? = none,
   new_losses: List<NewLoss> = [],
-  new_gaps: List<NewGap> = [],
+  new_unrouted: List<NewUnrouted> = [],
 }
 
 pub fn assess(register: Register, id: Int, changes: [Edit], today: Date) -> Impact {
@@ -69,7 +69,7 @@ pub fn assess(register: Register, id: Int, changes: [Edit], today: Date) -> Impa
     return Impact {
       early: shifts.early_increase(found, customer.terms.first_allowed(today)),
       new_losses: new_losses(customer, used, revised, new_costs, touched),
-      new_gaps: new_gaps(customer, used, revised, new_costs, touched),
+      new_unrouted: new_unrouted(customer, used, revised, new_costs, touched),
       shifts: found,
     }
   }
@@ -88,7 +88,7 @@ pub fn assess(register: Register, id: Int, changes: [Edit], today: Date) -> Impa
     own_costs = new_costs[user.choice]
     touched = ranges.listed_under(scopes, ranges.listed_in(user.deck, own_costs.suppliers))
     impact.new_losses.append(new_losses(user, used, user.deck, own_costs, touched))
-    impact.new_gaps.append(new_gaps(user, used, user.deck, own_costs, touched))
+    impact.new_unrouted.append(new_unrouted(user, used, user.deck, own_costs, touched))
   }
 
   impact
@@ -110,13 +110,16 @@ pub fn assess_choice(register: Register, id: Int, choice: Choice, today: Date) -
     _ = losses_by_range.get_or_insert((loss.range.prefix, loss.span.from), NewLoss { ..it, loss })
   }
 
-  var gaps_by_range = Map<(Digits, Date), NewGap>()
-  for it in new_gaps(customer, before, customer.deck, new_costs, touched) {
-    gap = Gap { ..it.gap, range: widened(it.gap.range, listed) }
-    _ = gaps_by_range.get_or_insert((gap.range.prefix, gap.span.from), NewGap { ..it, gap })
+  var unrouted_by_range = Map<(Digits, Date), NewUnrouted>()
+  for it in new_unrouted(customer, before, customer.deck, new_costs, touched) {
+    stretch = Unrouted { ..it.stretch, range: widened(it.stretch.range, listed) }
+    _ = unrouted_by_range.get_or_insert((stretch.range.prefix, stretch.span.from), NewUnrouted {
+      ..it,
+      stretch,
+    })
   }
 
-  Impact { new_losses: losses_by_range.values(), new_gaps: gaps_by_range.values() }
+  Impact { new_losses: losses_by_range.values(), new_unrouted: unrouted_by_range.values() }
 }
 
 // Returns the range that `listed` has around this one, with the same example.
@@ -149,21 +152,21 @@ fn new_losses(
   found
 }
 
-fn new_gaps(
+fn new_unrouted(
   customer: Customer,
   suppliers: [Supplier],
   new_deck: Deck,
   new_costs: Costs,
   touched: Set<Digits>,
-) -> List<NewGap> {
+) -> List<NewUnrouted> {
   doubtful = ranges.split_only(new_costs.not_always_carried(touched), touched)
-  gaps.in_ranges(doubtful, new_deck, new_costs.suppliers, new_costs.since)
-    .filter(gap => {
-      quotes.timeline(customer.deck, suppliers, gap.range.example, gap.span.from).any(
-        period => is_before(period.span.from, gap.span.until) and not period.quote.is_unrouted()
+  unrouted.in_ranges(doubtful, new_deck, new_costs.suppliers, new_costs.since)
+    .filter(stretch => {
+      quotes.timeline(customer.deck, suppliers, stretch.range.example, stretch.span.from).any(
+        period => is_before(period.span.from, stretch.span.until) and not period.quote.is_unrouted()
       )
     })
-    .map(gap => NewGap { customer: customer.name, gap })
+    .map(stretch => NewUnrouted { customer: customer.name, stretch })
 }
 
 // On at least one of the loss's days, these decks lose less than it does, or nothing.

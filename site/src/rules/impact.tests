@@ -58,7 +58,7 @@ test "the preview reports just the losses that saving the edits opens or deepens
   after.revise(id, changes, day(today), impact.early is not none)
 
   expect_losses(impact, before, after, today)
-  expect_gaps(impact, before, after, today)
+  expect_unrouted(impact, before, after, today)
 }
 
 test "the preview of a choice reports just the losses that it opens or deepens, each once" (
@@ -71,7 +71,7 @@ test "the preview of a choice reports just the losses that it opens or deepens, 
   var after = copy before
   after.choose_suppliers(3, choice.ids)
   expect_losses(impact, before, after, today)
-  expect_gaps(impact, before, after, today)
+  expect_unrouted(impact, before, after, today)
 
   listed = ranges.listed_in(after.customers[0].deck, after.suppliers_of(after.customers[0]))
   expect impact.new_losses.all(it => listed.has(it.loss.range.prefix))
@@ -84,22 +84,24 @@ fn is_unrouted(register: Register, customer: Int, number: Digits, on: Date) -> B
     and model_cost(register, customer, number, on) is none
 }
 
-fn expect_gaps(impact: Impact, before: Register, after: Register, today: Int) {
+fn expect_unrouted(impact: Impact, before: Register, after: Register, today: Int) {
   for at, customer in after.customers {
-    reported = impact.new_gaps.filter(it => it.customer == customer.name).map(it => it.gap)
+    reported = impact.new_unrouted.filter(it => it.customer == customer.name).map(it => it.stretch)
     for number in small_numbers {
       for on in today..=6 {
         if is_unrouted(after, at, number, day(on))
             and not is_unrouted(before, at, number, day(on)) {
-          expect reported.any(gap => number.starts_with(gap.range.prefix) and gap.span.has(day(on)))
+          expect reported.any(
+            stretch => number.starts_with(stretch.range.prefix) and stretch.span.has(day(on))
+          )
         }
       }
     }
 
-    for gap in reported {
-      days = day(today).through(day(6)).filter(it => gap.span.has(it))
-      expect days.all(it => is_unrouted(after, at, gap.range.example, it))
-      expect days.any(it => not is_unrouted(before, at, gap.range.example, it))
+    for stretch in reported {
+      days = day(today).through(day(6)).filter(it => stretch.span.has(it))
+      expect days.all(it => is_unrouted(after, at, stretch.range.example, it))
+      expect days.any(it => not is_unrouted(before, at, stretch.range.example, it))
     }
   }
 }

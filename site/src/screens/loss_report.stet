@@ -8,6 +8,7 @@ import ../parts/layout { Layout }
 import ../parts/links
 import ../parts/numbers { Dialed, Matched }
 import ../parts/wording { dollars, relative, short_date, span_text }
+import ../range_row { RangeRow }
 import ../state
 
 // The little calendar in each row shows this many days.
@@ -82,7 +83,9 @@ view Spotlight(finding: Finding) {
         }
       </small>
       <h2>{finding.destination}</h2>
-      <a href={overlay_of(finding)}>"See it in the overlay" <Icon name={icons.arrow_right}/></a>
+      <a href={overlay_of(finding.range_row())}>
+        "See it in the overlay" <Icon name={icons.arrow_right}/>
+      </a>
       if finding.cost_prefix.size > finding.sell_prefix.size {
         <p>
           "The broad selling price for "
@@ -137,50 +140,57 @@ view Figures(summary: Summary) {
   </dl>
 }
 
-const columns = [
+// Both tables begin with these.
+const range_columns: List<data_table.Column> = [
   data_table.column("destination", "Range", also_shows: ["prefix"]),
   data_table.column("customer", "Customer", filter: true),
   data_table.column("from", "When"),
   data_table.column("example", "Example number", also_shows: ["dialed"]),
+]
+
+view RangeCell(row: RangeRow, field: Str) {
+  match field {
+    "destination" => <div>
+      <a class="row-link" href={overlay_of(row)}><b>{row.destination}</b></a>
+      <small><Dialed number={row.prefix}/></small>
+    </div>
+    "from" => <When from={row.from} until={row.until}/>
+    "example" => <Matched number={row.example} prefix={row.prefix}/>
+    else => "{row.customer}"
+  }
+}
+
+const loss_columns = range_columns + [
   data_table.column("sell", "Sells at"),
   data_table.column("cost", "Costs", also_shows: ["supplier"]),
   data_table.column("loss", "Loss a minute"),
 ]
 
 view LossTable() {
-  live table =
-    data_table.table(state.findings, finding => finding.id(), columns, default_sort: "from,-loss")
+  live table = data_table.table(
+    state.findings,
+    finding => finding.id(),
+    loss_columns,
+    default_sort: "from,-loss",
+  )
 
   <DataTable table={@table} label="Losses" class="two-line">
     view cell(finding, field) {
       match field {
-        "destination" => <div>
-          <a class="row-link" href={overlay_of(finding)}><b>{finding.destination}</b></a>
-          <small><Dialed number={finding.prefix}/></small>
-        </div>
-        "from" => <When from={finding.from} until={finding.until}/>
-        "example" => <Matched number={finding.example} prefix={finding.prefix}/>
         "sell" => <div>{dollars(finding.sell)}<small>"by {finding.sell_prefix}"</small></div>
         "cost" => <div>
           {dollars(finding.cost)}<small>"{finding.supplier}, by {finding.cost_prefix}"</small>
         </div>
         "loss" => <b class="danger">{dollars(finding.loss)}</b>
-        else => "{finding.customer}"
+        else => <RangeCell row={finding.range_row()} field={field}/>
       }
     }
   </DataTable>
 }
 
-const unrouted_columns = [
-  data_table.column("destination", "Range", also_shows: ["prefix"]),
-  data_table.column("customer", "Customer", filter: true),
-  data_table.column("from", "When"),
-  data_table.column("example", "Example number", also_shows: ["dialed"]),
-]
-
 view UnroutedTable() {
   live table =
-    data_table.table(state.unrouted, row => row.id(), unrouted_columns, default_sort: "from")
+    data_table.table(state.unrouted, row => row.id(), range_columns, default_sort: "from")
 
   <section id="unrouted">
     <hgroup>
@@ -190,19 +200,7 @@ view UnroutedTable() {
       </p>
     </hgroup>
     <DataTable table={@table} label="Sold with no route" class="two-line">
-      view cell(row, field) {
-        match field {
-          "destination" => <div>
-            <a class="row-link" href={links.to_overlay(row.customer_id, row.prefix, row.from)}>
-              <b>{row.destination}</b>
-            </a>
-            <small><Dialed number={row.prefix}/></small>
-          </div>
-          "from" => <When from={row.from} until={row.until}/>
-          "example" => <Matched number={row.example} prefix={row.prefix}/>
-          else => "{row.customer}"
-        }
-      }
+      view cell(row, field) { <RangeCell row={row} field={field}/> }
     </DataTable>
   </section>
 }
@@ -222,6 +220,4 @@ view When(from: Date, until: Date?) {
   </div>
 }
 
-fn overlay_of(finding: Finding) -> Href {
-  links.to_overlay(finding.customer_id, finding.prefix, finding.from)
-}
+fn overlay_of(row: RangeRow) -> Href { links.to_overlay(row.customer_id, row.prefix, row.from) }

@@ -83,8 +83,8 @@ test "a range is found by searching for it as it's shown" {
 test "a range that no supplier of its customer carries is listed apart from the losses" {
   tab = open_z_on_a()
   enter_rate(tab, a, "447", none, "2027-03-10")
-  expect tab.texts(css(".new-gaps b")) == ["This leaves 1 range sold with no route"]
-  expect tab.texts(css(".new-gaps li"))
+  expect tab.texts(css(".new-unrouted b")) == ["This leaves 1 range sold with no route"]
+  expect tab.texts(css(".new-unrouted li"))
     == ["From Mar 10, Z buys +44 7345678901, which none of its suppliers carries."]
   tab.click("Save rate")
   expect unrouted_rows(tab) == ["United Kingdom +44 7 Z From Mar 10 +44 7345678901"]

@@ -8,47 +8,49 @@ import ./quotes
 import ./ranges { Range }
 import ./routing { Supplier }
 
-part proofs/gaps
+part proofs/unrouted
 
-// Days in a row on which a range is sold with no route.
-pub data Gap { range: Range, span: Span }
+// A stretch of days on which a range is sold with no route.
+pub data Unrouted { range: Range, span: Span }
 
 pub spec fn has_no_route(deck: Deck, suppliers: [Supplier], number: Digits, day: Date) -> Bool {
   deck.rate(number, day) is not none
     and every supplier in suppliers { supplier.deck.rate(number, day) is none }
 }
 
-// The gap is reported for this number's own range, on this day among others.
+// The stretch is reported for this number's own range, on this day among others.
 pub spec fn includes(
-  gap: Gap,
+  stretch: Unrouted,
   deck: Deck,
   suppliers: [Supplier],
   number: Digits,
   day: Date,
 ) -> Bool {
-  gap.span.has(day) and ranges.is_range_of(gap.range.prefix, number, deck, suppliers)
+  stretch.span.has(day) and ranges.is_range_of(stretch.range.prefix, number, deck, suppliers)
 }
 
-// The gap's example is one of its calls, and all its calls are sold with no route.
-pub spec fn is_true(gap: Gap, deck: Deck, suppliers: [Supplier]) -> Bool {
-  ranges.is_range_of(gap.range.prefix, gap.range.example, deck, suppliers)
+// The stretch's example is one of its calls, and all its calls are sold with no route.
+pub spec fn is_true(stretch: Unrouted, deck: Deck, suppliers: [Supplier]) -> Bool {
+  ranges.is_range_of(stretch.range.prefix, stretch.range.example, deck, suppliers)
     and every number: Digits, day: Date {
-      if includes(gap, deck, suppliers, number, day) { has_no_route(deck, suppliers, number, day) }
+      if includes(stretch, deck, suppliers, number, day) {
+        has_no_route(deck, suppliers, number, day)
+      }
     }
 }
 
-// Returns the gaps from the costs' first day on, in dialing order and then by date.
-pub fn find(deck: Deck, costs: Costs) -> List<Gap> {
+// Returns the stretches from the costs' first day on, in dialing order and then by date.
+pub fn find(deck: Deck, costs: Costs) -> List<Unrouted> {
   spec suppliers = costs.suppliers
 
-  claim every gap in result {
-    costs.since <= gap.span.from and is_true(gap, deck, suppliers)
+  claim every stretch in result {
+    costs.since <= stretch.span.from and is_true(stretch, deck, suppliers)
   }
 
   // No call that's sold with no route goes unreported.
   claim every number: FullNumber, day: Date {
     if day >= costs.since and has_no_route(deck, suppliers, number, day) {
-      any gap in result { includes(gap, deck, suppliers, number, day) }
+      any stretch in result { includes(stretch, deck, suppliers, number, day) }
     }
   }
 
@@ -56,11 +58,13 @@ pub fn find(deck: Deck, costs: Costs) -> List<Gap> {
   doubtful = costs.not_always_carried(listed)
   all_ranges = ranges.split_only(doubtful, listed)
   found = in_ranges(all_ranges, deck, costs.suppliers, costs.since)
-  prove every gap in found { is_true(gap, deck, suppliers) } by { stands_for(gap, deck, suppliers) }
+  prove every stretch in found { is_true(stretch, deck, suppliers) } by {
+    stands_for(stretch, deck, suppliers)
+  }
 
   prove every number: FullNumber, day: Date {
     if day >= costs.since and has_no_route(deck, suppliers, number, day) {
-      any gap in found { includes(gap, deck, suppliers, number, day) }
+      any stretch in found { includes(stretch, deck, suppliers, number, day) }
     }
   } by {
     is_reported(found, deck, suppliers, listed, doubtful, all_ranges, costs.since, number, day)
@@ -69,19 +73,26 @@ pub fn find(deck: Deck, costs: Costs) -> List<Gap> {
   found
 }
 
-pub fn in_ranges(all_ranges: [Range], deck: Deck, suppliers: [Supplier], since: Date) -> List<Gap> {
-  claim every gap in result {
-    all_ranges.has(gap.range) and since <= gap.span.from and has_evidence(gap, deck, suppliers)
+pub fn in_ranges(
+  all_ranges: [Range],
+  deck: Deck,
+  suppliers: [Supplier],
+  since: Date,
+) -> List<Unrouted> {
+  claim every stretch in result {
+    all_ranges.has(stretch.range)
+      and since <= stretch.span.from
+      and has_evidence(stretch, deck, suppliers)
   }
 
   claim every range in all_ranges { covers(result, deck, suppliers, range, since) }
 
-  var found = List<Gap>()
+  var found = List<Unrouted>()
   for at, range in all_ranges {
     invariant every done in all_ranges[..at] { covers(found, deck, suppliers, done, since) }
 
     found.append(days_unrouted(deck, suppliers, range.example, since)
-      .map(span => Gap { range, span }))
+      .map(span => Unrouted { range, span }))
   }
 
   found

@@ -1,37 +1,45 @@
-// Why checking one example in each doubtful range misses no gap.
-part of gaps
+// Why checking one example in each doubtful range misses no call with no route.
+part of unrouted
 
-spec fn has_evidence(gap: Gap, deck: Deck, suppliers: [Supplier]) -> Bool {
+spec fn has_evidence(stretch: Unrouted, deck: Deck, suppliers: [Supplier]) -> Bool {
   every day: Date {
-    if gap.span.has(day) { has_no_route(deck, suppliers, gap.range.example, day) }
+    if stretch.span.has(day) { has_no_route(deck, suppliers, stretch.range.example, day) }
   }
 }
 
-// The list has a gap in this range for each day on which its example has no route.
-spec fn covers(found: [Gap], deck: Deck, suppliers: [Supplier], range: Range, since: Date) -> Bool {
+// The list has a stretch in this range for each day on which its example has no route.
+spec fn covers(
+  found: [Unrouted],
+  deck: Deck,
+  suppliers: [Supplier],
+  range: Range,
+  since: Date,
+) -> Bool {
   every day: Date {
     if day >= since and has_no_route(deck, suppliers, range.example, day) {
-      any gap in found { gap.range == range and gap.span.has(day) }
+      any stretch in found { stretch.range == range and stretch.span.has(day) }
     }
   }
 }
 
-// What's true of a gap's example is true of every number in its range.
-proof fn stands_for(gap: Gap, deck: Deck, suppliers: [Supplier]) {
-  require has_evidence(gap, deck, suppliers)
-  require ranges.is_range_of(gap.range.prefix, gap.range.example, deck, suppliers)
-  claim is_true(gap, deck, suppliers)
+// What's true of a stretch's example is true of every number in its range.
+proof fn stands_for(stretch: Unrouted, deck: Deck, suppliers: [Supplier]) {
+  require has_evidence(stretch, deck, suppliers)
+  require ranges.is_range_of(stretch.range.prefix, stretch.range.example, deck, suppliers)
+  claim is_true(stretch, deck, suppliers)
 
   prove every number: Digits, day: Date {
-    if includes(gap, deck, suppliers, number, day) { has_no_route(deck, suppliers, number, day) }
+    if includes(stretch, deck, suppliers, number, day) {
+      has_no_route(deck, suppliers, number, day)
+    }
   } by {
-    ranges.quoted_alike(deck, suppliers, gap.range.prefix, number, gap.range.example, day)
+    ranges.quoted_alike(deck, suppliers, stretch.range.prefix, number, stretch.range.example, day)
   }
 }
 
 // A number with no route is in some range, whose prefix and example have none either.
 proof fn is_reported(
-  found: [Gap],
+  found: [Unrouted],
   deck: Deck,
   suppliers: [Supplier],
   listed: Set<Digits>,
@@ -50,7 +58,7 @@ proof fn is_reported(
 
   require every range in all_ranges { covers(found, deck, suppliers, range, since) }
   require day >= since and has_no_route(deck, suppliers, number, day)
-  claim any gap in found { includes(gap, deck, suppliers, number, day) }
+  claim any stretch in found { includes(stretch, deck, suppliers, number, day) }
 
   sell = deck.rate(number, day) else return
   ranges.has_a_range(number, sell.prefix, listed)
