@@ -2,7 +2,7 @@
 import time { Date }
 import ../rules/edits { Edit }
 import ../rules/deck { Match }
-import ../rules/impact { Impact, NewUnrouted, NewLoss, assess }
+import ../rules/impact { Harm, Impact, assess }
 import ../rules/prices { Price }
 import ../rules/shifts { Shift }
 import ../state
@@ -118,40 +118,40 @@ view MatchCell(matched: Match?, last_price: Price? = none) {
 }
 
 pub view Opened(impact: Impact) {
-  if not impact.new_losses.is_empty() { <NewLosses found={impact.new_losses}/> }
-  if not impact.new_unrouted.is_empty() { <NewUnroutedRanges found={impact.new_unrouted}/> }
+  if not impact.new_losses.is_empty() {
+    <Harms class="alert danger new-losses" harms={impact.new_losses}>
+      "This opens or deepens {impact.new_losses.size.with_noun("loss", "losses")}"
+    </Harms>
+  }
+  if not impact.new_unrouted.is_empty() {
+    count = Set.of(impact.new_unrouted.map(it => (it.customer, it.range.prefix))).size
+    <Harms class="alert warning new-unrouted" harms={impact.new_unrouted}>
+      "This leaves {count.with_noun("range", "ranges")} sold with no route"
+    </Harms>
+  }
 }
 
-view NewLosses(found: [NewLoss]) {
-  <div class="alert danger new-losses">
-    <b>"This opens or deepens {found.size.with_noun("loss", "losses")}"</b>
+// `children` are the heading.
+view Harms(harms: [Harm], children: view(), ...div) {
+  <div ...>
+    <b>children()</b>
     <ul>
-      for at, NewLoss { customer, loss } in found[..min(found.size, most_listed)] key at {
+      for at, harm in harms[..min(harms.size, most_listed)] key at {
         <li>
-          "{span_text(loss.span.from, loss.span.until, state.today)}, {customer} pays {dollars(loss.sell.price)} for "
-          <Dialed number={loss.range.example}/>
-          ", which costs {dollars(loss.route.rate.price)}."
+          "{span_text(harm.span.from, harm.span.until, state.today)}, {harm.customer} "
+          match harm.kind {
+            :loss(sell, cost) => {
+              "pays {dollars(sell)} for " <Dialed number={harm.range.example}/>
+              ", which costs {dollars(cost)}."
+            }
+            :unrouted => {
+              "buys " <Dialed number={harm.range.example}/>
+              ", which none of its suppliers carries."
+            }
+          }
         </li>
       }
     </ul>
-    if found.size > most_listed { <span>"The Losses screen will list the rest."</span> }
-  </div>
-}
-
-view NewUnroutedRanges(found: [NewUnrouted]) {
-  count = Set.of(found.map(it => (it.customer, it.stretch.range.prefix))).size
-
-  <div class="alert warning new-unrouted">
-    <b>"This leaves {count.with_noun("range", "ranges")} sold with no route"</b>
-    <ul>
-      for at, NewUnrouted { customer, stretch } in found[..min(found.size, most_listed)] key at {
-        <li>
-          "{span_text(stretch.span.from, stretch.span.until, state.today)}, {customer} buys "
-          <Dialed number={stretch.range.example}/>
-          ", which none of its suppliers carries."
-        </li>
-      }
-    </ul>
-    if found.size > most_listed { <span>"The Losses screen will list the rest."</span> }
+    if harms.size > most_listed { <span>"The Losses screen will list the rest."</span> }
   </div>
 }

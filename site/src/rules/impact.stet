@@ -2,31 +2,30 @@
 import time { Date }
 import ./costs { Costs }
 import ./customers { Customer }
-import ./days { is_before }
+import ./days { Span, is_before }
 import ./deck { Deck }
 import ./digits { Digits }
 import ./edits { Edit }
-import ./losses { Loss }
-import ./quotes
+import ./last_prices { Covered }
+import ./losses
+import ./prices { Price }
+import ./quotes { Quote }
 import ./ranges { Range }
 import ./register { Register }
-import ./last_prices { Covered }
 import ./routing { Choice, Supplier }
 import ./shifts { Shift }
-import ./unrouted { Unrouted }
+import ./unrouted
 
-// A loss that the edits would open or deepen.
-pub data NewLoss { customer: Text, loss: Loss }
-
-// A range that they would leave sold with no route, on some day when it wasn't.
-pub data NewUnrouted { customer: Text, stretch: Unrouted }
+// Days on which a change would leave a customer's range losing money, or sold with no route.
+pub data Harm { customer: Text, range: Range, span: Span, kind: HarmKind }
+pub type HarmKind = loss(sell: Price, cost: Price) | unrouted
 
 // `early` is an increase that would come inside the customer's notice period.
 pub data Impact {
   shifts: List<Shift> = [],
   early: Shift? = none,
-  new_losses: List<NewLoss> = [],
-  new_unrouted: List<NewUnrouted> = [],
+  new_losses: List<Harm> = [],
+  new_unrouted: List<Harm> = [],
 }
 
 pub fn assess(register: Register, id: Int, changes: [Edit], today: Date) -> Impact {
@@ -60,35 +59,38 @@ pub fn assess(register: Register, id: Int, changes: [Edit], today: Date) -> Impa
   found = shifts.find(deck, register.customer(id)?.covered_prices else Covered {}, changes)
   if found.is_empty() { return Impact {} }
 
-  revised = edits.applied(deck, changes)
-  scopes = changes.map(change => change.prefix())
-  if register.customer(id) is some(customer) {
-    used = register.suppliers_of(customer)
-    new_costs = Costs(used, ranges.listed_under(scopes, ranges.listed_in(Deck {}, used)), today)
-    touched = ranges.listed_under(scopes, ranges.listed_in(revised, used))
-    return Impact {
-      early: shifts.early_increase(found, customer.terms.first_allowed(today)),
-      new_losses: new_losses(customer, used, revised, new_costs, touched),
-      new_unrouted: new_unrouted(customer, used, revised, new_costs, touched),
-      shifts: found,
-    }
+  early = if register.customer(id) is some(customer) {
+    shifts.early_increase(found, customer.terms.first_allowed(today))
+  } else {
+    none
   }
 
-  suppliers = register.suppliers.map(it => if it.id == id {
-    Supplier { id, name: it.name, deck: revised }
+  // A customer's list affects just that customer, and a supplier's each one that uses it.
+  revised = edits.applied(deck, changes)
+  supplier = register.supplier(id)
+  affected = register.customers.filter(
+    it => it.id == id or (supplier is some(edited) and routing.is_used(edited, it.choice))
+  )
+  new_suppliers: [Supplier] = if supplier is none {
+    register.suppliers
   } else {
-    it
-  })
+    register.suppliers.map(it => if it.id == id {
+      Supplier { id, name: it.name, deck: revised }
+    } else {
+      it
+    })
+  }
 
-  users = register.customers.filter(it => (it.choice else [id]).has(id))
-  new_costs = costs.by_choice(users, suppliers, today, scopes: scopes)
-  var impact = Impact { shifts: found }
-  for user in users {
-    used = register.suppliers_of(user)
-    own_costs = new_costs[user.choice]
-    touched = ranges.listed_under(scopes, ranges.listed_in(user.deck, own_costs.suppliers))
-    impact.new_losses.append(new_losses(user, used, user.deck, own_costs, touched))
-    impact.new_unrouted.append(new_unrouted(user, used, user.deck, own_costs, touched))
+  scopes = changes.map(change => change.prefix())
+  by_choice = costs.by_choice(affected, new_suppliers, today, scopes: scopes)
+  var impact = Impact { shifts: found, early }
+  for customer in affected {
+    before = Before { customer, suppliers: register.suppliers_of(customer) }
+    new_deck = if customer.id == id { revised } else { customer.deck }
+    new_costs = by_choice[customer.choice]
+    touched = ranges.listed_under(scopes, ranges.listed_in(new_deck, new_costs.suppliers))
+    impact.new_losses.append(new_losses(before, new_deck, new_costs, touched))
+    impact.new_unrouted.append(new_unrouted(before, new_deck, new_costs, touched))
   }
 
   impact
@@ -96,30 +98,30 @@ pub fn assess(register: Register, id: Int, changes: [Edit], today: Date) -> Impa
 
 pub fn assess_choice(register: Register, id: Int, choice: Choice, today: Date) -> Impact {
   customer = register.customer(id) else return Impact {}
-  (before, after) = (register.suppliers_of(customer), routing.used(register.suppliers, choice))
+  before = Before { customer, suppliers: register.suppliers_of(customer) }
+  new_suppliers = routing.used(register.suppliers, choice)
 
   // A supplier that's dropped may have carried just part of a range, so its prefixes are tried too.
-  touched = ranges.listed_in(customer.deck, before + after)
-  new_costs = Costs(after, touched, today)
+  touched = ranges.listed_in(customer.deck, before.suppliers + new_suppliers)
+  new_costs = Costs(new_suppliers, touched, today)
 
   // Each range is then reported once, as Losses will divide them.
-  listed = ranges.listed_in(customer.deck, after)
-  var losses_by_range = Map<(Digits, Date), NewLoss>()
-  for it in new_losses(customer, before, customer.deck, new_costs, touched) {
-    loss = Loss { ..it.loss, range: widened(it.loss.range, listed) }
-    _ = losses_by_range.get_or_insert((loss.range.prefix, loss.span.from), NewLoss { ..it, loss })
+  listed = ranges.listed_in(customer.deck, new_suppliers)
+  Impact {
+    new_losses: merged(new_losses(before, customer.deck, new_costs, touched), listed),
+    new_unrouted: merged(new_unrouted(before, customer.deck, new_costs, touched), listed),
+  }
+}
+
+// Widens each one's range to that of `listed`, and keeps the first for each range and starting day.
+fn merged(harms: [Harm], listed: Set<Digits>) -> List<Harm> {
+  var by_range = Map<(Digits, Date), Harm>()
+  for harm in harms {
+    range = widened(harm.range, listed)
+    _ = by_range.get_or_insert((range.prefix, harm.span.from), Harm { ..harm, range })
   }
 
-  var unrouted_by_range = Map<(Digits, Date), NewUnrouted>()
-  for it in new_unrouted(customer, before, customer.deck, new_costs, touched) {
-    stretch = Unrouted { ..it.stretch, range: widened(it.stretch.range, listed) }
-    _ = unrouted_by_range.get_or_insert((stretch.range.prefix, stretch.span.from), NewUnrouted {
-      ..it,
-      stretch,
-    })
-  }
-
-  Impact { new_losses: losses_by_range.values(), new_unrouted: unrouted_by_range.values() }
+  by_range.values()
 }
 
 // Returns the range that `listed` has around this one, with the same example.
@@ -131,20 +133,30 @@ fn widened(range: Range, listed: Set<Digits>) -> Range {
   panic("a range that's sold is inside one of the customer's prefixes")
 }
 
-// `touched` has the prefixes whose ranges may have changed.
+// A customer, and the suppliers that it uses, as they are before the change.
+data Before { customer: read Customer, suppliers: List<Supplier> }
+
+// On at least one of these days, the range had a quote that `is_better`.
+fn Before.was_ever(self, range: Range, span: Span, is_better: fn(Quote) -> Bool) -> Bool {
+  quotes.timeline(@customer.deck, @suppliers, range.example, span.from)
+    .any(period => is_before(period.span.from, span.until) and is_better(period.quote))
+}
+
+// Returns the losses that the change opens or deepens. `touched` has the prefixes whose ranges may
+// have changed.
 fn new_losses(
-  customer: Customer,
-  suppliers: [Supplier],
+  before: Before,
   new_deck: Deck,
   new_costs: Costs,
   touched: Set<Digits>,
-) -> List<NewLoss> {
+) -> List<Harm> {
   shortfalls = new_costs.shortfalls(new_deck, touched)
-  var found = List<NewLoss>()
+  var found = List<Harm>()
   for range in ranges.split_only(Set.of(shortfalls.keys()), touched) {
     for loss in losses.in_range(range, shortfalls[range.prefix]) {
-      if was_better(loss, customer.deck, suppliers) {
-        found.push(NewLoss { customer: customer.name, loss })
+      if before.was_ever(range, loss.span, quote => (quote.margin() else 0) > -loss.per_minute()) {
+        kind = HarmKind.loss(loss.sell.price, loss.route.rate.price)
+        found.push(Harm { customer: before.customer.name, range, span: loss.span, kind })
       }
     }
   }
@@ -152,27 +164,20 @@ fn new_losses(
   found
 }
 
+// Returns the ranges that it leaves sold with no route, on some day when they weren't.
 fn new_unrouted(
-  customer: Customer,
-  suppliers: [Supplier],
+  before: Before,
   new_deck: Deck,
   new_costs: Costs,
   touched: Set<Digits>,
-) -> List<NewUnrouted> {
+) -> List<Harm> {
   doubtful = ranges.split_only(new_costs.not_always_carried(touched), touched)
   unrouted.in_ranges(doubtful, new_deck, new_costs.suppliers, new_costs.since)
-    .filter(stretch => {
-      quotes.timeline(customer.deck, suppliers, stretch.range.example, stretch.span.from).any(
-        period => is_before(period.span.from, stretch.span.until) and not period.quote.is_unrouted()
-      )
+    .filter(it => before.was_ever(it.range, it.span, quote => not quote.is_unrouted()))
+    .map(it => Harm {
+      customer: before.customer.name,
+      range: it.range,
+      span: it.span,
+      kind: :unrouted,
     })
-    .map(stretch => NewUnrouted { customer: customer.name, stretch })
-}
-
-// On at least one of the loss's days, these decks lose less than it does, or nothing.
-fn was_better(loss: Loss, deck: Deck, suppliers: [Supplier]) -> Bool {
-  quotes.timeline(deck, suppliers, loss.range.example, loss.span.from).any(period => {
-    is_before(period.span.from, loss.span.until)
-      and (period.quote.margin() else 0) > -loss.per_minute()
-  })
 }

@@ -3,7 +3,12 @@ import ./digits { Digits }
 import ./fixtures {
   ListId, SmallChoice, SmallDay, SmallEdit, SmallRegister, day, model_cost, priced, small_numbers,
 }
-import ./prices
+import ./prices { Amount }
+
+fn lost_by(harm: Harm) -> Amount {
+  :loss(sell, cost) = harm.kind else panic("only a loss has prices")
+  Amount(cost) - sell
+}
 
 // The supplier has the id 1. The customer has the id 2, and already loses on 447.
 fn opened_by(id: Int, change: Edit) -> List<Text> {
@@ -18,7 +23,7 @@ fn opened_by(id: Int, change: Edit) -> List<Text> {
   )
   built.revise(2, [:put(priced("44", 0, 0.02))], day(0), true)
   assess(built, id, [change], day(0)).new_losses.map(it => {
-    "{it.loss.range.prefix} {it.loss.span.from} {prices.text(it.loss.per_minute())}"
+    "{it.range.prefix} {it.span.from} {prices.text(lost_by(it))}"
   })
 }
 
@@ -74,8 +79,8 @@ test "the preview of a choice reports just the losses that it opens or deepens, 
   expect_unrouted(impact, before, after, today)
 
   listed = ranges.listed_in(after.customers[0].deck, after.suppliers_of(after.customers[0]))
-  expect impact.new_losses.all(it => listed.has(it.loss.range.prefix))
-  expect Set.of(impact.new_losses.map(it => (it.loss.range.prefix, it.loss.span.from))).size
+  expect impact.new_losses.all(it => listed.has(it.range.prefix))
+  expect Set.of(impact.new_losses.map(it => (it.range.prefix, it.span.from))).size
     == impact.new_losses.size
 }
 
@@ -86,7 +91,7 @@ fn is_unrouted(register: Register, customer: Int, number: Digits, on: Date) -> B
 
 fn expect_unrouted(impact: Impact, before: Register, after: Register, today: Int) {
   for at, customer in after.customers {
-    reported = impact.new_unrouted.filter(it => it.customer == customer.name).map(it => it.stretch)
+    reported = impact.new_unrouted.filter(it => it.customer == customer.name)
     for number in small_numbers {
       for on in today..=6 {
         if is_unrouted(after, at, number, day(on))
@@ -108,7 +113,7 @@ fn expect_unrouted(impact: Impact, before: Register, after: Register, today: Int
 
 fn expect_losses(impact: Impact, before: Register, after: Register, today: Int) {
   for at, customer in after.customers {
-    reported = impact.new_losses.filter(it => it.customer == customer.name).map(it => it.loss)
+    reported = impact.new_losses.filter(it => it.customer == customer.name)
     for number in small_numbers {
       for on in today..=6 {
         lost = model_loss(after, at, number, day(on))
@@ -116,17 +121,16 @@ fn expect_losses(impact: Impact, before: Register, after: Register, today: Int) 
         expect any loss in reported {
           number.starts_with(loss.range.prefix)
             and loss.span.has(day(on))
-            and loss.per_minute().units == lost
+            and lost_by(loss).units == lost
         }
       }
     }
 
     for loss in reported {
       example = loss.range.example
-      expect model_loss(after, at, example, loss.span.from) == loss.per_minute().units
+      expect model_loss(after, at, example, loss.span.from) == lost_by(loss).units
       expect any on in today..=6 {
-        loss.span.has(day(on))
-          and model_loss(before, at, example, day(on)) < loss.per_minute().units
+        loss.span.has(day(on)) and model_loss(before, at, example, day(on)) < lost_by(loss).units
       }
     }
   }

@@ -15,6 +15,7 @@ import ../parts/rate_table { RateTable }
 import ../rules/customers { Customer }
 import ../rules/deck { Deck }
 import ../rules/digits { Digits }
+import ../rules/routing
 import ../rules/sheets
 import ../state
 
@@ -40,8 +41,13 @@ fn party_of(id: Int) -> Party? {
 }
 
 fn routing_text(customer: Customer) -> Text {
-  ids = customer.choice else return "Routed over all suppliers."
-  names = state.register.suppliers.filter_map(it => if ids.has(it.id) { it.name } else { none })
+  if customer.choice is none { return "Routed over all suppliers." }
+  names = state.register.suppliers.filter_map(it => if routing.is_used(it, customer.choice) {
+    it.name
+  } else {
+    none
+  })
+
   if names.is_empty() {
     return "Its chosen suppliers have been removed, so it has no route."
   }
