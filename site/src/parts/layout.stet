@@ -6,7 +6,9 @@ import widgets/shortcuts
 import widgets/toasts
 import widgets/tooltips
 import ../state
-import ./register_menu { RegisterMenu, StorageBanner }
+import ../undo_history
+import ./register_menu { RegisterMenu }
+import ./storage_banner { StorageBanner }
 
 type Command = undo | redo
 
@@ -45,7 +47,7 @@ pub view Layout(children: view()) {
           class="ghost icon"
           aria-label="Undo"
           data-tip="Undo"
-          disabled={not state.can_undo}
+          disabled={not undo_history.can_undo}
           on.click={state.undo()}
         >
           <Icon name={icons.undo_2}/>
@@ -54,7 +56,7 @@ pub view Layout(children: view()) {
           class="ghost icon"
           aria-label="Redo"
           data-tip="Redo"
-          disabled={not state.can_redo}
+          disabled={not undo_history.can_redo}
           on.click={state.redo()}
         >
           <Icon name={icons.redo_2}/>

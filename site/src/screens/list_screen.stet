@@ -18,6 +18,7 @@ import ../rules/digits { Digits }
 import ../rules/routing
 import ../rules/sheets
 import ../state
+import ../undo_history
 
 pub view ListScreen(id: Int) at "/lists/{id}" in Layout {
   if party_of(id) is some(party) and state.register.deck(id) is some(deck) {
@@ -62,7 +63,7 @@ view RateList(id: Int, party: Party, deck: Deck) {
 
   fn remove() {
     state.remove_party(id) catch refusal { return toasts.show(refusal.message(), kind: :error) }
-    toasts.show("{party.name} was removed. Undo can bring it back {state.undo_limits}.")
+    toasts.show("{party.name} was removed. Undo can bring it back {undo_history.limits}.")
     router.push("/lists")
   }
 
