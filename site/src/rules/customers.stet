@@ -62,6 +62,15 @@ pub spec fn Customer.keeps_last_prices(self, earlier: Customer, today: Date) -> 
   }
 }
 
+// Each call that none of the lines matches has just the covered prices that it had.
+pub spec fn Customer.keeps_unmatched(self, earlier: Customer, lines: [Line]) -> Bool {
+  every number: Digits {
+    (any line in lines { number.starts_with(line.prefix) })
+      or @covered_prices.history_of(number).changes
+        == earlier.covered_prices.history_of(number).changes
+  }
+}
+
 // This is the earlier customer, with these lines in its deck and in a notice that's dated today.
 // Only a block can cover up a price.
 pub spec fn Customer.is_notified(self, earlier: Customer, lines: [Line], today: Date) -> Bool {
@@ -101,6 +110,7 @@ pub fn Customer.give_notice(edit self, lines: [Line], today: Date) {
   claim if succeeds { @is_notified(old self, lines, today) }
 
   claim if succeeds and has_block { @keeps_last_prices(old self, today) }
+  claim @keeps_unmatched(old self, lines)
 
   // No call's past changes. Without a block, nor does anything else until the notice ends.
   claim every number: Digits, day: Date {

@@ -113,6 +113,14 @@ spec fn follows(
       or any change in save.changes { change is :erase(_, _) })
 }
 
+// Each number that none of the edits matches has just the covered prices that it had.
+pub spec fn Covered.keeps_unmatched(self, earlier: Covered, changes: [Edit]) -> Bool {
+  every number: Digits {
+    (any change in changes { number.starts_with(change.prefix()) })
+      or @history_of(number).changes == earlier.history_of(number).changes
+  }
+}
+
 // Returns the covered prices once a save has made `revised` out of the deck.
 pub fn Covered.after_save(self, deck: Deck, revised: Deck, save: Save) -> Covered {
   proved require every prefix, _ in revised.listings {
@@ -127,6 +135,8 @@ pub fn Covered.after_save(self, deck: Deck, revised: Deck, save: Save) -> Covere
   claim every number: Digits {
     follows(result.history_of(number), @history_of(number), deck, revised, number, save)
   }
+
+  claim result.keeps_unmatched(self, save.changes)
 
   erased =
     Set.of(save.changes.filter_map(it => if it is :erase(_, _) { it.prefix() } else { none }))
@@ -154,6 +164,15 @@ pub fn Covered.after_save(self, deck: Deck, revised: Deck, save: Save) -> Covere
     follows(all.history_of(number), @history_of(number), deck, revised, number, save)
   } by {
     follows_its_range(all, self, deck, revised, save, touched, number)
+  }
+
+  prove every number: Digits {
+    (any change in save.changes { number.starts_with(change.prefix()) })
+      or all.history_of(number).changes == @history_of(number).changes
+  } by {
+    if not any change in save.changes { number.starts_with(change.prefix()) } {
+      is_untouched(all, self, touched, number)
+    }
   }
 
   all.compacted()

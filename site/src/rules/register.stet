@@ -239,6 +239,11 @@ pub fn Register.revise(edit self, id: Int, changes: [Edit], today: Date, was_tol
     }
   }
 
+  // Whatever the edits are, a call that none of them matches keeps just its covered prices.
+  claim every at, before in old @customers {
+    @customers[at].covered_prices.keeps_unmatched(before.covered_prices, changes)
+  }
+
   // An edit to a list that's there is refused only for such an increase.
   claim every before in old @customers {
     if fails and before.id == id { not was_told and raises_early(before, changes, today) }
@@ -319,6 +324,9 @@ pub fn Register.give_notice(edit self, id: Int, lines: [Line], today: Date) {
       @customers[at].keeps_last_prices(before, today)
     }
   }
+
+  // A call that none of the lines matches keeps just its covered prices.
+  claim every at, before in old @customers { @customers[at].keeps_unmatched(before, lines) }
 
   // No call's past changes. Without a block, nor does anything else until the notice ends.
   claim every at, before in old @customers {

@@ -26,6 +26,16 @@ proof fn own_or_around(covered: Covered, number: Digits) {
     == (covered.by_prefix.get(number) else covered.history_around(number)).changes
 }
 
+// A number that starts with no touched prefix finds the same entry as it did.
+proof fn is_untouched(all: Covered, earlier: Covered, touched: Set<Digits>, number: Digits) {
+  require every prefix in touched { not number.starts_with(prefix) }
+  require every prefix: Digits {
+    touched.has(prefix) or identical(all.by_prefix.get(prefix), earlier.by_prefix.get(prefix))
+  }
+
+  claim all.history_of(number).changes == earlier.history_of(number).changes
+}
+
 // A number that an edit touches matches just what the longest of the touched prefixes does.
 proof fn follows_its_range(
   all: Covered,
@@ -49,7 +59,7 @@ proof fn follows_its_range(
   claim follows(all.history_of(number), earlier.history_of(number), deck, revised, number, save)
 
   start = touched.keys().first_where(it => number.starts_with(it)) else {
-    prove all.history_of(number).changes == earlier.history_of(number).changes
+    is_untouched(all, earlier, touched, number)
     prove revised.longest_match(number, save.today) == deck.longest_match(number, save.today)
     return
   }
