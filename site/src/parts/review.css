@@ -4,7 +4,7 @@ p, ul, li { margin: 0; }
 .shifts li {
   display: grid;
   grid-template-columns: minmax(0, 3fr) minmax(0, 2fr) auto minmax(0, 2fr);
-  stretch: 0.75rem;
+  gap: 0.75rem;
   align-items: center;
   padding-block: 0.375rem;
   border-bottom: 1px solid var(--border);
@@ -15,5 +15,5 @@ p, ul, li { margin: 0; }
 .shifts small { color: var(--muted-foreground); }
 .shifts > p { margin-top: 0.375rem; }
 
-.notice-check, .new-losses, .new-unrouted { display: grid; grid-template-columns: minmax(0, 1fr); stretch: 0.375rem; }
+.notice-check, .new-losses, .new-unrouted { display: grid; grid-template-columns: minmax(0, 1fr); gap: 0.375rem; }
 .new-losses ul, .new-unrouted ul { padding-inline-start: 1.125rem; }
