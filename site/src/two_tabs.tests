@@ -276,3 +276,12 @@ test "unsaved changes don't overwrite what another tab has stored, even if it ca
   tab.click("Download a backup now")
   expect tab.downloads()[0].text().contains("East")
 }
+
+test "a stranded tab sets its changes aside once another stores a register that it can read" {
+  tab = open_unsaved()
+  tab.store(:local, "register", "from a later version")
+  tab.store(:local, "register", json.encode(Register()))
+  expect tab.texts(role(:alert)) is [said] and said.contains("now shows that register")
+  add_supplier(tab, "West")
+  expect stored(tab).suppliers.map(it => it.name) == ["West"]
+}

@@ -4,11 +4,11 @@ import time { Date }
 import ./deck { Deck, Line, same_rate }
 import ./digits { Digits, FullNumber }
 import ./edits { Edit }
+import ./history { History }
+import ./last_prices { Covered, Save, entry_for, is_lower, last_price }
 import ./prices { Markup, Price }
 import ./ranges
 import ./refusals { Refusal }
-import ./history { History }
-import ./last_prices { Covered, Save, entry_for, is_lower, last_price }
 import ./routing { Choice }
 import ./shifts { Shift }
 

@@ -7,9 +7,9 @@ import ./deck { Deck, Line }
 import ./digits { Digits, FullNumber }
 import ./edits { Edit }
 import ./last_prices { Save }
+import ./refusals { Refusal }
 import ./routing { Choice, Supplier }
 import ./shifts { Shift }
-import ./refusals { Refusal }
 
 part proofs/register
 

@@ -5,9 +5,9 @@ import ./days { Span, earliest, is_before }
 import ./deck { Deck, Match, same_rate }
 import ./digits { Digits, FullNumber }
 import ./edits { Edit, applied, leaves_alone }
+import ./last_prices { Covered }
 import ./prices { Price }
 import ./ranges { Range }
-import ./last_prices { Covered }
 
 part proofs/shifts
 
